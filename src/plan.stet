@@ -1,0 +1,103 @@
+// Decides which parcels are due, and which of them share a box.
+import json { Json }
+import ./parcel { Grams, Name, Parcel, ParcelId }
+import ./tariff { Charge, Mode, Rate, Tariff }
+
+// A parcel, and the weight to plan with. That's the listed one, until a scale shows otherwise.
+pub data Item is Json { parcel: Parcel, grams: Grams }
+
+pub fn Item.new(parcel: Parcel) -> Item { Item { parcel, grams: parcel.grams } }
+
+// What's meant to go in one box. It keeps its rate, so a new tariff doesn't change a quote.
+pub type Plan {
+  pub readonly owner: Name,
+  pub readonly island: Name,
+  pub readonly mode: Mode,
+  pub readonly rate: Rate,
+  pub readonly items: List<Item>,
+}
+  claim every item in @items {
+    item.parcel.owner == @owner and item.parcel.island == @island
+  }
+  claim every item in @items { not (item.parcel.sea_only and @mode is :air) }
+  claim @items.sum(item => item.grams) + @rate.carton_grams <= @rate.max_grams
+
+pub Plan is Json
+
+pub fn Plan.parcel_ids(self) -> List<ParcelId> { @items.map(item => item.parcel.id) }
+pub fn Plan.grams(self) -> Size { @items.sum(item => item.grams) + @rate.carton_grams }
+fn Plan.cm3(self) -> Size { @items.sum(item => item.parcel.cm.cm3()) }
+
+// The charge to expect, before the warehouse has measured the box.
+pub fn Plan.estimate(self) -> Charge { @rate.charge(@grams(), @cm3()) }
+
+// A parcel flies unless it's marked or too heavy to. Returns none if the sea can't take it either.
+fn mode_for(item: Item, prices: Tariff) -> Mode? {
+  if not item.parcel.sea_only and item.grams <= prices.air.max_contents() { return :air }
+  if item.grams <= prices.sea.max_contents() { :sea } else { none }
+}
+
+// Parcels can only share a box if they have the same route.
+data Route { owner: Name, island: Name, mode: Mode }
+
+fn route_for(item: Item, prices: Tariff) -> Route? {
+  Route { owner: item.parcel.owner, island: item.parcel.island, mode: try mode_for(item, prices) }
+}
+
+// Returns a box of the item's own, however bulky it is, or none if it's too heavy to ship.
+fn box_for(item: Item, prices: Tariff) -> Plan? {
+  Route { owner, island, mode } = try route_for(item, prices)
+  Plan { owner, island, mode, rate: prices.rate(mode), items: [item] }
+}
+
+// Moves the other box's parcels into this one, if they're going the same way and there's room.
+fn Plan.absorb(edit self, other: Plan) -> Bool {
+  if other.owner != @owner or other.island != @island or other.mode != @mode { return false }
+  if @grams() + other.items.sum(item => item.grams) > @rate.max_grams { return false }
+  if @cm3() + other.cm3() > @rate.carton_cm3 { return false }
+  @items.extend(other.items)
+  true
+}
+
+// Every parcel that was considered is in just one of these.
+pub data Grouping { plans: List<Plan> = [], not_due: List<Item> = [], too_heavy: List<Item> = [] }
+
+// Boxes all of the items, heaviest first, each in the first box that has room for it.
+pub fn pack(items: [Item], prices: Tariff) -> Grouping {
+  var grouping = Grouping {}
+  for item in items.sorted_by(item => (-item.grams, item.parcel.id[..])) {
+    if box_for(item, prices) is some(alone) {
+      place(edit grouping.plans, alone)
+    } else {
+      grouping.too_heavy.push(item)
+    }
+  }
+
+  grouping
+}
+
+fn place(edit plans: List<Plan>, take alone: Plan) {
+  for edit plan in plans {
+    if plan.absorb(alone) { return }
+  }
+
+  plans.push(alone)
+}
+
+// Boxes the parcels of each route on which one has waited long enough.
+pub fn pack_due(items: [Item], prices: Tariff, now: Moment) -> Grouping {
+  overdue = items.filter(item => now - item.parcel.received_at >= 24h * Int(prices.hold_days))
+  due_routes = Set.of(overdue.filter_map(item => route_for(item, prices)))
+
+  var due = List<Item>(), not_due = List<Item>()
+  for item in items {
+    // A parcel with no route goes to `pack`, so that the shop hears of it at once.
+    if route_for(item, prices) is some(route) and not due_routes.has(route) {
+      not_due.push(item)
+    } else {
+      due.push(item)
+    }
+  }
+
+  Grouping { ..pack(due, prices), not_due }
+}

@@ -1,0 +1,79 @@
+import ./parcel { Dimensions }
+import ./samples { prices, sample, today }
+
+fn group(parcels: [Parcel]) -> Grouping {
+  pack_due(parcels.map(parcel => Item(parcel)), prices, today())
+}
+
+fn boxes(parcels: [Parcel]) -> List<Text> {
+  group(parcels).plans.map(plan => "{plan.owner} {plan.mode.name} {plan.parcel_ids().join("+")}")
+}
+
+test "owners, islands and ways of traveling aren't mixed" {
+  expect boxes([
+    sample("a", 1000),
+    sample("b", 1000, owner: "bob"),
+    sample("c", 1000, sea_only: true),
+    Parcel { ..sample("d", 1000), island: "Carriacou" },
+    sample("e", 1000),
+  ]) == ["ann air a+e", "bob air b", "ann sea c", "ann air d"]
+}
+
+test "a parcel that has waited takes newer ones on its route along, and no others" {
+  expect boxes([
+    sample("a", 1000, days: 0),
+    sample("b", 1000, days: 7),
+    sample("c", 1000, days: 6, sea_only: true),
+    sample("d", 1000, owner: "bob", days: 6),
+  ]) == ["ann air a+b"]
+}
+
+test "nothing is due early, from the future or from an empty shelf" {
+  expect boxes([Parcel { ..sample("a", 1000), received_at: today() - 24h * 7 + 1ms }]).is_empty()
+  expect boxes([sample("a", 1000, days: -400_000)]).is_empty()
+  expect boxes([]).is_empty()
+}
+
+test "a box is filled to its limit, with the carton's weight" {
+  expect boxes([sample("a", 9_500), sample("b", 20_000)]) == ["ann air b+a"]
+  expect boxes([sample("a", 9_501), sample("b", 20_000)]) == ["ann air b", "ann air a"]
+}
+
+test "parcels share a carton only while they fit, and an outsize one goes alone" {
+  half = Dimensions { length: 50, width: 50, height: 30 }
+  expect boxes([
+    Parcel { ..sample("a", 1000), cm: half },
+    Parcel { ..sample("b", 1000), cm: half },
+    sample("c", 1000),
+    Parcel { ..sample("d", 1000), cm: Dimensions { length: 200, width: 50, height: 50 } },
+  ]) == ["ann air a+b", "ann air c", "ann air d"]
+}
+
+test "a parcel that's too heavy to fly sails, and one that's too heavy for that is set aside" {
+  expect boxes([sample("a", 29_500), sample("b", 29_501)]) == ["ann sea b", "ann air a"]
+  expect group([sample("a", 69_000), sample("b", 69_001, days: 0)]).too_heavy.size == 1
+}
+
+test "an estimate counts the carton" {
+  expect group([sample("a", 1_600), sample("b", 1_000)]).plans[0].estimate().amount == 26.00
+}
+
+type Kilograms = Int where 1 <= it <= 75
+data Drawn { is_bobs: Bool, kg: Kilograms, is_old: Bool, sea_only: Bool }
+
+test "each parcel ends up in one place, and in a box if it has waited and can go" (
+  drawn: List<Drawn>,
+) {
+  var parcels = List<Parcel>()
+  for i, one in drawn {
+    (owner, days) = (if one.is_bobs { "bob" } else { "ann" }, if one.is_old { 7 } else { 6 })
+    parcels.push(sample("p{i}", one.kg * 1000, owner, days, one.sea_only))
+  }
+
+  grouping = group(parcels)
+  placed = grouping.plans.flat_map(plan => copy plan.items) + grouping.not_due + grouping.too_heavy
+  expect placed.map(item => item.parcel.id).sorted() == parcels.map(parcel => parcel.id).sorted()
+  expect grouping.not_due.all(item => item.parcel.received_at > today() - 24h * 7)
+  expect grouping.too_heavy.size == drawn.count(one => one.kg > 69)
+  expect boxes(parcels.reversed()) == boxes(parcels)
+}
