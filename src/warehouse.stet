@@ -1,0 +1,31 @@
+// The warehouse's HTTP API, which API.md describes.
+import error
+import json { Json }
+import system
+import web
+import ./parcel { Parcel }
+import ./remote
+
+pub type Warehouse { api: web.Client }
+
+pub fn from_env() -> Warehouse {
+  api = web.from_env(url: "WAREHOUSE_URL", bearer: "WAREHOUSE_TOKEN")
+  Warehouse { api: remote.with_retries(api) }
+}
+
+data Shelf is Json { parcels: List<Parcel> }
+
+// Returns the parcels that are in no box, each of them once.
+pub fn Warehouse.shelf(self) -> List<Parcel> {
+  Shelf { parcels } =
+    @api.request("/parcels", web.Request { max_body: system.no_limit }).parse_json<Shelf>()
+
+  // Two entries for a parcel may disagree on its owner or its mark, so neither can be trusted.
+  var seen = Set<Text>()
+  for parcel in parcels {
+    if seen.has(parcel.id) { fail error.other("parcel {parcel.id} is listed twice") }
+    seen.add(parcel.id)
+  }
+
+  parcels
+}
