@@ -1,5 +1,7 @@
 // The tariff and the parcels that the tests share.
 import ./parcel { Dimensions, Grams, Parcel }
+import ./plan { Item, Plan }
+import ./repack { Content, Packed }
 import ./tariff { Rate, Tariff }
 
 pub const air = Rate {
@@ -35,4 +37,17 @@ pub fn sample(
 ) -> Parcel {
   cm = Dimensions { length: 20, width: 10, height: 10 }
   Parcel { id, owner, island: "Grenada", received_at: today() - 24h * days, grams, cm, sea_only }
+}
+
+// The plan for parcels that fit in one box.
+pub fn plan_of(parcels: [Parcel]) -> Plan {
+  [only] =
+    plan.pack(parcels.map(parcel => Item(parcel)), prices).plans else panic("expected one box")
+  only
+}
+
+// A box of 5 kg by size, with these parcels in it. Those that end in ! are marked for sea freight.
+pub fn packed(ids: Str, grams: Grams = 3000, revision: Size = 1) -> Packed {
+  parcels = ids.words().map(id => Content { id: id.trim_suffix("!"), sea_only: id.ends_with("!") })
+  Packed { revision, parcels, grams, cm: Dimensions { length: 50, width: 25, height: 20 } }
 }

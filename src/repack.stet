@@ -1,0 +1,55 @@
+// What the warehouse says of a box, and how that differs from the plan.
+import json { Json }
+import ./parcel { Dimensions, Grams, ParcelId }
+import ./plan { Plan }
+
+pub type Repack = working | short(Short) | packed(Packed) | departed | canceled
+pub Repack is Json { tag = :member("state") }
+
+pub data Short { missing: List<ParcelId> } where not missing.is_empty()
+
+// The warehouse raises the revision whenever anything else here changes.
+pub data Packed is Json { revision: Size, parcels: List<Content>, grams: Grams, cm: Dimensions }
+pub data Content { id: ParcelId, sea_only: Bool }
+
+// Says whether the box may be labeled as it was packed.
+pub fn Packed.follows(self, plan: Plan) -> Bool {
+  // A box that passes holds nothing of another customer's, and nothing marked if it's to fly.
+  claim if result {
+    every found in @parcels {
+      (plan.mode is :sea or not found.sea_only) and any item in plan.items {
+        item.parcel.id == found.id and item.parcel.owner == plan.owner
+      }
+    }
+  }
+
+  @grams <= plan.rate.max_grams
+    and plan.items.all(item => @parcels.any(found => found.id == item.parcel.id))
+    and @parcels.all(found => plan.items.any(item => item.parcel.id == found.id))
+    and not @would_fly_marked(plan)
+}
+
+pub fn Packed.would_fly_marked(self, plan: Plan) -> Bool {
+  plan.mode is :air and @parcels.any(found => found.sea_only)
+}
+
+// Why a box has to be unpacked. If nothing was found wrong, the warehouse canceled it.
+pub data Findings is Json {
+  at: Moment,
+  missing: List<ParcelId> = [],
+  strays: List<ParcelId> = [],    // These are in the box, but not in its plan.
+  grounded: List<ParcelId> = [],  // These were to fly, but have been marked for sea freight.
+  overweight: Grams? = none,
+}
+
+pub fn Packed.findings(self, plan: Plan, now: Moment) -> Findings {
+  (planned, found) = (plan.parcel_ids(), @parcels.map(content => content.id))
+  marked = @parcels.filter(content => content.sea_only).map(content => content.id)
+  Findings {
+    at: now,
+    missing: planned.filter(id => not found.has(id)),
+    strays: found.filter(id => not planned.has(id)),
+    grounded: if plan.mode is :air { marked.filter(id => planned.has(id)) } else { [] },
+    overweight: if @grams > plan.rate.max_grams { @grams } else { none },
+  }
+}
