@@ -1,0 +1,103 @@
+// A box's progress, from its repacking order to its departure. Nothing here calls a server.
+import json { Json }
+import ./parcel { Name }
+import ./plan { Plan }
+import ./repack { Findings, Packed, Repack }
+import ./tariff { Charge }
+
+pub type BoxId = Text
+
+// A label for one revision of a box. The carrier sells at most one for each reference.
+pub data Label { reference: Text, packed: Packed }
+pub data Purchase is Json { tracking: Name, cents: Size }
+
+// A stage that ends in "ing" waits for a call to succeed. Such a call may have taken effect without
+// our hearing of it, so a label counts as paid from the moment that it's in a stage.
+pub type Stage =
+  | ordering
+  | packing
+  | buying(Label)
+  | attaching(Label, Purchase)
+  | ready(Label, Purchase)
+  | departed(Label, Purchase)
+  | unpacking(Findings)
+  | unpacked(Findings)
+
+pub type Box {
+  pub readonly id: BoxId,
+  pub readonly plan: Plan,
+  pub readonly stage: Stage = :ordering,
+}
+  claim if @stage.label() is some(label) { label.packed.follows(@plan) }
+
+pub Box is Json
+
+pub fn Box.new(id: BoxId, plan: Plan) -> Box { Box { id, plan } }
+
+pub fn Box.is_unpacked(self) -> Bool { @stage is :unpacked(_) }
+
+pub fn Box.holds(self, parcel: Str) -> Bool {
+  not @is_unpacked() and @plan.items.any(item => item.parcel.id == parcel)
+}
+
+// The label that is paid for, or may be.
+pub fn Box.label(self) -> Label? { @stage.label() }
+
+fn Stage.label(self) -> Label? {
+  match self {
+    :buying(label) | :attaching(label, _) | :ready(label, _) | :departed(label, _) => label
+    :ordering | :packing | :unpacking(_) | :unpacked(_) => none
+  }
+}
+
+// What the customer owes: the estimate at first, and then the price of the box as it was measured.
+pub fn Box.charge(self) -> Charge? {
+  claim (result is none) == (@stage is :unpacked(_))
+  claim if @label() is some(label) {
+    result == @plan.rate.charge(label.packed.grams, label.packed.cm.cm3())
+  }
+
+  if @is_unpacked() { return none }
+  label = @label() else return @plan.estimate()
+  @plan.rate.charge(label.packed.grams, label.packed.cm.cm3())
+}
+
+// The warehouse says that a box has left, though it was never given a label for it.
+pub data LeftUnlabeled {}
+
+// Decides what the warehouse's latest word on the box calls for.
+pub fn Box.hear(edit self, repack: Repack, now: Moment) {
+  @stage = match (@stage, repack) {
+    (:attaching(label, purchase) | :ready(label, purchase), :departed) =>
+      :departed(copy label, copy purchase)
+    (:packing | :buying(_), :departed) => fail LeftUnlabeled {}
+    (:packing, :packed(packed)) if packed.follows(@plan) =>
+      :buying(Label { reference: "{@id}-1", packed })
+    (:packing, :packed(packed)) => :unpacking(packed.findings(@plan, now))
+    (:packing, :short(short)) => :unpacking(Findings { at: now, missing: short.missing })
+    (:packing, :canceled) => :unpacking(Findings { at: now })
+    else => return
+  }
+}
+
+// Each of these records that the call which the stage was waiting for has succeeded.
+
+pub fn Box.note_ordered(edit self) {
+  :ordering = @stage else panic("the box wasn't being ordered")
+  @stage = :packing
+}
+
+pub fn Box.note_bought(edit self, purchase: Purchase) {
+  :buying(label) = @stage else panic("no label was being bought")
+  @stage = :attaching(label, purchase)
+}
+
+pub fn Box.note_attached(edit self) {
+  :attaching(label, purchase) = @stage else panic("no label was being attached")
+  @stage = :ready(label, purchase)
+}
+
+pub fn Box.note_unpacked(edit self) {
+  :unpacking(findings) = @stage else panic("the box wasn't being unpacked")
+  @stage = :unpacked(findings)
+}

@@ -1,0 +1,53 @@
+import ./repack { Short }
+import ./samples { packed, plan_of, sample, today }
+
+fn being_packed() -> Box {
+  var box = Box("B", plan_of([sample("a", 1000), sample("b", 1000)]))
+  box.note_ordered()
+  box
+}
+
+fn labeled() -> Box {
+  var box = being_packed()
+  box.hear(:packed(packed("a b")), today())
+  box.note_bought(Purchase { tracking: "T1", cents: 1000 })
+  box.note_attached()
+  box
+}
+
+test "a box that follows its plan gets one label, and leaves with it" {
+  var box = labeled()
+  box.hear(:packed(packed("b a")), today())
+  expect box.stage is :ready(_, _)
+
+  box.hear(:departed, today())
+  expect box.stage is :departed(Label { reference: "B-1", .. }, Purchase { tracking: "T1", .. })
+}
+
+test "the charge is an estimate until the box is measured" {
+  var box = being_packed()
+  box.hear(:working, today())
+  expect box.stage is :packing and box.charge() == Charge { kg: 3, amount: 21.50 }
+  expect labeled().charge() == Charge { kg: 5, amount: 30.50 }
+}
+
+test "a box that differs from its plan is unpacked, with no label and no charge" {
+  var box = being_packed()
+  repack: Repack = each(
+    Repack.packed(packed("a")),
+    Repack.packed(packed("a b!")),
+    Repack.packed(packed("a b", grams: 30_001)),
+    Repack.short(Short { missing: ["b"] }),
+    Repack.canceled,
+  )
+  box.hear(repack, today())
+  expect box.stage is :unpacking(_)
+
+  box.note_unpacked()
+  expect box.label() is none and box.charge() is none
+}
+
+test "a box can't have left without a label" {
+  var box = being_packed()
+  expect box.hear(:departed, today()) fails LeftUnlabeled {}
+}

@@ -1,0 +1,47 @@
+// Every box that has been ordered, and which of them each parcel is in.
+import json { Json }
+import ./box { Box, BoxId }
+import ./parcel { ParcelId }
+
+pub type Ledger {
+  pub readonly boxes: Map<BoxId, Box> = Map(),
+  latest_box: Map<ParcelId, BoxId> = Map(),
+}
+  claim every id, box in @boxes { box.id == id }
+
+  // The parcels of a box that hasn't been unpacked all point to that box, and so to no other.
+  claim every id, box in @boxes {
+    box.is_unpacked() or every item in box.plan.items { @latest_box.get(item.parcel.id) == id }
+  }
+
+pub Ledger is Json { is_saved = true }
+
+pub proof fn no_parcel_is_in_two_boxes(ledger: Ledger, one: BoxId, other: BoxId, parcel: ParcelId) {
+  claim if ledger.boxes.get(one) is some(a) and ledger.boxes.get(other) is some(b) {
+    one == other or not (a.holds(parcel) and b.holds(parcel))
+  }
+}
+
+pub fn Ledger.new() -> Ledger { Ledger {} }
+
+// The box that the parcel was last assigned to, which may have been unpacked since.
+pub fn Ledger.box_of(self, parcel: Str) -> read Box? { @boxes.get(try @latest_box.get(parcel)) }
+
+pub fn Ledger.is_boxed(self, parcel: Str) -> Bool {
+  @box_of(parcel) is some(box) and not box.is_unpacked()
+}
+
+pub fn Ledger.add(edit self, box: Box) {
+  if @boxes.has(box.id) { panic("two boxes have the same id") }
+  if box.plan.items.any(item => @is_boxed(item.parcel.id)) { panic("a parcel is already boxed") }
+
+  for item in box.plan.items { @latest_box[item.parcel.id] = box.id }
+  @boxes[box.id] = box
+}
+
+// Records a box's progress.
+pub fn Ledger.update(edit self, take box: Box) {
+  edit recorded = @boxes.get(box.id) else panic("the box isn't in the ledger")
+  if recorded.is_unpacked() or recorded.plan != box.plan { panic("a box can't be refilled") }
+  recorded = box
+}
