@@ -9,3 +9,7 @@ Lists each parcel that's on the shelf, once. One that's in a box or is missing i
     {"parcels": [{"id": "P1", "owner": "ann", "island": "Grenada",
                   "received_at": "2027-01-02T15:04:05Z", "grams": 2000,
                   "cm": {"length": 20, "width": 10, "height": 10}, "sea_only": false}]}
+
+### `PUT /repacks/BOX`
+Orders a box of these parcels: `{"parcels": ["P1", "P2"]}`. The command chooses the id. A repeat
+succeeds and changes nothing, even if the box has been canceled since.

@@ -6,6 +6,7 @@ import ./repack { Findings, Packed, Repack }
 import ./tariff { Charge }
 
 pub type BoxId = Text
+pub type OrderNumber = Size
 
 // A label for one revision of a box. The carrier sells at most one for each reference.
 pub data Label { reference: Text, packed: Packed }
@@ -25,6 +26,7 @@ pub type Stage =
 
 pub type Box {
   pub readonly id: BoxId,
+  pub readonly order: OrderNumber,
   pub readonly plan: Plan,
   pub readonly stage: Stage = :ordering,
 }
@@ -32,7 +34,7 @@ pub type Box {
 
 pub Box is Json
 
-pub fn Box.new(id: BoxId, plan: Plan) -> Box { Box { id, plan } }
+pub fn Box.new(id: BoxId, order: OrderNumber, plan: Plan) -> Box { Box { id, order, plan } }
 
 pub fn Box.is_unpacked(self) -> Bool { @stage is :unpacked(_) }
 

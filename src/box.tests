@@ -2,7 +2,7 @@ import ./repack { Short }
 import ./samples { packed, plan_of, sample, today }
 
 fn being_packed() -> Box {
-  var box = Box("B", plan_of([sample("a", 1000), sample("b", 1000)]))
+  var box = Box("B", 1, plan_of([sample("a", 1000), sample("b", 1000)]))
   box.note_ordered()
   box
 }

@@ -1,6 +1,6 @@
 // Every box that has been ordered, and which of them each parcel is in.
 import json { Json }
-import ./box { Box, BoxId }
+import ./box { Box, BoxId, OrderNumber }
 import ./parcel { ParcelId }
 
 pub type Ledger {
@@ -23,6 +23,8 @@ pub proof fn no_parcel_is_in_two_boxes(ledger: Ledger, one: BoxId, other: BoxId,
 }
 
 pub fn Ledger.new() -> Ledger { Ledger {} }
+
+pub fn Ledger.last_order(self) -> OrderNumber { @boxes.map((_, box) => box.order).max() else 0 }
 
 // The box that the parcel was last assigned to, which may have been unpacked since.
 pub fn Ledger.box_of(self, parcel: Str) -> read Box? { @boxes.get(try @latest_box.get(parcel)) }

@@ -1,7 +1,7 @@
 // These tests run the real main against fake servers, on a simulated machine.
 import server/scenarios {
-  Behavior, CommandResult, Peers, peer_address, run_command, set_peer, set_peer_behavior,
-  write_file,
+  Behavior, CommandResult, PeerResponse, Peers, peer_address, read_file, run_command, set_peer,
+  set_peer_behavior, write_file,
 }
 import ./parcel { Parcel }
 import ./samples { prices, sample }
@@ -79,5 +79,66 @@ test "a bad tariff or setting stops the run" {
     write_file("tariff.json", json.encode(prices).replace("hold_days", "hold_dais"))
     run = run_command("plan")
     expect run.exit_code == 2 and run.stderr.contains("hold_da")
+  })
+}
+
+// ## Ordering
+
+fn ordered() -> List<Text> {
+  Peers.jobs.values().map(job => job.ordered.join("+")).sorted()
+}
+
+test "ship orders each box once" {
+  with_shop([sample("P1", 2000), sample("P2", 1000), sample("P3", 1000, "bob")], () => {
+    for _ in 0..2 { expect run_command("ship").exit_code == 0 }
+    expect ordered() == ["P1+P2", "P3"]
+  })
+}
+
+test "an order that got no answer keeps its parcels, and is sent again by the next run" {
+  with_shop([sample("P1", 2000)], () => {
+    set_peer_behavior("warehouse", Behavior { path: "/repacks", response: :drop })
+    run = run_command("ship")
+    expect run.exit_code == 3 and run.stderr.contains("can't order box B-")
+    expect run_command("plan").stdout == "0 boxes to order, 0 parcels not due yet.\n"
+
+    set_peer("warehouse", :ok)
+    expect run_command("ship").exit_code == 0 and ordered() == ["P1"]
+  })
+}
+
+test "a server that doesn't answer isn't asked about every box, but one that fails is" {
+  var shelf = List<Parcel>()
+  for i in 0..20 { shelf.push(sample("P{i}", 1000, "owner {i}")) }
+  (response, untried) =
+    each((PeerResponse.stall, 12), (PeerResponse.drop, 12), (PeerResponse.status(500), 0))
+  with_shop(shelf, () => {
+    set_peer_behavior("warehouse", Behavior { path: "/repacks", response })
+    run = run_command("ship")
+    expect run.exit_code == 3 and run.stderr.count("didn't try to order") == untried
+  })
+}
+
+test "a wrong token or a parcel that can't be shipped needs a person" {
+  with_shop([sample("P1", 80_000), sample("P2", 1000)], () => {
+    expect run_command("ship") == CommandResult {
+      exit_code: 1,
+      stderr: "consolidate: P1 for ann is too heavy to ship, at 80 kg\n",
+    }
+
+    expect ordered() == ["P2"]
+
+    set_peer("warehouse", :status(401))
+    run = run_command("ship")
+    expect run.exit_code == 1 and run.stderr.contains("401")
+  })
+}
+
+test "a damaged ledger is left alone, and nothing is ordered" {
+  with_shop([sample("P1", 2000)], () => {
+    write_file("data/ledger.json", `{"boxes":`)
+    run = run_command("ship")
+    expect run.exit_code == 2 and run.stderr.contains("ledger.json is damaged")
+    expect read_file("data/ledger.json") == `{"boxes":` and ordered().is_empty()
   })
 }

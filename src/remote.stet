@@ -1,7 +1,27 @@
 // How the warehouse and the carrier are called.
+import error
 import web
 
 // Every call is a GET, a PUT or a DELETE that names its subject, so any of them can be repeated.
 pub fn with_retries(api: web.Client) -> web.Client {
   web.Client { ..api, retry: web.Retry { max_attempts: 3, statuses: [429, 500, 502, 503, 504] } }
+}
+
+// - `refused`: the server said no, and would say so again.
+// - `failed`: it answered with an error that may pass, or with something unreadable.
+// - `silent`: it didn't answer.
+pub type Cause = refused | failed | silent
+
+pub data Trouble { cause: Cause, message: Text }
+
+// `action` completes "can't …".
+pub fn trouble(action: Str, failure: error.Error) -> Trouble {
+  cause: Cause = match failure.code.to_int() {
+    some(408 | 429) => :failed
+    some(400..=499) => :refused
+    none if failure.cause is :down | :gone | :timed_out | :unknown => :silent
+    else => :failed
+  }
+
+  Trouble { cause, message: "can't {action}: {failure.operator_message()}" }
 }

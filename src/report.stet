@@ -1,6 +1,7 @@
 // The text that the commands print.
+import ./orders { Proposal }
 import ./parcel { Grams }
-import ./plan { Grouping, Item, Plan }
+import ./plan { Item, Plan }
 import ./tariff { Charge, Usd }
 
 fn dollars(amount: Usd) -> Text { "${amount.text().with_commas()}" }
@@ -18,17 +19,18 @@ pub fn too_heavy(item: Item) -> Text {
 }
 
 // What `ship` would order.
-pub fn preview(grouping: Grouping) -> Text {
+pub fn preview(proposal: Proposal) -> Text {
   var text = ""
-  for plan in grouping.plans.sorted_by(plan => (plan.owner[..], plan.island[..])) {
+  for draft in proposal.drafts {
+    plan = draft.plan
     text.add("For {plan.owner}, to {plan.island} {contents(plan)}")
     text.add(" (about {billed(plan.estimate())})\n")
   }
 
-  for item in grouping.too_heavy { text.add("{too_heavy(item)}\n") }
+  for item in proposal.too_heavy { text.add("{too_heavy(item)}\n") }
 
-  boxes = grouping.plans.size.with_noun("box", "boxes")
-  text + "{boxes} to order, {grouping.not_due.size.with_noun("parcel", "parcels")} not due yet.\n"
+  boxes = proposal.drafts.size.with_noun("box", "boxes")
+  text + "{boxes} to order, {proposal.not_due.size.with_noun("parcel", "parcels")} not due yet.\n"
 }
 
 expect kilograms(30_000) == "30 kg" and kilograms(1_050) == "1.05 kg"

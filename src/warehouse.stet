@@ -3,7 +3,8 @@ import error
 import json { Json }
 import system
 import web
-import ./parcel { Parcel }
+import ./box { BoxId }
+import ./parcel { Parcel, ParcelId }
 import ./remote
 
 pub type Warehouse { api: web.Client }
@@ -28,4 +29,11 @@ pub fn Warehouse.shelf(self) -> List<Parcel> {
   }
 
   parcels
+}
+
+data RepackOrder is Json { parcels: List<ParcelId> }
+
+pub fn Warehouse.order(self, box: BoxId, parcels: [ParcelId]) {
+  body = json.encode(RepackOrder { parcels })
+  _ = @api.request("/repacks/{box}", web.Request { method: "PUT", body: :json(body) })
 }
