@@ -13,3 +13,29 @@ Lists each parcel that's on the shelf, once. One that's in a box or is missing i
 ### `PUT /repacks/BOX`
 Orders a box of these parcels: `{"parcels": ["P1", "P2"]}`. The command chooses the id. A repeat
 succeeds and changes nothing, even if the box has been canceled since.
+
+### `GET /repacks/BOX`
+Gives the box's state, which is one of these:
+
+| Answer | Meaning |
+|-|-|
+| `{"state": "working"}` | It's being packed. |
+| `{"state": "short", "missing": ["P2"]}` | These parcels can't be found. |
+| `{"state": "packed", "revision": 1, "grams": 3400, "cm": {…}, "parcels": [{"id": "P1", "sea_only": false}]}` | It's been measured, and holds these parcels. |
+| `{"state": "departed"}` | It has left with its label. |
+| `{"state": "canceled"}` | Its parcels are back on the shelf. |
+
+**A box leaves only with a label for its current revision.** If its weight, size, parcels or their
+marks change, the warehouse raises the revision and takes the label off.
+
+### `PUT /repacks/BOX/label`
+Puts a label on the box: `{"revision": 1, "tracking": "T1"}`. Answers 409 unless the box is packed
+and that's its revision.
+
+## The carrier
+### `PUT /labels/REFERENCE`
+Buys a label, and answers `{"tracking": "T1", "cents": 1850}`. **The carrier charges once for each
+reference,** and answers a repeat with the same label, however much later it comes.
+
+    {"box": "B-5f0c…", "service": "air", "recipient": "ann", "island": "Grenada", "grams": 3400,
+     "cm": {"length": 20, "width": 10, "height": 20}}

@@ -2,6 +2,6 @@ stet 55 sha384:26ddffcae810c9e652173bd82c143449b901fbec22662ef3d37be99e9c436ea6b
 
 // All that this program may access. If its code needs more, stet check says what to add.
 limits src/main.stet
-  may connect to $WAREHOUSE_URL with WAREHOUSE_TOKEN
+  may connect to $WAREHOUSE_URL with WAREHOUSE_TOKEN, $CARRIER_URL with CARRIER_TOKEN
   may read $--tariff, tariff.json
   may edit $--data, data

@@ -4,6 +4,7 @@ import io
 import json
 import settings
 import system
+import ./carrier
 import ./ledger { Ledger }
 import ./orders
 import ./report
@@ -20,8 +21,15 @@ data Options {
 }
 
 type Command =
-  | plan  // show the boxes that are due, and order nothing
-  | ship  // order the boxes that are due
+  | plan          // show the boxes that are due, and order nothing
+  | ship(Timing)  // order the boxes that are due, and label those that are packed
+
+data Timing is cli.Cli {
+  wait: Duration = 30m,  // how long to wait for the warehouse
+  poll: Interval = 15s,  // how often to ask it
+}
+
+type Interval = Duration where it > 0s, "has to be more than 0s"
 
 Options is cli.Cli { command as "COMMAND" }
 
@@ -64,32 +72,32 @@ fn preview(folder: Path, prices: Tariff) -> Exit {
   if proposal.too_heavy.is_empty() { :done } else { :needs_person }
 }
 
-fn ship(folder: Path, prices: Tariff) -> Exit {
-  depot = warehouse.from_env() catch e { fail cannot_start("{e}") }
+fn ship(folder: Path, prices: Tariff, timing: Timing) -> Exit {
+  servers = (shipping.Servers {
+    warehouse: warehouse.from_env(),
+    carrier: carrier.from_env(),
+  }) catch e {
+    fail cannot_start("{e}")
+  }
+
   _lock = (store.lock(folder) catch e { fail cannot_start("{e}") })
     else fail Stop { exit: :unfinished, message: "another run is shipping" }
 
-  var session = shipping.Session(folder, prices, depot, read_ledger(folder))
-  session.run() catch e {
+  var session = shipping.Session(folder, prices, servers, read_ledger(folder))
+  session.run(timing.wait, timing.poll) catch e {
     fail Stop { exit: :unfinished, message: "can't save the ledger: {e}" }
   }
 
-  problems = session.problems()
-  for problem in problems { io.print_error("consolidate: {problem}") }
-  if session.needs_person() {
-    :needs_person
-  } else if problems.is_empty() {
-    :done
-  } else {
-    :unfinished
-  }
+  for problem in session.problems() { io.print_error("consolidate: {problem}") }
+  if session.needs_person() { return :needs_person }
+  if session.has_work_left() { :unfinished } else { :done }
 }
 
 fn run(options: Options) -> Exit {
   folder: Path = options.data?.path() else "data"
   match options.command {
     :plan => preview(folder, read_tariff(options))
-    :ship => ship(folder, read_tariff(options))
+    :ship(timing) => ship(folder, read_tariff(options), timing)
   }
 }
 

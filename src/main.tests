@@ -1,7 +1,7 @@
 // These tests run the real main against fake servers, on a simulated machine.
 import server/scenarios {
-  Behavior, CommandResult, PeerResponse, Peers, peer_address, read_file, run_command, set_peer,
-  set_peer_behavior, write_file,
+  Behavior, CommandResult, PeerResponse, Peers, checkpoint, peer_address, read_file, run_command,
+  set_peer, set_peer_behavior, wait, write_file,
 }
 import ./parcel { Parcel }
 import ./samples { prices, sample }
@@ -14,6 +14,8 @@ fn with_shop(parcels: [Parcel], story: fn()) {
   variables: [Str] = [
     "WAREHOUSE_URL={peer_address("warehouse")}",
     "WAREHOUSE_TOKEN=warehouse-token",
+    "CARRIER_URL={peer_address("carrier")}",
+    "CARRIER_TOKEN=carrier-token",
   ]
   tariff_json = json.encode(prices)
   files: [(Str, [u8])] = [("tariff.json", tariff_json)]
@@ -114,7 +116,7 @@ test "a server that doesn't answer isn't asked about every box, but one that fai
     each((PeerResponse.stall, 12), (PeerResponse.drop, 12), (PeerResponse.status(500), 0))
   with_shop(shelf, () => {
     set_peer_behavior("warehouse", Behavior { path: "/repacks", response })
-    run = run_command("ship")
+    run = run_command("ship --wait 0s")
     expect run.exit_code == 3 and run.stderr.count("didn't try to order") == untried
   })
 }
@@ -140,5 +142,54 @@ test "a damaged ledger is left alone, and nothing is ordered" {
     run = run_command("ship")
     expect run.exit_code == 2 and run.stderr.contains("ledger.json is damaged")
     expect read_file("data/ledger.json") == `{"boxes":` and ordered().is_empty()
+  })
+}
+
+// ## Labels
+
+test "ship waits for each box's measurements, and buys it one label" {
+  with_shop([sample("P1", 2000), sample("P2", 1000), sample("P3", 4000, sea_only: true)], () => {
+    expect run_command("ship").exit_code == 0
+    expect Peers.labels.values().map(label => label.grams).sorted() == [3400, 4400]
+
+    Peers.send_off()
+    expect run_command("ship").exit_code == 0
+    expect Peers.departures() == ["air P1+P2", "sea P3"] and Peers.labels.size == 2
+  })
+}
+
+test "when the wait is up, a later run carries on" {
+  with_shop([sample("P1", 2000)], () => {
+    start = Clock.now()
+    expect run_command("ship --wait 20s --poll 1h").exit_code == 3
+    expect 20s <= Clock.now() - start < 21s and Peers.labels.is_empty()
+
+    wait(1h)
+    expect run_command("ship --wait 0s").exit_code == 0 and Peers.labels.size == 1
+    expect run_command("ship --poll 0s").exit_code == 2
+  })
+}
+
+test "a label whose reply is lost or unreadable isn't bought again" {
+  behavior = each(Behavior { delay: 20s }, Behavior { body: "<html>" })
+  with_shop([sample("P1", 2000)], () => {
+    set_peer_behavior("carrier", behavior)
+    run = run_command("ship --wait 3m")
+    expect run.exit_code == 3 and run.stderr.contains("can't buy a label for box B-")
+
+    set_peer("carrier", :ok)
+    expect run_command("ship").exit_code == 0 and Peers.labels.size == 1
+  })
+}
+
+test "a label that the carrier refuses doesn't hold up the other boxes" {
+  with_shop([Parcel { ..sample("P1", 2000), island: "Atlantis" }, sample("P2", 1000)], () => {
+    since = checkpoint()
+    run = run_command("ship")
+    expect run.exit_code == 1 and run.stderr.contains("422")
+    expect since.outgoing_calls("PUT /labels").size == 2
+
+    Peers.send_off()
+    expect Peers.departures() == ["air P2"]
   })
 }

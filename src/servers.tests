@@ -1,25 +1,50 @@
-// A fake warehouse that follows API.md.
+// A fake warehouse and a fake carrier that follow API.md. The rules in NOTES.md are checked here,
+// at every call and as each box leaves.
 import json { Json }
 import server/scenarios { FakeResponse, PeerRequest, Peers }
-import ./parcel { Parcel }
+import ./parcel { Dimensions, Parcel }
 
 // A repacking order, as the warehouse sees it.
-pub data Job { ordered: List<Text> }
+pub data Job {
+  ordered: List<Text>,
+  packed_at: Moment,
+  revision: Int = 1,
+  tracking: Text? = none,
+  state: JobState = :open,
+}
 
-pub shared type Servers { pub parcels: Map<Text, Parcel> = Map(), pub jobs: Map<Text, Job> = Map() }
+pub type JobState = open | departed
 
-pub fn Servers.receive(edit self, parcel: Parcel) { @parcels[parcel.id] = parcel }
+pub data Sold is Json {
+  box: Text,
+  service: Text,
+  recipient: Text,
+  island: Text,
+  grams: Int,
+  cm: Dimensions,
+}
+
+pub shared type Servers {
+  pub parcels: Map<Text, Parcel> = Map(),
+  pub jobs: Map<Text, Job> = Map(),
+  pub labels: Map<Text, Sold> = Map(),  // The key is the reference.
+}
 
 pub Servers is Peers {
   fn respond(edit self, request: PeerRequest) -> FakeResponse {
     expect request.header("authorization") == "Bearer {request.peer}-token"
     match request.route {
       ["GET", "parcels"] => @list_shelf()
-      ["PUT", "repacks", box] => @take_order(box, request.body)
+      ["PUT", "repacks", box] => @take_order(box, request)
+      ["GET", "repacks", box] => FakeResponse { body: @describe(@jobs[box], request.at) }
+      ["PUT", "repacks", box, "label"] => @attach(box, request)
+      ["PUT", "labels", reference] => @sell(reference, request)
       else => FakeResponse { status: 404 }
     }
   }
 }
+
+// ## The warehouse
 
 fn Servers.is_boxed(self, parcel: Str) -> Bool { @jobs.any((_, job) => job.ordered.has(parcel)) }
 
@@ -30,8 +55,8 @@ fn Servers.list_shelf(self) -> FakeResponse {
 
 data OrderBody is Json { parcels: List<Text> }
 
-fn Servers.take_order(edit self, box: Str, body: Str) -> FakeResponse {
-  OrderBody { parcels } = json.try_decode<OrderBody>(body) else panic("a bad order")
+fn Servers.take_order(edit self, box: Str, request: PeerRequest) -> FakeResponse {
+  OrderBody { parcels } = json.try_decode<OrderBody>(request.body) else panic("a bad order")
   if @jobs.get(box) is some(job) {
     expect job.ordered == parcels
     return FakeResponse {}
@@ -39,6 +64,88 @@ fn Servers.take_order(edit self, box: Str, body: Str) -> FakeResponse {
 
   // Every parcel belongs to at most one box, and never to another customer's.
   expect parcels.all(id => not @is_boxed(id) and @parcels[id].owner == @parcels[parcels[0]].owner)
-  @jobs[box] = Job { ordered: parcels }
+  @jobs[box] = Job { ordered: parcels, packed_at: request.at + 1m }
   FakeResponse { status: 201 }
+}
+
+// The carton weighs 400 g, and the parcels are stacked in it.
+fn Servers.weigh(self, job: Job) -> Int { 400 + job.ordered.sum(id => @parcels[id].grams) }
+
+fn measure(job: Job) -> Dimensions {
+  Dimensions { length: 20, width: 10, height: 10 * job.ordered.size }
+}
+
+fn Servers.describe(self, job: Job, now: Moment) -> Text {
+  if job.state is not :open { return json.object().put("state", job.state.name).finish() }
+  if now < job.packed_at { return `{"state":"working"}` }
+
+  json.object()
+    .put("state", "packed")
+    .put("revision", job.revision)
+    .put("parcels", job.ordered.map(id => @parcels[id]))
+    .put("grams", @weigh(job))
+    .put("cm", measure(job))
+    .finish()
+}
+
+fn Servers.attach(edit self, box: Str, request: PeerRequest) -> FakeResponse {
+  edit job = @jobs[box]
+  if job.state is not :open or job.revision != request.int_at("revision") {
+    return FakeResponse { status: 409 }
+  }
+
+  job.tracking = request.text_at("tracking")
+  FakeResponse {}
+}
+
+// ## The carrier
+
+fn Servers.sell(edit self, reference: Str, request: PeerRequest) -> FakeResponse {
+  label = json.try_decode<Sold>(request.body) else panic("a bad label order")
+  if label.island == "Atlantis" { return FakeResponse { status: 422 } }
+  if @labels.get(reference) is some(earlier) {
+    expect earlier == label
+  } else {
+    // A box has at most one label, and none if it's overweight.
+    expect not @labels.any((_, other) => other.box == label.box)
+    expect label.grams <= if label.service == "air" { 30_000 } else { 70_000 }
+    @labels[reference] = label
+  }
+
+  FakeResponse {
+    body: json.object()
+      .put("tracking", "T/{reference}")
+      .put("cents", 1000 + label.grams / 10)
+      .finish(),
+  }
+}
+
+fn Servers.label_on(self, job: Job) -> Sold? { @labels[(try job.tracking).trim_prefix("T/")] }
+
+// ## What tests make happen
+
+pub fn Servers.receive(edit self, parcel: Parcel) { @parcels[parcel.id] = parcel }
+
+// Every box that has a label leaves.
+pub fn Servers.send_off(edit self) {
+  for box in @jobs.keys() {
+    job = copy @jobs[box]
+    if job.state is not :open { continue }
+    label = @label_on(job) else continue
+    expect label.box == box and label.grams == @weigh(job) and label.cm == measure(job)
+    for id in job.ordered {
+      expect label.recipient == @parcels[id].owner and label.island == @parcels[id].island
+      expect label.service == "sea" or not @parcels[id].sea_only  // A marked parcel never flies.
+    }
+
+    @jobs[box].state = :departed
+  }
+}
+
+// Describes the boxes that have left, as in "air P1+P2".
+pub fn Servers.departures(self) -> List<Text> {
+  gone = @jobs.values().filter(job => job.state is :departed)
+  gone
+    .map(job => "{@label_on(job)?.service else "unlabeled"} {job.ordered.sorted().join("+")}")
+    .sorted()
 }

@@ -3,8 +3,10 @@
 // The ledger is saved before each batch of calls, and each call can be repeated. So a run can be
 // killed anywhere, and the next one carries on.
 import codec
+import error
 import tasks
-import ./box { Box, BoxId, Stage }
+import ./box { Box, BoxId, LeftUnlabeled, Stage }
+import ./carrier { Carrier }
 import ./ledger { Ledger }
 import ./orders
 import ./plan { Item }
@@ -16,22 +18,41 @@ import ./warehouse { Warehouse }
 
 const calls_at_once = 8
 
-table Step | action: Str {
-  order    | "order"
+pub data Servers { warehouse: Warehouse, carrier: Carrier }
+
+table Step      | action: Str {
+  order         | "order"
+  check_packing | "check"
+  buy           | "buy a label for"
+  attach        | "attach the label to"
+  check_labeled | "check"
 }
 
 table is_due(step: Step, stage: Stage) -> Bool {
-  :order | :ordering => true
-  _      | _         => false
+  :order         | :ordering        => true
+  :check_packing | :packing         => true
+  :buy           | :buying(_)       => true
+  :attach        | :attaching(_, _) => true
+  :check_labeled | :buying(_) or :attaching(_, _) or :ready(_, _) => true
+  _              | _                => false
 }
 
 // Makes the step's call, and returns the box as it stands afterward.
-fn advance(take box: Box, step: Step, depot: Warehouse) -> Box {
-  match step {
-    :order => {
-      depot.order(box.id, box.plan.parcel_ids())
+fn advance(take box: Box, step: Step, servers: Servers) -> Box {
+  match (step, copy box.stage) {
+    (:order, :ordering) => {
+      servers.warehouse.order(box.id, box.plan.parcel_ids())
       box.note_ordered()
     }
+    (:check_packing | :check_labeled, _) => box.hear(servers.warehouse.repack(box.id), Clock.now())
+    (:buy, :buying(label)) => box.note_bought(servers.carrier.buy(box.id, box.plan, label))
+    (:attach, :attaching(label, purchase)) => {
+      // If the box has just changed, the next check says how.
+      if servers.warehouse.attach(box.id, label.packed.revision, purchase.tracking) {
+        box.note_attached()
+      }
+    }
+    else => panic("the step isn't due")
   }
 
   box
@@ -39,17 +60,24 @@ fn advance(take box: Box, step: Step, depot: Warehouse) -> Box {
 
 type Outcome = advanced(Box) | stuck(BoxId, Trouble)
 
-fn attempt(box: Box, step: Step, depot: Warehouse) -> Outcome {
-  :advanced(advance(box, step, depot) catch e {
-    return :stuck(box.id, remote.trouble("{step.action} box {box.id}", e))
-  })
+fn attempt(box: Box, step: Step, servers: Servers) -> Outcome {
+  advanced = advance(box, step, servers) catch e {
+    trouble = match e {
+      error.Error(failure) => remote.trouble("{step.action} box {box.id}", failure)
+      LeftUnlabeled(_) => Trouble { cause: :refused, message: "box {box.id} left without a label" }
+    }
+
+    return :stuck(box.id, trouble)
+  }
+
+  :advanced(advanced)
 }
 
 // Gives up once a whole batch has gone unanswered, and doesn't wait out a timeout for every box.
-fn attempt_all(boxes: [Box], step: Step, depot: Warehouse) -> List<Outcome> {
+fn attempt_all(boxes: [Box], step: Step, servers: Servers) -> List<Outcome> {
   var outcomes = List<Outcome>()
   for batch in boxes.chunks(calls_at_once) {
-    answers = tasks.map(batch, box => attempt(box, step, depot))
+    answers = tasks.map(batch, box => attempt(box, step, servers))
     outcomes.extend(answers)
     if answers.all(answer => answer is :stuck(_, Trouble { cause: :silent, .. })) { break }
   }
@@ -65,22 +93,46 @@ fn attempt_all(boxes: [Box], step: Step, depot: Warehouse) -> List<Outcome> {
 pub type Session {
   folder: Path,
   prices: Tariff,
-  depot: Warehouse,
+  servers: Servers,
   pub readonly book: Ledger,
   stuck: Map<BoxId, Trouble> = Map(),
   shelf_trouble: Trouble? = none,
   too_heavy: List<Item> = [],
 }
 
-pub fn Session.new(folder: Path, prices: Tariff, depot: Warehouse, take book: Ledger) -> Session {
-  Session { folder, prices, depot, book }
+pub fn Session.new(folder: Path, prices: Tariff, servers: Servers, take book: Ledger) -> Session {
+  Session { folder, prices, servers, book }
 }
 
-// Fails only if the ledger can't be saved.
-pub fn Session.run(edit self) {
+// Works in rounds, until there's nothing to wait for or `wait` is up. Fails only if the ledger
+// can't be saved.
+pub fn Session.run(edit self, wait: Duration, poll: Duration) {
+  start = Clock.monotonic()
+  loop {
+    @run_round()
+    left = wait - (Clock.monotonic() - start)
+    if not @has_work_left() or left <= 0s { return }
+    if tasks.sleep(min(poll, left)) is not :woke { return }
+  }
+}
+
+fn Session.run_round(edit self) {
+  @stuck.retain((_, trouble) => trouble.cause is :refused)
+  @shelf_trouble = none
+
+  @perform(:check_labeled)
+  @perform(:check_packing)
   @draft_boxes()
   @perform(:order)
+  @perform(:buy)
+  @perform(:attach)
   store.save(@folder, @book)
+}
+
+// Says whether another round could get further.
+pub fn Session.has_work_left(self) -> Bool {
+  @book.boxes.any((id, box) => not box.is_settled() and not @stuck.has(id))
+    or @troubles().any(trouble => trouble.cause is not :refused)
 }
 
 fn Session.perform(edit self, step: Step) {
@@ -91,7 +143,7 @@ fn Session.perform(edit self, step: Step) {
   if due.is_empty() { return }
 
   store.save(@folder, @book)
-  for outcome in attempt_all(due, step, @depot) {
+  for outcome in attempt_all(due, step, @servers) {
     match outcome {
       :advanced(box) => @book.update(box)
       :stuck(id, trouble) => @stuck[id] = trouble
@@ -100,7 +152,7 @@ fn Session.perform(edit self, step: Step) {
 }
 
 fn Session.draft_boxes(edit self) {
-  shelf = @depot.shelf() catch e {
+  shelf = @servers.warehouse.shelf() catch e {
     @shelf_trouble = remote.trouble("list the parcels", e)
     return
   }

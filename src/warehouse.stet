@@ -6,6 +6,7 @@ import web
 import ./box { BoxId }
 import ./parcel { Parcel, ParcelId }
 import ./remote
+import ./repack { Repack }
 
 pub type Warehouse { api: web.Client }
 
@@ -36,4 +37,19 @@ data RepackOrder is Json { parcels: List<ParcelId> }
 pub fn Warehouse.order(self, box: BoxId, parcels: [ParcelId]) {
   body = json.encode(RepackOrder { parcels })
   _ = @api.request("/repacks/{box}", web.Request { method: "PUT", body: :json(body) })
+}
+
+pub fn Warehouse.repack(self, box: BoxId) -> Repack { @api.get_json<Repack>("/repacks/{box}") }
+
+data Attachment is Json { revision: Size, tracking: Text }
+
+// Lets the box leave with this label. Returns false if the box has changed since that revision.
+pub fn Warehouse.attach(self, box: BoxId, revision: Size, tracking: Str) -> Bool {
+  call = web.Request { method: "PUT", body: :json(json.encode(Attachment { revision, tracking })) }
+  _ = @api.request("/repacks/{box}/label", call) catch e {
+    if e.code == "409" { return false }
+    fail e
+  }
+
+  true
 }
