@@ -38,8 +38,10 @@ pub fn Box.new(id: BoxId, order: OrderNumber, plan: Plan) -> Box { Box { id, ord
 
 pub fn Box.is_unpacked(self) -> Bool { @stage is :unpacked(_) }
 
+pub fn Box.is_closed(self) -> Bool { @stage is :departed(_, _) | :unpacked(_) }
+
 // Says whether this program has nothing left to do for the box, unless the box changes.
-pub fn Box.is_settled(self) -> Bool { @stage is :ready(_, _) | :departed(_, _) | :unpacked(_) }
+pub fn Box.is_settled(self) -> Bool { @is_closed() or @stage is :ready(_, _) }
 
 pub fn Box.holds(self, parcel: Str) -> Bool {
   not @is_unpacked() and @plan.items.any(item => item.parcel.id == parcel)

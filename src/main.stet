@@ -6,7 +6,7 @@ import settings
 import system
 import ./carrier
 import ./ledger { Ledger }
-import ./orders
+import ./orders { Order }
 import ./report
 import ./shipping
 import ./store
@@ -21,8 +21,9 @@ data Options {
 }
 
 type Command =
-  | plan          // show the boxes that are due, and order nothing
-  | ship(Timing)  // order the boxes that are due, and label those that are packed
+  | plan                  // show the boxes that are due, and order nothing
+  | ship(Timing)          // order the boxes that are due, and label those that are packed
+  | status(owner: Text?)  // show every order, or one customer's
 
 data Timing is cli.Cli {
   wait: Duration = 30m,  // how long to wait for the warehouse
@@ -60,6 +61,10 @@ fn print(text: Str) {
   }
 }
 
+fn print_orders(book: Ledger, is_wanted: fn(Order) -> Bool) {
+  print(orders.all_in(book).filter(is_wanted).map(order => report.statement(order)).join("\n"))
+}
+
 fn preview(folder: Path, prices: Tariff) -> Exit {
   book = read_ledger(folder)
   depot = warehouse.from_env() catch e { fail cannot_start("{e}") }
@@ -83,11 +88,15 @@ fn ship(folder: Path, prices: Tariff, timing: Timing) -> Exit {
   _lock = (store.lock(folder) catch e { fail cannot_start("{e}") })
     else fail Stop { exit: :unfinished, message: "another run is shipping" }
 
-  var session = shipping.Session(folder, prices, servers, read_ledger(folder))
+  book = read_ledger(folder)
+  closed_earlier =
+    Set.of(orders.all_in(book).filter(order => not order.is_open()).map(order => order.number))
+  var session = shipping.Session(folder, prices, servers, book)
   session.run(timing.wait, timing.poll) catch e {
     fail Stop { exit: :unfinished, message: "can't save the ledger: {e}" }
   }
 
+  print_orders(session.book, order => not closed_earlier.has(order.number))
   for problem in session.problems() { io.print_error("consolidate: {problem}") }
   if session.needs_person() { return :needs_person }
   if session.has_work_left() { :unfinished } else { :done }
@@ -98,6 +107,10 @@ fn run(options: Options) -> Exit {
   match options.command {
     :plan => preview(folder, read_tariff(options))
     :ship(timing) => ship(folder, read_tariff(options), timing)
+    :status(owner) => {
+      print_orders(read_ledger(folder), order => owner is none or owner == order.owner)
+      :done
+    }
   }
 }
 

@@ -123,11 +123,9 @@ test "a server that doesn't answer isn't asked about every box, but one that fai
 
 test "a wrong token or a parcel that can't be shipped needs a person" {
   with_shop([sample("P1", 80_000), sample("P2", 1000)], () => {
-    expect run_command("ship") == CommandResult {
-      exit_code: 1,
-      stderr: "consolidate: P1 for ann is too heavy to ship, at 80 kg\n",
-    }
-
+    heavy = run_command("ship")
+    expect heavy.exit_code == 1 and heavy.stdout.starts_with("Order 1 for ann, to Grenada: $17.00,")
+    expect heavy.stderr == "consolidate: P1 for ann is too heavy to ship, at 80 kg\n"
     expect ordered() == ["P2"]
 
     set_peer("warehouse", :status(401))
@@ -191,5 +189,66 @@ test "a label that the carrier refuses doesn't hold up the other boxes" {
 
     Peers.send_off()
     expect Peers.departures() == ["air P2"]
+  })
+}
+
+// ## Reports
+
+// Runs a command, and returns its output with the boxes' random ids replaced by B1, B2 and so on.
+fn printed(arguments: Str, exit_code: Int = 0) -> Text {
+  run = run_command(arguments)
+  expect run.exit_code == exit_code
+  ids = Set.of(run.stdout.words().filter(word => word.starts_with("B-")).map(word => copy word))
+  var text = copy run.stdout
+  for i, id in ids.keys() { text = text.replace(id, "B{i + 1}") }
+  text.trim_end()
+}
+
+test "ship reports the quote, and then the charge for the box as it was measured" {
+  with_shop([sample("P1", 1550), sample("P2", 2000, "bob")], () => {
+    expect printed("ship --wait 0s", exit_code: 3) == """
+      Order 1 for ann, to Grenada: $21.50, as quoted
+        B1 by air: P1
+          about $21.50 for 3 kg; being packed
+
+      Order 2 for bob, to Grenada: $21.50, as quoted
+        B2 by air: P2
+          about $21.50 for 3 kg; being packed
+      """
+    expect printed("ship") == """
+      Order 1 for ann, to Grenada: $17.00, revised from $21.50
+        B1 by air: P1
+          $17.00 for 2 kg; ready to leave with label T/B1-1 (cost $11.95)
+
+      Order 2 for bob, to Grenada: $21.50, as quoted
+        B2 by air: P2
+          $21.50 for 3 kg; ready to leave with label T/B2-1 (cost $12.40)
+      """
+  })
+}
+
+test "once an order has left, only status shows it, and that needs no server" {
+  with_shop([sample("P1", 2000), sample("P2", 2000, "bob")], () => {
+    expect printed("status") == ""
+    _ = printed("ship")
+    Peers.send_off()
+    expect printed("ship").count("left with label") == 2
+    expect printed("ship") == ""
+
+    set_peer("warehouse", :down, optional: true)
+    expect printed("status").count("Order") == 2
+    expect printed("status bob") == """
+      Order 2 for bob, to Grenada: $21.50, as quoted
+        B1 by air: P2
+          $21.50 for 3 kg; left with label T/B1-1 (cost $12.40)
+      """
+  })
+}
+
+test "a new tariff doesn't change the price of a box that's been ordered" {
+  with_shop([sample("P1", 2000)], () => {
+    _ = printed("ship --wait 0s", exit_code: 3)
+    write_file("tariff.json", json.encode(prices).replace("4.50", "9.00"))
+    expect printed("ship").contains("$21.50, as quoted")
   })
 }

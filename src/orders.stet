@@ -1,9 +1,10 @@
-// Turns the shelf into orders. An order is the boxes that were quoted to a customer together.
-import ./box { OrderNumber }
+// Turns the shelf into orders, and adds up their charges. An order is the boxes that were quoted to
+// a customer together.
+import ./box { Box, OrderNumber }
 import ./ledger { Ledger }
-import ./parcel { Parcel }
+import ./parcel { Name, Parcel }
 import ./plan { Item, Plan }
-import ./tariff { Tariff }
+import ./tariff { Tariff, Usd }
 
 // A box that's yet to be entered in the ledger.
 pub data Draft { order: OrderNumber, plan: Plan }
@@ -27,4 +28,26 @@ fn number_orders(plans: [Plan], after: OrderNumber) -> List<Draft> {
   }
 
   drafts
+}
+
+pub data Order { number: OrderNumber, owner: Name, island: Name, boxes: List<Box> }
+
+// Lists the orders, oldest first.
+pub fn all_in(book: Ledger) -> List<Order> {
+  var found = Map<OrderNumber, Order>()
+  for _, box in book.boxes {
+    empty = Order { number: box.order, owner: box.plan.owner, island: box.plan.island, boxes: [] }
+    found.get_or_insert(box.order, empty).boxes.push(box)
+  }
+
+  found.values()
+}
+
+pub fn Order.is_open(self) -> Bool { @boxes.any(box => not box.is_closed()) }
+
+// What the customer was to pay, before anything had been packed.
+pub fn Order.quote(self) -> Usd { @boxes.sum(box => box.plan.estimate().amount) }
+
+pub fn Order.total(self) -> Usd {
+  @boxes.filter_map(box => box.charge()).sum(charge => charge.amount)
 }

@@ -1,7 +1,9 @@
 // The text that the commands print.
-import ./orders { Proposal }
+import ./box { Box, Purchase }
+import ./orders { Order, Proposal }
 import ./parcel { Grams }
 import ./plan { Item, Plan }
+import ./repack { Findings }
 import ./tariff { Charge, Usd }
 
 fn dollars(amount: Usd) -> Text { "${amount.text().with_commas()}" }
@@ -31,6 +33,49 @@ pub fn preview(proposal: Proposal) -> Text {
 
   boxes = proposal.drafts.size.with_noun("box", "boxes")
   text + "{boxes} to order, {proposal.not_due.size.with_noun("parcel", "parcels")} not due yet.\n"
+}
+
+// An order's charges, and how far each of its boxes has got.
+pub fn statement(order: Order) -> Text {
+  (quote, total) = (order.quote(), order.total())
+  change = if total == quote { "as quoted" } else { "revised from {dollars(quote)}" }
+  var text =
+    "Order {order.number} for {order.owner}, to {order.island}: {dollars(total)}, {change}\n"
+  for box in order.boxes {
+    text.add("  {box.id} {contents(box.plan)}\n    {box_charge(box)}; {progress(box)}\n")
+  }
+
+  text
+}
+
+fn box_charge(box: Box) -> Text {
+  charge = box.charge() else return "no charge"
+  if box.label() is none { "about {billed(charge)}" } else { billed(charge) }
+}
+
+fn progress(box: Box) -> Text {
+  match box.stage {
+    :ordering => "the warehouse hasn't confirmed the order"
+    :packing => "being packed"
+    :buying(_) => "the carrier hasn't confirmed its label"
+    :attaching(_, purchase) => "{label(purchase)} isn't on it yet"
+    :ready(_, purchase) => "ready to leave with {label(purchase)}"
+    :departed(_, purchase) => "left with {label(purchase)}"
+    :unpacking(findings) => "to be unpacked, because {reasons(findings)}"
+    :unpacked(findings) => "unpacked, because {reasons(findings)}"
+  }
+}
+
+fn label(purchase: Purchase) -> Text {
+  "label {purchase.tracking} (cost {dollars(Usd.units(purchase.cents))})"
+}
+
+fn reasons(findings: Findings) -> Text {
+  var found = findings.missing.map(id => "{id} was missing")
+    + findings.strays.map(id => "{id} didn't belong in it")
+    + findings.grounded.map(id => "{id} was marked for sea freight")
+  if findings.overweight is some(grams) { found.push("it was overweight at {kilograms(grams)}") }
+  if found.is_empty() { "the warehouse canceled it" } else { found.join(" and ") }
 }
 
 expect kilograms(30_000) == "30 kg" and kilograms(1_050) == "1.05 kg"
