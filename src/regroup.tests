@@ -1,0 +1,53 @@
+import ./samples { plan_of, prices, sample, today }
+
+fn weights_after(parcels: [Parcel], findings: Findings) -> List<Grams> {
+  parcels.map(parcel => revise(parcel, plan_of(parcels), findings).grams)
+}
+
+fn overweight(grams: Grams) -> Findings { Findings { at: today(), overweight: grams } }
+
+test "an overweight box's weight is shared in proportion, up to what a box can hold" {
+  parcels = [sample("a", 20_000), sample("b", 5_000)]
+  expect weights_after(parcels, overweight(30_500)) == [24_000, 6_000]
+  expect weights_after(parcels, overweight(50_500)) == [29_500, 10_000]
+  expect weights_after([sample("a", 20_000)], overweight(50_500)) == [50_000]
+}
+
+test "a weight says nothing of the parcels if the wrong ones were weighed" {
+  expect weights_after([sample("a", 20_000)], Findings { ..overweight(50_500), strays: ["x"] })
+    == [20_000]
+}
+
+type Light = Int where 1 <= it <= 5_900
+type Few = List<Light> where 1 <= it.size <= 5
+type Over = Int where 30_000 < it <= 1_000_000_000
+
+test "the box that was overweight is never planned again" (weights: Few, measured: Over) {
+  var parcels = List<Parcel>()
+  for i, grams in weights { parcels.push(sample("p{i}", grams)) }
+  items = parcels.map(parcel => revise(parcel, plan_of(parcels), overweight(measured)))
+  grouping = plan.pack(items, prices)
+  expect not grouping.plans.any(box => box.mode is :air and box.items.size == parcels.size)
+  expect parcels.size == 1
+    or grouping.plans.all(box => box.mode is :air) and grouping.too_heavy.is_empty()
+}
+
+test "the shelf is believed about a new weight, but not about a mark that's gone" {
+  findings = Findings { ..overweight(90_000), grounded: ["a"] }
+  item = revise(sample("a", 3_000), plan_of([sample("a", 2_000)]), findings)
+  expect item.grams == 3_000 and item.parcel.sea_only
+  expect revise(sample("a", 3_000), plan_of([item.parcel]), Findings {
+    at: today(),
+  }).parcel.sea_only
+}
+
+test "a parcel leaves its order if it was missing, or has another owner or island" {
+  (parcel, at) = (sample("a", 1000), today())
+  box = plan_of([parcel])
+  lost = Findings { at, missing: ["a"] }
+  expect fate(parcel, box, Findings { at }, at) is :same_order(_)
+  expect fate(parcel, box, lost, at + 24h - 1ms) is :too_soon(_)
+  expect fate(parcel, box, lost, at + 24h) is :new_order(_)
+  expect fate(Parcel { ..parcel, owner: "bob" }, box, Findings { at }, at) is :new_order(_)
+  expect fate(Parcel { ..parcel, island: "Nevis" }, box, Findings { at }, at) is :new_order(_)
+}
