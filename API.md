@@ -32,6 +32,9 @@ marks change, the warehouse raises the revision and takes the label off.
 Puts a label on the box: `{"revision": 1, "tracking": "T1"}`. Answers 409 unless the box is packed
 and that's its revision.
 
+### `DELETE /repacks/BOX`
+Cancels the box. Once it answers, the parcels that were in it are listed again. A repeat succeeds.
+
 ## The carrier
 ### `PUT /labels/REFERENCE`
 Buys a label, and answers `{"tracking": "T1", "cents": 1850}`. **The carrier charges once for each

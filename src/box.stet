@@ -27,6 +27,7 @@ pub type Stage =
 pub type Box {
   pub readonly id: BoxId,
   pub readonly order: OrderNumber,
+  pub readonly is_regrouped: Bool,  // It wasn't in the order's quote, but replaces a box that was.
   pub readonly plan: Plan,
   pub readonly stage: Stage = :ordering,
 }
@@ -34,7 +35,9 @@ pub type Box {
 
 pub Box is Json
 
-pub fn Box.new(id: BoxId, order: OrderNumber, plan: Plan) -> Box { Box { id, order, plan } }
+pub fn Box.new(id: BoxId, order: OrderNumber, plan: Plan, is_regrouped: Bool = false) -> Box {
+  Box { id, order, is_regrouped, plan }
+}
 
 pub fn Box.is_unpacked(self) -> Bool { @stage is :unpacked(_) }
 

@@ -89,14 +89,13 @@ fn ship(folder: Path, prices: Tariff, timing: Timing) -> Exit {
     else fail Stop { exit: :unfinished, message: "another run is shipping" }
 
   book = read_ledger(folder)
-  closed_earlier =
-    Set.of(orders.all_in(book).filter(order => not order.is_open()).map(order => order.number))
+  closed_earlier = Set.of(book.boxes.keys().filter(id => book.boxes[id].is_closed()))
   var session = shipping.Session(folder, prices, servers, book)
   session.run(timing.wait, timing.poll) catch e {
     fail Stop { exit: :unfinished, message: "can't save the ledger: {e}" }
   }
 
-  print_orders(session.book, order => not closed_earlier.has(order.number))
+  print_orders(session.book, order => order.boxes.any(box => not closed_earlier.has(box.id)))
   for problem in session.problems() { io.print_error("consolidate: {problem}") }
   if session.needs_person() { return :needs_person }
   if session.has_work_left() { :unfinished } else { :done }

@@ -252,3 +252,85 @@ test "a new tariff doesn't change the price of a box that's been ordered" {
     expect printed("ship").contains("$21.50, as quoted")
   })
 }
+
+// ## Regrouping
+
+fn shipped() -> List<Text> {
+  Peers.send_off()
+  Peers.departures()
+}
+
+test "the others go without a missing parcel, which goes by itself once it's found" {
+  with_shop([sample("P1", 2000), sample("P2", 5000), sample("P3", 1000, days: 0)], () => {
+    Peers.discover("P2", :lost)
+    expect printed("ship") == """
+      Order 1 for ann, to Grenada: $26.00, revised from $48.50
+        B1 by air: P2, P1, P3
+          no charge; unpacked, because P2 was missing
+        B2 by air: P1, P3
+          $26.00 for 4 kg; ready to leave with label T/B2-1 (cost $13.40)
+        In no box, and not charged for: P2
+      """
+    expect shipped() == ["air P1+P3"]
+
+    Peers.discover("P2", :found)
+    wait(24h)
+    expect printed("ship").contains("Order 2 for ann, to Grenada: $35.00, as quoted")
+    expect shipped() == ["air P1+P3", "air P2"] and not printed("status").contains("In no box")
+  })
+}
+
+test "an overweight box is split" {
+  with_shop([sample("P1", 15_000), sample("P2", 10_000), sample("P3", 4_000)], () => {
+    Peers.discover("P2", :weighs(13_000))
+    expect printed("ship") == """
+      Order 1 for ann, to Grenada: $169.00, revised from $143.00
+        B1 by air: P1, P2, P3
+          no charge; unpacked, because it was overweight at 32.4 kg
+        B2 by air: P1, P2
+          $138.50 for 29 kg; ready to leave with label T/B2-1 (cost $38.40)
+        B3 by air: P3
+          $30.50 for 5 kg; ready to leave with label T/B3-1 (cost $14.40)
+      """
+  })
+}
+
+test "a parcel that's marked during repacking sails, and the others still fly" {
+  with_shop([sample("P1", 2000), sample("P2", 1000)], () => {
+    Peers.discover("P2", :marked)
+    expect printed("ship").contains("unpacked, because P2 was marked for sea freight")
+    expect shipped() == ["air P1", "sea P2"]
+  })
+}
+
+test "a parcel that's far heavier than listed is singled out, and sails if it can" {
+  (grams, exit_code, departures) =
+    each((45_000, 0, "air P1, air P3, sea P2"), (90_000, 1, "air P1, air P3"))
+  with_shop([sample("P1", 3000), sample("P2", 2000), sample("P3", 1000)], () => {
+    Peers.discover("P2", :weighs(grams))
+    expect run_command("ship").exit_code == exit_code
+    expect shipped().join(", ") == departures
+  })
+}
+
+test "a box that the warehouse cancels is ordered again" {
+  with_shop([sample("P1", 2000)], () => {
+    _ = printed("ship --wait 0s", exit_code: 3)
+    Peers.discover("P1", :box_canceled)
+    expect printed("ship").contains("unpacked, because the warehouse canceled it")
+    expect shipped() == ["air P1"]
+  })
+}
+
+test "parcels aren't regrouped until the warehouse has confirmed the unpacking" {
+  with_shop([sample("P1", 2000), sample("P2", 1000)], () => {
+    Peers.discover("P2", :lost)
+    Peers.fail_deletes(500)
+    expect printed("ship --wait 5m", exit_code: 3)
+      .contains("to be unpacked, because P2 was missing")
+    expect Peers.jobs.size == 1
+
+    Peers.fail_deletes(none)
+    expect run_command("ship").exit_code == 0 and shipped() == ["air P1"]
+  })
+}

@@ -45,6 +45,10 @@ pub fn statement(order: Order) -> Text {
     text.add("  {box.id} {contents(box.plan)}\n    {box_charge(box)}; {progress(box)}\n")
   }
 
+  if not order.left_out.is_empty() {
+    text.add("  In no box, and not charged for: {order.left_out.join(", ")}\n")
+  }
+
   text
 }
 

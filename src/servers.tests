@@ -2,7 +2,7 @@
 // at every call and as each box leaves.
 import json { Json }
 import server/scenarios { FakeResponse, PeerRequest, Peers }
-import ./parcel { Dimensions, Parcel }
+import ./parcel { Dimensions, Grams, Parcel }
 
 // A repacking order, as the warehouse sees it.
 pub data Job {
@@ -13,7 +13,7 @@ pub data Job {
   state: JobState = :open,
 }
 
-pub type JobState = open | departed
+pub type JobState = open | departed | canceled
 
 pub data Sold is Json {
   box: Text,
@@ -25,19 +25,28 @@ pub data Sold is Json {
 }
 
 pub shared type Servers {
+  // The shelf's list is never corrected. What's real only shows once a parcel is in a box.
   pub parcels: Map<Text, Parcel> = Map(),
+  pub real: Map<Text, Parcel> = Map(),
+  pub lost: Set<Text> = Set(),
   pub jobs: Map<Text, Job> = Map(),
   pub labels: Map<Text, Sold> = Map(),  // The key is the reference.
+  pub delete_status: Int? = none,
 }
 
 pub Servers is Peers {
   fn respond(edit self, request: PeerRequest) -> FakeResponse {
     expect request.header("authorization") == "Bearer {request.peer}-token"
+    if request.route[0] == "DELETE" and @delete_status is some(status) {
+      return FakeResponse { status }
+    }
+
     match request.route {
       ["GET", "parcels"] => @list_shelf()
       ["PUT", "repacks", box] => @take_order(box, request)
       ["GET", "repacks", box] => FakeResponse { body: @describe(@jobs[box], request.at) }
       ["PUT", "repacks", box, "label"] => @attach(box, request)
+      ["DELETE", "repacks", box] => @cancel(box)
       ["PUT", "labels", reference] => @sell(reference, request)
       else => FakeResponse { status: 404 }
     }
@@ -46,7 +55,9 @@ pub Servers is Peers {
 
 // ## The warehouse
 
-fn Servers.is_boxed(self, parcel: Str) -> Bool { @jobs.any((_, job) => job.ordered.has(parcel)) }
+fn Servers.is_boxed(self, parcel: Str) -> Bool {
+  @jobs.any((_, job) => job.state is not :canceled and job.ordered.has(parcel))
+}
 
 fn Servers.list_shelf(self) -> FakeResponse {
   shelf = @parcels.values().filter(parcel => not @is_boxed(parcel.id))
@@ -68,8 +79,14 @@ fn Servers.take_order(edit self, box: Str, request: PeerRequest) -> FakeResponse
   FakeResponse { status: 201 }
 }
 
+fn Servers.cancel(edit self, box: Str) -> FakeResponse {
+  expect @jobs[box].state is not :departed
+  @jobs[box].state = :canceled
+  FakeResponse { status: 204 }
+}
+
 // The carton weighs 400 g, and the parcels are stacked in it.
-fn Servers.weigh(self, job: Job) -> Int { 400 + job.ordered.sum(id => @parcels[id].grams) }
+fn Servers.weigh(self, job: Job) -> Int { 400 + job.ordered.sum(id => @real[id].grams) }
 
 fn measure(job: Job) -> Dimensions {
   Dimensions { length: 20, width: 10, height: 10 * job.ordered.size }
@@ -79,10 +96,15 @@ fn Servers.describe(self, job: Job, now: Moment) -> Text {
   if job.state is not :open { return json.object().put("state", job.state.name).finish() }
   if now < job.packed_at { return `{"state":"working"}` }
 
+  missing = job.ordered.filter(id => @lost.has(id))
+  if not missing.is_empty() {
+    return json.object().put("state", "short").put("missing", missing).finish()
+  }
+
   json.object()
     .put("state", "packed")
     .put("revision", job.revision)
-    .put("parcels", job.ordered.map(id => @parcels[id]))
+    .put("parcels", job.ordered.map(id => @real[id]))
     .put("grams", @weigh(job))
     .put("cm", measure(job))
     .finish()
@@ -124,7 +146,33 @@ fn Servers.label_on(self, job: Job) -> Sold? { @labels[(try job.tracking).trim_p
 
 // ## What tests make happen
 
-pub fn Servers.receive(edit self, parcel: Parcel) { @parcels[parcel.id] = parcel }
+pub fn Servers.receive(edit self, parcel: Parcel) {
+  @parcels[parcel.id] = parcel
+  @real[parcel.id] = parcel
+}
+
+// What the warehouse may discover about a parcel.
+pub type Surprise = lost | found | marked | weighs(Grams) | box_canceled
+
+pub fn Servers.discover(edit self, id: Str, surprise: Surprise) {
+  if @jobs.any((_, job) => job.state is :departed and job.ordered.has(id)) { return }
+  match surprise {
+    :lost => @lost.add(id)
+    :found => _ = @lost.swap_remove(id)
+    :marked => @real[id].sea_only = true
+    :weighs(grams) => @real[id].grams = grams
+    :box_canceled => {}
+  }
+
+  for _, edit job in @jobs {
+    if job.state is not :open or not job.ordered.has(id) { continue }
+    job.revision += 1
+    job.tracking = none
+    if surprise is :box_canceled { job.state = :canceled }
+  }
+}
+
+pub fn Servers.fail_deletes(edit self, status: Int?) { @delete_status = status }
 
 // Every box that has a label leaves.
 pub fn Servers.send_off(edit self) {
@@ -135,7 +183,8 @@ pub fn Servers.send_off(edit self) {
     expect label.box == box and label.grams == @weigh(job) and label.cm == measure(job)
     for id in job.ordered {
       expect label.recipient == @parcels[id].owner and label.island == @parcels[id].island
-      expect label.service == "sea" or not @parcels[id].sea_only  // A marked parcel never flies.
+      expect label.service == "sea" or not @real[id].sea_only  // A marked parcel never flies.
+      expect not @lost.has(id)
     }
 
     @jobs[box].state = :departed

@@ -23,6 +23,7 @@ pub data Servers { warehouse: Warehouse, carrier: Carrier }
 table Step      | action: Str {
   order         | "order"
   check_packing | "check"
+  unpack        | "unpack"
   buy           | "buy a label for"
   attach        | "attach the label to"
   check_labeled | "check"
@@ -31,6 +32,7 @@ table Step      | action: Str {
 table is_due(step: Step, stage: Stage) -> Bool {
   :order         | :ordering        => true
   :check_packing | :packing         => true
+  :unpack        | :unpacking(_)    => true
   :buy           | :buying(_)       => true
   :attach        | :attaching(_, _) => true
   :check_labeled | :buying(_) or :attaching(_, _) or :ready(_, _) => true
@@ -45,6 +47,10 @@ fn advance(take box: Box, step: Step, servers: Servers) -> Box {
       box.note_ordered()
     }
     (:check_packing | :check_labeled, _) => box.hear(servers.warehouse.repack(box.id), Clock.now())
+    (:unpack, :unpacking(_)) => {
+      servers.warehouse.unpack(box.id)
+      box.note_unpacked()
+    }
     (:buy, :buying(label)) => box.note_bought(servers.carrier.buy(box.id, box.plan, label))
     (:attach, :attaching(label, purchase)) => {
       // If the box has just changed, the next check says how.
@@ -122,6 +128,7 @@ fn Session.run_round(edit self) {
 
   @perform(:check_labeled)
   @perform(:check_packing)
+  @perform(:unpack)
   @draft_boxes()
   @perform(:order)
   @perform(:buy)
@@ -158,7 +165,10 @@ fn Session.draft_boxes(edit self) {
   }
 
   proposal = orders.propose(@book, shelf, @prices, Clock.now())
-  for draft in proposal.drafts { @book.add(Box(new_box_id(), draft.order, draft.plan)) }
+  for draft in proposal.drafts {
+    @book.add(Box(new_box_id(), draft.order, draft.plan, draft.is_regrouped))
+  }
+
   @too_heavy = proposal.too_heavy
 }
 

@@ -53,3 +53,8 @@ pub fn Warehouse.attach(self, box: BoxId, revision: Size, tracking: Str) -> Bool
 
   true
 }
+
+// Cancels the box, and puts its parcels back on the shelf.
+pub fn Warehouse.unpack(self, box: BoxId) {
+  _ = @api.request("/repacks/{box}", web.Request { method: "DELETE" })
+}
