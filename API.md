@@ -42,3 +42,9 @@ reference,** and answers a repeat with the same label, however much later it com
 
     {"box": "B-5f0c…", "service": "air", "recipient": "ann", "island": "Grenada", "grams": 3400,
      "cm": {"length": 20, "width": 10, "height": 20}}
+
+### `DELETE /labels/REFERENCE`
+Voids the label and refunds it. A repeat succeeds, and so does a call for a reference that was never
+bought. **Any later purchase with that reference is refused.** Answers 409 if the label has been used.
+
+For both servers, a 202 in reply to a `DELETE` counts as not done yet, and the call is repeated.

@@ -21,6 +21,7 @@ pub type Stage =
   | attaching(Label, Purchase)
   | ready(Label, Purchase)
   | departed(Label, Purchase)
+  | voiding(Label)
   | unpacking(Findings)
   | unpacked(Findings)
 
@@ -30,6 +31,7 @@ pub type Box {
   pub readonly is_regrouped: Bool,  // It wasn't in the order's quote, but replaces a box that was.
   pub readonly plan: Plan,
   pub readonly stage: Stage = :ordering,
+  pub readonly voided: List<Text> = [],  // The references of its earlier labels.
 }
   claim if @stage.label() is some(label) { label.packed.follows(@plan) }
 
@@ -56,6 +58,7 @@ pub fn Box.label(self) -> Label? { @stage.label() }
 fn Stage.label(self) -> Label? {
   match self {
     :buying(label) | :attaching(label, _) | :ready(label, _) | :departed(label, _) => label
+    :voiding(label) => label
     :ordering | :packing | :unpacking(_) | :unpacked(_) => none
   }
 }
@@ -81,12 +84,24 @@ pub fn Box.hear(edit self, repack: Repack, now: Moment) {
     (:attaching(label, purchase) | :ready(label, purchase), :departed) =>
       :departed(copy label, copy purchase)
     (:packing | :buying(_), :departed) => fail LeftUnlabeled {}
+    (:buying(label) | :attaching(label, _) | :ready(label, _), _) if @outdates(repack, label) =>
+      :voiding(copy label)
     (:packing, :packed(packed)) if packed.follows(@plan) =>
-      :buying(Label { reference: "{@id}-1", packed })
+      :buying(Label { reference: "{@id}-{@voided.size + 1}", packed })
     (:packing, :packed(packed)) => :unpacking(packed.findings(@plan, now))
     (:packing, :short(short)) => :unpacking(Findings { at: now, missing: short.missing })
     (:packing, :canceled) => :unpacking(Findings { at: now })
     else => return
+  }
+}
+
+// A label is only voided once the warehouse is holding its box, which could otherwise leave with
+// it. The exception is a mark that came with no new revision, since that parcel mustn't fly.
+fn Box.outdates(self, repack: Repack, label: Label) -> Bool {
+  match repack {
+    :packed(packed) => packed.revision > label.packed.revision or packed.would_fly_marked(@plan)
+    :short(_) | :canceled => true
+    :working | :departed => false
   }
 }
 
@@ -105,6 +120,13 @@ pub fn Box.note_bought(edit self, purchase: Purchase) {
 pub fn Box.note_attached(edit self) {
   :attaching(label, purchase) = @stage else panic("no label was being attached")
   @stage = :ready(label, purchase)
+}
+
+// The box goes back to waiting for the warehouse, whose next word decides on a new label.
+pub fn Box.note_voided(edit self) {
+  :voiding(label) = @stage else panic("no label was being voided")
+  @voided.push(label.reference)
+  @stage = :packing
 }
 
 pub fn Box.note_unpacked(edit self) {

@@ -51,3 +51,27 @@ test "a box can't have left without a label" {
   var box = being_packed()
   expect box.hear(:departed, today()) fails LeftUnlabeled {}
 }
+
+test "a label is voided when its box changes, and the next has a new reference" {
+  var box = labeled()
+  heavier = Repack.packed(packed("a b", grams: 9000, revision: 2))
+  box.hear(heavier, today())
+  box.hear(heavier, today())
+  expect box.stage is :voiding(Label { reference: "B-1", .. })
+
+  box.note_voided()
+  box.hear(heavier, today())
+  expect box.stage is :buying(Label { reference: "B-2", .. }) and box.charge()?.kg == 9
+}
+
+test "a label is kept while the warehouse may not be holding its box" {
+  var box = labeled()
+  box.hear(each(Repack.working, Repack.packed(packed("a b", grams: 9000, revision: 0))), today())
+  expect box == labeled()
+}
+
+test "a mark voids an air label, even if the revision stays the same" {
+  var box = labeled()
+  box.hear(:packed(packed("a b!")), today())
+  expect box.stage is :voiding(_)
+}

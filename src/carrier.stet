@@ -38,3 +38,7 @@ pub fn Carrier.buy(self, box: BoxId, plan: Plan, label: Label) -> Purchase {
   call = web.Request { method: "PUT", body: :json(body) }
   @api.request("/labels/{label.reference}", call).parse_json<Purchase>()
 }
+
+// Afterward the reference has no valid label and can't get one, even from a purchase that's still
+// on its way.
+pub fn Carrier.void(self, reference: Str) { remote.delete(@api, "/labels/{reference}") }

@@ -1,11 +1,11 @@
 // These tests run the real main against fake servers, on a simulated machine.
 import server/scenarios {
   Behavior, CommandResult, PeerResponse, Peers, checkpoint, peer_address, read_file, run_command,
-  set_peer, set_peer_behavior, wait, write_file,
+  set_peer, set_peer_behavior, start_command, wait, write_file,
 }
 import ./parcel { Parcel }
 import ./samples { prices, sample }
-import ./servers { Servers }
+import ./servers { Servers, Surprise }
 
 with scenarios, Peers = Servers {}
 
@@ -332,5 +332,81 @@ test "parcels aren't regrouped until the warehouse has confirmed the unpacking" 
 
     Peers.fail_deletes(none)
     expect run_command("ship").exit_code == 0 and shipped() == ["air P1"]
+  })
+}
+
+// ## Replacing labels
+
+fn with_labeled_box(story: fn()) {
+  with_shop([sample("P1", 2000), sample("P2", 1000)], () => {
+    expect run_command("ship").exit_code == 0
+    story()
+  })
+}
+
+test "a box that's weighed again gets a new label and a new charge" {
+  with_labeled_box(() => {
+    Peers.discover("P1", :weighs(6000))
+    expect printed("ship --wait 0s") == """
+      Order 1 for ann, to Grenada: $44.00, revised from $26.00
+        B1 by air: P1, P2
+          $44.00 for 8 kg; ready to leave with label T/B1-2 (cost $17.40)
+          voided the label with reference B1-1
+      """
+    expect shipped() == ["air P1+P2"] and Peers.valid_labels().size == 1
+  })
+}
+
+test "a labeled box that has to be regrouped loses its label first" {
+  (surprise, departures) = each(
+    (Surprise.lost, "air P2"),
+    (Surprise.marked, "air P2, sea P1"),
+    (Surprise.weighs(29_000), "air P1, air P2"),
+    (Surprise.box_canceled, "air P1+P2"),
+  )
+  with_labeled_box(() => {
+    Peers.discover("P1", surprise)
+    expect run_command("ship").exit_code == 0
+    expect shipped().join(", ") == departures and Peers.voided.size == 1
+  })
+}
+
+test "no replacement is bought until the carrier confirms the void" {
+  (status, exit_code) = each((409, 1), (404, 1), (500, 3), (202, 3))
+  with_labeled_box(() => {
+    Peers.discover("P1", each(Surprise.marked, Surprise.weighs(6000)))
+    Peers.fail_deletes(status)
+    run = run_command("ship --wait 2m")
+    expect run.exit_code == exit_code and run.stderr.contains("can't void the label of box B-")
+    expect Peers.labels.size == 1 and shipped().is_empty()
+
+    Peers.fail_deletes(none)
+    expect run_command("ship").exit_code == 0 and not shipped().is_empty()
+  })
+}
+
+test "an unconfirmed air label is voided if a parcel has been marked meanwhile" {
+  was_sold = each(true, false)
+  with_shop([sample("P1", 2000)], () => {
+    set_peer("carrier", if was_sold { :slow(20s) } else { :down })
+    expect run_command("ship --wait 2m").exit_code == 3
+
+    wait(1m)
+    Peers.discover("P1", :marked)
+    set_peer("carrier", :ok)
+    expect run_command("ship").exit_code == 0 and shipped() == ["sea P1"]
+    expect Peers.valid_labels().size == 1 and Peers.labels.size == if was_sold { 2 } else { 1 }
+  })
+}
+
+test "a box that changes while its label is being bought doesn't leave with that label" {
+  with_shop([sample("P1", 2000)], () => {
+    set_peer("carrier", :slow(5s))
+    process = start_command("ship")
+    wait(62s)
+    Peers.discover("P1", :marked)
+    wait(10s)
+    expect Peers.labels.size == 1 and shipped().is_empty()
+    expect process.wait_for_exit(10m) == 0 and shipped() == ["sea P1"]
   })
 }

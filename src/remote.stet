@@ -7,6 +7,12 @@ pub fn with_retries(api: web.Client) -> web.Client {
   web.Client { ..api, retry: web.Retry { max_attempts: 3, statuses: [429, 500, 502, 503, 504] } }
 }
 
+// Succeeds only once the deletion is done. A 202 says that it's yet to be.
+pub fn delete(api: web.Client, path: Url) {
+  response = api.request(path, web.Request { method: "DELETE" })
+  if response.status == 202 { fail error.other("it has been accepted, but isn't done yet") }
+}
+
 // - `refused`: the server said no, and would say so again.
 // - `failed`: it answered with an error that may pass, or with something unreadable.
 // - `silent`: it didn't answer.

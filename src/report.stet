@@ -43,6 +43,9 @@ pub fn statement(order: Order) -> Text {
     "Order {order.number} for {order.owner}, to {order.island}: {dollars(total)}, {change}\n"
   for box in order.boxes {
     text.add("  {box.id} {contents(box.plan)}\n    {box_charge(box)}; {progress(box)}\n")
+    for reference in box.voided {
+      text.add("    voided the label with reference {reference}\n")
+    }
   }
 
   if not order.left_out.is_empty() {
@@ -65,6 +68,7 @@ fn progress(box: Box) -> Text {
     :attaching(_, purchase) => "{label(purchase)} isn't on it yet"
     :ready(_, purchase) => "ready to leave with {label(purchase)}"
     :departed(_, purchase) => "left with {label(purchase)}"
+    :voiding(_) => "it has changed, and its label has yet to be voided"
     :unpacking(findings) => "to be unpacked, because {reasons(findings)}"
     :unpacked(findings) => "unpacked, because {reasons(findings)}"
   }

@@ -31,6 +31,7 @@ pub shared type Servers {
   pub lost: Set<Text> = Set(),
   pub jobs: Map<Text, Job> = Map(),
   pub labels: Map<Text, Sold> = Map(),  // The key is the reference.
+  pub voided: Set<Text> = Set(),
   pub delete_status: Int? = none,
 }
 
@@ -48,6 +49,7 @@ pub Servers is Peers {
       ["PUT", "repacks", box, "label"] => @attach(box, request)
       ["DELETE", "repacks", box] => @cancel(box)
       ["PUT", "labels", reference] => @sell(reference, request)
+      ["DELETE", "labels", reference] => @void(reference)
       else => FakeResponse { status: 404 }
     }
   }
@@ -116,7 +118,9 @@ fn Servers.attach(edit self, box: Str, request: PeerRequest) -> FakeResponse {
     return FakeResponse { status: 409 }
   }
 
-  job.tracking = request.text_at("tracking")
+  tracking = request.text_at("tracking")
+  expect not @voided.has(tracking.trim_prefix("T/"))
+  job.tracking = tracking
   FakeResponse {}
 }
 
@@ -124,12 +128,14 @@ fn Servers.attach(edit self, box: Str, request: PeerRequest) -> FakeResponse {
 
 fn Servers.sell(edit self, reference: Str, request: PeerRequest) -> FakeResponse {
   label = json.try_decode<Sold>(request.body) else panic("a bad label order")
+  if @voided.has(reference) { return FakeResponse { status: 409 } }
   if label.island == "Atlantis" { return FakeResponse { status: 422 } }
   if @labels.get(reference) is some(earlier) {
     expect earlier == label
   } else {
-    // A box has at most one label, and none if it's overweight.
-    expect not @labels.any((_, other) => other.box == label.box)
+    // No parcel is covered by two valid labels, whether on one box or on a box and its replacement.
+    parcels = @jobs[label.box].ordered
+    expect @valid_labels().all(other => not @jobs[other.box].ordered.any(id => parcels.has(id)))
     expect label.grams <= if label.service == "air" { 30_000 } else { 70_000 }
     @labels[reference] = label
   }
@@ -140,6 +146,19 @@ fn Servers.sell(edit self, reference: Str, request: PeerRequest) -> FakeResponse
       .put("cents", 1000 + label.grams / 10)
       .finish(),
   }
+}
+
+fn Servers.void(edit self, reference: Str) -> FakeResponse {
+  // No box is left to depart with a void label.
+  expect not @jobs.any((_, job) => job.tracking == "T/{reference}")
+  @voided.add(reference)
+  FakeResponse { status: 204 }
+}
+
+pub fn Servers.valid_labels(self) -> List<Sold> {
+  @labels.keys()
+    .filter(reference => not @voided.has(reference))
+    .map(reference => @labels[reference])
 }
 
 fn Servers.label_on(self, job: Job) -> Sold? { @labels[(try job.tracking).trim_prefix("T/")] }

@@ -27,6 +27,7 @@ table Step      | action: Str {
   buy           | "buy a label for"
   attach        | "attach the label to"
   check_labeled | "check"
+  void          | "void the label of"
 }
 
 table is_due(step: Step, stage: Stage) -> Bool {
@@ -36,6 +37,7 @@ table is_due(step: Step, stage: Stage) -> Bool {
   :buy           | :buying(_)       => true
   :attach        | :attaching(_, _) => true
   :check_labeled | :buying(_) or :attaching(_, _) or :ready(_, _) => true
+  :void          | :voiding(_)      => true
   _              | _                => false
 }
 
@@ -57,6 +59,10 @@ fn advance(take box: Box, step: Step, servers: Servers) -> Box {
       if servers.warehouse.attach(box.id, label.packed.revision, purchase.tracking) {
         box.note_attached()
       }
+    }
+    (:void, :voiding(label)) => {
+      servers.carrier.void(label.reference)
+      box.note_voided()
     }
     else => panic("the step isn't due")
   }
@@ -127,6 +133,7 @@ fn Session.run_round(edit self) {
   @shelf_trouble = none
 
   @perform(:check_labeled)
+  @perform(:void)
   @perform(:check_packing)
   @perform(:unpack)
   @draft_boxes()

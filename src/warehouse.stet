@@ -55,6 +55,4 @@ pub fn Warehouse.attach(self, box: BoxId, revision: Size, tracking: Str) -> Bool
 }
 
 // Cancels the box, and puts its parcels back on the shelf.
-pub fn Warehouse.unpack(self, box: BoxId) {
-  _ = @api.request("/repacks/{box}", web.Request { method: "DELETE" })
-}
+pub fn Warehouse.unpack(self, box: BoxId) { remote.delete(@api, "/repacks/{box}") }
