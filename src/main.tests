@@ -1,4 +1,5 @@
 // These tests run the real main against fake servers, on a simulated machine.
+import tasks
 import server/scenarios {
   Behavior, CommandResult, PeerResponse, Peers, checkpoint, peer_address, read_file, run_command,
   set_peer, set_peer_behavior, start_command, wait, write_file,
@@ -408,5 +409,157 @@ test "a box that changes while its label is being bought doesn't leave with that
     wait(10s)
     expect Peers.labels.size == 1 and shipped().is_empty()
     expect process.wait_for_exit(10m) == 0 and shipped() == ["sea P1"]
+  })
+}
+
+// ## Crashes, lost replies and races
+// The fakes check the rules at every call, so these tests only have to say how it all ends.
+
+// Runs `ship` once more with nothing failing, and compares the ledger with the servers.
+fn expect_to_finish(departures: [Str]) {
+  expect run_command("ship --poll 1m").exit_code == 0
+  expect shipped().join(", ") == departures.join(", ")
+  expect Peers.valid_labels().size == departures.size
+  expect printed("status").count("ready to leave") == departures.size
+}
+
+test "whatever fails, a box is ordered once and gets one label" {
+  set_time_limit(120s)
+  with_shop([sample("P1", 2000), sample("P2", 1000, sea_only: true)], () => {
+    _ = simulate(() => run_command("ship --wait 2m --poll 1m"))
+    expect_to_finish(["air P1", "sea P2"])
+    expect Peers.jobs.size == 2 and Peers.labels.size == 2
+  })
+}
+
+test "whatever fails, a box that's weighed again ends up with one valid label" {
+  set_time_limit(120s)
+  with_labeled_box(() => {
+    Peers.discover("P1", :weighs(6000))
+    _ = simulate(() => run_command("ship --wait 0s"))
+
+    // The label that was being bought is out of date too, whether or not it was paid for.
+    Peers.discover("P1", :weighs(7000))
+    expect_to_finish(["air P1+P2"])
+  })
+}
+
+test "whatever fails, a parcel that's marked after labeling sails" {
+  set_time_limit(120s)
+  with_labeled_box(() => {
+    Peers.discover("P1", :marked)
+    _ = simulate(() => run_command("ship --wait 0s"))
+    expect_to_finish(["air P2", "sea P1"])
+    expect printed("status").starts_with("Order 1 for ann, to Grenada: $35.60, revised from $26.00")
+  })
+}
+
+test "three runs at once, against flaky servers, ship each parcel once" {
+  set_time_limit(120s)
+  with_shop([sample("P1", 2000), sample("P2", 1000), sample("P3", 1000, "bob")], () => {
+    Peers.discover("P2", :marked)
+    for name in ["warehouse", "carrier"] { set_peer(name, :flaky(30), optional: true) }
+    _ = simulate(only: [], () => tasks.map_index(3, _ => run_command("ship --wait 4m --poll 1m")))
+
+    for name in ["warehouse", "carrier"] { set_peer(name, :ok, optional: true) }
+    expect_to_finish(["air P1", "air P3", "sea P2"])
+  })
+}
+
+test "a second ship is turned away, but status can be read meanwhile" {
+  with_shop([sample("P1", 2000)], () => {
+    first = start_command("ship")
+    wait(5s)
+    expect run_command("ship")
+      == CommandResult { exit_code: 3, stderr: "consolidate: another run is shipping\n" }
+    expect printed("status").contains("being packed")
+    expect first.wait_for_exit(5m) == 0
+  })
+}
+
+type Which = Int where 0 <= it <= 4
+type Kilograms = Int where 1 <= it <= 69
+
+type Event =
+  | lose(Which)
+  | mark(Which)
+  | reweigh(Which, Kilograms)
+  | cancel(Which)
+  | run_once
+  | run_with_replies_lost(by_carrier: Bool)
+  | send_off
+
+type Story = List<Event> where it.size <= 12
+
+fn play(event: Event) {
+  match event {
+    :lose(i) => Peers.discover("P{i}", :lost)
+    :mark(i) => Peers.discover("P{i}", :marked)
+    :reweigh(i, kg) => Peers.discover("P{i}", :weighs(kg * 1000))
+    :cancel(i) => Peers.discover("P{i}", :box_canceled)
+    :run_once => expect run_command("ship --wait 1m --poll 1m").exit_code is 0 | 3
+    :run_with_replies_lost(by_carrier) => {
+      name = if by_carrier { "carrier" } else { "warehouse" }
+      path = if by_carrier { "/labels" } else { "/repacks" }
+      set_peer_behavior(name, Behavior { path, response: :late(5s) }, optional: true)
+      expect run_command("ship --wait 1m --poll 1m").exit_code is 0 | 3
+      set_peer(name, :ok, optional: true)
+    }
+    :send_off => Peers.send_off()
+  }
+}
+
+// Works out in cents, from the tariff's words, what a customer owes for the labels that are valid.
+fn owed_by(owner: Str) -> Int {
+  var cents = 0
+  for label in Peers.valid_labels().filter(label => label.recipient == owner) {
+    (per_box, per_kg, cm3_per_kg) = if label.service == "air" {
+      (800, 450, 5000)
+    } else {
+      (1500, 120, 6000)
+    }
+
+    var kg = 0
+    while kg * 1000 < label.grams
+        or kg * cm3_per_kg < label.cm.length * label.cm.width * label.cm.height {
+      kg += 1
+    }
+
+    cents += per_box + per_kg * kg
+  }
+
+  cents
+}
+
+fn billed_to(owner: Str) -> Int {
+  headings = printed("status {owner}")
+    .lines()
+    .filter(line => line.starts_with("Order"))
+    .map(line => copy line)
+  headings.sum(line => {
+    amount = line.words().get(6) else panic("a heading has a total")
+    amount.trim_chars(ascii_set("$,")).replace(".", "").to_int() else panic("a total is a number")
+  })
+}
+
+test "after any story, every parcel that isn't lost has left, and each box is billed once" (
+  story: Story,
+) {
+  set_time_limit(120s)
+  var shelf = List<Parcel>()
+  for i in 0..5 {
+    shelf.push(sample("P{i}", 8000, if i < 4 { "ann" } else { "bob" }))
+  }
+
+  with_shop(shelf, () => {
+    for event in story { play(event) }
+    expect run_command("ship --poll 1m").exit_code == 0
+
+    Peers.send_off()
+    gone = Peers.jobs.values().filter(job => job.state is :departed)
+    expect gone.flat_map(job => copy job.ordered).sorted()
+      == Peers.real.keys().filter(id => not Peers.lost.has(id))
+    expect Peers.valid_labels().size == gone.size
+    for owner in ["ann", "bob"] { expect billed_to(owner) == owed_by(owner) }
   })
 }
