@@ -41,4 +41,8 @@ pub fn Carrier.buy(self, box: BoxId, plan: Plan, label: Label) -> Purchase {
 
 // Afterward the reference has no valid label and can't get one, even from a purchase that's still
 // on its way.
-pub fn Carrier.void(self, reference: Str) { remote.delete(@api, "/labels/{reference}") }
+pub fn Carrier.void(self, reference: Str) {
+  claim if succeeds { remote.delete returned _ }
+
+  remote.delete(@api, "/labels/{reference}")
+}

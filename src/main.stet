@@ -13,6 +13,10 @@ import ./store
 import ./tariff { Tariff }
 import ./warehouse
 
+// The claims on these two functions cover every label that the program buys.
+claim never uses carrier.Carrier.buy except [shipping.advance]
+claim never uses shipping.advance except [shipping.Session.perform]
+
 // Groups customers' waiting parcels into boxes, and buys their shipping labels.
 data Options {
   tariff: cli.File?,  // the shop's prices and limits (default: tariff.json)

@@ -9,6 +9,10 @@ pub fn with_retries(api: web.Client) -> web.Client {
 
 // Succeeds only once the deletion is done. A 202 says that it's yet to be.
 pub fn delete(api: web.Client, path: Url) {
+  claim if succeeds {
+    last web.Client.request returned response and response.status != 202
+  }
+
   response = api.request(path, web.Request { method: "DELETE" })
   if response.status == 202 { fail error.other("it has been accepted, but isn't done yet") }
 }

@@ -23,6 +23,13 @@ pub fn Packed.follows(self, plan: Plan) -> Bool {
     }
   }
 
+  // It's within the weight limit, and lacks no parcel.
+  claim if result {
+    @grams <= plan.rate.max_grams and every item in plan.items {
+      any found in @parcels { found.id == item.parcel.id }
+    }
+  }
+
   @grams <= plan.rate.max_grams
     and plan.items.all(item => @parcels.any(found => found.id == item.parcel.id))
     and @parcels.all(found => plan.items.any(item => item.parcel.id == found.id))

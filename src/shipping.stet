@@ -43,6 +43,27 @@ table is_due(step: Step, stage: Stage) -> Bool {
 
 // Makes the step's call, and returns the box as it stands afterward.
 fn advance(take box: Box, step: Step, servers: Servers) -> Box {
+  // The only label that's ever bought for a box is the one that it has on record.
+  claim before Carrier.buy(_, id, _, label) { id == (old box).id and (old box).label() == label }
+
+  // That record stays as it is until the carrier has confirmed that the label is void.
+  claim if succeeds and (old box).label() is some(label) and result.label() != label {
+    Carrier.void(reference: label.reference) returned _ and result.label() is none
+  }
+
+  // Nor is a box unpacked, which frees its parcels for another box, while it may have a label.
+  claim before Warehouse.unpack(_, id) { id == (old box).id and (old box).label() is none }
+
+  // A parcel that the warehouse reported as marked never gets an air label.
+  claim before Carrier.buy(_, _, plan, label) {
+    every found in label.packed.parcels { not (found.sea_only and plan.mode is :air) }
+  }
+
+  // The warehouse is only given a label for the revision that it was bought for.
+  claim before Warehouse.attach(_, id, revision, _) {
+    id == (old box).id and (old box).label()?.packed.revision == revision
+  }
+
   match (step, copy box.stage) {
     (:order, :ordering) => {
       servers.warehouse.order(box.id, box.plan.parcel_ids())
@@ -150,6 +171,11 @@ pub fn Session.has_work_left(self) -> Bool {
 }
 
 fn Session.perform(edit self, step: Step) {
+  // Each box is on disk, just as it stands, before any call is made for it.
+  claim before attempt_all(boxes, _, _) {
+    last store.save(_, saved) returned _ and every box in boxes { saved.boxes.get(box.id) == box }
+  }
+
   due = @book.boxes.filter_map((id, box) => {
     if is_due(step, box.stage) and not @stuck.has(id) { copy box } else { none }
   })
