@@ -12,7 +12,8 @@ Lists each parcel that's on the shelf, once. One that's in a box or is missing i
 
 ### `PUT /repacks/BOX`
 Orders a box of these parcels: `{"parcels": ["P1", "P2"]}`. The command chooses the id. A repeat
-succeeds and changes nothing, even if the box has been canceled since.
+succeeds and changes nothing, even if the box has been canceled since. A parcel that isn't on the
+shelf doesn't fail the order, but makes the box `short`.
 
 ### `GET /repacks/BOX`
 Gives the box's state, which is one of these:
@@ -26,7 +27,7 @@ Gives the box's state, which is one of these:
 | `{"state": "canceled"}` | Its parcels are back on the shelf. |
 
 **A box leaves only with a label for its current revision.** If its weight, size, parcels or their
-marks change, the warehouse raises the revision and takes the label off.
+marks change, or it turns out to be short, the warehouse raises the revision and takes the label off.
 
 ### `PUT /repacks/BOX/label`
 Puts a label on the box: `{"revision": 1, "tracking": "T1"}`. Answers 409 unless the box is packed

@@ -1,0 +1,73 @@
+#!/usr/bin/env python3
+# Ships a busy season's parcels with the built program, over real sockets. The first run is killed
+# while it's buying labels, and some boxes change after they've been labeled.
+import collections
+import os
+import pathlib
+import random
+import subprocess
+import sys
+import time
+
+demo = pathlib.Path(__file__).resolve().parent.parent / "demo"
+sys.path.insert(0, str(demo))
+import servers
+
+PARCELS = int(os.environ.get("PARCELS", 10_000))
+
+chance = random.Random(1)
+world = servers.World()
+for i in range(PARCELS):
+    # One customer, a shop, has a tenth of the parcels.
+    owner = "shop" if i % 10 == 0 else f"customer {chance.randrange(PARCELS // 5)}"
+    grams = chance.randint(200, 12_000)
+    surprise = chance.choice([{"grams": grams * 3}, {"sea_only": True}] + [{}] * 48)
+    world.receive(f"P{i}", owner, "Grenada", grams, sea_only=chance.random() < 0.1,
+                  missing=chance.random() < 0.01, turns_out=surprise)
+
+servers.serve(world, int(os.environ["PORT"]))
+url = os.environ["URL"]
+os.environ.update(WAREHOUSE_URL=url, WAREHOUSE_TOKEN="w", CARRIER_URL=url, CARRIER_TOKEN="c")
+program = [os.environ["PROGRAM"], "--tariff", str(demo / "tariff.json")]
+ship = program + ["ship", "--poll", "10ms", "--wait", "5m"]
+
+
+def open_boxes():
+    return {id: box for id, box in world.boxes.items() if box["state"] == "open"}
+
+
+subprocess.run(program + ["plan"], check=True, stdout=subprocess.DEVNULL)
+assert not world.boxes
+
+first = subprocess.Popen(ship, stdout=subprocess.DEVNULL)
+while len(world.labels) < 100 and first.poll() is None:
+    time.sleep(0.005)
+first.kill()
+assert first.wait() == -9
+subprocess.run(ship, check=True, stdout=subprocess.DEVNULL)
+assert not world.voided
+
+changed = list(open_boxes().values())[::20]
+for box in changed:
+    world.real[box["parcels"][0]]["sea_only"] = True
+    box["revision"] += 1
+    del box["tracking"]
+subprocess.run(ship, check=True, stdout=subprocess.DEVNULL)
+assert len(world.voided) == len(changed)
+
+boxes = open_boxes()
+assert sorted(id for box in boxes.values() for id in box["parcels"]) == sorted(world.real)
+
+valid = [label for reference, label in world.labels.items() if reference not in world.voided]
+assert collections.Counter(label["box"] for label in valid) == collections.Counter(boxes.keys())
+for label in valid:
+    box = boxes[label["box"]]
+    assert box["tracking"] == label["tracking"]
+    assert label["grams"] == world.describe(box)["grams"]
+    assert label["grams"] <= {"air": 30_000, "sea": 70_000}[label["service"]]
+    for id in box["parcels"]:
+        assert world.real[id]["owner"] == label["recipient"]
+        assert label["service"] == "sea" or not world.real[id]["sea_only"]
+
+status = subprocess.run(program + ["status"], check=True, capture_output=True, text=True).stdout
+assert status.count("ready to leave") == len(boxes)
