@@ -13,7 +13,7 @@ import ./store
 import ./tariff { Tariff }
 import ./warehouse
 
-// The claims on these two functions cover every label that the program buys.
+// With these, the claims on `advance` and `perform` cover every label that the program buys.
 claim never uses carrier.Carrier.buy except [shipping.advance]
 claim never uses shipping.advance except [shipping.Session.perform]
 

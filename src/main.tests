@@ -5,7 +5,8 @@ import server/scenarios {
   set_peer, set_peer_behavior, start_command, wait, write_file,
 }
 import ./parcel { Parcel }
-import ./samples { prices, sample }
+import ./repack { Repack }
+import ./samples { packed, prices, sample }
 import ./servers { Servers, Surprise }
 
 with scenarios, Peers = Servers {}
@@ -193,6 +194,16 @@ test "a label that the carrier refuses doesn't hold up the other boxes" {
   })
 }
 
+test "a box that's said to have left without a label needs a person" {
+  with_shop([sample("P1", 2000)], () => {
+    expect run_command("ship --wait 0s").exit_code == 3
+    set_peer_behavior("warehouse", Behavior { path: "/repacks", body: `{"state":"departed"}` })
+    run = run_command("ship")
+    expect run.exit_code == 1 and run.stderr.contains("left without a label")
+    expect Peers.jobs.size == 1 and Peers.labels.is_empty()
+  })
+}
+
 // ## Reports
 
 // Runs a command, and returns its output with the boxes' random ids replaced by B1, B2 and so on.
@@ -311,6 +322,16 @@ test "a parcel that's far heavier than listed is singled out, and sails if it ca
     Peers.discover("P2", :weighs(grams))
     expect run_command("ship").exit_code == exit_code
     expect shipped().join(", ") == departures
+  })
+}
+
+test "a box with a stranger's parcel in it gets no label" {
+  with_shop([sample("P1", 2000)], () => {
+    _ = printed("ship --wait 0s", exit_code: 3)
+    body = json.encode(Repack.packed(packed("P1 X9")))
+    set_peer_behavior("warehouse", Behavior { path: "/repacks", body })
+    expect printed("ship --wait 0s", exit_code: 3).contains("because X9 didn't belong in it")
+    expect Peers.labels.is_empty()
   })
 }
 

@@ -153,6 +153,7 @@ fn Session.run_round(edit self) {
   @stuck.retain((_, trouble) => trouble.cause is :refused)
   @shelf_trouble = none
 
+  // In this order, a box that has changed gets its new label or its replacement in one round.
   @perform(:check_labeled)
   @perform(:void)
   @perform(:check_packing)
