@@ -19,3 +19,25 @@
    box that was unpacked.
 6. No label is bought for a box that's overweight, or that doesn't hold exactly its parcels.
 7. No parcel is forgotten: one that's due is boxed, or the shop is told why not.
+
+## Other rules
+- Parcels share a box if they have the same owner, island and way of traveling. They're placed
+  heaviest first, each in the first box with room, which doesn't always give the fewest boxes.
+- `carton_cm3` only limits which parcels are combined. A larger parcel goes alone, and no box is
+  refused for its measured size.
+- One tariff covers every island. A box keeps the rate and limits that it was ordered under.
+- The customer pays the tariff's price for the box as it was measured. A label's cost is the shop's.
+- A box that differs from its plan is unpacked, and its parcels are regrouped at once, within their
+  order. The order's other boxes are left as they are, and newer parcels don't join it.
+- After an overweight box, its weight is shared among its parcels in proportion, until the warehouse
+  lists a new weight for one. So a parcel that's too heavy to ship is tried again once it's reweighed.
+- A sea mark that was seen on a boxed parcel stays, even if the shelf later lists it without one.
+- A missing parcel that's listed again goes in a new order, no sooner than a day after it was missed.
+  So does one that comes back with another owner or island, without that delay.
+- Any new revision of a labeled box voids its label, even if the price stays the same.
+- A box for which a server refuses a call (a 4xx, other than 408 or 429) is left until the next run.
+  Other failures are tried again in each round. To give up on a box whose label is refused, have the
+  warehouse cancel it.
+- If the shelf has a malformed or repeated parcel, no new box is ordered until that's mended.
+- `--wait` is checked between rounds, so a run always finishes the round that it's in.
+- `ship` reports the orders that were open at any time during its run. The ledger keeps every order.
