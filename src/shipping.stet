@@ -44,7 +44,9 @@ table is_due(step: Step, stage: Stage) -> Bool {
 // Makes the step's call, and returns the box as it stands afterward.
 fn advance(take box: Box, step: Step, servers: Servers) -> Box {
   // The only label that's ever bought for a box is the one that it has on record.
-  claim before Carrier.buy(_, id, _, label) { id == (old box).id and (old box).label() == label }
+  claim before Carrier.buy(_, id, plan, label) {
+    id == (old box).id and plan == (old box).plan and (old box).label() == label
+  }
 
   // That record stays as it is until the carrier has confirmed that the label is void.
   claim if succeeds and (old box).label() is some(label) and result.label() != label {
