@@ -9,6 +9,9 @@
 - SPEC.md doesn't say what becomes of a parcel that's overweight by itself. Here one that's too
   heavy to fly goes by sea without its owner being asked, and one that's too heavy for the sea waits
   for a person.
+- SPEC.md doesn't say what becomes of a parcel that's listed again after its box left. Shipping it
+  again could bill its owner twice for the warehouse's mistake, so here every run reports it, until
+  the warehouse takes it off the shelf or lists it under a new id.
 
 ## Rules that must always hold
 1. Every parcel belongs to at most one box, and never to another customer's.
@@ -34,6 +37,8 @@
 - A sea mark that was seen on a boxed parcel stays, even if the shelf later lists it without one.
 - A missing parcel that's listed again goes in a new order, no sooner than a day after it was missed.
   So does one that comes back with another owner or island, without that delay.
+- `plan` doesn't ask about boxes. It names a listed parcel whose box it last knew as open, and leaves
+  it to `ship`.
 - Any new revision of a labeled box voids its label, even if the price stays the same.
 - A box for which a server refuses a call (a 4xx, other than 408 or 429) is left until the next run.
   Other failures are tried again in each round. To give up on a box whose label is refused, have the

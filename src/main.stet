@@ -78,7 +78,7 @@ fn preview(folder: Path, prices: Tariff) -> Exit {
 
   proposal = orders.propose(book, shelf, prices, Clock.now())
   print(report.preview(proposal))
-  if proposal.too_heavy.is_empty() { :done } else { :needs_person }
+  if proposal.held.is_empty() { :done } else { :needs_person }
 }
 
 fn ship(folder: Path, prices: Tariff, timing: Timing) -> Exit {

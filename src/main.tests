@@ -357,6 +357,45 @@ test "parcels aren't regrouped until the warehouse has confirmed the unpacking" 
   })
 }
 
+test "a parcel that comes back after it left needs a person, and isn't shipped or billed again" {
+  with_shop([sample("P1", 2000)], () => {
+    _ = printed("ship")
+    Peers.send_off()
+    _ = printed("ship")
+    Peers.list_again("P1")
+    Peers.receive(sample("P2", 1000))
+
+    complaint = "P1 for ann is back on the shelf, though it left in box {Peers.jobs.keys()[0]}\n"
+    preview = run_command("plan")
+    expect preview.exit_code == 1 and preview.stdout.contains(complaint)
+    for _ in 0..2 {
+      run = run_command("ship")
+      expect run.exit_code == 1 and run.stderr == "consolidate: {complaint}"
+    }
+
+    expect shipped() == ["air P1", "air P2"] and Peers.labels.size == 2
+  })
+}
+
+test "plan names a parcel that's on the shelf, if it hasn't heard what became of its box" {
+  has_left = each(true, false)
+  with_shop([sample("P1", 2000)], () => {
+    _ = printed("ship")
+    if has_left {
+      Peers.send_off()
+      Peers.list_again("P1")
+    } else {
+      Peers.discover("P1", :box_canceled)
+    }
+
+    expect printed("plan") == """
+      P1 for ann is on the shelf, but is on record in box B1 until ship checks it
+      0 boxes to order, 0 parcels not due yet.
+      """
+    expect run_command("ship").exit_code == if has_left { 1 } else { 0 }
+  })
+}
+
 // ## Replacing labels
 
 fn with_labeled_box(story: fn()) {

@@ -1,6 +1,6 @@
 // Turns the shelf into orders, and adds up their charges. An order is the boxes that were quoted to
 // a customer together.
-import ./box { Box, OrderNumber }
+import ./box { Box, BoxId, OrderNumber }
 import ./ledger { Ledger }
 import ./parcel { Name, Parcel, ParcelId }
 import ./plan { Item, Plan }
@@ -10,31 +10,51 @@ import ./tariff { Tariff, Usd }
 // A box that's yet to be entered in the ledger.
 pub data Draft { order: OrderNumber, plan: Plan, is_regrouped: Bool = false }
 
-pub data Proposal { drafts: List<Draft>, not_due: List<Item>, too_heavy: List<Item> }
+// A parcel that isn't boxed, and that a person has to look into.
+pub data Held { item: Item, reason: Reason }
+
+pub type Reason =
+  | too_heavy
+  | came_back(BoxId)  // It may have been returned or never loaded, or the shelf may be wrong.
+
+// A parcel that's on the shelf, though the warehouse last had it in a box that hasn't left.
+pub data Unchecked { parcel: Parcel, box: BoxId }
+
+pub data Proposal {
+  drafts: List<Draft>,
+  not_due: List<Item>,
+  held: List<Held>,
+  unchecked: List<Unchecked>,
+}
 
 pub fn propose(book: Ledger, shelf: [Parcel], prices: Tariff, now: Moment) -> Proposal {
-  Loose { fresh, returned, too_soon } = sort_shelf(book, shelf, now)
+  Loose { fresh, returned, too_soon, held, unchecked } = sort_shelf(book, shelf, now)
   grouping = plan.pack_due(fresh, prices, now)
   var proposal = Proposal {
     drafts: number_orders(grouping.plans, after: book.last_order()),
     not_due: grouping.not_due + too_soon,
-    too_heavy: grouping.too_heavy,
+    held: held + hold_heavy(grouping.too_heavy),
+    unchecked,
   }
 
   for order, items in returned {
     regrouped = plan.pack(items, prices)
     proposal.drafts.extend(regrouped.plans.map(plan => Draft { order, plan, is_regrouped: true }))
-    proposal.too_heavy.extend(regrouped.too_heavy)
+    proposal.held.extend(hold_heavy(regrouped.too_heavy))
   }
 
   proposal
 }
 
-// The parcels that are in no box.
+fn hold_heavy(items: [Item]) -> List<Held> { items.map(item => Held { item, reason: :too_heavy }) }
+
+// The parcels on the shelf, by what the ledger knows of them.
 data Loose {
   fresh: List<Item> = [],
   returned: Map<OrderNumber, List<Item>> = Map(),
   too_soon: List<Item> = [],
+  held: List<Held> = [],
+  unchecked: List<Unchecked> = [],
 }
 
 fn sort_shelf(book: Ledger, shelf: [Parcel], now: Moment) -> Loose {
@@ -45,12 +65,15 @@ fn sort_shelf(book: Ledger, shelf: [Parcel], now: Moment) -> Loose {
       continue
     }
 
-    // A boxed parcel is still listed until the warehouse has its order.
-    :unpacked(findings) = box.stage else continue
-    match regroup.fate(parcel, box.plan, findings, now) {
-      :same_order(item) => loose.returned.get_or_insert(box.order, []).push(item)
-      :new_order(item) => loose.fresh.push(item)
-      :too_soon(item) => loose.too_soon.push(item)
+    match box.stage {
+      :ordering => {}  // A boxed parcel is still listed until the warehouse has its order.
+      :unpacked(findings) => match regroup.fate(parcel, box.plan, findings, now) {
+        :same_order(item) => loose.returned.get_or_insert(box.order, []).push(item)
+        :new_order(item) => loose.fresh.push(item)
+        :too_soon(item) => loose.too_soon.push(item)
+      }
+      :departed(_, _) => loose.held.push(Held { item: Item(parcel), reason: :came_back(box.id) })
+      else => loose.unchecked.push(Unchecked { parcel, box: box.id })
     }
   }
 

@@ -1,8 +1,8 @@
 // The text that the commands print.
 import ./box { Box, Purchase }
-import ./orders { Order, Proposal }
-import ./parcel { Grams }
-import ./plan { Item, Plan }
+import ./orders { Held, Order, Proposal, Unchecked }
+import ./parcel { Grams, Parcel }
+import ./plan { Plan }
 import ./repack { Findings }
 import ./tariff { Charge, Usd }
 
@@ -16,8 +16,15 @@ fn billed(charge: Charge) -> Text { "{dollars(charge.amount)} for {charge.kg} kg
 
 fn contents(plan: Plan) -> Text { "by {plan.mode.name}: {plan.parcel_ids().join(", ")}" }
 
-pub fn too_heavy(item: Item) -> Text {
-  "{item.parcel.id} for {item.parcel.owner} is too heavy to ship, at {kilograms(item.grams)}"
+fn named(parcel: Parcel) -> Text { "{parcel.id} for {parcel.owner}" }
+
+pub fn why_held(held: Held) -> Text {
+  why = match held.reason {
+    :too_heavy => "is too heavy to ship, at {kilograms(held.item.grams)}"
+    :came_back(box) => "is back on the shelf, though it left in box {box}"
+  }
+
+  "{named(held.item.parcel)} {why}"
 }
 
 // What `ship` would order.
@@ -29,7 +36,13 @@ pub fn preview(proposal: Proposal) -> Text {
     text.add(" (about {billed(plan.estimate())})\n")
   }
 
-  for item in proposal.too_heavy { text.add("{too_heavy(item)}\n") }
+  for held in proposal.held { text.add("{why_held(held)}\n") }
+  for unchecked in proposal.unchecked {
+    Unchecked { parcel, box } = unchecked
+    text.add(
+      "{named(parcel)} is on the shelf, but is on record in box {box} until ship checks it\n"
+    )
+  }
 
   boxes = proposal.drafts.size.with_noun("box", "boxes")
   text + "{boxes} to order, {proposal.not_due.size.with_noun("parcel", "parcels")} not due yet.\n"

@@ -29,6 +29,7 @@ pub shared type Servers {
   pub parcels: Map<Text, Parcel> = Map(),
   pub real: Map<Text, Parcel> = Map(),
   pub lost: Set<Text> = Set(),
+  pub relisted: Set<Text> = Set(),  // These are on the shelf, even if they've been in a box.
   pub jobs: Map<Text, Job> = Map(),
   pub labels: Map<Text, Sold> = Map(),  // The key is the reference.
   pub voided: Set<Text> = Set(),
@@ -62,7 +63,7 @@ fn Servers.is_boxed(self, parcel: Str) -> Bool {
 }
 
 fn Servers.list_shelf(self) -> FakeResponse {
-  shelf = @parcels.values().filter(parcel => not @is_boxed(parcel.id))
+  shelf = @parcels.values().filter(parcel => not @is_boxed(parcel.id) or @relisted.has(parcel.id))
   FakeResponse { body: json.object().put("parcels", shelf).finish() }
 }
 
@@ -190,6 +191,8 @@ pub fn Servers.discover(edit self, id: Str, surprise: Surprise) {
     if surprise is :box_canceled { job.state = :canceled }
   }
 }
+
+pub fn Servers.list_again(edit self, id: Str) { @relisted.add(id) }
 
 pub fn Servers.fail_deletes(edit self, status: Int?) { @delete_status = status }
 

@@ -8,8 +8,7 @@ import tasks
 import ./box { Box, BoxId, LeftUnlabeled, Stage }
 import ./carrier { Carrier }
 import ./ledger { Ledger }
-import ./orders
-import ./plan { Item }
+import ./orders { Held }
 import ./remote { Trouble }
 import ./report
 import ./store
@@ -132,7 +131,7 @@ pub type Session {
   pub readonly book: Ledger,
   stuck: Map<BoxId, Trouble> = Map(),
   shelf_trouble: Trouble? = none,
-  too_heavy: List<Item> = [],
+  held: List<Held> = [],
 }
 
 pub fn Session.new(folder: Path, prices: Tariff, servers: Servers, take book: Ledger) -> Session {
@@ -205,7 +204,7 @@ fn Session.draft_boxes(edit self) {
     @book.add(Box(new_box_id(), draft.order, draft.plan, draft.is_regrouped))
   }
 
-  @too_heavy = proposal.too_heavy
+  @held = proposal.held
 }
 
 // It's random and not a count, so that a new or restored ledger doesn't reuse an old box's id.
@@ -218,10 +217,10 @@ fn Session.troubles(self) -> List<Trouble> {
 }
 
 pub fn Session.problems(self) -> List<Text> {
-  @troubles().map(trouble => trouble.message) + @too_heavy.map(item => report.too_heavy(item))
+  @troubles().map(trouble => trouble.message) + @held.map(held => report.why_held(held))
 }
 
 // Says whether there's a problem that another run wouldn't mend.
 pub fn Session.needs_person(self) -> Bool {
-  not @too_heavy.is_empty() or @troubles().any(trouble => trouble.cause is :refused)
+  not @held.is_empty() or @troubles().any(trouble => trouble.cause is :refused)
 }
