@@ -34,7 +34,8 @@
   order. The order's other boxes are left as they are, and newer parcels don't join it.
 - After an overweight box, its weight is shared among its parcels in proportion, until the warehouse
   lists a new weight for one. So a parcel that's too heavy to ship is tried again once it's reweighed.
-- A sea mark that was seen on a boxed parcel stays, even if the shelf later lists it without one.
+- A sea mark that was seen on a boxed parcel stays for good, even if the shelf or a box later shows
+  it without one. That includes a parcel that was seen in the wrong box.
 - A missing parcel that's listed again goes in a new order, no sooner than a day after it was missed.
   So does one that comes back with another owner or island, without that delay.
 - `plan` doesn't ask about boxes. It names a listed parcel whose box it last knew as open, and leaves

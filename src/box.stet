@@ -1,6 +1,6 @@
 // A box's progress, from its repacking order to its departure. Nothing here calls a server.
 import json { Json }
-import ./parcel { Name }
+import ./parcel { Name, ParcelId }
 import ./plan { Plan }
 import ./repack { Findings, Packed, Repack }
 import ./tariff { Charge }
@@ -31,7 +31,8 @@ pub type Box {
   pub readonly is_regrouped: Bool,  // It wasn't in the order's quote, but replaces a box that was.
   pub readonly plan: Plan,
   pub readonly stage: Stage = :ordering,
-  pub readonly voided: List<Text> = [],  // The references of its earlier labels.
+  pub readonly voided: List<Text> = [],      // The references of its earlier labels.
+  pub readonly marked: List<ParcelId> = [],  // The parcels in it that were ever seen marked.
 }
   claim if @stage.label() is some(label) { label.packed.follows(@plan) }
 
@@ -63,6 +64,20 @@ fn Stage.label(self) -> Label? {
   }
 }
 
+// The parcels that were to fly in it, but have been marked for sea freight.
+fn Box.grounded(self) -> List<ParcelId> {
+  if @plan.mode is :air { @plan.parcel_ids().filter(id => @marked.has(id)) } else { [] }
+}
+
+// Remembers that a parcel is marked for sea freight, and gives up any label that would fly it.
+pub fn Box.note_mark(edit self, parcel: ParcelId) {
+  @marked.push_unique(parcel)
+  if @stage is :buying(label) | :attaching(label, _) | :ready(label, _)
+      and not @grounded().is_empty() {
+    @stage = :voiding(copy label)
+  }
+}
+
 // What the customer owes: the estimate at first, and then the price of the box as it was measured.
 pub fn Box.charge(self) -> Charge? {
   claim (result is none) == (@stage is :unpacked(_))
@@ -80,15 +95,22 @@ pub data LeftUnlabeled {}
 
 // Decides what the warehouse's latest word on the box calls for.
 pub fn Box.hear(edit self, repack: Repack, now: Moment) {
+  if repack is :packed(packed) {
+    for found in packed.parcels {
+      if found.sea_only { @note_mark(found.id) }
+    }
+  }
+
   @stage = match (@stage, repack) {
     (:attaching(label, purchase) | :ready(label, purchase), :departed) =>
       :departed(copy label, copy purchase)
     (:packing | :buying(_), :departed) => fail LeftUnlabeled {}
     (:buying(label) | :attaching(label, _) | :ready(label, _), _) if @outdates(repack, label) =>
       :voiding(copy label)
-    (:packing, :packed(packed)) if packed.follows(@plan) =>
+    (:packing, :packed(packed)) if packed.follows(@plan) and @grounded().is_empty() =>
       :buying(Label { reference: "{@id}-{@voided.size + 1}", packed })
-    (:packing, :packed(packed)) => :unpacking(packed.findings(@plan, now))
+    (:packing, :packed(packed)) =>
+      :unpacking(Findings { ..packed.findings(@plan, now), grounded: @grounded() })
     (:packing, :short(short)) => :unpacking(Findings { at: now, missing: short.missing })
     (:packing, :canceled) => :unpacking(Findings { at: now })
     else => return

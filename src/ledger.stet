@@ -1,11 +1,12 @@
-// Every box that has been ordered, and which of them each parcel is in.
+// Every box that has been ordered, which of them each parcel is in, and the sea marks seen in them.
 import json { Json }
 import ./box { Box, BoxId, OrderNumber }
-import ./parcel { ParcelId }
+import ./parcel { Parcel, ParcelId }
 
 pub type Ledger {
   pub readonly boxes: Map<BoxId, Box> = Map(),
   latest_box: Map<ParcelId, BoxId> = Map(),
+  pub readonly marked: Set<ParcelId> = Set(),
 }
   claim every id, box in @boxes { box.id == id }
 
@@ -39,11 +40,34 @@ pub fn Ledger.add(edit self, box: Box) {
 
   for item in box.plan.items { @latest_box[item.parcel.id] = box.id }
   @boxes[box.id] = box
+  for item in box.plan.items {
+    if item.parcel.sea_only or @marked.has(item.parcel.id) { @mark(item.parcel.id) }
+  }
 }
 
 // Records a box's progress.
 pub fn Ledger.update(edit self, take box: Box) {
   edit recorded = @boxes.get(box.id) else panic("the box isn't in the ledger")
   if recorded.is_unpacked() or recorded.plan != box.plan { panic("a box can't be refilled") }
+
+  // The box may have been copied before another one showed a mark on one of its parcels.
+  for id in box.plan.parcel_ids() {
+    if @marked.has(id) { box.note_mark(id) }
+  }
+
+  marks = copy box.marked
   recorded = box
+  for id in marks { @mark(id) }
+}
+
+// Remembers for good that a parcel is marked for sea freight, and tells its box.
+pub fn Ledger.mark(edit self, parcel: ParcelId) {
+  @marked.add(parcel)
+  id = @latest_box.get(parcel) else return
+  if edit @boxes.get(id) is some(box) { box.note_mark(parcel) }
+}
+
+// The parcel as it's listed, along with any mark that the shelf has forgotten.
+pub fn Ledger.with_mark(self, parcel: Parcel) -> Parcel {
+  Parcel { ..parcel, sea_only: parcel.sea_only or @marked.has(parcel.id) }
 }

@@ -1,4 +1,4 @@
-import ./samples { plan_of, sample, today }
+import ./samples { packed, plan_of, sample, today }
 
 fn with_one_box() -> Ledger {
   var book = Ledger()
@@ -28,4 +28,18 @@ test "a ledger reads back, unless it has a parcel in two boxes" {
   saved = json.encode(book)
   expect json.decode_saved<Ledger>(saved) == book
   expect json.decode_saved<Ledger>(saved.replace(`"id":"c"`, `"id":"a"`)) fails json.Error { .. }
+}
+
+test "a mark that's seen in one box stops another's air label, even from an older copy of that box" {
+  var book = with_one_box()
+  book.add(Box("B2", 2, plan_of([sample("c", 1000, "bob")])))
+  var first = book.boxes["B1"], second = book.boxes["B2"]
+  first.note_ordered()
+  first.hear(:packed(packed("a b c!")), today())
+  second.note_ordered()
+  second.hear(:packed(packed("c")), today())
+  for box in if each(true, false) { [first, second] } else { [second, first] } { book.update(box) }
+
+  expect book.boxes["B2"].stage is :voiding(_)
+  expect json.decode_saved<Ledger>(json.encode(book)).marked.keys() == ["c"]
 }

@@ -472,6 +472,59 @@ test "a box that changes while its label is being bought doesn't leave with that
   })
 }
 
+// ## Marks that the warehouse forgets
+
+test "a mark stays if its box is canceled, or loses the mark, while the label is being voided" {
+  is_canceled = each(true, false)
+  with_labeled_box(() => {
+    Peers.discover("P1", :marked)
+    Peers.fail_deletes(500)
+    expect run_command("ship --wait 0s").exit_code == 3
+
+    if is_canceled { Peers.discover("P1", :box_canceled) }
+    Peers.discover("P1", :unmarked)
+    Peers.fail_deletes(none)
+    expect run_command("ship").exit_code == 0 and shipped() == ["air P2", "sea P1"]
+  })
+}
+
+test "a mark that was seen in a sea box stays, when its parcel turns out light enough to fly" {
+  with_shop([sample("P1", 31_000)], () => {
+    Peers.discover("P1", :marked)
+    expect run_command("ship").exit_code == 0
+
+    Peers.discover("P1", :box_canceled)
+    Peers.receive(sample("P1", 3100))
+    expect run_command("ship").exit_code == 0 and shipped() == ["sea P1"]
+  })
+}
+
+test "a mark that was seen on a parcel in someone else's box stays" {
+  with_shop([sample("P1", 2000), sample("P2", 1000, "bob", days: 6)], () => {
+    _ = printed("ship --wait 0s", exit_code: 3)
+    body = json.encode(Repack.packed(packed("P1 P2!")))
+    set_peer_behavior("warehouse", Behavior { path: "/repacks", body })
+    _ = printed("ship --wait 0s", exit_code: 3)
+
+    set_peer("warehouse", :ok)
+    Peers.discover("P1", :box_canceled)
+    wait(24h)
+    expect run_command("ship").exit_code == 0 and shipped() == ["air P1", "sea P2"]
+  })
+}
+
+test "a mark that the shelf shows before the warehouse has the box's order stays" {
+  with_shop([sample("P1", 2000)], () => {
+    set_peer_behavior("warehouse", Behavior { path: "/repacks", response: :status(500) })
+    expect run_command("ship --wait 0s").exit_code == 3
+
+    Peers.receive(sample("P1", 2000, sea_only: true))
+    Peers.discover("P1", :unmarked)
+    set_peer("warehouse", :ok)
+    expect run_command("ship").exit_code == 0 and shipped() == ["sea P1"]
+  })
+}
+
 // ## Crashes, lost replies and races
 // The fakes check the rules at every call, so these tests only have to say how it all ends.
 

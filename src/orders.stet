@@ -59,7 +59,8 @@ data Loose {
 
 fn sort_shelf(book: Ledger, shelf: [Parcel], now: Moment) -> Loose {
   var loose = Loose {}
-  for parcel in shelf {
+  for listed in shelf {
+    parcel = book.with_mark(listed)
     box = book.box_of(parcel.id) else {
       loose.fresh.push(Item(parcel))
       continue

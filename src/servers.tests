@@ -34,6 +34,7 @@ pub shared type Servers {
   pub labels: Map<Text, Sold> = Map(),  // The key is the reference.
   pub voided: Set<Text> = Set(),
   pub delete_status: Int? = none,
+  pub reported_marks: Set<Text> = Set(),  // The parcels that a box has been said to hold marked.
 }
 
 pub Servers is Peers {
@@ -46,7 +47,7 @@ pub Servers is Peers {
     match request.route {
       ["GET", "parcels"] => @list_shelf()
       ["PUT", "repacks", box] => @take_order(box, request)
-      ["GET", "repacks", box] => FakeResponse { body: @describe(@jobs[box], request.at) }
+      ["GET", "repacks", box] => FakeResponse { body: @describe(copy @jobs[box], request.at) }
       ["PUT", "repacks", box, "label"] => @attach(box, request)
       ["DELETE", "repacks", box] => @cancel(box)
       ["PUT", "labels", reference] => @sell(reference, request)
@@ -95,7 +96,7 @@ fn measure(job: Job) -> Dimensions {
   Dimensions { length: 20, width: 10, height: 10 * job.ordered.size }
 }
 
-fn Servers.describe(self, job: Job, now: Moment) -> Text {
+fn Servers.describe(edit self, job: Job, now: Moment) -> Text {
   if job.state is not :open { return json.object().put("state", job.state.name).finish() }
   if now < job.packed_at { return `{"state":"working"}` }
 
@@ -104,6 +105,7 @@ fn Servers.describe(self, job: Job, now: Moment) -> Text {
     return json.object().put("state", "short").put("missing", missing).finish()
   }
 
+  @reported_marks.extend(job.ordered.filter(id => @real[id].sea_only))
   json.object()
     .put("state", "packed")
     .put("revision", job.revision)
@@ -172,7 +174,7 @@ pub fn Servers.receive(edit self, parcel: Parcel) {
 }
 
 // What the warehouse may discover about a parcel.
-pub type Surprise = lost | found | marked | weighs(Grams) | box_canceled
+pub type Surprise = lost | found | marked | unmarked | weighs(Grams) | box_canceled
 
 pub fn Servers.discover(edit self, id: Str, surprise: Surprise) {
   if @jobs.any((_, job) => job.state is :departed and job.ordered.has(id)) { return }
@@ -180,6 +182,7 @@ pub fn Servers.discover(edit self, id: Str, surprise: Surprise) {
     :lost => @lost.add(id)
     :found => _ = @lost.swap_remove(id)
     :marked => @real[id].sea_only = true
+    :unmarked => @real[id].sea_only = false
     :weighs(grams) => @real[id].grams = grams
     :box_canceled => {}
   }
@@ -205,7 +208,9 @@ pub fn Servers.send_off(edit self) {
     expect label.box == box and label.grams == @weigh(job) and label.cm == measure(job)
     for id in job.ordered {
       expect label.recipient == @parcels[id].owner and label.island == @parcels[id].island
-      expect label.service == "sea" or not @real[id].sea_only  // A marked parcel never flies.
+
+      // A marked parcel never flies, and nor does one whose mark was reported and then dropped.
+      expect label.service == "sea" or not (@real[id].sea_only or @reported_marks.has(id))
       expect not @lost.has(id)
     }
 

@@ -199,6 +199,10 @@ fn Session.draft_boxes(edit self) {
     return
   }
 
+  for parcel in shelf {
+    if parcel.sea_only and @book.is_boxed(parcel.id) { @book.mark(parcel.id) }
+  }
+
   proposal = orders.propose(@book, shelf, @prices, Clock.now())
   for draft in proposal.drafts {
     @book.add(Box(new_box_id(), draft.order, draft.plan, draft.is_regrouped))
