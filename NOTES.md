@@ -9,6 +9,8 @@
 - SPEC.md doesn't say what becomes of a parcel that's overweight by itself. Here one that's too
   heavy to fly goes by sea without its owner being asked, and one that's too heavy for the sea waits
   for a person.
+- SPEC.md sets no limit on regrouping. Here a parcel is set aside for a day after ten setbacks (see
+  below). Are those the right numbers?
 - SPEC.md doesn't say what becomes of a parcel that's listed again after its box left. Shipping it
   again could bill its owner twice for the warehouse's mistake, so here every run reports it, until
   the warehouse takes it off the shelf or lists it under a new id.
@@ -22,6 +24,7 @@
    box that was unpacked.
 6. No label is bought for a box that's overweight, or that doesn't hold exactly its parcels.
 7. No parcel is forgotten: one that's due is boxed, or the shop is told why not.
+8. Regrouping ends, whatever the warehouse answers.
 
 ## Other rules
 - Parcels share a box if they have the same owner, island and way of traveling. They're placed
@@ -32,6 +35,9 @@
 - The customer pays the tariff's price for the box as it was measured. A label's cost is the shop's.
 - A box that differs from its plan is unpacked, and its parcels are regrouped at once, within their
   order. The order's other boxes are left as they are, and newer parcels don't join it.
+- An unpacked box is a setback for each of its parcels, unless it had fewer parcels than that
+  parcel's previous box. After ten, the parcel is set aside and each run reports it. A day later it
+  goes in a new order, and its count starts again, as it does for a missing parcel that's found.
 - After an overweight box, its weight is shared among its parcels in proportion, until the warehouse
   lists a new weight for one. So a parcel that's too heavy to ship is tried again once it's reweighed.
 - A sea mark that was seen on a boxed parcel stays for good, even if the shelf or a box later shows

@@ -357,6 +357,41 @@ test "parcels aren't regrouped until the warehouse has confirmed the unpacking" 
   })
 }
 
+test "a parcel whose boxes keep failing needs a person, and is tried again after a day" {
+  answer = each(
+    `{"state":"canceled"}`,
+    `{"state":"short","missing":["X9"]}`,
+    json.encode(Repack.packed(packed("P1 X9"))),
+  )
+  (runs, arguments) = each((1, "ship"), (11, "ship --wait 0s"))
+  with_shop([sample("P1", 2000)], () => {
+    Peers.answer_for_boxes(answer)
+    for _ in 1..runs { expect run_command(arguments).exit_code == 3 }
+    run = run_command(arguments)
+    expect run.exit_code == 1 and Peers.jobs.size == 10
+    expect run.stderr
+      == "consolidate: P1 for ann is set aside for a day, since its boxes keep failing\n"
+    expect run.stdout.contains("$0.00, revised from $21.50")
+
+    Peers.answer_for_boxes(none)
+    wait(23h)
+    expect run_command("plan").exit_code == 1 and run_command("ship").exit_code == 1
+    wait(1h)
+    expect printed("ship").starts_with("Order 2 for ann") and shipped() == ["air P1"]
+  })
+}
+
+test "regrouping goes on for as long as each box is smaller than the last" {
+  var shelf = List<Parcel>()
+  for i in 0..60 { shelf.push(sample("P{i}", 100)) }
+  with_shop(shelf, () => {
+    Peers.discover("P0", :weighs(29_400))
+    expect run_command("ship --poll 1m --wait 2h").exit_code == 0
+    expect Peers.jobs.count((_, job) => job.ordered.has("P0")) > 10
+    expect shipped().sum(box => box.count("P")) == 60
+  })
+}
+
 test "a parcel that comes back after it left needs a person, and isn't shipped or billed again" {
   with_shop([sample("P1", 2000)], () => {
     _ = printed("ship")

@@ -15,6 +15,7 @@ pub data Held { item: Item, reason: Reason }
 
 pub type Reason =
   | too_heavy
+  | keeps_failing
   | came_back(BoxId)  // It may have been returned or never loaded, or the shelf may be wrong.
 
 // A parcel that's on the shelf, though the warehouse last had it in a box that hasn't left.
@@ -72,6 +73,7 @@ fn sort_shelf(book: Ledger, shelf: [Parcel], now: Moment) -> Loose {
         :same_order(item) => loose.returned.get_or_insert(box.order, []).push(item)
         :new_order(item) => loose.fresh.push(item)
         :too_soon(item) => loose.too_soon.push(item)
+        :keeps_failing(item) => loose.held.push(Held { item, reason: :keeps_failing })
       }
       :departed(_, _) => loose.held.push(Held { item: Item(parcel), reason: :came_back(box.id) })
       else => loose.unchecked.push(Unchecked { parcel, box: box.id })

@@ -4,7 +4,13 @@ import ./parcel { Grams, Name, Parcel, ParcelId }
 import ./tariff { Charge, Mode, Rate, Tariff }
 
 // A parcel, and the weight to plan with. That's the listed one, until a scale shows otherwise.
-pub data Item is Json { parcel: Parcel, grams: Grams }
+pub data Item is Json { parcel: Parcel, grams: Grams, failures: Failures? = none }
+
+// What's known of a parcel's earlier boxes, which were all unpacked.
+pub data Failures {
+  setbacks: Size,       // How many of them had no fewer parcels than the one before.
+  last_box_size: Size,  // How many parcels the latest had.
+}
 
 pub fn Item.new(parcel: Parcel) -> Item { Item { parcel, grams: parcel.grams } }
 

@@ -1,22 +1,26 @@
 // Decides what becomes of a parcel that's back on the shelf, after its box was unpacked.
 import ./parcel { Grams, Parcel }
-import ./plan { Item, Plan }
+import ./plan { Failures, Item, Plan }
 import ./repack { Findings }
 
-// A warehouse may go on listing a parcel that it can't find. Believing it at once would order the
-// same failed box again and again.
-const missing_parcel_delay = 24h
+// A warehouse may go on listing a parcel that it can't find, or canceling its boxes. Trying again
+// at once would order the same failed box again and again.
+const retry_delay = 24h
+const max_setbacks = 10
 
 pub type Fate =
   | same_order(Item)  // It's boxed again at once, with the others from its order.
   | new_order(Item)
   | too_soon(Item)
+  | keeps_failing(Item)
 
 // `parcel` is as the shelf lists it now, and `plan` is that of the box that it came out of.
 pub fn fate(parcel: Parcel, plan: Plan, findings: Findings, now: Moment) -> Fate {
   item = revise(parcel, plan, findings)
-  if findings.missing.has(parcel.id) {
-    return if now - findings.at < missing_parcel_delay { :too_soon(item) } else { :new_order(item) }
+  was_missing = findings.missing.has(parcel.id)
+  if was_missing or (item.failures?.setbacks else 0) >= max_setbacks {
+    if now - findings.at >= retry_delay { return :new_order(Item { ..item, failures: none }) }
+    return if was_missing { :too_soon(item) } else { :keeps_failing(item) }
   }
 
   // If it turned out to be someone else's, it mustn't stay on this customer's bill.
@@ -31,7 +35,21 @@ fn revise(parcel: Parcel, plan: Plan, findings: Findings) -> Item {
   sea_only = parcel.sea_only or earlier.parcel.sea_only or findings.grounded.has(parcel.id)
   was_reweighed = parcel.grams != earlier.parcel.grams
   grams = if was_reweighed { parcel.grams } else { revised_grams(earlier, plan, findings) }
-  Item { parcel: Parcel { ..parcel, sea_only }, grams }
+  Item { parcel: Parcel { ..parcel, sea_only }, grams, failures: add_failure(earlier, plan) }
+}
+
+// Singling out a heavy parcel can take many boxes. Each is smaller than the last, and so isn't a
+// setback.
+fn add_failure(item: Item, plan: Plan) -> Failures {
+  last_box_size = plan.items.size
+  before = item.failures else return Failures { setbacks: 1, last_box_size }
+  setbacks = if last_box_size < before.last_box_size {
+    before.setbacks
+  } else {
+    before.setbacks + 1
+  }
+
+  Failures { setbacks, last_box_size }
 }
 
 // Shares an overweight box's weight among its parcels, so that they no longer fit in one box.

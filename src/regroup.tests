@@ -51,3 +51,17 @@ test "a parcel leaves its order if it was missing, or has another owner or islan
   expect fate(Parcel { ..parcel, owner: "bob" }, box, Findings { at }, at) is :new_order(_)
   expect fate(Parcel { ..parcel, island: "Nevis" }, box, Findings { at }, at) is :new_order(_)
 }
+
+test "changing its owner or its weight doesn't keep a parcel's boxes coming" {
+  var item = Item(sample("a", 1000)), boxes = 0
+  findings = each(Findings { at: today() }, overweight(30_001))
+  while boxes < 100 {
+    [box] = plan.pack([item], prices).plans else panic("expected one box")
+    boxes += 1
+    listed = sample("a", 1000 + boxes, if boxes % 2 == 0 { "ann" } else { "bob" })
+    :new_order(next) = fate(listed, box, findings, today()) else break
+    item = next
+  }
+
+  expect boxes == 10
+}

@@ -34,6 +34,7 @@ pub shared type Servers {
   pub labels: Map<Text, Sold> = Map(),  // The key is the reference.
   pub voided: Set<Text> = Set(),
   pub delete_status: Int? = none,
+  pub answer_for_every_box: Text? = none,
   pub reported_marks: Set<Text> = Set(),  // The parcels that a box has been said to hold marked.
 }
 
@@ -97,6 +98,7 @@ fn measure(job: Job) -> Dimensions {
 }
 
 fn Servers.describe(edit self, job: Job, now: Moment) -> Text {
+  if @answer_for_every_box is some(answer) { return copy answer }
   if job.state is not :open { return json.object().put("state", job.state.name).finish() }
   if now < job.packed_at { return `{"state":"working"}` }
 
@@ -196,6 +198,8 @@ pub fn Servers.discover(edit self, id: Str, surprise: Surprise) {
 }
 
 pub fn Servers.list_again(edit self, id: Str) { @relisted.add(id) }
+
+pub fn Servers.answer_for_boxes(edit self, answer: Text?) { @answer_for_every_box = answer }
 
 pub fn Servers.fail_deletes(edit self, status: Int?) { @delete_status = status }
 
