@@ -22,9 +22,28 @@ data LabelOrder is Json {
   cm: Dimensions,
 }
 
+// Only claims use this. They can't write out a Url.
+fn address(reference: Str) -> Url { "/labels/{reference}" }
+
 // The carrier charges once for each reference, and answers a repeat with the same label.
 pub fn Carrier.buy(self, box: BoxId, plan: Plan, label: Label) -> Purchase {
   proved require label.packed.follows(plan)
+
+  // It's bought under the label's reference, for the plan's service and the box as it was measured.
+  claim before web.Client.request(_, path, call) {
+    call.method == "PUT"
+      and path == address(label.reference)
+      and call.body is :json(text)
+      and json.try_decode<LabelOrder>(text) is some(sent)
+      and sent.box == box
+      and sent.service == plan.mode
+      and sent.recipient == plan.owner
+      and sent.island == plan.island
+      and sent.grams == label.packed.grams
+      and sent.cm == label.packed.cm
+  }
+
+  claim if succeeds { web.Client.request returned _ }
 
   body = json.encode(LabelOrder {
     box,
@@ -42,6 +61,7 @@ pub fn Carrier.buy(self, box: BoxId, plan: Plan, label: Label) -> Purchase {
 // Afterward the reference has no valid label and can't get one, even from a purchase that's still
 // on its way.
 pub fn Carrier.void(self, reference: Str) {
+  claim before remote.delete(_, path) { path == address(reference) }
   claim if succeeds { remote.delete returned _ }
 
   remote.delete(@api, "/labels/{reference}")

@@ -13,7 +13,8 @@ import ./store
 import ./tariff { Tariff }
 import ./warehouse
 
-// With these, the claims on `advance` and `perform` cover every label that the program buys.
+// With these, the claims on `advance` and `perform` cover every call that changes a box or a label.
+claim never uses network except [shipping.advance, warehouse.Warehouse.shelf]
 claim never uses carrier.Carrier.buy except [shipping.advance]
 claim never uses shipping.advance except [shipping.Session.perform]
 

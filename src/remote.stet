@@ -9,6 +9,7 @@ pub fn with_retries(api: web.Client) -> web.Client {
 
 // Succeeds only once the deletion is done. A 202 says that it's yet to be.
 pub fn delete(api: web.Client, path: Url) {
+  claim before web.Client.request(_, sent_to, call) { sent_to == path and call.method == "DELETE" }
   claim if succeeds {
     last web.Client.request returned response and response.status != 202
   }

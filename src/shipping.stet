@@ -65,6 +65,15 @@ fn advance(take box: Box, step: Step, servers: Servers) -> Box {
     id == (old box).id and (old box).label()?.packed.revision == revision
   }
 
+  claim before Warehouse.attach(_, _, _, tracking) {
+    (old box).stage is :attaching(_, purchase) and tracking == purchase.tracking
+  }
+
+  // The warehouse is asked for the plan's parcels.
+  claim before Warehouse.order(_, id, parcels) {
+    id == (old box).id and parcels == (old box).plan.items.map(item => item.parcel.id)
+  }
+
   match (step, copy box.stage) {
     (:order, :ordering) => {
       servers.warehouse.order(box.id, box.plan.parcel_ids())

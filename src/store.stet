@@ -18,4 +18,10 @@ pub fn load(folder: Path) -> Ledger {
   json.decode_saved<Ledger>(saved) catch e { fail error.other("ledger.json is damaged: {e}") }
 }
 
-pub fn save(folder: Path, book: Ledger) { io.save("{folder}/ledger.json", json.encode(book)) }
+pub fn save(folder: Path, book: Ledger) {
+  claim if succeeds {
+    last io.save(_, bytes) returned _ and json.spells(bytes, book)
+  }
+
+  io.save("{folder}/ledger.json", json.encode(book))
+}

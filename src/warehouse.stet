@@ -32,9 +32,20 @@ pub fn Warehouse.shelf(self) -> List<Parcel> {
   parcels
 }
 
+// Only claims use these. They can't write out a Url.
+fn box_address(box: BoxId) -> Url { "/repacks/{box}" }
+fn label_address(box: BoxId) -> Url { "/repacks/{box}/label" }
+
 data RepackOrder is Json { parcels: List<ParcelId> }
 
 pub fn Warehouse.order(self, box: BoxId, parcels: [ParcelId]) {
+  claim before web.Client.request(_, path, call) {
+    call.method == "PUT"
+      and path == box_address(box)
+      and call.body is :json(text)
+      and json.try_decode<RepackOrder>(text)?.parcels == parcels
+  }
+
   body = json.encode(RepackOrder { parcels })
   _ = @api.request("/repacks/{box}", web.Request { method: "PUT", body: :json(body) })
 }
@@ -45,6 +56,15 @@ data Attachment is Json { revision: Size, tracking: Text }
 
 // Lets the box leave with this label. Returns false if the box has changed since that revision.
 pub fn Warehouse.attach(self, box: BoxId, revision: Size, tracking: Str) -> Bool {
+  claim before web.Client.request(_, path, call) {
+    call.method == "PUT"
+      and path == label_address(box)
+      and call.body is :json(text)
+      and json.try_decode<Attachment>(text) == Attachment { revision, tracking }
+  }
+
+  claim if succeeds and result { web.Client.request returned _ }
+
   call = web.Request { method: "PUT", body: :json(json.encode(Attachment { revision, tracking })) }
   _ = @api.request("/repacks/{box}/label", call) catch e {
     if e.code == "409" { return false }
