@@ -36,6 +36,11 @@ pub type Box {
 }
   claim if @stage.label() is some(label) { label.packed.follows(@plan) }
 
+  // Its labels are numbered from 1, so a new one never has the reference of one that was voided.
+  claim if @stage.label() is some(label) { label.reference == "{@id}-{@voided.size + 1}" }
+
+  claim every method { @is_later_form_of(old self) }
+
 pub Box is Json
 
 pub fn Box.new(id: BoxId, order: OrderNumber, plan: Plan, is_regrouped: Bool = false) -> Box {
@@ -62,6 +67,43 @@ fn Stage.label(self) -> Label? {
     :voiding(label) => label
     :ordering | :packing | :unpacking(_) | :unpacked(_) => none
   }
+}
+
+// How many of its labels have been voided, or may have been.
+fn Box.labels_given_up(self) -> Int {
+  @voided.size + if @stage is :voiding(_) { 1 } else { 0 }
+}
+
+// Says whether a box could have got here from there. It never takes back a label that it gave up,
+// unless it turns out to have left with it.
+pub fn Box.is_later_form_of(self, earlier: Box) -> Bool {
+  @id == earlier.id
+    and @order == earlier.order
+    and @plan == earlier.plan
+    and if earlier.is_closed() {
+      @stage == earlier.stage
+    } else {
+      @is_closed() or @labels_given_up() >= earlier.labels_given_up()
+    }
+}
+
+pub proof fn progress_adds_up(first: Box, second: Box, third: Box) {
+  require second.is_later_form_of(first), third.is_later_form_of(second)
+  claim third.is_later_form_of(first)
+}
+
+// Once a void may have been sent, its reference is never used for a purchase.
+pub proof fn voided_reference_is_not_reused(earlier: Box, later: Box) {
+  require later.is_later_form_of(earlier)
+  claim if later.stage is :buying(label) {
+    not (earlier.stage is :voiding(voided) and voided.reference == label.reference)
+  }
+}
+
+// So voiding one box's label never voids another's.
+pub proof fn boxes_share_no_reference(one: Box, other: Box) {
+  require one.id != other.id
+  claim if one.label() is some(label) { other.label()?.reference != label.reference }
 }
 
 // The parcels that were to fly in it, but have been marked for sea freight.

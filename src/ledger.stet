@@ -15,6 +15,13 @@ pub type Ledger {
     box.is_unpacked() or every item in box.plan.items { @latest_box.get(item.parcel.id) == id }
   }
 
+  // No box is dropped, or goes back to a label that it gave up.
+  claim every method {
+    every id, box in old @boxes {
+      @boxes.get(id) is some(later) and later.is_later_form_of(box)
+    }
+  }
+
 pub Ledger is Json { is_saved = true }
 
 pub proof fn no_parcel_is_in_two_boxes(ledger: Ledger, one: BoxId, other: BoxId, parcel: ParcelId) {
@@ -41,6 +48,10 @@ pub fn Ledger.add(edit self, box: Box) {
   for item in box.plan.items { @latest_box[item.parcel.id] = box.id }
   @boxes[box.id] = box
   for item in box.plan.items {
+    invariant every id, earlier in old @boxes {
+      @boxes.get(id) is some(later) and later.is_later_form_of(earlier)
+    }
+
     if item.parcel.sea_only or @marked.has(item.parcel.id) { @mark(item.parcel.id) }
   }
 }
@@ -48,11 +59,14 @@ pub fn Ledger.add(edit self, box: Box) {
 // Records a box's progress.
 pub fn Ledger.update(edit self, take box: Box) {
   edit recorded = @boxes.get(box.id) else panic("the box isn't in the ledger")
-  if recorded.is_unpacked() or recorded.plan != box.plan { panic("a box can't be refilled") }
 
   // The box may have been copied before another one showed a mark on one of its parcels.
   for id in box.plan.parcel_ids() {
     if @marked.has(id) { box.note_mark(id) }
+  }
+
+  if recorded.is_unpacked() or not box.is_later_form_of(recorded) {
+    panic("a box can't be refilled or go back")
   }
 
   marks = copy box.marked

@@ -1,3 +1,4 @@
+import ./box { Purchase }
 import ./samples { packed, plan_of, sample, today }
 
 fn with_one_box() -> Ledger {
@@ -42,4 +43,26 @@ test "a mark that's seen in one box stops another's air label, even from an olde
 
   expect book.boxes["B2"].stage is :voiding(_)
   expect json.decode_saved<Ledger>(json.encode(book)).marked.keys() == ["c"]
+}
+
+// The first release saved this, after a box was weighed again.
+const first_ledger: [u8] = embed "first_ledger.json"
+
+test "a ledger from the first release reads back, unless its label has a voided reference" {
+  expect json.decode_saved<Ledger>(first_ledger).boxes["B"].label()?.reference == "B-2"
+  expect json.decode_saved<Ledger>(first_ledger.replace("B-2", "B-1")) fails json.Error { .. }
+}
+
+test "an older copy of a box can still say that it left, after another box has shown a mark" {
+  var book = with_one_box()
+  var box = book.boxes["B1"]
+  box.note_ordered()
+  box.hear(:packed(packed("a b")), today())
+  box.note_bought(Purchase { tracking: "T1", cents: 1000 })
+  book.update(box)
+  book.mark("a")
+
+  box.hear(:departed, today())
+  book.update(box)
+  expect book.boxes["B1"].stage is :departed(_, _)
 }

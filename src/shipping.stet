@@ -52,7 +52,15 @@ fn advance(take box: Box, step: Step, servers: Servers) -> Box {
     Carrier.void(reference: label.reference) returned _ and result.label() is none
   }
 
-  // Nor is a box unpacked, which frees its parcels for another box, while it may have a label.
+  // A reference is only bought or voided in the stage for that, which the box never goes back to.
+  claim before Carrier.buy(_, _, _, label) { (old box).stage == :buying(label) }
+  claim before Carrier.void(_, reference) {
+    (old box).stage is :voiding(label) and reference == label.reference
+  }
+
+  claim if succeeds { result.is_later_form_of(old box) }
+
+  // A box isn't unpacked, which frees its parcels for another box, while it may have a label.
   claim before Warehouse.unpack(_, id) { id == (old box).id and (old box).label() is none }
 
   // A parcel that the warehouse reported as marked never gets an air label.
