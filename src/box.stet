@@ -135,10 +135,49 @@ pub fn Box.charge(self) -> Charge? {
 // The warehouse says that a box has left, though it was never given a label for it.
 pub data LeftUnlabeled {}
 
+// The label that the box may yet leave with.
+pub spec fn usable_label(box: Box) -> Label? {
+  match box.stage {
+    :buying(label) | :attaching(label, _) | :ready(label, _) => label
+    else => none
+  }
+}
+
+// Says whether the warehouse's word shows that the box isn't as it was when it was labeled.
+pub spec fn shows_change(repack: Repack, label: Label, plan: Plan) -> Bool {
+  repack is :short(_) | :canceled
+    or repack is :packed(packed)
+      and (packed.revision > label.packed.revision
+        or plan.mode is :air and any found in packed.parcels { found.sea_only })
+}
+
 // Decides what the warehouse's latest word on the box calls for.
 pub fn Box.hear(edit self, repack: Repack, now: Moment) {
+  // A change in a labeled box leads to a void.
+  claim if usable_label(old self) is some(label) and shows_change(repack, label, @plan) {
+    succeeds and @stage == :voiding(label)
+  }
+
+  // A box that's packed as planned gets a label, for just those measurements.
+  claim if old @stage is :packing
+      and repack is :packed(packed)
+      and packed.follows(@plan)
+      and @grounded().is_empty() {
+    succeeds and @stage is :buying(label) and label.packed == packed
+  }
+
+  // One that's short, canceled or packed otherwise is unpacked.
+  claim if old @stage is :packing
+      and (repack is :short(_) | :canceled
+        or repack is :packed(packed) and not packed.follows(@plan)) {
+    succeeds and @stage is :unpacking(_)
+  }
+
   if repack is :packed(packed) {
     for found in packed.parcels {
+      invariant @stage == old @stage
+        or usable_label(old self) is some(label) and @stage == :voiding(label)
+
       if found.sea_only { @note_mark(found.id) }
     }
   }

@@ -83,6 +83,11 @@ fn preview(folder: Path, prices: Tariff) -> Exit {
 }
 
 fn ship(folder: Path, prices: Tariff, timing: Timing) -> Exit {
+  claim if succeeds and result is :done {
+    last shipping.Session.needs_person returned false
+      and last shipping.Session.has_work_left returned false
+  }
+
   servers = (shipping.Servers {
     warehouse: warehouse.from_env(),
     carrier: carrier.from_env(),

@@ -30,6 +30,17 @@ pub fn Packed.follows(self, plan: Plan) -> Bool {
     }
   }
 
+  // Nothing else is held against a box.
+  claim result
+    or @grams > plan.rate.max_grams
+    or (any found in @parcels {
+      plan.mode is :air and found.sea_only
+        or every item in plan.items { item.parcel.id != found.id }
+    })
+    or any item in plan.items {
+      every found in @parcels { found.id != item.parcel.id }
+    }
+
   @grams <= plan.rate.max_grams
     and plan.items.all(item => @parcels.any(found => found.id == item.parcel.id))
     and @parcels.all(found => plan.items.any(item => item.parcel.id == found.id))

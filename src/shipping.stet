@@ -5,7 +5,7 @@
 import codec
 import error
 import tasks
-import ./box { Box, BoxId, LeftUnlabeled, Stage }
+import ./box { Box, BoxId, LeftUnlabeled, Stage, shows_change, usable_label }
 import ./carrier { Carrier }
 import ./ledger { Ledger }
 import ./orders { Held }
@@ -40,6 +40,13 @@ table is_due(step: Step, stage: Stage) -> Bool {
   _              | _                => false
 }
 
+// Every label that may be used is checked, and every one that's given up is voided.
+claim every box: Box {
+  usable_label(box) is none or is_due(:check_labeled, box.stage)
+}
+
+claim every box: Box { box.stage is not :voiding(_) or is_due(:void, box.stage) }
+
 // Makes the step's call, and returns the box as it stands afterward.
 fn advance(take box: Box, step: Step, servers: Servers) -> Box {
   // The only label that's ever bought for a box is the one that it has on record.
@@ -59,6 +66,18 @@ fn advance(take box: Box, step: Step, servers: Servers) -> Box {
   }
 
   claim if succeeds { result.is_later_form_of(old box) }
+
+  // If a check shows that a labeled box has changed, its label is given up.
+  claim if succeeds and step is :check_labeled and usable_label(old box) is some(label) {
+    last Warehouse.repack(_, id) returned repack
+      and id == (old box).id
+      and (result.stage == :voiding(label) or not shows_change(repack, label, result.plan))
+  }
+
+  // The step to void a label only succeeds once the carrier has voided it.
+  claim if succeeds and step is :void {
+    (old box).label() is some(label) and Carrier.void(reference: label.reference) returned _
+  }
 
   // A box isn't unpacked, which frees its parcels for another box, while it may have a label.
   claim before Warehouse.unpack(_, id) { id == (old box).id and (old box).label() is none }
@@ -168,6 +187,13 @@ pub fn Session.run(edit self, wait: Duration, poll: Duration) {
 }
 
 fn Session.run_round(edit self) {
+  // Each round checks the labeled boxes, and then voids the labels that it has given up.
+  claim after Session.perform(_, step) returned _ {
+    step is not :check_labeled or Session.perform(step: :void) called
+  }
+
+  claim if succeeds { Session.perform(step: :check_labeled) returned _ }
+
   @stuck.retain((_, trouble) => trouble.cause is :refused)
   @shelf_trouble = none
 
@@ -193,6 +219,18 @@ fn Session.perform(edit self, step: Step) {
   // Each box is on disk, just as it stands, before any call is made for it.
   claim before attempt_all(boxes, _, _) {
     last store.save(_, saved) returned _ and every box in boxes { saved.boxes.get(box.id) == box }
+  }
+
+  // No box that's due for the step is passed over, unless it's in trouble already.
+  claim before attempt_all(boxes, asked, _) {
+    asked == step and every id, box in (old @book).boxes {
+      boxes.has(box) or not is_due(step, box.stage) or (old @stuck).has(id)
+    }
+  }
+
+  claim if succeeds {
+    attempt_all called
+      or every id, box in (old @book).boxes { not is_due(step, box.stage) or (old @stuck).has(id) }
   }
 
   due = @book.boxes.filter_map((id, box) => {
@@ -239,6 +277,13 @@ fn Session.troubles(self) -> List<Trouble> {
 
 pub fn Session.problems(self) -> List<Text> {
   @troubles().map(trouble => trouble.message) + @held.map(held => report.why_held(held))
+}
+
+// A run doesn't end well while a box is waiting for a call, such as the one to void its label.
+pub proof fn nothing_is_left_waiting(session: Session) {
+  claim session.needs_person() or session.has_work_left() or every _, box in session.book.boxes {
+    box.stage is :ready(_, _) | :departed(_, _) | :unpacked(_)
+  }
 }
 
 // Says whether there's a problem that another run wouldn't mend.
