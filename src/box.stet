@@ -39,7 +39,16 @@ pub type Box {
   // Its labels are numbered from 1, so a new one never has the reference of one that was voided.
   claim if @stage.label() is some(label) { label.reference == "{@id}-{@voided.size + 1}" }
 
+  // It has no air label to leave with while one of its parcels has ever been seen marked.
+  // allow(slow-guard): both lists are of one box's parcels.
+  claim if @stage is :buying(_) | :attaching(_, _) | :ready(_, _) and @plan.mode is :air {
+    every item in @plan.items { not @marked.has(item.parcel.id) }
+  }
+
   claim every method { @is_later_form_of(old self) }
+  claim every method {
+    every id in old @marked { @marked.has(id) }
+  }
 
 pub Box is Json
 
@@ -113,10 +122,24 @@ fn Box.grounded(self) -> List<ParcelId> {
 
 // Remembers that a parcel is marked for sea freight, and gives up any label that would fly it.
 pub fn Box.note_mark(edit self, parcel: ParcelId) {
-  @marked.push_unique(parcel)
+  claim @marked.has(parcel) and @label() == (old self).label()
+
   if @stage is :buying(label) | :attaching(label, _) | :ready(label, _)
-      and not @grounded().is_empty() {
+      and @plan.mode is :air
+      and @holds(parcel) {
     @stage = :voiding(copy label)
+  }
+
+  @marked.push_unique(parcel)
+}
+
+// Takes note of the marks that were seen on its parcels elsewhere.
+pub fn Box.note_marks(edit self, seen: Set<ParcelId>) {
+  claim every item in @plan.items { @marked.has(item.parcel.id) or not seen.has(item.parcel.id) }
+  claim @label() == (old self).label()
+
+  for id in @plan.parcel_ids() {
+    if seen.has(id) { @note_mark(id) }
   }
 }
 
@@ -153,6 +176,11 @@ pub spec fn shows_change(repack: Repack, label: Label, plan: Plan) -> Bool {
 
 // Decides what the warehouse's latest word on the box calls for.
 pub fn Box.hear(edit self, repack: Repack, now: Moment) {
+  // Every mark is remembered, whatever the box's stage or way of traveling.
+  claim if repack is :packed(packed) {
+    every found in packed.parcels { @marked.has(found.id) or not found.sea_only }
+  }
+
   // A change in a labeled box leads to a void.
   claim if usable_label(old self) is some(label) and shows_change(repack, label, @plan) {
     succeeds and @stage == :voiding(label)

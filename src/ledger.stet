@@ -1,6 +1,6 @@
 // Every box that has been ordered, which of them each parcel is in, and the sea marks seen in them.
 import json { Json }
-import ./box { Box, BoxId, OrderNumber }
+import ./box { Box, BoxId, OrderNumber, usable_label }
 import ./parcel { Parcel, ParcelId }
 
 pub type Ledger {
@@ -13,6 +13,17 @@ pub type Ledger {
   // The parcels of a box that hasn't been unpacked all point to that box, and so to no other.
   claim every id, box in @boxes {
     box.is_unpacked() or every item in box.plan.items { @latest_box.get(item.parcel.id) == id }
+  }
+
+  // Such a box knows of every mark on its parcels, wherever that was seen.
+  claim every _, box in @boxes {
+    box.is_unpacked() or every item in box.plan.items {
+      box.marked.has(item.parcel.id) or not @marked.has(item.parcel.id)
+    }
+  }
+
+  claim every method {
+    every id in old @marked { @marked.has(id) }
   }
 
   // No box is dropped, or goes back to a label that it gave up.
@@ -30,6 +41,13 @@ pub proof fn no_parcel_is_in_two_boxes(ledger: Ledger, one: BoxId, other: BoxId,
   }
 }
 
+pub proof fn no_marked_parcel_has_an_air_label(ledger: Ledger, parcel: ParcelId) {
+  require ledger.marked.has(parcel)
+  claim every _, box in ledger.boxes {
+    not (box.holds(parcel) and box.plan.mode is :air and usable_label(box) is not none)
+  }
+}
+
 pub fn Ledger.new() -> Ledger { Ledger {} }
 
 pub fn Ledger.last_order(self) -> OrderNumber { @boxes.map((_, box) => box.order).max() else 0 }
@@ -41,30 +59,44 @@ pub fn Ledger.is_boxed(self, parcel: Str) -> Bool {
   @box_of(parcel) is some(box) and not box.is_unpacked()
 }
 
-pub fn Ledger.add(edit self, box: Box) {
-  if @boxes.has(box.id) { panic("two boxes have the same id") }
-  if box.plan.items.any(item => @is_boxed(item.parcel.id)) { panic("a parcel is already boxed") }
+pub fn Ledger.add(edit self, take box: Box) {
+  claim every item in (old box).plan.items {
+    @marked.has(item.parcel.id) or not item.parcel.sea_only
+  }
 
-  for item in box.plan.items { @latest_box[item.parcel.id] = box.id }
-  @boxes[box.id] = box
   for item in box.plan.items {
     invariant every id, earlier in old @boxes {
       @boxes.get(id) is some(later) and later.is_later_form_of(earlier)
     }
 
-    if item.parcel.sea_only or @marked.has(item.parcel.id) { @mark(item.parcel.id) }
+    if item.parcel.sea_only { @mark(item.parcel.id) }
   }
+
+  if @boxes.has(box.id) { panic("two boxes have the same id") }
+  if box.plan.items.any(item => @is_boxed(item.parcel.id)) { panic("a parcel is already boxed") }
+
+  box.note_marks(@marked)
+  for at, item in box.plan.items {
+    invariant every done in box.plan.items[..at] { @latest_box.get(done.parcel.id) == box.id }
+    invariant every id, other in @boxes {
+      other.is_unpacked()
+        or every held in other.plan.items { @latest_box.get(held.parcel.id) == id }
+    }
+
+    @latest_box[item.parcel.id] = box.id
+  }
+
+  @boxes[box.id] = box
 }
 
 // Records a box's progress.
 pub fn Ledger.update(edit self, take box: Box) {
+  claim every id in (old box).marked { @marked.has(id) }
+
   edit recorded = @boxes.get(box.id) else panic("the box isn't in the ledger")
 
   // The box may have been copied before another one showed a mark on one of its parcels.
-  for id in box.plan.parcel_ids() {
-    if @marked.has(id) { box.note_mark(id) }
-  }
-
+  box.note_marks(@marked)
   if recorded.is_unpacked() or not box.is_later_form_of(recorded) {
     panic("a box can't be refilled or go back")
   }
@@ -76,6 +108,8 @@ pub fn Ledger.update(edit self, take box: Box) {
 
 // Remembers for good that a parcel is marked for sea freight, and tells its box.
 pub fn Ledger.mark(edit self, parcel: ParcelId) {
+  claim @marked.has(parcel)
+
   @marked.add(parcel)
   id = @latest_box.get(parcel) else return
   if edit @boxes.get(id) is some(box) { box.note_mark(parcel) }

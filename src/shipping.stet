@@ -74,6 +74,15 @@ fn advance(take box: Box, step: Step, servers: Servers) -> Box {
       and (result.stage == :voiding(label) or not shows_change(repack, label, result.plan))
   }
 
+  // Every mark that a check shows is kept with the box.
+  claim if succeeds {
+    every Warehouse.repack(_, _) returned repack {
+      repack is not :packed(_)
+        or repack is :packed(packed)
+          and every found in packed.parcels { result.marked.has(found.id) or not found.sea_only }
+    }
+  }
+
   // The step to void a label only succeeds once the carrier has voided it.
   claim if succeeds and step is :void {
     (old box).label() is some(label) and Carrier.void(reference: label.reference) returned _
@@ -233,6 +242,15 @@ fn Session.perform(edit self, step: Step) {
       or every id, box in (old @book).boxes { not is_due(step, box.stage) or (old @stuck).has(id) }
   }
 
+  // The marks that the boxes come back with all go in the ledger.
+  claim every attempt_all(_, _, _) returned results {
+    every outcome in results {
+      if outcome is :advanced(box) {
+        every id in box.marked { @book.marked.has(id) }
+      }
+    }
+  }
+
   due = @book.boxes.filter_map((id, box) => {
     if is_due(step, box.stage) and not @stuck.has(id) { copy box } else { none }
   })
@@ -240,7 +258,14 @@ fn Session.perform(edit self, step: Step) {
   if due.is_empty() { return }
 
   store.save(@folder, @book)
-  for outcome in attempt_all(due, step, @servers) {
+  outcomes = attempt_all(due, step, @servers)
+  for at, outcome in outcomes {
+    invariant every done in outcomes[..at] {
+      if done is :advanced(box) {
+        every id in box.marked { @book.marked.has(id) }
+      }
+    }
+
     match outcome {
       :advanced(box) => @book.update(box)
       :stuck(id, trouble) => @stuck[id] = trouble
