@@ -15,7 +15,13 @@ pub type Ledger {
     box.is_unpacked() or every item in box.plan.items { @latest_box.get(item.parcel.id) == id }
   }
 
-  // Such a box knows of every mark on its parcels, wherever that was seen.
+  // A parcel only points to a box that it was planned for.
+  // allow(slow-guard): the inner loop is over one box's parcels.
+  claim every parcel, id in @latest_box {
+    @boxes.get(id) is some(box) and any item in box.plan.items { item.parcel.id == parcel }
+  }
+
+  // A box that hasn't been unpacked knows of every mark on its parcels, wherever that was seen.
   claim every _, box in @boxes {
     box.is_unpacked() or every item in box.plan.items {
       box.marked.has(item.parcel.id) or not @marked.has(item.parcel.id)
@@ -60,6 +66,8 @@ pub fn Ledger.is_boxed(self, parcel: Str) -> Bool {
 }
 
 pub fn Ledger.add(edit self, take box: Box) {
+  claim not (old @boxes).has((old box).id)
+  claim @boxes.get((old box).id) is some(added) and added.plan == (old box).plan
   claim every item in (old box).plan.items {
     @marked.has(item.parcel.id) or not item.parcel.sea_only
   }

@@ -28,7 +28,50 @@ pub data Proposal {
   unchecked: List<Unchecked>,
 }
 
+pub spec fn is_in_open_box(parcel: ParcelId, book: Ledger) -> Bool {
+  book.box_of(parcel) is some(box) and box.stage is not :departed(_, _) | :unpacked(_)
+}
+
+pub spec fn was_just_missed(parcel: ParcelId, book: Ledger, now: Moment) -> Bool {
+  book.box_of(parcel) is some(box)
+    and box.stage is :unpacked(findings)
+    and findings.missing.has(parcel)
+    and now - findings.at < 24h
+}
+
+pub spec fn is_drafted(parcel: ParcelId, drafts: [Draft]) -> Bool {
+  any draft in drafts {
+    any item in draft.plan.items { item.parcel.id == parcel }
+  }
+}
+
+pub spec fn is_held(parcel: ParcelId, held: [Held]) -> Bool {
+  any one in held { one.item.parcel.id == parcel }
+}
+
+// Says whether the reason that's given for holding a parcel is true.
+spec fn is_fair(held: Held, book: Ledger, prices: Tariff) -> Bool {
+  match held.reason {
+    :too_heavy => plan.is_too_heavy(held.item, prices)
+    :keeps_failing => (held.item.failures?.setbacks else 0) >= 10
+    :came_back(id) => book.box_of(held.item.parcel.id) is some(box)
+      and box.id == id
+      and box.stage is :departed(_, _)
+  }
+}
+
 pub fn propose(book: Ledger, shelf: [Parcel], prices: Tariff, now: Moment) -> Proposal {
+  // No parcel is forgotten. One that's due is boxed, or is held for a person to look into.
+  claim every parcel in shelf {
+    is_drafted(parcel.id, result.drafts)
+      or is_held(parcel.id, result.held)
+      or is_in_open_box(parcel.id, book)
+      or was_just_missed(parcel.id, book, now)
+      or not plan.has_waited(parcel, prices, now)
+  }
+
+  claim every held in result.held { is_fair(held, book, prices) }
+
   Loose { fresh, returned, too_soon, held, unchecked } = sort_shelf(book, shelf, now)
   grouping = plan.pack_due(fresh, prices, now)
   var proposal = Proposal {
@@ -38,7 +81,22 @@ pub fn propose(book: Ledger, shelf: [Parcel], prices: Tariff, now: Moment) -> Pr
     unchecked,
   }
 
+  prove every item in fresh {
+    is_drafted(item.parcel.id, proposal.drafts)
+      or is_held(item.parcel.id, proposal.held)
+      or not plan.has_waited(item.parcel, prices, now)
+  }
+
+  spec first = proposal
   for order, items in returned {
+    invariant every draft in first.drafts { proposal.drafts.has(draft) }
+    invariant every one in first.held { proposal.held.has(one) }
+    invariant every number, done in returned {
+      _rest.has(number) or every item in done {
+        is_drafted(item.parcel.id, proposal.drafts) or is_held(item.parcel.id, proposal.held)
+      }
+    }
+
     regrouped = plan.pack(items, prices)
     proposal.drafts.extend(regrouped.plans.map(plan => Draft { order, plan, is_regrouped: true }))
     proposal.held.extend(hold_heavy(regrouped.too_heavy))
@@ -47,7 +105,11 @@ pub fn propose(book: Ledger, shelf: [Parcel], prices: Tariff, now: Moment) -> Pr
   proposal
 }
 
-fn hold_heavy(items: [Item]) -> List<Held> { items.map(item => Held { item, reason: :too_heavy }) }
+fn hold_heavy(items: [Item]) -> List<Held> {
+  claim every item in items { result.has(Held { item, reason: :too_heavy }) }
+
+  items.map(item => Held { item, reason: :too_heavy })
+}
 
 // The parcels on the shelf, by what the ledger knows of them.
 data Loose {
@@ -58,9 +120,28 @@ data Loose {
   unchecked: List<Unchecked> = [],
 }
 
+spec fn is_sorted_into(loose: Loose, parcel: Parcel, book: Ledger, now: Moment) -> Bool {
+  is_in_open_box(parcel.id, book)
+    or was_just_missed(parcel.id, book, now)
+    or is_held(parcel.id, loose.held)
+    or (any item in loose.fresh {
+      item.parcel.id == parcel.id and item.parcel.received_at == parcel.received_at
+    })
+    or any _, items in loose.returned {
+      any item in items { item.parcel.id == parcel.id }
+    }
+}
+
 fn sort_shelf(book: Ledger, shelf: [Parcel], now: Moment) -> Loose {
+  claim every parcel in shelf { is_sorted_into(result, parcel, book, now) }
+  claim every prices: Tariff {
+    every held in result.held { is_fair(held, book, prices) }
+  }
+
   var loose = Loose {}
-  for listed in shelf {
+  for at, listed in shelf {
+    invariant every done in shelf[..at] { is_sorted_into(loose, done, book, now) }
+
     parcel = book.with_mark(listed)
     box = book.box_of(parcel.id) else {
       loose.fresh.push(Item(parcel))
@@ -85,6 +166,10 @@ fn sort_shelf(book: Ledger, shelf: [Parcel], now: Moment) -> Loose {
 
 // Gives each customer one new order for each island.
 fn number_orders(plans: [Plan], after: OrderNumber) -> List<Draft> {
+  claim every plan in plans {
+    any draft in result { draft.plan == plan }
+  }
+
   var numbers = Map<(Text, Text), OrderNumber>(), drafts = List<Draft>()
   for plan in plans.sorted_by(plan => (plan.owner[..], plan.island[..])) {
     next = after + numbers.size + 1

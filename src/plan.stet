@@ -58,6 +58,8 @@ fn box_for(item: Item, prices: Tariff) -> Plan? {
 
 // Moves the other box's parcels into this one, if they're going the same way and there's room.
 fn Plan.absorb(edit self, other: Plan) -> Bool {
+  claim if result { @items == old @items + other.items } else { self == old self }
+
   if other.owner != @owner or other.island != @island or other.mode != @mode { return false }
   if @grams() + other.items.sum(item => item.grams) > @rate.max_grams { return false }
   if @cm3() + other.cm3() > @rate.carton_cm3 { return false }
@@ -68,10 +70,31 @@ fn Plan.absorb(edit self, other: Plan) -> Bool {
 // Every parcel that was considered is in just one of these.
 pub data Grouping { plans: List<Plan> = [], not_due: List<Item> = [], too_heavy: List<Item> = [] }
 
+pub spec fn is_planned(item: Item, plans: [Plan]) -> Bool {
+  any plan in plans { plan.items.has(item) }
+}
+
+pub spec fn is_too_heavy(item: Item, prices: Tariff) -> Bool {
+  item.grams + prices.sea.carton_grams > prices.sea.max_grams
+    and (item.parcel.sea_only or item.grams + prices.air.carton_grams > prices.air.max_grams)
+}
+
+pub spec fn has_waited(parcel: Parcel, prices: Tariff, now: Moment) -> Bool {
+  now - parcel.received_at >= 24h * Int(prices.hold_days)
+}
+
 // Boxes all of the items, heaviest first, each in the first box that has room for it.
 pub fn pack(items: [Item], prices: Tariff) -> Grouping {
+  claim every item in items { is_planned(item, result.plans) or result.too_heavy.has(item) }
+  claim every item in result.too_heavy { is_too_heavy(item, prices) }
+
   var grouping = Grouping {}
-  for item in items.sorted_by(item => (-item.grams, item.parcel.id[..])) {
+  heaviest_first = items.sorted_by(item => (-item.grams, item.parcel.id[..]))
+  for at, item in heaviest_first {
+    invariant every done in heaviest_first[..at] {
+      is_planned(done, grouping.plans) or grouping.too_heavy.has(done)
+    }
+
     if box_for(item, prices) is some(alone) {
       place(edit grouping.plans, alone)
     } else {
@@ -83,6 +106,9 @@ pub fn pack(items: [Item], prices: Tariff) -> Grouping {
 }
 
 fn place(edit plans: List<Plan>, take alone: Plan) {
+  claim every item in (old alone).items { is_planned(item, plans) }
+  claim every item: Item { is_planned(item, plans) or not is_planned(item, old plans) }
+
   for edit plan in plans {
     if plan.absorb(alone) { return }
   }
@@ -92,11 +118,31 @@ fn place(edit plans: List<Plan>, take alone: Plan) {
 
 // Boxes the parcels of each route on which one has waited long enough.
 pub fn pack_due(items: [Item], prices: Tariff, now: Moment) -> Grouping {
+  claim every item in items {
+    is_planned(item, result.plans)
+      or result.too_heavy.has(item)
+      or result.not_due.has(item) and not has_waited(item.parcel, prices, now)
+  }
+
+  claim every item in result.too_heavy { is_too_heavy(item, prices) }
+
   overdue = items.filter(item => now - item.parcel.received_at >= 24h * Int(prices.hold_days))
   due_routes = Set.of(overdue.filter_map(item => route_for(item, prices)))
 
+  prove every item in items {
+    if has_waited(item.parcel, prices, now) and route_for(item, prices) is some(route) {
+      due_routes.has(route)
+    }
+  } by {
+    prove overdue.has(item)
+  }
+
   var due = List<Item>(), not_due = List<Item>()
-  for item in items {
+  for at, item in items {
+    invariant every done in items[..at] {
+      due.has(done) or not_due.has(done) and not has_waited(done.parcel, prices, now)
+    }
+
     // A parcel with no route goes to `pack`, so that the shop hears of it at once.
     if route_for(item, prices) is some(route) and not due_routes.has(route) {
       not_due.push(item)

@@ -16,6 +16,12 @@ pub type Fate =
 
 // `parcel` is as the shelf lists it now, and `plan` is that of the box that it came out of.
 pub fn fate(parcel: Parcel, plan: Plan, findings: Findings, now: Moment) -> Fate {
+  claim result is :same_order(item) | :new_order(item) | :too_soon(item) | :keeps_failing(item)
+    and item.parcel.id == parcel.id
+    and item.parcel.received_at == parcel.received_at
+  claim if result is :too_soon(_) { findings.missing.has(parcel.id) and now - findings.at < 24h }
+  claim if result is :keeps_failing(item) { (item.failures?.setbacks else 0) >= 10 }
+
   item = revise(parcel, plan, findings)
   was_missing = findings.missing.has(parcel.id)
   if was_missing or (item.failures?.setbacks else 0) >= max_setbacks {

@@ -9,6 +9,7 @@ import ./box { Box, BoxId, LeftUnlabeled, Stage, shows_change, usable_label }
 import ./carrier { Carrier }
 import ./ledger { Ledger }
 import ./orders { Held }
+import ./plan { Plan }
 import ./remote { Trouble }
 import ./report
 import ./store
@@ -202,6 +203,7 @@ fn Session.run_round(edit self) {
   }
 
   claim if succeeds { Session.perform(step: :check_labeled) returned _ }
+  claim if succeeds { Session.draft_boxes called }
 
   @stuck.retain((_, trouble) => trouble.cause is :refused)
   @shelf_trouble = none
@@ -273,18 +275,39 @@ fn Session.perform(edit self, step: Step) {
   }
 }
 
+spec fn has_new_box(plan: Plan, book: Ledger, earlier: Ledger) -> Bool {
+  any id, box in book.boxes { box.plan == plan and not earlier.boxes.has(id) }
+}
+
 fn Session.draft_boxes(edit self) {
+  // Unless the shelf can't be read, all of it is considered.
+  claim @shelf_trouble is not none or orders.propose returned _
+  claim before orders.propose(_, parcels, prices, _) {
+    prices == old @prices and last Warehouse.shelf returned listed and listed == parcels
+  }
+
+  // Each box that's proposed is entered, and each parcel that's held is kept for the report.
+  claim every orders.propose(_, _, _, _) returned proposed {
+    @held == proposed.held
+      and every draft in proposed.drafts { has_new_box(draft.plan, @book, old @book) }
+  }
+
   shelf = @servers.warehouse.shelf() catch e {
     @shelf_trouble = remote.trouble("list the parcels", e)
     return
   }
 
   for parcel in shelf {
+    invariant every id, _ in (old @book).boxes { @book.boxes.has(id) }
+
     if parcel.sea_only and @book.is_boxed(parcel.id) { @book.mark(parcel.id) }
   }
 
   proposal = orders.propose(@book, shelf, @prices, Clock.now())
-  for draft in proposal.drafts {
+  for at, draft in proposal.drafts {
+    invariant every done in proposal.drafts[..at] { has_new_box(done.plan, @book, old @book) }
+    invariant every id, _ in (old @book).boxes { @book.boxes.has(id) }
+
     @book.add(Box(new_box_id(), draft.order, draft.plan, draft.is_regrouped))
   }
 
@@ -301,6 +324,8 @@ fn Session.troubles(self) -> List<Trouble> {
 }
 
 pub fn Session.problems(self) -> List<Text> {
+  claim result.size >= @held.size
+
   @troubles().map(trouble => trouble.message) + @held.map(held => report.why_held(held))
 }
 
@@ -309,6 +334,12 @@ pub proof fn nothing_is_left_waiting(session: Session) {
   claim session.needs_person() or session.has_work_left() or every _, box in session.book.boxes {
     box.stage is :ready(_, _) | :departed(_, _) | :unpacked(_)
   }
+}
+
+// Nor does it while a parcel is held, or if the shelf couldn't be read.
+pub proof fn no_parcel_is_left_unreported(session: Session) {
+  claim session.needs_person() or session.held.is_empty()
+  claim session.needs_person() or session.has_work_left() or session.shelf_trouble is none
 }
 
 // Says whether there's a problem that another run wouldn't mend.
