@@ -198,7 +198,7 @@ pub fn Box.hear(edit self, repack: Repack, now: Moment) {
   claim if old @stage is :packing
       and (repack is :short(_) | :canceled
         or repack is :packed(packed) and not packed.follows(@plan)) {
-    succeeds and @stage is :unpacking(_)
+    succeeds and @stage is :unpacking(findings) and findings.at == now
   }
 
   if repack is :packed(packed) {

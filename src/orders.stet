@@ -60,6 +60,15 @@ spec fn is_fair(held: Held, book: Ledger, prices: Tariff) -> Bool {
   }
 }
 
+// A parcel goes in a box if it has never had one, or if its last was unpacked and may be retried.
+spec fn may_box(item: Item, book: Ledger, now: Moment) -> Bool {
+  if book.box_of(item.parcel.id) is some(box) {
+    box.stage is :unpacked(findings) and regroup.may_retry(item, box.plan, findings, now)
+  } else {
+    true
+  }
+}
+
 pub fn propose(book: Ledger, shelf: [Parcel], prices: Tariff, now: Moment) -> Proposal {
   // No parcel is forgotten. One that's due is boxed, or is held for a person to look into.
   claim every parcel in shelf {
@@ -71,6 +80,11 @@ pub fn propose(book: Ledger, shelf: [Parcel], prices: Tariff, now: Moment) -> Pr
   }
 
   claim every held in result.held { is_fair(held, book, prices) }
+
+  // Regrouping ends, and no parcel that's in a box, or has left in one, is given another.
+  claim every draft in result.drafts {
+    every item in draft.plan.items { may_box(item, book, now) }
+  }
 
   Loose { fresh, returned, too_soon, held, unchecked } = sort_shelf(book, shelf, now)
   grouping = plan.pack_due(fresh, prices, now)
@@ -138,6 +152,11 @@ fn sort_shelf(book: Ledger, shelf: [Parcel], now: Moment) -> Loose {
     every held in result.held { is_fair(held, book, prices) }
   }
 
+  claim every item in result.fresh { may_box(item, book, now) }
+  claim every _, items in result.returned {
+    every item in items { may_box(item, book, now) }
+  }
+
   var loose = Loose {}
   for at, listed in shelf {
     invariant every done in shelf[..at] { is_sorted_into(loose, done, book, now) }
@@ -166,6 +185,7 @@ fn sort_shelf(book: Ledger, shelf: [Parcel], now: Moment) -> Loose {
 
 // Gives each customer one new order for each island.
 fn number_orders(plans: [Plan], after: OrderNumber) -> List<Draft> {
+  claim every draft in result { plans.has(draft.plan) }
   claim every plan in plans {
     any draft in result { draft.plan == plan }
   }

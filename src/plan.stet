@@ -88,11 +88,19 @@ pub fn pack(items: [Item], prices: Tariff) -> Grouping {
   claim every item in items { is_planned(item, result.plans) or result.too_heavy.has(item) }
   claim every item in result.too_heavy { is_too_heavy(item, prices) }
 
+  claim every plan in result.plans {
+    every item in plan.items { items.has(item) }
+  }
+
   var grouping = Grouping {}
   heaviest_first = items.sorted_by(item => (-item.grams, item.parcel.id[..]))
   for at, item in heaviest_first {
     invariant every done in heaviest_first[..at] {
       is_planned(done, grouping.plans) or grouping.too_heavy.has(done)
+    }
+
+    invariant every plan in grouping.plans {
+      every placed in plan.items { items.has(placed) }
     }
 
     if box_for(item, prices) is some(alone) {
@@ -108,6 +116,10 @@ pub fn pack(items: [Item], prices: Tariff) -> Grouping {
 fn place(edit plans: List<Plan>, take alone: Plan) {
   claim every item in (old alone).items { is_planned(item, plans) }
   claim every item: Item { is_planned(item, plans) or not is_planned(item, old plans) }
+
+  claim every plan in plans {
+    every item in plan.items { is_planned(item, old plans) or (old alone).items.has(item) }
+  }
 
   for edit plan in plans {
     if plan.absorb(alone) { return }
@@ -126,6 +138,10 @@ pub fn pack_due(items: [Item], prices: Tariff, now: Moment) -> Grouping {
 
   claim every item in result.too_heavy { is_too_heavy(item, prices) }
 
+  claim every plan in result.plans {
+    every item in plan.items { items.has(item) }
+  }
+
   overdue = items.filter(item => now - item.parcel.received_at >= 24h * Int(prices.hold_days))
   due_routes = Set.of(overdue.filter_map(item => route_for(item, prices)))
 
@@ -142,6 +158,8 @@ pub fn pack_due(items: [Item], prices: Tariff, now: Moment) -> Grouping {
     invariant every done in items[..at] {
       due.has(done) or not_due.has(done) and not has_waited(done.parcel, prices, now)
     }
+
+    invariant every done in due { items.has(done) }
 
     // A parcel with no route goes to `pack`, so that the shop hears of it at once.
     if route_for(item, prices) is some(route) and not due_routes.has(route) {

@@ -14,6 +14,42 @@ pub type Fate =
   | too_soon(Item)
   | keeps_failing(Item)
 
+// A parcel's failures can only get nearer to the limit so many times.
+pub spec fn is_nearer_limit(after: Failures, before: Failures?) -> Bool {
+  after.setbacks < 10 and match before {
+    none => true
+    some(earlier) => after.setbacks > earlier.setbacks
+      or after.setbacks == earlier.setbacks and after.last_box_size < earlier.last_box_size
+  }
+}
+
+// Says whether a parcel from an unpacked box may go in another, with the failures that it has here.
+pub spec fn may_retry(item: Item, plan: Plan, findings: Findings, now: Moment) -> Bool {
+  now - findings.at >= 24h
+    or plan.items.first_where(planned => planned.parcel.id == item.parcel.id) is some(earlier)
+      and item.failures is some(failures)
+      and is_nearer_limit(failures, earlier.failures)
+}
+
+// `history` has a parcel's failures as each of its boxes was ordered, with no day's rest between.
+// If no box had more than `largest` parcels, that limits how many there were.
+pub proof fn regrouping_ends(history: [Failures], largest: Size) {
+  require every failures in history { failures.last_box_size <= largest }
+  require every at in 1..history.size { is_nearer_limit(history[at], history[at - 1]) }
+  claim history.size <= 10 * (largest + 1)
+
+  if history.size > 0 { boxes_so_far(history, largest, history.size - 1) }
+}
+
+proof fn boxes_so_far(history: [Failures], largest: Size, at: Size) {
+  require at < history.size
+  require every failures in history { failures.last_box_size <= largest }
+  require every next in 1..history.size { is_nearer_limit(history[next], history[next - 1]) }
+  claim at <= history[at].setbacks * (largest + 1) + largest - history[at].last_box_size
+
+  if at > 0 { boxes_so_far(history, largest, at - 1) }
+}
+
 // `parcel` is as the shelf lists it now, and `plan` is that of the box that it came out of.
 pub fn fate(parcel: Parcel, plan: Plan, findings: Findings, now: Moment) -> Fate {
   claim result is :same_order(item) | :new_order(item) | :too_soon(item) | :keeps_failing(item)
@@ -21,6 +57,8 @@ pub fn fate(parcel: Parcel, plan: Plan, findings: Findings, now: Moment) -> Fate
     and item.parcel.received_at == parcel.received_at
   claim if result is :too_soon(_) { findings.missing.has(parcel.id) and now - findings.at < 24h }
   claim if result is :keeps_failing(item) { (item.failures?.setbacks else 0) >= 10 }
+
+  claim if result is :same_order(item) | :new_order(item) { may_retry(item, plan, findings, now) }
 
   item = revise(parcel, plan, findings)
   was_missing = findings.missing.has(parcel.id)
