@@ -1,9 +1,9 @@
 // A box's progress, from its repacking order to its departure. Nothing here calls a server.
 import json { Json }
 import ./parcel { Name, ParcelId }
-import ./plan { Plan }
+import ./plan { Plan, estimated_cents }
 import ./repack { Findings, Packed, Repack }
-import ./tariff { Charge }
+import ./tariff { Charge, cents_for }
 
 pub type BoxId = Text
 pub type OrderNumber = Size
@@ -143,8 +143,16 @@ pub fn Box.note_marks(edit self, seen: Set<ParcelId>) {
   }
 }
 
+pub spec fn owed_cents(box: Box) -> Int {
+  if box.stage is :unpacked(_) { return 0 }
+  label = box.label() else return estimated_cents(box.plan)
+  size = label.packed.cm
+  cents_for(box.plan.rate, label.packed.grams, size.length * size.width * size.height)
+}
+
 // What the customer owes: the estimate at first, and then the price of the box as it was measured.
 pub fn Box.charge(self) -> Charge? {
+  claim (result?.amount.units else 0) == owed_cents(self)
   claim (result is none) == (@stage is :unpacked(_))
   claim if @label() is some(label) {
     result == @plan.rate.charge(label.packed.grams, label.packed.cm.cm3())

@@ -1,9 +1,9 @@
 // Turns the shelf into orders, and adds up their charges. An order is the boxes that were quoted to
 // a customer together.
-import ./box { Box, BoxId, OrderNumber }
+import ./box { Box, BoxId, OrderNumber, owed_cents }
 import ./ledger { Ledger }
 import ./parcel { Name, Parcel, ParcelId }
-import ./plan { Item, Plan }
+import ./plan { Item, Plan, estimated_cents }
 import ./regroup
 import ./tariff { Tariff, Usd }
 
@@ -209,8 +209,32 @@ pub data Order {
 
 // Lists the orders, oldest first.
 pub fn all_in(book: Ledger) -> List<Order> {
+  // An order has just the boxes with its number, each of them once, and no box is left out.
+  claim every order in result {
+    order.boxes == book.boxes.values().filter(box => box.order == order.number)
+  }
+
+  claim every box in book.boxes.values() {
+    any order in result { order.number == box.order }
+  }
+
+  claim every i in 0..result.size {
+    every j in 0..i { result[i].number != result[j].number }
+  }
+
   var found = Map<OrderNumber, Order>()
+  spec boxes = book.boxes.values()
+  spec var seen = 0
   for _, box in book.boxes {
+    invariant 0 <= seen <= boxes.size and _rest.entry_list() == book.boxes.entry_list()[seen..]
+    invariant every number, listed in found {
+      listed.number == number and listed.boxes == boxes[..seen].filter(done => done.order == number)
+    }
+
+    invariant every done in boxes[..seen] { found.has(done.order) }
+
+    prove box == boxes[seen]
+    spec seen += 1
     empty = Order { number: box.order, owner: box.plan.owner, island: box.plan.island }
     edit order = found.get_or_insert(box.order, empty)
     order.boxes.push(box)
@@ -224,9 +248,31 @@ pub fn all_in(book: Ledger) -> List<Order> {
 
 // What the customer was to pay, before anything had been packed.
 pub fn Order.quote(self) -> Usd {
-  @boxes.filter(box => not box.is_regrouped).sum(box => box.plan.estimate().amount)
+  claim result.units == @boxes.sum(box => quoted_cents(box))
+
+  var quote: Usd = 0
+  for at, box in @boxes {
+    invariant quote.units == @boxes[..at].sum(done => quoted_cents(done))
+
+    if not box.is_regrouped { quote += box.plan.estimate().amount }
+  }
+
+  quote
+}
+
+spec fn quoted_cents(box: Box) -> Int {
+  if box.is_regrouped { 0 } else { estimated_cents(box.plan) }
 }
 
 pub fn Order.total(self) -> Usd {
-  @boxes.filter_map(box => box.charge()).sum(charge => charge.amount)
+  claim result.units == @boxes.sum(box => owed_cents(box))
+
+  var total: Usd = 0
+  for at, box in @boxes {
+    invariant total.units == @boxes[..at].sum(done => owed_cents(done))
+
+    if box.charge() is some(charge) { total += charge.amount }
+  }
+
+  total
 }

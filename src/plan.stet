@@ -1,7 +1,7 @@
 // Decides which parcels are due, and which of them share a box.
 import json { Json }
 import ./parcel { Grams, Name, Parcel, ParcelId }
-import ./tariff { Charge, Mode, Rate, Tariff }
+import ./tariff { Charge, Mode, Rate, Tariff, cents_for }
 
 // A parcel, and the weight to plan with. That's the listed one, until a scale shows otherwise.
 pub data Item is Json { parcel: Parcel, grams: Grams, failures: Failures? = none }
@@ -34,8 +34,17 @@ pub fn Plan.parcel_ids(self) -> List<ParcelId> { @items.map(item => item.parcel.
 pub fn Plan.grams(self) -> Size { @items.sum(item => item.grams) + @rate.carton_grams }
 fn Plan.cm3(self) -> Size { @items.sum(item => item.parcel.cm.cm3()) }
 
+pub spec fn estimated_cents(plan: Plan) -> Int {
+  grams = plan.items.sum(item => item.grams) + plan.rate.carton_grams
+  cents_for(plan.rate, grams, plan.items.sum(item => item.parcel.cm.cm3()))
+}
+
 // The charge to expect, before the warehouse has measured the box.
-pub fn Plan.estimate(self) -> Charge { @rate.charge(@grams(), @cm3()) }
+pub fn Plan.estimate(self) -> Charge {
+  claim result.amount.units == estimated_cents(self)
+
+  @rate.charge(@grams(), @cm3())
+}
 
 // A parcel flies unless it's marked or too heavy to. Returns none if the sea can't take it either.
 fn mode_for(item: Item, prices: Tariff) -> Mode? {

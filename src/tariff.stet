@@ -45,7 +45,13 @@ pub fn Rate.billed_kg(self, grams: Size, cm3: Size) -> Int {
 // What the customer pays for a box.
 pub data Charge { kg: Int, amount: Usd }
 
+// A box's price, in the README's words.
+pub spec fn cents_for(rate: Rate, grams: Int, cm3: Int) -> Int {
+  rate.per_box.units + rate.per_kg.units * max(grams.ceil_div(1000), cm3.ceil_div(rate.cm3_per_kg))
+}
+
 pub fn Rate.charge(self, grams: Size, cm3: Size) -> Charge {
+  claim result.amount.units == cents_for(self, grams, cm3)
   claim result.kg == @billed_kg(grams, cm3)
   claim result.amount.units == @per_box.units + @per_kg.units * result.kg
   claim result.amount >= 0  // The shop never pays anyone to ship.
