@@ -357,6 +357,16 @@ test "parcels aren't regrouped until the warehouse has confirmed the unpacking" 
   })
 }
 
+test "a parcel that turns out to be someone else's comes off the first customer's bill" {
+  with_shop([sample("P1", 2000), sample("P2", 5000)], () => {
+    _ = printed("ship --wait 0s", exit_code: 3)
+    Peers.discover("P2", :box_canceled)
+    Peers.receive(sample("P2", 5000, "bob"))
+    expect run_command("ship").exit_code == 0 and shipped() == ["air P1", "air P2"]
+    expect billed_to("ann") == 2150 and billed_to("bob") == 3500
+  })
+}
+
 test "a parcel whose boxes keep failing needs a person, and is tried again after a day" {
   answer = each(
     `{"state":"canceled"}`,
@@ -602,6 +612,22 @@ test "whatever fails, a parcel that's marked after labeling sails" {
   })
 }
 
+test "whatever fails, a mark that led to a void isn't forgotten" {
+  set_time_limit(120s)
+  with_labeled_box(() => {
+    Peers.discover("P1", :marked)
+    _ = simulate(() => run_command("ship --wait 0s"))
+
+    // A run that's killed as it hears of the mark can't save it, but one that voids has done so.
+    if not Peers.voided.is_empty() {
+      Peers.discover("P1", :box_canceled)
+      Peers.discover("P1", :unmarked)
+    }
+
+    expect_to_finish(["air P2", "sea P1"])
+  })
+}
+
 test "three runs at once, against flaky servers, ship each parcel once" {
   set_time_limit(120s)
   with_shop([sample("P1", 2000), sample("P2", 1000), sample("P3", 1000, "bob")], () => {
@@ -631,10 +657,13 @@ type Kilograms = Int where 1 <= it <= 69
 type Event =
   | lose(Which)
   | mark(Which)
+  | unmark(Which)
   | reweigh(Which, Kilograms)
+  | list_at(Which, Kilograms)
   | cancel(Which)
   | run_once
   | run_with_replies_lost(by_carrier: Bool)
+  | run_with_deletes_failing
   | send_off
 
 type Story = List<Event> where it.size <= 12
@@ -643,6 +672,8 @@ fn play(event: Event) {
   match event {
     :lose(i) => Peers.discover("P{i}", :lost)
     :mark(i) => Peers.discover("P{i}", :marked)
+    :unmark(i) => Peers.discover("P{i}", :unmarked)
+    :list_at(i, kg) => Peers.list_at("P{i}", kg * 1000)
     :reweigh(i, kg) => Peers.discover("P{i}", :weighs(kg * 1000))
     :cancel(i) => Peers.discover("P{i}", :box_canceled)
     :run_once => expect run_command("ship --wait 1m --poll 1m").exit_code is 0 | 3
@@ -652,6 +683,11 @@ fn play(event: Event) {
       set_peer_behavior(name, Behavior { path, response: :late(5s) }, optional: true)
       expect run_command("ship --wait 1m --poll 1m").exit_code is 0 | 3
       set_peer(name, :ok, optional: true)
+    }
+    :run_with_deletes_failing => {
+      Peers.fail_deletes(500)
+      expect run_command("ship --wait 1m --poll 1m").exit_code is 0 | 3
+      Peers.fail_deletes(none)
     }
     :send_off => Peers.send_off()
   }

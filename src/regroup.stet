@@ -55,6 +55,10 @@ pub fn fate(parcel: Parcel, plan: Plan, findings: Findings, now: Moment) -> Fate
   claim result is :same_order(item) | :new_order(item) | :too_soon(item) | :keeps_failing(item)
     and item.parcel.id == parcel.id
     and item.parcel.received_at == parcel.received_at
+  claim if result is :same_order(item) {
+    item.parcel.owner == plan.owner and item.parcel.island == plan.island
+  }
+
   claim if result is :too_soon(_) { findings.missing.has(parcel.id) and now - findings.at < 24h }
   claim if result is :keeps_failing(item) { (item.failures?.setbacks else 0) >= 10 }
 

@@ -197,6 +197,9 @@ pub fn Servers.discover(edit self, id: Str, surprise: Surprise) {
   }
 }
 
+// Changes what the shelf says, and not what's real.
+pub fn Servers.list_at(edit self, id: Str, grams: Grams) { @parcels[id].grams = grams }
+
 pub fn Servers.list_again(edit self, id: Str) { @relisted.add(id) }
 
 pub fn Servers.answer_for_boxes(edit self, answer: Text?) { @answer_for_every_box = answer }
