@@ -84,6 +84,11 @@ fn advance(take box: Box, step: Step, servers: Servers) -> Box {
     }
   }
 
+  // A box's parcels are only freed once the warehouse has confirmed that it's unpacked.
+  claim if succeeds and result.is_unpacked() and not (old box).is_unpacked() {
+    Warehouse.unpack returned _
+  }
+
   // The step to void a label only succeeds once the carrier has voided it.
   claim if succeeds and step is :void {
     (old box).label() is some(label) and Carrier.void(reference: label.reference) returned _
@@ -204,6 +209,11 @@ fn Session.run_round(edit self) {
 
   claim if succeeds { Session.perform(step: :check_labeled) returned _ }
   claim if succeeds { Session.draft_boxes called }
+
+  // All that a round has learned is saved by its end.
+  claim if succeeds {
+    last store.save(_, saved) returned _ and identical(saved, @book)
+  }
 
   @stuck.retain((_, trouble) => trouble.cause is :refused)
   @shelf_trouble = none

@@ -75,4 +75,9 @@ pub fn Warehouse.attach(self, box: BoxId, revision: Size, tracking: Str) -> Bool
 }
 
 // Cancels the box, and puts its parcels back on the shelf.
-pub fn Warehouse.unpack(self, box: BoxId) { remote.delete(@api, "/repacks/{box}") }
+pub fn Warehouse.unpack(self, box: BoxId) {
+  claim before remote.delete(_, path) { path == box_address(box) }
+  claim if succeeds { remote.delete returned _ }
+
+  remote.delete(@api, "/repacks/{box}")
+}
