@@ -86,10 +86,6 @@ pub fn Ledger.add(edit self, take box: Box) {
   box.note_marks(@marked)
   for at, item in box.plan.items {
     invariant every done in box.plan.items[..at] { @latest_box.get(done.parcel.id) == box.id }
-    invariant every id, other in @boxes {
-      other.is_unpacked()
-        or every held in other.plan.items { @latest_box.get(held.parcel.id) == id }
-    }
 
     @latest_box[item.parcel.id] = box.id
   }

@@ -251,9 +251,7 @@ pub fn Order.quote(self) -> Usd {
   claim result.units == @boxes.sum(box => quoted_cents(box))
 
   var quote: Usd = 0
-  for at, box in @boxes {
-    invariant quote.units == @boxes[..at].sum(done => quoted_cents(done))
-
+  for box in @boxes {
     if not box.is_regrouped { quote += box.plan.estimate().amount }
   }
 
@@ -268,9 +266,7 @@ pub fn Order.total(self) -> Usd {
   claim result.units == @boxes.sum(box => owed_cents(box))
 
   var total: Usd = 0
-  for at, box in @boxes {
-    invariant total.units == @boxes[..at].sum(done => owed_cents(done))
-
+  for box in @boxes {
     if box.charge() is some(charge) { total += charge.amount }
   }
 

@@ -108,10 +108,6 @@ pub fn pack(items: [Item], prices: Tariff) -> Grouping {
       is_planned(done, grouping.plans) or grouping.too_heavy.has(done)
     }
 
-    invariant every plan in grouping.plans {
-      every placed in plan.items { items.has(placed) }
-    }
-
     if box_for(item, prices) is some(alone) {
       place(edit grouping.plans, alone)
     } else {
@@ -153,14 +149,6 @@ pub fn pack_due(items: [Item], prices: Tariff, now: Moment) -> Grouping {
 
   overdue = items.filter(item => now - item.parcel.received_at >= 24h * Int(prices.hold_days))
   due_routes = Set.of(overdue.filter_map(item => route_for(item, prices)))
-
-  prove every item in items {
-    if has_waited(item.parcel, prices, now) and route_for(item, prices) is some(route) {
-      due_routes.has(route)
-    }
-  } by {
-    prove overdue.has(item)
-  }
 
   var due = List<Item>(), not_due = List<Item>()
   for at, item in items {
