@@ -46,23 +46,61 @@ and [NOTES.md](NOTES.md) has the smaller rules.
 | 3 | It's unfinished, so run it again. |
 
 ## What's proved
-- The ledger never has a parcel in two boxes that haven't been unpacked. That rule is checked on
-  every call that adds or updates a box, and when the ledger is read.
-- A planned box has one owner and one island, is within its weight limit by the planned weights, and
-  has no marked parcel if it's to fly.
+The proofs are about what the servers report and what they're sent. Real servers have to keep the
+promises in bold in API.md.
+
+**Parcels**
+- The ledger never has a parcel in two boxes that haven't been unpacked. A box only counts as
+  unpacked once the warehouse has confirmed it.
+- A planned box has one owner and one island, and is within its weight limit by the planned weights.
+  The warehouse is asked for just its parcels.
+- Each time that the shelf is read, every parcel on it gets a box, is in one that hasn't left, or is
+  held for a person for a reason that's true. The only others are those that haven't waited
+  `hold_days`, or were found missing in the past day. `ship` doesn't exit with 0 while a parcel is
+  held, or if its last round couldn't read the shelf. Printing the reasons is only tested.
+- Regrouping ends. A parcel from an unpacked box only gets another if a day has passed, or if that
+  takes it nearer to the limit of ten setbacks, which can only happen so many times.
+
+**Sea freight**
+- A planned air box has no marked parcel. A mark in a box's plan, or in any report on a box, is
+  recorded, and the ledger never drops one.
+- No air box has a label to buy, attach or leave with while the ledger has a mark on one of its
+  parcels. Recording a mark that the shelf shows on a boxed parcel is only tested.
+
+**Labels**
 - A label is only bought for a box that, as the warehouse reported it, holds exactly its parcels,
-  isn't overweight, and has no marked parcel if it's to fly.
+  isn't overweight, and has no marked parcel if it's to fly. Such a box is cleared for a label, unless
+  it's to fly and one of its parcels was marked earlier. Any other is to be unpacked.
 - A box has at most one label on record, and that's the only one that's bought for it, after the
   record has been saved. No step drops or replaces it, or unpacks the box, until the call to void it
   has succeeded.
+- The request to buy it has that label's reference and measurements, and the plan's service, owner
+  and island. The request to void it has the same reference. The warehouse is given its tracking
+  number and the revision that it was bought for.
+- No box buys a reference again once it has begun to void it, and no two boxes share a reference.
+- Each round checks the labeled boxes, and then voids. If a check shows a higher revision, a missing
+  parcel, a cancellation or a marked parcel in an air box, the label is to be voided. `ship` doesn't
+  exit with 0 until it has been. A box whose call has failed waits for a later round or run.
+
+**Charges**
 - Given a box's weight and volume, it's billed for the fewest whole kilograms that cover both. A box
   that was unpacked has no charge.
+- Each box is in one order. An order's total is the sum of its boxes' charges, as measured for those
+  that have a label and as estimated for the rest. Its quote is the sum of its first boxes' estimates.
+
+## What's checked as it runs
+Two of those proofs rest on a check, which stops the program if it fails: that a new box's parcels
+aren't already boxed, and that an update doesn't refill a box or take it back to an earlier label.
+When the ledger is read, it's checked against the rules on parcels, marks and references.
 
 ## What's only tested
-- That what's sent to the servers matches the record, and so that the carrier never holds two valid
-  labels for a box and no marked parcel flies. The tests use fake servers, with kills, power cuts,
-  disk faults, lost and late replies, and several runs at once. Real servers have to keep the promises
-  in bold in API.md.
-- Noticing that a labeled box has changed, which parcels are due, that none is forgotten, that
-  regrouping ends, an order's totals, and the reports.
+- That every box in a batch gets its call and has the answer recorded, and that the next run reads
+  what the last one saved. The tests use fake servers, which check that no parcel has two valid
+  labels and that no marked parcel flies, with kills, power cuts, disk faults, lost and late replies,
+  and several runs at once. A run that's killed before it saves a mark relies on hearing of it again.
+- That the addresses and field names are those in API.md, and reading the servers' answers.
+- That no parcel goes early, which parcels share a box, how an overweight box's weight is shared,
+  and that an order has only one customer's boxes.
+- The reports. If a run is killed just after it unpacks an order's last box, a missing parcel from
+  that box is only shown by `status`.
 - The built program ships 10,000 parcels over real sockets, and is killed partway.
