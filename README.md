@@ -54,7 +54,7 @@ promises in bold in API.md.
   unpacked once the warehouse has confirmed it.
 - A planned box has one owner and one island, and is within its weight limit by the planned weights.
   The warehouse is asked for just its parcels.
-- Each time that the shelf is read, every parcel on it gets a box, is in one that hasn't left, or is
+- Each time that `ship` reads the shelf, every parcel on it gets a box, is in one that hasn't left, or is
   held for a person for a reason that's true. The only others are those that haven't waited
   `hold_days`, or were found missing in the past day. `ship` doesn't exit with 0 while a parcel is
   held, or if its last round couldn't read the shelf. Printing the reasons is only tested.
@@ -69,8 +69,9 @@ promises in bold in API.md.
 
 **Labels**
 - A label is only bought for a box that, as the warehouse reported it, holds exactly its parcels,
-  isn't overweight, and has no marked parcel if it's to fly. Such a box is cleared for a label, unless
-  it's to fly and one of its parcels was marked earlier. Any other is to be unpacked.
+  isn't overweight, and has no marked parcel if it's to fly. Such a box is cleared for a label,
+  unless it's to fly and one of its parcels was marked earlier. One that's short, canceled or packed
+  in any other way is to be unpacked.
 - A box has at most one label on record, and that's the only one that's bought for it, after the
   record has been saved. No step drops or replaces it, or unpacks the box, until the call to void it
   has succeeded.

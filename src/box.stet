@@ -117,6 +117,9 @@ pub proof fn boxes_share_no_reference(one: Box, other: Box) {
 
 // The parcels that were to fly in it, but have been marked for sea freight.
 fn Box.grounded(self) -> List<ParcelId> {
+  claim result.is_empty()
+    == (@plan.mode is :sea or every item in @plan.items { not @marked.has(item.parcel.id) })
+
   if @plan.mode is :air { @plan.parcel_ids().filter(id => @marked.has(id)) } else { [] }
 }
 
@@ -187,6 +190,13 @@ pub fn Box.hear(edit self, repack: Repack, now: Moment) {
   // Every mark is remembered, whatever the box's stage or way of traveling.
   claim if repack is :packed(packed) {
     every found in packed.parcels { @marked.has(found.id) or not found.sea_only }
+  }
+
+  // No mark is made up.
+  claim every id in @marked {
+    (old @marked).has(id)
+      or repack is :packed(packed)
+        and any found in packed.parcels { found.id == id and found.sea_only }
   }
 
   // A change in a labeled box leads to a void.
