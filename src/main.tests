@@ -7,7 +7,7 @@ import server/scenarios {
 import ./parcel { Parcel }
 import ./repack { Repack }
 import ./samples { packed, prices, sample }
-import ./servers { Servers, Surprise }
+import ./servers { Servers, Surprise, unheard_token }
 
 with scenarios, Peers = Servers {}
 
@@ -681,7 +681,8 @@ fn play(event: Event) {
       name = if by_carrier { "carrier" } else { "warehouse" }
       path = if by_carrier { "/labels" } else { "/repacks" }
       set_peer_behavior(name, Behavior { path, response: :late(5s) }, optional: true)
-      expect run_command("ship --wait 1m --poll 1m").exit_code is 0 | 3
+      token = if by_carrier { "warehouse-token" } else { copy unheard_token }
+      expect run_command("WAREHOUSE_TOKEN={token} ship --wait 1m --poll 1m").exit_code is 0 | 3
       set_peer(name, :ok, optional: true)
     }
     :run_with_deletes_failing => {
@@ -723,6 +724,14 @@ fn billed_to(owner: Str) -> Int {
   headings.sum(line => {
     amount = line.words().get(6) else panic("a heading has a total")
     amount.trim_chars(ascii_set("$,")).replace(".", "").to_int() else panic("a total is a number")
+  })
+}
+
+test "a mark that was only in a lost reply, and was then dropped, doesn't ground its parcel" {
+  with_shop([sample("P0", 2000)], () => {
+    story: List<Event> = [:run_once, :mark(0), :run_with_replies_lost(false), :unmark(0)]
+    for event in story { play(event) }
+    expect run_command("ship").exit_code == 0 and shipped() == ["air P0"]
   })
 }
 

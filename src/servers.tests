@@ -38,9 +38,17 @@ pub shared type Servers {
   pub reported_marks: Set<Text> = Set(),  // The parcels that a box has been said to hold marked.
 }
 
+// A run that will get no reply about its boxes uses this token, since the fake can't otherwise
+// tell.
+pub const unheard_token = "unheard-token"
+
+fn is_unheard(request: PeerRequest) -> Bool {
+  request.peer == "warehouse" and request.header("authorization") == "Bearer {unheard_token}"
+}
+
 pub Servers is Peers {
   fn respond(edit self, request: PeerRequest) -> FakeResponse {
-    expect request.header("authorization") == "Bearer {request.peer}-token"
+    expect request.header("authorization") == "Bearer {request.peer}-token" or is_unheard(request)
     if request.route[0] == "DELETE" and @delete_status is some(status) {
       return FakeResponse { status }
     }
@@ -48,7 +56,7 @@ pub Servers is Peers {
     match request.route {
       ["GET", "parcels"] => @list_shelf()
       ["PUT", "repacks", box] => @take_order(box, request)
-      ["GET", "repacks", box] => FakeResponse { body: @describe(copy @jobs[box], request.at) }
+      ["GET", "repacks", box] => FakeResponse { body: @describe(copy @jobs[box], request) }
       ["PUT", "repacks", box, "label"] => @attach(box, request)
       ["DELETE", "repacks", box] => @cancel(box)
       ["PUT", "labels", reference] => @sell(reference, request)
@@ -97,17 +105,20 @@ fn measure(job: Job) -> Dimensions {
   Dimensions { length: 20, width: 10, height: 10 * job.ordered.size }
 }
 
-fn Servers.describe(edit self, job: Job, now: Moment) -> Text {
+fn Servers.describe(edit self, job: Job, request: PeerRequest) -> Text {
   if @answer_for_every_box is some(answer) { return copy answer }
   if job.state is not :open { return json.object().put("state", job.state.name).finish() }
-  if now < job.packed_at { return `{"state":"working"}` }
+  if request.at < job.packed_at { return `{"state":"working"}` }
 
   missing = job.ordered.filter(id => @lost.has(id))
   if not missing.is_empty() {
     return json.object().put("state", "short").put("missing", missing).finish()
   }
 
-  @reported_marks.extend(job.ordered.filter(id => @real[id].sea_only))
+  if not is_unheard(request) {
+    @reported_marks.extend(job.ordered.filter(id => @real[id].sea_only))
+  }
+
   json.object()
     .put("state", "packed")
     .put("revision", job.revision)
