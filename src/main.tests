@@ -422,6 +422,21 @@ test "a parcel that comes back after it left needs a person, and isn't shipped o
   })
 }
 
+test "a box that has left keeps its label, if its parcel comes back marked before that's known" {
+  with_labeled_box(() => {
+    Peers.send_off()
+    Peers.receive(sample("P1", 2000, sea_only: true))
+    Peers.list_again("P1")
+    set_peer_behavior("warehouse", Behavior { path: "/repacks", response: :status(500) })
+    expect run_command("ship --wait 0s").exit_code == 3
+
+    set_peer("warehouse", :ok)
+    run = run_command("ship")
+    expect run.exit_code == 1 and run.stderr.contains("P1 for ann is back on the shelf")
+    expect run.stdout.contains("left with label") and Peers.voided.is_empty()
+  })
+}
+
 test "plan names a parcel that's on the shelf, if it hasn't heard what became of its box" {
   has_left = each(true, false)
   with_shop([sample("P1", 2000)], () => {
