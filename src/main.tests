@@ -771,3 +771,37 @@ test "after any story, every parcel that isn't lost has left, and each box is bi
     for owner in ["ann", "bob"] { expect billed_to(owner) == owed_by(owner) }
   })
 }
+
+// A run during which one parcel is listed again, and one of the warehouse's routes may be failing.
+data Return { is_first: Bool, is_marked: Bool, is_bobs: Bool, failing: Route? }
+type Returns = List<Return> where 1 <= it.size <= 3
+
+table Route | path: Str {
+  shelf     | "/parcels"
+  boxes     | "/repacks"
+}
+
+test "whatever comes back and whichever calls fail, a box that has left keeps its label" (
+  returns: Returns,
+) {
+  with_labeled_box(() => {
+    Peers.send_off()
+    for one in returns {
+      id = if one.is_first { "P1" } else { "P2" }
+      Peers.receive(sample(id, 2000, if one.is_bobs { "bob" } else { "ann" }, 8, one.is_marked))
+      Peers.list_again(id)
+      if one.failing is some(route) {
+        failure = Behavior { path: route.path, response: :status(500) }
+        set_peer_behavior("warehouse", failure, optional: true)
+      }
+
+      _ = run_command("ship --wait 0s")
+      set_peer("warehouse", :ok, optional: true)
+    }
+
+    run = run_command("ship")
+    expect run.exit_code == 1 and run.stderr.count("is back on the shelf") == Peers.relisted.size
+    expect printed("status").contains("left with label")
+    expect Peers.voided.is_empty() and Peers.jobs.size == 1 and billed_to("ann") == 2600
+  })
+}
