@@ -41,7 +41,8 @@
 - After an overweight box, its weight is shared among its parcels in proportion, until the warehouse
   lists a new weight for one. So a parcel that's too heavy to ship is tried again once it's reweighed.
 - A sea mark that was seen on a boxed parcel stays for good, even if the shelf or a box later shows
-  it without one. That includes a parcel that was seen in the wrong box.
+  it without one. That includes a parcel that was seen in the wrong box. If its own box has an air
+  label on, that's voided as soon as the warehouse says that the box hasn't left.
 - A missing parcel that's listed again goes in a new order, no sooner than a day after it was missed.
   So does one that comes back with another owner or island, without that delay.
 - `plan` doesn't ask about boxes. It names a listed parcel whose box it last knew as open, and leaves

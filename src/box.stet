@@ -21,6 +21,7 @@ pub type Stage =
   | attaching(Label, Purchase)
   | ready(Label, Purchase)
   | departed(Label, Purchase)
+  | recalling(Label, Purchase)  // The label is to be voided, unless the box has left with it.
   | voiding(Label)
   | unpacking(Findings)
   | unpacked(Findings)
@@ -73,14 +74,14 @@ pub fn Box.label(self) -> Label? { @stage.label() }
 fn Stage.label(self) -> Label? {
   match self {
     :buying(label) | :attaching(label, _) | :ready(label, _) | :departed(label, _) => label
-    :voiding(label) => label
+    :recalling(label, _) | :voiding(label) => label
     :ordering | :packing | :unpacking(_) | :unpacked(_) => none
   }
 }
 
-// How many of its labels have been voided, or may have been.
+// How many of its labels have been voided, or are to be.
 fn Box.labels_given_up(self) -> Int {
-  @voided.size + if @stage is :voiding(_) { 1 } else { 0 }
+  @voided.size + if @stage is :recalling(_, _) | :voiding(_) { 1 } else { 0 }
 }
 
 // Says whether a box could have got here from there. It never takes back a label that it gave up,
@@ -127,13 +128,17 @@ fn Box.grounded(self) -> List<ParcelId> {
 pub fn Box.note_mark(edit self, parcel: ParcelId) {
   claim @marked.has(parcel) and @label() == (old self).label()
 
-  if @stage is :buying(label) | :attaching(label, _) | :ready(label, _)
-      and @plan.mode is :air
-      and @holds(parcel) {
-    @stage = :voiding(copy label)
-  }
-
+  if @plan.mode is :air and @holds(parcel) { @stage = @stage.given_up() }
   @marked.push_unique(parcel)
+}
+
+// If a label may be on its box, the warehouse first has to say whether the box is still there.
+fn Stage.given_up(self) -> Stage {
+  match self {
+    :buying(label) => :voiding(copy label)
+    :attaching(label, purchase) | :ready(label, purchase) => :recalling(copy label, copy purchase)
+    else => self
+  }
 }
 
 // Takes note of the marks that were seen on its parcels elsewhere.
@@ -169,7 +174,7 @@ pub fn Box.charge(self) -> Charge? {
 // The warehouse says that a box has left, though it was never given a label for it.
 pub data LeftUnlabeled {}
 
-// The label that the box may yet leave with.
+// The label that the box is meant to leave with.
 pub spec fn usable_label(box: Box) -> Label? {
   match box.stage {
     :buying(label) | :attaching(label, _) | :ready(label, _) => label
@@ -204,6 +209,16 @@ pub fn Box.hear(edit self, repack: Repack, now: Moment) {
     succeeds and @stage == :voiding(label)
   }
 
+  // So does a recall, unless the box has left, and then it keeps its label.
+  claim if old @stage is :recalling(label, purchase) {
+    succeeds
+      and if repack is :departed {
+        @stage == :departed(label, purchase)
+      } else {
+        @stage == :voiding(label)
+      }
+  }
+
   // A box that's packed as planned gets a label, for just those measurements.
   claim if old @stage is :packing
       and repack is :packed(packed)
@@ -221,8 +236,7 @@ pub fn Box.hear(edit self, repack: Repack, now: Moment) {
 
   if repack is :packed(packed) {
     for found in packed.parcels {
-      invariant @stage == old @stage
-        or usable_label(old self) is some(label) and @stage == :voiding(label)
+      invariant @stage == old @stage or @stage == (old @stage).given_up()
 
       if found.sea_only { @note_mark(found.id) }
     }
@@ -231,6 +245,8 @@ pub fn Box.hear(edit self, repack: Repack, now: Moment) {
   @stage = match (@stage, repack) {
     (:attaching(label, purchase) | :ready(label, purchase), :departed) =>
       :departed(copy label, copy purchase)
+    (:recalling(label, purchase), :departed) => :departed(copy label, copy purchase)
+    (:recalling(label, _), _) => :voiding(copy label)
     (:packing | :buying(_), :departed) => fail LeftUnlabeled {}
     (:buying(label) | :attaching(label, _) | :ready(label, _), _) if @outdates(repack, label) =>
       :voiding(copy label)

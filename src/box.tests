@@ -70,6 +70,15 @@ test "a label is kept while the warehouse may not be holding its box" {
   expect box == labeled()
 }
 
+test "a mark that's seen elsewhere voids an air label, once the box is known not to have left" {
+  var box = labeled()
+  box.note_mark("a")
+  expect box.stage is :recalling(_, _)
+
+  box.hear(each(Repack.working, Repack.packed(packed("a b"))), today())
+  expect box.stage is :voiding(_)
+}
+
 test "a mark voids an air label, even if the revision stays the same" {
   var box = labeled()
   box.hear(:packed(packed("a b!")), today())

@@ -585,6 +585,19 @@ test "a mark that the shelf shows before the warehouse has the box's order stays
   })
 }
 
+test "a mark that the shelf shows on a labeled box's parcel voids the label" {
+  with_labeled_box(() => {
+    Peers.discover("P1", :box_canceled)
+    Peers.receive(sample("P1", 2000, sea_only: true))
+    set_peer_behavior("warehouse", Behavior { path: "/repacks", response: :status(500) })
+    expect printed("ship --wait 0s", exit_code: 3).contains("is to be voided, unless it has left")
+
+    Peers.receive(sample("P1", 2000))
+    set_peer("warehouse", :ok)
+    expect run_command("ship").exit_code == 0 and shipped() == ["air P2", "sea P1"]
+  })
+}
+
 // ## Crashes, lost replies and races
 // The fakes check the rules at every call, so these tests only have to say how it all ends.
 

@@ -36,7 +36,7 @@ table is_due(step: Step, stage: Stage) -> Bool {
   :unpack        | :unpacking(_)    => true
   :buy           | :buying(_)       => true
   :attach        | :attaching(_, _) => true
-  :check_labeled | :buying(_) or :attaching(_, _) or :ready(_, _) => true
+  :check_labeled | :buying(_) or :attaching(_, _) or :ready(_, _) or :recalling(_, _) => true
   :void          | :voiding(_)      => true
   _              | _                => false
 }
@@ -44,6 +44,10 @@ table is_due(step: Step, stage: Stage) -> Bool {
 // Every label that may be used is checked, and every one that's given up is voided.
 claim every box: Box {
   usable_label(box) is none or is_due(:check_labeled, box.stage)
+}
+
+claim every box: Box {
+  box.stage is not :recalling(_, _) or is_due(:check_labeled, box.stage)
 }
 
 claim every box: Box { box.stage is not :voiding(_) or is_due(:void, box.stage) }
