@@ -367,6 +367,21 @@ test "a parcel that turns out to be someone else's comes off the first customer'
   })
 }
 
+test "a parcel that's readdressed while its box's order is failing goes to its new address" {
+  (owner, island) = each(("bob", "Grenada"), ("ann", "Nevis"))
+  with_shop([sample("P1", 2000)], () => {
+    set_peer_behavior("warehouse", Behavior { path: "/repacks", response: :status(500) })
+    expect run_command("ship --wait 0s").exit_code == 3
+
+    Peers.receive(Parcel { ..sample("P1", 2000, owner), island })
+    set_peer("warehouse", :ok)
+    expect run_command("ship").exit_code == 0
+    expect Peers.labels.values().map(label => "{label.recipient} {label.island}")
+      == ["{owner} {island}"]
+    expect billed_to("ann") + billed_to("bob") == 2150 and billed_to(owner) == 2150
+  })
+}
+
 test "a parcel whose boxes keep failing needs a person, and is tried again after a day" {
   answer = each(
     `{"state":"canceled"}`,
