@@ -703,8 +703,10 @@ type Event =
   | unmark(Which)
   | reweigh(Which, Kilograms)
   | list_at(Which, Kilograms)
+  | readdress(Which, is_bobs: Bool, is_for_nevis: Bool)
   | cancel(Which)
   | run_once
+  | run_with_boxes_failing
   | run_with_replies_lost(by_carrier: Bool)
   | run_with_deletes_failing
   | send_off
@@ -718,8 +720,20 @@ fn play(event: Event) {
     :unmark(i) => Peers.discover("P{i}", :unmarked)
     :list_at(i, kg) => Peers.list_at("P{i}", kg * 1000)
     :reweigh(i, kg) => Peers.discover("P{i}", :weighs(kg * 1000))
+    :readdress(i, is_bobs, is_for_nevis) => {
+      // No program could hear of a new address if a late order then took the parcel off the shelf.
+      wait(6s)
+      island = if is_for_nevis { "Nevis" } else { "Grenada" }
+      Peers.readdress("P{i}", if is_bobs { "bob" } else { "ann" }, island)
+    }
     :cancel(i) => Peers.discover("P{i}", :box_canceled)
     :run_once => expect run_command("ship --wait 1m --poll 1m").exit_code is 0 | 3
+    :run_with_boxes_failing => {
+      failure = Behavior { path: "/repacks", response: :status(500) }
+      set_peer_behavior("warehouse", failure, optional: true)
+      expect run_command("ship --wait 0s").exit_code is 0 | 3
+      set_peer("warehouse", :ok, optional: true)
+    }
     :run_with_replies_lost(by_carrier) => {
       name = if by_carrier { "carrier" } else { "warehouse" }
       path = if by_carrier { "/labels" } else { "/repacks" }

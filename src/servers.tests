@@ -30,6 +30,7 @@ pub shared type Servers {
   pub real: Map<Text, Parcel> = Map(),
   pub lost: Set<Text> = Set(),
   pub relisted: Set<Text> = Set(),  // These are on the shelf, even if they've been in a box.
+  pub readdressed: Set<Text> = Set(),
   pub jobs: Map<Text, Job> = Map(),
   pub labels: Map<Text, Sold> = Map(),  // The key is the reference.
   pub voided: Set<Text> = Set(),
@@ -86,8 +87,11 @@ fn Servers.take_order(edit self, box: Str, request: PeerRequest) -> FakeResponse
     return FakeResponse {}
   }
 
-  // Every parcel belongs to at most one box, and never to another customer's.
-  expect parcels.all(id => not @is_boxed(id) and @parcels[id].owner == @parcels[parcels[0]].owner)
+  // Every parcel belongs to at most one box, and never to another customer's. An order has to be
+  // repeated as it was, so a parcel that's been readdressed is only checked as its box leaves.
+  expect parcels.all(id => not @is_boxed(id))
+  owners = parcels.filter(id => not @readdressed.has(id)).map(id => @parcels[id].owner)
+  expect Set.of(owners).size <= 1
   @jobs[box] = Job { ordered: parcels, packed_at: request.at + 1m }
   FakeResponse { status: 201 }
 }
@@ -210,6 +214,13 @@ pub fn Servers.discover(edit self, id: Str, surprise: Surprise) {
 
 // Changes what the shelf says, and not what's real.
 pub fn Servers.list_at(edit self, id: Str, grams: Grams) { @parcels[id].grams = grams }
+
+// A box's report has no addresses, so only a parcel that's on the shelf gets a new one.
+pub fn Servers.readdress(edit self, id: Str, owner: Str, island: Str) {
+  if @is_boxed(id) { return }
+  @parcels[id] = Parcel { ..@parcels[id], owner, island }
+  @readdressed.add(id)
+}
 
 pub fn Servers.list_again(edit self, id: Str) { @relisted.add(id) }
 
