@@ -45,6 +45,8 @@
   label on, that's voided as soon as the warehouse says that the box hasn't left.
 - A missing parcel that's listed again goes in a new order, no sooner than a day after it was missed.
   So does one that comes back with another owner or island, without that delay.
+- If the shelf shows a boxed parcel with another owner or island, its box gets no label, or loses
+  the one it has, and is unpacked once it's been packed.
 - `plan` doesn't ask about boxes. It names a listed parcel whose box it last knew as open, and leaves
   it to `ship`.
 - Any new revision of a labeled box voids its label, even if the price stays the same.

@@ -1,6 +1,6 @@
 // A box's progress, from its repacking order to its departure. Nothing here calls a server.
 import json { Json }
-import ./parcel { Name, ParcelId }
+import ./parcel { Name, Parcel, ParcelId }
 import ./plan { Plan, estimated_cents }
 import ./repack { Findings, Packed, Repack }
 import ./tariff { Charge, cents_for }
@@ -32,8 +32,9 @@ pub type Box {
   pub readonly is_regrouped: Bool,  // It wasn't in the order's quote, but replaces a box that was.
   pub readonly plan: Plan,
   pub readonly stage: Stage = :ordering,
-  pub readonly voided: List<Text> = [],      // The references of its earlier labels.
-  pub readonly marked: List<ParcelId> = [],  // The parcels in it that were ever seen marked.
+  pub readonly voided: List<Text> = [],           // The references of its earlier labels.
+  pub readonly marked: List<ParcelId> = [],       // The parcels in it that were ever seen marked.
+  pub readonly readdressed: List<ParcelId> = [],  // Those seen with another owner or island.
 }
   claim if @stage.label() is some(label) { label.packed.follows(@plan) }
 
@@ -45,6 +46,9 @@ pub type Box {
   claim if @stage is :buying(_) | :attaching(_, _) | :ready(_, _) and @plan.mode is :air {
     every item in @plan.items { not @marked.has(item.parcel.id) }
   }
+
+  // Nor has it any label to leave with once one of its parcels has been seen with another address.
+  claim if @stage is :buying(_) | :attaching(_, _) | :ready(_, _) { @readdressed.is_empty() }
 
   claim every method { @is_later_form_of(old self) }
   claim every method {
@@ -85,11 +89,12 @@ fn Box.labels_given_up(self) -> Int {
 }
 
 // Says whether a box could have got here from there. It never takes back a label that it gave up,
-// unless it turns out to have left with it.
+// unless it turns out to have left with it, and never forgets that a parcel was readdressed.
 pub fn Box.is_later_form_of(self, earlier: Box) -> Bool {
   @id == earlier.id
     and @order == earlier.order
     and @plan == earlier.plan
+    and @readdressed.size >= earlier.readdressed.size
     and if earlier.is_closed() {
       @stage == earlier.stage
     } else {
@@ -124,12 +129,24 @@ fn Box.grounded(self) -> List<ParcelId> {
   if @plan.mode is :air { @plan.parcel_ids().filter(id => @marked.has(id)) } else { [] }
 }
 
+fn Box.may_go_as_planned(self) -> Bool { @grounded().is_empty() and @readdressed.is_empty() }
+
 // Remembers that a parcel is marked for sea freight, and gives up any label that would fly it.
 pub fn Box.note_mark(edit self, parcel: ParcelId) {
   claim @marked.has(parcel) and @label() == (old self).label()
 
   if @plan.mode is :air and @holds(parcel) { @stage = @stage.given_up() }
   @marked.push_unique(parcel)
+}
+
+// Gives up on the box if the shelf shows that one of its parcels is to go somewhere else.
+pub fn Box.note_address(edit self, parcel: Parcel) {
+  claim @plan.has_address_of(parcel) or not @readdressed.is_empty()
+  claim if @plan.has_address_of(parcel) { self == old self }
+
+  if @plan.has_address_of(parcel) { return }
+  @stage = @stage.given_up()
+  @readdressed.push_unique(parcel.id)
 }
 
 // If a label may be on its box, the warehouse first has to say whether the box is still there.
@@ -223,7 +240,8 @@ pub fn Box.hear(edit self, repack: Repack, now: Moment) {
   claim if old @stage is :packing
       and repack is :packed(packed)
       and packed.follows(@plan)
-      and @grounded().is_empty() {
+      and @grounded().is_empty()
+      and @readdressed.is_empty() {
     succeeds and @stage is :buying(label) and label.packed == packed
   }
 
@@ -250,10 +268,13 @@ pub fn Box.hear(edit self, repack: Repack, now: Moment) {
     (:packing | :buying(_), :departed) => fail LeftUnlabeled {}
     (:buying(label) | :attaching(label, _) | :ready(label, _), _) if @outdates(repack, label) =>
       :voiding(copy label)
-    (:packing, :packed(packed)) if packed.follows(@plan) and @grounded().is_empty() =>
+    (:packing, :packed(packed)) if packed.follows(@plan) and @may_go_as_planned() =>
       :buying(Label { reference: "{@id}-{@voided.size + 1}", packed })
-    (:packing, :packed(packed)) =>
-      :unpacking(Findings { ..packed.findings(@plan, now), grounded: @grounded() })
+    (:packing, :packed(packed)) => :unpacking(Findings {
+      ..packed.findings(@plan, now),
+      grounded: @grounded(),
+      readdressed: @readdressed,
+    })
     (:packing, :short(short)) => :unpacking(Findings { at: now, missing: short.missing })
     (:packing, :canceled) => :unpacking(Findings { at: now })
     else => return

@@ -119,6 +119,28 @@ pub fn Ledger.mark(edit self, parcel: ParcelId) {
   if edit @boxes.get(id) is some(box) { box.note_mark(parcel) }
 }
 
+// Says whether the ledger knows the mark and the address that the shelf shows on a boxed parcel.
+pub spec fn knows_listing(book: Ledger, parcel: Parcel) -> Bool {
+  box = book.box_of(parcel.id) else return true
+  box.is_unpacked()
+    or (book.marked.has(parcel.id) or not parcel.sea_only)
+      and (box.is_closed()
+        or parcel.owner == box.plan.owner and parcel.island == box.plan.island
+        or not box.readdressed.is_empty())
+}
+
+// A boxed parcel is still listed until the warehouse has its order, and may change meanwhile.
+pub fn Ledger.note_listing(edit self, parcel: Parcel) {
+  claim knows_listing(self, parcel)
+  claim every other: Parcel {
+    knows_listing(self, other) or not knows_listing(old self, other)
+  }
+
+  if parcel.sea_only and @is_boxed(parcel.id) { @mark(parcel.id) }
+  id = @latest_box.get(parcel.id) else return
+  if edit @boxes.get(id) is some(box) and not box.is_closed() { box.note_address(parcel) }
+}
+
 // The parcel as it's listed, along with any mark that the shelf has forgotten.
 pub fn Ledger.with_mark(self, parcel: Parcel) -> Parcel {
   Parcel { ..parcel, sea_only: parcel.sea_only or @marked.has(parcel.id) }

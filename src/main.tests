@@ -375,7 +375,7 @@ test "a parcel that's readdressed while its box's order is failing goes to its n
 
     Peers.receive(Parcel { ..sample("P1", 2000, owner), island })
     set_peer("warehouse", :ok)
-    expect run_command("ship").exit_code == 0
+    expect printed("ship").contains("unpacked, because P1 was readdressed")
     expect Peers.labels.values().map(label => "{label.recipient} {label.island}")
       == ["{owner} {island}"]
     expect billed_to("ann") + billed_to("bob") == 2150 and billed_to(owner) == 2150

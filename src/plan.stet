@@ -34,6 +34,10 @@ pub fn Plan.parcel_ids(self) -> List<ParcelId> { @items.map(item => item.parcel.
 pub fn Plan.grams(self) -> Size { @items.sum(item => item.grams) + @rate.carton_grams }
 fn Plan.cm3(self) -> Size { @items.sum(item => item.parcel.cm.cm3()) }
 
+pub fn Plan.has_address_of(self, parcel: Parcel) -> Bool {
+  parcel.owner == @owner and parcel.island == @island
+}
+
 pub spec fn estimated_cents(plan: Plan) -> Int {
   grams = plan.items.sum(item => item.grams) + plan.rate.carton_grams
   cents_for(plan.rate, grams, plan.items.sum(item => item.parcel.cm.cm3()))

@@ -55,8 +55,9 @@ pub fn Packed.would_fly_marked(self, plan: Plan) -> Bool {
 pub data Findings is Json {
   at: Moment,
   missing: List<ParcelId> = [],
-  strays: List<ParcelId> = [],    // These are in the box, but not in its plan.
-  grounded: List<ParcelId> = [],  // These were to fly, but have been marked for sea freight.
+  strays: List<ParcelId> = [],       // These are in the box, but not in its plan.
+  grounded: List<ParcelId> = [],     // These were to fly, but have been marked for sea freight.
+  readdressed: List<ParcelId> = [],  // These have been listed with another owner or island.
   overweight: Grams? = none,
 }
 

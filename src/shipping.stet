@@ -7,7 +7,7 @@ import error
 import tasks
 import ./box { Box, BoxId, LeftUnlabeled, Stage, shows_change, usable_label }
 import ./carrier { Carrier }
-import ./ledger { Ledger }
+import ./ledger { Ledger, knows_listing }
 import ./orders { Held }
 import ./plan { Plan }
 import ./remote { Trouble }
@@ -300,6 +300,11 @@ fn Session.draft_boxes(edit self) {
     prices == old @prices and last Warehouse.shelf returned listed and listed == parcels
   }
 
+  // Any mark or new address that it shows on a boxed parcel is recorded.
+  claim before orders.propose(book, parcels, _, _) {
+    every parcel in parcels { knows_listing(book, parcel) }
+  }
+
   // Each box that's proposed is entered, and each parcel that's held is kept for the report.
   claim every orders.propose(_, _, _, _) returned proposed {
     @held == proposed.held
@@ -311,10 +316,11 @@ fn Session.draft_boxes(edit self) {
     return
   }
 
-  for parcel in shelf {
+  for at, parcel in shelf {
+    invariant every done in shelf[..at] { knows_listing(@book, done) }
     invariant every id, _ in (old @book).boxes { @book.boxes.has(id) }
 
-    if parcel.sea_only and @book.is_boxed(parcel.id) { @book.mark(parcel.id) }
+    @book.note_listing(parcel)
   }
 
   proposal = orders.propose(@book, shelf, @prices, Clock.now())
