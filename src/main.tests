@@ -257,6 +257,23 @@ test "once an order has left, only status shows it, and that needs no server" {
   })
 }
 
+test "if a report is lost, the next run tells of the missing parcel and the revised charge" {
+  with_shop([sample("P1", 2000)], () => {
+    Peers.discover("P1", :lost)
+    process = start_command("ship")
+    process.close_output()
+    expect process.wait_for_exit(10m) == 3
+
+    expect printed("ship") == """
+      Order 1 for ann, to Grenada: $0.00, revised from $21.50
+        B1 by air: P1
+          no charge; unpacked, because P1 was missing
+        In no box, and not charged for: P1
+      """
+    expect printed("ship") == ""
+  })
+}
+
 test "a new tariff doesn't change the price of a box that's been ordered" {
   with_shop([sample("P1", 2000)], () => {
     _ = printed("ship --wait 0s", exit_code: 3)
