@@ -688,6 +688,20 @@ test "whatever fails, a mark that led to a void isn't forgotten" {
   })
 }
 
+test "whatever fails, ship reports how each order ended" {
+  set_time_limit(120s)
+  with_shop([sample("P1", 2000), sample("P2", 1000, "bob")], () => {
+    expect run_command("ship").exit_code == 0
+    Peers.discover("P1", :lost)
+    Peers.send_off()
+    reports = simulate(() => run_command("ship --wait 0s")).stdout + run_command("ship").stdout
+
+    statements = run_command("status").stdout.split_text("\n\n").map(text => copy text)
+    expect statements.size == 2 and statements.all(statement => reports.contains(statement))
+    expect run_command("ship") == CommandResult {}
+  })
+}
+
 test "three runs at once, against flaky servers, ship each parcel once" {
   set_time_limit(120s)
   with_shop([sample("P1", 2000), sample("P2", 1000), sample("P3", 1000, "bob")], () => {
