@@ -55,4 +55,5 @@
   warehouse cancel it.
 - If the shelf has a malformed or repeated parcel, no new box is ordered until that's mended.
 - `--wait` is checked between rounds, so a run always finishes the round that it's in.
-- `ship` reports the orders that were open at any time during its run. The ledger keeps every order.
+- `ship` reports the orders that are open, and those that have closed since a run last printed its
+  report. So after a kill, an order may be reported twice. The ledger keeps every order.

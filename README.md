@@ -102,6 +102,5 @@ When the ledger is read, it's checked against the rules on parcels, marks and re
 - That the addresses and field names are those in API.md, and reading the servers' answers.
 - That no parcel goes early, which parcels share a box, how an overweight box's weight is shared,
   and that an order has only one customer's boxes.
-- The reports. If a run is killed just after it unpacks an order's last box, a missing parcel from
-  that box is only shown by `status`.
+- The reports, and that `ship` says how each order ended, even if a run is killed or can't print.
 - The built program ships 10,000 parcels over real sockets, and is killed partway.

@@ -7,6 +7,7 @@ pub type Ledger {
   pub readonly boxes: Map<BoxId, Box> = Map(),
   latest_box: Map<ParcelId, BoxId> = Map(),
   pub readonly marked: Set<ParcelId> = Set(),
+  pub readonly unreported: Set<OrderNumber> = Set(),  // Each has a box that closed since a report.
 }
   claim every id, box in @boxes { box.id == id }
 
@@ -105,10 +106,13 @@ pub fn Ledger.update(edit self, take box: Box) {
     panic("a box can't be refilled or go back")
   }
 
+  if box.is_closed() { @unreported.add(box.order) }
   marks = copy box.marked
   recorded = box
   for id in marks { @mark(id) }
 }
+
+pub fn Ledger.note_reported(edit self) { @unreported = Set() }
 
 // Remembers for good that a parcel is marked for sea freight, and tells its box.
 pub fn Ledger.mark(edit self, parcel: ParcelId) {

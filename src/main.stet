@@ -51,6 +51,10 @@ data Stop { exit: Exit, message: Text }
 
 fn cannot_start(message: Str) -> Stop { Stop { exit: :cannot_start, message } }
 
+fn cannot_save(failure: io.Error) -> Stop {
+  Stop { exit: :unfinished, message: "can't save the ledger: {failure}" }
+}
+
 fn read_tariff(options: Options) -> Tariff {
   path: Path = options.tariff?.path() else "tariff.json"
   settings.json_file<Tariff>(path) catch e { fail cannot_start("{e}") }
@@ -88,6 +92,9 @@ fn ship(folder: Path, prices: Tariff, timing: Timing) -> Exit {
       and last shipping.Session.has_work_left returned false
   }
 
+  // An order only counts as reported once the report has been printed.
+  claim before shipping.Session.note_reported(_) { io.write_stdout returned _ }
+
   servers = (shipping.Servers {
     warehouse: warehouse.from_env(),
     carrier: carrier.from_env(),
@@ -98,15 +105,15 @@ fn ship(folder: Path, prices: Tariff, timing: Timing) -> Exit {
   _lock = (store.lock(folder) catch e { fail cannot_start("{e}") })
     else fail Stop { exit: :unfinished, message: "another run is shipping" }
 
-  book = read_ledger(folder)
-  closed_earlier = Set.of(book.boxes.keys().filter(id => book.boxes[id].is_closed()))
-  var session = shipping.Session(folder, prices, servers, book)
-  session.run(timing.wait, timing.poll) catch e {
-    fail Stop { exit: :unfinished, message: "can't save the ledger: {e}" }
-  }
+  var session = shipping.Session(folder, prices, servers, read_ledger(folder))
+  session.run(timing.wait, timing.poll) catch e { fail cannot_save(e) }
 
-  print_orders(session.book, order => order.boxes.any(box => not closed_earlier.has(box.id)))
+  print_orders(session.book, order => {
+    session.book.unreported.has(order.number) or order.boxes.any(box => not box.is_closed())
+  })
+
   for problem in session.problems() { io.print_error("consolidate: {problem}") }
+  session.note_reported() catch e { fail cannot_save(e) }
   if session.needs_person() { return :needs_person }
   if session.has_work_left() { :unfinished } else { :done }
 }

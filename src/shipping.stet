@@ -205,6 +205,13 @@ pub fn Session.run(edit self, wait: Duration, poll: Duration) {
   }
 }
 
+// Fails only if the ledger can't be saved.
+pub fn Session.note_reported(edit self) {
+  if @book.unreported.is_empty() { return }
+  @book.note_reported()
+  store.save(@folder, @book)
+}
+
 fn Session.run_round(edit self) {
   // Each round checks the labeled boxes, and then voids the labels that it has given up.
   claim after Session.perform(_, step) returned _ {
