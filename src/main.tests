@@ -194,6 +194,17 @@ test "a label that the carrier refuses doesn't hold up the other boxes" {
   })
 }
 
+test "labels that the carrier never answers about don't hold up the other boxes" {
+  var shelf: List<Parcel> = [sample("P", 1000, "bob")]
+  for i in 0..8 {
+    shelf.push(Parcel { ..sample("A{i}", 20_000), island: "Limbo" })
+  }
+
+  with_shop(shelf, () => {
+    expect run_command("ship --wait 5m").exit_code == 3 and shipped() == ["air P"]
+  })
+}
+
 test "a box that's said to have left without a label needs a person" {
   with_shop([sample("P1", 2000)], () => {
     expect run_command("ship --wait 0s").exit_code == 3

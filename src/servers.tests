@@ -43,6 +43,8 @@ pub shared type Servers {
 // tell.
 pub const unheard_token = "unheard-token"
 
+const no_answer = FakeResponse { status: 0 }
+
 fn is_unheard(request: PeerRequest) -> Bool {
   request.peer == "warehouse" and request.header("authorization") == "Bearer {unheard_token}"
 }
@@ -150,6 +152,7 @@ fn Servers.sell(edit self, reference: Str, request: PeerRequest) -> FakeResponse
   label = json.try_decode<Sold>(request.body) else panic("a bad label order")
   if @voided.has(reference) { return FakeResponse { status: 409 } }
   if label.island == "Atlantis" { return FakeResponse { status: 422 } }
+  if label.island == "Limbo" { return no_answer }
   if @labels.get(reference) is some(earlier) {
     expect earlier == label
   } else {
