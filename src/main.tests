@@ -7,7 +7,7 @@ import server/scenarios {
 import ./parcel { Parcel }
 import ./repack { Repack }
 import ./samples { packed, prices, sample }
-import ./servers { Servers, Surprise, unheard_token }
+import ./servers { Call, Servers, Surprise, unheard_token }
 
 with scenarios, Peers = Servers {}
 
@@ -196,12 +196,30 @@ test "a label that the carrier refuses doesn't hold up the other boxes" {
 
 test "labels that the carrier never answers about don't hold up the other boxes" {
   var shelf: List<Parcel> = [sample("P", 1000, "bob")]
-  for i in 0..8 {
-    shelf.push(Parcel { ..sample("A{i}", 20_000), island: "Limbo" })
-  }
+  for i in 0..8 { shelf.push(sample("A{i}", 20_000)) }
 
   with_shop(shelf, () => {
+    Peers.ignore(:buy, "ann")
     expect run_command("ship --wait 5m").exit_code == 3 and shipped() == ["air P"]
+  })
+}
+
+test "whichever call goes unanswered for one customer's boxes, another's is replaced and leaves" {
+  set_time_limit(120s)
+  (call, owner) = (each(Call.all), each("abe", "bob"))  // Orders go by their owners' names.
+  (runs, arguments) = each((1, "ship --poll 1m"), (30, "ship --wait 0s"))
+  var shelf: List<Parcel> = [sample("P", 1000, owner)]
+  for i in 0..each(8, 12) { shelf.push(sample("A{i}", 20_000)) }
+  with_shop(shelf, () => {
+    expect run_command("ship").exit_code == 0
+    for parcel in shelf { Peers.discover(parcel.id, :box_canceled) }
+    Peers.ignore(call, "ann")
+    for _ in 0..runs {
+      expect run_command(arguments).exit_code == 3
+      wait(1m)
+    }
+
+    expect shipped() == ["air P"]
   })
 }
 

@@ -34,6 +34,7 @@ pub shared type Servers {
   pub jobs: Map<Text, Job> = Map(),
   pub labels: Map<Text, Sold> = Map(),  // The key is the reference.
   pub voided: Set<Text> = Set(),
+  pub ignored: (Call, Text)? = none,  // This call gets no answer for this customer's boxes.
   pub delete_status: Int? = none,
   pub answer_for_every_box: Text? = none,
   pub reported_marks: Set<Text> = Set(),  // The parcels that a box has been said to hold marked.
@@ -43,7 +44,29 @@ pub shared type Servers {
 // tell.
 pub const unheard_token = "unheard-token"
 
-const no_answer = FakeResponse { status: 0 }
+pub type Call = order | check | attach | unpack | buy | void
+
+// Says which call this is, and the parcel that comes first in its box.
+fn Servers.subject(self, request: PeerRequest) -> (Call, Text)? {
+  (call, box): (Call, Str) = match request.route {
+    ["PUT", "repacks", _] => return (:order, copy ordered_parcels(request)[0])
+    ["GET", "repacks", box] => (:check, box)
+    ["PUT", "repacks", box, "label"] => (:attach, box)
+    ["DELETE", "repacks", box] => (:unpack, box)
+    ["PUT", "labels", reference] => (:buy, reference.cut_last('-').0)
+    ["DELETE", "labels", reference] => (:void, reference.cut_last('-').0)
+    else => return none
+  }
+
+  (call, copy @jobs[box].ordered[0])
+}
+
+fn Servers.is_ignored(self, request: PeerRequest) -> Bool {
+  @ignored is some((ignored_call, owner))
+    and @subject(request) is some((call, parcel))
+    and call == ignored_call
+    and @parcels[parcel].owner == owner
+}
 
 fn is_unheard(request: PeerRequest) -> Bool {
   request.peer == "warehouse" and request.header("authorization") == "Bearer {unheard_token}"
@@ -52,6 +75,7 @@ fn is_unheard(request: PeerRequest) -> Bool {
 pub Servers is Peers {
   fn respond(edit self, request: PeerRequest) -> FakeResponse {
     expect request.header("authorization") == "Bearer {request.peer}-token" or is_unheard(request)
+    if @is_ignored(request) { return FakeResponse { status: 0 } }
     if request.route[0] == "DELETE" and @delete_status is some(status) {
       return FakeResponse { status }
     }
@@ -82,8 +106,13 @@ fn Servers.list_shelf(self) -> FakeResponse {
 
 data OrderBody is Json { parcels: List<Text> }
 
-fn Servers.take_order(edit self, box: Str, request: PeerRequest) -> FakeResponse {
+fn ordered_parcels(request: PeerRequest) -> List<Text> {
   OrderBody { parcels } = json.try_decode<OrderBody>(request.body) else panic("a bad order")
+  parcels
+}
+
+fn Servers.take_order(edit self, box: Str, request: PeerRequest) -> FakeResponse {
+  parcels = ordered_parcels(request)
   if @jobs.get(box) is some(job) {
     expect job.ordered == parcels
     return FakeResponse {}
@@ -152,7 +181,6 @@ fn Servers.sell(edit self, reference: Str, request: PeerRequest) -> FakeResponse
   label = json.try_decode<Sold>(request.body) else panic("a bad label order")
   if @voided.has(reference) { return FakeResponse { status: 409 } }
   if label.island == "Atlantis" { return FakeResponse { status: 422 } }
-  if label.island == "Limbo" { return no_answer }
   if @labels.get(reference) is some(earlier) {
     expect earlier == label
   } else {
@@ -228,6 +256,8 @@ pub fn Servers.readdress(edit self, id: Str, owner: Str, island: Str) {
 pub fn Servers.list_again(edit self, id: Str) { @relisted.add(id) }
 
 pub fn Servers.answer_for_boxes(edit self, answer: Text?) { @answer_for_every_box = answer }
+
+pub fn Servers.ignore(edit self, call: Call, owner: Str) { @ignored = (call, owner) }
 
 pub fn Servers.fail_deletes(edit self, status: Int?) { @delete_status = status }
 
