@@ -53,6 +53,8 @@
 - A box for which a server refuses a call (a 4xx, other than 408 or 429) is left until the next run.
   Other failures are tried again in each round. To give up on a box whose label is refused, have the
   warehouse cancel it.
+- Boxes are taken eight at a time, in a random order. If none of the eight gets an answer, the rest
+  wait for the next round.
 - If the shelf has a malformed or repeated parcel, no new box is ordered until that's mended.
 - `--wait` is checked between rounds, so a run always finishes the round that it's in.
 - `ship` reports the orders that are open, and those that have closed since a run last printed its

@@ -4,6 +4,7 @@
 // killed anywhere, and the next one carries on.
 import codec
 import error
+import random
 import tasks
 import ./box { Box, BoxId, LeftUnlabeled, Stage, shows_change, usable_label }
 import ./carrier { Carrier }
@@ -163,15 +164,19 @@ fn attempt(box: Box, step: Step, servers: Servers) -> Outcome {
 }
 
 // Gives up once a whole batch has gone unanswered, and doesn't wait out a timeout for every box.
+// The order is random, so that boxes which never get an answer can't keep the others waiting.
 fn attempt_all(boxes: [Box], step: Step, servers: Servers) -> List<Outcome> {
+  var rng = random.new(Random.bytes(8).load_le64(0))
+  shuffled = rng.sample(boxes, boxes.size)
+
   var outcomes = List<Outcome>()
-  for batch in boxes.chunks(calls_at_once) {
+  for batch in shuffled.chunks(calls_at_once) {
     answers = tasks.map(batch, box => attempt(box, step, servers))
     outcomes.extend(answers)
     if answers.all(answer => answer is :stuck(_, Trouble { cause: :silent, .. })) { break }
   }
 
-  for box in boxes[outcomes.size..] {
+  for box in shuffled[outcomes.size..] {
     message = "didn't try to {step.action} box {box.id}, since the server isn't answering"
     outcomes.push(:stuck(box.id, Trouble { cause: :silent, message }))
   }
@@ -353,7 +358,7 @@ fn Session.troubles(self) -> List<Trouble> {
 pub fn Session.problems(self) -> List<Text> {
   claim result.size >= @held.size
 
-  @troubles().map(trouble => trouble.message) + @held.map(held => report.why_held(held))
+  @troubles().map(trouble => trouble.message).sorted() + @held.map(held => report.why_held(held))
 }
 
 // A run doesn't end well while a box is waiting for a call, such as the one to void its label.
