@@ -1,6 +1,7 @@
 # What the warehouse and the carrier have to do
 Every call has a bearer token. Bodies are JSON, and fields that aren't named here are ignored.
 Weights are whole grams, from 1 to 1,000,000,000, and sizes whole centimeters, from 1 to 2,000.
+The list of parcels may take 256 MiB, which is over a million of them, and any other reply 16 MiB.
 
 ## The warehouse
 ### `GET /parcels`

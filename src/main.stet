@@ -4,6 +4,7 @@ import io
 import json
 import settings
 import system
+import web
 import ./carrier
 import ./ledger { Ledger }
 import ./orders { Order }
@@ -17,6 +18,9 @@ import ./warehouse
 claim never uses network except [shipping.advance, warehouse.Warehouse.shelf]
 claim never uses carrier.Carrier.buy except [shipping.advance]
 claim never uses shipping.advance except [shipping.Session.perform]
+
+// No call accepts a reply of more than 256 MiB.
+claim before web.Client.request(_, _, call) { call.max_body <= 256 << 20 }
 
 // Groups customers' waiting parcels into boxes, and buys their shipping labels.
 data Options {
