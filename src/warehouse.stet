@@ -1,7 +1,6 @@
 // The warehouse's HTTP API, which API.md describes.
 import error
 import json { Json }
-import system
 import web
 import ./box { BoxId }
 import ./parcel { Parcel, ParcelId }
@@ -15,12 +14,14 @@ pub fn from_env() -> Warehouse {
   Warehouse { api: remote.with_retries(api) }
 }
 
+const max_shelf_bytes = 256 << 20
+
 data Shelf is Json { parcels: List<Parcel> }
 
 // Returns the parcels that are in no box, each of them once.
 pub fn Warehouse.shelf(self) -> List<Parcel> {
   Shelf { parcels } =
-    @api.request("/parcels", web.Request { max_body: system.no_limit }).parse_json<Shelf>()
+    @api.request("/parcels", web.Request { max_body: max_shelf_bytes }).parse_json<Shelf>()
 
   // Two entries for a parcel may disagree on its owner or its mark, so neither can be trusted.
   var seen = Set<Text>()
