@@ -69,6 +69,13 @@ spec fn may_box(item: Item, book: Ledger, now: Moment) -> Bool {
   }
 }
 
+// Says whether a parcel is as the shelf lists it, though it may also have a mark from earlier.
+spec fn is_listed(parcel: Parcel, shelf: [Parcel]) -> Bool {
+  any listed in shelf {
+    parcel == listed or parcel == Parcel { ..listed, sea_only: true }
+  }
+}
+
 pub fn propose(book: Ledger, shelf: [Parcel], prices: Tariff, now: Moment) -> Proposal {
   // No parcel is forgotten. One that's due is boxed, or is held for a person to look into.
   claim every parcel in shelf {
@@ -85,6 +92,13 @@ pub fn propose(book: Ledger, shelf: [Parcel], prices: Tariff, now: Moment) -> Pr
   claim every draft in result.drafts {
     every item in draft.plan.items { may_box(item, book, now) }
   }
+
+  // A box is planned from its parcels' true addresses and marks, at the rate for how it travels.
+  claim every draft in result.drafts {
+    every item in draft.plan.items { is_listed(item.parcel, shelf) }
+  }
+
+  claim every draft in result.drafts { draft.plan.rate == prices.rate(draft.plan.mode) }
 
   Loose { fresh, returned, too_soon, held, unchecked } = sort_shelf(book, shelf, now)
   grouping = plan.pack_due(fresh, prices, now)
@@ -155,6 +169,11 @@ fn sort_shelf(book: Ledger, shelf: [Parcel], now: Moment) -> Loose {
   claim every item in result.fresh { may_box(item, book, now) }
   claim every _, items in result.returned {
     every item in items { may_box(item, book, now) }
+  }
+
+  claim every item in result.fresh { is_listed(item.parcel, shelf) }
+  claim every _, items in result.returned {
+    every item in items { is_listed(item.parcel, shelf) }
   }
 
   var loose = Loose {}

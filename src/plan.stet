@@ -100,6 +100,7 @@ pub spec fn has_waited(parcel: Parcel, prices: Tariff, now: Moment) -> Bool {
 pub fn pack(items: [Item], prices: Tariff) -> Grouping {
   claim every item in items { is_planned(item, result.plans) or result.too_heavy.has(item) }
   claim every item in result.too_heavy { is_too_heavy(item, prices) }
+  claim every plan in result.plans { plan.rate == prices.rate(plan.mode) }
 
   claim every plan in result.plans {
     every item in plan.items { items.has(item) }
@@ -130,6 +131,11 @@ fn place(edit plans: List<Plan>, take alone: Plan) {
     every item in plan.items { is_planned(item, old plans) or (old alone).items.has(item) }
   }
 
+  claim every plan in plans {
+    plan.mode == (old alone).mode and plan.rate == (old alone).rate
+      or any earlier in old plans { plan.mode == earlier.mode and plan.rate == earlier.rate }
+  }
+
   for edit plan in plans {
     if plan.absorb(alone) { return }
   }
@@ -146,6 +152,7 @@ pub fn pack_due(items: [Item], prices: Tariff, now: Moment) -> Grouping {
   }
 
   claim every item in result.too_heavy { is_too_heavy(item, prices) }
+  claim every plan in result.plans { plan.rate == prices.rate(plan.mode) }
 
   claim every plan in result.plans {
     every item in plan.items { items.has(item) }

@@ -53,8 +53,7 @@ proof fn boxes_so_far(history: [Failures], largest: Size, at: Size) {
 // `parcel` is as the shelf lists it now, and `plan` is that of the box that it came out of.
 pub fn fate(parcel: Parcel, plan: Plan, findings: Findings, now: Moment) -> Fate {
   claim result is :same_order(item) | :new_order(item) | :too_soon(item) | :keeps_failing(item)
-    and item.parcel.id == parcel.id
-    and item.parcel.received_at == parcel.received_at
+    and (item.parcel == parcel or item.parcel == Parcel { ..parcel, sea_only: true })
   claim if result is :same_order(item) {
     item.parcel.owner == plan.owner and item.parcel.island == plan.island
   }
