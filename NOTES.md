@@ -14,6 +14,21 @@
 - SPEC.md doesn't say what becomes of a parcel that's listed again after its box left. Shipping it
   again could bill its owner twice for the warehouse's mistake, so here every run reports it, until
   the warehouse takes it off the shelf or lists it under a new id.
+- Can the warehouse give each parcel's owner and island when it reports on a box? It doesn't now, so
+  a parcel that's readdressed after it leaves the shelf goes to the old address.
+- Should one malformed parcel, such as one with no owner or weight yet, stop all new boxes? It does
+  now, with exit code 3. The alternative is to report that parcel and ship the rest.
+- May the warehouse take a sea mark off a parcel that's still waiting? Now it may, and the parcel
+  flies. Keeping every mark would be safer, but a mistaken one could never be undone.
+- Should a person be able to close a box or release a parcel by hand? Now every run exits with 1 for
+  a box that left unlabeled or whose order is always refused, and for a parcel that a faulty scale
+  found too heavy, until the shelf lists a different weight for it.
+- Should there be a limit on one box's labels? Now a warehouse that keeps raising a box's revision
+  gets a label bought and voided in every round.
+- Should a regrouped box keep its order's tariff? Now it takes the current one, so a price rise
+  reaches a customer whose box the warehouse canceled.
+- Should the parcels that shared a box with a far too heavy one be combined again? Now they keep
+  their share of its weight, so each may go in a box of its own, at `per_box` each.
 
 ## Rules that must always hold
 1. Every parcel belongs to at most one box, and never to another customer's.

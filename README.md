@@ -52,8 +52,10 @@ promises in bold in API.md.
 **Parcels**
 - The ledger never has a parcel in two boxes that haven't been unpacked. A box only counts as
   unpacked once the warehouse has confirmed it.
-- A planned box has one owner and one island, and is within its weight limit by the planned weights.
-  The warehouse is asked for just its parcels.
+- A planned box's parcels all have its owner and island on the shelf, and it's within its weight
+  limit by the planned weights. The warehouse is asked for just its parcels.
+- If the shelf later shows one of them with another owner or island, the box gets no label, or gives
+  up the one it has. A change that the shelf never shows isn't noticed.
 - Each time that `ship` reads the shelf, every parcel on it gets a box, is in one that hasn't left, or is
   held for a person for a reason that's true. The only others are those that haven't waited
   `hold_days`, or were found missing in the past day. `ship` doesn't exit with 0 while a parcel is
@@ -62,16 +64,16 @@ promises in bold in API.md.
   takes it nearer to the limit of ten setbacks, which can only happen so many times.
 
 **Sea freight**
-- A planned air box has no marked parcel. A mark in a box's plan, or in any report on a box, is
-  recorded, and the ledger never drops one.
-- No air box has a label to buy, attach or leave with while the ledger has a mark on one of its
-  parcels. Recording a mark that the shelf shows on a boxed parcel is only tested.
+- No parcel that the shelf shows as marked is planned into an air box.
+- A mark that's seen on a boxed parcel, on the shelf or in any box, is recorded and never dropped.
+- Once a parcel's mark is recorded, no air label is bought for it or put on its box, and one that it
+  already has is given up.
 
 **Labels**
 - A label is only bought for a box that, as the warehouse reported it, holds exactly its parcels,
   isn't overweight, and has no marked parcel if it's to fly. Such a box is cleared for a label,
-  unless it's to fly and one of its parcels was marked earlier. One that's short, canceled or packed
-  in any other way is to be unpacked.
+  unless a parcel was readdressed, or is to fly and was marked earlier. One that's short, canceled
+  or packed in any other way is to be unpacked.
 - A box has at most one label on record, and that's the only one that's bought for it, after the
   record has been saved. No step drops or replaces it, or unpacks the box, until the call to void it
   has succeeded.
@@ -82,10 +84,12 @@ promises in bold in API.md.
 - Each round checks the labeled boxes, and then voids. If a check shows a higher revision, a missing
   parcel, a cancellation or a marked parcel in an air box, the label is to be voided. `ship` doesn't
   exit with 0 until it has been. A box whose call has failed waits for a later round or run.
+- A label that's given up stays valid until the carrier has voided it. Until then, only the
+  warehouse can stop its box from leaving.
 
 **Charges**
-- Given a box's weight and volume, it's billed for the fewest whole kilograms that cover both. A box
-  that was unpacked has no charge.
+- A box is planned at the tariff's rate for its way of traveling. Given its weight and volume, it's
+  billed for the fewest whole kilograms that cover both. A box that was unpacked has no charge.
 - Each box is in one order. An order's total is the sum of its boxes' charges, as measured for those
   that have a label and as estimated for the rest. Its quote is the sum of its first boxes' estimates.
 
@@ -99,6 +103,7 @@ When the ledger is read, it's checked against the rules on parcels, marks and re
   what the last one saved. The tests use fake servers, which check that no parcel has two valid
   labels and that no marked parcel flies, with kills, power cuts, disk faults, lost and late replies,
   and several runs at once. A run that's killed before it saves a mark relies on hearing of it again.
+- That a box which has left keeps its label, and that unanswered boxes don't hold up the others.
 - That the addresses and field names are those in API.md, and reading the servers' answers.
 - That no parcel goes early, which parcels share a box, how an overweight box's weight is shared,
   and that an order has only one customer's boxes.
