@@ -94,9 +94,10 @@ promises in bold in API.md.
   that have a label and as estimated for the rest. Its quote is the sum of its first boxes' estimates.
 
 ## What's checked as it runs
-Two of those proofs rest on a check, which stops the program if it fails: that a new box's parcels
-aren't already boxed, and that an update doesn't refill a box or take it back to an earlier label.
-When the ledger is read, it's checked against the rules on parcels, marks and references.
+Some of those proofs rest on two checks, which stop the program if they fail: that a new box's
+parcels aren't already boxed, and that an update doesn't refill a box, forget a new address or go
+back to an earlier label. When the ledger is read, it's checked against the rules on parcels, marks
+and references.
 
 ## What's only tested
 - That every box in a batch gets its call and has the answer recorded, and that the next run reads
