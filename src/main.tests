@@ -206,6 +206,7 @@ test "labels that the carrier never answers about don't hold up the other boxes"
 
 test "whichever call goes unanswered for one customer's boxes, another's is replaced and leaves" {
   set_time_limit(120s)
+  run_as_written()  // The test above tries this code on damaged replies.
   (call, owner) = (each(Call.all), each("abe", "bob"))  // Orders go by their owners' names.
   (runs, arguments) = each((1, "ship --poll 1m"), (30, "ship --wait 0s"))
   var shelf: List<Parcel> = [sample("P", 1000, owner)]
