@@ -660,6 +660,41 @@ test "a mark that the shelf shows on a labeled box's parcel voids the label" {
   })
 }
 
+// ## Bad entries on the shelf
+
+test "a bad entry holds back only its own parcel, until it's put right" {
+  shelf = [
+    sample("P1", 2000),
+    sample("P2", 2000, "bob"),
+    sample("P3", 2000, "cy"),
+    sample("P4", 2000, "di"),
+  ]
+  complaints: List<Text> = [
+    "P2 is listed wrongly: grams is null\n",
+    "P3 is listed wrongly: it's listed more than once\n",
+    "Entry 5 is listed wrongly: id is needed\n",
+  ]
+  with_shop(shelf, () => {
+    Peers.list_wrongly("P2", :unweighed)
+    Peers.list_wrongly("P3", :repeated)
+    Peers.list_wrongly("P4", :empty)
+    expect run_command("plan") == CommandResult {
+      exit_code: 1,
+      stdout: "For ann, to Grenada by air: P1 (about $21.50 for 3 kg)\n"
+        + complaints.join("")
+        + "1 box to order, 0 parcels not due yet.\n",
+    }
+
+    run = run_command("ship")
+    expect run.exit_code == 1 and ordered() == ["P1"] and shipped() == ["air P1"]
+    expect run.stderr == complaints.map(line => "consolidate: {line}").join("")
+
+    for id in ["P2", "P3"] { Peers.mend_listing(id) }
+    Peers.take_away("P4")
+    expect run_command("ship").exit_code == 0 and shipped() == ["air P1", "air P2", "air P3"]
+  })
+}
+
 // ## Crashes, lost replies and races
 // The fakes check the rules at every call, so these tests only have to say how it all ends.
 

@@ -31,6 +31,7 @@ pub shared type Servers {
   pub lost: Set<Text> = Set(),
   pub relisted: Set<Text> = Set(),  // These are on the shelf, even if they've been in a box.
   pub readdressed: Set<Text> = Set(),
+  pub flaws: Map<Text, Flaw> = Map(),  // How each of these parcels is listed wrongly.
   pub jobs: Map<Text, Job> = Map(),
   pub labels: Map<Text, Sold> = Map(),  // The key is the reference.
   pub voided: Set<Text> = Set(),
@@ -101,7 +102,20 @@ fn Servers.is_boxed(self, parcel: Str) -> Bool {
 
 fn Servers.list_shelf(self) -> FakeResponse {
   shelf = @parcels.values().filter(parcel => not @is_boxed(parcel.id) or @relisted.has(parcel.id))
-  FakeResponse { body: json.object().put("parcels", shelf).finish() }
+  entries = shelf.map(parcel => listing(parcel, @flaws.get(parcel.id)))
+  FakeResponse { body: `{"parcels":[` + entries.join(",") + "]}" }
+}
+
+pub type Flaw = unweighed | repeated | empty
+
+fn listing(parcel: Parcel, flaw: Flaw?) -> Text {
+  entry = json.encode(parcel)
+  kind = flaw else return entry
+  match kind {
+    :unweighed => entry.replace(`"grams":` + "{parcel.grams}", `"grams":null`)
+    :repeated => "{entry},{entry}"
+    :empty => "\{}"
+  }
 }
 
 data OrderBody is Json { parcels: List<Text> }
@@ -254,6 +268,12 @@ pub fn Servers.readdress(edit self, id: Str, owner: Str, island: Str) {
 }
 
 pub fn Servers.list_again(edit self, id: Str) { @relisted.add(id) }
+
+pub fn Servers.list_wrongly(edit self, id: Str, flaw: Flaw) { @flaws[id] = flaw }
+
+pub fn Servers.mend_listing(edit self, id: Str) { _ = @flaws.swap_remove(id) }
+
+pub fn Servers.take_away(edit self, id: Str) { _ = @parcels.swap_remove(id) }
 
 pub fn Servers.answer_for_boxes(edit self, answer: Text?) { @answer_for_every_box = answer }
 
