@@ -7,7 +7,7 @@ import server/scenarios {
 import ./parcel { Parcel }
 import ./repack { Repack }
 import ./samples { packed, prices, sample }
-import ./servers { Call, Servers, Surprise, unheard_token }
+import ./servers { Call, Flaw, Servers, Surprise, unheard_token }
 
 with scenarios, Peers = Servers {}
 
@@ -675,9 +675,9 @@ test "a bad entry holds back only its own parcel, until it's put right" {
     "Entry 5 is listed wrongly: id is needed\n",
   ]
   with_shop(shelf, () => {
-    Peers.list_wrongly("P2", :unweighed)
+    Peers.list_wrongly("P2", :spoiled(:grams, :null))
     Peers.list_wrongly("P3", :repeated)
-    Peers.list_wrongly("P4", :empty)
+    Peers.list_wrongly("P4", :replaced(:object))
     expect run_command("plan") == CommandResult {
       exit_code: 1,
       stdout: "For ann, to Grenada by air: P1 (about $21.50 for 3 kg)\n"
@@ -692,6 +692,75 @@ test "a bad entry holds back only its own parcel, until it's put right" {
     for id in ["P2", "P3"] { Peers.mend_listing(id) }
     Peers.take_away("P4")
     expect run_command("ship").exit_code == 0 and shipped() == ["air P1", "air P2", "air P3"]
+  })
+}
+
+data Arrival { is_bobs: Bool, is_old: Bool, sea_only: Bool, flaw: Flaw? }
+type Arrivals = List<Arrival> where it.size <= 6
+
+// How the report on each of these flaws has to begin, if they're listed from the top of the shelf.
+fn complaints_of(flawed: [(Parcel, Flaw)]) -> List<Text> {
+  var complaints = List<Text>(), entry = 1
+  for (parcel, flaw) in flawed {
+    complaints.push(match flaw {
+      :left_out(:id) | :spoiled(:id, _) => "Entry {entry} is listed wrongly: id "
+      :left_out(field) | :spoiled(field, _) => "{parcel.id} is listed wrongly: {field.name}"
+      :replaced(_) => "Entry {entry} is listed wrongly: "
+      :repeated | :repeated_without_weight =>
+        "{parcel.id} is listed wrongly: it's listed more than once"
+    })
+
+    entry += if flaw is :repeated | :repeated_without_weight { 2 } else { 1 }
+  }
+
+  complaints
+}
+
+fn is_complaint(line: Str) -> Bool { line.contains("is listed wrongly") }
+
+fn expect_complaints(report: Str, expected: [Text]) {
+  lines = report.lines().filter(line => is_complaint(line))
+  expect lines.size == expected.size and not report.contains("\u{1b}")
+  for i, line in lines {
+    expect line.trim_prefix("consolidate: ").starts_with(expected[i])
+  }
+}
+
+test "whatever is wrong with some entries, each is reported, and the rest go as if alone" (
+  arrivals: Arrivals,
+) {
+  var sound = List<Parcel>(), flawed = List<(Parcel, Flaw)>()
+  for i, one in arrivals {
+    (owner, days) = (if one.is_bobs { "bob" } else { "ann" }, if one.is_old { 8 } else { 1 })
+    parcel = sample("P{i}", 2000, owner, days, one.sea_only)
+    if one.flaw is some(flaw) { flawed.push((parcel, flaw)) } else { sound.push(parcel) }
+  }
+
+  with_shop(sound, () => {
+    alone = printed("plan")
+    for parcel in sound { Peers.take_away(parcel.id) }
+    for (parcel, flaw) in flawed {
+      Peers.receive(parcel)
+      Peers.list_wrongly(parcel.id, flaw)
+    }
+
+    for parcel in sound { Peers.receive(parcel) }
+
+    exit_code = if flawed.is_empty() { 0 } else { 1 }
+    preview = printed("plan", exit_code)
+    expect preview.lines().filter(line => not is_complaint(line)).join("\n") == alone
+    expect_complaints(preview, complaints_of(flawed))
+
+    run = run_command("ship --poll 1m")
+    expect run.exit_code == exit_code
+    expect_complaints(run.stderr, complaints_of(flawed))
+    expect shipped().sum(box => box.count("P")) == alone.count("P")
+    expect Peers.jobs.all((_, job) => job.ordered.all(id => alone.contains(id)))
+
+    for (parcel, _) in flawed { Peers.mend_listing(parcel.id) }
+    wait(24h * 7)
+    expect run_command("ship --poll 1m").exit_code == 0
+    expect shipped().sum(box => box.count("P")) == arrivals.size
   })
 }
 

@@ -106,17 +106,38 @@ fn Servers.list_shelf(self) -> FakeResponse {
   FakeResponse { body: `{"parcels":[` + entries.join(",") + "]}" }
 }
 
-pub type Flaw = unweighed | repeated | empty
+pub type Field = id | owner | island | received_at | grams | cm | sea_only
+
+// No field may hold any of these.
+pub table Junk | text: Str {
+  null         | "null"
+  negative     | "-1"
+  blank        | `" "`
+  escape       | `"\u001b[2J"`
+  list         | "[]"
+  object       | `{}`
+}
+
+pub type Flaw =
+  | left_out(Field)
+  | spoiled(Field, Junk)
+  | replaced(Junk)
+  | repeated
+  | repeated_without_weight
 
 fn listing(parcel: Parcel, flaw: Flaw?) -> Text {
   entry = json.encode(parcel)
   kind = flaw else return entry
   match kind {
-    :unweighed => entry.replace(`"grams":` + "{parcel.grams}", `"grams":null`)
+    :left_out(field) => entry.replace(key(field), `"other":`)
+    :spoiled(field, junk) => entry.replace(key(field), key(field) + junk.text + `,"other":`)
+    :replaced(junk) => copy junk.text
     :repeated => "{entry},{entry}"
-    :empty => "\{}"
+    :repeated_without_weight => "{entry},{entry.replace(key(:grams), `"other":`)}"
   }
 }
+
+fn key(field: Field) -> Text { json.quote(field.name) + ":" }
 
 data OrderBody is Json { parcels: List<Text> }
 
