@@ -16,8 +16,6 @@
   the warehouse takes it off the shelf or lists it under a new id.
 - Can the warehouse give each parcel's owner and island when it reports on a box? It doesn't now, so
   a parcel that's readdressed after it leaves the shelf goes to the old address.
-- Should one malformed parcel, such as one with no owner or weight yet, stop all new boxes? It does
-  now, with exit code 3. The alternative is to report that parcel and ship the rest.
 - May the warehouse take a sea mark off a parcel that's still waiting? Now it may, and the parcel
   flies. Keeping every mark would be safer, but a mistaken one could never be undone.
 - Should a person be able to close a box or release a parcel by hand? Now every run exits with 1 for
@@ -40,6 +38,8 @@
 6. No label is bought for a box that's overweight, or that doesn't hold exactly its parcels.
 7. No parcel is forgotten: one that's due is boxed, or the shop is told why not.
 8. Regrouping ends, whatever the warehouse answers.
+9. One parcel's bad entry never holds up another parcel, and is never boxed or passed over in
+   silence.
 
 ## Other rules
 - Parcels share a box if they have the same owner, island and way of traveling. They're placed
@@ -70,7 +70,12 @@
   warehouse cancel it.
 - Boxes are taken eight at a time, in a random order. If none of the eight gets an answer, the rest
   wait for the next round.
-- If the shelf has a malformed or repeated parcel, no new box is ordered until that's mended.
+- An entry that breaks API.md, or whose id is listed more than once, is reported and otherwise left
+  out: it makes no parcel due, and isn't counted as "not due". An id gets one line, which names the
+  first field at fault unless the id is repeated.
+- An entry with no usable id goes by its place in the list, from 1. `ship` reports the list that it
+  read last, so the number is lower than in `plan` if parcels above it have been boxed since.
+- A reply that isn't JSON, or has no list of parcels, stops all new boxes, with exit code 3.
 - `--wait` is checked between rounds, so a run always finishes the round that it's in.
 - `ship` reports the orders that are open, and those that have closed since a run last printed its
   report. So after a kill, an order may be reported twice. The ledger keeps every order.

@@ -85,9 +85,9 @@ fn preview(folder: Path, prices: Tariff) -> Exit {
     fail Stop { exit: :unfinished, message: "can't list the parcels: {e.operator_message()}" }
   }
 
-  proposal = orders.propose(book, shelf, prices, Clock.now())
-  print(report.preview(proposal))
-  if proposal.held.is_empty() { :done } else { :needs_person }
+  proposal = orders.propose(book, shelf.parcels, prices, Clock.now())
+  print(report.preview(proposal, shelf.bad_entries))
+  if proposal.held.is_empty() and shelf.bad_entries.is_empty() { :done } else { :needs_person }
 }
 
 fn ship(folder: Path, prices: Tariff, timing: Timing) -> Exit {

@@ -52,18 +52,33 @@ test "plan names a parcel that can't be shipped" {
   })
 }
 
-test "a shelf that can't be trusted is refused" {
+test "an entry that can't be trusted is reported, and isn't planned" {
   one = json.encode(sample("P1", 1000))
   (listed, reason) = each(
-    ("{one},{one}", "P1 is listed twice"),
-    (one.replace(`,"sea_only":false`, ""), "sea_only"),
-    (one.replace("1000", "-1"), "grams"),
-    (one.replace("ann", `\u001b[2J`), "owner"),
+    ("{one},{one}", "it's listed more than once"),
+    ("{one},{one.replace("1000", "0")},{one}", "it's listed more than once"),
+    (one.replace(`,"sea_only":false`, ""), "sea_only is needed"),
+    (one.replace("1000", "-1"), "grams must be 1 to 1000000000"),
+    (one.replace("1000", `1000,"grams":2000`), "grams appears twice"),
+    (one.replace("1000", "[".repeat(200) + "]".repeat(200)), "grams must be a whole number"),
+    (one.replace(":20,", ":2001,"), "cm.length must be 1 to 2000"),
+    (one.replace("ann", `\u001b[2J`), "owner can't be blank or hold control characters"),
   )
   with_shop([], () => {
     set_peer_behavior("warehouse", Behavior { body: `{"parcels":[` + listed + "]}" })
-    run = run_command("plan")
-    expect run.exit_code == 3 and run.stdout == "" and run.stderr.contains(reason)
+    expect run_command("plan") == CommandResult {
+      exit_code: 1,
+      stdout: "P1 is listed wrongly: {reason}\n0 boxes to order, 0 parcels not due yet.\n",
+    }
+  })
+}
+
+test "a reply with no list of parcels is refused" {
+  body = each(`{}`, `{"parcels":null}`, `{"parcels":{}}`, `{"parcels":[{}`, "[]")
+  with_shop([], () => {
+    set_peer_behavior("warehouse", Behavior { body })
+    run = run_command(each("plan", "ship --wait 0s"))
+    expect run.exit_code == 3 and run.stdout == "" and run.stderr.contains("can't list the parcels")
   })
 }
 
@@ -687,7 +702,10 @@ test "a bad entry holds back only its own parcel, until it's put right" {
 
     run = run_command("ship")
     expect run.exit_code == 1 and ordered() == ["P1"] and shipped() == ["air P1"]
-    expect run.stderr == complaints.map(line => "consolidate: {line}").join("")
+
+    // P1 has left the shelf by the end of the run, so the entry with no id has moved up.
+    expect run.stderr
+      == complaints.map(line => "consolidate: {line}").join("").replace("Entry 5", "Entry 4")
 
     for id in ["P2", "P3"] { Peers.mend_listing(id) }
     Peers.take_away("P4")

@@ -4,6 +4,7 @@ import ./orders { Held, Order, Proposal, Unchecked }
 import ./parcel { Grams, Parcel }
 import ./plan { Plan }
 import ./repack { Findings }
+import ./shelf { BadEntry }
 import ./tariff { Charge, Usd }
 
 fn dollars(amount: Usd) -> Text { "${amount.text().with_commas()}" }
@@ -28,8 +29,16 @@ pub fn why_held(held: Held) -> Text {
   "{named(held.item.parcel)} {why}"
 }
 
+pub fn why_bad(entry: BadEntry) -> Text {
+  match entry {
+    :repeated(id) => "{id} is listed wrongly: it's listed more than once"
+    :malformed(id, fault) => "{id} is listed wrongly: {fault}"
+    :nameless(number, fault) => "Entry {number} is listed wrongly: {fault}"
+  }
+}
+
 // What `ship` would order.
-pub fn preview(proposal: Proposal) -> Text {
+pub fn preview(proposal: Proposal, bad_entries: [BadEntry]) -> Text {
   var text = ""
   for draft in proposal.drafts {
     plan = draft.plan
@@ -38,6 +47,7 @@ pub fn preview(proposal: Proposal) -> Text {
   }
 
   for held in proposal.held { text.add("{why_held(held)}\n") }
+  for entry in bad_entries { text.add("{why_bad(entry)}\n") }
   for unchecked in proposal.unchecked {
     Unchecked { parcel, box } = unchecked
     text.add(

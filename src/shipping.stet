@@ -13,6 +13,7 @@ import ./orders { Held }
 import ./plan { Plan }
 import ./remote { Trouble }
 import ./report
+import ./shelf { BadEntry }
 import ./store
 import ./tariff { Tariff }
 import ./warehouse { Warehouse }
@@ -192,6 +193,7 @@ pub type Session {
   stuck: Map<BoxId, Trouble> = Map(),
   shelf_trouble: Trouble? = none,
   held: List<Held> = [],
+  bad_entries: List<BadEntry> = [],
 }
 
 pub fn Session.new(folder: Path, prices: Tariff, servers: Servers, take book: Ledger) -> Session {
@@ -309,7 +311,7 @@ fn Session.draft_boxes(edit self) {
   // Unless the shelf can't be read, all of it is considered.
   claim @shelf_trouble is not none or orders.propose returned _
   claim before orders.propose(_, parcels, prices, _) {
-    prices == old @prices and last Warehouse.shelf returned listed and listed == parcels
+    prices == old @prices and last Warehouse.shelf returned listed and listed.parcels == parcels
   }
 
   // Any mark or new address that it shows on a boxed parcel is recorded.
@@ -323,19 +325,22 @@ fn Session.draft_boxes(edit self) {
       and every draft in proposed.drafts { has_new_box(draft.plan, @book, old @book) }
   }
 
-  shelf = @servers.warehouse.shelf() catch e {
+  // So is each bad entry.
+  claim every Warehouse.shelf(_) returned listed { @bad_entries == listed.bad_entries }
+
+  listing = @servers.warehouse.shelf() catch e {
     @shelf_trouble = remote.trouble("list the parcels", e)
     return
   }
 
-  for at, parcel in shelf {
-    invariant every done in shelf[..at] { knows_listing(@book, done) }
+  for at, parcel in listing.parcels {
+    invariant every done in listing.parcels[..at] { knows_listing(@book, done) }
     invariant every id, _ in (old @book).boxes { @book.boxes.has(id) }
 
     @book.note_listing(parcel)
   }
 
-  proposal = orders.propose(@book, shelf, @prices, Clock.now())
+  proposal = orders.propose(@book, listing.parcels, @prices, Clock.now())
   for at, draft in proposal.drafts {
     invariant every done in proposal.drafts[..at] { has_new_box(done.plan, @book, old @book) }
     invariant every id, _ in (old @book).boxes { @book.boxes.has(id) }
@@ -344,6 +349,7 @@ fn Session.draft_boxes(edit self) {
   }
 
   @held = proposal.held
+  @bad_entries = listing.bad_entries
 }
 
 // It's random and not a count, so that a new or restored ledger doesn't reuse an old box's id.
@@ -356,9 +362,11 @@ fn Session.troubles(self) -> List<Trouble> {
 }
 
 pub fn Session.problems(self) -> List<Text> {
-  claim result.size >= @held.size
+  claim result.size >= @held.size + @bad_entries.size
 
-  @troubles().map(trouble => trouble.message).sorted() + @held.map(held => report.why_held(held))
+  @troubles().map(trouble => trouble.message).sorted()
+    + @held.map(held => report.why_held(held))
+    + @bad_entries.map(entry => report.why_bad(entry))
 }
 
 // A run doesn't end well while a box is waiting for a call, such as the one to void its label.
@@ -368,13 +376,15 @@ pub proof fn nothing_is_left_waiting(session: Session) {
   }
 }
 
-// Nor does it while a parcel is held, or if the shelf couldn't be read.
+// Nor does it while a parcel is held or an entry is bad, or if the shelf couldn't be read.
 pub proof fn no_parcel_is_left_unreported(session: Session) {
-  claim session.needs_person() or session.held.is_empty()
+  claim session.needs_person() or session.held.is_empty() and session.bad_entries.is_empty()
   claim session.needs_person() or session.has_work_left() or session.shelf_trouble is none
 }
 
 // Says whether there's a problem that another run wouldn't mend.
 pub fn Session.needs_person(self) -> Bool {
-  not @held.is_empty() or @troubles().any(trouble => trouble.cause is :refused)
+  not @held.is_empty()
+    or not @bad_entries.is_empty()
+    or @troubles().any(trouble => trouble.cause is :refused)
 }

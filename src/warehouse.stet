@@ -1,11 +1,11 @@
 // The warehouse's HTTP API, which API.md describes.
-import error
-import json { Json }
+import json { Json, RawJson }
 import web
 import ./box { BoxId }
-import ./parcel { Parcel, ParcelId }
+import ./parcel { ParcelId }
 import ./remote
 import ./repack { Repack }
+import ./shelf { Shelf }
 
 pub type Warehouse { api: web.Client }
 
@@ -16,21 +16,14 @@ pub fn from_env() -> Warehouse {
 
 const max_shelf_bytes = 256 << 20
 
-data Shelf is Json { parcels: List<Parcel> }
+// Each entry is read by itself, so that a bad one doesn't spoil the others.
+data Listing is Json { parcels: List<RawJson> }
 
-// Returns the parcels that are in no box, each of them once.
-pub fn Warehouse.shelf(self) -> List<Parcel> {
-  Shelf { parcels } =
-    @api.request("/parcels", web.Request { max_body: max_shelf_bytes }).parse_json<Shelf>()
-
-  // Two entries for a parcel may disagree on its owner or its mark, so neither can be trusted.
-  var seen = Set<Text>()
-  for parcel in parcels {
-    if seen.has(parcel.id) { fail error.other("parcel {parcel.id} is listed twice") }
-    seen.add(parcel.id)
-  }
-
-  parcels
+// Lists the parcels that are in no box.
+pub fn Warehouse.shelf(self) -> Shelf {
+  Listing { parcels } =
+    @api.request("/parcels", web.Request { max_body: max_shelf_bytes }).parse_json<Listing>()
+  Shelf.of(parcels.map(raw => shelf.read_entry(raw)))
 }
 
 // Only claims use these. They can't write out a Url.
