@@ -16,6 +16,8 @@
   the warehouse takes it off the shelf or lists it under a new id.
 - Can the warehouse give each parcel's owner and island when it reports on a box? It doesn't now, so
   a parcel that's readdressed after it leaves the shelf goes to the old address.
+- Should a new owner or island in a bad entry count, as its sea mark does? It does now, for rule 1,
+  so the parcel's box is unpacked and the others in it are regrouped.
 - May the warehouse take a sea mark off a parcel that's still waiting? Now it may, and the parcel
   flies. Keeping every mark would be safer, but a mistaken one could never be undone.
 - Should a person be able to close a box or release a parcel by hand? Now every run exits with 1 for
@@ -75,6 +77,8 @@
   first field at fault unless the id is repeated.
 - An entry with no usable id goes by its place in the list, from 1. `ship` reports the list that it
   read last, so the number is lower than in `plan` if parcels above it have been boxed since.
+- If a bad entry has a usable id and its parcel is in a box, `"sea_only": true` in it counts, and so
+  does an owner or an island that can be read. Nothing else in it affects the box.
 - A reply that isn't JSON, or has no list of parcels, stops all new boxes, with exit code 3.
 - `--wait` is checked between rounds, so a run always finishes the round that it's in.
 - `ship` reports the orders that are open, and those that have closed since a run last printed its

@@ -1,6 +1,6 @@
 // A box's progress, from its repacking order to its departure. Nothing here calls a server.
 import json { Json }
-import ./parcel { Name, Parcel, ParcelId }
+import ./parcel { Name, ParcelId, Sighting }
 import ./plan { Plan, estimated_cents }
 import ./repack { Findings, Packed, Repack }
 import ./tariff { Charge, cents_for }
@@ -140,7 +140,7 @@ pub fn Box.note_mark(edit self, parcel: ParcelId) {
 }
 
 // Gives up on the box if the shelf shows that one of its parcels is to go somewhere else.
-pub fn Box.note_address(edit self, parcel: Parcel) {
+pub fn Box.note_address(edit self, parcel: Sighting) {
   claim @plan.has_address_of(parcel) or not @readdressed.is_empty()
   claim if @plan.has_address_of(parcel) { self == old self }
 

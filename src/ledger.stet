@@ -1,7 +1,7 @@
 // Every box that has been ordered, which of them each parcel is in, and the sea marks seen in them.
 import json { Json }
 import ./box { Box, BoxId, OrderNumber, usable_label }
-import ./parcel { Parcel, ParcelId }
+import ./parcel { Parcel, ParcelId, Sighting }
 
 pub type Ledger {
   pub readonly boxes: Map<BoxId, Box> = Map(),
@@ -124,19 +124,20 @@ pub fn Ledger.mark(edit self, parcel: ParcelId) {
 }
 
 // Says whether the ledger knows the mark and the address that the shelf shows on a boxed parcel.
-pub spec fn knows_listing(book: Ledger, parcel: Parcel) -> Bool {
+pub spec fn knows_listing(book: Ledger, parcel: Sighting) -> Bool {
   box = book.box_of(parcel.id) else return true
   box.is_unpacked()
     or (book.marked.has(parcel.id) or not parcel.sea_only)
       and (box.is_closed()
-        or parcel.owner == box.plan.owner and parcel.island == box.plan.island
+        or (parcel.owner is none or parcel.owner == box.plan.owner)
+          and (parcel.island is none or parcel.island == box.plan.island)
         or not box.readdressed.is_empty())
 }
 
 // A boxed parcel is still listed until the warehouse has its order, and may change meanwhile.
-pub fn Ledger.note_listing(edit self, parcel: Parcel) {
+pub fn Ledger.note_listing(edit self, parcel: Sighting) {
   claim knows_listing(self, parcel)
-  claim every other: Parcel {
+  claim every other: Sighting {
     knows_listing(self, other) or not knows_listing(old self, other)
   }
 

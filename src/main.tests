@@ -7,7 +7,7 @@ import server/scenarios {
 import ./parcel { Parcel }
 import ./repack { Repack }
 import ./samples { packed, prices, sample }
-import ./servers { Call, Flaw, Servers, Surprise, unheard_token }
+import ./servers { Call, Field, Flaw, Junk, Servers, Surprise, unheard_token }
 
 with scenarios, Peers = Servers {}
 
@@ -710,6 +710,63 @@ test "a bad entry holds back only its own parcel, until it's put right" {
     for id in ["P2", "P3"] { Peers.mend_listing(id) }
     Peers.take_away("P4")
     expect run_command("ship").exit_code == 0 and shipped() == ["air P1", "air P2", "air P3"]
+  })
+}
+
+// P1 and P2 share a box whose order hasn't got through. For one run, P1 is listed like this.
+fn with_boxed_entry(parcel: Parcel, flaw: Flaw, story: fn()) {
+  with_shop([sample("P1", 2000), sample("P2", 1000)], () => {
+    set_peer_behavior("warehouse", Behavior { path: "/repacks", response: :status(500) })
+    expect run_command("ship --wait 0s").exit_code == 3
+
+    Peers.readdress("P1", parcel.owner, parcel.island)
+    Peers.receive(parcel)
+    Peers.discover("P1", :unmarked)
+    Peers.list_wrongly("P1", flaw)
+    set_peer("warehouse", :ok)
+    run = run_command("ship --wait 0s")
+    expect run.exit_code == 1 and run.stderr.contains("P1 is listed wrongly")
+
+    Peers.receive(Parcel { ..parcel, sea_only: false })
+    Peers.mend_listing("P1")
+    expect run_command("ship").exit_code == 0
+    story()
+  })
+}
+
+test "a mark in a bad entry counts if its parcel is in a box" {
+  flaw = each(Flaw.spoiled(:grams, :null), Flaw.left_out(:owner), Flaw.repeated)
+  with_boxed_entry(sample("P1", 2000, sea_only: true), flaw, () => {
+    expect shipped() == ["air P2", "sea P1"]
+  })
+}
+
+test "a new address in a bad entry counts if its parcel is in a box" {
+  (owner, island, flaw) = each(
+    ("bob", "Grenada", Flaw.left_out(:island)),
+    ("ann", "Nevis", Flaw.spoiled(:owner, :null)),
+    ("bob", "Nevis", Flaw.repeated),
+  )
+  with_boxed_entry(Parcel { ..sample("P1", 2000, owner), island }, flaw, () => {
+    expect shipped() == ["air P1", "air P2"]
+  })
+}
+
+test "a bad entry with no mark or new address leaves its parcel's box alone" {
+  field = each(Field.all.filter(field => field is not :id))
+  with_boxed_entry(sample("P1", 2000), :spoiled(field, each(Junk.null, Junk.blank)), () => {
+    expect shipped() == ["air P1+P2"] and Peers.jobs.size == 1
+  })
+}
+
+test "a mark in a bad entry may be taken back if its parcel is in no box" {
+  with_shop([sample("P1", 2000, sea_only: true)], () => {
+    Peers.list_wrongly("P1", :spoiled(:grams, :null))
+    expect run_command("ship").exit_code == 1
+
+    Peers.receive(sample("P1", 2000))
+    Peers.mend_listing("P1")
+    expect run_command("ship").exit_code == 0 and shipped() == ["air P1"]
   })
 }
 

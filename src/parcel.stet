@@ -21,6 +21,13 @@ pub data Parcel is Json {
   sea_only: Bool,  // It has no default, so that a parcel can't fly because its mark was left out.
 }
 
+// What an entry on the shelf says of where a parcel is to go, and how. A bad entry may say less.
+pub data Sighting { id: ParcelId, owner: Name?, island: Name?, sea_only: Bool }
+
+pub fn Parcel.sighting(self) -> Sighting {
+  Sighting { id: @id, owner: @owner, island: @island, sea_only: @sea_only }
+}
+
 fn is_name(text: Str) -> Bool {
   not text.is_blank() and not text.chars.any(char => char.is_unsafe_to_print())
 }

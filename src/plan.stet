@@ -1,6 +1,6 @@
 // Decides which parcels are due, and which of them share a box.
 import json { Json }
-import ./parcel { Grams, Name, Parcel, ParcelId }
+import ./parcel { Grams, Name, Parcel, ParcelId, Sighting }
 import ./tariff { Charge, Mode, Rate, Tariff, cents_for }
 
 // A parcel, and the weight to plan with. That's the listed one, until a scale shows otherwise.
@@ -34,8 +34,10 @@ pub fn Plan.parcel_ids(self) -> List<ParcelId> { @items.map(item => item.parcel.
 pub fn Plan.grams(self) -> Size { @items.sum(item => item.grams) + @rate.carton_grams }
 fn Plan.cm3(self) -> Size { @items.sum(item => item.parcel.cm.cm3()) }
 
-pub fn Plan.has_address_of(self, parcel: Parcel) -> Bool {
-  parcel.owner == @owner and parcel.island == @island
+// An owner or an island that couldn't be read isn't held against the plan.
+pub fn Plan.has_address_of(self, parcel: Sighting) -> Bool {
+  (parcel.owner is none or parcel.owner == @owner)
+    and (parcel.island is none or parcel.island == @island)
 }
 
 pub spec fn estimated_cents(plan: Plan) -> Int {

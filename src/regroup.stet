@@ -71,7 +71,7 @@ pub fn fate(parcel: Parcel, plan: Plan, findings: Findings, now: Moment) -> Fate
   }
 
   // If it turned out to be someone else's, it mustn't stay on this customer's bill.
-  if not plan.has_address_of(parcel) { return :new_order(item) }
+  if not plan.has_address_of(parcel.sighting()) { return :new_order(item) }
   :same_order(item)
 }
 

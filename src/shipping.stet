@@ -314,9 +314,10 @@ fn Session.draft_boxes(edit self) {
     prices == old @prices and last Warehouse.shelf returned listed and listed.parcels == parcels
   }
 
-  // Any mark or new address that it shows on a boxed parcel is recorded.
-  claim before orders.propose(book, parcels, _, _) {
-    every parcel in parcels { knows_listing(book, parcel) }
+  // Any mark or new address that it shows on a boxed parcel is recorded, even in a bad entry.
+  claim before orders.propose(book, _, _, _) {
+    last Warehouse.shelf returned listed
+      and every seen in listed.sightings { knows_listing(book, seen) }
   }
 
   // Each box that's proposed is entered, and each parcel that's held is kept for the report.
@@ -333,11 +334,11 @@ fn Session.draft_boxes(edit self) {
     return
   }
 
-  for at, parcel in listing.parcels {
-    invariant every done in listing.parcels[..at] { knows_listing(@book, done) }
+  for at, seen in listing.sightings {
+    invariant every done in listing.sightings[..at] { knows_listing(@book, done) }
     invariant every id, _ in (old @book).boxes { @book.boxes.has(id) }
 
-    @book.note_listing(parcel)
+    @book.note_listing(seen)
   }
 
   proposal = orders.propose(@book, listing.parcels, @prices, Clock.now())
