@@ -8,6 +8,7 @@ import ./parcel { Parcel }
 import ./repack { Repack }
 import ./samples { packed, prices, sample }
 import ./servers { Call, Field, Flaw, Junk, Servers, Surprise, unheard_token }
+import ./tariff { Rate }
 
 with scenarios, Peers = Servers {}
 
@@ -533,6 +534,49 @@ test "plan names a parcel that's on the shelf, if it hasn't heard what became of
   })
 }
 
+// ## Prices that change
+
+fn set_tariff(changed: Tariff) { write_file("tariff.json", json.encode(changed)) }
+
+fn headings(report: Str) -> List<Text> {
+  report.lines().filter(line => line.starts_with("Order")).map(line => copy line)
+}
+
+test "a regrouped box takes its order's prices and today's limits, and a new order today's prices" {
+  shelf = [
+    sample("P1", 2000),
+    sample("P2", 10_000, "bob"),
+    sample("P3", 10_000, "bob"),
+    sample("P4", 2000, "cy"),
+  ]
+  with_shop(shelf, () => {
+    expect headings(printed("ship --wait 0s", exit_code: 3)) == [
+      "Order 1 for ann, to Grenada: $21.50, as quoted",
+      "Order 2 for bob, to Grenada: $102.50, as quoted",
+      "Order 3 for cy, to Grenada: $21.50, as quoted",
+    ]
+
+    set_tariff(Tariff {
+      ..prices,
+      air: Rate { ..prices.air, per_kg: 9.00, max_grams: 15_000 },
+      sea: Rate { ..prices.sea, per_kg: 2.40 },
+    })
+
+    for id in ["P1", "P2"] { Peers.discover(id, :box_canceled) }
+    Peers.discover("P4", :marked)
+    Peers.receive(sample("P5", 2000, "di"))
+    report = printed("ship")
+    expect headings(report) == [
+      "Order 1 for ann, to Grenada: $21.50, as quoted",
+      "Order 2 for bob, to Grenada: $115.00, revised from $102.50",
+      "Order 3 for cy, to Grenada: $18.60, revised from $21.50",
+      "Order 4 for di, to Grenada: $35.00, as quoted",
+    ]
+    expect report.count("$57.50 for 11 kg") == 2
+    expect shipped() == ["air P1", "air P2", "air P3", "air P5", "sea P4"]
+  })
+}
+
 // ## Replacing labels
 
 fn with_labeled_box(story: fn()) {
@@ -1014,11 +1058,7 @@ fn owed_by(owner: Str) -> Int {
 }
 
 fn billed_to(owner: Str) -> Int {
-  headings = printed("status {owner}")
-    .lines()
-    .filter(line => line.starts_with("Order"))
-    .map(line => copy line)
-  headings.sum(line => {
+  headings(printed("status {owner}")).sum(line => {
     amount = line.words().get(6) else panic("a heading has a total")
     amount.trim_chars(ascii_set("$,")).replace(".", "").to_int() else panic("a total is a number")
   })
