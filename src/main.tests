@@ -8,7 +8,7 @@ import ./parcel { Parcel }
 import ./repack { Repack }
 import ./samples { packed, prices, sample }
 import ./servers { Call, Field, Flaw, Junk, Servers, Surprise, unheard_token }
-import ./tariff { Rate }
+import ./tariff { Rate, Usd }
 
 with scenarios, Peers = Servers {}
 
@@ -1035,16 +1035,18 @@ fn play(event: Event) {
   }
 }
 
+// In cents.
+data Terms { per_box: u16, per_kg: u16, cm3_per_kg: Divisor }
+type Divisor = Int where 100 <= it <= 10_000
+
+const usual_air = Terms { per_box: 800, per_kg: 450, cm3_per_kg: 5000 }
+const usual_sea = Terms { per_box: 1500, per_kg: 120, cm3_per_kg: 6000 }
+
 // Works out in cents, from the tariff's words, what a customer owes for the labels that are valid.
-fn owed_by(owner: Str) -> Int {
+fn owed_by(owner: Str, air: Terms = usual_air, sea: Terms = usual_sea) -> Int {
   var cents = 0
   for label in Peers.valid_labels().filter(label => label.recipient == owner) {
-    (per_box, per_kg, cm3_per_kg) = if label.service == "air" {
-      (800, 450, 5000)
-    } else {
-      (1500, 120, 6000)
-    }
-
+    Terms { per_box, per_kg, cm3_per_kg } = if label.service == "air" { air } else { sea }
     var kg = 0
     while kg * 1000 < label.grams
         or kg * cm3_per_kg < label.cm.length * label.cm.width * label.cm.height {
@@ -1091,6 +1093,47 @@ test "after any story, every parcel that isn't lost has left, and each box is bi
       == Peers.real.keys().filter(id => not Peers.lost.has(id))
     expect Peers.valid_labels().size == gone.size
     for owner in ["ann", "bob"] { expect billed_to(owner) == owed_by(owner) }
+  })
+}
+
+// The prices change, something befalls a parcel, and a new customer's parcel arrives.
+data Repricing { air: Terms, sea: Terms, parcel: Which, mishap: Mishap }
+type Mishap = lost | marked | weighs(Kilograms) | box_canceled
+type Repricings = List<Repricing> where 1 <= it.size <= 4
+
+fn rate_on(terms: Terms, rate: Rate) -> Rate {
+  Rate {
+    ..rate,
+    per_box: Usd.units(terms.per_box),
+    per_kg: Usd.units(terms.per_kg),
+    cm3_per_kg: terms.cm3_per_kg,
+  }
+}
+
+test "however prices change, each order is billed at those that it was quoted under" (
+  repricings: Repricings,
+) {
+  set_time_limit(120s)
+  with_shop([sample("P0", 8000), sample("Q0", 8000)], () => {
+    expect run_command("ship --poll 1m").exit_code == 0
+    for i, one in repricings {
+      (air, sea) = (rate_on(one.air, prices.air), rate_on(one.sea, prices.sea))
+      set_tariff(Tariff { ..prices, air, sea })
+      Peers.discover("P{one.parcel % (i + 1)}", match one.mishap {
+        :lost => :lost
+        :marked => :marked
+        :weighs(kg) => :weighs(kg * 1000)
+        :box_canceled => :box_canceled
+      })
+
+      Peers.receive(sample("P{i + 1}", 8000, "customer{i}"))
+      expect run_command("ship --poll 1m").exit_code == 0
+    }
+
+    expect billed_to("ann") == owed_by("ann")
+    for i, one in repricings {
+      expect billed_to("customer{i}") == owed_by("customer{i}", one.air, one.sea)
+    }
   })
 }
 
