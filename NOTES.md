@@ -25,8 +25,6 @@
   found too heavy, until the shelf lists a different weight for it.
 - Should there be a limit on one box's labels? Now a warehouse that keeps raising a box's revision
   gets a label bought and voided in every round.
-- Should a regrouped box keep its order's tariff? Now it takes the current one, so a price rise
-  reaches a customer whose box the warehouse canceled.
 - Should the parcels that shared a box with a far too heavy one be combined again? Now they keep
   their share of its weight, so each may go in a box of its own, at `per_box` each.
 
@@ -42,6 +40,7 @@
 8. Regrouping ends, whatever the warehouse answers.
 9. One parcel's bad entry never holds up another parcel, and is never boxed or passed over in
    silence.
+10. Once a new order is quoted, no change of prices changes its total.
 
 ## Other rules
 - Parcels share a box if they have the same owner, island and way of traveling. They're placed
@@ -49,6 +48,11 @@
 - `carton_cm3` only limits which parcels are combined. A larger parcel goes alone, and no box is
   refused for its measured size.
 - One tariff covers every island. A box keeps the rate and limits that it was ordered under.
+- An order keeps the `per_box`, `per_kg` and `cm3_per_kg` that it was quoted under, for air and for
+  sea, whether they rise or fall. A regrouped box takes those, with today's `max_grams`,
+  `carton_grams` and `carton_cm3`. A parcel that goes in a new order pays today's prices.
+- In an order from before prices were kept, a regrouped box takes those of the order's first box that
+  travels the same way, or today's if there's none.
 - The customer pays the tariff's price for the box as it was measured. A label's cost is the shop's.
 - A box that differs from its plan is unpacked, and its parcels are regrouped at once, within their
   order. The order's other boxes are left as they are, and newer parcels don't join it.

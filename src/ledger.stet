@@ -1,13 +1,16 @@
-// Every box that has been ordered, which of them each parcel is in, and the sea marks seen in them.
+// Every box that has been ordered, which of them each parcel is in, the sea marks seen in them, and
+// the prices that each order was quoted under.
 import json { Json }
 import ./box { Box, BoxId, OrderNumber, usable_label }
 import ./parcel { Parcel, ParcelId, Sighting }
+import ./tariff { Mode, PriceList, Prices }
 
 pub type Ledger {
   pub readonly boxes: Map<BoxId, Box> = Map(),
   latest_box: Map<ParcelId, BoxId> = Map(),
   pub readonly marked: Set<ParcelId> = Set(),
   pub readonly unreported: Set<OrderNumber> = Set(),  // Each has a box that closed since a report.
+  pub readonly quoted: Map<OrderNumber, PriceList> = Map(),  // Early releases didn't keep these.
 }
   claim every id, box in @boxes { box.id == id }
 
@@ -57,7 +60,23 @@ pub proof fn no_marked_parcel_has_an_air_label(ledger: Ledger, parcel: ParcelId)
 
 pub fn Ledger.new() -> Ledger { Ledger {} }
 
-pub fn Ledger.last_order(self) -> OrderNumber { @boxes.map((_, box) => box.order).max() else 0 }
+pub fn Ledger.last_order(self) -> OrderNumber {
+  (@boxes.map((_, box) => box.order) + @quoted.keys()).max() else 0
+}
+
+pub fn Ledger.note_quotes(edit self, new_orders: [OrderNumber], list: PriceList) {
+  for order in new_orders { @quoted[order] = list }
+}
+
+// An order with no price list goes by its first box that travels this way, if it has one.
+pub fn Ledger.prices_of(self, order: OrderNumber, mode: Mode) -> Prices? {
+  if @quoted.get(order) is some(list) { return list.prices(mode) }
+  for _, box in @boxes {
+    if box.order == order and box.plan.mode == mode { return box.plan.rate.prices() }
+  }
+
+  none
+}
 
 // The box that the parcel was last assigned to, which may have been unpacked since.
 pub fn Ledger.box_of(self, parcel: Str) -> read Box? { @boxes.get(try @latest_box.get(parcel)) }

@@ -577,6 +577,30 @@ test "a regrouped box takes its order's prices and today's limits, and a new ord
   })
 }
 
+test "plan shows a regrouped box at its order's prices, even if they've fallen" {
+  with_shop([sample("P1", 2000)], () => {
+    _ = printed("ship --wait 0s", exit_code: 3)
+    Peers.discover("P1", :box_canceled)
+    Peers.list_wrongly("P1", :left_out(:grams))
+    _ = printed("ship", exit_code: 1)
+
+    Peers.mend_listing("P1")
+    set_tariff(Tariff { ..prices, air: Rate { ..prices.air, per_box: 1, carton_grams: 1500 } })
+    expect printed("plan").starts_with("For ann, to Grenada by air: P1 (about $26.00 for 4 kg)")
+  })
+}
+
+test "a parcel that leaves its order for a new one pays today's prices" {
+  with_shop([sample("P1", 2000)], () => {
+    Peers.discover("P1", :lost)
+    _ = printed("ship")
+    Peers.discover("P1", :found)
+    set_tariff(Tariff { ..prices, air: Rate { ..prices.air, per_kg: 9.00 } })
+    wait(24h)
+    expect headings(printed("ship")) == ["Order 2 for ann, to Grenada: $35.00, as quoted"]
+  })
+}
+
 // ## Replacing labels
 
 fn with_labeled_box(story: fn()) {
@@ -1062,7 +1086,8 @@ fn owed_by(owner: Str, air: Terms = usual_air, sea: Terms = usual_sea) -> Int {
 fn billed_to(owner: Str) -> Int {
   headings(printed("status {owner}")).sum(line => {
     amount = line.words().get(6) else panic("a heading has a total")
-    amount.trim_chars(ascii_set("$,")).replace(".", "").to_int() else panic("a total is a number")
+    digits = amount.trim_prefix("$").replace(",", "").replace(".", "")
+    digits.to_int() else panic("a total is a number")
   })
 }
 

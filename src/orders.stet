@@ -76,6 +76,22 @@ spec fn is_listed(parcel: Parcel, shelf: [Parcel]) -> Bool {
   }
 }
 
+// A new order's box takes today's rate. A regrouped one takes today's limits and its order's
+// prices.
+spec fn has_right_rate(draft: Draft, book: Ledger, prices: Tariff) -> Bool {
+  (rate, today) = (draft.plan.rate, prices.rate(draft.plan.mode))
+  if draft.is_regrouped and book.prices_of(draft.order, draft.plan.mode) is some(kept) {
+    rate.per_box == kept.per_box
+      and rate.per_kg == kept.per_kg
+      and rate.cm3_per_kg == kept.cm3_per_kg
+      and rate.max_grams == today.max_grams
+      and rate.carton_grams == today.carton_grams
+      and rate.carton_cm3 == today.carton_cm3
+  } else {
+    rate == today
+  }
+}
+
 pub fn propose(book: Ledger, shelf: [Parcel], prices: Tariff, now: Moment) -> Proposal {
   // No parcel is forgotten. One that's due is boxed, or is held for a person to look into.
   claim every parcel in shelf {
@@ -93,12 +109,12 @@ pub fn propose(book: Ledger, shelf: [Parcel], prices: Tariff, now: Moment) -> Pr
     every item in draft.plan.items { may_box(item, book, now) }
   }
 
-  // A box is planned from its parcels' true addresses and marks, at the rate for how it travels.
+  // A box is planned from its parcels' true addresses and marks.
   claim every draft in result.drafts {
     every item in draft.plan.items { is_listed(item.parcel, shelf) }
   }
 
-  claim every draft in result.drafts { draft.plan.rate == prices.rate(draft.plan.mode) }
+  claim every draft in result.drafts { has_right_rate(draft, book, prices) }
 
   Loose { fresh, returned, too_soon, held, unchecked } = sort_shelf(book, shelf, now)
   grouping = plan.pack_due(fresh, prices, now)
@@ -125,12 +141,21 @@ pub fn propose(book: Ledger, shelf: [Parcel], prices: Tariff, now: Moment) -> Pr
       }
     }
 
-    regrouped = plan.pack(items, prices)
+    regrouped = plan.pack(items, tariff_for(order, book, prices))
     proposal.drafts.extend(regrouped.plans.map(plan => Draft { order, plan, is_regrouped: true }))
     proposal.held.extend(hold_heavy(regrouped.too_heavy))
   }
 
   proposal
+}
+
+// Today's limits, with the order's own prices.
+fn tariff_for(order: OrderNumber, book: Ledger, today: Tariff) -> Tariff {
+  Tariff {
+    ..today,
+    air: today.air.with_prices(book.prices_of(order, :air) else today.air.prices()),
+    sea: today.sea.with_prices(book.prices_of(order, :sea) else today.sea.prices()),
+  }
 }
 
 fn hold_heavy(items: [Item]) -> List<Held> {

@@ -1,4 +1,5 @@
 import ./samples { prices, sample, today }
+import ./tariff { Price, Rate }
 
 type Which = Int where 0 <= it <= 3
 type Kilograms = Int where 1 <= it <= 75
@@ -40,4 +41,29 @@ test "however parcels are relisted, an order has one owner and island, and marks
   for order in all_in(book) {
     expect order.boxes.all(box => box.plan.owner == order.owner and box.plan.island == order.island)
   }
+}
+
+fn at_per_kg(per_kg: Price) -> Tariff {
+  Tariff { ..prices, air: Rate { ..prices.air, per_kg }, sea: Rate { ..prices.sea, per_kg } }
+}
+
+// Cancels the parcel's box, and returns the price of a kilogram in its replacement.
+fn regroup_at(edit book: Ledger, parcel: Parcel, per_kg: Price) -> Price {
+  cancel(edit book, parcel.id)
+  [draft] = propose(book, [parcel], at_per_kg(per_kg), today()).drafts else panic("expected one")
+  book.add(Box("B{book.boxes.size}", draft.order, draft.plan, draft.is_regrouped))
+  draft.plan.rate.per_kg
+}
+
+test "an order with no price list goes by its first box that travels the same way, or else today" {
+  var book = Ledger()
+  for (order, id, per_kg) in [(1, "X", 1), (2, "P", 2), (2, "Q", 3)] {
+    [box] =
+      plan.pack([Item(sample(id, 1000))], at_per_kg(Usd(per_kg))).plans else panic("expected one")
+    book.add(Box(id, order, box))
+  }
+
+  expect regroup_at(edit book, sample("Q", 1000), 4) == 2
+  expect regroup_at(edit book, sample("Q", 1000, sea_only: true), 5) == 5
+  expect regroup_at(edit book, sample("P", 1000, sea_only: true), 6) == 5
 }

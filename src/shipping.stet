@@ -342,6 +342,9 @@ fn Session.draft_boxes(edit self) {
   }
 
   proposal = orders.propose(@book, listing.parcels, @prices, Clock.now())
+  new_orders =
+    proposal.drafts.filter_map(draft => if draft.is_regrouped { none } else { draft.order })
+  @book.note_quotes(new_orders, @prices.price_list())
   for at, draft in proposal.drafts {
     invariant every done in proposal.drafts[..at] { has_new_box(done.plan, @book, old @book) }
     invariant every id, _ in (old @book).boxes { @book.boxes.has(id) }

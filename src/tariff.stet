@@ -28,6 +28,27 @@ pub fn Tariff.rate(self, mode: Mode) -> Rate {
   }
 }
 
+// The part of a tariff that an order keeps once it's been quoted. The limits are always today's.
+pub data PriceList is Json { air: Prices, sea: Prices }
+pub data Prices is Json { per_box: Price, per_kg: Price, cm3_per_kg: Divisor }
+
+pub fn PriceList.prices(self, mode: Mode) -> Prices {
+  match mode {
+    :air => @air
+    :sea => @sea
+  }
+}
+
+pub fn Rate.prices(self) -> Prices {
+  Prices { per_box: @per_box, per_kg: @per_kg, cm3_per_kg: @cm3_per_kg }
+}
+
+pub fn Rate.with_prices(self, prices: Prices) -> Rate {
+  Rate { ..self, per_box: prices.per_box, per_kg: prices.per_kg, cm3_per_kg: prices.cm3_per_kg }
+}
+
+pub fn Tariff.price_list(self) -> PriceList { PriceList { air: @air.prices(), sea: @sea.prices() } }
+
 // The most that a box's parcels may weigh, once the carton is allowed for.
 pub fn Rate.max_contents(self) -> Grams { @max_grams - @carton_grams }
 
