@@ -601,6 +601,76 @@ test "a parcel that leaves its order for a new one pays today's prices" {
   })
 }
 
+// ## Ledgers that were saved before orders kept their prices
+
+const repriced_ledger: [u8] = embed "old_ledgers/repriced.json"
+const relabeled_ledger: [u8] = embed "old_ledgers/relabeled.json"
+const packing_ledger: [u8] = embed "old_ledgers/packing.json"
+
+fn expect_report(arguments: Str, stdout: Str) {
+  expect run_command(arguments) == CommandResult { stdout }
+}
+
+test "a box that was regrouped at a higher price keeps its charge" {
+  anns = """
+    Order 1 for ann, to Grenada: $35.00, revised from $21.50
+      B-a by air: P1
+        no charge; unpacked, because the warehouse canceled it
+      B-b by air: P1
+        $35.00 for 3 kg; ready to leave with label T1 (cost $9.80)
+    """
+  bobs = """
+    Order 2 for bob, to Grenada: $18.60, as quoted
+      B-c by sea: P2
+        $18.60 for 3 kg; ready to leave with label T2 (cost $9.80)
+    """
+  with_shop([], () => {
+    write_file("data/ledger.json", repriced_ledger)
+    expect_report("status", "{anns}\n\n{bobs}\n")
+    expect_report("status bob", "{bobs}\n")
+  })
+}
+
+test "a box that has had five labels still reads" {
+  with_shop([], () => {
+    write_file("data/ledger.json", relabeled_ledger)
+    expect_report(
+      "status",
+      """
+        Order 1 for ann, to Grenada: $26.00, revised from $21.50
+          B-a by air: P1
+            $26.00 for 4 kg; ready to leave with label T5 (cost $11.40)
+            voided the label with reference B-a-1
+            voided the label with reference B-a-2
+            voided the label with reference B-a-3
+            voided the label with reference B-a-4
+
+        """,
+    )
+  })
+}
+
+test "a box that's being packed keeps its prices, and so does its replacement" {
+  with_shop([sample("P2", 10_000, "bob"), sample("P3", 10_000, "bob")], () => {
+    write_file("data/ledger.json", packing_ledger)
+    set_tariff(Tariff { ..prices, air: Rate { ..prices.air, per_kg: 9.00 } })
+    expect_report(
+      "status",
+      """
+        Order 1 for bob, to Grenada: $102.50, as quoted
+          B-a by air: P2, P3
+            about $102.50 for 21 kg; being packed
+
+        """,
+    )
+
+    Peers.add_job("B-a", ["P2", "P3"])
+    Peers.discover("P2", :box_canceled)
+    expect headings(printed("ship")) == ["Order 1 for bob, to Grenada: $102.50, as quoted"]
+    expect shipped() == ["air P2+P3"] and Peers.jobs.size == 2
+  })
+}
+
 // ## Replacing labels
 
 fn with_labeled_box(story: fn()) {

@@ -256,6 +256,11 @@ pub fn Servers.receive(edit self, parcel: Parcel) {
   @real[parcel.id] = parcel
 }
 
+// The warehouse took this order before the test began.
+pub fn Servers.add_job(edit self, box: Str, take ordered: List<Text>) {
+  @jobs[box] = Job { ordered, packed_at: Moment.epoch() }
+}
+
 // What the warehouse may discover about a parcel.
 pub type Surprise = lost | found | marked | unmarked | weighs(Grams) | box_canceled
 
