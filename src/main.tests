@@ -7,7 +7,7 @@ import server/scenarios {
 import ./parcel { Parcel }
 import ./repack { Repack }
 import ./samples { packed, prices, sample }
-import ./servers { Call, Field, Flaw, Junk, Servers, Surprise, unheard_token }
+import ./servers { Call, Field, Flaw, Junk, Servers, Surprise, Unrest, unheard_token }
 import ./tariff { Rate, Usd }
 
 with scenarios, Peers = Servers {}
@@ -744,6 +744,27 @@ test "a box that changes while its label is being bought doesn't leave with that
     wait(10s)
     expect Peers.labels.size == 1 and shipped().is_empty()
     expect process.wait_for_exit(10m) == 0 and shipped() == ["sea P1"]
+  })
+}
+
+// ## Boxes that keep changing
+
+fn labels_sold_to(owner: Str) -> Int { Peers.labels.count((_, label) => label.recipient == owner) }
+
+test "a run buys three labels for a box that keeps changing, and leaves it to the next" {
+  with_shop([sample("P1", 2000), sample("P2", 2000, "bob")], () => {
+    Peers.unsettle(Unrest { parcel: "P1", call: :attach, times: 1000 })
+    start = Clock.now()
+    run = run_command("ship")
+    expect labels_sold_to("ann") == 3 and Peers.voided.size == 3
+    expect run.exit_code == 1 and Clock.now() - start < 3m and shipped() == ["air P2"]
+
+    box = Peers.labels[Peers.voided.keys()[0]].box
+    expect run.stderr == "consolidate: box {box} keeps changing\n"
+
+    Peers.unsettle(none)
+    expect run_command("ship").exit_code == 0 and shipped() == ["air P1", "air P2"]
+    expect labels_sold_to("ann") == 4 and Peers.voided.size == 3
   })
 }
 

@@ -37,6 +37,7 @@ pub shared type Servers {
   pub voided: Set<Text> = Set(),
   pub ignored: (Call, Text)? = none,  // This call gets no answer for this customer's boxes.
   pub delete_status: Int? = none,
+  pub unrest: Unrest? = none,
   pub answer_for_every_box: Text? = none,
   pub reported_marks: Set<Text> = Set(),  // The parcels that a box has been said to hold marked.
 }
@@ -46,6 +47,9 @@ pub shared type Servers {
 pub const unheard_token = "unheard-token"
 
 pub type Call = order | check | attach | unpack | buy | void
+
+// This parcel's box gets a new revision just before each of these calls, so many more times.
+pub data Unrest { parcel: Text, call: Call, times: Size }
 
 // Says which call this is, and the parcel that comes first in its box.
 fn Servers.subject(self, request: PeerRequest) -> (Call, Text)? {
@@ -69,6 +73,13 @@ fn Servers.is_ignored(self, request: PeerRequest) -> Bool {
     and @parcels[parcel].owner == owner
 }
 
+fn Servers.stir(edit self, request: PeerRequest) {
+  Unrest { parcel, call, times } = copy @unrest else return
+  if times == 0 or @subject(request) != (call, parcel) { return }
+  @unrest = Unrest { parcel, call, times: times - 1 }
+  @discover(parcel, :weighs(@real[parcel].grams))
+}
+
 fn is_unheard(request: PeerRequest) -> Bool {
   request.peer == "warehouse" and request.header("authorization") == "Bearer {unheard_token}"
 }
@@ -81,6 +92,7 @@ pub Servers is Peers {
       return FakeResponse { status }
     }
 
+    @stir(request)
     match request.route {
       ["GET", "parcels"] => @list_shelf()
       ["PUT", "repacks", box] => @take_order(box, request)
@@ -304,6 +316,8 @@ pub fn Servers.take_away(edit self, id: Str) { _ = @parcels.swap_remove(id) }
 pub fn Servers.answer_for_boxes(edit self, answer: Text?) { @answer_for_every_box = answer }
 
 pub fn Servers.ignore(edit self, call: Call, owner: Str) { @ignored = (call, owner) }
+
+pub fn Servers.unsettle(edit self, unrest: Unrest?) { @unrest = unrest }
 
 pub fn Servers.fail_deletes(edit self, status: Int?) { @delete_status = status }
 
