@@ -768,6 +768,37 @@ test "a run buys three labels for a box that keeps changing, and leaves it to th
   })
 }
 
+// A run that waits for some minutes, during which a box changes at one kind of call.
+data Spell { call: Call, changes: Few, minutes: Few, are_sales_hidden: Bool }
+type Few = Int where 0 <= it <= 12
+type Spells = List<Spell> where 1 <= it.size <= 3
+
+test "however a box changes and whichever sales are hidden, no run buys it a fourth label" (
+  spells: Spells,
+) {
+  set_time_limit(120s)
+  with_shop([sample("P1", 2000)], () => {
+    expect run_command("ship --poll 1m").exit_code == 0
+    for spell in spells {
+      Peers.discover("P1", :weighs(2000))
+      Peers.unsettle(Unrest { parcel: "P1", call: spell.call, times: spell.changes })
+      Peers.hide_sales(spell.are_sales_hidden)
+      earlier = Peers.labels.size
+      run = run_command("ship --poll 1m --wait {spell.minutes}m")
+      bought = Peers.labels.size - earlier
+      expect bought <= 3
+
+      // Nor does a run give up on it sooner.
+      expect (run.exit_code == 1) == run.stderr.contains("keeps changing")
+      if run.exit_code == 1 { expect bought == 3 and Peers.valid_labels().is_empty() }
+    }
+
+    Peers.unsettle(none)
+    Peers.hide_sales(false)
+    expect_to_finish(["air P1"])
+  })
+}
+
 // ## Marks that the warehouse forgets
 
 test "a mark stays if its box is canceled, or loses the mark, while the label is being voided" {

@@ -38,6 +38,7 @@ pub shared type Servers {
   pub ignored: (Call, Text)? = none,  // This call gets no answer for this customer's boxes.
   pub delete_status: Int? = none,
   pub unrest: Unrest? = none,
+  pub hides_sales: Bool = false,  // The carrier sells each label, but answers with an error.
   pub answer_for_every_box: Text? = none,
   pub reported_marks: Set<Text> = Set(),  // The parcels that a box has been said to hold marked.
 }
@@ -238,6 +239,7 @@ fn Servers.sell(edit self, reference: Str, request: PeerRequest) -> FakeResponse
     @labels[reference] = label
   }
 
+  if @hides_sales { return FakeResponse { status: 500 } }
   FakeResponse {
     body: json.object()
       .put("tracking", "T/{reference}")
@@ -318,6 +320,8 @@ pub fn Servers.answer_for_boxes(edit self, answer: Text?) { @answer_for_every_bo
 pub fn Servers.ignore(edit self, call: Call, owner: Str) { @ignored = (call, owner) }
 
 pub fn Servers.unsettle(edit self, unrest: Unrest?) { @unrest = unrest }
+
+pub fn Servers.hide_sales(edit self, hides: Bool) { @hides_sales = hides }
 
 pub fn Servers.fail_deletes(edit self, status: Int?) { @delete_status = status }
 
