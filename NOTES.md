@@ -23,8 +23,6 @@
 - Should a person be able to close a box or release a parcel by hand? Now every run exits with 1 for
   a box that left unlabeled or whose order is always refused, and for a parcel that a faulty scale
   found too heavy, until the shelf lists a different weight for it.
-- Should there be a limit on one box's labels? Now a warehouse that keeps raising a box's revision
-  gets a label bought and voided in every round.
 - Should the parcels that shared a box with a far too heavy one be combined again? Now they keep
   their share of its weight, so each may go in a box of its own, at `per_box` each.
 
@@ -41,6 +39,7 @@
 9. One parcel's bad entry never holds up another parcel, and is never boxed or passed over in
    silence.
 10. Once a new order is quoted, no change of prices changes its total.
+11. No run buys more than three labels for one box.
 
 ## Other rules
 - Parcels share a box if they have the same owner, island and way of traveling. They're placed
@@ -71,6 +70,8 @@
 - `plan` doesn't ask about boxes. It names a listed parcel whose box it last knew as open, and leaves
   it to `ship`.
 - Any new revision of a labeled box voids its label, even if the price stays the same.
+- A box that needs a fourth label waits for the next run, and this one says that it keeps changing.
+  A label counts once a run sets out to buy it, even if no reply comes or an earlier run began it.
 - A box for which a server refuses a call (a 4xx, other than 408 or 429) is left until the next run.
   Other failures are tried again in each round. To give up on a box whose label is refused, have the
   warehouse cancel it.

@@ -41,7 +41,7 @@ and [NOTES.md](NOTES.md) has the smaller rules.
 | Exit code | Meaning |
 |-|-|
 | 0 | Everything that's due is labeled, or is reported as being in no box. |
-| 1 | A person is needed: `ship` was refused by a server, a box left unlabeled, or a parcel is listed wrongly, is too heavy, came back or keeps being unpacked. |
+| 1 | A person is needed: `ship` was refused by a server, a box left unlabeled or keeps changing, or a parcel is listed wrongly, is too heavy, came back or keeps being unpacked. |
 | 2 | An option, a setting, the tariff or the ledger is wrong. |
 | 3 | It's unfinished, so run it again. |
 

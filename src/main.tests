@@ -768,6 +768,28 @@ test "a run buys three labels for a box that keeps changing, and leaves it to th
   })
 }
 
+test "a box's third label is used if it's up to date, and each run may buy three more" {
+  (changes, runs) = each((2, 1), (3, 2), (5, 2), (6, 3))
+  with_shop([sample("P1", 2000)], () => {
+    Peers.unsettle(Unrest { parcel: "P1", call: each(Call.buy, Call.attach), times: changes })
+    for _ in 1..runs { expect run_command("ship").exit_code == 1 }
+    expect_to_finish(["air P1"])
+    expect Peers.labels.size == changes + 1
+  })
+}
+
+test "a box that's canceled after its third label is regrouped, and its replacement gets one" {
+  with_shop([sample("P1", 2000)], () => {
+    Peers.unsettle(Unrest { parcel: "P1", call: :attach, times: 3 })
+    process = start_command("ship --poll 1m")
+    wait(3m + 30s)
+    expect Peers.labels.size == 3
+
+    Peers.discover("P1", :box_canceled)
+    expect process.wait_for_exit(10m) == 0 and shipped() == ["air P1"] and Peers.labels.size == 4
+  })
+}
+
 // A run that waits for some minutes, during which a box changes at one kind of call.
 data Spell { call: Call, changes: Few, minutes: Few, are_sales_hidden: Bool }
 type Few = Int where 0 <= it <= 12

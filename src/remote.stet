@@ -18,7 +18,7 @@ pub fn delete(api: web.Client, path: Url) {
   if response.status == 202 { fail error.other("it has been accepted, but isn't done yet") }
 }
 
-// - `refused`: the server said no, and would say so again.
+// - `refused`: the server said no, or asking again in this run would do no good.
 // - `failed`: it answered with an error that may pass, or with something unreadable.
 // - `silent`: it didn't answer.
 pub type Cause = refused | failed | silent

@@ -6,6 +6,7 @@ import codec
 import error
 import random
 import tasks
+import ./allowance { Allowance }
 import ./box { Box, BoxId, LeftUnlabeled, Stage, shows_change, usable_label }
 import ./carrier { Carrier }
 import ./ledger { Ledger, knows_listing }
@@ -191,6 +192,7 @@ pub type Session {
   servers: Servers,
   pub readonly book: Ledger,
   stuck: Map<BoxId, Trouble> = Map(),
+  allowance: Allowance = Allowance(),
   shelf_trouble: Trouble? = none,
   held: List<Held> = [],
   bad_entries: List<BadEntry> = [],
@@ -243,6 +245,7 @@ fn Session.run_round(edit self) {
   @perform(:unpack)
   @draft_boxes()
   @perform(:order)
+  @ration_labels()
   @perform(:buy)
   @perform(:attach)
   store.save(@folder, @book)
@@ -299,6 +302,16 @@ fn Session.perform(edit self, step: Step) {
     match outcome {
       :advanced(box) => @book.update(box)
       :stuck(id, trouble) => @stuck[id] = trouble
+    }
+  }
+}
+
+// Leaves a box for the next run if it needs more labels than this one may buy.
+fn Session.ration_labels(edit self) {
+  for id, box in @book.boxes {
+    :buying(label) = box.stage else continue
+    if not @stuck.has(id) and not @allowance.admit(id, label.reference) {
+      @stuck[id] = Trouble { cause: :refused, message: "box {id} keeps changing" }
     }
   }
 }
