@@ -198,6 +198,22 @@ test "a label whose reply is lost or unreadable isn't bought again" {
   })
 }
 
+test "a label isn't on its box while the warehouse answers 202, and is attached again" {
+  with_shop([sample("P1", 2000)], () => {
+    expect run_command("ship --wait 0s").exit_code == 3
+    wait(1m)  // The fake takes this long to pack a box.
+
+    Peers.put_off_calls((:attach, 202))
+    run = run_command("ship --poll 10ms --wait 1s")
+    expect run.exit_code == 3 and run.stderr.contains("can't attach the label to box B-")
+    expect printed("status").contains("label T/B1-1 (cost $12.40) isn't on it yet")
+
+    Peers.put_off_calls(none)
+    expect run_command("ship").exit_code == 0 and shipped() == ["air P1"]
+    expect Peers.labels.size == 1
+  })
+}
+
 test "a label that the carrier refuses doesn't hold up the other boxes" {
   with_shop([Parcel { ..sample("P1", 2000), island: "Atlantis" }, sample("P2", 1000)], () => {
     since = checkpoint()

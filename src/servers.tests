@@ -37,6 +37,7 @@ pub shared type Servers {
   pub voided: Set<Text> = Set(),
   pub ignored: (Call, Text)? = none,  // This call gets no answer for this customer's boxes.
   pub delete_status: Int? = none,
+  pub put_off: (Call, Int)? = none,  // This call is answered with this status, and isn't done.
   pub unrest: Unrest? = none,
   pub hides_sales: Bool = false,  // The carrier sells each label, but answers with an error.
   pub answer_for_every_box: Text? = none,
@@ -90,6 +91,12 @@ pub Servers is Peers {
     expect request.header("authorization") == "Bearer {request.peer}-token" or is_unheard(request)
     if @is_ignored(request) { return FakeResponse { status: 0 } }
     if request.route[0] == "DELETE" and @delete_status is some(status) {
+      return FakeResponse { status }
+    }
+
+    if @put_off is some((call, status))
+        and @subject(request) is some((asked, _))
+        and asked == call {
       return FakeResponse { status }
     }
 
@@ -322,6 +329,8 @@ pub fn Servers.ignore(edit self, call: Call, owner: Str) { @ignored = (call, own
 pub fn Servers.unsettle(edit self, unrest: Unrest?) { @unrest = unrest }
 
 pub fn Servers.hide_sales(edit self, hides: Bool) { @hides_sales = hides }
+
+pub fn Servers.put_off_calls(edit self, answer: (Call, Int)?) { @put_off = answer }
 
 pub fn Servers.fail_deletes(edit self, status: Int?) { @delete_status = status }
 
