@@ -763,6 +763,38 @@ test "a box that changes while its label is being bought doesn't leave with that
   })
 }
 
+// `ship` may only say that a box is ready if the warehouse has a label on it.
+fn expect_true_report(run: CommandResult) {
+  labeled = Peers.jobs.count((_, job) => job.state is :open and job.tracking is not none)
+  expect run.stdout.count("ready to leave") == labeled
+  if run.exit_code == 0 {
+    expect labeled == Peers.jobs.count((_, job) => job.state is :open)
+  }
+}
+
+test "whichever call is answered but not done, no box is called ready until it has its label" {
+  set_time_limit(120s)
+  run_as_written()  // The other tests try each of these calls on damaged replies.
+  answer = (each(Call.all), each(202, 409, 429, 503))
+  with_shop([sample("P1", 2000), sample("P2", 1000)], () => {
+    Peers.discover("P1", :marked)
+    Peers.unsettle(Unrest { parcel: "P2", call: :buy, times: 1 })
+    Peers.put_off_calls(answer)
+    expect_true_report(run_command("ship --poll 1m --wait 5m"))
+
+    Peers.put_off_calls(none)
+    run = run_command("ship --poll 1m")
+    expect_true_report(run)
+    if answer == (:order, 202) {
+      // By API.md that order was taken, so a person has to ask why the warehouse doesn't have it.
+      expect run.exit_code == 1 and run.stderr.contains("404")
+      return
+    }
+
+    expect shipped() == ["air P2", "sea P1"] and Peers.valid_labels().size == 2
+  })
+}
+
 // ## Boxes that keep changing
 
 fn labels_sold_to(owner: Str) -> Int { Peers.labels.count((_, label) => label.recipient == owner) }

@@ -65,7 +65,8 @@ fn Servers.subject(self, request: PeerRequest) -> (Call, Text)? {
     else => return none
   }
 
-  (call, copy @jobs[box].ordered[0])
+  job = try @jobs.get(box)
+  (call, copy job.ordered[0])
 }
 
 fn Servers.is_ignored(self, request: PeerRequest) -> Bool {
@@ -104,6 +105,7 @@ pub Servers is Peers {
     match request.route {
       ["GET", "parcels"] => @list_shelf()
       ["PUT", "repacks", box] => @take_order(box, request)
+      ["GET", "repacks", box] if not @jobs.has(box) => FakeResponse { status: 404 }
       ["GET", "repacks", box] => FakeResponse { body: @describe(copy @jobs[box], request) }
       ["PUT", "repacks", box, "label"] => @attach(box, request)
       ["DELETE", "repacks", box] => @cancel(box)
