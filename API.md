@@ -32,7 +32,8 @@ marks change, or it turns out to be short, the warehouse raises the revision and
 
 ### `PUT /repacks/BOX/label`
 Puts a label on the box: `{"revision": 1, "tracking": "T1"}`. Answers 409 unless the box is packed
-and that's its revision.
+and that's its revision. A 202 counts as not done yet, as it does for a `DELETE`, and the call is
+repeated.
 
 ### `DELETE /repacks/BOX`
 Cancels the box. Once it answers, the parcels that were in it are listed again. A repeat succeeds.

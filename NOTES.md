@@ -16,6 +16,9 @@
   the warehouse takes it off the shelf or lists it under a new id.
 - Can the warehouse give each parcel's owner and island when it reports on a box? It doesn't now, so
   a parcel that's readdressed after it leaves the shelf goes to the old address.
+- Should a 202 to an order or a purchase count as not done yet too? Now it counts as done, since a
+  warehouse may well answer every order so, and a purchase has to give its tracking number. If the
+  warehouse then has no such box, each run reports its 404 and exits with 1.
 - Should a new owner or island in a bad entry count, as its sea mark does? It does now, for rule 1,
   so the parcel's box is unpacked and the others in it are regrouped.
 - May the warehouse take a sea mark off a parcel that's still waiting? Now it may, and the parcel

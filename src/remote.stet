@@ -7,15 +7,19 @@ pub fn with_retries(api: web.Client) -> web.Client {
   web.Client { ..api, retry: web.Retry { max_attempts: 3, statuses: [429, 500, 502, 503, 504] } }
 }
 
-// Succeeds only once the deletion is done. A 202 says that it's yet to be.
+// Succeeds only once the call is done. A 202 says that it's yet to be.
+pub fn complete(api: web.Client, path: Url, call: web.Request) {
+  response = api.request(path, call)
+  if response.status == 202 { fail error.other("it has been accepted, but isn't done yet") }
+}
+
 pub fn delete(api: web.Client, path: Url) {
   claim before web.Client.request(_, sent_to, call) { sent_to == path and call.method == "DELETE" }
   claim if succeeds {
     last web.Client.request returned response and response.status != 202
   }
 
-  response = api.request(path, web.Request { method: "DELETE" })
-  if response.status == 202 { fail error.other("it has been accepted, but isn't done yet") }
+  complete(api, path, web.Request { method: "DELETE" })
 }
 
 // - `refused`: the server said no, or asking again in this run would do no good.

@@ -118,6 +118,11 @@ fn advance(take box: Box, step: Step, servers: Servers) -> Box {
     (old box).stage is :attaching(_, purchase) and tracking == purchase.tracking
   }
 
+  // A box only becomes ready once the warehouse has confirmed that its label is on.
+  claim if succeeds and result.stage is :ready(_, _) and (old box).stage is not :ready(_, _) {
+    Warehouse.attach returned true
+  }
+
   // The warehouse is asked for the plan's parcels.
   claim before Warehouse.order(_, id, parcels) {
     id == (old box).id and parcels == (old box).plan.items.map(item => item.parcel.id)

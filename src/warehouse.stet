@@ -57,10 +57,12 @@ pub fn Warehouse.attach(self, box: BoxId, revision: Size, tracking: Str) -> Bool
       and json.try_decode<Attachment>(text) == Attachment { revision, tracking }
   }
 
-  claim if succeeds and result { web.Client.request returned _ }
+  claim if succeeds and result {
+    last web.Client.request returned response and response.status != 202
+  }
 
   call = web.Request { method: "PUT", body: :json(json.encode(Attachment { revision, tracking })) }
-  _ = @api.request("/repacks/{box}/label", call) catch e {
+  remote.complete(@api, "/repacks/{box}/label", call) catch e {
     if e.code == "409" { return false }
     fail e
   }
