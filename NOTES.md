@@ -1,33 +1,11 @@
 # Notes
 
 ## Open questions
-- SPEC.md gives no API for the warehouse or the carrier, so this program defines both. Do the real
-  ones match? Rules 2 to 4 rest on the carrier selling one label for each reference, and on the
-  warehouse holding a box that has changed since it was labeled.
-- SPEC.md doesn't say what "waiting time" does. Here a customer's parcels wait for company until the
-  oldest has waited the tariff's `hold_days`, and then all that can travel with it go.
-- SPEC.md doesn't say what becomes of a parcel that's overweight by itself. Here one that's too
-  heavy to fly goes by sea without its owner being asked, and one that's too heavy for the sea waits
-  for a person.
-- SPEC.md sets no limit on regrouping. Here a parcel is set aside for a day after ten setbacks (see
-  below). Are those the right numbers?
-- SPEC.md doesn't say what becomes of a parcel that's listed again after its box left. Shipping it
-  again could bill its owner twice for the warehouse's mistake, so here every run reports it, until
-  the warehouse takes it off the shelf or lists it under a new id.
-- Can the warehouse give each parcel's owner and island when it reports on a box? It doesn't now, so
-  a parcel that's readdressed after it leaves the shelf goes to the old address.
 - Should a 202 to an order or a purchase count as not done yet too? Now it counts as done, since a
   warehouse may well answer every order so, and a purchase has to give its tracking number. If the
   warehouse then has no such box, each run reports its 404 and exits with 1.
 - Should a new owner or island in a bad entry count, as its sea mark does? It does now, for rule 1,
   so the parcel's box is unpacked and the others in it are regrouped.
-- May the warehouse take a sea mark off a parcel that's still waiting? Now it may, and the parcel
-  flies. Keeping every mark would be safer, but a mistaken one could never be undone.
-- Should a person be able to close a box or release a parcel by hand? Now every run exits with 1 for
-  a box that left unlabeled or whose order is always refused, and for a parcel that a faulty scale
-  found too heavy, until the shelf lists a different weight for it.
-- Should the parcels that shared a box with a far too heavy one be combined again? Now they keep
-  their share of its weight, so each may go in a box of its own, at `per_box` each.
 
 ## Rules that must always hold
 1. Every parcel belongs to at most one box, and never to another customer's.
@@ -45,6 +23,12 @@
 11. No run buys more than three labels for one box.
 
 ## Other rules
+- A customer's parcels wait for company until the oldest has waited the tariff's `hold_days`, and
+  then all that can travel with it go.
+- A parcel that's too heavy to fly sails without its owner being asked. One that's too heavy for the
+  sea waits for a person.
+- A parcel that's listed again after its box left isn't shipped again. Every run reports it, until
+  the warehouse takes it off the shelf or lists it under a new id.
 - Parcels share a box if they have the same owner, island and way of traveling. They're placed
   heaviest first, each in the first box with room, which doesn't always give the fewest boxes.
 - `carton_cm3` only limits which parcels are combined. A larger parcel goes alone, and no box is
@@ -66,6 +50,7 @@
 - A sea mark that was seen on a boxed parcel stays for good, even if the shelf or a box later shows
   it without one. That includes a parcel that was seen in the wrong box. If its own box has an air
   label on, that's voided as soon as the warehouse says that the box hasn't left.
+- The warehouse may take back a mark that was only seen on an unboxed parcel, which then flies.
 - A missing parcel that's listed again goes in a new order, no sooner than a day after it was missed.
   So does one that comes back with another owner or island, without that delay.
 - If the shelf shows a boxed parcel with another owner or island, its box gets no label, or loses
@@ -78,6 +63,8 @@
 - A box for which a server refuses a call (a 4xx, other than 408 or 429) is left until the next run.
   Other failures are tried again in each round. To give up on a box whose label is refused, have the
   warehouse cancel it.
+- A box can't be closed, or a parcel released, by hand. Every run exits with 1 for a box that left
+  unlabeled or whose order is always refused.
 - Boxes are taken eight at a time, in a random order. If none of the eight gets an answer, the rest
   wait for the next round.
 - An entry that breaks API.md, or whose id is listed more than once, is reported and otherwise left

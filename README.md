@@ -38,6 +38,9 @@ costs `per_box`, plus `per_kg` for each started kilogram of its weight or of its
 record of the boxes and labels, so keep it. [API.md](API.md) says what the two servers have to do,
 and [NOTES.md](NOTES.md) has the smaller rules.
 
+If a parcel turns out far heavier than listed, the others from its box keep their share of that
+weight, and aren't combined again. This can cost extra boxes, each at `per_box`.
+
 | Exit code | Meaning |
 |-|-|
 | 0 | Everything that's due is labeled, or is reported as being in no box. |
