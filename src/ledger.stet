@@ -70,6 +70,8 @@ pub fn Ledger.note_quotes(edit self, new_orders: [OrderNumber], list: PriceList)
 
 // An order with no price list goes by its first box that travels this way, if it has one.
 pub fn Ledger.prices_of(self, order: OrderNumber, mode: Mode) -> Prices? {
+  claim if @quoted.get(order) is some(list) { result == list.prices(mode) }
+
   if @quoted.get(order) is some(list) { return list.prices(mode) }
   for _, box in @boxes {
     if box.order == order and box.plan.mode == mode { return box.plan.rate.prices() }

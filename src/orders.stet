@@ -133,6 +133,7 @@ pub fn propose(book: Ledger, shelf: [Parcel], prices: Tariff, now: Moment) -> Pr
 
   spec first = proposal
   for order, items in returned {
+    invariant every draft in proposal.drafts { has_right_rate(draft, book, prices) }
     invariant every draft in first.drafts { proposal.drafts.has(draft) }
     invariant every one in first.held { proposal.held.has(one) }
     invariant every number, done in returned {
@@ -230,6 +231,7 @@ fn sort_shelf(book: Ledger, shelf: [Parcel], now: Moment) -> Loose {
 // Gives each customer one new order for each island.
 fn number_orders(plans: [Plan], after: OrderNumber) -> List<Draft> {
   claim every draft in result { plans.has(draft.plan) }
+  claim every draft in result { not draft.is_regrouped and draft.order > after }
   claim every plan in plans {
     any draft in result { draft.plan == plan }
   }

@@ -48,12 +48,69 @@ fn Entry.sighting(self) -> Sighting? {
   }
 }
 
+spec fn is_only_entry(id: ParcelId, entries: [Entry]) -> Bool {
+  entries.count(entry => entry.id() == id) == 1
+}
+
+spec fn is_reported(entry: Entry, at: Int, bad_entries: [BadEntry]) -> Bool {
+  any bad in bad_entries {
+    match bad {
+      :repeated(id) | :malformed(id, _) => entry.id() == id
+      :nameless(number, _) => entry.id() is none and number == at + 1
+    }
+  }
+}
+
+// A sound entry with an id of its own is kept, whatever the others hold. Any other is reported.
+spec fn is_sorted(entries: [Entry], at: Int, shelf: Shelf) -> Bool {
+  if entries.get(at) is some(:sound(parcel)) and is_only_entry(parcel.id, entries) {
+    shelf.parcels.has(parcel)
+  } else {
+    entries.get(at) is some(entry) and is_reported(entry, at, shelf.bad_entries)
+  }
+}
+
 pub fn Shelf.of(entries: [Entry]) -> Shelf {
+  claim every at in 0..entries.size { is_sorted(entries, at, result) }
+
+  // Nothing else is kept, so nothing else can be boxed or make a parcel due.
+  claim every parcel in result.parcels {
+    entries.has(:sound(parcel)) and is_only_entry(parcel.id, entries)
+  }
+
+  // Each entry's mark and address are passed on, if it says whose they are.
+  claim every entry in entries {
+    if entry is :broken(some(seen), _) { result.sightings.has(seen) }
+  }
+
+  claim every entry in entries {
+    if entry is :sound(parcel) {
+      any seen in result.sightings {
+        seen.id == parcel.id
+          and seen.owner == parcel.owner
+          and seen.island == parcel.island
+          and seen.sea_only == parcel.sea_only
+      }
+    }
+  }
+
   var shelf = Shelf { sightings: entries.filter_map(entry => entry.sighting()) }
   var times_listed = Map<ParcelId, Int>(), repeated = Set<ParcelId>()
-  for seen in shelf.sightings { times_listed.increment(seen.id) }
+  for at, entry in entries {
+    invariant every id: ParcelId {
+      (times_listed.get(id) else 0) == entries[..at].count(done => done.id() == id)
+    }
+
+    if entry.id() is some(id) { times_listed.increment(id) }
+  }
 
   for at, entry in entries {
+    invariant every done in 0..at { is_sorted(entries, done, shelf) }
+    invariant every id in repeated { shelf.bad_entries.has(:repeated(id)) }
+    invariant every parcel in shelf.parcels {
+      entries.has(:sound(parcel)) and is_only_entry(parcel.id, entries)
+    }
+
     // Two entries for a parcel may disagree on its owner or its mark, so neither can be trusted.
     if entry.id() is some(id) and times_listed[id] > 1 {
       if not repeated.has(id) { shelf.bad_entries.push(:repeated(id)) }
