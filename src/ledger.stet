@@ -3,6 +3,7 @@
 import json { Json }
 import ./box { Box, BoxId, OrderNumber, usable_label }
 import ./parcel { Parcel, ParcelId, Sighting }
+import ./plan { Plan }
 import ./tariff { Mode, PriceList, Prices }
 
 pub type Ledger {
@@ -36,6 +37,12 @@ pub type Ledger {
     every id in old @marked { @marked.has(id) }
   }
 
+  // Every box has the prices that its order was quoted under, and those never change.
+  claim every _, box in @boxes { is_priced_as_quoted(box.plan, @quoted.get(box.order)) }
+  claim every method {
+    every order, list in old @quoted { @quoted.get(order) == list }
+  }
+
   // No box is dropped, or goes back to a label that it gave up.
   claim every method {
     every id, box in old @boxes {
@@ -44,6 +51,14 @@ pub type Ledger {
   }
 
 pub Ledger is Json { is_saved = true }
+
+pub fn is_priced_as_quoted(plan: Plan, quoted: PriceList?) -> Bool {
+  list = quoted else return true
+  prices = if plan.mode is :air { list.air } else { list.sea }
+  plan.rate.per_box == prices.per_box
+    and plan.rate.per_kg == prices.per_kg
+    and plan.rate.cm3_per_kg == prices.cm3_per_kg
+}
 
 pub proof fn no_parcel_is_in_two_boxes(ledger: Ledger, one: BoxId, other: BoxId, parcel: ParcelId) {
   claim if ledger.boxes.get(one) is some(a) and ledger.boxes.get(other) is some(b) {
@@ -61,10 +76,18 @@ pub proof fn no_marked_parcel_has_an_air_label(ledger: Ledger, parcel: ParcelId)
 pub fn Ledger.new() -> Ledger { Ledger {} }
 
 pub fn Ledger.last_order(self) -> OrderNumber {
+  claim every _, box in @boxes { box.order <= result }
+  claim every order, _ in @quoted { order <= result }
+
   (@boxes.map((_, box) => box.order) + @quoted.keys()).max() else 0
 }
 
 pub fn Ledger.note_quotes(edit self, new_orders: [OrderNumber], list: PriceList) {
+  proved require every order in new_orders { order > @last_order() }
+  claim every order: OrderNumber {
+    @quoted.get(order) == if new_orders.has(order) { some(list) } else { (old @quoted).get(order) }
+  }
+
   for order in new_orders { @quoted[order] = list }
 }
 
@@ -88,6 +111,7 @@ pub fn Ledger.is_boxed(self, parcel: Str) -> Bool {
 }
 
 pub fn Ledger.add(edit self, take box: Box) {
+  proved require is_priced_as_quoted(box.plan, @quoted.get(box.order))
   claim not (old @boxes).has((old box).id)
   claim @boxes.get((old box).id) is some(added) and added.plan == (old box).plan
   claim every item in (old box).plan.items {

@@ -116,6 +116,9 @@ pub fn propose(book: Ledger, shelf: [Parcel], prices: Tariff, now: Moment) -> Pr
 
   claim every draft in result.drafts { has_right_rate(draft, book, prices) }
 
+  // A new order never takes an earlier one's number, and so its prices.
+  claim every draft in result.drafts { draft.is_regrouped == (draft.order <= book.last_order()) }
+
   Loose { fresh, returned, too_soon, held, unchecked } = sort_shelf(book, shelf, now)
   grouping = plan.pack_due(fresh, prices, now)
   var proposal = Proposal {
@@ -201,6 +204,8 @@ fn sort_shelf(book: Ledger, shelf: [Parcel], now: Moment) -> Loose {
   claim every _, items in result.returned {
     every item in items { is_listed(item.parcel, shelf) }
   }
+
+  claim every order, _ in result.returned { order <= book.last_order() }
 
   var loose = Loose {}
   for at, listed in shelf {

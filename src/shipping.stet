@@ -347,6 +347,13 @@ fn Session.draft_boxes(edit self) {
   // So is each bad entry.
   claim every Warehouse.shelf(_) returned listed { @bad_entries == listed.bad_entries }
 
+  // Each new order keeps today's prices.
+  claim every orders.propose(_, _, _, _) returned proposed {
+    every draft in proposed.drafts {
+      draft.is_regrouped or @book.quoted.get(draft.order) == @prices.price_list()
+    }
+  }
+
   listing = @servers.warehouse.shelf() catch e {
     @shelf_trouble = remote.trouble("list the parcels", e)
     return
