@@ -6,7 +6,7 @@ import codec
 import error
 import random
 import tasks
-import ./allowance { Allowance }
+import ./allowance { Allowance, forgets_nothing }
 import ./box { Box, BoxId, LeftUnlabeled, Stage, shows_change, usable_label }
 import ./carrier { Carrier }
 import ./ledger { Ledger, knows_listing }
@@ -68,7 +68,7 @@ fn advance(take box: Box, step: Step, servers: Servers) -> Box {
   }
 
   // A reference is only bought or voided in the stage for that, which the box never goes back to.
-  claim before Carrier.buy(_, _, _, label) { (old box).stage == :buying(label) }
+  claim before Carrier.buy(_, _, _, label) { step is :buy and (old box).stage == :buying(label) }
   claim before Carrier.void(_, reference) {
     (old box).stage is :voiding(label) and reference == label.reference
   }
@@ -202,6 +202,7 @@ pub type Session {
   held: List<Held> = [],
   bad_entries: List<BadEntry> = [],
 }
+  claim every method { forgets_nothing(@allowance, old @allowance) }
 
 pub fn Session.new(folder: Path, prices: Tariff, servers: Servers, take book: Ledger) -> Session {
   Session { folder, prices, servers, book }
@@ -263,6 +264,13 @@ pub fn Session.has_work_left(self) -> Bool {
 }
 
 fn Session.perform(edit self, step: Step) {
+  proved require step is not :buy or is_rationed(@book, @stuck, @allowance)
+
+  // Each label that's bought has been counted against its box.
+  claim before attempt_all(boxes, asked, _) {
+    asked is not :buy or every box in boxes { is_counted(box, old @allowance) }
+  }
+
   // Each box is on disk, just as it stands, before any call is made for it.
   claim before attempt_all(boxes, _, _) {
     last store.save(_, saved) returned _ and every box in boxes { saved.boxes.get(box.id) == box }
@@ -311,8 +319,18 @@ fn Session.perform(edit self, step: Step) {
   }
 }
 
+spec fn is_counted(box: Box, counted: Allowance) -> Bool {
+  if box.stage is :buying(label) { counted.covers(box.id, label.reference) } else { true }
+}
+
+spec fn is_rationed(book: Ledger, stuck: Map<BoxId, Trouble>, counted: Allowance) -> Bool {
+  every id, box in book.boxes { stuck.has(id) or is_counted(box, counted) }
+}
+
 // Leaves a box for the next run if it needs more labels than this one may buy.
 fn Session.ration_labels(edit self) {
+  claim is_rationed(@book, @stuck, @allowance)
+
   for id, box in @book.boxes {
     :buying(label) = box.stage else continue
     if not @stuck.has(id) and not @allowance.admit(id, label.reference) {
