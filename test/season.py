@@ -2,9 +2,12 @@
 # Ships a busy season's parcels with the built program, over real sockets. The first run is killed
 # while it's buying labels, and some boxes change after they've been labeled.
 import collections
+import json
+import math
 import os
 import pathlib
 import random
+import re
 import subprocess
 import sys
 import time
@@ -71,3 +74,31 @@ for label in valid:
 
 status = subprocess.run(program + ["status"], check=True, capture_output=True, text=True).stdout
 assert status.count("ready to leave") == len(boxes)
+
+# Prices double, a tenth of the boxes are canceled, and a thousand parcels arrive unweighed.
+tariff = json.loads((demo / "tariff.json").read_text())
+doubled = {mode: {**tariff[mode], "per_kg": 2 * tariff[mode]["per_kg"]} for mode in ["air", "sea"]}
+pathlib.Path("dearer.json").write_text(json.dumps({**tariff, **doubled}))
+for id in list(boxes)[::10]:
+    world.answer("DELETE", f"/repacks/{id}", {})
+for i in range(1000):
+    world.receive(f"U{i}", "shop", "Grenada", None)
+
+run = subprocess.run([os.environ["PROGRAM"], "--tariff", "dearer.json", *ship[len(program):]],
+                     capture_output=True, text=True)
+assert run.returncode == 1
+assert run.stderr.splitlines() == [
+    f"consolidate: U{i} is listed wrongly: grams is null" for i in range(1000)]
+assert world.boxed == {id for box in boxes.values() for id in box["parcels"]}
+
+
+def first_price_in_cents(label):
+    rate, cm3 = tariff[label["service"]], math.prod(label["cm"].values())
+    kg = math.ceil(max(label["grams"] / 1000, cm3 / rate["cm3_per_kg"]))
+    return round(100 * (rate["per_box"] + rate["per_kg"] * kg))
+
+
+totals = re.findall(r"^Order .*?: \$([\d,]+)\.(\d\d),", run.stdout, re.MULTILINE)
+assert sum(int(dollars.replace(",", "") + cents) for dollars, cents in totals) == sum(
+    first_price_in_cents(label)
+    for reference, label in world.labels.items() if reference not in world.voided)
