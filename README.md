@@ -34,9 +34,10 @@ The last report is this, with other ids:
 
 `--tariff` (tariff.json) has the prices and limits, as in [demo/tariff.json](demo/tariff.json). A box
 costs `per_box`, plus `per_kg` for each started kilogram of its weight or of its volume over
-`cm3_per_kg`, whichever is greater. `--data` (data) is the folder for the ledger, which is the only
-record of the boxes and labels, so keep it. [API.md](API.md) says what the two servers have to do,
-and [NOTES.md](NOTES.md) has the smaller rules.
+`cm3_per_kg`, whichever is greater. An order keeps the prices that it was quoted under. `--data`
+(data) is the folder for the ledger, which is the only record of the boxes, labels and quotes, so keep
+it. [API.md](API.md) says what the two servers have to do, and [NOTES.md](NOTES.md) has the smaller
+rules.
 
 If a parcel turns out far heavier than listed, the others from its box keep their share of that
 weight, and aren't combined again. This can cost extra boxes, each at `per_box`.
@@ -59,10 +60,14 @@ promises in bold in API.md.
   limit by the planned weights. The warehouse is asked for just its parcels.
 - If the shelf later shows one of them with another owner or island, the box gets no label, or gives
   up the one it has. A change that the shelf never shows isn't noticed.
-- Each time that `ship` reads the shelf, every parcel on it gets a box, is in one that hasn't left, or is
-  held for a person for a reason that's true. The only others are those that haven't waited
-  `hold_days`, or were found missing in the past day. `ship` doesn't exit with 0 while a parcel is
-  held, or if its last round couldn't read the shelf. Printing the reasons is only tested.
+- An entry on the shelf that reads as a parcel, and is the only one with its id, is kept whatever the
+  others hold. Every other entry is noted as bad, and `ship` plans without it. Reading an entry,
+  including a bad one's id, mark and address, is only tested.
+- Each time that `ship` reads the shelf, every parcel that's kept gets a box, is in one that hasn't
+  left, or is held for a person for a reason that's true. The only others are those that haven't
+  waited `hold_days`, or were found missing in the past day. `ship` doesn't exit with 0 while a parcel
+  is held or an entry is bad, or if its last round couldn't read the shelf. Printing the reasons is
+  only tested.
 - Regrouping ends. A parcel from an unpacked box only gets another if a day has passed, or if that
   takes it nearer to the limit of ten setbacks, which can only happen so many times.
 
@@ -83,6 +88,9 @@ promises in bold in API.md.
 - The request to buy it has that label's reference and measurements, and the plan's service, owner
   and island. The request to void it has the same reference. The warehouse is given its tracking
   number and the revision that it was bought for.
+- Before `ship` sets out to buy a label, it counts it against the box. A run never forgets one, or
+  counts more than three for a box. That it doesn't give up sooner, and says why, is only tested.
+- A box only becomes ready once the call to attach its label has succeeded, and not with a 202.
 - No box buys a reference again once it has begun to void it, and no two boxes share a reference.
 - Each round checks the labeled boxes, and then voids. If a check shows a higher revision, a missing
   parcel, a cancellation or a marked parcel in an air box, the label is to be voided. `ship` doesn't
@@ -91,16 +99,19 @@ promises in bold in API.md.
   warehouse can stop its box from leaving.
 
 **Charges**
-- A box is planned at the tariff's rate for its way of traveling. Given its weight and volume, it's
-  billed for the fewest whole kilograms that cover both. A box that was unpacked has no charge.
+- A new order's boxes are planned at today's rate for their way of traveling, and the order keeps
+  today's prices. Those never change, and every box in the order has them. A regrouped box has today's
+  limits. Finding the prices of an order from before they were kept is only tested.
+- Given its weight and volume, a box is billed for the fewest whole kilograms that cover both. A box
+  that was unpacked has no charge.
 - Each box is in one order. An order's total is the sum of its boxes' charges, as measured for those
   that have a label and as estimated for the rest. Its quote is the sum of its first boxes' estimates.
 
 ## What's checked as it runs
 Some of those proofs rest on two checks, which stop the program if they fail: that a new box's
 parcels aren't already boxed, and that an update doesn't refill a box, forget a new address or go
-back to an earlier label. When the ledger is read, it's checked against the rules on parcels, marks
-and references.
+back to an earlier label. When the ledger is read, it's checked against the rules on parcels, marks,
+references and prices.
 
 ## What's only tested
 - That every box in a batch gets its call and has the answer recorded, and that the next run reads
