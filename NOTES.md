@@ -58,6 +58,8 @@
 - `plan` doesn't ask about boxes. It names a listed parcel whose box it last knew as open, and leaves
   it to `ship`.
 - Any new revision of a labeled box voids its label, even if the price stays the same.
+- A box's report doesn't show its label. So one that's on record as ready, but has no label on it,
+  only gets another if the warehouse raises its revision.
 - A box that needs a fourth label waits for the next run, and this one says that it keeps changing.
   A label counts once a run sets out to buy it, even if no reply comes or an earlier run began it.
 - A box for which a server refuses a call (a 4xx, other than 408 or 429) is left until the next run.
