@@ -1,11 +1,11 @@
 # Notes
 
 ## Open questions
-- Should a 202 to an order or a purchase count as not done yet too? Now it counts as done, since a
-  warehouse may well answer every order so, and a purchase has to give its tracking number. If the
-  warehouse then has no such box, each run reports its 404 and exits with 1.
-- Should a new owner or island in a bad entry count, as its sea mark does? It does now, for rule 1,
-  so the parcel's box is unpacked and the others in it are regrouped.
+- Can the warehouse hold a labeled box, or take its label off? API.md has no call for that, so a
+  stopped box's label is voided while it's still on, and the box is unpacked straight afterward. If
+  it leaves in between, its label is void, and each run reports the box and exits with 1.
+- Is a box whose order hasn't been confirmed a "new box" for rule 12? It isn't now. The warehouse may
+  have that order already, so for rule 1 it's repeated as it was, and the box is then unpacked.
 
 ## Rules that must always hold
 1. Every parcel belongs to at most one box, and never to another customer's.
@@ -21,6 +21,9 @@
    silence.
 10. Once a new order is quoted, no change of prices changes its total.
 11. No run buys more than three labels for one box.
+12. From the first round after a parcel is stopped until it's resumed, it goes in no new box, and no
+    label is bought for or attached to a box that holds it.
+13. A request that has been confirmed is never lost, whatever else is running or is killed.
 
 ## Other rules
 - A customer's parcels wait for company until the oldest has waited the tariff's `hold_days`, and
@@ -60,13 +63,15 @@
 - Any new revision of a labeled box voids its label, even if the price stays the same.
 - A box's report doesn't show its label. So one that's on record as ready, but has no label on it,
   only gets another if the warehouse raises its revision.
+- A 202 to an order or a purchase counts as done. If the warehouse then has no such box, each run
+  reports its 404 and exits with 1.
 - A box that needs a fourth label waits for the next run, and this one says that it keeps changing.
   A label counts once a run sets out to buy it, even if no reply comes or an earlier run began it.
-- A box for which a server refuses a call (a 4xx, other than 408 or 429) is left until the next run.
-  Other failures are tried again in each round. To give up on a box whose label is refused, have the
-  warehouse cancel it.
-- A box can't be closed, or a parcel released, by hand. Every run exits with 1 for a box that left
-  unlabeled or whose order is always refused.
+- A box for which a server refuses a call (a 4xx, other than 408 or 429) is left until the next run,
+  or until one of its parcels is stopped. Other failures are tried again in each round. To give up on
+  a box whose label is refused, have the warehouse cancel it.
+- A box can't be closed by hand. Every run exits with 1 for a box that left unlabeled or whose order
+  is always refused.
 - Boxes are taken eight at a time, in a random order. If none of the eight gets an answer, the rest
   wait for the next round.
 - An entry that breaks API.md, or whose id is listed more than once, is reported and otherwise left
@@ -80,3 +85,23 @@
 - `--wait` is checked between rounds, so a run always finishes the round that it's in.
 - `ship` reports the orders that are open, and those that have closed since a run last printed its
   report. So after a kill, an order may be reported twice. The ledger keeps every order.
+
+### Customers' requests
+- Owners and parcels are matched exactly, and needn't be known yet. `ship` reads the requests at the
+  start of each round. If they can't be read, even partway through a run, the command exits with 2.
+- A hold keeps its owner from any new order until its day begins in UTC. Her existing orders carry
+  on, regrouping included. It replaces her hold or rush, and one whose day has begun just clears them.
+- A rush ends its owner's hold. Her parcels that were received no later than the request count as
+  having waited `hold_days`, and so take later ones along as usual. It lifts nothing else.
+- A stopped parcel goes in no box, and makes no other due. If its box hasn't left, that gets no label
+  or loses the one it has, and is unpacked once it's been packed. The others are regrouped.
+- A stop that no round saw changes nothing. Once a round has seen it, the parcel is out of its order,
+  even if it was between boxes or is resumed before the unpacking. It then waits for a new order, at
+  today's prices. The unpacked box counts toward its parcels' setbacks like any other.
+- `stop` is refused if the ledger shows that the parcel's box has left, even on a repeat. If `ship`
+  finds that out later, even as it's voiding, the label and the charge stand. Every run then reports
+  the parcel and exits with 1, until it's resumed.
+- A stopped parcel on the shelf is reported as stopped, and not as too heavy or set aside. If it came
+  back, or is on record in a box, that's reported as well. A bad entry is only reported as bad.
+- A parcel that waits for a new order under a hold is reported as on hold, due or not, unless it's
+  reported for another reason. Neither it nor a stopped one changes the exit code or is "not due".
