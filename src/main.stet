@@ -1,14 +1,18 @@
 // consolidate: groups customers' waiting parcels into boxes, and buys their shipping labels.
 import cli
+import error
 import io
 import json
 import settings
 import system
+import time { Date }
 import web
 import ./carrier
 import ./ledger { Ledger }
 import ./orders { Order }
+import ./parcel { Name }
 import ./report
+import ./requests { Requests }
 import ./shipping
 import ./store
 import ./tariff { Tariff }
@@ -25,14 +29,16 @@ claim before web.Client.request(_, _, call) { call.max_body <= 256 << 20 }
 // Groups customers' waiting parcels into boxes, and buys their shipping labels.
 data Options {
   tariff: cli.File?,  // the shop's prices and limits (default: tariff.json)
-  data: cli.File?,    // the folder for the ledger (default: data)
+  data: cli.File?,    // the folder for the ledger and the requests (default: data)
   command: Command,
 }
 
 type Command =
-  | plan                  // show the boxes that are due, and order nothing
-  | ship(Timing)          // order the boxes that are due, and label those that are packed
-  | status(owner: Text?)  // show every order, or one customer's
+  | plan                           // show the boxes that are due, and order nothing
+  | ship(Timing)                   // order the boxes that are due, and label those that are packed
+  | status(owner: Text?)           // show every order, or one customer's
+  | hold(owner: Name, date: Date)  // start no new order for a customer before a day, in UTC
+  | requests                       // show the holds
 
 data Timing is cli.Cli {
   wait: Duration = 30m,  // how long to wait for the warehouse
@@ -51,12 +57,12 @@ table Exit     | code: u8 {
 }
 
 // A failure that ends the run.
-data Stop { exit: Exit, message: Text }
+data Abort { exit: Exit, message: Text }
 
-fn cannot_start(message: Str) -> Stop { Stop { exit: :cannot_start, message } }
+fn cannot_start(message: Str) -> Abort { Abort { exit: :cannot_start, message } }
 
-fn cannot_save(failure: io.Error) -> Stop {
-  Stop { exit: :unfinished, message: "can't save the ledger: {failure}" }
+fn cannot_save(failure: io.Error) -> Abort {
+  Abort { exit: :unfinished, message: "can't save the ledger: {failure}" }
 }
 
 fn read_tariff(options: Options) -> Tariff {
@@ -68,9 +74,13 @@ fn read_ledger(folder: Path) -> Ledger {
   store.load(folder) catch e { fail cannot_start("{e}") }
 }
 
+fn read_requests(folder: Path) -> Requests {
+  store.load_requests(folder) catch e { fail cannot_start("{e}") }
+}
+
 fn print(text: Str) {
   io.write_stdout(text) catch e {
-    fail Stop { exit: :unfinished, message: "the report is incomplete: {e}" }
+    fail Abort { exit: :unfinished, message: "the report is incomplete: {e}" }
   }
 }
 
@@ -82,7 +92,7 @@ fn preview(folder: Path, prices: Tariff) -> Exit {
   book = read_ledger(folder)
   depot = warehouse.from_env() catch e { fail cannot_start("{e}") }
   shelf = depot.shelf() catch e {
-    fail Stop { exit: :unfinished, message: "can't list the parcels: {e.operator_message()}" }
+    fail Abort { exit: :unfinished, message: "can't list the parcels: {e.operator_message()}" }
   }
 
   proposal = orders.propose(book, shelf.parcels, prices, Clock.now())
@@ -107,7 +117,7 @@ fn ship(folder: Path, prices: Tariff, timing: Timing) -> Exit {
   }
 
   _lock = (store.lock(folder) catch e { fail cannot_start("{e}") })
-    else fail Stop { exit: :unfinished, message: "another run is shipping" }
+    else fail Abort { exit: :unfinished, message: "another run is shipping" }
 
   var session = shipping.Session(folder, prices, servers, read_ledger(folder))
   session.run(timing.wait, timing.poll) catch e { fail cannot_save(e) }
@@ -122,6 +132,20 @@ fn ship(folder: Path, prices: Tariff, timing: Timing) -> Exit {
   if session.has_work_left() { :unfinished } else { :done }
 }
 
+// Saves a request, and only then prints the line that confirms it.
+fn record(folder: Path, change: readonly fn(edit Requests, Moment) -> Text) -> Exit {
+  _ = read_requests(folder)  // Running it again wouldn't mend a folder or file that can't be read.
+  confirmation = store.change_requests(folder, change) catch e {
+    fail match e {
+      error.Error(damage) => cannot_start("{damage}")
+      io.Error(failure) => Abort { exit: :unfinished, message: "can't save the request: {failure}" }
+    }
+  }
+
+  print("{confirmation}\n")
+  :done
+}
+
 fn run(options: Options) -> Exit {
   folder: Path = options.data?.path() else "data"
   match options.command {
@@ -129,6 +153,14 @@ fn run(options: Options) -> Exit {
     :ship(timing) => ship(folder, read_tariff(options), timing)
     :status(owner) => {
       print_orders(read_ledger(folder), order => owner is none or owner == order.owner)
+      :done
+    }
+    :hold(owner, date) => record(folder, (edit wanted, now) => {
+      wanted.hold(owner, date, now)
+      report.hold_line(owner, wanted.hold_on(owner, now))
+    })
+    :requests => {
+      print(report.requests_in_force(read_requests(folder), Clock.now()))
       :done
     }
   }

@@ -1,8 +1,9 @@
 // These tests run the real main against fake servers, on a simulated machine.
 import tasks
 import server/scenarios {
-  Behavior, CommandResult, PeerResponse, Peers, checkpoint, peer_address, read_file, run_command,
-  set_peer, set_peer_behavior, start_command, wait, write_file,
+  Behavior, CommandResult, PeerResponse, Peers, check_all_or_nothing, check_concurrent, checkpoint,
+  peer_address, read_file, run_command, set_peer, set_peer_behavior, start_command, wait,
+  write_file,
 }
 import ./parcel { Parcel }
 import ./repack { Repack }
@@ -1386,4 +1387,74 @@ test "whatever comes back and whichever calls fail, a box that has left keeps it
     expect printed("status").contains("left with label")
     expect Peers.voided.is_empty() and Peers.jobs.size == 1 and billed_to("ann") == 2600
   })
+}
+
+// ## Recording requests
+
+// There's no tariff, and no server to call.
+fn with_desk(story: fn()) { scenarios.run(main, autostart: false, story) }
+
+// The clock starts at 09:00 on 2027-03-01.
+test "requests lists the holds that haven't ended, by owner" {
+  with_desk(() => {
+    expect_report("requests", "")
+    expect_report("hold bob 2027-03-02", "bob is on hold until 2027-03-02.\n")
+    expect_report("hold ann 2099-01-01", "ann is on hold until 2099-01-01.\n")
+    expect_report("hold Ann 9999-12-31", "Ann is on hold until 9999-12-31.\n")
+    expect_report("hold ann 2030-01-01", "ann is on hold until 2030-01-01.\n")
+    anns = "Ann is on hold until 9999-12-31.\nann is on hold until 2030-01-01.\n"
+    expect_report("requests", anns + "bob is on hold until 2027-03-02.\n")
+
+    wait(15h)
+    expect_report("requests", anns)
+  })
+}
+
+test "a hold for a day that has begun just ends the earlier one" {
+  with_desk(() => {
+    _ = printed("hold ann 2099-01-01")
+    for _ in 0..2 {
+      expect_report("hold ann {each("2020-01-01", "2027-03-01")}", "ann isn't on hold.\n")
+    }
+
+    expect_report("requests", "")
+  })
+}
+
+test "a blank name or a bad date records nothing" {
+  arguments = each(
+    "hold '' 2099-01-01",
+    "hold ' ' 2099-01-01",
+    "hold ann",
+    "hold ann 2099-02-30",
+    "hold ann 2099-1-1",
+    "hold ann tomorrow",
+  )
+  with_desk(() => {
+    run = run_command(arguments)
+    expect run.exit_code == 2 and run.stdout == "" and read_file("data/requests.json") is none
+  })
+}
+
+test "damaged requests are left alone" {
+  damaged = each("", "\{}", `{"wishes":`)
+  with_desk(() => {
+    write_file("data/requests.json", damaged)
+    run = run_command(each("hold ann 2099-01-01", "requests"))
+    expect run.exit_code == 2 and run.stderr.contains("requests.json is damaged")
+    expect run.stdout == "" and read_file("data/requests.json") == damaged
+  })
+}
+
+test "a request that's confirmed survives a kill, a power cut or a failing disk" {
+  with_desk(() => {
+    if each(true, false) { _ = printed("hold bob 2099-01-01") }
+    check_all_or_nothing("hold ann 2099-01-01", reads: ["requests"])
+  })
+}
+
+test "two requests at once are both kept" {
+  with_desk(() => check_concurrent("hold ann 2099-01-01", "hold bob 2099-01-01", reads: [
+    "requests",
+  ]))
 }

@@ -1,9 +1,11 @@
 // The text that the commands print.
+import time { Date }
 import ./box { Box, Purchase }
 import ./orders { Held, Order, Proposal, Unchecked }
 import ./parcel { Grams, Parcel }
 import ./plan { Plan }
 import ./repack { Findings }
+import ./requests { Requests }
 import ./shelf { BadEntry }
 import ./tariff { Charge, Usd }
 
@@ -35,6 +37,19 @@ pub fn why_bad(entry: BadEntry) -> Text {
     :malformed(id, fault) => "{id} is listed wrongly: {fault}"
     :nameless(number, fault) => "Entry {number} is listed wrongly: {fault}"
   }
+}
+
+pub fn hold_line(owner: Str, until: Date?) -> Text {
+  if until is some(day) { "{owner} is on hold until {day}." } else { "{owner} isn't on hold." }
+}
+
+pub fn requests_in_force(wanted: Requests, now: Moment) -> Text {
+  var text = ""
+  for owner in wanted.wishes.keys().sorted() {
+    if wanted.hold_on(owner, now) is some(until) { text.add("{hold_line(owner, until)}\n") }
+  }
+
+  text
 }
 
 // What `ship` would order.

@@ -1,0 +1,30 @@
+// What customers have asked for. It's kept apart from the ledger, so that it can change while a run
+// is shipping.
+import json { Json }
+import time { Date }
+import ./parcel { Name }
+
+// When a customer wants her next orders. She has one wish at most.
+pub type Wish = hold(until: Date)
+
+// No field has a default, so a file that has lost one isn't taken to have no requests.
+pub type Requests { pub readonly wishes: Map<Name, Wish> }
+
+pub Requests is Json { is_saved = true }
+
+pub fn Requests.new() -> Requests { Requests { wishes: Map() } }
+
+// Replaces the owner's wish. A day that has already begun leaves her with none.
+pub fn Requests.hold(edit self, owner: Name, until: Date, now: Moment) {
+  if now < until.start_of_day() {
+    @wishes[owner] = :hold(until)
+  } else {
+    @wishes.swap_remove(owner)
+  }
+}
+
+// The day on which the owner's hold ends, if she's on hold now.
+pub fn Requests.hold_on(self, owner: Str, now: Moment) -> Date? {
+  :hold(until) = try @wishes.get(owner)
+  if now < until.start_of_day() { until } else { none }
+}
