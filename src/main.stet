@@ -89,13 +89,13 @@ fn print_orders(book: Ledger, is_wanted: fn(Order) -> Bool) {
 }
 
 fn preview(folder: Path, prices: Tariff) -> Exit {
-  book = read_ledger(folder)
+  (book, wanted) = (read_ledger(folder), read_requests(folder))
   depot = warehouse.from_env() catch e { fail cannot_start("{e}") }
   shelf = depot.shelf() catch e {
     fail Abort { exit: :unfinished, message: "can't list the parcels: {e.operator_message()}" }
   }
 
-  proposal = orders.propose(book, shelf.parcels, prices, Clock.now())
+  proposal = orders.propose(book, shelf.parcels, prices, wanted, Clock.now())
   print(report.preview(proposal, shelf.bad_entries))
   if proposal.held.is_empty() and shelf.bad_entries.is_empty() { :done } else { :needs_person }
 }
@@ -120,13 +120,18 @@ fn ship(folder: Path, prices: Tariff, timing: Timing) -> Exit {
     else fail Abort { exit: :unfinished, message: "another run is shipping" }
 
   var session = shipping.Session(folder, prices, servers, read_ledger(folder))
-  session.run(timing.wait, timing.poll) catch e { fail cannot_save(e) }
+  session.run(timing.wait, timing.poll) catch e {
+    fail match e {
+      error.Error(unreadable) => cannot_start("{unreadable}")
+      io.Error(failure) => cannot_save(failure)
+    }
+  }
 
   print_orders(session.book, order => {
     session.book.unreported.has(order.number) or order.boxes.any(box => not box.is_closed())
   })
 
-  for problem in session.problems() { io.print_error("consolidate: {problem}") }
+  for notice in session.notices() { io.print_error("consolidate: {notice}") }
   session.note_reported() catch e { fail cannot_save(e) }
   if session.needs_person() { return :needs_person }
   if session.has_work_left() { :unfinished } else { :done }

@@ -1458,3 +1458,75 @@ test "two requests at once are both kept" {
     "requests",
   ]))
 }
+
+// ## Holds
+
+fn ask(arguments: Str) { expect run_command(arguments).exit_code == 0 }
+
+// Runs `ship`, and returns what it says on standard error.
+fn notices(exit_code: Int = 0) -> List<Text> {
+  run = run_command("ship --poll 1m")
+  expect run.exit_code == exit_code
+  run.stderr.lines().map(line => copy line.trim_prefix("consolidate: "))
+}
+
+test "a customer on hold gets no new order until that day begins, and then waits as usual" {
+  shelf = [
+    sample("P1", 2000),
+    Parcel { ..sample("P2", 2000), island: "Nevis" },
+    sample("P3", 2000, days: 1, sea_only: true),
+    sample("P4", 2000, "Ann"),
+  ]
+  with_shop(shelf, () => {
+    ask("hold ann 2027-03-02")
+    on_hold = ["P1", "P2", "P3"].map(id => "{id} for ann is on hold until 2027-03-02")
+    expect printed("plan") == """
+      For Ann, to Grenada by air: P4 (about $21.50 for 3 kg)
+      {on_hold.join("\n")}
+      1 box to order, 0 parcels not due yet.
+      """
+    expect notices() == on_hold and ordered() == ["P4"]
+
+    wait(samples.today() + 15h - 1s - Clock.now())
+    expect printed("plan").ends_with("0 boxes to order, 0 parcels not due yet.")
+    wait(1s)
+    expect printed("plan").ends_with("2 boxes to order, 1 parcel not due yet.")
+    expect notices().is_empty() and ordered() == ["P1", "P2", "P4"]
+  })
+}
+
+test "under a hold, an order is still regrouped, but its missing parcel waits for a new one" {
+  with_labeled_box(() => {
+    ask("hold ann 2099-01-01")
+    Peers.discover("P2", :lost)
+    for _ in 0..2 {
+      expect notices() == ["P2 for ann is on hold until 2099-01-01"] and shipped() == ["air P1"]
+      wait(24h)
+    }
+  })
+}
+
+test "a parcel that's too heavy is reported as that, and not as on hold" {
+  with_shop([sample("P1", 80_000)], () => {
+    ask("hold ann 2099-01-01")
+    expect notices(exit_code: 1) == ["P1 for ann is too heavy to ship, at 80 kg"]
+  })
+}
+
+test "plan and ship don't go on without the requests" {
+  with_shop([sample("P1", 2000)], () => {
+    write_file(each("data/requests.json", "data/requests.json/in a folder"), "")
+    run = run_command(each("plan", "ship", "hold ann 2099-01-01"))
+    expect run.exit_code == 2 and run.stdout == "" and run.stderr.contains("requests.json")
+    expect ordered().is_empty()
+  })
+}
+
+test "a run ends if the requests are damaged while it waits" {
+  with_shop([sample("P1", 2000)], () => {
+    process = start_command("ship")
+    wait(5s)
+    write_file("data/requests.json", "")
+    expect process.wait_for_exit(10m) == 2 and Peers.labels.is_empty()
+  })
+}

@@ -1,10 +1,12 @@
 // Turns the shelf into orders, and adds up their charges. An order is the boxes that were quoted to
 // a customer together.
+import time { Date }
 import ./box { Box, BoxId, OrderNumber, owed_cents }
 import ./ledger { Ledger }
 import ./parcel { Name, Parcel, ParcelId }
 import ./plan { Item, Plan, estimated_cents }
 import ./regroup
+import ./requests { Requests }
 import ./tariff { Tariff, Usd }
 
 // A box that's yet to be entered in the ledger.
@@ -21,10 +23,15 @@ pub type Reason =
 // A parcel that's on the shelf, though the warehouse last had it in a box that hasn't left.
 pub data Unchecked { parcel: Parcel, box: BoxId }
 
+// A parcel that stays on the shelf at its owner's word. Nobody has to look into it.
+pub data Paused { parcel: Parcel, pause: Pause }
+pub type Pause = on_hold(until: Date)
+
 pub data Proposal {
   drafts: List<Draft>,
   not_due: List<Item>,
   held: List<Held>,
+  paused: List<Paused>,
   unchecked: List<Unchecked>,
 }
 
@@ -92,14 +99,20 @@ spec fn has_right_rate(draft: Draft, book: Ledger, prices: Tariff) -> Bool {
   }
 }
 
-pub fn propose(book: Ledger, shelf: [Parcel], prices: Tariff, now: Moment) -> Proposal {
+pub fn propose(
+  book: Ledger,
+  shelf: [Parcel],
+  prices: Tariff,
+  wanted: Requests,
+  now: Moment,
+) -> Proposal {
   // No parcel is forgotten. One that's due is boxed, or is held for a person to look into.
   claim every parcel in shelf {
     is_drafted(parcel.id, result.drafts)
       or is_held(parcel.id, result.held)
       or is_in_open_box(parcel.id, book)
       or was_just_missed(parcel.id, book, now)
-      or not plan.has_waited(parcel, prices, now)
+      or not plan.is_due(parcel, prices, wanted, now)
   }
 
   claim every held in result.held { is_fair(held, book, prices) }
@@ -120,18 +133,20 @@ pub fn propose(book: Ledger, shelf: [Parcel], prices: Tariff, now: Moment) -> Pr
   claim every draft in result.drafts { draft.is_regrouped == (draft.order <= book.last_order()) }
 
   Loose { fresh, returned, too_soon, held, unchecked } = sort_shelf(book, shelf, now)
-  grouping = plan.pack_due(fresh, prices, now)
+  grouping = plan.pack_due(fresh, prices, wanted, now)
+  waiting = grouping.not_due + too_soon
   var proposal = Proposal {
     drafts: number_orders(grouping.plans, after: book.last_order()),
-    not_due: grouping.not_due + too_soon,
+    not_due: waiting.filter(item => wanted.hold_on(item.parcel.owner, now) is none),
     held: held + hold_heavy(grouping.too_heavy),
+    paused: waiting.filter_map(item => on_hold(item.parcel, wanted, now)),
     unchecked,
   }
 
   prove every item in fresh {
     is_drafted(item.parcel.id, proposal.drafts)
       or is_held(item.parcel.id, proposal.held)
-      or not plan.has_waited(item.parcel, prices, now)
+      or not plan.is_due(item.parcel, prices, wanted, now)
   }
 
   spec first = proposal
@@ -151,6 +166,10 @@ pub fn propose(book: Ledger, shelf: [Parcel], prices: Tariff, now: Moment) -> Pr
   }
 
   proposal
+}
+
+fn on_hold(parcel: Parcel, wanted: Requests, now: Moment) -> Paused? {
+  Paused { parcel, pause: :on_hold(try wanted.hold_on(parcel.owner, now)) }
 }
 
 // Today's limits, with the order's own prices.
@@ -182,7 +201,9 @@ spec fn is_sorted_into(loose: Loose, parcel: Parcel, book: Ledger, now: Moment) 
     or was_just_missed(parcel.id, book, now)
     or is_held(parcel.id, loose.held)
     or (any item in loose.fresh {
-      item.parcel.id == parcel.id and item.parcel.received_at == parcel.received_at
+      item.parcel.id == parcel.id
+        and item.parcel.owner == parcel.owner
+        and item.parcel.received_at == parcel.received_at
     })
     or any _, items in loose.returned {
       any item in items { item.parcel.id == parcel.id }

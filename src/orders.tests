@@ -27,7 +27,7 @@ test "however parcels are relisted, an order has one owner and island, and marks
         if listing.is_for_nevis { shelf[i].island = "Nevis" }
       }
       :cancel(i) => cancel(edit book, "P{i}")
-      :draft => for draft in propose(book, shelf.values(), prices, today()).drafts {
+      :draft => for draft in propose(book, shelf.values(), prices, Requests(), today()).drafts {
         for item in draft.plan.items {
           if item.parcel.sea_only { boxed_marked.add(item.parcel.id) }
           expect draft.plan.mode is :sea or not boxed_marked.has(item.parcel.id)
@@ -50,7 +50,8 @@ fn at_per_kg(per_kg: Price) -> Tariff {
 // Cancels the parcel's box, and returns the price of a kilogram in its replacement.
 fn regroup_at(edit book: Ledger, parcel: Parcel, per_kg: Price) -> Price {
   cancel(edit book, parcel.id)
-  [draft] = propose(book, [parcel], at_per_kg(per_kg), today()).drafts else panic("expected one")
+  [draft] = propose(book, [parcel], at_per_kg(per_kg), Requests(), today()).drafts
+    else panic("expected one")
   book.add(Box("B{book.boxes.size}", draft.order, draft.plan, draft.is_regrouped))
   draft.plan.rate.per_kg
 }

@@ -1,6 +1,7 @@
 // Decides which parcels are due, and which of them share a box.
 import json { Json }
 import ./parcel { Grams, Name, Parcel, ParcelId, Sighting }
+import ./requests { Requests, is_on_hold }
 import ./tariff { Charge, Mode, Rate, Tariff, cents_for }
 
 // A parcel, and the weight to plan with. That's the listed one, until a scale shows otherwise.
@@ -94,8 +95,15 @@ pub spec fn is_too_heavy(item: Item, prices: Tariff) -> Bool {
     and (item.parcel.sea_only or item.grams + prices.air.carton_grams > prices.air.max_grams)
 }
 
-pub spec fn has_waited(parcel: Parcel, prices: Tariff, now: Moment) -> Bool {
+pub spec fn is_due(parcel: Parcel, prices: Tariff, wanted: Requests, now: Moment) -> Bool {
   now - parcel.received_at >= 24h * Int(prices.hold_days)
+    and not is_on_hold(parcel.owner, wanted, now)
+}
+
+// Says whether a parcel is to wait no longer, and so takes the others on its route along.
+fn has_waited(parcel: Parcel, prices: Tariff, wanted: Requests, now: Moment) -> Bool {
+  wanted.hold_on(parcel.owner, now) is none
+    and now - parcel.received_at >= 24h * Int(prices.hold_days)
 }
 
 // Boxes all of the items, heaviest first, each in the first box that has room for it.
@@ -146,11 +154,11 @@ fn place(edit plans: List<Plan>, take alone: Plan) {
 }
 
 // Boxes the parcels of each route on which one has waited long enough.
-pub fn pack_due(items: [Item], prices: Tariff, now: Moment) -> Grouping {
+pub fn pack_due(items: [Item], prices: Tariff, wanted: Requests, now: Moment) -> Grouping {
   claim every item in items {
     is_planned(item, result.plans)
       or result.too_heavy.has(item)
-      or result.not_due.has(item) and not has_waited(item.parcel, prices, now)
+      or result.not_due.has(item) and not is_due(item.parcel, prices, wanted, now)
   }
 
   claim every item in result.too_heavy { is_too_heavy(item, prices) }
@@ -160,13 +168,13 @@ pub fn pack_due(items: [Item], prices: Tariff, now: Moment) -> Grouping {
     every item in plan.items { items.has(item) }
   }
 
-  overdue = items.filter(item => now - item.parcel.received_at >= 24h * Int(prices.hold_days))
+  overdue = items.filter(item => has_waited(item.parcel, prices, wanted, now))
   due_routes = Set.of(overdue.filter_map(item => route_for(item, prices)))
 
   var due = List<Item>(), not_due = List<Item>()
   for at, item in items {
     invariant every done in items[..at] {
-      due.has(done) or not_due.has(done) and not has_waited(done.parcel, prices, now)
+      due.has(done) or not_due.has(done) and not is_due(done.parcel, prices, wanted, now)
     }
 
     invariant every done in due { items.has(done) }

@@ -2,7 +2,7 @@ import ./parcel { Dimensions }
 import ./samples { prices, sample, today }
 
 fn group(parcels: [Parcel]) -> Grouping {
-  pack_due(parcels.map(parcel => Item(parcel)), prices, today())
+  pack_due(parcels.map(parcel => Item(parcel)), prices, Requests(), today())
 }
 
 fn boxes(parcels: [Parcel]) -> List<Text> {

@@ -1,7 +1,7 @@
 // The text that the commands print.
 import time { Date }
 import ./box { Box, Purchase }
-import ./orders { Held, Order, Proposal, Unchecked }
+import ./orders { Held, Order, Paused, Proposal, Unchecked }
 import ./parcel { Grams, Parcel }
 import ./plan { Plan }
 import ./repack { Findings }
@@ -29,6 +29,12 @@ pub fn why_held(held: Held) -> Text {
   }
 
   "{named(held.item.parcel)} {why}"
+}
+
+pub fn why_paused(paused: Paused) -> Text {
+  match paused.pause {
+    :on_hold(until) => "{named(paused.parcel)} is on hold until {until}"
+  }
 }
 
 pub fn why_bad(entry: BadEntry) -> Text {
@@ -62,6 +68,7 @@ pub fn preview(proposal: Proposal, bad_entries: [BadEntry]) -> Text {
   }
 
   for held in proposal.held { text.add("{why_held(held)}\n") }
+  for paused in proposal.paused { text.add("{why_paused(paused)}\n") }
   for entry in bad_entries { text.add("{why_bad(entry)}\n") }
   for unchecked in proposal.unchecked {
     Unchecked { parcel, box } = unchecked

@@ -23,6 +23,10 @@ pub fn Requests.hold(edit self, owner: Name, until: Date, now: Moment) {
   }
 }
 
+pub spec fn is_on_hold(owner: Name, wanted: Requests, now: Moment) -> Bool {
+  wanted.wishes.get(owner) is some(:hold(until)) and now < until.start_of_day()
+}
+
 // The day on which the owner's hold ends, if she's on hold now.
 pub fn Requests.hold_on(self, owner: Str, now: Moment) -> Date? {
   :hold(until) = try @wishes.get(owner)

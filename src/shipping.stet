@@ -10,10 +10,11 @@ import ./allowance { Allowance, forgets_nothing }
 import ./box { Box, BoxId, LeftUnlabeled, Stage, shows_change, usable_label }
 import ./carrier { Carrier }
 import ./ledger { Ledger, knows_listing }
-import ./orders { Held }
+import ./orders { Held, Paused }
 import ./plan { Plan }
 import ./remote { Trouble }
 import ./report
+import ./requests { Requests }
 import ./shelf { BadEntry }
 import ./store
 import ./tariff { Tariff }
@@ -196,10 +197,12 @@ pub type Session {
   prices: Tariff,
   servers: Servers,
   pub readonly book: Ledger,
+  wanted: Requests = Requests(),  // As they were at the start of the latest round.
   stuck: Map<BoxId, Trouble> = Map(),
   allowance: Allowance = Allowance(),
   shelf_trouble: Trouble? = none,
   held: List<Held> = [],
+  paused: List<Paused> = [],
   bad_entries: List<BadEntry> = [],
 }
   claim every method { forgets_nothing(@allowance, old @allowance) }
@@ -209,7 +212,7 @@ pub fn Session.new(folder: Path, prices: Tariff, servers: Servers, take book: Le
 }
 
 // Works in rounds, until there's nothing to wait for or `wait` is up. Fails only if the ledger
-// can't be saved.
+// can't be saved, or the requests can't be read.
 pub fn Session.run(edit self, wait: Duration, poll: Duration) {
   start = Clock.monotonic()
   loop {
@@ -241,6 +244,7 @@ fn Session.run_round(edit self) {
     last store.save(_, saved) returned _ and identical(saved, @book)
   }
 
+  @wanted = store.load_requests(@folder)
   @stuck.retain((_, trouble) => trouble.cause is :refused)
   @shelf_trouble = none
 
@@ -346,18 +350,18 @@ spec fn has_new_box(plan: Plan, book: Ledger, earlier: Ledger) -> Bool {
 fn Session.draft_boxes(edit self) {
   // Unless the shelf can't be read, all of it is considered.
   claim @shelf_trouble is not none or orders.propose returned _
-  claim before orders.propose(_, parcels, prices, _) {
+  claim before orders.propose(_, parcels, prices, _, _) {
     prices == old @prices and last Warehouse.shelf returned listed and listed.parcels == parcels
   }
 
   // Any mark or new address that it shows on a boxed parcel is recorded, even in a bad entry.
-  claim before orders.propose(book, _, _, _) {
+  claim before orders.propose(book, _, _, _, _) {
     last Warehouse.shelf returned listed
       and every seen in listed.sightings { knows_listing(book, seen) }
   }
 
   // Each box that's proposed is entered, and each parcel that's held is kept for the report.
-  claim every orders.propose(_, _, _, _) returned proposed {
+  claim every orders.propose(_, _, _, _, _) returned proposed {
     @held == proposed.held
       and every draft in proposed.drafts { has_new_box(draft.plan, @book, old @book) }
   }
@@ -366,7 +370,7 @@ fn Session.draft_boxes(edit self) {
   claim every Warehouse.shelf(_) returned listed { @bad_entries == listed.bad_entries }
 
   // Each new order keeps today's prices.
-  claim every orders.propose(_, _, _, _) returned proposed {
+  claim every orders.propose(_, _, _, _, _) returned proposed {
     every draft in proposed.drafts {
       draft.is_regrouped or @book.quoted.get(draft.order) == @prices.price_list()
     }
@@ -384,7 +388,7 @@ fn Session.draft_boxes(edit self) {
     @book.note_listing(seen)
   }
 
-  proposal = orders.propose(@book, listing.parcels, @prices, Clock.now())
+  proposal = orders.propose(@book, listing.parcels, @prices, @wanted, Clock.now())
   new_orders =
     proposal.drafts.filter_map(draft => if draft.is_regrouped { none } else { draft.order })
   @book.note_quotes(new_orders, @prices.price_list())
@@ -396,6 +400,7 @@ fn Session.draft_boxes(edit self) {
   }
 
   @held = proposal.held
+  @paused = proposal.paused
   @bad_entries = listing.bad_entries
 }
 
@@ -408,11 +413,13 @@ fn Session.troubles(self) -> List<Trouble> {
   troubles
 }
 
-pub fn Session.problems(self) -> List<Text> {
-  claim result.size >= @held.size + @bad_entries.size
+// What the shop is told, besides how the orders stand.
+pub fn Session.notices(self) -> List<Text> {
+  claim result.size >= @held.size + @paused.size + @bad_entries.size
 
   @troubles().map(trouble => trouble.message).sorted()
     + @held.map(held => report.why_held(held))
+    + @paused.map(paused => report.why_paused(paused))
     + @bad_entries.map(entry => report.why_bad(entry))
 }
 
