@@ -34,11 +34,12 @@ data Options {
 }
 
 type Command =
-  | plan                           // show the boxes that are due, and order nothing
-  | ship(Timing)                   // order the boxes that are due, and label those that are packed
-  | status(owner: Text?)           // show every order, or one customer's
+  | plan  // show the boxes that are due, and order nothing
+  | ship(Timing)  // order the boxes that are due, and label those that are packed
+  | status(owner: Text?)  // show every order, or one customer's
   | hold(owner: Name, date: Date)  // start no new order for a customer before a day, in UTC
-  | requests                       // show the holds
+  | rush(owner: Name)  // send the parcels that a customer has now, without waiting for more
+  | requests  // show the holds
 
 data Timing is cli.Cli {
   wait: Duration = 30m,  // how long to wait for the warehouse
@@ -163,6 +164,10 @@ fn run(options: Options) -> Exit {
     :hold(owner, date) => record(folder, (edit wanted, now) => {
       wanted.hold(owner, date, now)
       report.hold_line(owner, wanted.hold_on(owner, now))
+    })
+    :rush(owner) => record(folder, (edit wanted, now) => {
+      wanted.rush(owner, now)
+      "{owner} is rushed."
     })
     :requests => {
       print(report.requests_in_force(read_requests(folder), Clock.now()))

@@ -1425,6 +1425,7 @@ test "a blank name or a bad date records nothing" {
   arguments = each(
     "hold '' 2099-01-01",
     "hold ' ' 2099-01-01",
+    "rush ' '",
     "hold ann",
     "hold ann 2099-02-30",
     "hold ann 2099-1-1",
@@ -1528,5 +1529,42 @@ test "a run ends if the requests are damaged while it waits" {
     wait(5s)
     write_file("data/requests.json", "")
     expect process.wait_for_exit(10m) == 2 and Peers.labels.is_empty()
+  })
+}
+
+// ## Rushes
+
+test "a rush ends a hold and sends what has come, but a later parcel waits as usual" {
+  with_shop([sample("P1", 2000, days: 0), sample("P2", 2000, "bob", days: 0)], () => {
+    ask("hold ann 2099-01-01")
+    expect_report("rush ann", "ann is rushed.\n")
+    expect_report("requests", "")
+    expect notices().is_empty() and ordered() == ["P1"]
+
+    Peers.receive(Parcel { ..sample("P3", 2000), received_at: Clock.now() })
+    expect notices().is_empty() and ordered() == ["P1"]
+
+    ask("rush ann")
+    expect notices().is_empty() and ordered() == ["P1", "P3"]
+  })
+}
+
+test "a hold replaces a rush, even if its day has begun" {
+  with_shop([sample("P1", 2000, days: 1)], () => {
+    ask("rush ann")
+    ask("hold ann {each("2020-01-01", "2027-03-02")}")
+    wait(24h)
+    expect printed("plan") == "0 boxes to order, 1 parcel not due yet."
+  })
+}
+
+test "a rush doesn't send a parcel that's too heavy, or was just missed" {
+  with_shop([sample("P1", 2000), sample("P2", 80_000)], () => {
+    Peers.discover("P1", :lost)
+    _ = notices(exit_code: 1)
+    Peers.discover("P1", :found)
+    ask("rush ann")
+    expect notices(exit_code: 1) == ["P2 for ann is too heavy to ship, at 80 kg"]
+    expect Peers.jobs.size == 1
   })
 }

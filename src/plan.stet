@@ -97,13 +97,14 @@ pub spec fn is_too_heavy(item: Item, prices: Tariff) -> Bool {
 
 pub spec fn is_due(parcel: Parcel, prices: Tariff, wanted: Requests, now: Moment) -> Bool {
   now - parcel.received_at >= 24h * Int(prices.hold_days)
-    and not is_on_hold(parcel.owner, wanted, now)
+      and not is_on_hold(parcel.owner, wanted, now)
+    or wanted.wishes.get(parcel.owner) is some(:rush(asked_at)) and parcel.received_at <= asked_at
 }
 
 // Says whether a parcel is to wait no longer, and so takes the others on its route along.
 fn has_waited(parcel: Parcel, prices: Tariff, wanted: Requests, now: Moment) -> Bool {
-  wanted.hold_on(parcel.owner, now) is none
-    and now - parcel.received_at >= 24h * Int(prices.hold_days)
+  if wanted.hold_on(parcel.owner, now) is not none { return false }
+  wanted.is_rushed(parcel) or now - parcel.received_at >= 24h * Int(prices.hold_days)
 }
 
 // Boxes all of the items, heaviest first, each in the first box that has room for it.

@@ -34,6 +34,15 @@ test "nothing is due early, from the future or from an empty shelf" {
   expect boxes([]).is_empty()
 }
 
+test "a rush covers a parcel that came at that very moment, which takes later ones along" {
+  var wanted = Requests()
+  wanted.rush("ann", today())
+  (at_once, after) =
+    (sample("a", 1000, days: 0), Parcel { ..sample("b", 1000), received_at: today() + 1us })
+  expect pack_due([Item(after)], prices, wanted, today() + 1h).plans.is_empty()
+  expect pack_due([Item(at_once), Item(after)], prices, wanted, today() + 1h).not_due.is_empty()
+}
+
 test "a box is filled to its limit, with the carton's weight" {
   expect boxes([sample("a", 9_500), sample("b", 20_000)]) == ["ann air b+a"]
   expect boxes([sample("a", 9_501), sample("b", 20_000)]) == ["ann air b", "ann air a"]

@@ -2,10 +2,10 @@
 // is shipping.
 import json { Json }
 import time { Date }
-import ./parcel { Name }
+import ./parcel { Name, Parcel }
 
 // When a customer wants her next orders. She has one wish at most.
-pub type Wish = hold(until: Date)
+pub type Wish = hold(until: Date) | rush(asked_at: Moment)
 
 // No field has a default, so a file that has lost one isn't taken to have no requests.
 pub type Requests { pub readonly wishes: Map<Name, Wish> }
@@ -23,12 +23,18 @@ pub fn Requests.hold(edit self, owner: Name, until: Date, now: Moment) {
   }
 }
 
+pub fn Requests.rush(edit self, owner: Name, now: Moment) { @wishes[owner] = :rush(now) }
+
 pub spec fn is_on_hold(owner: Name, wanted: Requests, now: Moment) -> Bool {
   wanted.wishes.get(owner) is some(:hold(until)) and now < until.start_of_day()
 }
 
 // The day on which the owner's hold ends, if she's on hold now.
 pub fn Requests.hold_on(self, owner: Str, now: Moment) -> Date? {
-  :hold(until) = try @wishes.get(owner)
+  some(:hold(until)) = @wishes.get(owner) else return none
   if now < until.start_of_day() { until } else { none }
+}
+
+pub fn Requests.is_rushed(self, parcel: Parcel) -> Bool {
+  @wishes.get(parcel.owner) is some(:rush(asked_at)) and parcel.received_at <= asked_at
 }
