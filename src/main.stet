@@ -10,9 +10,9 @@ import web
 import ./carrier
 import ./ledger { Ledger }
 import ./orders { Order }
-import ./parcel { Name }
+import ./parcel { Name, ParcelId }
 import ./report
-import ./requests { Requests }
+import ./requests { NotStopped, Requests }
 import ./shipping
 import ./store
 import ./tariff { Tariff }
@@ -39,7 +39,9 @@ type Command =
   | status(owner: Text?)  // show every order, or one customer's
   | hold(owner: Name, date: Date)  // start no new order for a customer before a day, in UTC
   | rush(owner: Name)  // send the parcels that a customer has now, without waiting for more
-  | requests  // show the holds
+  | stop(parcel: ParcelId)  // keep a parcel out of every box
+  | resume(parcel: ParcelId)  // let a stopped parcel go again
+  | requests  // show the holds and the stops
 
 data Timing is cli.Cli {
   wait: Duration = 30m,  // how long to wait for the warehouse
@@ -139,10 +141,14 @@ fn ship(folder: Path, prices: Tariff, timing: Timing) -> Exit {
 }
 
 // Saves a request, and only then prints the line that confirms it.
-fn record(folder: Path, change: readonly fn(edit Requests, Moment) -> Text) -> Exit {
+fn record(
+  folder: Path,
+  change: readonly fn(edit Requests, Moment) -> Text fails NotStopped,
+) -> Exit {
   _ = read_requests(folder)  // Running it again wouldn't mend a folder or file that can't be read.
   confirmation = store.change_requests(folder, change) catch e {
     fail match e {
+      NotStopped { parcel } => Abort { exit: :needs_person, message: "{parcel} isn't stopped" }
       error.Error(damage) => cannot_start("{damage}")
       io.Error(failure) => Abort { exit: :unfinished, message: "can't save the request: {failure}" }
     }
@@ -168,6 +174,14 @@ fn run(options: Options) -> Exit {
     :rush(owner) => record(folder, (edit wanted, now) => {
       wanted.rush(owner, now)
       "{owner} is rushed."
+    })
+    :stop(parcel) => record(folder, (edit wanted, _) => {
+      wanted.stop(parcel)
+      report.stop_line(parcel)
+    })
+    :resume(parcel) => record(folder, (edit wanted, _) => {
+      wanted.resume(parcel)
+      "{parcel} is resumed."
     })
     :requests => {
       print(report.requests_in_force(read_requests(folder), Clock.now()))

@@ -1421,11 +1421,29 @@ test "a hold for a day that has begun just ends the earlier one" {
   })
 }
 
+test "a stop can be repeated, is listed after the holds, and can be resumed once" {
+  with_desk(() => {
+    for id in ["P2", "P10", "P2"] { expect_report("stop {id}", "{id} is stopped.\n") }
+    _ = printed("hold zoe 2099-01-01")
+    expect_report("requests", "zoe is on hold until 2099-01-01.\nP10 is stopped.\nP2 is stopped.\n")
+
+    expect_report("resume P2", "P2 is resumed.\n")
+    for id in ["P2", "p10"] {
+      expect run_command("resume {id}")
+        == CommandResult { exit_code: 1, stderr: "consolidate: {id} isn't stopped\n" }
+    }
+
+    expect_report("requests", "zoe is on hold until 2099-01-01.\nP10 is stopped.\n")
+  })
+}
+
 test "a blank name or a bad date records nothing" {
   arguments = each(
     "hold '' 2099-01-01",
     "hold ' ' 2099-01-01",
     "rush ' '",
+    "stop ''",
+    "resume ' '",
     "hold ann",
     "hold ann 2099-02-30",
     "hold ann 2099-1-1",
@@ -1450,14 +1468,21 @@ test "damaged requests are left alone" {
 test "a request that's confirmed survives a kill, a power cut or a failing disk" {
   with_desk(() => {
     if each(true, false) { _ = printed("hold bob 2099-01-01") }
-    check_all_or_nothing("hold ann 2099-01-01", reads: ["requests"])
+    check_all_or_nothing(each("hold ann 2099-01-01", "stop P1"), reads: ["requests"])
   })
 }
 
 test "two requests at once are both kept" {
-  with_desk(() => check_concurrent("hold ann 2099-01-01", "hold bob 2099-01-01", reads: [
-    "requests",
-  ]))
+  (first, second) = each(
+    ("hold ann 2099-01-01", "hold bob 2099-01-01"),
+    ("stop P2", "rush cy"),
+    ("resume P1", "stop P2"),
+    ("resume P1", "resume P1"),
+  )
+  with_desk(() => {
+    for earlier in ["stop P1", "hold cy 2099-01-01"] { _ = printed(earlier) }
+    check_concurrent(first, second, reads: ["requests"])
+  })
 }
 
 // ## Holds
@@ -1566,5 +1591,55 @@ test "a rush doesn't send a parcel that's too heavy, or was just missed" {
     ask("rush ann")
     expect notices(exit_code: 1) == ["P2 for ann is too heavy to ship, at 80 kg"]
     expect Peers.jobs.size == 1
+  })
+}
+
+// ## Stopping a parcel on the shelf
+
+test "a hold, a rush and a stop each affect just their own parcels" {
+  shelf = [
+    sample("P1", 2000),
+    sample("P2", 2000, days: 1),
+    sample("P3", 2000, "bob", days: 1),
+    sample("P4", 2000, "cy"),
+    sample("P5", 2000, "cy", days: 1),
+  ]
+  paused: List<Text> = [
+    "P1 for ann is on hold until 2099-01-01",
+    "P2 for ann is on hold until 2099-01-01",
+    "P4 for cy is stopped",
+  ]
+  with_shop(shelf, () => {
+    for request in ["hold ann 2099-01-01", "rush bob", "stop P4"] { ask(request) }
+    expect printed("plan") == """
+      For bob, to Grenada by air: P3 (about $21.50 for 3 kg)
+      {paused.join("\n")}
+      1 box to order, 1 parcel not due yet.
+      """
+    expect notices() == paused and ordered() == ["P3"] and labels_sold_to("bob") == 1
+
+    Peers.receive(Parcel { ..sample("P6", 2000, "bob"), received_at: Clock.now() })
+    ask("rush ann")
+    expect printed("ship").contains("Order 2 for ann, to Grenada: $30.50, as quoted")
+    expect ordered() == ["P1+P2", "P3"] and shipped() == ["air P1+P2", "air P3"]
+    expect_report("requests", "P4 is stopped.\n")
+  })
+}
+
+test "a stopped parcel is only reported as stopped, even if it's too heavy, on hold or rushed" {
+  with_shop([sample("P1", each(2000, 80_000), days: each(1, 8))], () => {
+    ask("stop P1")
+    ask(each("hold ann 2099-01-01", "rush ann"))
+    expect printed("plan") == "P1 for ann is stopped\n0 boxes to order, 0 parcels not due yet."
+    expect notices() == ["P1 for ann is stopped"] and ordered().is_empty()
+  })
+}
+
+test "the others go without a stopped parcel, which follows once it's resumed" {
+  with_shop([sample("P1", 2000), sample("P2", 2000)], () => {
+    ask("stop P2")
+    expect notices() == ["P2 for ann is stopped"] and shipped() == ["air P1"]
+    ask("resume P2")
+    expect notices().is_empty() and shipped() == ["air P1", "air P2"]
   })
 }

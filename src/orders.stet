@@ -25,7 +25,7 @@ pub data Unchecked { parcel: Parcel, box: BoxId }
 
 // A parcel that stays on the shelf at its owner's word. Nobody has to look into it.
 pub data Paused { parcel: Parcel, pause: Pause }
-pub type Pause = on_hold(until: Date)
+pub type Pause = on_hold(until: Date) | stopped
 
 pub data Proposal {
   drafts: List<Draft>,
@@ -112,6 +112,7 @@ pub fn propose(
       or is_held(parcel.id, result.held)
       or is_in_open_box(parcel.id, book)
       or was_just_missed(parcel.id, book, now)
+      or wanted.stops.has(parcel.id)
       or not plan.is_due(parcel, prices, wanted, now)
   }
 
@@ -132,14 +133,15 @@ pub fn propose(
   // A new order never takes an earlier one's number, and so its prices.
   claim every draft in result.drafts { draft.is_regrouped == (draft.order <= book.last_order()) }
 
-  Loose { fresh, returned, too_soon, held, unchecked } = sort_shelf(book, shelf, now)
+  Loose { fresh, returned, too_soon, held, stopped, unchecked } =
+    sort_shelf(book, shelf, wanted, now)
   grouping = plan.pack_due(fresh, prices, wanted, now)
   waiting = grouping.not_due + too_soon
   var proposal = Proposal {
     drafts: number_orders(grouping.plans, after: book.last_order()),
     not_due: waiting.filter(item => wanted.hold_on(item.parcel.owner, now) is none),
     held: held + hold_heavy(grouping.too_heavy),
-    paused: waiting.filter_map(item => on_hold(item.parcel, wanted, now)),
+    paused: waiting.filter_map(item => on_hold(item.parcel, wanted, now)) + stopped,
     unchecked,
   }
 
@@ -193,11 +195,13 @@ data Loose {
   returned: Map<OrderNumber, List<Item>> = Map(),
   too_soon: List<Item> = [],
   held: List<Held> = [],
+  stopped: List<Paused> = [],
   unchecked: List<Unchecked> = [],
 }
 
 spec fn is_sorted_into(loose: Loose, parcel: Parcel, book: Ledger, now: Moment) -> Bool {
   is_in_open_box(parcel.id, book)
+    or loose.stopped.has(Paused { parcel, pause: :stopped })
     or was_just_missed(parcel.id, book, now)
     or is_held(parcel.id, loose.held)
     or (any item in loose.fresh {
@@ -210,7 +214,7 @@ spec fn is_sorted_into(loose: Loose, parcel: Parcel, book: Ledger, now: Moment) 
     }
 }
 
-fn sort_shelf(book: Ledger, shelf: [Parcel], now: Moment) -> Loose {
+fn sort_shelf(book: Ledger, shelf: [Parcel], wanted: Requests, now: Moment) -> Loose {
   claim every parcel in shelf { is_sorted_into(result, parcel, book, now) }
   claim every prices: Tariff {
     every held in result.held { is_fair(held, book, prices) }
@@ -231,6 +235,13 @@ fn sort_shelf(book: Ledger, shelf: [Parcel], now: Moment) -> Loose {
   var loose = Loose {}
   for at, listed in shelf {
     invariant every done in shelf[..at] { is_sorted_into(loose, done, book, now) }
+
+    if wanted.stops.has(listed.id) {
+      loose.stopped.push(Paused { parcel: listed, pause: :stopped })
+
+      // If the ledger has it in a box, the shop has to hear of that too.
+      if not book.is_boxed(listed.id) { continue }
+    }
 
     parcel = book.with_mark(listed)
     box = book.box_of(parcel.id) else {

@@ -34,6 +34,7 @@ pub fn why_held(held: Held) -> Text {
 pub fn why_paused(paused: Paused) -> Text {
   match paused.pause {
     :on_hold(until) => "{named(paused.parcel)} is on hold until {until}"
+    :stopped => "{named(paused.parcel)} is stopped"
   }
 }
 
@@ -49,11 +50,15 @@ pub fn hold_line(owner: Str, until: Date?) -> Text {
   if until is some(day) { "{owner} is on hold until {day}." } else { "{owner} isn't on hold." }
 }
 
+pub fn stop_line(parcel: Str) -> Text { "{parcel} is stopped." }
+
 pub fn requests_in_force(wanted: Requests, now: Moment) -> Text {
   var text = ""
   for owner in wanted.wishes.keys().sorted() {
     if wanted.hold_on(owner, now) is some(until) { text.add("{hold_line(owner, until)}\n") }
   }
+
+  for parcel in wanted.stops.keys().sorted() { text.add("{stop_line(parcel)}\n") }
 
   text
 }

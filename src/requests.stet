@@ -2,17 +2,17 @@
 // is shipping.
 import json { Json }
 import time { Date }
-import ./parcel { Name, Parcel }
+import ./parcel { Name, Parcel, ParcelId }
 
 // When a customer wants her next orders. She has one wish at most.
 pub type Wish = hold(until: Date) | rush(asked_at: Moment)
 
 // No field has a default, so a file that has lost one isn't taken to have no requests.
-pub type Requests { pub readonly wishes: Map<Name, Wish> }
+pub type Requests { pub readonly wishes: Map<Name, Wish>, pub readonly stops: Set<ParcelId> }
 
 pub Requests is Json { is_saved = true }
 
-pub fn Requests.new() -> Requests { Requests { wishes: Map() } }
+pub fn Requests.new() -> Requests { Requests { wishes: Map(), stops: Set() } }
 
 // Replaces the owner's wish. A day that has already begun leaves her with none.
 pub fn Requests.hold(edit self, owner: Name, until: Date, now: Moment) {
@@ -24,6 +24,15 @@ pub fn Requests.hold(edit self, owner: Name, until: Date, now: Moment) {
 }
 
 pub fn Requests.rush(edit self, owner: Name, now: Moment) { @wishes[owner] = :rush(now) }
+
+pub fn Requests.stop(edit self, parcel: ParcelId) { @stops.add(parcel) }
+
+pub data NotStopped { parcel: ParcelId }
+
+pub fn Requests.resume(edit self, parcel: ParcelId) {
+  if not @stops.has(parcel) { fail NotStopped { parcel } }
+  @stops.swap_remove(parcel)
+}
 
 pub spec fn is_on_hold(owner: Name, wanted: Requests, now: Moment) -> Bool {
   wanted.wishes.get(owner) is some(:hold(until)) and now < until.start_of_day()
