@@ -35,6 +35,7 @@ pub type Box {
   pub readonly voided: List<Text> = [],           // The references of its earlier labels.
   pub readonly marked: List<ParcelId> = [],       // The parcels in it that were ever seen marked.
   pub readonly readdressed: List<ParcelId> = [],  // Those seen with another owner or island.
+  pub readonly stopped: List<ParcelId> = [],      // Those that a stop has taken out of its order.
 }
   claim if @stage.label() is some(label) { label.packed.follows(@plan) }
 
@@ -49,6 +50,9 @@ pub type Box {
 
   // Nor has it any label to leave with once one of its parcels has been seen with another address.
   claim if @stage is :buying(_) | :attaching(_, _) | :ready(_, _) { @readdressed.is_empty() }
+
+  // Or once one of them has been stopped.
+  claim if @stage is :buying(_) | :attaching(_, _) | :ready(_, _) { @stopped.is_empty() }
 
   claim every method { @is_later_form_of(old self) }
   claim every method {
@@ -89,12 +93,14 @@ fn Box.labels_given_up(self) -> Int {
 }
 
 // Says whether a box could have got here from there. It never takes back a label that it gave up,
-// unless it turns out to have left with it, and never forgets that a parcel was readdressed.
+// unless it turns out to have left with it, and never forgets that a parcel was readdressed or
+// stopped.
 pub fn Box.is_later_form_of(self, earlier: Box) -> Bool {
   @id == earlier.id
     and @order == earlier.order
     and @plan == earlier.plan
     and @readdressed.size >= earlier.readdressed.size
+    and @stopped.size >= earlier.stopped.size
     and if earlier.is_closed() {
       @stage == earlier.stage
     } else {
@@ -129,7 +135,9 @@ fn Box.grounded(self) -> List<ParcelId> {
   if @plan.mode is :air { @plan.parcel_ids().filter(id => @marked.has(id)) } else { [] }
 }
 
-fn Box.may_go_as_planned(self) -> Bool { @grounded().is_empty() and @readdressed.is_empty() }
+fn Box.may_go_as_planned(self) -> Bool {
+  @grounded().is_empty() and @readdressed.is_empty() and @stopped.is_empty()
+}
 
 // Remembers that a parcel is marked for sea freight, and gives up any label that would fly it.
 pub fn Box.note_mark(edit self, parcel: ParcelId) {
@@ -147,6 +155,14 @@ pub fn Box.note_address(edit self, parcel: Sighting) {
   if @plan.has_address_of(parcel) { return }
   @stage = @stage.given_up()
   @readdressed.push_unique(parcel.id)
+}
+
+// Gives up on the box for good. One that's been unpacked only notes that the parcel has left its
+// order, since the stop isn't why it was unpacked.
+pub fn Box.note_stop(edit self, parcel: ParcelId) {
+  @stage = @stage.given_up()
+  @stopped.push_unique(parcel)
+  if edit @stage is :unpacking(findings) { findings.stopped.push_unique(parcel) }
 }
 
 // If a label may be on its box, the warehouse first has to say whether the box is still there.
@@ -241,7 +257,8 @@ pub fn Box.hear(edit self, repack: Repack, now: Moment) {
       and repack is :packed(packed)
       and packed.follows(@plan)
       and @grounded().is_empty()
-      and @readdressed.is_empty() {
+      and @readdressed.is_empty()
+      and @stopped.is_empty() {
     succeeds and @stage is :buying(label) and label.packed == packed
   }
 
@@ -274,9 +291,11 @@ pub fn Box.hear(edit self, repack: Repack, now: Moment) {
       ..packed.findings(@plan, now),
       grounded: @grounded(),
       readdressed: @readdressed,
+      stopped: @stopped,
     })
-    (:packing, :short(short)) => :unpacking(Findings { at: now, missing: short.missing })
-    (:packing, :canceled) => :unpacking(Findings { at: now })
+    (:packing, :short(short)) =>
+      :unpacking(Findings { at: now, missing: short.missing, stopped: @stopped })
+    (:packing, :canceled) => :unpacking(Findings { at: now, stopped: @stopped })
     else => return
   }
 }

@@ -191,6 +191,15 @@ pub fn Ledger.note_listing(edit self, parcel: Sighting) {
   if edit @boxes.get(id) is some(box) and not box.is_closed() { box.note_address(parcel) }
 }
 
+// Tells the parcel's box that it has been stopped. Returns the box's id, if that's news to it.
+pub fn Ledger.note_stop(edit self, parcel: ParcelId) -> BoxId? {
+  id = try @latest_box.get(parcel)
+  edit box = try @boxes.get(id)
+  if box.stopped.has(parcel) { return none }
+  box.note_stop(parcel)
+  id
+}
+
 // The parcel as it's listed, along with any mark that the shelf has forgotten.
 pub fn Ledger.with_mark(self, parcel: Parcel) -> Parcel {
   Parcel { ..parcel, sea_only: parcel.sea_only or @marked.has(parcel.id) }

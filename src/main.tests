@@ -273,7 +273,8 @@ test "a box that's said to have left without a label needs a person" {
 fn printed(arguments: Str, exit_code: Int = 0) -> Text {
   run = run_command(arguments)
   expect run.exit_code == exit_code
-  ids = Set.of(run.stdout.words().filter(word => word.starts_with("B-")).map(word => copy word))
+  words = run.stdout.words().filter(word => word.starts_with("B-") and word.count("-") == 1)
+  ids = Set.of(words.map(word => copy word))
   var text = copy run.stdout
   for i, id in ids.keys() { text = text.replace(id, "B{i + 1}") }
   text.trim_end()
@@ -1596,6 +1597,17 @@ test "a rush doesn't send a parcel that's too heavy, or was just missed" {
 
 // ## Stopping a parcel on the shelf
 
+// These tell the fakes too, which then check every order and label against the stop.
+fn stop(id: Str) {
+  ask("stop {id}")
+  Peers.note_stop(id, read_file("data/ledger.json") else "")
+}
+
+fn resume(id: Str) {
+  Peers.note_resumed(id)
+  ask("resume {id}")
+}
+
 test "a hold, a rush and a stop each affect just their own parcels" {
   shelf = [
     sample("P1", 2000),
@@ -1637,9 +1649,152 @@ test "a stopped parcel is only reported as stopped, even if it's too heavy, on h
 
 test "the others go without a stopped parcel, which follows once it's resumed" {
   with_shop([sample("P1", 2000), sample("P2", 2000)], () => {
-    ask("stop P2")
+    stop("P2")
     expect notices() == ["P2 for ann is stopped"] and shipped() == ["air P1"]
-    ask("resume P2")
+    resume("P2")
     expect notices().is_empty() and shipped() == ["air P1", "air P2"]
+  })
+}
+
+// ## Stopping a parcel that's in a box
+
+fn double_air_price() {
+  set_tariff(Tariff { ..prices, air: Rate { ..prices.air, per_kg: 9.00 } })
+}
+
+test "a stop voids its box's label, the others keep their prices, and it leaves their order" {
+  with_shop([sample("P1", 2000), sample("P2", 2000), sample("P3", 2000)], () => {
+    _ = printed("ship")
+    double_air_price()
+    ask("hold ann 2099-01-01")
+    stop("P2")
+    expect printed("ship") == """
+      Order 1 for ann, to Grenada: $30.50, revised from $39.50
+        B1 by air: P1, P2, P3
+          no charge; unpacked, because P2 was stopped
+          voided the label with reference B1-1
+        B2 by air: P1, P3
+          $30.50 for 5 kg; ready to leave with label T/B2-1 (cost $14.40)
+        In no box, and not charged for: P2
+      """
+
+    resume("P2")
+    expect printed("plan").starts_with("P2 for ann is on hold until 2099-01-01\n")
+    ask("hold ann 2020-01-01")
+    expect printed("ship").contains("Order 2 for ann, to Grenada: $35.00, as quoted")
+    expect shipped() == ["air P1+P3", "air P2"]
+  })
+}
+
+test "a waiting run heeds stops that are all made at once, and doesn't hold them up" {
+  with_shop([sample("P1", 2000)], () => {
+    process = start_command("ship --poll 5s")
+    wait(1s)
+    stops = tasks.map_index(21, i => run_command(if i == 0 { "stop P1" } else { "stop Q{i}" }))
+    expect stops.all(run => run.exit_code == 0) and process.exit_code() is none
+
+    expect process.wait_for_exit(10m) == 0 and Peers.labels.is_empty()
+    expect process.stdout().contains("$0.00, revised from $21.50")
+    expect process.stdout().contains("unpacked, because P1 was stopped")
+    expect printed("requests").lines().size == 21
+  })
+}
+
+test "whichever call a box is waiting for, a stop keeps its parcel back and the other goes" {
+  set_time_limit(120s)
+  run_as_written()  // The other tests try each of these calls on damaged replies.
+  (call, status) = (each(Call.order, Call.check, Call.buy, Call.attach), each(400, 503))
+  with_shop([sample("P1", 2000), sample("P2", 1000)], () => {
+    Peers.put_off_calls((call, status))
+    expect run_command("ship --poll 1m --wait 2m").exit_code == if status == 400 { 1 } else { 3 }
+
+    Peers.put_off_calls(none)
+    stop("P1")
+    expect notices() == ["P1 for ann is stopped"] and shipped() == ["air P2"]
+    expect printed("status").contains("unpacked, because P1 was stopped")
+    expect Peers.valid_labels().size == 1 and billed_to("ann") == 1700
+  })
+}
+
+test "a run heeds a stop in a box that it had left for the next run" {
+  with_shop([Parcel { ..sample("P1", 2000), island: "Atlantis" }], () => {
+    expect run_command("ship").exit_code == 1
+    Peers.receive(sample("P2", 2000))
+    process = start_command("ship")
+    wait(5s)
+    stop("P1")
+    expect process.wait_for_exit(10m) == 0 and shipped() == ["air P2"]
+    expect process.stderr() == "consolidate: P1 for ann is stopped\n"
+  })
+}
+
+test "a stop is given as a reason along with whatever else is wrong with the box" {
+  (surprise, reasons) = each(
+    (Surprise.lost, "P2 was missing and P1 was stopped"),
+    (Surprise.box_canceled, "P1 was stopped"),
+  )
+  was_heard_first = each(true, false)
+  with_labeled_box(() => {
+    Peers.discover("P2", surprise)
+    if was_heard_first {
+      Peers.put_off_calls((:unpack, 400))
+      _ = printed("ship", exit_code: 1)
+      Peers.put_off_calls(none)
+    }
+
+    stop("P1")
+    expect printed("ship").contains("; unpacked, because {reasons}\n")
+  })
+}
+
+test "a stop that no round saw changes nothing" {
+  with_labeled_box(() => {
+    before = printed("status")
+    stop("P1")
+    _ = printed("plan")
+    resume("P1")
+    expect printed("ship") == before and Peers.voided.is_empty() and shipped() == ["air P1+P2"]
+  })
+}
+
+test "a stop that a round saw takes its parcel out of the order, even if it's resumed at once" {
+  with_shop([sample("P1", 2000), sample("P2", 2000, days: 1)], () => {
+    _ = printed("ship --wait 0s", exit_code: 3)
+    stop("P2")
+    _ = printed("ship --wait 0s", exit_code: 3)
+    resume("P2")
+    expect printed("ship").ends_with("In no box, and not charged for: P2")
+    expect printed("plan") == "0 boxes to order, 1 parcel not due yet." and shipped() == ["air P1"]
+  })
+}
+
+test "a parcel that's stopped between two boxes leaves its order too" {
+  with_labeled_box(() => {
+    Peers.discover("P1", :box_canceled)
+    set_peer_behavior("warehouse", Behavior { path: "/parcels", response: :status(500) })
+    _ = printed("ship --wait 0s", exit_code: 3)
+
+    set_peer("warehouse", :ok)
+    stop("P1")
+    expect printed("ship").contains("unpacked, because the warehouse canceled it")
+    resume("P1")
+    double_air_price()
+    expect headings(printed("ship")) == [
+      "Order 1 for ann, to Grenada: $17.00, revised from $26.00",
+      "Order 2 for ann, to Grenada: $35.00, as quoted",
+    ]
+  })
+}
+
+test "plan says that a parcel is stopped, even if it's still on record in a box" {
+  with_shop([sample("P1", 2000)], () => {
+    _ = printed("ship")
+    Peers.discover("P1", :box_canceled)
+    stop("P1")
+    expect printed("plan") == """
+      P1 for ann is stopped
+      P1 for ann is on the shelf, but is on record in box B1 until ship checks it
+      0 boxes to order, 0 parcels not due yet.
+      """
   })
 }

@@ -252,6 +252,7 @@ fn sort_shelf(book: Ledger, shelf: [Parcel], wanted: Requests, now: Moment) -> L
     match box.stage {
       :ordering => {}  // A boxed parcel is still listed until the warehouse has its order.
       :unpacked(findings) => match regroup.fate(parcel, box.plan, findings, now) {
+        :same_order(item) if box.stopped.has(parcel.id) => loose.fresh.push(item)
         :same_order(item) => loose.returned.get_or_insert(box.order, []).push(item)
         :new_order(item) => loose.fresh.push(item)
         :too_soon(item) => loose.too_soon.push(item)

@@ -58,6 +58,7 @@ pub data Findings is Json {
   strays: List<ParcelId> = [],       // These are in the box, but not in its plan.
   grounded: List<ParcelId> = [],     // These were to fly, but have been marked for sea freight.
   readdressed: List<ParcelId> = [],  // These have been listed with another owner or island.
+  stopped: List<ParcelId> = [],
   overweight: Grams? = none,
 }
 

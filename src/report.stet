@@ -135,6 +135,7 @@ fn reasons(findings: Findings) -> Text {
     + findings.strays.map(id => "{id} didn't belong in it")
     + findings.grounded.map(id => "{id} was marked for sea freight")
     + findings.readdressed.map(id => "{id} was readdressed")
+    + findings.stopped.map(id => "{id} was stopped")
   if findings.overweight is some(grams) { found.push("it was overweight at {kilograms(grams)}") }
   if found.is_empty() { "the warehouse canceled it" } else { found.join(" and ") }
 }

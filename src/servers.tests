@@ -42,6 +42,8 @@ pub shared type Servers {
   pub hides_sales: Bool = false,  // The carrier sells each label, but answers with an error.
   pub answer_for_every_box: Text? = none,
   pub reported_marks: Set<Text> = Set(),  // The parcels that a box has been said to hold marked.
+  pub stopped: Map<Text, Text> = Map(),   // Each stopped parcel, and the ledger as it was then.
+  pub ever_stopped: Set<Text> = Set(),
 }
 
 // A run that will get no reply about its boxes uses this token, since the fake can't otherwise
@@ -122,6 +124,8 @@ fn Servers.is_boxed(self, parcel: Str) -> Bool {
   @jobs.any((_, job) => job.state is not :canceled and job.ordered.has(parcel))
 }
 
+fn Servers.holds_stopped(self, box: Str) -> Bool { @jobs[box].ordered.any(id => @stopped.has(id)) }
+
 fn Servers.list_shelf(self) -> FakeResponse {
   shelf = @parcels.values().filter(parcel => not @is_boxed(parcel.id) or @relisted.has(parcel.id))
   entries = shelf.map(parcel => listing(parcel, @flaws.get(parcel.id)))
@@ -180,6 +184,9 @@ fn Servers.take_order(edit self, box: Str, request: PeerRequest) -> FakeResponse
   expect parcels.all(id => not @is_boxed(id))
   owners = parcels.filter(id => not @readdressed.has(id)).map(id => @parcels[id].owner)
   expect Set.of(owners).size <= 1
+
+  // A stopped parcel goes in no box that wasn't on record before the stop.
+  expect @stopped.all((id, ledger) => not parcels.has(id) or ledger.contains(box))
   @jobs[box] = Job { ordered: parcels, packed_at: request.at + 1m }
   FakeResponse { status: 201 }
 }
@@ -221,6 +228,7 @@ fn Servers.describe(edit self, job: Job, request: PeerRequest) -> Text {
 }
 
 fn Servers.attach(edit self, box: Str, request: PeerRequest) -> FakeResponse {
+  expect not @holds_stopped(box)
   edit job = @jobs[box]
   if job.state is not :open or job.revision != request.int_at("revision") {
     return FakeResponse { status: 409 }
@@ -236,6 +244,7 @@ fn Servers.attach(edit self, box: Str, request: PeerRequest) -> FakeResponse {
 
 fn Servers.sell(edit self, reference: Str, request: PeerRequest) -> FakeResponse {
   label = json.try_decode<Sold>(request.body) else panic("a bad label order")
+  expect not @holds_stopped(label.box)
   if @voided.has(reference) { return FakeResponse { status: 409 } }
   if label.island == "Atlantis" { return FakeResponse { status: 422 } }
   if @labels.get(reference) is some(earlier) {
@@ -258,8 +267,12 @@ fn Servers.sell(edit self, reference: Str, request: PeerRequest) -> FakeResponse
 }
 
 fn Servers.void(edit self, reference: Str) -> FakeResponse {
-  // No box is left to depart with a void label.
-  expect not @jobs.any((_, job) => job.tracking == "T/{reference}")
+  // No box is left to depart with a void label. Only a stop voids one that's still on its box.
+  for _, job in @jobs {
+    if job.tracking != "T/{reference}" { continue }
+    expect job.state is :open and job.ordered.any(id => @ever_stopped.has(id))
+  }
+
   @voided.add(reference)
   FakeResponse { status: 204 }
 }
@@ -315,6 +328,13 @@ pub fn Servers.readdress(edit self, id: Str, owner: Str, island: Str) {
   @parcels[id] = Parcel { ..@parcels[id], owner, island }
   @readdressed.add(id)
 }
+
+pub fn Servers.note_stop(edit self, id: Str, ledger: Str) {
+  if not @stopped.has(id) { @stopped[id] = ledger }
+  @ever_stopped.add(id)
+}
+
+pub fn Servers.note_resumed(edit self, id: Str) { _ = @stopped.swap_remove(id) }
 
 pub fn Servers.list_again(edit self, id: Str) { @relisted.add(id) }
 

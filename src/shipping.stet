@@ -244,7 +244,7 @@ fn Session.run_round(edit self) {
     last store.save(_, saved) returned _ and identical(saved, @book)
   }
 
-  @wanted = store.load_requests(@folder)
+  @heed_requests()
   @stuck.retain((_, trouble) => trouble.cause is :refused)
   @shelf_trouble = none
 
@@ -259,6 +259,14 @@ fn Session.run_round(edit self) {
   @perform(:buy)
   @perform(:attach)
   store.save(@folder, @book)
+}
+
+fn Session.heed_requests(edit self) {
+  @wanted = store.load_requests(@folder)
+  for parcel in @wanted.stops {
+    // A box that was left for the next run needs other calls now, which may not be refused.
+    if @book.note_stop(parcel) is some(id) { @stuck.swap_remove(id) }
+  }
 }
 
 // Says whether another round could get further.
