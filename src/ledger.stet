@@ -110,6 +110,12 @@ pub fn Ledger.is_boxed(self, parcel: Str) -> Bool {
   @box_of(parcel) is some(box) and not box.is_unpacked()
 }
 
+// The box that the parcel has left in, if it has.
+pub fn Ledger.left_in(self, parcel: Str) -> BoxId? {
+  box = try @box_of(parcel)
+  if box.stage is :departed(_, _) { box.id } else { none }
+}
+
 pub fn Ledger.add(edit self, take box: Box) {
   proved require is_priced_as_quoted(box.plan, @quoted.get(box.order))
   claim not (old @boxes).has((old box).id)

@@ -158,6 +158,17 @@ fn record(
   :done
 }
 
+fn stop_parcel(folder: Path, parcel: ParcelId) -> Exit {
+  if read_ledger(folder).left_in(parcel) is some(box) {
+    fail Abort { exit: :needs_person, message: "{parcel} left in box {box}" }
+  }
+
+  record(folder, (edit wanted, _) => {
+    wanted.stop(parcel)
+    report.stop_line(parcel)
+  })
+}
+
 fn run(options: Options) -> Exit {
   folder: Path = options.data?.path() else "data"
   match options.command {
@@ -175,10 +186,7 @@ fn run(options: Options) -> Exit {
       wanted.rush(owner, now)
       "{owner} is rushed."
     })
-    :stop(parcel) => record(folder, (edit wanted, _) => {
-      wanted.stop(parcel)
-      report.stop_line(parcel)
-    })
+    :stop(parcel) => stop_parcel(folder, parcel)
     :resume(parcel) => record(folder, (edit wanted, _) => {
       wanted.resume(parcel)
       "{parcel} is resumed."
@@ -192,8 +200,8 @@ fn run(options: Options) -> Exit {
 
 fn main() -> u8 {
   options = cli.read<Options>("consolidate") catch e { return cli.report(e) }
-  exit = run(options) catch stop {
-    return io.report(stop.exit.code, "consolidate: {system.unquoted_line(stop.message)}")
+  exit = run(options) catch abort {
+    return io.report(abort.exit.code, "consolidate: {system.unquoted_line(abort.message)}")
   }
 
   exit.code

@@ -1798,3 +1798,64 @@ test "plan says that a parcel is stopped, even if it's still on record in a box"
       """
   })
 }
+
+// ## Stops that come too late
+
+const departed_ledger: [u8] = embed "old_ledgers/departed.json"
+
+test "a parcel can't be stopped once the ledger shows that it has left" {
+  with_desk(() => {
+    write_file("data/ledger.json", departed_ledger)
+    expect run_command("stop P1")
+      == CommandResult { exit_code: 1, stderr: "consolidate: P1 left in box B-a\n" }
+    expect_report("stop P2", "P2 is stopped.\n")
+    expect_report("hold ann 2099-01-01", "ann is on hold until 2099-01-01.\n")
+    expect_report("requests", "ann is on hold until 2099-01-01.\nP2 is stopped.\n")
+
+    write_file("data/ledger.json", `{"boxes":`)
+    expect run_command("stop P1").exit_code == 2 and not printed("requests").contains("P1")
+  })
+}
+
+fn too_late() -> Text {
+  "P1 was stopped too late, and left in box {Peers.jobs.keys()[0]}"
+}
+
+test "if a stopped parcel turns out to have left, its charge stands, and each run says so" {
+  with_shop([sample("P1", 2000)], () => {
+    _ = printed("ship")
+    Peers.send_off()
+    stop("P1")
+    run = run_command("ship")
+    expect run.exit_code == 1 and run.stderr == "consolidate: {too_late()}\n"
+    expect run.stdout.contains("$21.50, as quoted") and Peers.voided.is_empty()
+    expect run_command("stop P1").exit_code == 1 and notices(exit_code: 1) == [too_late()]
+
+    resume("P1")
+    expect notices().is_empty() and billed_to("ann") == 2150
+  })
+}
+
+test "a stopped parcel that comes back after it left is reported as both" {
+  with_labeled_box(() => {
+    Peers.send_off()
+    Peers.list_again("P1")
+    stop("P1")
+    expect notices(exit_code: 1) == [
+      too_late(),
+      "P1 for ann is back on the shelf, though it left in box {Peers.jobs.keys()[0]}",
+      "P1 for ann is stopped",
+    ]
+  })
+}
+
+test "a stopped parcel whose box leaves after its label was voided is reported too" {
+  with_labeled_box(() => {
+    stop("P1")
+    Peers.answer_for_boxes(`{"state":"working"}`)
+    expect run_command("ship --wait 0s").exit_code == 3 and Peers.voided.size == 1
+
+    Peers.answer_for_boxes(`{"state":"departed"}`)
+    expect notices(exit_code: 1) == ["box {Peers.jobs.keys()[0]} left without a label", too_late()]
+  })
+}

@@ -38,6 +38,10 @@ pub fn why_paused(paused: Paused) -> Text {
   }
 }
 
+pub fn why_too_late(parcel: Str, box: Str) -> Text {
+  "{parcel} was stopped too late, and left in box {box}"
+}
+
 pub fn why_bad(entry: BadEntry) -> Text {
   match entry {
     :repeated(id) => "{id} is listed wrongly: it's listed more than once"

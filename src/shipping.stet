@@ -11,6 +11,7 @@ import ./box { Box, BoxId, LeftUnlabeled, Stage, shows_change, usable_label }
 import ./carrier { Carrier }
 import ./ledger { Ledger, knows_listing }
 import ./orders { Held, Paused }
+import ./parcel { ParcelId }
 import ./plan { Plan }
 import ./remote { Trouble }
 import ./report
@@ -158,11 +159,15 @@ fn advance(take box: Box, step: Step, servers: Servers) -> Box {
 
 type Outcome = advanced(Box) | stuck(BoxId, Trouble)
 
+fn left_unlabeled(box: BoxId) -> Trouble {
+  Trouble { cause: :refused, message: "box {box} left without a label" }
+}
+
 fn attempt(box: Box, step: Step, servers: Servers) -> Outcome {
   advanced = advance(box, step, servers) catch e {
     trouble = match e {
       error.Error(failure) => remote.trouble("{step.action} box {box.id}", failure)
-      LeftUnlabeled(_) => Trouble { cause: :refused, message: "box {box.id} left without a label" }
+      LeftUnlabeled(_) => left_unlabeled(box.id)
     }
 
     return :stuck(box.id, trouble)
@@ -421,11 +426,22 @@ fn Session.troubles(self) -> List<Trouble> {
   troubles
 }
 
+// The parcels that are stopped but have left, each with its box. That may have left just after its
+// label was voided, and then the ledger doesn't have it as departed.
+fn Session.late_stops(self) -> List<(ParcelId, BoxId)> {
+  @wanted.stops.keys().sorted().filter_map(parcel => {
+    box = try @book.box_of(parcel)
+    has_left = box.stage is :departed(_, _) or @stuck.get(box.id) == left_unlabeled(box.id)
+    if has_left { (parcel, box.id) } else { none }
+  })
+}
+
 // What the shop is told, besides how the orders stand.
 pub fn Session.notices(self) -> List<Text> {
   claim result.size >= @held.size + @paused.size + @bad_entries.size
 
   @troubles().map(trouble => trouble.message).sorted()
+    + @late_stops().map(((parcel, box)) => report.why_too_late(parcel, box))
     + @held.map(held => report.why_held(held))
     + @paused.map(paused => report.why_paused(paused))
     + @bad_entries.map(entry => report.why_bad(entry))
@@ -448,5 +464,6 @@ pub proof fn no_parcel_is_left_unreported(session: Session) {
 pub fn Session.needs_person(self) -> Bool {
   not @held.is_empty()
     or not @bad_entries.is_empty()
+    or not @late_stops().is_empty()
     or @troubles().any(trouble => trouble.cause is :refused)
 }
