@@ -22,6 +22,7 @@ pub type Stage =
   | ready(Label, Purchase)
   | departed(Label, Purchase)
   | recalling(Label, Purchase)  // The label is to be voided, unless the box has left with it.
+  | revoking(Label, Purchase)  // It's being voided for a stop, but the box may still leave with it.
   | voiding(Label)
   | unpacking(Findings)
   | unpacked(Findings)
@@ -82,14 +83,14 @@ pub fn Box.label(self) -> Label? { @stage.label() }
 fn Stage.label(self) -> Label? {
   match self {
     :buying(label) | :attaching(label, _) | :ready(label, _) | :departed(label, _) => label
-    :recalling(label, _) | :voiding(label) => label
+    :recalling(label, _) | :revoking(label, _) | :voiding(label) => label
     :ordering | :packing | :unpacking(_) | :unpacked(_) => none
   }
 }
 
 // How many of its labels have been voided, or are to be.
 fn Box.labels_given_up(self) -> Int {
-  @voided.size + if @stage is :recalling(_, _) | :voiding(_) { 1 } else { 0 }
+  @voided.size + if @stage is :recalling(_, _) | :revoking(_, _) | :voiding(_) { 1 } else { 0 }
 }
 
 // Says whether a box could have got here from there. It never takes back a label that it gave up,
@@ -117,7 +118,8 @@ pub proof fn progress_adds_up(first: Box, second: Box, third: Box) {
 pub proof fn voided_reference_is_not_reused(earlier: Box, later: Box) {
   require later.is_later_form_of(earlier)
   claim if later.stage is :buying(label) {
-    not (earlier.stage is :voiding(voided) and voided.reference == label.reference)
+    not (earlier.stage is :revoking(voided, _) | :voiding(voided)
+      and voided.reference == label.reference)
   }
 }
 
@@ -247,9 +249,16 @@ pub fn Box.hear(edit self, repack: Repack, now: Moment) {
     succeeds
       and if repack is :departed {
         @stage == :departed(label, purchase)
-      } else {
+      } else if @stopped.is_empty() {
         @stage == :voiding(label)
+      } else {
+        @stage == :revoking(label, purchase)
       }
+  }
+
+  // A stop that turns out to be too late leaves the box its label, and so its charge.
+  claim if old @stage is :revoking(label, purchase) {
+    succeeds and @stage == if repack is :departed { :departed(label, purchase) } else { old @stage }
   }
 
   // A box that's packed as planned gets a label, for just those measurements.
@@ -280,7 +289,10 @@ pub fn Box.hear(edit self, repack: Repack, now: Moment) {
   @stage = match (@stage, repack) {
     (:attaching(label, purchase) | :ready(label, purchase), :departed) =>
       :departed(copy label, copy purchase)
-    (:recalling(label, purchase), :departed) => :departed(copy label, copy purchase)
+    (:recalling(label, purchase) | :revoking(label, purchase), :departed) =>
+      :departed(copy label, copy purchase)
+    (:recalling(label, purchase), _) if not @stopped.is_empty() =>
+      :revoking(copy label, copy purchase)
     (:recalling(label, _), _) => :voiding(copy label)
     (:packing | :buying(_), :departed) => fail LeftUnlabeled {}
     (:buying(label) | :attaching(label, _) | :ready(label, _), _) if @outdates(repack, label) =>
@@ -329,7 +341,7 @@ pub fn Box.note_attached(edit self) {
 
 // The box goes back to waiting for the warehouse, whose next word decides on a new label.
 pub fn Box.note_voided(edit self) {
-  :voiding(label) = @stage else panic("no label was being voided")
+  (:revoking(label, _) | :voiding(label)) = @stage else panic("no label was being voided")
   @voided.push(label.reference)
   @stage = :packing
 }

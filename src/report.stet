@@ -123,7 +123,8 @@ fn progress(box: Box) -> Text {
     :attaching(_, purchase) => "{label(purchase)} isn't on it yet"
     :ready(_, purchase) => "ready to leave with {label(purchase)}"
     :departed(_, purchase) => "left with {label(purchase)}"
-    :recalling(_, purchase) => "{label(purchase)} is to be voided, unless it has left"
+    :recalling(_, purchase) | :revoking(_, purchase) =>
+      "{label(purchase)} is to be voided, unless it has left"
     :voiding(_) => "it has changed, and its label has yet to be voided"
     :unpacking(findings) => "to be unpacked, because {reasons(findings)}"
     :unpacked(findings) => "unpacked, because {reasons(findings)}"

@@ -42,7 +42,8 @@ pub shared type Servers {
   pub hides_sales: Bool = false,  // The carrier sells each label, but answers with an error.
   pub answer_for_every_box: Text? = none,
   pub reported_marks: Set<Text> = Set(),  // The parcels that a box has been said to hold marked.
-  pub stopped: Map<Text, Text> = Map(),   // Each stopped parcel, and the ledger as it was then.
+  pub stopped: Map<Text, Text> = Map(),  // Each stopped parcel, and the ledger as it was then.
+  pub leaves_at_void: Bool = false,  // The labeled boxes leave just as a label is to be voided.
   pub ever_stopped: Set<Text> = Set(),
 }
 
@@ -267,10 +268,15 @@ fn Servers.sell(edit self, reference: Str, request: PeerRequest) -> FakeResponse
 }
 
 fn Servers.void(edit self, reference: Str) -> FakeResponse {
+  if @leaves_at_void {
+    @send_off()
+    return FakeResponse { status: 409 }
+  }
+
   // No box is left to depart with a void label. Only a stop voids one that's still on its box.
   for _, job in @jobs {
     if job.tracking != "T/{reference}" { continue }
-    expect job.state is :open and job.ordered.any(id => @ever_stopped.has(id))
+    expect job.state is not :departed and job.ordered.any(id => @ever_stopped.has(id))
   }
 
   @voided.add(reference)
@@ -353,6 +359,8 @@ pub fn Servers.unsettle(edit self, unrest: Unrest?) { @unrest = unrest }
 pub fn Servers.hide_sales(edit self, hides: Bool) { @hides_sales = hides }
 
 pub fn Servers.put_off_calls(edit self, answer: (Call, Int)?) { @put_off = answer }
+
+pub fn Servers.send_off_at_void(edit self) { @leaves_at_void = true }
 
 pub fn Servers.fail_deletes(edit self, status: Int?) { @delete_status = status }
 

@@ -33,17 +33,19 @@ table Step      | action: Str {
   attach        | "attach the label to"
   check_labeled | "check"
   void          | "void the label of"
+  check_revoked | "check"
 }
 
 table is_due(step: Step, stage: Stage) -> Bool {
-  :order         | :ordering        => true
-  :check_packing | :packing         => true
-  :unpack        | :unpacking(_)    => true
-  :buy           | :buying(_)       => true
-  :attach        | :attaching(_, _) => true
-  :check_labeled | :buying(_) or :attaching(_, _) or :ready(_, _) or :recalling(_, _) => true
-  :void          | :voiding(_)      => true
-  _              | _                => false
+  :order                           | :ordering                      => true
+  :check_packing                   | :packing                       => true
+  :unpack                          | :unpacking(_)                  => true
+  :buy                             | :buying(_)                     => true
+  :attach                          | :attaching(_, _)               => true
+  :check_labeled                   | :buying(_) or :attaching(_, _) or :ready(_, _) or :recalling(_, _) => true
+  :check_labeled or :check_revoked | :revoking(_, _)                => true
+  :void                            | :revoking(_, _) or :voiding(_) => true
+  _                                | _                              => false
 }
 
 // Every label that may be used is checked, and every one that's given up is voided.
@@ -52,10 +54,12 @@ claim every box: Box {
 }
 
 claim every box: Box {
-  box.stage is not :recalling(_, _) or is_due(:check_labeled, box.stage)
+  box.stage is not :recalling(_, _) | :revoking(_, _) or is_due(:check_labeled, box.stage)
 }
 
-claim every box: Box { box.stage is not :voiding(_) or is_due(:void, box.stage) }
+claim every box: Box {
+  box.stage is not :revoking(_, _) | :voiding(_) or is_due(:void, box.stage)
+}
 
 // Makes the step's call, and returns the box as it stands afterward.
 fn advance(take box: Box, step: Step, servers: Servers) -> Box {
@@ -72,7 +76,7 @@ fn advance(take box: Box, step: Step, servers: Servers) -> Box {
   // A reference is only bought or voided in the stage for that, which the box never goes back to.
   claim before Carrier.buy(_, _, _, label) { step is :buy and (old box).stage == :buying(label) }
   claim before Carrier.void(_, reference) {
-    (old box).stage is :voiding(label) and reference == label.reference
+    (old box).stage is :revoking(label, _) | :voiding(label) and reference == label.reference
   }
 
   claim if succeeds { result.is_later_form_of(old box) }
@@ -135,7 +139,8 @@ fn advance(take box: Box, step: Step, servers: Servers) -> Box {
       servers.warehouse.order(box.id, box.plan.parcel_ids())
       box.note_ordered()
     }
-    (:check_packing | :check_labeled, _) => box.hear(servers.warehouse.repack(box.id), Clock.now())
+    (:check_packing | :check_labeled | :check_revoked, _) =>
+      box.hear(servers.warehouse.repack(box.id), Clock.now())
     (:unpack, :unpacking(_)) => {
       servers.warehouse.unpack(box.id)
       box.note_unpacked()
@@ -147,7 +152,7 @@ fn advance(take box: Box, step: Step, servers: Servers) -> Box {
         box.note_attached()
       }
     }
-    (:void, :voiding(label)) => {
+    (:void, :revoking(label, _) | :voiding(label)) => {
       servers.carrier.void(label.reference)
       box.note_voided()
     }
@@ -256,6 +261,7 @@ fn Session.run_round(edit self) {
   // In this order, a box that has changed gets its new label or its replacement in one round.
   @perform(:check_labeled)
   @perform(:void)
+  @check_refused_voids()
   @perform(:check_packing)
   @perform(:unpack)
   @draft_boxes()
@@ -271,6 +277,19 @@ fn Session.heed_requests(edit self) {
   for parcel in @wanted.stops {
     // A box that was left for the next run needs other calls now, which may not be refused.
     if @book.note_stop(parcel) is some(id) { @stuck.swap_remove(id) }
+  }
+}
+
+// The carrier won't void a label that has been used, so such a box may have left since its check.
+fn Session.check_refused_voids(edit self) {
+  refusals = @stuck.filter((id, trouble) => {
+    trouble.cause is :refused and @book.boxes[id].stage is :revoking(_, _)
+  })
+
+  for id, _ in refusals { @stuck.swap_remove(id) }
+  @perform(:check_revoked)
+  for id, trouble in refusals {
+    if not @book.boxes[id].is_closed() { @stuck[id] = trouble }
   }
 }
 
