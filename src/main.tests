@@ -8,7 +8,7 @@ import server/scenarios {
 import ./parcel { Parcel }
 import ./repack { Repack }
 import ./samples { packed, prices, sample }
-import ./servers { Call, Field, Flaw, Junk, Servers, Surprise, Unrest, unheard_token }
+import ./servers { Call, Field, Flaw, Junk, Servers, Sold, Surprise, Unrest, unheard_token }
 import ./tariff { Rate, Usd }
 
 with scenarios, Peers = Servers {}
@@ -1215,6 +1215,21 @@ type Event =
 
 type Story = List<Event> where it.size <= 12
 
+// A person is only needed if a parcel that's stopped has left.
+fn run_in_story(arguments: Str) {
+  run = run_command(arguments)
+  if run.stderr.contains("was stopped too late") {
+    expect run.exit_code == 1 and gone().any(id => Peers.stopped.has(id))
+  } else {
+    expect run.exit_code is 0 | 3
+  }
+}
+
+fn gone() -> List<Text> {
+  departed = Peers.jobs.values().filter(job => job.state is :departed)
+  departed.flat_map(job => copy job.ordered).sorted()
+}
+
 fn play(event: Event) {
   match event {
     :lose(i) => Peers.discover("P{i}", :lost)
@@ -1229,11 +1244,11 @@ fn play(event: Event) {
       Peers.readdress("P{i}", if is_bobs { "bob" } else { "ann" }, island)
     }
     :cancel(i) => Peers.discover("P{i}", :box_canceled)
-    :run_once => expect run_command("ship --wait 1m --poll 1m").exit_code is 0 | 3
+    :run_once => run_in_story("ship --wait 1m --poll 1m")
     :run_with_boxes_failing => {
       failure = Behavior { path: "/repacks", response: :status(500) }
       set_peer_behavior("warehouse", failure, optional: true)
-      expect run_command("ship --wait 0s").exit_code is 0 | 3
+      run_in_story("ship --wait 0s")
       set_peer("warehouse", :ok, optional: true)
     }
     :run_with_replies_lost(by_carrier) => {
@@ -1241,12 +1256,12 @@ fn play(event: Event) {
       path = if by_carrier { "/labels" } else { "/repacks" }
       set_peer_behavior(name, Behavior { path, response: :late(5s) }, optional: true)
       token = if by_carrier { "warehouse-token" } else { copy unheard_token }
-      expect run_command("WAREHOUSE_TOKEN={token} ship --wait 1m --poll 1m").exit_code is 0 | 3
+      run_in_story("WAREHOUSE_TOKEN={token} ship --wait 1m --poll 1m")
       set_peer(name, :ok, optional: true)
     }
     :run_with_deletes_failing => {
       Peers.fail_deletes(500)
-      expect run_command("ship --wait 1m --poll 1m").exit_code is 0 | 3
+      run_in_story("ship --wait 1m --poll 1m")
       Peers.fail_deletes(none)
     }
     :send_off => Peers.send_off()
@@ -1262,8 +1277,12 @@ const usual_sea = Terms { per_box: 1500, per_kg: 120, cm3_per_kg: 6000 }
 
 // Works out in cents, from the tariff's words, what a customer owes for the labels that are valid.
 fn owed_by(owner: Str, air: Terms = usual_air, sea: Terms = usual_sea) -> Int {
+  price_of(Peers.valid_labels().filter(label => label.recipient == owner), air, sea)
+}
+
+fn price_of(labels: [Sold], air: Terms = usual_air, sea: Terms = usual_sea) -> Int {
   var cents = 0
-  for label in Peers.valid_labels().filter(label => label.recipient == owner) {
+  for label in labels {
     Terms { per_box, per_kg, cm3_per_kg } = if label.service == "air" { air } else { sea }
     var kg = 0
     while kg * 1000 < label.grams
@@ -1307,10 +1326,8 @@ test "after any story, every parcel that isn't lost has left, and each box is bi
     expect run_command("ship --poll 1m").exit_code == 0
 
     Peers.send_off()
-    gone = Peers.jobs.values().filter(job => job.state is :departed)
-    expect gone.flat_map(job => copy job.ordered).sorted()
-      == Peers.real.keys().filter(id => not Peers.lost.has(id))
-    expect Peers.valid_labels().size == gone.size
+    expect gone() == Peers.real.keys().filter(id => not Peers.lost.has(id))
+    expect Peers.valid_labels().size == Peers.departures().size
     for owner in ["ann", "bob"] { expect billed_to(owner) == owed_by(owner) }
   })
 }
@@ -1826,9 +1843,10 @@ test "if a stopped parcel turns out to have left, its charge stands, and each ru
     _ = printed("ship")
     Peers.send_off()
     stop("P1")
+    since = checkpoint()
     run = run_command("ship")
     expect run.exit_code == 1 and run.stderr == "consolidate: {too_late()}\n"
-    expect run.stdout.contains("$21.50, as quoted") and Peers.voided.is_empty()
+    expect run.stdout.contains("$21.50, as quoted") and since.outgoing_calls("DELETE /").is_empty()
     expect run_command("stop P1").exit_code == 1 and notices(exit_code: 1) == [too_late()]
 
     resume("P1")
@@ -1881,5 +1899,90 @@ test "a stopped parcel whose box leaves after its label was voided is reported t
 
     Peers.answer_for_boxes(`{"state":"departed"}`)
     expect notices(exit_code: 1) == ["box {Peers.jobs.keys()[0]} left without a label", too_late()]
+  })
+}
+
+// ## Requests among crashes, lost replies and mishaps
+
+test "whatever fails, a stopped parcel's box loses its label, and the other parcel goes" {
+  set_time_limit(120s)
+  with_labeled_box(() => {
+    stop("P1")
+    _ = simulate(() => run_command("ship --wait 0s"))
+    expect_to_finish(["air P2"])
+    expect billed_to("ann") == 1700 and printed("requests") == "P1 is stopped."
+  })
+}
+
+test "whatever fails as requests are made during a run, those that are confirmed are kept" {
+  set_time_limit(120s)
+  commands: [Str] = ["stop Q1", "stop Q2", "hold bob 2099-01-01", "ship --wait 0s"]
+  with_shop([sample("P1", 2000)], () => {
+    runs = simulate(() => tasks.map(commands, command => run_command(command)))
+    kept = run_command("requests")
+    expect kept.exit_code == 0 and runs[..3].all(run => kept.stdout.contains(run.stdout))
+  })
+}
+
+type Turn = event(Event) | run | stop(Which) | resume(Which) | hold | release | rush
+type Turns = List<Turn> where it.size <= 12
+
+fn take_turn(turn: Turn) {
+  match turn {
+    :event(event) => play(event)
+    :run => play(:run_once)
+    :stop(i) => {
+      wait(6s)  // A call from an earlier run may still be on its way.
+      id = "P{i}"
+      if run_command("stop {id}").exit_code == 0 { stop(id) } else { expect gone().has(id) }
+    }
+    :resume(i) => if Peers.stopped.has("P{i}") { resume("P{i}") }
+    :hold => ask("hold ann 2099-01-01")
+    :release => ask("hold ann 2020-01-01")
+    :rush => ask("rush ann")
+  }
+}
+
+test "after any requests and mishaps, just the parcels that are wanted leave, and are billed once" (
+  turns: Turns,
+) {
+  set_time_limit(120s)
+  var shelf = List<Parcel>()
+  for i in 0..5 {
+    shelf.push(sample("P{i}", 8000, if i < 4 { "ann" } else { "bob" }))
+  }
+
+  with_shop(shelf, () => {
+    for turn in turns {
+      (is_on_hold, orders_before) =
+        (printed("requests").contains("ann"), headings(printed("status ann")).size)
+      take_turn(turn)
+      if is_on_hold { expect headings(printed("status ann")).size == orders_before }
+    }
+
+    ask("hold ann 2020-01-01")
+    gone_before = gone()
+    is_too_late = gone_before.any(id => Peers.stopped.has(id))
+    _ = notices(exit_code: if is_too_late { 1 } else { 0 })
+    Peers.send_off()
+    present = Peers.real.keys().filter(id => not Peers.lost.has(id))
+    expect gone() == present.filter(id => gone_before.has(id) or not Peers.stopped.has(id))
+
+    for id in Peers.stopped.keys() { resume(id) }
+    expect notices().is_empty()
+    Peers.send_off()
+    expect gone() == present
+
+    // A box may have left with a label whose void went unheard, and is then charged for as usual.
+    used = Peers.jobs.filter_map((_, job) => if job.state is :departed {
+      Peers.label_on(job)
+    } else {
+      none
+    })
+
+    expect Peers.valid_labels().all(label => used.has(label))
+    for owner in ["ann", "bob"] {
+      expect billed_to(owner) == price_of(used.filter(label => label.recipient == owner))
+    }
   })
 }

@@ -276,7 +276,8 @@ fn Servers.void(edit self, reference: Str) -> FakeResponse {
   // No box is left to depart with a void label. Only a stop voids one that's still on its box.
   for _, job in @jobs {
     if job.tracking != "T/{reference}" { continue }
-    expect job.state is not :departed and job.ordered.any(id => @ever_stopped.has(id))
+    expect job.ordered.any(id => @ever_stopped.has(id))
+    if job.state is :departed { return FakeResponse { status: 409 } }
   }
 
   @voided.add(reference)
@@ -289,7 +290,7 @@ pub fn Servers.valid_labels(self) -> List<Sold> {
     .map(reference => @labels[reference])
 }
 
-fn Servers.label_on(self, job: Job) -> Sold? { @labels[(try job.tracking).trim_prefix("T/")] }
+pub fn Servers.label_on(self, job: Job) -> Sold? { @labels[(try job.tracking).trim_prefix("T/")] }
 
 // ## What tests make happen
 
