@@ -102,3 +102,17 @@ totals = re.findall(r"^Order .*?: \$([\d,]+)\.(\d\d),", run.stdout, re.MULTILINE
 assert sum(int(dollars.replace(",", "") + cents) for dollars, cents in totals) == sum(
     first_price_in_cents(label)
     for reference, label in world.labels.items() if reference not in world.voided)
+
+# The shop goes on hold and gets more parcels, and a parcel is stopped in each of a hundred boxes.
+for i in range(1000):
+    world.receive(f"U{i}", "shop", "Grenada", 1000)
+stopped = {box["parcels"][0] for box in list(open_boxes().values())[:100]}
+for request in [["hold", "shop", "2099-01-01"]] + [["stop", id] for id in stopped]:
+    subprocess.run(program + request, check=True, stdout=subprocess.DEVNULL)
+
+boxed, voided = set(world.boxed), len(world.voided)
+run = subprocess.run(ship, check=True, capture_output=True, text=True)
+assert world.boxed == boxed - stopped and len(world.voided) == voided + 100
+assert run.stderr.count(" is stopped\n") == 100
+assert all(f"U{i} for shop is on hold until 2099-01-01" in run.stderr for i in range(1000))
+assert all("tracking" in box for box in open_boxes().values())
