@@ -162,6 +162,8 @@ pub fn Box.note_address(edit self, parcel: Sighting) {
 // Gives up on the box for good. One that's been unpacked only notes that the parcel has left its
 // order, since the stop isn't why it was unpacked.
 pub fn Box.note_stop(edit self, parcel: ParcelId) {
+  claim @stopped.has(parcel) and @label() == (old self).label()
+
   @stage = @stage.given_up()
   @stopped.push_unique(parcel)
   if edit @stage is :unpacking(findings) { findings.stopped.push_unique(parcel) }
@@ -269,6 +271,11 @@ pub fn Box.hear(edit self, repack: Repack, now: Moment) {
       and @readdressed.is_empty()
       and @stopped.is_empty() {
     succeeds and @stage is :buying(label) and label.packed == packed
+  }
+
+  // One that holds a stopped parcel is unpacked, and that's given as a reason.
+  claim if old @stage is :packing and repack is :packed(_) and not @stopped.is_empty() {
+    succeeds and @stage is :unpacking(findings) and findings.stopped == @stopped
   }
 
   // One that's short, canceled or packed otherwise is unpacked.

@@ -197,8 +197,17 @@ pub fn Ledger.note_listing(edit self, parcel: Sighting) {
   if edit @boxes.get(id) is some(box) and not box.is_closed() { box.note_address(parcel) }
 }
 
+// Says whether every open box that holds the parcel has been given up for a stop.
+pub spec fn knows_stop(book: Ledger, parcel: ParcelId) -> Bool {
+  every _, box in book.boxes {
+    box.is_closed() or not box.holds(parcel) or not box.stopped.is_empty()
+  }
+}
+
 // Tells the parcel's box that it has been stopped. Returns the box's id, if that's news to it.
 pub fn Ledger.note_stop(edit self, parcel: ParcelId) -> BoxId? {
+  claim knows_stop(self, parcel)
+
   id = try @latest_box.get(parcel)
   edit box = try @boxes.get(id)
   if box.stopped.has(parcel) { return none }

@@ -145,6 +145,8 @@ fn record(
   folder: Path,
   change: readonly fn(edit Requests, Moment) -> Text fails NotStopped,
 ) -> Exit {
+  claim before io.write_stdout(_) { io.update returned _ }
+
   _ = read_requests(folder)  // Running it again wouldn't mend a folder or file that can't be read.
   confirmation = store.change_requests(folder, change) catch e {
     fail match e {

@@ -6,7 +6,7 @@ import ./ledger { Ledger }
 import ./parcel { Name, Parcel, ParcelId }
 import ./plan { Item, Plan, estimated_cents }
 import ./regroup
-import ./requests { Requests }
+import ./requests { Requests, is_on_hold }
 import ./tariff { Tariff, Usd }
 
 // A box that's yet to be entered in the ledger.
@@ -44,6 +44,10 @@ pub spec fn was_just_missed(parcel: ParcelId, book: Ledger, now: Moment) -> Bool
     and box.stage is :unpacked(findings)
     and findings.missing.has(parcel)
     and now - findings.at < 24h
+}
+
+spec fn was_taken_out(parcel: ParcelId, book: Ledger) -> Bool {
+  book.box_of(parcel) is some(box) and box.stopped.has(parcel)
 }
 
 pub spec fn is_drafted(parcel: ParcelId, drafts: [Draft]) -> Bool {
@@ -112,7 +116,7 @@ pub fn propose(
       or is_held(parcel.id, result.held)
       or is_in_open_box(parcel.id, book)
       or was_just_missed(parcel.id, book, now)
-      or wanted.stops.has(parcel.id)
+      or wanted.stops.has(parcel.id) and result.paused.has(Paused { parcel, pause: :stopped })
       or not plan.is_due(parcel, prices, wanted, now)
   }
 
@@ -132,6 +136,24 @@ pub fn propose(
 
   // A new order never takes an earlier one's number, and so its prices.
   claim every draft in result.drafts { draft.is_regrouped == (draft.order <= book.last_order()) }
+
+  // A stopped parcel goes in no box, and a customer who's on hold gets no new order.
+  claim every draft in result.drafts {
+    every item in draft.plan.items { not wanted.stops.has(item.parcel.id) }
+  }
+
+  claim every draft in result.drafts {
+    every item in draft.plan.items {
+      draft.is_regrouped or not is_on_hold(item.parcel.owner, wanted, now)
+    }
+  }
+
+  // Nor does a parcel that a stop took out of its order go back into it.
+  claim every draft in result.drafts {
+    every item in draft.plan.items {
+      not (draft.is_regrouped and was_taken_out(item.parcel.id, book))
+    }
+  }
 
   Loose { fresh, returned, too_soon, held, stopped, unchecked } =
     sort_shelf(book, shelf, wanted, now)
@@ -231,6 +253,14 @@ fn sort_shelf(book: Ledger, shelf: [Parcel], wanted: Requests, now: Moment) -> L
   }
 
   claim every order, _ in result.returned { order <= book.last_order() }
+
+  claim every paused in result.stopped { wanted.stops.has(paused.parcel.id) }
+  claim every item in result.fresh { not wanted.stops.has(item.parcel.id) }
+  claim every _, items in result.returned {
+    every item in items {
+      not wanted.stops.has(item.parcel.id) and not was_taken_out(item.parcel.id, book)
+    }
+  }
 
   var loose = Loose {}
   for at, listed in shelf {

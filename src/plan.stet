@@ -117,6 +117,10 @@ pub fn pack(items: [Item], prices: Tariff) -> Grouping {
     every item in plan.items { items.has(item) }
   }
 
+  claim every plan in result.plans {
+    every item in plan.items { not is_too_heavy(item, prices) }
+  }
+
   var grouping = Grouping {}
   heaviest_first = items.sorted_by(item => (-item.grams, item.parcel.id[..]))
   for at, item in heaviest_first {
@@ -169,6 +173,10 @@ pub fn pack_due(items: [Item], prices: Tariff, wanted: Requests, now: Moment) ->
     every item in plan.items { items.has(item) }
   }
 
+  claim every plan in result.plans {
+    every item in plan.items { not is_on_hold(item.parcel.owner, wanted, now) }
+  }
+
   overdue = items.filter(item => has_waited(item.parcel, prices, wanted, now))
   due_routes = Set.of(overdue.filter_map(item => route_for(item, prices)))
 
@@ -179,6 +187,9 @@ pub fn pack_due(items: [Item], prices: Tariff, wanted: Requests, now: Moment) ->
     }
 
     invariant every done in due { items.has(done) }
+    invariant every done in due {
+      is_too_heavy(done, prices) or not is_on_hold(done.parcel.owner, wanted, now)
+    }
 
     // A parcel with no route goes to `pack`, so that the shop hears of it at once.
     if route_for(item, prices) is some(route) and not due_routes.has(route) {

@@ -14,8 +14,18 @@ pub Requests is Json { is_saved = true }
 
 pub fn Requests.new() -> Requests { Requests { wishes: Map(), stops: Set() } }
 
+// One customer's wish never costs another hers, or ends a stop.
+spec fn keeps_others(later: Requests, earlier: Requests, owner: Name) -> Bool {
+  later.stops == earlier.stops and every other: Name {
+    other == owner or later.wishes.get(other) == earlier.wishes.get(other)
+  }
+}
+
 // Replaces the owner's wish. A day that has already begun leaves her with none.
 pub fn Requests.hold(edit self, owner: Name, until: Date, now: Moment) {
+  claim @wishes.get(owner) == if now < until.start_of_day() { some(Wish.hold(until)) } else { none }
+  claim keeps_others(self, old self, owner)
+
   if now < until.start_of_day() {
     @wishes[owner] = :hold(until)
   } else {
@@ -23,13 +33,25 @@ pub fn Requests.hold(edit self, owner: Name, until: Date, now: Moment) {
   }
 }
 
-pub fn Requests.rush(edit self, owner: Name, now: Moment) { @wishes[owner] = :rush(now) }
+pub fn Requests.rush(edit self, owner: Name, now: Moment) {
+  claim @wishes.get(owner) == :rush(now) and keeps_others(self, old self, owner)
 
-pub fn Requests.stop(edit self, parcel: ParcelId) { @stops.add(parcel) }
+  @wishes[owner] = :rush(now)
+}
+
+pub fn Requests.stop(edit self, parcel: ParcelId) {
+  claim @wishes == old @wishes
+  claim every id: ParcelId { @stops.has(id) == (id == parcel or (old @stops).has(id)) }
+
+  @stops.add(parcel)
+}
 
 pub data NotStopped { parcel: ParcelId }
 
 pub fn Requests.resume(edit self, parcel: ParcelId) {
+  claim succeeds == (old @stops).has(parcel) and @wishes == old @wishes
+  claim every id: ParcelId { @stops.has(id) == (id != parcel and (old @stops).has(id)) }
+
   if not @stops.has(parcel) { fail NotStopped { parcel } }
   @stops.swap_remove(parcel)
 }
