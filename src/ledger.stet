@@ -52,6 +52,10 @@ pub type Ledger {
 
 pub Ledger is Json { is_saved = true }
 
+pub spec fn adds_no_box(later: Ledger, earlier: Ledger) -> Bool {
+  every id, _ in later.boxes { earlier.boxes.has(id) }
+}
+
 pub fn is_priced_as_quoted(plan: Plan, quoted: PriceList?) -> Bool {
   list = quoted else return true
   prices = if plan.mode is :air { list.air } else { list.sea }
@@ -119,6 +123,7 @@ pub fn Ledger.left_in(self, parcel: Str) -> BoxId? {
 pub fn Ledger.add(edit self, take box: Box) {
   proved require is_priced_as_quoted(box.plan, @quoted.get(box.order))
   claim not (old @boxes).has((old box).id)
+  claim every id, _ in @boxes { (old @boxes).has(id) or id == (old box).id }
   claim @boxes.get((old box).id) is some(added) and added.plan == (old box).plan
   claim every item in (old box).plan.items {
     @marked.has(item.parcel.id) or not item.parcel.sea_only
@@ -148,6 +153,7 @@ pub fn Ledger.add(edit self, take box: Box) {
 // Records a box's progress.
 pub fn Ledger.update(edit self, take box: Box) {
   claim every id in (old box).marked { @marked.has(id) }
+  claim adds_no_box(self, old self)
 
   edit recorded = @boxes.get(box.id) else panic("the box isn't in the ledger")
 
@@ -167,7 +173,7 @@ pub fn Ledger.note_reported(edit self) { @unreported = Set() }
 
 // Remembers for good that a parcel is marked for sea freight, and tells its box.
 pub fn Ledger.mark(edit self, parcel: ParcelId) {
-  claim @marked.has(parcel)
+  claim @marked.has(parcel) and adds_no_box(self, old self)
 
   @marked.add(parcel)
   id = @latest_box.get(parcel) else return
@@ -187,7 +193,7 @@ pub spec fn knows_listing(book: Ledger, parcel: Sighting) -> Bool {
 
 // A boxed parcel is still listed until the warehouse has its order, and may change meanwhile.
 pub fn Ledger.note_listing(edit self, parcel: Sighting) {
-  claim knows_listing(self, parcel)
+  claim knows_listing(self, parcel) and adds_no_box(self, old self)
   claim every other: Sighting {
     knows_listing(self, other) or not knows_listing(old self, other)
   }
@@ -200,13 +206,16 @@ pub fn Ledger.note_listing(edit self, parcel: Sighting) {
 // Says whether every open box that holds the parcel has been given up for a stop.
 pub spec fn knows_stop(book: Ledger, parcel: ParcelId) -> Bool {
   every _, box in book.boxes {
-    box.is_closed() or not box.holds(parcel) or not box.stopped.is_empty()
+    box.is_closed()
+      or not box.stopped.is_empty()
+      or every item in box.plan.items { item.parcel.id != parcel }
   }
 }
 
 // Tells the parcel's box that it has been stopped. Returns the box's id, if that's news to it.
 pub fn Ledger.note_stop(edit self, parcel: ParcelId) -> BoxId? {
   claim knows_stop(self, parcel)
+  claim every other: ParcelId { knows_stop(self, other) or not knows_stop(old self, other) }
 
   id = try @latest_box.get(parcel)
   edit box = try @boxes.get(id)

@@ -9,7 +9,7 @@ import tasks
 import ./allowance { Allowance, forgets_nothing }
 import ./box { Box, BoxId, LeftUnlabeled, Stage, shows_change, usable_label }
 import ./carrier { Carrier }
-import ./ledger { Ledger, knows_listing }
+import ./ledger { Ledger, knows_listing, knows_stop }
 import ./orders { Held, Paused }
 import ./parcel { ParcelId }
 import ./plan { Plan }
@@ -121,7 +121,7 @@ fn advance(take box: Box, step: Step, servers: Servers) -> Box {
   }
 
   claim before Warehouse.attach(_, _, _, tracking) {
-    (old box).stage is :attaching(_, purchase) and tracking == purchase.tracking
+    step is :attach and (old box).stage is :attaching(_, purchase) and tracking == purchase.tracking
   }
 
   // A box only becomes ready once the warehouse has confirmed that its label is on.
@@ -216,6 +216,7 @@ pub type Session {
   bad_entries: List<BadEntry> = [],
 }
   claim every method { forgets_nothing(@allowance, old @allowance) }
+  claim every parcel in @wanted.stops { knows_stop(@book, parcel) }
 
 pub fn Session.new(folder: Path, prices: Tariff, servers: Servers, take book: Ledger) -> Session {
   Session { folder, prices, servers, book }
@@ -249,6 +250,15 @@ fn Session.run_round(edit self) {
   claim if succeeds { Session.perform(step: :check_labeled) returned _ }
   claim if succeeds { Session.draft_boxes called }
 
+  // Every step goes by the requests as they were read at the start of this round.
+  claim before Session.perform(session, _) {
+    last store.load_requests returned saved and session.wanted == saved
+  }
+
+  claim before Session.draft_boxes(session) {
+    last store.load_requests returned saved and session.wanted == saved
+  }
+
   // All that a round has learned is saved by its end.
   claim if succeeds {
     last store.save(_, saved) returned _ and identical(saved, @book)
@@ -275,6 +285,8 @@ fn Session.run_round(edit self) {
 fn Session.heed_requests(edit self) {
   @wanted = store.load_requests(@folder)
   for parcel in @wanted.stops {
+    invariant every done in @wanted.stops { _rest.has(done) or knows_stop(@book, done) }
+
     // A box that was left for the next run needs other calls now, which may not be refused.
     if @book.note_stop(parcel) is some(id) { @stuck.swap_remove(id) }
   }
@@ -305,6 +317,13 @@ fn Session.perform(edit self, step: Step) {
   // Each label that's bought has been counted against its box.
   claim before attempt_all(boxes, asked, _) {
     asked is not :buy or every box in boxes { is_counted(box, old @allowance) }
+  }
+
+  // No label is bought for or attached to a box that holds a stopped parcel.
+  claim before attempt_all(boxes, asked, _) {
+    asked is not :buy | :attach or every box in boxes {
+      every item in box.plan.items { not (old @wanted).stops.has(item.parcel.id) }
+    }
   }
 
   // Each box is on disk, just as it stands, before any call is made for it.
@@ -382,8 +401,11 @@ spec fn has_new_box(plan: Plan, book: Ledger, earlier: Ledger) -> Bool {
 fn Session.draft_boxes(edit self) {
   // Unless the shelf can't be read, all of it is considered.
   claim @shelf_trouble is not none or orders.propose returned _
-  claim before orders.propose(_, parcels, prices, _, _) {
-    prices == old @prices and last Warehouse.shelf returned listed and listed.parcels == parcels
+  claim before orders.propose(_, parcels, prices, wanted, _) {
+    prices == old @prices
+      and wanted == old @wanted
+      and last Warehouse.shelf returned listed
+      and listed.parcels == parcels
   }
 
   // Any mark or new address that it shows on a boxed parcel is recorded, even in a bad entry.
@@ -395,6 +417,7 @@ fn Session.draft_boxes(edit self) {
   // Each box that's proposed is entered, and each parcel that's held is kept for the report.
   claim every orders.propose(_, _, _, _, _) returned proposed {
     @held == proposed.held
+      and @paused == proposed.paused
       and every draft in proposed.drafts { has_new_box(draft.plan, @book, old @book) }
   }
 
@@ -477,6 +500,12 @@ pub proof fn nothing_is_left_waiting(session: Session) {
 pub proof fn no_parcel_is_left_unreported(session: Session) {
   claim session.needs_person() or session.held.is_empty() and session.bad_entries.is_empty()
   claim session.needs_person() or session.has_work_left() or session.shelf_trouble is none
+}
+
+// Nor while a parcel that's stopped has left.
+pub proof fn no_stop_is_missed_in_silence(session: Session, parcel: ParcelId) {
+  require session.wanted.stops.has(parcel)
+  claim session.needs_person() or session.book.box_of(parcel)?.stage is not some(:departed(_, _))
 }
 
 // Says whether there's a problem that another run wouldn't mend.
