@@ -3,7 +3,8 @@
 ## Open questions
 - Can the warehouse hold a labeled box, or take its label off? API.md has no call for that, so a
   stopped box's label is voided while it's still on, and the box is unpacked straight afterward. If
-  it leaves in between, its label is void, and each run reports the box and exits with 1.
+  it leaves in between, its label is void, and each run reports the box and exits with 1. If the
+  void's reply was lost as well, it's taken for a stop that came too late, and is charged for.
 - Is a box whose order hasn't been confirmed a "new box" for rule 12? It isn't now. The warehouse may
   have that order already, so for rule 1 it's repeated as it was, and the box is then unpacked.
 

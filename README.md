@@ -32,21 +32,31 @@ The last report is this, with other ids:
   left. It can be killed at any point, and the next run carries on.
 - `status [OWNER]` shows the orders and their charges, without calling a server.
 
+These act on a customer's word. They need no server or tariff, and don't wait for a running `ship`,
+which heeds them from its next round. `plan` heeds them too.
+- `hold OWNER DATE` starts no new order for her before that day, such as 2027-02-01, begins in UTC.
+  Her existing orders carry on. A day that has begun just ends her hold or rush.
+- `rush OWNER` ends her hold, and makes the parcels that have come for her so far due.
+- `stop PARCEL` keeps it out of every box. If its box hasn't left, that loses its label and is
+  unpacked, and the other parcels are regrouped.
+- `resume PARCEL` ends the stop. If that took it out of an order, it goes in a new one when it's due.
+- `requests` lists the holds and the stops.
+
 `--tariff` (tariff.json) has the prices and limits, as in [demo/tariff.json](demo/tariff.json). A box
 costs `per_box`, plus `per_kg` for each started kilogram of its weight or of its volume over
 `cm3_per_kg`, whichever is greater. An order keeps the prices that it was quoted under. `--data`
-(data) is the folder for the ledger, which is the only record of the boxes, labels and quotes, so keep
-it. [API.md](API.md) says what the two servers have to do, and [NOTES.md](NOTES.md) has the smaller
-rules.
+(data) is the folder for the requests and the ledger, which is the only record of the boxes, labels
+and quotes, so keep it. [API.md](API.md) says what the two servers have to do, and
+[NOTES.md](NOTES.md) has the smaller rules.
 
 If a parcel turns out far heavier than listed, the others from its box keep their share of that
 weight, and aren't combined again. This can cost extra boxes, each at `per_box`.
 
 | Exit code | Meaning |
 |-|-|
-| 0 | Everything that's due is labeled, or is reported as being in no box. |
-| 1 | A person is needed: `ship` was refused by a server, a box left unlabeled or keeps changing, or a parcel is listed wrongly, is too heavy, came back or keeps being unpacked. |
-| 2 | An option, a setting, the tariff or the ledger is wrong. |
+| 0 | Everything that's due is labeled, or is reported as being in no box. Or a request is recorded. |
+| 1 | A person is needed: `ship` was refused by a server, a box left unlabeled or keeps changing, or a parcel is listed wrongly, is too heavy, came back, keeps being unpacked or was stopped too late. Or there was nothing to `resume`. |
+| 2 | An option, a name, a date, a setting, the tariff, the ledger or the file of requests is wrong. |
 | 3 | It's unfinished, so run it again. |
 
 ## What's proved
@@ -64,12 +74,23 @@ promises in bold in API.md.
   others hold. Every other entry is noted as bad, and `ship` plans without it. Reading an entry,
   including a bad one's id, mark and address, is only tested.
 - Each time that `ship` reads the shelf, every parcel that's kept gets a box, is in one that hasn't
-  left, or is held for a person for a reason that's true. The only others are those that haven't
-  waited `hold_days`, or were found missing in the past day. `ship` doesn't exit with 0 while a parcel
-  is held or an entry is bad, or if its last round couldn't read the shelf. Printing the reasons is
-  only tested.
+  left, or is held for a person for a reason that's true. The only others are those that are
+  stopped or on hold, have neither waited `hold_days` nor been rushed, or were found missing in the
+  past day. `ship` doesn't exit with 0 while a parcel is held for a person or an entry is bad, or if
+  its last round couldn't read the shelf. Printing the reasons is only tested.
 - Regrouping ends. A parcel from an unpacked box only gets another if a day has passed, or if that
   takes it nearer to the limit of ten setbacks, which can only happen so many times.
+
+**Requests**
+- Each round goes by the requests that it read at its start. It plans no box with a stopped parcel in
+  it, and neither buys nor attaches a label for a box that holds one.
+- A box that has a stop on record has given up any label, and is to be unpacked once it's packed. If
+  it's found to have left before the void has succeeded, it keeps its label. `ship` doesn't exit with
+  0 while a stopped parcel's box is on record as having left.
+- No new order is planned for a customer who's on hold. A parcel isn't regrouped from a box that has
+  its stop on record. That a box which was already unpacked gets that record is only tested.
+- A request changes only its own customer's hold or rush, or its own parcel's stop. It's only
+  confirmed once the call to save it has succeeded. That it then lasts is only tested.
 
 **Sea freight**
 - No parcel that the shelf shows as marked is planned into an air box.
@@ -80,8 +101,8 @@ promises in bold in API.md.
 **Labels**
 - A label is only bought for a box that, as the warehouse reported it, holds exactly its parcels,
   isn't overweight, and has no marked parcel if it's to fly. Such a box is cleared for a label,
-  unless a parcel was readdressed, or is to fly and was marked earlier. One that's short, canceled
-  or packed in any other way is to be unpacked.
+  unless a parcel was readdressed or stopped, or is to fly and was marked earlier. One that's short,
+  canceled or packed in any other way is to be unpacked.
 - A box has at most one label on record, and that's the only one that's bought for it, after the
   record has been saved. No step drops or replaces it, or unpacks the box, until the call to void it
   has succeeded.
@@ -109,15 +130,17 @@ promises in bold in API.md.
 
 ## What's checked as it runs
 Some of those proofs rest on two checks, which stop the program if they fail: that a new box's
-parcels aren't already boxed, and that an update doesn't refill a box, forget a new address or go
-back to an earlier label. When the ledger is read, it's checked against the rules on parcels, marks,
-references and prices.
+parcels aren't already boxed, and that an update doesn't refill a box, forget a new address or a
+stop, or go back to an earlier label. When the ledger is read, it's checked against the rules on
+parcels, marks, stops, references and prices.
 
 ## What's only tested
 - That every box in a batch gets its call and has the answer recorded, and that the next run reads
   what the last one saved. The tests use fake servers, which check that no parcel has two valid
   labels and that no marked parcel flies, with kills, power cuts, disk faults, lost and late replies,
   and several runs at once. A run that's killed before it saves a mark relies on hearing of it again.
+- That no confirmed request is lost, with kills, power cuts, disk faults and many commands at once,
+  and that `stop` is refused for a parcel that has left.
 - That a box which has left keeps its label, and that unanswered boxes don't hold up the others.
 - That the addresses and field names are those in API.md, and reading the servers' answers.
 - That no parcel goes early, which parcels share a box, how an overweight box's weight is shared,
