@@ -1,12 +1,8 @@
 # Notes
 
 ## Open questions
-- Can the warehouse hold a labeled box, or take its label off? API.md has no call for that, so a
-  stopped box's label is voided while it's still on, and the box is unpacked straight afterward. If
-  it leaves in between, its label is void, and each run reports the box and exits with 1. If the
-  void's reply was lost as well, it's taken for a stop that came too late, and is charged for.
-- Is a box whose order hasn't been confirmed a "new box" for rule 12? It isn't now. The warehouse may
-  have that order already, so for rule 1 it's repeated as it was, and the box is then unpacked.
+- Should a marked parcel wait for a person if its owner has chosen air? It can't go her way, since
+  rule 4 outranks her choice. It now sails at the sea's prices, without her being asked.
 
 ## Rules that must always hold
 1. Every parcel belongs to at most one box, and never to another customer's.
@@ -25,12 +21,15 @@
 12. From the first round after a parcel is stopped until it's resumed, it goes in no new box, and no
     label is bought for or attached to a box that holds it.
 13. A request that has been confirmed is never lost, whatever else is running or is killed.
+14. From the first round after a customer chooses sea until she chooses again, no air box is planned
+    for her.
+15. A choice of air or sea changes nobody else's boxes, and costs no ordered box its label.
 
 ## Other rules
 - A customer's parcels wait for company until the oldest has waited the tariff's `hold_days`, and
   then all that can travel with it go.
-- A parcel that's too heavy to fly sails without its owner being asked. One that's too heavy for the
-  sea waits for a person.
+- Unless its owner has chosen a way, a parcel flies if it can, and otherwise sails without her being
+  asked. One that can't go either way waits for a person.
 - A parcel that's listed again after its box left isn't shipped again. Every run reports it, until
   the warehouse takes it off the shelf or lists it under a new id.
 - Parcels share a box if they have the same owner, island and way of traveling. They're placed
@@ -96,6 +95,11 @@
   having waited `hold_days`, and so take later ones along as usual. It lifts nothing else.
 - A stopped parcel goes in no box, and makes no other due. If its box hasn't left, that gets no label
   or loses the one it has, and is unpacked once it's been packed. The others are regrouped.
+- The warehouse can't hold a labeled box, so a stopped box's label is voided while it's still on. If
+  it leaves before it's unpacked, its label is void, and each run reports the box and exits with 1.
+  If the void's reply was lost as well, it's taken for a stop that came too late, and is charged for.
+- A box whose order hasn't been confirmed isn't a new box. The order is repeated as it was, whatever
+  has been stopped or chosen since, and a box with a stopped parcel is then unpacked.
 - A stop that no round saw changes nothing. Once a round has seen it, the parcel is out of its order,
   even if it was between boxes or is resumed before the unpacking. It then waits for a new order, at
   today's prices. The unpacked box counts toward its parcels' setbacks like any other.
@@ -106,3 +110,9 @@
   back, or is on record in a box, that's reported as well. A bad entry is only reported as bad.
 - A parcel that waits for a new order under a hold is reported as on hold, due or not, unless it's
   reported for another reason. Neither it nor a stopped one changes the exit code or is "not due".
+- A choice of air or sea lasts until its owner's next `via`, apart from any hold or rush. All her
+  parcels go that way, at its prices and within its limits, except that a marked one always sails.
+- A parcel that's too heavy for her way waits for a person, like any that's too heavy. Its line names
+  the way if the other could take it. That's never so for a marked parcel.
+- A box that's already ordered carries on as it is. If it's unpacked, its parcels are regrouped by
+  her present choice, at their order's prices.
