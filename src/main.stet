@@ -15,7 +15,7 @@ import ./report
 import ./requests { NotStopped, Requests }
 import ./shipping
 import ./store
-import ./tariff { Tariff }
+import ./tariff { Mode, Tariff }
 import ./warehouse
 
 // With these, the claims on `advance` and `perform` cover every call that changes a box or a label.
@@ -41,7 +41,14 @@ type Command =
   | rush(owner: Name)  // send the parcels that a customer has now, without waiting for more
   | stop(parcel: ParcelId)  // keep a parcel out of every box
   | resume(parcel: ParcelId)  // let a stopped parcel go again
-  | requests  // show the holds and the stops
+  | via(owner: Name, way: Way)  // send a customer's parcels by air, by sea or either way
+  | requests  // show the holds, the stops and the choices of air or sea
+
+table Way | choice: Mode? {
+  air     | :air
+  sea     | :sea
+  any     | none
+}
 
 data Timing is cli.Cli {
   wait: Duration = 30m,  // how long to wait for the warehouse
@@ -192,6 +199,10 @@ fn run(options: Options) -> Exit {
     :resume(parcel) => record(folder, (edit wanted, _) => {
       wanted.resume(parcel)
       "{parcel} is resumed."
+    })
+    :via(owner, way) => record(folder, (edit wanted, _) => {
+      wanted.choose(owner, way.choice)
+      report.choice_line(owner, way.choice)
     })
     :requests => {
       print(report.requests_in_force(read_requests(folder), Clock.now()))

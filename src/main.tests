@@ -1455,7 +1455,43 @@ test "a stop can be repeated, is listed after the holds, and can be resumed once
   })
 }
 
-test "a blank name or a bad date records nothing" {
+test "choices are added to requests from before there were any, and are listed last, by owner" {
+  with_desk(() => {
+    write_file("data/requests.json", `{"wishes":{"ann":{"hold":"2099-01-01"}},"stops":["P2"]}`)
+    expect_report("via ann sea", "ann ships by sea.\n")
+    expect_report("via al air", "al ships by air.\n")
+    run = run_command("via ann boat")
+    expect run.exit_code == 2 and run.stdout == ""
+    expect_report(
+      "requests",
+      "ann is on hold until 2099-01-01.\nP2 is stopped.\nal ships by air.\nann ships by sea.\n",
+    )
+  })
+}
+
+test "a choice lasts until its owner's next, whatever else is asked" {
+  with_desk(() => {
+    expect_report("via ann any", "ann ships either way.\n")
+    for request in ["via ann air", "via Ann air", "via ann sea"] { ask(request) }
+    for request in [
+      "hold ann 2099-01-01",
+      "rush ann",
+      "hold ann 2020-01-01",
+      "stop P",
+      "resume P",
+    ] {
+      ask(request)
+    }
+
+    expect_report("requests", "Ann ships by air.\nann ships by sea.\n")
+
+    ask("hold ann 2099-01-01")
+    expect_report("via ann any", "ann ships either way.\n")
+    expect_report("requests", "ann is on hold until 2099-01-01.\nAnn ships by air.\n")
+  })
+}
+
+test "a blank name, a bad date or an unknown way records nothing" {
   arguments = each(
     "hold '' 2099-01-01",
     "hold ' ' 2099-01-01",
@@ -1466,6 +1502,12 @@ test "a blank name or a bad date records nothing" {
     "hold ann 2099-02-30",
     "hold ann 2099-1-1",
     "hold ann tomorrow",
+    "via ' ' sea",
+    "via ann",
+    "via ann boat",
+    "via ann Sea",
+    "via ann se",
+    "via ann ''",
   )
   with_desk(() => {
     run = run_command(arguments)
@@ -1474,10 +1516,10 @@ test "a blank name or a bad date records nothing" {
 }
 
 test "damaged requests are left alone" {
-  damaged = each("", "\{}", `{"wishes":`)
+  damaged = each("", "\{}", `{"wishes":`, `{"wishes":{},"stops":[],"choices":{"ann":"boat"}}`)
   with_desk(() => {
     write_file("data/requests.json", damaged)
-    run = run_command(each("hold ann 2099-01-01", "requests"))
+    run = run_command(each("hold ann 2099-01-01", "via ann sea", "requests"))
     expect run.exit_code == 2 and run.stderr.contains("requests.json is damaged")
     expect run.stdout == "" and read_file("data/requests.json") == damaged
   })
@@ -1486,7 +1528,7 @@ test "damaged requests are left alone" {
 test "a request that's confirmed survives a kill, a power cut or a failing disk" {
   with_desk(() => {
     if each(true, false) { _ = printed("hold bob 2099-01-01") }
-    check_all_or_nothing(each("hold ann 2099-01-01", "stop P1"), reads: ["requests"])
+    check_all_or_nothing(each("hold ann 2099-01-01", "stop P1", "via ann sea"), reads: ["requests"])
   })
 }
 
@@ -1496,6 +1538,8 @@ test "two requests at once are both kept" {
     ("stop P2", "rush cy"),
     ("resume P1", "stop P2"),
     ("resume P1", "resume P1"),
+    ("via ann sea", "via bob air"),
+    ("via cy sea", "rush cy"),
   )
   with_desk(() => {
     for earlier in ["stop P1", "hold cy 2099-01-01"] { _ = printed(earlier) }

@@ -7,7 +7,7 @@ import ./plan { Plan }
 import ./repack { Findings }
 import ./requests { Requests }
 import ./shelf { BadEntry }
-import ./tariff { Charge, Usd }
+import ./tariff { Charge, Mode, Usd }
 
 fn dollars(amount: Usd) -> Text { "${amount.text().with_commas()}" }
 
@@ -56,6 +56,10 @@ pub fn hold_line(owner: Str, until: Date?) -> Text {
 
 pub fn stop_line(parcel: Str) -> Text { "{parcel} is stopped." }
 
+pub fn choice_line(owner: Str, choice: Mode?) -> Text {
+  if choice is some(mode) { "{owner} ships by {mode.name}." } else { "{owner} ships either way." }
+}
+
 pub fn requests_in_force(wanted: Requests, now: Moment) -> Text {
   var text = ""
   for owner in wanted.wishes.keys().sorted() {
@@ -63,6 +67,9 @@ pub fn requests_in_force(wanted: Requests, now: Moment) -> Text {
   }
 
   for parcel in wanted.stops.keys().sorted() { text.add("{stop_line(parcel)}\n") }
+  for owner in wanted.choices.keys().sorted() {
+    text.add("{choice_line(owner, wanted.choices[owner])}\n")
+  }
 
   text
 }
