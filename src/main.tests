@@ -2030,3 +2030,96 @@ test "after any requests and mishaps, just the parcels that are wanted leave, an
     }
   })
 }
+
+// ## Choosing air or sea
+
+test "a customer who chooses sea has her parcels sail together, and another's still flies" {
+  shelf = [
+    sample("P1", 2000),
+    sample("P2", 2000),
+    sample("P3", 31_000, days: 1),
+    sample("P4", 2000, "bob"),
+  ]
+  with_shop(shelf, () => {
+    ask("via ann sea")
+    expect printed("plan") == """
+      For ann, to Grenada by sea: P3, P1, P2 (about $58.20 for 36 kg)
+      For bob, to Grenada by air: P4 (about $21.50 for 3 kg)
+      2 boxes to order, 0 parcels not due yet.
+      """
+    expect headings(printed("ship")) == [
+      "Order 1 for ann, to Grenada: $58.20, as quoted",
+      "Order 2 for bob, to Grenada: $21.50, as quoted",
+    ]
+    expect Peers.labels.size == 2 and shipped() == ["air P4", "sea P1+P2+P3"]
+  })
+}
+
+test "a box that's ordered carries on, and is regrouped by the new choice at its order's prices" {
+  with_shop([sample("P1", 2000), sample("P2", 2000)], () => {
+    ask("via ann sea")
+    ready = printed("ship")
+    expect ready.contains("B1 by sea: P1, P2\n    $21.00 for 5 kg; ready to leave")
+
+    double_air_price()
+    ask("via ann air")
+    since = checkpoint()
+    expect printed("ship") == ready
+    expect since.outgoing_calls("PUT /").is_empty() and since.outgoing_calls("DELETE /").is_empty()
+
+    Peers.discover("P1", :box_canceled)
+    expect headings(printed("ship")) == ["Order 1 for ann, to Grenada: $30.50, revised from $21.00"]
+    expect Peers.voided.size == 1 and Peers.labels.size == 2 and shipped() == ["air P1+P2"]
+  })
+}
+
+test "whichever call a box is waiting for, a choice leaves it its way and its one label" {
+  run_as_written()  // The other tests try each of these calls on damaged replies.
+  call = each(Call.order, Call.check, Call.buy, Call.attach)
+  with_shop([sample("P1", 2000)], () => {
+    Peers.put_off_calls((call, 503))
+    expect run_command("ship --poll 1m --wait 2m").exit_code == 3
+
+    Peers.put_off_calls(none)
+    ask("via ann sea")
+    expect notices().is_empty() and shipped() == ["air P1"]
+    expect Peers.jobs.size == 1 and Peers.labels.size == 1 and Peers.voided.is_empty()
+  })
+}
+
+test "a waiting run heeds a choice from its next round" {
+  with_shop([sample("P1", 2000)], () => {
+    process = start_command("ship")
+    wait(5s)
+    ask("via ann sea")
+    Peers.receive(sample("P2", 2000))
+    expect process.wait_for_exit(10m) == 0 and shipped() == ["air P1", "sea P2"]
+  })
+}
+
+test "a choice ends neither a hold nor a rush, and outlasts both" {
+  with_shop([sample("P1", 2000, days: 0)], () => {
+    for request in ["hold ann 2099-01-01", "via ann air"] { ask(request) }
+    expect notices() == ["P1 for ann is on hold until 2099-01-01"]
+
+    for request in each(["via ann sea", "rush ann"], ["rush ann", "via ann sea"]) { ask(request) }
+    expect notices().is_empty() and shipped() == ["sea P1"]
+  })
+}
+
+test "a parcel that's marked during repacking sails, even if its owner has chosen air" {
+  with_shop([sample("P1", 2000), sample("P2", 2000)], () => {
+    ask("via ann air")
+    Peers.discover("P2", :marked)
+    expect notices().is_empty() and shipped() == ["air P1", "sea P2"]
+  })
+}
+
+test "a parcel that turns out to be someone else's goes by its new owner's choice" {
+  with_labeled_box(() => {
+    ask("via ann sea")
+    Peers.discover("P1", :box_canceled)
+    Peers.readdress("P2", "bob", "Grenada")
+    expect notices().is_empty() and shipped() == ["air P2", "sea P1"]
+  })
+}

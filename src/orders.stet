@@ -184,7 +184,7 @@ pub fn propose(
       }
     }
 
-    regrouped = plan.pack(items, tariff_for(order, book, prices))
+    regrouped = plan.pack(items, tariff_for(order, book, prices), wanted)
     proposal.drafts.extend(regrouped.plans.map(plan => Draft { order, plan, is_regrouped: true }))
     proposal.held.extend(hold_heavy(regrouped.too_heavy))
   }

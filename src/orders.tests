@@ -59,8 +59,8 @@ fn regroup_at(edit book: Ledger, parcel: Parcel, per_kg: Price) -> Price {
 test "an order with no price list goes by its first box that travels the same way, or else today" {
   var book = Ledger()
   for (order, id, per_kg) in [(1, "X", 1), (2, "P", 2), (2, "Q", 3)] {
-    [box] =
-      plan.pack([Item(sample(id, 1000))], at_per_kg(Usd(per_kg))).plans else panic("expected one")
+    [box] = plan.pack([Item(sample(id, 1000))], at_per_kg(Usd(per_kg)), Requests()).plans
+      else panic("expected one")
     book.add(Box(id, order, box))
   }
 

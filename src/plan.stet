@@ -53,8 +53,13 @@ pub fn Plan.estimate(self) -> Charge {
   @rate.charge(@grams(), @cm3())
 }
 
-// A parcel flies unless it's marked or too heavy to. Returns none if the sea can't take it either.
-fn mode_for(item: Item, prices: Tariff) -> Mode? {
+// A parcel goes the way that was chosen, though no choice makes a marked one fly. With no choice,
+// it flies if it can. Returns none if it's too heavy.
+fn mode_for(item: Item, prices: Tariff, choice: Mode?) -> Mode? {
+  if choice is some(mode) and not item.parcel.sea_only {
+    return if item.grams <= prices.rate(mode).max_contents() { mode } else { none }
+  }
+
   if not item.parcel.sea_only and item.grams <= prices.air.max_contents() { return :air }
   if item.grams <= prices.sea.max_contents() { :sea } else { none }
 }
@@ -62,13 +67,14 @@ fn mode_for(item: Item, prices: Tariff) -> Mode? {
 // Parcels can only share a box if they have the same route.
 data Route { owner: Name, island: Name, mode: Mode }
 
-fn route_for(item: Item, prices: Tariff) -> Route? {
-  Route { owner: item.parcel.owner, island: item.parcel.island, mode: try mode_for(item, prices) }
+fn route_for(item: Item, prices: Tariff, wanted: Requests) -> Route? {
+  mode = try mode_for(item, prices, wanted.choices.get(item.parcel.owner))
+  Route { owner: item.parcel.owner, island: item.parcel.island, mode }
 }
 
 // Returns a box of the item's own, however bulky it is, or none if it's too heavy to ship.
-fn box_for(item: Item, prices: Tariff) -> Plan? {
-  Route { owner, island, mode } = try route_for(item, prices)
+fn box_for(item: Item, prices: Tariff, wanted: Requests) -> Plan? {
+  Route { owner, island, mode } = try route_for(item, prices, wanted)
   Plan { owner, island, mode, rate: prices.rate(mode), items: [item] }
 }
 
@@ -108,7 +114,7 @@ fn has_waited(parcel: Parcel, prices: Tariff, wanted: Requests, now: Moment) -> 
 }
 
 // Boxes all of the items, heaviest first, each in the first box that has room for it.
-pub fn pack(items: [Item], prices: Tariff) -> Grouping {
+pub fn pack(items: [Item], prices: Tariff, wanted: Requests) -> Grouping {
   claim every item in items { is_planned(item, result.plans) or result.too_heavy.has(item) }
   claim every item in result.too_heavy { is_too_heavy(item, prices) }
   claim every plan in result.plans { plan.rate == prices.rate(plan.mode) }
@@ -128,7 +134,7 @@ pub fn pack(items: [Item], prices: Tariff) -> Grouping {
       is_planned(done, grouping.plans) or grouping.too_heavy.has(done)
     }
 
-    if box_for(item, prices) is some(alone) {
+    if box_for(item, prices, wanted) is some(alone) {
       place(edit grouping.plans, alone)
     } else {
       grouping.too_heavy.push(item)
@@ -178,7 +184,7 @@ pub fn pack_due(items: [Item], prices: Tariff, wanted: Requests, now: Moment) ->
   }
 
   overdue = items.filter(item => has_waited(item.parcel, prices, wanted, now))
-  due_routes = Set.of(overdue.filter_map(item => route_for(item, prices)))
+  due_routes = Set.of(overdue.filter_map(item => route_for(item, prices, wanted)))
 
   var due = List<Item>(), not_due = List<Item>()
   for at, item in items {
@@ -192,12 +198,12 @@ pub fn pack_due(items: [Item], prices: Tariff, wanted: Requests, now: Moment) ->
     }
 
     // A parcel with no route goes to `pack`, so that the shop hears of it at once.
-    if route_for(item, prices) is some(route) and not due_routes.has(route) {
+    if route_for(item, prices, wanted) is some(route) and not due_routes.has(route) {
       not_due.push(item)
     } else {
       due.push(item)
     }
   }
 
-  Grouping { ..pack(due, prices), not_due }
+  Grouping { ..pack(due, prices, wanted), not_due }
 }

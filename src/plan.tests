@@ -1,12 +1,15 @@
 import ./parcel { Dimensions }
 import ./samples { prices, sample, today }
 
-fn group(parcels: [Parcel]) -> Grouping {
-  pack_due(parcels.map(parcel => Item(parcel)), prices, Requests(), today())
+fn group(parcels: [Parcel], anns_choice: Mode? = none) -> Grouping {
+  var wanted = Requests()
+  wanted.choose("ann", anns_choice)
+  pack_due(parcels.map(parcel => Item(parcel)), prices, wanted, today())
 }
 
-fn boxes(parcels: [Parcel]) -> List<Text> {
-  group(parcels).plans.map(plan => "{plan.owner} {plan.mode.name} {plan.parcel_ids().join("+")}")
+fn boxes(parcels: [Parcel], anns_choice: Mode? = none) -> List<Text> {
+  group(parcels, anns_choice).plans
+    .map(plan => "{plan.owner} {plan.mode.name} {plan.parcel_ids().join("+")}")
 }
 
 test "owners, islands and ways of traveling aren't mixed" {
@@ -61,6 +64,20 @@ test "parcels share a carton only while they fit, and an outsize one goes alone"
 test "a parcel that's too heavy to fly sails, and one that's too heavy for that is set aside" {
   expect boxes([sample("a", 29_500), sample("b", 29_501)]) == ["ann sea b", "ann air a"]
   expect group([sample("a", 69_000), sample("b", 69_001, days: 0)]).too_heavy.size == 1
+}
+
+test "by sea, a customer's parcels all wait for each other, and share the sea's larger boxes" {
+  expect boxes([sample("a", 1000, days: 0), sample("b", 1000, sea_only: true)], :sea)
+    == ["ann sea a+b"]
+  expect boxes([sample("a", 1000, days: 6)], :sea).is_empty()
+  expect boxes([sample("a", 29_000), sample("b", 40_000)], :sea) == ["ann sea b+a"]
+  expect boxes([sample("a", 29_001), sample("b", 40_000)], :sea) == ["ann sea b", "ann sea a"]
+}
+
+test "a marked parcel sails even if its owner has chosen air, and waits apart from her others" {
+  marked = sample("a", each(1000, 69_000), sea_only: true)
+  expect boxes([marked, sample("b", 500)], :air) == ["ann sea a", "ann air b"]
+  expect boxes([marked, sample("b", 500, days: 6)], :air) == ["ann sea a"]
 }
 
 test "an estimate counts the carton" {

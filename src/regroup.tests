@@ -1,3 +1,4 @@
+import ./requests { Requests }
 import ./samples { plan_of, prices, sample, today }
 
 fn weights_after(parcels: [Parcel], findings: Findings) -> List<Grams> {
@@ -26,7 +27,7 @@ test "the box that was overweight is never planned again" (weights: Few, measure
   var parcels = List<Parcel>()
   for i, grams in weights { parcels.push(sample("p{i}", grams)) }
   items = parcels.map(parcel => revise(parcel, plan_of(parcels), overweight(measured)))
-  grouping = plan.pack(items, prices)
+  grouping = plan.pack(items, prices, Requests())
   expect not grouping.plans.any(box => box.mode is :air and box.items.size == parcels.size)
   expect parcels.size == 1
     or grouping.plans.all(box => box.mode is :air) and grouping.too_heavy.is_empty()
@@ -56,7 +57,7 @@ test "changing its owner or its weight doesn't keep a parcel's boxes coming" {
   var item = Item(sample("a", 1000)), boxes = 0
   findings = each(Findings { at: today() }, overweight(30_001))
   while boxes < 100 {
-    [box] = plan.pack([item], prices).plans else panic("expected one box")
+    [box] = plan.pack([item], prices, Requests()).plans else panic("expected one box")
     boxes += 1
     listed = sample("a", 1000 + boxes, if boxes % 2 == 0 { "ann" } else { "bob" })
     :new_order(next) = fate(listed, box, findings, today()) else break

@@ -2,6 +2,7 @@
 import ./parcel { Dimensions, Grams, Parcel }
 import ./plan { Item, Plan }
 import ./repack { Content, Packed }
+import ./requests { Requests }
 import ./tariff { Rate, Tariff }
 
 pub const air = Rate {
@@ -41,8 +42,8 @@ pub fn sample(
 
 // The plan for parcels that fit in one box.
 pub fn plan_of(parcels: [Parcel]) -> Plan {
-  [only] =
-    plan.pack(parcels.map(parcel => Item(parcel)), prices).plans else panic("expected one box")
+  [only] = plan.pack(parcels.map(parcel => Item(parcel)), prices, Requests()).plans
+    else panic("expected one box")
   only
 }
 
