@@ -2123,3 +2123,64 @@ test "a parcel that turns out to be someone else's goes by its new owner's choic
     expect notices().is_empty() and shipped() == ["air P2", "sea P1"]
   })
 }
+
+// ## Parcels that are too heavy for the way that was chosen
+
+test "a parcel that's too heavy to fly waits for a person, until its owner lets it sail" {
+  with_shop([sample("P1", 2000), sample("P2", 31_000)], () => {
+    ask("via ann air")
+    run = run_command("ship")
+    expect run.exit_code == 1
+      and headings(run.stdout) == ["Order 1 for ann, to Grenada: $21.50, as quoted"]
+    expect run.stderr == "consolidate: P2 for ann is too heavy to go by air, at 31 kg\n"
+
+    expect_report("via ann any", "ann ships either way.\n")
+    expect_report("requests", "")
+    expect printed("ship").contains("Order 2 for ann, to Grenada: $53.40, as quoted")
+    expect shipped() == ["air P1", "sea P2"]
+  })
+}
+
+test "a parcel's line names her way only if the other could take it" {
+  small_boat = Tariff { ..prices, sea: Rate { ..prices.sea, max_grams: 20_000 } }
+  (way, terms, parcel, why) = each(
+    ("air", prices, sample("P1", 29_501), "go by air, at 29.501 kg"),
+    ("air", prices, sample("P1", 69_000), "go by air, at 69 kg"),
+    ("air", prices, sample("P1", 69_001), "ship, at 69.001 kg"),
+    ("air", prices, sample("P1", 70_000, sea_only: true), "ship, at 70 kg"),
+    ("sea", prices, sample("P1", 70_000), "ship, at 70 kg"),
+    ("sea", small_boat, sample("P1", 19_001), "go by sea, at 19.001 kg"),
+    ("sea", small_boat, sample("P1", 25_000, sea_only: true), "ship, at 25 kg"),
+  )
+  with_shop([parcel], () => {
+    set_tariff(terms)
+    ask("via ann {way}")
+    expect printed("plan", exit_code: 1)
+      == "P1 for ann is too heavy to {why}\n0 boxes to order, 0 parcels not due yet."
+  })
+}
+
+test "one that's too heavy for her way is reported at once unless it's stopped, and takes none along" {
+  shelf = [sample("P1", 31_000, days: each(0, 8)), sample("P2", 29_500, days: 0)]
+  too_heavy = "P1 for ann is too heavy to go by air, at 31 kg"
+  with_shop(shelf, () => {
+    ask("via ann air")
+    expect notices(exit_code: 1) == [too_heavy] and ordered().is_empty()
+    ask("hold ann 2099-01-01")
+    expect notices(exit_code: 1) == [too_heavy, "P2 for ann is on hold until 2099-01-01"]
+    for request in ["rush ann", "stop P1"] { ask(request) }
+    expect notices() == ["P1 for ann is stopped"] and shipped() == ["air P2"]
+  })
+}
+
+test "a parcel that turns out too heavy to fly stays in its order, until its owner lets it sail" {
+  with_shop([sample("P1", 2000)], () => {
+    ask("via ann air")
+    Peers.discover("P1", :weighs(31_100))
+    expect notices(exit_code: 1) == ["P1 for ann is too heavy to go by air, at 31 kg"]
+
+    set_tariff(Tariff { ..prices, sea: Rate { ..prices.sea, per_kg: 2.40 } })
+    ask("via ann {each("sea", "any")}")
+    expect headings(printed("ship")) == ["Order 1 for ann, to Grenada: $53.40, revised from $21.50"]
+  })
+}

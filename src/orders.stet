@@ -7,7 +7,7 @@ import ./parcel { Name, Parcel, ParcelId }
 import ./plan { Item, Plan, estimated_cents }
 import ./regroup
 import ./requests { Requests, is_on_hold }
-import ./tariff { Tariff, Usd }
+import ./tariff { Mode, Tariff, Usd }
 
 // A box that's yet to be entered in the ledger.
 pub data Draft { order: OrderNumber, plan: Plan, is_regrouped: Bool = false }
@@ -17,6 +17,7 @@ pub data Held { item: Item, reason: Reason }
 
 pub type Reason =
   | too_heavy
+  | too_heavy_by(Mode)  // Its owner chose this way, and the other could take it.
   | keeps_failing
   | came_back(BoxId)  // It may have been returned or never loaded, or the shelf may be wrong.
 
@@ -64,6 +65,7 @@ pub spec fn is_held(parcel: ParcelId, held: [Held]) -> Bool {
 spec fn is_fair(held: Held, book: Ledger, prices: Tariff) -> Bool {
   match held.reason {
     :too_heavy => plan.is_too_heavy(held.item, prices)
+    :too_heavy_by(_) => not plan.is_too_heavy(held.item, prices)
     :keeps_failing => (held.item.failures?.setbacks else 0) >= 10
     :came_back(id) => book.box_of(held.item.parcel.id) is some(box)
       and box.id == id
@@ -162,7 +164,7 @@ pub fn propose(
   var proposal = Proposal {
     drafts: number_orders(grouping.plans, after: book.last_order()),
     not_due: waiting.filter(item => wanted.hold_on(item.parcel.owner, now) is none),
-    held: held + hold_heavy(grouping.too_heavy),
+    held: held + hold_heavy(grouping.too_heavy, prices, wanted),
     paused: waiting.filter_map(item => on_hold(item.parcel, wanted, now)) + stopped,
     unchecked,
   }
@@ -186,7 +188,7 @@ pub fn propose(
 
     regrouped = plan.pack(items, tariff_for(order, book, prices), wanted)
     proposal.drafts.extend(regrouped.plans.map(plan => Draft { order, plan, is_regrouped: true }))
-    proposal.held.extend(hold_heavy(regrouped.too_heavy))
+    proposal.held.extend(hold_heavy(regrouped.too_heavy, prices, wanted))
   }
 
   proposal
@@ -205,10 +207,17 @@ fn tariff_for(order: OrderNumber, book: Ledger, today: Tariff) -> Tariff {
   }
 }
 
-fn hold_heavy(items: [Item]) -> List<Held> {
-  claim every item in items { result.has(Held { item, reason: :too_heavy }) }
+fn hold_heavy(items: [Item], prices: Tariff, wanted: Requests) -> List<Held> {
+  claim every item in items {
+    result.has(Held { item, reason: why_heavy(item, prices, wanted) })
+  }
 
-  items.map(item => Held { item, reason: :too_heavy })
+  items.map(item => Held { item, reason: why_heavy(item, prices, wanted) })
+}
+
+fn why_heavy(item: Item, prices: Tariff, wanted: Requests) -> Reason {
+  chosen = wanted.choices.get(item.parcel.owner) else return :too_heavy
+  if item.can_ship(prices) { :too_heavy_by(chosen) } else { :too_heavy }
 }
 
 // The parcels on the shelf, by what the ledger knows of them.

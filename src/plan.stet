@@ -64,6 +64,9 @@ fn mode_for(item: Item, prices: Tariff, choice: Mode?) -> Mode? {
   if item.grams <= prices.sea.max_contents() { :sea } else { none }
 }
 
+// Says whether the item could go one way or the other, if its owner didn't mind which.
+pub fn Item.can_ship(self, prices: Tariff) -> Bool { mode_for(self, prices, none) is not none }
+
 // Parcels can only share a box if they have the same route.
 data Route { owner: Name, island: Name, mode: Mode }
 

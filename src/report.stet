@@ -24,6 +24,7 @@ fn named(parcel: Parcel) -> Text { "{parcel.id} for {parcel.owner}" }
 pub fn why_held(held: Held) -> Text {
   why = match held.reason {
     :too_heavy => "is too heavy to ship, at {kilograms(held.item.grams)}"
+    :too_heavy_by(mode) => "is too heavy to go by {mode.name}, at {kilograms(held.item.grams)}"
     :keeps_failing => "is set aside for a day, since its boxes keep failing"
     :came_back(box) => "is back on the shelf, though it left in box {box}"
   }
