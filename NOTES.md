@@ -115,4 +115,5 @@
 - A parcel that's too heavy for her way waits for a person, like any that's too heavy. Its line names
   the way if the other could take it. That's never so for a marked parcel.
 - A box that's already ordered carries on as it is. If it's unpacked, its parcels are regrouped by
-  her present choice, at their order's prices.
+  her present choice, at their order's prices. A parcel's share of a box that was overweight with
+  others in it is kept within her way's limit, if it fitted that before, so that it's tried alone.

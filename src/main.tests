@@ -2184,3 +2184,14 @@ test "a parcel that turns out too heavy to fly stays in its order, until its own
     expect headings(printed("ship")) == ["Order 1 for ann, to Grenada: $53.40, revised from $21.50"]
   })
 }
+
+test "a parcel isn't too heavy to fly by its share of an overweight sea box" {
+  with_shop([sample("P1", 20_000), sample("P2", 20_000)], () => {
+    ask("via ann sea")
+    _ = printed("ship")
+    ask("via ann air")
+    Peers.discover("P2", :weighs(52_100))
+    expect notices(exit_code: 1) == ["P2 for ann is too heavy to go by air, at 52 kg"]
+    expect shipped() == ["air P1"]
+  })
+}

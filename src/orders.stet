@@ -158,7 +158,7 @@ pub fn propose(
   }
 
   Loose { fresh, returned, too_soon, held, stopped, unchecked } =
-    sort_shelf(book, shelf, wanted, now)
+    sort_shelf(book, shelf, prices, wanted, now)
   grouping = plan.pack_due(fresh, prices, wanted, now)
   waiting = grouping.not_due + too_soon
   var proposal = Proposal {
@@ -245,11 +245,15 @@ spec fn is_sorted_into(loose: Loose, parcel: Parcel, book: Ledger, now: Moment) 
     }
 }
 
-fn sort_shelf(book: Ledger, shelf: [Parcel], wanted: Requests, now: Moment) -> Loose {
+fn sort_shelf(
+  book: Ledger,
+  shelf: [Parcel],
+  prices: Tariff,
+  wanted: Requests,
+  now: Moment,
+) -> Loose {
   claim every parcel in shelf { is_sorted_into(result, parcel, book, now) }
-  claim every prices: Tariff {
-    every held in result.held { is_fair(held, book, prices) }
-  }
+  claim every held in result.held { is_fair(held, book, prices) }
 
   claim every item in result.fresh { may_box(item, book, now) }
   claim every _, items in result.returned {
@@ -288,9 +292,10 @@ fn sort_shelf(book: Ledger, shelf: [Parcel], wanted: Requests, now: Moment) -> L
       continue
     }
 
+    chosen = wanted.choices.get(parcel.owner).map(mode => prices.rate(mode))
     match box.stage {
       :ordering => {}  // A boxed parcel is still listed until the warehouse has its order.
-      :unpacked(findings) => match regroup.fate(parcel, box.plan, findings, now) {
+      :unpacked(findings) => match regroup.fate(parcel, box.plan, findings, now, chosen) {
         :same_order(item) if box.stopped.has(parcel.id) => loose.fresh.push(item)
         :same_order(item) => loose.returned.get_or_insert(box.order, []).push(item)
         :new_order(item) => loose.fresh.push(item)

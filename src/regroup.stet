@@ -2,6 +2,7 @@
 import ./parcel { Grams, Parcel }
 import ./plan { Failures, Item, Plan }
 import ./repack { Findings }
+import ./tariff { Rate }
 
 // A warehouse may go on listing a parcel that it can't find, or canceling its boxes. Trying again
 // at once would order the same failed box again and again.
@@ -51,7 +52,14 @@ proof fn boxes_so_far(history: [Failures], largest: Size, at: Size) {
 }
 
 // `parcel` is as the shelf lists it now, and `plan` is that of the box that it came out of.
-pub fn fate(parcel: Parcel, plan: Plan, findings: Findings, now: Moment) -> Fate {
+// `chosen` is the rate for the way that its owner has chosen, if she has.
+pub fn fate(
+  parcel: Parcel,
+  plan: Plan,
+  findings: Findings,
+  now: Moment,
+  chosen: Rate? = none,
+) -> Fate {
   claim result is :same_order(item) | :new_order(item) | :too_soon(item) | :keeps_failing(item)
     and (item.parcel == parcel or item.parcel == Parcel { ..parcel, sea_only: true })
   claim if result is :same_order(item) {
@@ -63,7 +71,7 @@ pub fn fate(parcel: Parcel, plan: Plan, findings: Findings, now: Moment) -> Fate
 
   claim if result is :same_order(item) | :new_order(item) { may_retry(item, plan, findings, now) }
 
-  item = revise(parcel, plan, findings)
+  item = revise(parcel, plan, findings, chosen)
   was_missing = findings.missing.has(parcel.id)
   if was_missing or (item.failures?.setbacks else 0) >= max_setbacks {
     if now - findings.at >= retry_delay { return :new_order(Item { ..item, failures: none }) }
@@ -76,12 +84,18 @@ pub fn fate(parcel: Parcel, plan: Plan, findings: Findings, now: Moment) -> Fate
 }
 
 // Adds what the box showed to what the shelf says, since the shelf may be behind.
-fn revise(parcel: Parcel, plan: Plan, findings: Findings) -> Item {
+fn revise(parcel: Parcel, plan: Plan, findings: Findings, chosen: Rate? = none) -> Item {
   earlier = plan.items.first_where(item => item.parcel.id == parcel.id)
     else panic("the parcel wasn't in this box")
   sea_only = parcel.sea_only or earlier.parcel.sea_only or findings.grounded.has(parcel.id)
   was_reweighed = parcel.grams != earlier.parcel.grams
-  grams = if was_reweighed { parcel.grams } else { revised_grams(earlier, plan, findings) }
+  next_rate = if sea_only { none } else { chosen }
+  grams = if was_reweighed {
+    parcel.grams
+  } else {
+    revised_grams(earlier, plan, findings, next_rate)
+  }
+
   Item { parcel: Parcel { ..parcel, sea_only }, grams, failures: add_failure(earlier, plan) }
 }
 
@@ -100,7 +114,7 @@ fn add_failure(item: Item, plan: Plan) -> Failures {
 }
 
 // Shares an overweight box's weight among its parcels, so that they no longer fit in one box.
-fn revised_grams(item: Item, plan: Plan, findings: Findings) -> Grams {
+fn revised_grams(item: Item, plan: Plan, findings: Findings, next_rate: Rate?) -> Grams {
   measured = findings.overweight else return item.grams
   if not (findings.missing.is_empty() and findings.strays.is_empty()) { return item.grams }
 
@@ -108,5 +122,8 @@ fn revised_grams(item: Item, plan: Plan, findings: Findings) -> Grams {
   share = (item.grams * (measured - carton)).ceil_div(plan.grams() - carton)
 
   // A share is only a guess, so a parcel isn't judged too heavy until it's been weighed alone.
-  if plan.items.size == 1 { share } else { min(share, plan.rate.max_contents()) }
+  if plan.items.size == 1 { return share }
+  guess = min(share, plan.rate.max_contents())
+  limit = next_rate?.max_contents() else return guess
+  if item.grams <= limit { min(guess, limit) } else { guess }
 }

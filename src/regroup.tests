@@ -14,6 +14,16 @@ test "an overweight box's weight is shared in proportion, up to what a box can h
   expect weights_after([sample("a", 20_000)], overweight(50_500)) == [50_000]
 }
 
+test "a share is kept within the chosen way's limit, unless the parcel couldn't go that way anyhow" {
+  var wanted = Requests()
+  wanted.choose("ann", :sea)
+  parcels = [sample("a", 10_000), sample("b", 10_000, sea_only: true), sample("c", 30_000)]
+  [box] = plan.pack(parcels.map(parcel => Item(parcel)), prices, wanted).plans
+    else panic("expected one box")
+  expect parcels.map(parcel => revise(parcel, box, overweight(201_000), prices.air).grams)
+    == [29_500, 40_000, 69_000]
+}
+
 test "a weight says nothing of the parcels if the wrong ones were weighed" {
   expect weights_after([sample("a", 20_000)], Findings { ..overweight(50_500), strays: ["x"] })
     == [20_000]
