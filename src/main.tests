@@ -1215,11 +1215,14 @@ type Event =
 
 type Story = List<Event> where it.size <= 12
 
-// A person is only needed if a parcel that's stopped has left.
+// A person is only needed if a parcel that's stopped has left, or one is too heavy for Ann's
+// choice.
 fn run_in_story(arguments: Str) {
   run = run_command(arguments)
   if run.stderr.contains("was stopped too late") {
     expect run.exit_code == 1 and gone().any(id => Peers.stopped.has(id))
+  } else if run.stderr.contains("for ann is too heavy to go by air") {
+    expect run.exit_code == 1 and printed("requests").contains("ann ships by air.")
   } else {
     expect run.exit_code is 0 | 3
   }
@@ -1960,15 +1963,15 @@ test "whatever fails, a stopped parcel's box loses its label, and the other parc
 
 test "whatever fails as requests are made during a run, those that are confirmed are kept" {
   set_time_limit(120s)
-  commands: [Str] = ["stop Q1", "stop Q2", "hold bob 2099-01-01", "ship --wait 0s"]
+  commands: [Str] = ["stop Q1", "stop Q2", "hold bob 2099-01-01", "via bob sea", "ship --wait 0s"]
   with_shop([sample("P1", 2000)], () => {
     runs = simulate(() => tasks.map(commands, command => run_command(command)))
     kept = run_command("requests")
-    expect kept.exit_code == 0 and runs[..3].all(run => kept.stdout.contains(run.stdout))
+    expect kept.exit_code == 0 and runs[..4].all(run => kept.stdout.contains(run.stdout))
   })
 }
 
-type Turn = event(Event) | run | stop(Which) | resume(Which) | hold | release | rush
+type Turn = event(Event) | run | stop(Which) | resume(Which) | hold | release | rush | via(Way)
 type Turns = List<Turn> where it.size <= 12
 
 fn take_turn(turn: Turn) {
@@ -1984,6 +1987,7 @@ fn take_turn(turn: Turn) {
     :hold => ask("hold ann 2099-01-01")
     :release => ask("hold ann 2020-01-01")
     :rush => ask("rush ann")
+    :via(way) => ask("via ann {way.name}")
   }
 }
 
@@ -1998,13 +2002,19 @@ test "after any requests and mishaps, just the parcels that are wanted leave, an
 
   with_shop(shelf, () => {
     for turn in turns {
-      (is_on_hold, orders_before) =
-        (printed("requests").contains("ann"), headings(printed("status ann")).size)
+      (asked, before) = (printed("requests"), printed("status ann"))
       take_turn(turn)
-      if is_on_hold { expect headings(printed("status ann")).size == orders_before }
+      if asked.contains("ann is on hold") {
+        expect headings(printed("status ann")).size == headings(before).size
+      }
+
+      if asked.contains("ann ships by sea") {
+        expect printed("status ann").count("by air") == before.count("by air")
+      }
     }
 
     ask("hold ann 2020-01-01")
+    if printed("requests").contains("ann ships by air") { ask("via ann any") }
     gone_before = gone()
     is_too_late = gone_before.any(id => Peers.stopped.has(id))
     _ = notices(exit_code: if is_too_late { 1 } else { 0 })
@@ -2084,6 +2094,17 @@ test "whichever call a box is waiting for, a choice leaves it its way and its on
     ask("via ann sea")
     expect notices().is_empty() and shipped() == ["air P1"]
     expect Peers.jobs.size == 1 and Peers.labels.size == 1 and Peers.voided.is_empty()
+  })
+}
+
+test "whatever fails, a box that's canceled after a choice is replaced by one that goes her way" {
+  set_time_limit(120s)
+  with_labeled_box(() => {
+    ask("via ann sea")
+    Peers.discover("P1", :box_canceled)
+    _ = simulate(() => run_command("ship --wait 0s"))
+    expect_to_finish(["sea P1+P2"])
+    expect billed_to("ann") == 1980
   })
 }
 

@@ -43,6 +43,43 @@ test "however parcels are relisted, an order has one owner and island, and marks
   }
 }
 
+data Round { arrivals: List<Listing>, canceled: List<Which>, anns: Mode?, bobs: Mode? }
+type Rounds = List<Round> where it.size <= 4
+
+fn plans_for(owner: Str, proposal: Proposal) -> List<Plan> {
+  proposal.drafts.map(draft => draft.plan).filter(plan => plan.owner == owner)
+}
+
+test "whatever a customer chooses and whenever, she gets her way and another's boxes are the same" (
+  rounds: Rounds,
+) {
+  var book = Ledger(), shelf = List<Parcel>()
+  for round in rounds {
+    for one in round.arrivals {
+      owner = if one.is_bobs { "bob" } else { "ann" }
+      parcel = sample("P{shelf.size}", one.kg * 1000, owner, sea_only: one.sea_only)
+      shelf.push(if one.is_for_nevis { Parcel { ..parcel, island: "Nevis" } } else { parcel })
+    }
+
+    for i in round.canceled { cancel(edit book, "P{i}") }
+
+    var wanted = Requests()
+    wanted.choose("bob", round.bobs)
+    without = propose(book, shelf, prices, wanted, today())
+    wanted.choose("ann", round.anns)
+    proposal = propose(book, shelf, prices, wanted, today())
+    expect plans_for("bob", proposal) == plans_for("bob", without)
+    for box in plans_for("ann", proposal) {
+      expect round.anns != :sea or box.mode is :sea
+      expect round.anns != :air or box.items.all(item => item.parcel.sea_only == (box.mode is :sea))
+    }
+
+    for draft in proposal.drafts {
+      book.add(Box("B{book.boxes.size}", draft.order, draft.plan, draft.is_regrouped))
+    }
+  }
+}
+
 fn at_per_kg(per_kg: Price) -> Tariff {
   Tariff { ..prices, air: Rate { ..prices.air, per_kg }, sea: Rate { ..prices.sea, per_kg } }
 }

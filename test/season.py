@@ -116,3 +116,20 @@ assert world.boxed == boxed - stopped and len(world.voided) == voided + 100
 assert run.stderr.count(" is stopped\n") == 100
 assert all(f"U{i} for shop is on hold until 2099-01-01" in run.stderr for i in range(1000))
 assert all("tracking" in box for box in open_boxes().values())
+
+# Two hundred customers and the shop choose sea, and then every other box is canceled.
+sailors = {"shop"} | {f"customer {i}" for i in range(200)}
+choices = [subprocess.Popen(program + ["via", owner, "sea"], stdout=subprocess.DEVNULL)
+           for owner in sailors]
+assert all(choice.wait() == 0 for choice in choices)
+earlier, voided = list(open_boxes()), len(world.voided)
+for id in earlier[::2]:
+    world.answer("DELETE", f"/repacks/{id}", {})
+
+boxed = boxed - stopped
+subprocess.run(ship, check=True, capture_output=True)
+assert world.boxed == boxed and len(world.voided) == voided + len(earlier[::2])
+new_boxes = open_boxes().keys() - earlier
+ways = {(label["recipient"] in sailors, label["service"])
+        for label in world.labels.values() if label["box"] in new_boxes}
+assert ways == {(True, "sea"), (False, "sea"), (False, "air")}
