@@ -62,10 +62,11 @@ pub spec fn is_held(parcel: ParcelId, held: [Held]) -> Bool {
 }
 
 // Says whether the reason that's given for holding a parcel is true.
-spec fn is_fair(held: Held, book: Ledger, prices: Tariff) -> Bool {
+spec fn is_fair(held: Held, book: Ledger, prices: Tariff, wanted: Requests) -> Bool {
   match held.reason {
     :too_heavy => plan.is_too_heavy(held.item, prices)
-    :too_heavy_by(_) => not plan.is_too_heavy(held.item, prices)
+    :too_heavy_by(mode) => plan.is_too_heavy_by(mode, held.item, prices, wanted)
+      and not plan.is_too_heavy(held.item, prices)
     :keeps_failing => (held.item.failures?.setbacks else 0) >= 10
     :came_back(id) => book.box_of(held.item.parcel.id) is some(box)
       and box.id == id
@@ -122,7 +123,7 @@ pub fn propose(
       or not plan.is_due(parcel, prices, wanted, now)
   }
 
-  claim every held in result.held { is_fair(held, book, prices) }
+  claim every held in result.held { is_fair(held, book, prices, wanted) }
 
   // Regrouping ends, and no parcel that's in a box, or has left in one, is given another.
   claim every draft in result.drafts {
@@ -155,6 +156,14 @@ pub fn propose(
     every item in draft.plan.items {
       not (draft.is_regrouped and was_taken_out(item.parcel.id, book))
     }
+  }
+
+  // Every box goes the way that its owner chose, unless it's for her marked parcels.
+  claim every draft in result.drafts { plan.goes_as_chosen(draft.plan, wanted) }
+
+  // So a customer who has chosen sea never gets an air box, whether it's new or regrouped.
+  claim every draft in result.drafts {
+    not (draft.plan.mode is :air and wanted.choices.get(draft.plan.owner) is some(:sea))
   }
 
   Loose { fresh, returned, too_soon, held, stopped, unchecked } =
@@ -253,7 +262,7 @@ fn sort_shelf(
   now: Moment,
 ) -> Loose {
   claim every parcel in shelf { is_sorted_into(result, parcel, book, now) }
-  claim every held in result.held { is_fair(held, book, prices) }
+  claim every held in result.held { is_fair(held, book, prices, wanted) }
 
   claim every item in result.fresh { may_box(item, book, now) }
   claim every _, items in result.returned {

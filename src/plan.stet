@@ -104,6 +104,25 @@ pub spec fn is_too_heavy(item: Item, prices: Tariff) -> Bool {
     and (item.parcel.sea_only or item.grams + prices.air.carton_grams > prices.air.max_grams)
 }
 
+// Says whether the item's owner has chosen this way, which applies to it and can't take it.
+pub spec fn is_too_heavy_by(mode: Mode, item: Item, prices: Tariff, wanted: Requests) -> Bool {
+  wanted.choices.get(item.parcel.owner) == mode
+    and not item.parcel.sea_only
+    and item.grams + prices.rate(mode).carton_grams > prices.rate(mode).max_grams
+}
+
+pub spec fn has_no_way(item: Item, prices: Tariff, wanted: Requests) -> Bool {
+  is_too_heavy(item, prices)
+    or is_too_heavy_by(:air, item, prices, wanted)
+    or is_too_heavy_by(:sea, item, prices, wanted)
+}
+
+// Only a mark overrides a choice.
+pub spec fn goes_as_chosen(plan: Plan, wanted: Requests) -> Bool {
+  chosen = wanted.choices.get(plan.owner) else return true
+  plan.mode == chosen or plan.mode is :sea and every item in plan.items { item.parcel.sea_only }
+}
+
 pub spec fn is_due(parcel: Parcel, prices: Tariff, wanted: Requests, now: Moment) -> Bool {
   now - parcel.received_at >= 24h * Int(prices.hold_days)
       and not is_on_hold(parcel.owner, wanted, now)
@@ -119,15 +138,16 @@ fn has_waited(parcel: Parcel, prices: Tariff, wanted: Requests, now: Moment) -> 
 // Boxes all of the items, heaviest first, each in the first box that has room for it.
 pub fn pack(items: [Item], prices: Tariff, wanted: Requests) -> Grouping {
   claim every item in items { is_planned(item, result.plans) or result.too_heavy.has(item) }
-  claim every item in result.too_heavy { is_too_heavy(item, prices) }
+  claim every item in result.too_heavy { has_no_way(item, prices, wanted) }
   claim every plan in result.plans { plan.rate == prices.rate(plan.mode) }
+  claim every plan in result.plans { goes_as_chosen(plan, wanted) }
 
   claim every plan in result.plans {
     every item in plan.items { items.has(item) }
   }
 
   claim every plan in result.plans {
-    every item in plan.items { not is_too_heavy(item, prices) }
+    every item in plan.items { not has_no_way(item, prices, wanted) }
   }
 
   var grouping = Grouping {}
@@ -160,6 +180,13 @@ fn place(edit plans: List<Plan>, take alone: Plan) {
       or any earlier in old plans { plan.mode == earlier.mode and plan.rate == earlier.rate }
   }
 
+  claim every wanted: Requests {
+    if goes_as_chosen(old alone, wanted)
+        and (every plan in old plans { goes_as_chosen(plan, wanted) }) {
+      every plan in plans { goes_as_chosen(plan, wanted) }
+    }
+  }
+
   for edit plan in plans {
     if plan.absorb(alone) { return }
   }
@@ -175,8 +202,9 @@ pub fn pack_due(items: [Item], prices: Tariff, wanted: Requests, now: Moment) ->
       or result.not_due.has(item) and not is_due(item.parcel, prices, wanted, now)
   }
 
-  claim every item in result.too_heavy { is_too_heavy(item, prices) }
+  claim every item in result.too_heavy { has_no_way(item, prices, wanted) }
   claim every plan in result.plans { plan.rate == prices.rate(plan.mode) }
+  claim every plan in result.plans { goes_as_chosen(plan, wanted) }
 
   claim every plan in result.plans {
     every item in plan.items { items.has(item) }
@@ -197,7 +225,7 @@ pub fn pack_due(items: [Item], prices: Tariff, wanted: Requests, now: Moment) ->
 
     invariant every done in due { items.has(done) }
     invariant every done in due {
-      is_too_heavy(done, prices) or not is_on_hold(done.parcel.owner, wanted, now)
+      has_no_way(done, prices, wanted) or not is_on_hold(done.parcel.owner, wanted, now)
     }
 
     // A parcel with no route goes to `pack`, so that the shop hears of it at once.
