@@ -40,7 +40,10 @@ which heeds them from its next round. `plan` heeds them too.
 - `stop PARCEL` keeps it out of every box. If its box hasn't left, that loses its label and is
   unpacked, and the other parcels are regrouped.
 - `resume PARCEL` ends the stop. If that took it out of an order, it goes in a new one when it's due.
-- `requests` lists the holds and the stops.
+- `via OWNER WAY` sends her parcels by `air`, by `sea` or, with `any`, by air if they can fly, which
+  is the default. One that's marked for sea freight always sails, and one that's too heavy for her
+  way waits for a person. A box that's already ordered carries on as it is.
+- `requests` lists the holds, the stops and the choices of air or sea.
 
 `--tariff` (tariff.json) has the prices and limits, as in [demo/tariff.json](demo/tariff.json). A box
 costs `per_box`, plus `per_kg` for each started kilogram of its weight or of its volume over
@@ -56,7 +59,7 @@ weight, and aren't combined again. This can cost extra boxes, each at `per_box`.
 |-|-|
 | 0 | Everything that's due is labeled, or is reported as being in no box. Or a request is recorded. |
 | 1 | A person is needed: `ship` was refused by a server, a box left unlabeled or keeps changing, or a parcel is listed wrongly, is too heavy, came back, keeps being unpacked or was stopped too late. Or there was nothing to `resume`. |
-| 2 | An option, a name, a date, a setting, the tariff, the ledger or the file of requests is wrong. |
+| 2 | An option, a name, a date, a way, a setting, the tariff, the ledger or the file of requests is wrong. |
 | 3 | It's unfinished, so run it again. |
 
 ## What's proved
@@ -89,8 +92,13 @@ promises in bold in API.md.
   0 while a stopped parcel's box is on record as having left.
 - No new order is planned for a customer who's on hold. A parcel isn't regrouped from a box that has
   its stop on record. That a box which was already unpacked gets that record is only tested.
-- A request changes only its own customer's hold or rush, or its own parcel's stop. It's only
-  confirmed once the call to save it has succeeded. That it then lasts is only tested.
+- No air box is planned for a customer who has chosen sea, whether it's new or regrouped. A sea box
+  that's planned for one who has chosen air holds only marked parcels.
+- A parcel is only held as too heavy for one way if its owner chose that way, and by its planned
+  weight it's too heavy for that and not for the other.
+- A request changes only its own customer's hold or rush, her choice of way, or its own parcel's
+  stop, and just one of those. It's only confirmed once the call to save it has succeeded. That it
+  then lasts is only tested.
 
 **Sea freight**
 - No parcel that the shelf shows as marked is planned into an air box.
@@ -141,6 +149,8 @@ parcels, marks, stops, references and prices.
   and several runs at once. A run that's killed before it saves a mark relies on hearing of it again.
 - That no confirmed request is lost, with kills, power cuts, disk faults and many commands at once,
   and that `stop` is refused for a parcel that has left.
+- That a choice changes nobody else's boxes and costs no ordered box its label, and that with no
+  choice a parcel flies if it can.
 - That a box which has left keeps its label, and that unanswered boxes don't hold up the others.
 - That the addresses and field names are those in API.md, and reading the servers' answers.
 - That no parcel goes early, which parcels share a box, how an overweight box's weight is shared,
