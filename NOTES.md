@@ -110,8 +110,9 @@
   back, or is on record in a box, that's reported as well. A bad entry is only reported as bad.
 - A parcel that waits for a new order under a hold is reported as on hold, due or not, unless it's
   reported for another reason. Neither it nor a stopped one changes the exit code or is "not due".
-- A choice of air or sea lasts until its owner's next `via`, apart from any hold or rush. All her
-  parcels go that way, at its prices and within its limits, except that a marked one always sails.
+- A choice of air or sea lasts until its owner's next `via`. It neither ends a hold or a rush, nor
+  is ended by one. All her parcels go that way, at its prices and within its limits, except that a
+  marked one always sails.
 - A parcel that's too heavy for her way waits for a person, like any that's too heavy. Its line names
   the way if the other could take it. That's never so for a marked parcel.
 - A box that's already ordered carries on as it is. If it's unpacked, its parcels are regrouped by
