@@ -66,39 +66,47 @@ weight, and aren't combined again. This can cost extra boxes, each at `per_box`.
 The proofs are about what the servers report and what they're sent. Real servers have to keep the
 promises in bold in API.md.
 
+They don't show that a parcel's planned weight is right. It's the listed weight at first, which is
+only tested. After an overweight box it's a guess, so a parcel that would fit can be held as too
+heavy. That an unmarked parcel is never treated as marked for sea freight is only tested too.
+
 **Parcels**
 - The ledger never has a parcel in two boxes that haven't been unpacked. A box only counts as
   unpacked once the warehouse has confirmed it.
 - A planned box's parcels all have its owner and island on the shelf, and it's within its weight
   limit by the planned weights. The warehouse is asked for just its parcels.
 - If the shelf later shows one of them with another owner or island, the box gets no label, or gives
-  up the one it has. A change that the shelf never shows isn't noticed.
+  up the one it has. The shelf stops listing a parcel once the warehouse has its box's order, so a
+  change after that isn't noticed.
 - An entry on the shelf that reads as a parcel, and is the only one with its id, is kept whatever the
   others hold. Every other entry is noted as bad, and `ship` plans without it. Reading an entry,
   including a bad one's id, mark and address, is only tested.
-- Each time that `ship` reads the shelf, every parcel that's kept gets a box, is in one that hasn't
-  left, or is held for a person for a reason that's true. The only others are those that are
-  stopped or on hold, have neither waited `hold_days` nor been rushed, or were found missing in the
-  past day. `ship` doesn't exit with 0 while a parcel is held for a person or an entry is bad, or if
-  its last round couldn't read the shelf. Printing the reasons is only tested.
-- Regrouping ends. A parcel from an unpacked box only gets another if a day has passed, or if that
-  takes it nearer to the limit of ten setbacks, which can only happen so many times.
+- Each time that `ship` reads the shelf, every parcel that's kept and is due gets a box, is on record
+  in one that hasn't left, or is held for a person. It's due once it has waited `hold_days` or been
+  rushed, unless it's stopped or on hold, or was found missing in the past day.
+- A parcel is only held for a person if its planned weight is too much, it came back after it left,
+  or its count of failed boxes has reached ten. Keeping that count is only tested.
+- `ship` doesn't exit with 0 while a parcel is held for a person or an entry is bad, or if its last
+  round couldn't read the shelf. Printing the reasons is only tested.
+- Regrouping ends: a parcel gets only so many boxes in a row before it has to wait a day.
 
 **Requests**
 - Each round goes by the requests that it read at its start. It plans no box with a stopped parcel in
   it, and neither buys nor attaches a label for a box that holds one.
-- A box that has a stop on record has given up any label, and is to be unpacked once it's packed. If
-  it's found to have left before the void has succeeded, it keeps its label. `ship` doesn't exit with
-  0 while a stopped parcel's box is on record as having left.
-- No new order is planned for a customer who's on hold. A parcel isn't regrouped from a box that has
-  its stop on record. That a box which was already unpacked gets that record is only tested.
-- No air box is planned for a customer who has chosen sea, whether it's new or regrouped. A sea box
-  that's planned for one who has chosen air holds only marked parcels.
+- Once a round has seen a stop, any label on that parcel's box is to be voided, and the box is to be
+  unpacked once it's packed. It can still leave meanwhile. If it's found to have left before the void
+  has succeeded, it keeps its label, and `ship` doesn't exit with 0 while the parcel is stopped.
+- A parcel that's on record as stopped in an order doesn't go back into that order when it's resumed.
+  Making that record is only tested.
+- No new order is planned for a customer who's on hold.
+- No air box is planned for a customer who has chosen sea, whether it's new or regrouped. One that was
+  planned before she chose may still fly. A sea box that's planned for a customer who has chosen air
+  holds only marked parcels.
 - A parcel is only held as too heavy for one way if its owner chose that way, and by its planned
   weight it's too heavy for that and not for the other.
-- A request changes only its own customer's hold or rush, her choice of way, or its own parcel's
-  stop, and just one of those. It's only confirmed once the call to save it has succeeded. That it
-  then lasts is only tested.
+- A request changes just one thing: its customer's hold or rush, her choice of way, or its parcel's
+  stop. It's only confirmed once the call to save it has succeeded. That a command makes the right
+  request, and that the file then keeps it along with the others, is only tested.
 
 **Sea freight**
 - No parcel that the shelf shows as marked is planned into an air box.
@@ -135,6 +143,8 @@ promises in bold in API.md.
   that was unpacked has no charge.
 - Each box is in one order. An order's total is the sum of its boxes' charges, as measured for those
   that have a label and as estimated for the rest. Its quote is the sum of its first boxes' estimates.
+- Putting each box in the right order is only tested. That includes keeping an unpacked box's parcels
+  in their own order, and so at the prices that they were quoted.
 
 ## What's checked as it runs
 Some of those proofs rest on two checks, which stop the program if they fail: that a new box's
