@@ -2216,3 +2216,17 @@ test "a parcel isn't too heavy to fly by its share of an overweight sea box" {
     expect shipped() == ["air P1"]
   })
 }
+
+// ## A slow line
+
+fn send_shelf_over(send_duration: Duration) {
+  set_peer_behavior("warehouse", Behavior { path: "/parcels", send_duration })
+}
+
+test "a shelf that takes twelve seconds to arrive is planned and shipped" {
+  with_shop([sample("P1", 2000)], () => {
+    send_shelf_over(12s)
+    expect printed("plan").starts_with("For ann, to Grenada by air: P1 (about $21.50 for 3 kg)\n")
+    expect notices().is_empty() and shipped() == ["air P1"]
+  })
+}
