@@ -2230,3 +2230,36 @@ test "a shelf that takes twelve seconds to arrive is planned and shipped" {
     expect notices().is_empty() and shipped() == ["air P1"]
   })
 }
+
+type Seconds = Int where 1 <= it <= 295
+
+// There's enough on it that some arrives every few seconds.
+fn long_shelf() -> List<Parcel> { List.filled_by(40, i => sample("P{i}", 100)) }
+
+test "a shelf that keeps arriving is read the first time, if it takes up to five minutes" (
+  seconds: Seconds,
+  is_preview: Bool,
+) {
+  with_shop(long_shelf(), () => {
+    send_shelf_over(1s * seconds)
+    since = checkpoint()
+    run = run_command(if is_preview { "plan" } else { "ship --wait 0s" })
+    expect run.stderr == "" and run.stdout.contains("P39")
+    expect since.outgoing_calls("GET /parcels").size == 1
+  })
+}
+
+test "a shelf is given up after five minutes, or after three silences of ten seconds" {
+  (behavior, limit) = each(
+    (Behavior { send_duration: 6m }, 5m),
+    (Behavior { response: :stall }, 30s),
+    (Behavior { send_duration: 1000h }, 30s),  // It begins, and then stalls.
+  )
+  with_shop(long_shelf(), () => {
+    set_peer_behavior("warehouse", behavior)
+    start = Clock.now()
+    run = run_command(each("plan", "ship --wait 0s"))
+    expect run.exit_code == 3 and run.stderr.contains("can't list the parcels")
+    expect limit <= Clock.now() - start < limit + 1s and ordered().is_empty()
+  })
+}
