@@ -32,6 +32,9 @@ The last report is this, with other ids:
   left. It can be killed at any point, and the next run carries on.
 - `status [OWNER]` shows the orders and their charges, without calling a server.
 
+The warehouse's list of parcels may take five minutes to arrive, and any other reply ten seconds. A
+server that's silent for ten seconds is given up on, after three tries.
+
 These act on a customer's word. They need no server or tariff, and don't wait for a running `ship`,
 which heeds them from its next round. `plan` heeds them too.
 - `hold OWNER DATE` starts no new order for her before that day, such as 2027-02-01, begins in UTC.

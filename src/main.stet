@@ -25,6 +25,7 @@ claim never uses shipping.advance except [shipping.Session.perform]
 
 // No call accepts a reply of more than 256 MiB.
 claim before web.Client.request(_, _, call) { call.max_body <= 256 << 20 }
+claim before web.Client.open(_, _, call, _) { call.max_body <= 256 << 20 }
 
 // Groups customers' waiting parcels into boxes, and buys their shipping labels.
 data Options {

@@ -2231,35 +2231,27 @@ test "a shelf that takes twelve seconds to arrive is planned and shipped" {
   })
 }
 
-type Seconds = Int where 1 <= it <= 295
+// The fake sends a reply in twenty pieces, so one that takes any longer falls silent between them.
+// slow/slow_line.py tries the full five minutes.
+type Seconds = Int where 1 <= it < 200
 
-// There's enough on it that some arrives every few seconds.
-fn long_shelf() -> List<Parcel> { List.filled_by(40, i => sample("P{i}", 100)) }
-
-test "a shelf that keeps arriving is read the first time, if it takes up to five minutes" (
-  seconds: Seconds,
-  is_preview: Bool,
-) {
-  with_shop(long_shelf(), () => {
+test "a shelf that keeps arriving is read the first time" (seconds: Seconds, is_preview: Bool) {
+  with_shop([sample("P1", 2000)], () => {
     send_shelf_over(1s * seconds)
     since = checkpoint()
     run = run_command(if is_preview { "plan" } else { "ship --wait 0s" })
-    expect run.stderr == "" and run.stdout.contains("P39")
+    expect run.stderr == "" and run.stdout.contains("by air: P1")
     expect since.outgoing_calls("GET /parcels").size == 1
   })
 }
 
-test "a shelf is given up after five minutes, or after three silences of ten seconds" {
-  (behavior, limit) = each(
-    (Behavior { send_duration: 6m }, 5m),
-    (Behavior { response: :stall }, 30s),
-    (Behavior { send_duration: 1000h }, 30s),  // It begins, and then stalls.
-  )
-  with_shop(long_shelf(), () => {
+test "a shelf is given up after three silences of ten seconds, whether or not it has begun" {
+  behavior = each(Behavior { response: :stall }, Behavior { send_duration: 1h })
+  with_shop([sample("P1", 2000)], () => {
     set_peer_behavior("warehouse", behavior)
     start = Clock.now()
     run = run_command(each("plan", "ship --wait 0s"))
     expect run.exit_code == 3 and run.stderr.contains("can't list the parcels")
-    expect limit <= Clock.now() - start < limit + 1s and ordered().is_empty()
+    expect 30s <= Clock.now() - start < 31s and ordered().is_empty()
   })
 }

@@ -1,10 +1,37 @@
 // How the warehouse and the carrier are called.
+import backoff
 import error
 import web
 
+const max_attempts = 3
+
 // Every call is a GET, a PUT or a DELETE that names its subject, so any of them can be repeated.
 pub fn with_retries(api: web.Client) -> web.Client {
-  web.Client { ..api, retry: web.Retry { max_attempts: 3, statuses: [429, 500, 502, 503, 504] } }
+  web.Client { ..api, retry: web.Retry { max_attempts, statuses: [429, 500, 502, 503, 504] } }
+}
+
+// Reads a reply that may take until `time_limit` to arrive, so long as it doesn't fall silent.
+pub fn download(
+  api: web.Client,
+  path: Url,
+  call: web.Request,
+  time_limit: Duration,
+) -> web.Response {
+  // The client only tries again until the reply has begun.
+  var retries = backoff.Backoff(max_attempts)
+  loop {
+    reply = api.open(path, call, time_limit) catch sent { return sent.require_success(call) }
+    return read_whole(reply) catch sent {
+      if sent is :truncated(_, why) and why is not :out_of_time and retries.wait() { continue }
+      sent.require_success(call)
+    }
+  }
+}
+
+fn read_whole(take reply: web.Call) -> web.Response {
+  var body = List<u8>(), piece = List<u8>()
+  while reply.next(edit piece) { body.extend(piece) }
+  web.Response { ..reply.response, body }
 }
 
 // Succeeds only once the call is done. A 202 says that it's yet to be.

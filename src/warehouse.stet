@@ -15,14 +15,16 @@ pub fn from_env() -> Warehouse {
 }
 
 const max_shelf_bytes = 256 << 20
+const max_shelf_time = 5m
 
 // Each entry is read by itself, so that a bad one doesn't spoil the others.
 data Listing is Json { parcels: List<RawJson> }
 
 // Lists the parcels that are in no box.
 pub fn Warehouse.shelf(self) -> Shelf {
+  call = web.Request { max_body: max_shelf_bytes }
   Listing { parcels } =
-    @api.request("/parcels", web.Request { max_body: max_shelf_bytes }).parse_json<Listing>()
+    remote.download(@api, "/parcels", call, max_shelf_time).parse_json<Listing>()
   Shelf.of(parcels.map(raw => shelf.read_entry(raw)))
 }
 
