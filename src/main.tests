@@ -2255,3 +2255,73 @@ test "a shelf is given up after three silences of ten seconds, whether or not it
     expect 30s <= Clock.now() - start < 31s and ordered().is_empty()
   })
 }
+
+// ## Guessed weights
+
+test "a parcel that was weighed alone after an overweight box flies by that weight" {
+  with_shop([sample("P1", 20_000), sample("P2", 20_000)], () => {
+    Peers.discover("P2", :weighs(55_000))
+    ask("via ann sea")
+    by_sea = printed("ship")
+    expect by_sea.contains("$40.20 for 21 kg; ready") and by_sea.contains("$82.20 for 56 kg; ready")
+
+    ask("via ann {each("air", "any")}")
+    Peers.discover("P1", :box_canceled)
+    report = printed("ship")
+    expect report.contains("by air: P1\n    $102.50 for 21 kg; ready")
+    expect headings(report) == ["Order 1 for ann, to Grenada: $184.70, revised from $64.20"]
+  })
+}
+
+test "a parcel whose share is over a new limit is tried alone" {
+  with_shop([sample("P1", 20_000, sea_only: true), sample("P2", 5000, sea_only: true)], () => {
+    Peers.discover("P2", :weighs(60_000))
+    _ = printed("ship --wait 0s", exit_code: 3)
+    set_tariff(Tariff { ..prices, sea: Rate { ..prices.sea, max_grams: 50_000 } })
+    expect notices(exit_code: 1) == ["P2 for ann is too heavy to ship, at 59.4 kg"]
+    expect printed("status").contains("by sea: P1\n    $40.20 for 21 kg; ready")
+  })
+}
+
+test "a parcel that was weighed alone is quoted by that weight in a new order, until it's relisted" {
+  with_shop([sample("P1", 2000), sample("P2", 100)], () => {
+    Peers.discover("P2", :weighs(28_000))
+    ask("ship")
+    stop("P1")
+    ask("ship")
+    resume("P1")
+    expect printed("plan").starts_with("For ann, to Grenada by air: P1 (about $21.50 for 3 kg)\n")
+    Peers.list_at("P1", 4000)
+    expect printed("plan").starts_with("For ann, to Grenada by air: P1 (about $30.50 for 5 kg)\n")
+  })
+}
+
+const guessed_ledger: [u8] = embed "old_ledgers/guessed.json"
+
+test "a ledger from before weighings were kept reads the same, and holds no parcel on its guess" {
+  with_shop([sample("P1", 20_000), sample("P2", 20_000)], () => {
+    write_file("data/ledger.json", guessed_ledger)
+    expect_report(
+      "status",
+      """
+        Order 1 for ann, to Grenada: $82.20, revised from $64.20
+          B-a by sea: P1, P2
+            no charge; unpacked, because it was overweight at 75.4 kg
+          B-b by sea: P1
+            no charge; unpacked, because the warehouse canceled it
+            voided the label with reference B-b-1
+          B-c by sea: P2
+            $82.20 for 56 kg; ready to leave with label T2 (cost $115.80)
+          In no box, and not charged for: P1
+
+        """,
+    )
+
+    // P2's label shows what it weighs, so it needs no box to find that out.
+    Peers.add_job("B-c", ["P2"])
+    Peers.discover("P2", :box_canceled)
+    ask("via ann air")
+    expect notices(exit_code: 1) == ["P2 for ann is too heavy to go by air, at 54.4 kg"]
+    expect shipped() == ["air P1"] and Peers.jobs.size == 2
+  })
+}
