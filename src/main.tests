@@ -2325,3 +2325,49 @@ test "a ledger from before weighings were kept reads the same, and holds no parc
     expect shipped() == ["air P1"] and Peers.jobs.size == 2
   })
 }
+
+type Light = Int where 1 <= it <= 25
+type Limit = Int where 10 <= it <= 70
+data Weights { listed: Light, real: Kilograms }
+type Shelfful = List<Weights> where 2 <= it.size <= 3
+
+// What changes before a run.
+data Change { way: Way, air_limit: Limit, sea_limit: Limit, cancels: Bool, minutes: Few }
+type Changes = List<Change> where 1 <= it.size <= 4
+
+// The weights that have been listed for a parcel or measured of it alone, less either carton.
+fn known_weights(id: Str) -> List<Int> {
+  (listed, alone) = (Peers.parcels[id].grams, Peers.real[id].grams + 400)
+  if Peers.jobs.any((_, job) => job.ordered == [id]) {
+    [listed, alone - prices.air.carton_grams, alone - prices.sea.carton_grams]
+  } else {
+    [listed]
+  }
+}
+
+test "however weights, ways and limits differ, a parcel is only too heavy by a weight that's known" (
+  shelf: Shelfful,
+  changes: Changes,
+) {
+  set_time_limit(120s)
+  with_shop(List.filled_by(shelf.size, i => sample("P{i}", shelf[i].listed * 1000)), () => {
+    for i, one in shelf { Peers.discover("P{i}", :weighs(one.real * 1000)) }
+    for change in changes {
+      ask("via ann {change.way.name}")
+      air = Rate { ..prices.air, max_grams: min(change.air_limit, 30) * 1000 }
+      sea = Rate { ..prices.sea, max_grams: change.sea_limit * 1000 }
+      set_tariff(Tariff { ..prices, air, sea })
+      if change.cancels {
+        for i in 0..shelf.size { Peers.discover("P{i}", :box_canceled) }
+      }
+
+      run = run_command("ship --poll 1m --wait {change.minutes}m")
+      for line in run.stderr.lines() {
+        [_, id, .., "at", kg, "kg"] = line.words().list() else panic("only weight is at fault")
+        expect known_weights(id).any(grams => kg == "{F64(grams) / 1000.0}")
+      }
+
+      wait(1m)
+    }
+  })
+}
