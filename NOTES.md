@@ -24,6 +24,7 @@
 14. From the first round after a customer chooses sea until she chooses again, no air box is planned
     for her.
 15. A choice of air or sea changes nobody else's boxes, and costs no ordered box its label.
+16. No parcel is held as too heavy on a guess.
 
 ## Other rules
 - A customer's parcels wait for company until the oldest has waited the tariff's `hold_days`, and
@@ -48,8 +49,14 @@
 - An unpacked box is a setback for each of its parcels, unless it had fewer parcels than that
   parcel's previous box. After ten, the parcel is set aside and each run reports it. A day later it
   goes in a new order, and its count starts again, as it does for a missing parcel that's found.
-- After an overweight box, its weight is shared among its parcels in proportion, until the warehouse
-  lists a new weight for one. So a parcel that's too heavy to ship is tried again once it's reweighed.
+- After an overweight box, its excess is shared in proportion among the parcels that haven't been
+  weighed alone, or among them all if they all have. A share is only a guess, and never decides a
+  parcel's way. If it's over that way's limit, the parcel is tried alone, and is estimated as a full box.
+- Once a box of one parcel is measured, that weight less its `carton_grams` (and at least a gram)
+  replaces any guess, in a new order too. It only replaces the listed weight if a box was overweight.
+- A new weight on the shelf replaces a guess or a measured weight. So a parcel that's too heavy to
+  ship is tried again once it's reweighed. A weight that an earlier release carried over from one box
+  to the next counts as a guess.
 - A sea mark that was seen on a boxed parcel stays for good, even if the shelf or a box later shows
   it without one. That includes a parcel that was seen in the wrong box. If its own box has an air
   label on, that's voided as soon as the warehouse says that the box hasn't left.
@@ -116,5 +123,4 @@
 - A parcel that's too heavy for her way waits for a person, like any that's too heavy. Its line names
   the way if the other could take it. That's never so for a marked parcel.
 - A box that's already ordered carries on as it is. If it's unpacked, its parcels are regrouped by
-  her present choice, at their order's prices. A parcel's share of a box that was overweight with
-  others in it is kept within her way's limit, if it fitted that before, so that it's tried alone.
+  her present choice, at their order's prices.

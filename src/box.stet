@@ -1,6 +1,6 @@
 // A box's progress, from its repacking order to its departure. Nothing here calls a server.
 import json { Json }
-import ./parcel { Name, ParcelId, Sighting }
+import ./parcel { Grams, Name, ParcelId, Sighting }
 import ./plan { Plan, estimated_cents }
 import ./repack { Findings, Packed, Repack }
 import ./tariff { Charge, cents_for }
@@ -33,10 +33,11 @@ pub type Box {
   pub readonly is_regrouped: Bool,  // It wasn't in the order's quote, but replaces a box that was.
   pub readonly plan: Plan,
   pub readonly stage: Stage = :ordering,
-  pub readonly voided: List<Text> = [],           // The references of its earlier labels.
-  pub readonly marked: List<ParcelId> = [],       // The parcels in it that were ever seen marked.
+  pub readonly voided: List<Text> = [],  // The references of its earlier labels.
+  pub readonly marked: List<ParcelId> = [],  // The parcels in it that were ever seen marked.
   pub readonly readdressed: List<ParcelId> = [],  // Those seen with another owner or island.
-  pub readonly stopped: List<ParcelId> = [],      // Those that a stop has taken out of its order.
+  pub readonly stopped: List<ParcelId> = [],  // Those that a stop has taken out of its order.
+  pub readonly weighed: Grams? = none,  // Its latest weight with just its one parcel in it.
 }
   claim if @stage.label() is some(label) { label.packed.follows(@plan) }
 
@@ -291,6 +292,8 @@ pub fn Box.hear(edit self, repack: Repack, now: Moment) {
 
       if found.sea_only { @note_mark(found.id) }
     }
+
+    @weighed = packed.weight_alone(@plan) else @weighed
   }
 
   @stage = match (@stage, repack) {
@@ -349,6 +352,7 @@ pub fn Box.note_attached(edit self) {
 // The box goes back to waiting for the warehouse, whose next word decides on a new label.
 pub fn Box.note_voided(edit self) {
   (:revoking(label, _) | :voiding(label)) = @stage else panic("no label was being voided")
+  @weighed = @weighed else label.packed.weight_alone(@plan)  // Early releases only kept it there.
   @voided.push(label.reference)
   @stage = :packing
 }

@@ -125,6 +125,11 @@ pub fn propose(
 
   claim every held in result.held { is_fair(held, book, prices, wanted) }
 
+  // No parcel is held as too heavy on a guess.
+  claim every held in result.held {
+    held.reason is not :too_heavy | :too_heavy_by(_) or not plan.is_guess(held.item)
+  }
+
   // Regrouping ends, and no parcel that's in a box, or has left in one, is given another.
   claim every draft in result.drafts {
     every item in draft.plan.items { may_box(item, book, now) }
@@ -301,13 +306,12 @@ fn sort_shelf(
       continue
     }
 
-    chosen = wanted.choices.get(parcel.owner).map(mode => prices.rate(mode))
     match box.stage {
       :ordering => {}  // A boxed parcel is still listed until the warehouse has its order.
-      :unpacked(findings) => match regroup.fate(parcel, box.plan, findings, now, chosen) {
-        :same_order(item) if box.stopped.has(parcel.id) => loose.fresh.push(item)
-        :same_order(item) => loose.returned.get_or_insert(box.order, []).push(item)
-        :new_order(item) => loose.fresh.push(item)
+      :unpacked(findings) => match regroup.fate(parcel, box.plan, findings, now, box.weighed) {
+        :same_order(item) if not box.stopped.has(parcel.id) =>
+          loose.returned.get_or_insert(box.order, []).push(item.within_limit(prices, wanted))
+        :same_order(item) | :new_order(item) => loose.fresh.push(item.within_limit(prices, wanted))
         :too_soon(item) => loose.too_soon.push(item)
         :keeps_failing(item) => loose.held.push(Held { item, reason: :keeps_failing })
       }

@@ -5,7 +5,12 @@ import ./requests { Requests, is_on_hold }
 import ./tariff { Charge, Mode, Rate, Tariff, cents_for }
 
 // A parcel, and the weight to plan with. That's the listed one, until a scale shows otherwise.
-pub data Item is Json { parcel: Parcel, grams: Grams, failures: Failures? = none }
+pub data Item is Json {
+  parcel: Parcel,
+  grams: Grams,
+  failures: Failures? = none,
+  weighed: Grams? = none,  // What a box of it alone weighed, less the carton.
+}
 
 // What's known of a parcel's earlier boxes, which were all unpacked.
 pub data Failures {
@@ -14,6 +19,15 @@ pub data Failures {
 }
 
 pub fn Item.new(parcel: Parcel) -> Item { Item { parcel, grams: parcel.grams } }
+
+pub spec fn is_guess(item: Item) -> Bool {
+  item.grams != item.parcel.grams and item.weighed != item.grams
+}
+
+// The weight to plan with, unless that's only a guess.
+fn Item.known_grams(self) -> Grams {
+  if @grams == @parcel.grams { @grams } else { @weighed else @parcel.grams }
+}
 
 // What's meant to go in one box. It keeps its rate, so a new tariff doesn't change a quote.
 pub type Plan {
@@ -66,6 +80,17 @@ fn mode_for(item: Item, prices: Tariff, choice: Mode?) -> Mode? {
 
 // Says whether the item could go one way or the other, if its owner didn't mind which.
 pub fn Item.can_ship(self, prices: Tariff) -> Bool { mode_for(self, prices, none) is not none }
+
+// A guess never decides which way a parcel goes, or whether it can. One that's over that way's
+// limit is cut to fill a box, so that the parcel is tried alone.
+pub fn Item.within_limit(take self, prices: Tariff, wanted: Requests) -> Item {
+  claim result == Item { ..old self, grams: result.grams }
+  claim not (is_guess(result) and has_no_way(result, prices, wanted))
+
+  known = Item { ..self, grams: @known_grams() }
+  mode = mode_for(known, prices, wanted.choices.get(@parcel.owner)) else return known
+  Item { ..self, grams: min(@grams, prices.rate(mode).max_contents()) }
+}
 
 // Parcels can only share a box if they have the same route.
 data Route { owner: Name, island: Name, mode: Mode }

@@ -2,7 +2,6 @@
 import ./parcel { Grams, Parcel }
 import ./plan { Failures, Item, Plan }
 import ./repack { Findings }
-import ./tariff { Rate }
 
 // A warehouse may go on listing a parcel that it can't find, or canceling its boxes. Trying again
 // at once would order the same failed box again and again.
@@ -52,13 +51,13 @@ proof fn boxes_so_far(history: [Failures], largest: Size, at: Size) {
 }
 
 // `parcel` is as the shelf lists it now, and `plan` is that of the box that it came out of.
-// `chosen` is the rate for the way that its owner has chosen, if she has.
+// `alone` is what that box weighed, if it was measured with just this parcel in it.
 pub fn fate(
   parcel: Parcel,
   plan: Plan,
   findings: Findings,
   now: Moment,
-  chosen: Rate? = none,
+  alone: Grams? = none,
 ) -> Fate {
   claim result is :same_order(item) | :new_order(item) | :too_soon(item) | :keeps_failing(item)
     and (item.parcel == parcel or item.parcel == Parcel { ..parcel, sea_only: true })
@@ -71,7 +70,7 @@ pub fn fate(
 
   claim if result is :same_order(item) | :new_order(item) { may_retry(item, plan, findings, now) }
 
-  item = revise(parcel, plan, findings, chosen)
+  item = revise(parcel, plan, findings, alone)
   was_missing = findings.missing.has(parcel.id)
   if was_missing or (item.failures?.setbacks else 0) >= max_setbacks {
     if now - findings.at >= retry_delay { return :new_order(Item { ..item, failures: none }) }
@@ -84,19 +83,13 @@ pub fn fate(
 }
 
 // Adds what the box showed to what the shelf says, since the shelf may be behind.
-fn revise(parcel: Parcel, plan: Plan, findings: Findings, chosen: Rate? = none) -> Item {
+fn revise(parcel: Parcel, plan: Plan, findings: Findings, alone: Grams? = none) -> Item {
   earlier = plan.items.first_where(item => item.parcel.id == parcel.id)
     else panic("the parcel wasn't in this box")
   sea_only = parcel.sea_only or earlier.parcel.sea_only or findings.grounded.has(parcel.id)
   was_reweighed = parcel.grams != earlier.parcel.grams
-  next_rate = if sea_only { none } else { chosen }
-  grams = if was_reweighed {
-    parcel.grams
-  } else {
-    revised_grams(earlier, plan, findings, next_rate)
-  }
-
-  Item { parcel: Parcel { ..parcel, sea_only }, grams, failures: add_failure(earlier, plan) }
+  item = if was_reweighed { Item(parcel) } else { revise_weight(earlier, plan, findings, alone) }
+  Item { ..item, parcel: Parcel { ..parcel, sea_only }, failures: add_failure(earlier, plan) }
 }
 
 // Singling out a heavy parcel can take many boxes. Each is smaller than the last, and so isn't a
@@ -113,17 +106,31 @@ fn add_failure(item: Item, plan: Plan) -> Failures {
   Failures { setbacks, last_box_size }
 }
 
-// Shares an overweight box's weight among its parcels, so that they no longer fit in one box.
-fn revised_grams(item: Item, plan: Plan, findings: Findings, next_rate: Rate?) -> Grams {
-  measured = findings.overweight else return item.grams
-  if not (findings.missing.is_empty() and findings.strays.is_empty()) { return item.grams }
+fn revise_weight(item: Item, plan: Plan, findings: Findings, alone: Grams?) -> Item {
+  held_its_parcels = findings.missing.is_empty() and findings.strays.is_empty()
+  overweight = if held_its_parcels { findings.overweight } else { none }
+  if overweight is some(measured) and plan.items.size > 1 {
+    return Item { ..item, grams: share_of(measured, item, plan) }
+  }
 
-  carton = plan.rate.carton_grams
-  share = (item.grams * (measured - carton)).ceil_div(plan.grams() - carton)
+  // A carton may be lighter than the tariff allows for, by more than its parcel weighs.
+  weighed =
+    (overweight else alone).map(measured => Grams(max(measured - plan.rate.carton_grams, 1)))
+  latest = Item { ..item, weighed: weighed else item.weighed }
+  keeps_listed = overweight is none and item.grams == item.parcel.grams
+  if keeps_listed { latest } else { Item { ..latest, grams: best_grams(latest) } }
+}
 
-  // A share is only a guess, so a parcel isn't judged too heavy until it's been weighed alone.
-  if plan.items.size == 1 { return share }
-  guess = min(share, plan.rate.max_contents())
-  limit = next_rate?.max_contents() else return guess
-  if item.grams <= limit { min(guess, limit) } else { guess }
+fn best_grams(item: Item) -> Grams { item.weighed else item.grams }
+
+// Shares an overweight box's excess among its parcels, so that they no longer fit in one box. Those
+// that have been weighed alone take none of it, unless they all have.
+fn share_of(measured: Grams, item: Item, plan: Plan) -> Grams {
+  unweighed = plan.items.filter(other => other.weighed is none).sum(other => other.grams)
+  (own, total) = (best_grams(item), plan.items.sum(other => best_grams(other)))
+  excess = measured - plan.rate.carton_grams - total
+  if excess <= 0 or item.weighed is not none and unweighed > 0 { return own }
+
+  share = own + (own * excess).ceil_div(if unweighed > 0 { unweighed } else { total })
+  max(own, min(share, plan.rate.max_contents()))
 }

@@ -20,8 +20,30 @@ test "a share is kept within the chosen way's limit, unless the parcel couldn't 
   parcels = [sample("a", 10_000), sample("b", 10_000, sea_only: true), sample("c", 30_000)]
   [box] = plan.pack(parcels.map(parcel => Item(parcel)), prices, wanted).plans
     else panic("expected one box")
-  expect parcels.map(parcel => revise(parcel, box, overweight(201_000), prices.air).grams)
-    == [29_500, 40_000, 69_000]
+  items = parcels.map(parcel => revise(parcel, box, overweight(201_000)))
+  wanted.choose("ann", :air)
+  expect items.map(item => item.within_limit(prices, wanted).grams) == [29_500, 40_000, 30_000]
+}
+
+fn shares_of(measured: Grams, items: [Item]) -> List<Grams> {
+  [box] = plan.pack(items, prices, Requests()).plans else panic("expected one box")
+  items.map(item => revise(item.parcel, box, overweight(measured)).grams)
+}
+
+test "a parcel that has been weighed alone takes no share, unless the others have been too" {
+  (a, b) = (Item(sample("a", 10_000)), Item(sample("b", 5_000)))
+  expect shares_of(30_500, [Item { ..a, weighed: 9_000 }, b]) == [9_000, 21_000]
+  expect shares_of(30_500, [Item { ..a, weighed: 40_000 }, b]) == [40_000, 5_000]
+  expect shares_of(30_500, [Item { ..a, weighed: 10_000 }, Item { ..b, weighed: 5_000 }])
+    == [20_000, 10_000]
+}
+
+test "a box of one parcel replaces a guess, but not a listed weight that fitted" {
+  (planned, measured, expected) =
+    each((9_000, 3_400, 2_900), (9_000, 500, 1), (2_000, 3_400, 2_000))
+  item = Item { parcel: sample("a", 2_000), grams: planned }
+  [box] = plan.pack([item], prices, Requests()).plans else panic("expected one box")
+  expect revise(item.parcel, box, Findings { at: today() }, measured).grams == expected
 }
 
 test "a weight says nothing of the parcels if the wrong ones were weighed" {

@@ -51,6 +51,12 @@ pub fn Packed.would_fly_marked(self, plan: Plan) -> Bool {
   plan.mode is :air and @parcels.any(found => found.sea_only)
 }
 
+// The box's weight, if it was to hold one parcel and holds just that.
+pub fn Packed.weight_alone(self, plan: Plan) -> Grams? {
+  ([found], [item]) = (@parcels, plan.items) else return none
+  if found.id == item.parcel.id { @grams } else { none }
+}
+
 // Why a box has to be unpacked. If nothing was found wrong, the warehouse canceled it.
 pub data Findings is Json {
   at: Moment,
