@@ -1863,6 +1863,65 @@ test "plan says that a parcel is stopped, even if it's still on record in a box"
   })
 }
 
+// ## Stopping a box that could leave
+
+fn with_ready_pair(story: fn()) {
+  with_shop([sample("P1", 2000), sample("P2", 2000)], () => {
+    expect printed("ship").contains("$30.50 for 5 kg; ready to leave")
+    story()
+  })
+}
+
+fn states() -> List<Text> { Peers.jobs.values().map(job => copy job.state.name) }
+
+test "a stopped box is canceled while the carrier is down, and is replaced once its label is void" {
+  with_ready_pair(() => {
+    stop("P1")
+    set_peer("carrier", :status(503))
+    expect run_command("ship --poll 50ms --wait 1s").exit_code == 3
+    expect states() == ["canceled"] and shipped().is_empty()
+
+    set_peer("carrier", :ok)
+    report = printed("ship")
+    expect report.contains("$21.50, revised from $30.50")
+    expect report.contains("unpacked, because P1 was stopped")
+    expect Peers.voided.size == 1 and shipped() == ["air P2"]
+  })
+}
+
+test "a box that leaves just before it's canceled keeps its label, and that round says so" {
+  with_ready_pair(() => {
+    stop("P1")
+    Peers.send_off_before(:unpack)
+    since = checkpoint()
+    run = run_command("ship --wait 0s")
+    expect since.outgoing_calls("DELETE /labels").is_empty()
+    expect run.exit_code == 1 and run.stderr == "consolidate: {too_late()}\n"
+    expect run.stdout.contains("$30.50 for 5 kg; left with label T/")
+  })
+}
+
+const revoking_ledger: [u8] = embed "old_ledgers/revoking.json"
+
+test "a stopped box whose void failed in an earlier release reads the same, and is canceled" {
+  with_shop([sample("P1", 2000), sample("P2", 2000)], () => {
+    write_file("data/ledger.json", revoking_ledger)
+    expect_report(
+      "status",
+      """
+        Order 1 for ann, to Grenada: $30.50, as quoted
+          B-a by air: P1, P2
+            $30.50 for 5 kg; label T1 (cost $13.80) is to be voided, unless it has left
+
+        """,
+    )
+
+    Peers.add_job("B-a", ["P1", "P2"])
+    set_peer("carrier", :down)
+    expect run_command("ship --wait 0s").exit_code == 3 and states() == ["canceled"]
+  })
+}
+
 // ## Stops that come too late
 
 const departed_ledger: [u8] = embed "old_ledgers/departed.json"
@@ -1918,7 +1977,7 @@ test "a box that leaves while its label can't be voided keeps the label and the 
 test "a box that leaves between its check and the void is reported by that same round" {
   with_labeled_box(() => {
     stop("P1")
-    Peers.send_off_at_void()
+    Peers.send_off_before(:void)
     run = run_command("ship --wait 0s")
     expect run.exit_code == 1 and run.stderr == "consolidate: {too_late()}\n"
     expect run.stdout.contains("$26.00 for 4 kg; left with label")

@@ -42,8 +42,8 @@ pub shared type Servers {
   pub hides_sales: Bool = false,  // The carrier sells each label, but answers with an error.
   pub answer_for_every_box: Text? = none,
   pub reported_marks: Set<Text> = Set(),  // The parcels that a box has been said to hold marked.
-  pub stopped: Map<Text, Text> = Map(),  // Each stopped parcel, and the ledger as it was then.
-  pub leaves_at_void: Bool = false,  // The labeled boxes leave just as a label is to be voided.
+  pub stopped: Map<Text, Text> = Map(),   // Each stopped parcel, and the ledger as it was then.
+  pub leaves_before: Call? = none,        // The labeled boxes leave just before this call.
   pub ever_stopped: Set<Text> = Set(),
 }
 
@@ -105,6 +105,7 @@ pub Servers is Peers {
     }
 
     @stir(request)
+    if @leaves_before is some(call) and @subject(request)?.0 == call { @send_off() }
     match request.route {
       ["GET", "parcels"] => @list_shelf()
       ["PUT", "repacks", box] => @take_order(box, request)
@@ -193,8 +194,9 @@ fn Servers.take_order(edit self, box: Str, request: PeerRequest) -> FakeResponse
 }
 
 fn Servers.cancel(edit self, box: Str) -> FakeResponse {
-  expect @jobs[box].state is not :departed
+  if @jobs[box].state is :departed { return FakeResponse { status: 409 } }
   @jobs[box].state = :canceled
+  @jobs[box].tracking = none
   FakeResponse { status: 204 }
 }
 
@@ -268,11 +270,6 @@ fn Servers.sell(edit self, reference: Str, request: PeerRequest) -> FakeResponse
 }
 
 fn Servers.void(edit self, reference: Str) -> FakeResponse {
-  if @leaves_at_void {
-    @send_off()
-    return FakeResponse { status: 409 }
-  }
-
   // No box is left to depart with a void label. Only a stop voids one that's still on its box.
   for _, job in @jobs {
     if job.tracking != "T/{reference}" { continue }
@@ -361,7 +358,7 @@ pub fn Servers.hide_sales(edit self, hides: Bool) { @hides_sales = hides }
 
 pub fn Servers.put_off_calls(edit self, answer: (Call, Int)?) { @put_off = answer }
 
-pub fn Servers.send_off_at_void(edit self) { @leaves_at_void = true }
+pub fn Servers.send_off_before(edit self, call: Call) { @leaves_before = call }
 
 pub fn Servers.fail_deletes(edit self, status: Int?) { @delete_status = status }
 
