@@ -1901,6 +1901,38 @@ test "a box that leaves just before it's canceled keeps its label, and that roun
   })
 }
 
+fn can_leave() -> Bool {
+  Peers.jobs.any(
+    (_, job) => job.ordered.has("P1") and job.state is :open and job.tracking is not none
+  )
+}
+
+test "whichever call fails, a round that sees a stop cancels the box, or leaves it its valid label" {
+  set_time_limit(120s)
+  run_as_written()  // The other tests try each of these calls on damaged replies.
+  (call, status) = (each(Call.check, Call.unpack, Call.void), each(202, 403, 409, 500))
+  (is_marked, is_marked_first) = each((false, false), (true, false), (true, true))
+  with_ready_pair(() => {
+    if is_marked { Peers.mark_quietly("P2") }
+    if is_marked_first {
+      Peers.put_off_calls((:void, 500))
+      expect run_command("ship --wait 0s").exit_code == 3
+    }
+
+    stop("P1")
+    Peers.put_off_calls((call, status))
+    _ = run_command("ship --wait 0s")
+    expect can_leave() == (call is :unpack)
+
+    // Only a mark voids the label while the box is still there, and it doesn't wait.
+    expect Peers.voided.is_empty() == (call is :void or call is :unpack and not is_marked)
+    expect Peers.jobs.size == if call is :check { 2 } else { 1 }
+
+    Peers.put_off_calls(none)
+    expect_to_finish([if is_marked { "sea P2" } else { "air P2" }])
+  })
+}
+
 const revoking_ledger: [u8] = embed "old_ledgers/revoking.json"
 
 test "a stopped box whose void failed in an earlier release reads the same, and is canceled" {
@@ -2086,17 +2118,8 @@ test "after any requests and mishaps, just the parcels that are wanted leave, an
     Peers.send_off()
     expect gone() == present
 
-    // A box may have left with a label whose void went unheard, and is then charged for as usual.
-    used = Peers.jobs.filter_map((_, job) => if job.state is :departed {
-      Peers.label_on(job)
-    } else {
-      none
-    })
-
-    expect Peers.valid_labels().all(label => used.has(label))
-    for owner in ["ann", "bob"] {
-      expect billed_to(owner) == price_of(used.filter(label => label.recipient == owner))
-    }
+    expect Peers.valid_labels().size == Peers.departures().size
+    for owner in ["ann", "bob"] { expect billed_to(owner) == owed_by(owner) }
   })
 }
 

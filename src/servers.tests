@@ -44,7 +44,6 @@ pub shared type Servers {
   pub reported_marks: Set<Text> = Set(),  // The parcels that a box has been said to hold marked.
   pub stopped: Map<Text, Text> = Map(),   // Each stopped parcel, and the ledger as it was then.
   pub leaves_before: Call? = none,        // The labeled boxes leave just before this call.
-  pub ever_stopped: Set<Text> = Set(),
 }
 
 // A run that will get no reply about its boxes uses this token, since the fake can't otherwise
@@ -270,10 +269,10 @@ fn Servers.sell(edit self, reference: Str, request: PeerRequest) -> FakeResponse
 }
 
 fn Servers.void(edit self, reference: Str) -> FakeResponse {
-  // No box is left to depart with a void label. Only a stop voids one that's still on its box.
+  // No box is left to depart with a void label, unless it would fly a parcel that's marked.
   for _, job in @jobs {
     if job.tracking != "T/{reference}" { continue }
-    expect job.ordered.any(id => @ever_stopped.has(id))
+    expect @labels[reference].service == "air" and job.ordered.any(id => @real[id].sea_only)
     if job.state is :departed { return FakeResponse { status: 409 } }
   }
 
@@ -323,6 +322,9 @@ pub fn Servers.discover(edit self, id: Str, surprise: Surprise) {
   }
 }
 
+// The parcel's box keeps its revision, and so its label.
+pub fn Servers.mark_quietly(edit self, id: Str) { @real[id].sea_only = true }
+
 // Changes what the shelf says, and not what's real.
 pub fn Servers.list_at(edit self, id: Str, grams: Grams) { @parcels[id].grams = grams }
 
@@ -335,7 +337,6 @@ pub fn Servers.readdress(edit self, id: Str, owner: Str, island: Str) {
 
 pub fn Servers.note_stop(edit self, id: Str, ledger: Str) {
   if not @stopped.has(id) { @stopped[id] = ledger }
-  @ever_stopped.add(id)
 }
 
 pub fn Servers.note_resumed(edit self, id: Str) { _ = @stopped.swap_remove(id) }
