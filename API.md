@@ -36,7 +36,8 @@ and that's its revision. A 202 counts as not done yet, as it does for a `DELETE`
 repeated.
 
 ### `DELETE /repacks/BOX`
-Cancels the box. Once it answers, the parcels that were in it are listed again. A repeat succeeds.
+Cancels the box, even if it has a label on. Once it answers, the parcels that were in it are listed
+again. A repeat succeeds. Answers 409 if the box has left.
 
 ## The carrier
 ### `PUT /labels/REFERENCE`

@@ -25,6 +25,7 @@
     for her.
 15. A choice of air or sea changes nobody else's boxes, and costs no ordered box its label.
 16. No parcel is held as too heavy on a guess.
+17. No label is voided for a stop while its box can still leave with it.
 
 ## Other rules
 - A customer's parcels wait for company until the oldest has waited the tariff's `hold_days`, and
@@ -74,9 +75,10 @@
   reports its 404 and exits with 1.
 - A box that needs a fourth label waits for the next run, and this one says that it keeps changing.
   A label counts once a run sets out to buy it, even if no reply comes or an earlier run began it.
-- A box for which a server refuses a call (a 4xx, other than 408 or 429) is left until the next run,
-  or until one of its parcels is stopped. Other failures are tried again in each round. To give up on
-  a box whose label is refused, have the warehouse cancel it.
+- A call for a box that a server refuses (a 4xx, other than 408 or 429) is left until the next run,
+  or until one of its parcels is stopped. So is the box, except that it may still be canceled or have
+  its label voided. Other failures are tried again in each round. To give up on a box whose label is
+  refused, have the warehouse cancel it.
 - A box can't be closed by hand. Every run exits with 1 for a box that left unlabeled or whose order
   is always refused.
 - Boxes are taken eight at a time, in a random order. If none of the eight gets an answer, the rest
@@ -100,18 +102,19 @@
   on, regrouping included. It replaces her hold or rush, and one whose day has begun just clears them.
 - A rush ends its owner's hold. Her parcels that were received no later than the request count as
   having waited `hold_days`, and so take later ones along as usual. It lifts nothing else.
-- A stopped parcel goes in no box, and makes no other due. If its box hasn't left, that gets no label
-  or loses the one it has, and is unpacked once it's been packed. The others are regrouped.
-- The warehouse can't hold a labeled box, so a stopped box's label is voided while it's still on. If
-  it leaves before it's unpacked, its label is void, and each run reports the box and exits with 1.
-  If the void's reply was lost as well, it's taken for a stop that came too late, and is charged for.
+- A stopped parcel goes in no box, and makes no other due. If its box may have its label on, that's
+  canceled, whether or not the carrier answers. The label is voided once that's confirmed, and then
+  the others are regrouped. Until then the box is charged for.
+- A stopped box that can't have its label on, since that was never attached or the box has a new
+  revision, has any label voided at once, and is unpacked once it's been packed.
+- A sea mark voids an air label without waiting for a stopped box to be canceled.
 - A box whose order hasn't been confirmed isn't a new box. The order is repeated as it was, whatever
   has been stopped or chosen since, and a box with a stopped parcel is then unpacked.
 - A stop that no round saw changes nothing. Once a round has seen it, the parcel is out of its order,
   even if it was between boxes or is resumed before the unpacking. It then waits for a new order, at
   today's prices. The unpacked box counts toward its parcels' setbacks like any other.
 - `stop` is refused if the ledger shows that the parcel's box has left, even on a repeat. If `ship`
-  finds that out later, even as it's voiding, the label and the charge stand. Every run then reports
+  finds that out later, even as it's canceling, the label and the charge stand. Every run then reports
   the parcel and exits with 1, until it's resumed.
 - A stopped parcel on the shelf is reported as stopped, and not as too heavy or set aside. If it came
   back, or is on record in a box, that's reported as well. A bad entry is only reported as bad.

@@ -40,8 +40,8 @@ which heeds them from its next round. `plan` heeds them too.
 - `hold OWNER DATE` starts no new order for her before that day, such as 2027-02-01, begins in UTC.
   Her existing orders carry on. A day that has begun just ends her hold or rush.
 - `rush OWNER` ends her hold, and makes the parcels that have come for her so far due.
-- `stop PARCEL` keeps it out of every box. If its box hasn't left, that loses its label and is
-  unpacked, and the other parcels are regrouped.
+- `stop PARCEL` keeps it out of every box. If its box hasn't left, that's canceled, and then its
+  label is voided and the other parcels are regrouped.
 - `resume PARCEL` ends the stop. If that took it out of an order, it goes in a new one when it's due.
 - `via OWNER WAY` sends her parcels by `air`, by `sea` or, with `any`, by air if they can fly, which
   is the default. One that's marked for sea freight always sails, and one that's too heavy for her

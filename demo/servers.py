@@ -53,6 +53,8 @@ class World:
             case ["GET", "repacks", id] if id in self.boxes:
                 return 200, self.describe(self.boxes[id])
             case ["DELETE", "repacks", id] if id in self.boxes:
+                if self.boxes[id]["state"] == "departed":
+                    return 409, {}
                 if self.boxes[id]["state"] == "open":
                     self.boxes[id]["state"] = "canceled"
                     self.boxed.difference_update(self.boxes[id]["parcels"])

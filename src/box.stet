@@ -22,7 +22,8 @@ pub type Stage =
   | ready(Label, Purchase)
   | departed(Label, Purchase)
   | recalling(Label, Purchase)  // The label is to be voided, unless the box has left with it.
-  | revoking(Label, Purchase)  // It's being voided for a stop, but the box may still leave with it.
+  | revoking(Label, Purchase)   // The box is being canceled for a stop, but may still leave.
+  | withdrawn(Label, Findings)  // It has been canceled for a stop, and its label is to be voided.
   | voiding(Label)
   | unpacking(Findings)
   | unpacked(Findings)
@@ -84,14 +85,15 @@ pub fn Box.label(self) -> Label? { @stage.label() }
 fn Stage.label(self) -> Label? {
   match self {
     :buying(label) | :attaching(label, _) | :ready(label, _) | :departed(label, _) => label
-    :recalling(label, _) | :revoking(label, _) | :voiding(label) => label
+    :recalling(label, _) | :revoking(label, _) | :withdrawn(label, _) | :voiding(label) => label
     :ordering | :packing | :unpacking(_) | :unpacked(_) => none
   }
 }
 
 // How many of its labels have been voided, or are to be.
 fn Box.labels_given_up(self) -> Int {
-  @voided.size + if @stage is :recalling(_, _) | :revoking(_, _) | :voiding(_) { 1 } else { 0 }
+  is_given_up = @stage is :recalling(_, _) | :revoking(_, _) | :withdrawn(_, _) | :voiding(_)
+  @voided.size + if is_given_up { 1 } else { 0 }
 }
 
 // Says whether a box could have got here from there. It never takes back a label that it gave up,
@@ -119,7 +121,7 @@ pub proof fn progress_adds_up(first: Box, second: Box, third: Box) {
 pub proof fn voided_reference_is_not_reused(earlier: Box, later: Box) {
   require later.is_later_form_of(earlier)
   claim if later.stage is :buying(label) {
-    not (earlier.stage is :revoking(voided, _) | :voiding(voided)
+    not (earlier.stage is :revoking(voided, _) | :withdrawn(voided, _) | :voiding(voided)
       and voided.reference == label.reference)
   }
 }
@@ -140,6 +142,22 @@ fn Box.grounded(self) -> List<ParcelId> {
 
 fn Box.may_go_as_planned(self) -> Bool {
   @grounded().is_empty() and @readdressed.is_empty() and @stopped.is_empty()
+}
+
+fn Box.would_fly_marked(self) -> Bool { @plan.mode is :air and not @marked.is_empty() }
+
+// Says whether it holds a stopped parcel, and may have its label on. A new revision takes a label
+// off, but a mark or a new address may have come without one.
+pub fn Box.is_to_be_canceled(self) -> Bool {
+  not @stopped.is_empty()
+    and (@stage is :recalling(_, _) | :revoking(_, _)
+      or @stage is :voiding(_) and (@would_fly_marked() or not @readdressed.is_empty()))
+}
+
+// Only a mark voids a stopped box's label before the box has been canceled.
+pub fn Box.is_to_be_voided(self) -> Bool {
+  @stage is :withdrawn(_, _)
+    or @stage is :voiding(_) and (@would_fly_marked() or not @is_to_be_canceled())
 }
 
 // Remembers that a parcel is marked for sea freight, and gives up any label that would fly it.
@@ -167,7 +185,9 @@ pub fn Box.note_stop(edit self, parcel: ParcelId) {
 
   @stage = @stage.given_up()
   @stopped.push_unique(parcel)
-  if edit @stage is :unpacking(findings) { findings.stopped.push_unique(parcel) }
+  if edit @stage is :withdrawn(_, findings) | :unpacking(findings) {
+    findings.stopped.push_unique(parcel)
+  }
 }
 
 // If a label may be on its box, the warehouse first has to say whether the box is still there.
@@ -247,21 +267,17 @@ pub fn Box.hear(edit self, repack: Repack, now: Moment) {
     succeeds and @stage == :voiding(label)
   }
 
-  // So does a recall, unless the box has left, and then it keeps its label.
-  claim if old @stage is :recalling(label, purchase) {
+  // So does a recall, unless the box has left, and then it keeps its label, and so its charge. For
+  // a stop, a box that hasn't changed has to be canceled first.
+  claim if old @stage is :recalling(label, purchase) | :revoking(label, purchase) {
     succeeds
       and if repack is :departed {
         @stage == :departed(label, purchase)
-      } else if @stopped.is_empty() {
+      } else if @stopped.is_empty() or @would_fly_marked() or shows_change(repack, label, @plan) {
         @stage == :voiding(label)
       } else {
         @stage == :revoking(label, purchase)
       }
-  }
-
-  // A stop that turns out to be too late leaves the box its label, and so its charge.
-  claim if old @stage is :revoking(label, purchase) {
-    succeeds and @stage == if repack is :departed { :departed(label, purchase) } else { old @stage }
   }
 
   // A box that's packed as planned gets a label, for just those measurements.
@@ -301,9 +317,13 @@ pub fn Box.hear(edit self, repack: Repack, now: Moment) {
       :departed(copy label, copy purchase)
     (:recalling(label, purchase) | :revoking(label, purchase), :departed) =>
       :departed(copy label, copy purchase)
-    (:recalling(label, purchase), _) if not @stopped.is_empty() =>
+    (:recalling(label, purchase) | :revoking(label, purchase), _) => if @stopped.is_empty()
+        or @would_fly_marked()
+        or @outdates(repack, label) {
+      :voiding(copy label)
+    } else {
       :revoking(copy label, copy purchase)
-    (:recalling(label, _), _) => :voiding(copy label)
+    }
     (:packing | :buying(_), :departed) => fail LeftUnlabeled {}
     (:buying(label) | :attaching(label, _) | :ready(label, _), _) if @outdates(repack, label) =>
       :voiding(copy label)
@@ -349,12 +369,26 @@ pub fn Box.note_attached(edit self) {
   @stage = :ready(label, purchase)
 }
 
-// The box goes back to waiting for the warehouse, whose next word decides on a new label.
+pub fn Box.note_canceled(edit self, now: Moment) {
+  (:recalling(label, _) | :revoking(label, _) | :voiding(label)) =
+    @stage else panic("the box wasn't being canceled")
+  findings = Findings {
+    at: now,
+    grounded: @grounded(),
+    readdressed: @readdressed,
+    stopped: @stopped,
+  }
+
+  @stage = :withdrawn(label, findings)
+}
+
+// Unless the box has been canceled, it goes back to waiting for the warehouse, whose next word
+// decides on a new label.
 pub fn Box.note_voided(edit self) {
-  (:revoking(label, _) | :voiding(label)) = @stage else panic("no label was being voided")
+  (:withdrawn(label, _) | :voiding(label)) = @stage else panic("no label was being voided")
   @weighed = @weighed else label.packed.weight_alone(@plan)  // Early releases only kept it there.
   @voided.push(label.reference)
-  @stage = :packing
+  @stage = if @stage is :withdrawn(_, findings) { :unpacked(copy findings) } else { :packing }
 }
 
 pub fn Box.note_unpacked(edit self) {

@@ -1992,27 +1992,17 @@ test "if a stopped parcel turns out to have left, its charge stands, and each ru
   })
 }
 
-test "a box that leaves while its label can't be voided keeps the label and the charge" {
+test "a box that leaves while it can't be canceled keeps the label and the charge" {
   (status, exit_code) = each((500, 3), (202, 3), (409, 1))
   with_labeled_box(() => {
     stop("P1")
-    Peers.put_off_calls((:void, status))
+    Peers.put_off_calls((:unpack, status))
     run = run_command("ship --wait 0s")
-    expect run.exit_code == exit_code and run.stderr.contains("can't void the label of box B-")
+    expect run.exit_code == exit_code and run.stderr.contains("can't cancel box B-")
 
     Peers.put_off_calls(none)
     expect shipped() == ["air P1+P2"] and notices(exit_code: 1) == [too_late()]
     expect printed("status").contains("left with label") and billed_to("ann") == 2600
-  })
-}
-
-test "a box that leaves between its check and the void is reported by that same round" {
-  with_labeled_box(() => {
-    stop("P1")
-    Peers.send_off_before(:void)
-    run = run_command("ship --wait 0s")
-    expect run.exit_code == 1 and run.stderr == "consolidate: {too_late()}\n"
-    expect run.stdout.contains("$26.00 for 4 kg; left with label")
   })
 }
 
@@ -2031,7 +2021,12 @@ test "a stopped parcel that comes back after it left is reported as both" {
 
 test "a stopped parcel whose box leaves after its label was voided is reported too" {
   with_labeled_box(() => {
+    Peers.discover("P2", :weighs(1100))
+    Peers.put_off_calls((:void, 500))
+    expect run_command("ship --wait 0s").exit_code == 3
+
     stop("P1")
+    Peers.put_off_calls(none)
     Peers.answer_for_boxes(`{"state":"working"}`)
     expect run_command("ship --wait 0s").exit_code == 3 and Peers.voided.size == 1
 

@@ -133,6 +133,8 @@ fn progress(box: Box) -> Text {
     :departed(_, purchase) => "left with {label(purchase)}"
     :recalling(_, purchase) | :revoking(_, purchase) =>
       "{label(purchase)} is to be voided, unless it has left"
+    :withdrawn(_, findings) =>
+      "canceled, because {reasons(findings)}, and its label has yet to be voided"
     :voiding(_) => "it has changed, and its label has yet to be voided"
     :unpacking(findings) => "to be unpacked, because {reasons(findings)}"
     :unpacked(findings) => "unpacked, because {reasons(findings)}"

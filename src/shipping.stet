@@ -7,7 +7,7 @@ import error
 import random
 import tasks
 import ./allowance { Allowance, forgets_nothing }
-import ./box { Box, BoxId, LeftUnlabeled, Stage, shows_change, usable_label }
+import ./box { Box, BoxId, LeftUnlabeled, shows_change, usable_label }
 import ./carrier { Carrier }
 import ./ledger { Ledger, knows_listing, knows_stop }
 import ./orders { Held, Paused }
@@ -25,40 +25,53 @@ const calls_at_once = 8
 
 pub data Servers { warehouse: Warehouse, carrier: Carrier }
 
-table Step      | action: Str {
-  order         | "order"
-  check_packing | "check"
-  unpack        | "unpack"
-  buy           | "buy a label for"
-  attach        | "attach the label to"
-  check_labeled | "check"
-  void          | "void the label of"
-  check_revoked | "check"
+// A step that's pressing is taken even for a box whose other calls have failed.
+table Step       | action: Str           | is_pressing: Bool {
+  check_recalled | "check"               | true
+  cancel         | "cancel"              | true
+  check_labeled  | "check"               | false
+  void           | "void the label of"   | true
+  check_packing  | "check"               | false
+  unpack         | "unpack"              | false
+  check_stalled  | "check"               | true
+  order          | "order"               | false
+  buy            | "buy a label for"     | false
+  attach         | "attach the label to" | false
 }
 
-table is_due(step: Step, stage: Stage) -> Bool {
-  :order                           | :ordering                      => true
-  :check_packing                   | :packing                       => true
-  :unpack                          | :unpacking(_)                  => true
-  :buy                             | :buying(_)                     => true
-  :attach                          | :attaching(_, _)               => true
-  :check_labeled                   | :buying(_) or :attaching(_, _) or :ready(_, _) or :recalling(_, _) => true
-  :check_labeled or :check_revoked | :revoking(_, _)                => true
-  :void                            | :revoking(_, _) or :voiding(_) => true
-  _                                | _                              => false
+fn is_due(step: Step, box: Box) -> Bool {
+  match step {
+    :check_recalled => box.stage is :recalling(_, _)
+    :cancel => box.is_to_be_canceled()
+    :check_labeled => box.stage is :buying(_) | :attaching(_, _) | :ready(_, _)
+    :void => box.is_to_be_voided()
+    :check_packing => box.stage is :packing
+    :unpack => box.stage is :unpacking(_)
+    :check_stalled => box.stage is :revoking(_, _)  // Its call may have failed because it has left.
+    :order => box.stage is :ordering
+    :buy => box.stage is :buying(_)
+    :attach => box.stage is :attaching(_, _)
+  }
 }
 
-// Every label that may be used is checked, and every one that's given up is voided.
+// Every label that may be used is checked, and every one that's given up is voided, once any
+// stopped box that may have it on has been canceled.
+claim every box: Box { usable_label(box) is none or is_due(:check_labeled, box) }
+
 claim every box: Box {
-  usable_label(box) is none or is_due(:check_labeled, box.stage)
+  box.stage is not :recalling(_, _) | :revoking(_, _)
+    or is_due(:check_recalled, box)
+    or is_due(:check_stalled, box)
 }
 
 claim every box: Box {
-  box.stage is not :recalling(_, _) | :revoking(_, _) or is_due(:check_labeled, box.stage)
+  box.stage is not :recalling(_, _) | :revoking(_, _)
+    or box.stopped.is_empty()
+    or is_due(:cancel, box)
 }
 
 claim every box: Box {
-  box.stage is not :revoking(_, _) | :voiding(_) or is_due(:void, box.stage)
+  box.stage is not :withdrawn(_, _) | :voiding(_) or is_due(:void, box) or is_due(:cancel, box)
 }
 
 // Makes the step's call, and returns the box as it stands afterward.
@@ -76,7 +89,7 @@ fn advance(take box: Box, step: Step, servers: Servers) -> Box {
   // A reference is only bought or voided in the stage for that, which the box never goes back to.
   claim before Carrier.buy(_, _, _, label) { step is :buy and (old box).stage == :buying(label) }
   claim before Carrier.void(_, reference) {
-    (old box).stage is :revoking(label, _) | :voiding(label) and reference == label.reference
+    (old box).stage is :withdrawn(label, _) | :voiding(label) and reference == label.reference
   }
 
   claim if succeeds { result.is_later_form_of(old box) }
@@ -99,6 +112,12 @@ fn advance(take box: Box, step: Step, servers: Servers) -> Box {
 
   // A box's parcels are only freed once the warehouse has confirmed that it's unpacked.
   claim if succeeds and result.is_unpacked() and not (old box).is_unpacked() {
+    Warehouse.unpack returned _ or (old box).stage is :withdrawn(_, _)
+  }
+
+  claim if succeeds
+      and result.stage is :withdrawn(_, _)
+      and (old box).stage is not :withdrawn(_, _) {
     Warehouse.unpack returned _
   }
 
@@ -107,8 +126,10 @@ fn advance(take box: Box, step: Step, servers: Servers) -> Box {
     (old box).label() is some(label) and Carrier.void(reference: label.reference) returned _
   }
 
-  // A box isn't unpacked, which frees its parcels for another box, while it may have a label.
-  claim before Warehouse.unpack(_, id) { id == (old box).id and (old box).label() is none }
+  // A box only counts as unpacked, which frees its parcels for another, once it has no label.
+  claim before Warehouse.unpack(_, id) {
+    id == (old box).id and (step is :cancel or (old box).label() is none)
+  }
 
   // A parcel that the warehouse reported as marked never gets an air label.
   claim before Carrier.buy(_, _, plan, label) {
@@ -139,8 +160,12 @@ fn advance(take box: Box, step: Step, servers: Servers) -> Box {
       servers.warehouse.order(box.id, box.plan.parcel_ids())
       box.note_ordered()
     }
-    (:check_packing | :check_labeled | :check_revoked, _) =>
+    (:check_recalled | :check_labeled | :check_packing | :check_stalled, _) =>
       box.hear(servers.warehouse.repack(box.id), Clock.now())
+    (:cancel, _) => {
+      servers.warehouse.unpack(box.id)
+      box.note_canceled(Clock.now())
+    }
     (:unpack, :unpacking(_)) => {
       servers.warehouse.unpack(box.id)
       box.note_unpacked()
@@ -152,7 +177,7 @@ fn advance(take box: Box, step: Step, servers: Servers) -> Box {
         box.note_attached()
       }
     }
-    (:void, :revoking(label, _) | :voiding(label)) => {
+    (:void, :withdrawn(label, _) | :voiding(label)) => {
       servers.carrier.void(label.reference)
       box.note_voided()
     }
@@ -202,13 +227,20 @@ fn attempt_all(boxes: [Box], step: Step, servers: Servers) -> List<Outcome> {
   outcomes
 }
 
+// Why each box's calls have failed.
+type Stuck = Map<BoxId, Map<Step, Trouble>>
+
+fn is_held_up(step: Step, box: BoxId, stuck: Stuck) -> Bool {
+  stuck.get(box) is some(troubles) and (troubles.has(step) or not step.is_pressing)
+}
+
 pub type Session {
   folder: Path,
   prices: Tariff,
   servers: Servers,
   pub readonly book: Ledger,
   wanted: Requests = Requests(),  // As they were at the start of the latest round.
-  stuck: Map<BoxId, Trouble> = Map(),
+  stuck: Stuck = Map(),
   allowance: Allowance = Allowance(),
   shelf_trouble: Trouble? = none,
   held: List<Held> = [],
@@ -265,15 +297,18 @@ fn Session.run_round(edit self) {
   }
 
   @heed_requests()
-  @stuck.retain((_, trouble) => trouble.cause is :refused)
+  for _, edit troubles in @stuck { troubles.retain((_, trouble) => trouble.cause is :refused) }
+  @stuck.retain((_, troubles) => not troubles.is_empty())
   @shelf_trouble = none
 
   // In this order, a box that has changed gets its new label or its replacement in one round.
+  @perform(:check_recalled)
+  @perform(:cancel)
   @perform(:check_labeled)
   @perform(:void)
-  @check_refused_voids()
   @perform(:check_packing)
   @perform(:unpack)
+  @perform(:check_stalled)
   @draft_boxes()
   @perform(:order)
   @ration_labels()
@@ -289,19 +324,6 @@ fn Session.heed_requests(edit self) {
 
     // A box that was left for the next run needs other calls now, which may not be refused.
     if @book.note_stop(parcel) is some(id) { @stuck.swap_remove(id) }
-  }
-}
-
-// The carrier won't void a label that has been used, so such a box may have left since its check.
-fn Session.check_refused_voids(edit self) {
-  refusals = @stuck.filter((id, trouble) => {
-    trouble.cause is :refused and @book.boxes[id].stage is :revoking(_, _)
-  })
-
-  for id, _ in refusals { @stuck.swap_remove(id) }
-  @perform(:check_revoked)
-  for id, trouble in refusals {
-    if not @book.boxes[id].is_closed() { @stuck[id] = trouble }
   }
 }
 
@@ -334,13 +356,14 @@ fn Session.perform(edit self, step: Step) {
   // No box that's due for the step is passed over, unless it's in trouble already.
   claim before attempt_all(boxes, asked, _) {
     asked == step and every id, box in (old @book).boxes {
-      boxes.has(box) or not is_due(step, box.stage) or (old @stuck).has(id)
+      boxes.has(box) or not is_due(step, box) or is_held_up(step, id, old @stuck)
     }
   }
 
   claim if succeeds {
-    attempt_all called
-      or every id, box in (old @book).boxes { not is_due(step, box.stage) or (old @stuck).has(id) }
+    attempt_all called or every id, box in (old @book).boxes {
+      not is_due(step, box) or is_held_up(step, id, old @stuck)
+    }
   }
 
   // The marks that the boxes come back with all go in the ledger.
@@ -353,7 +376,7 @@ fn Session.perform(edit self, step: Step) {
   }
 
   due = @book.boxes.filter_map((id, box) => {
-    if is_due(step, box.stage) and not @stuck.has(id) { copy box } else { none }
+    if is_due(step, box) and not is_held_up(step, id, @stuck) { copy box } else { none }
   })
 
   if due.is_empty() { return }
@@ -368,8 +391,12 @@ fn Session.perform(edit self, step: Step) {
     }
 
     match outcome {
-      :advanced(box) => @book.update(box)
-      :stuck(id, trouble) => @stuck[id] = trouble
+      :advanced(box) => {
+        // A box that has moved on no longer needs the calls that failed.
+        if box.stage != @book.boxes[box.id].stage { @stuck.swap_remove(box.id) }
+        @book.update(box)
+      }
+      :stuck(id, trouble) => @stuck.get_or_insert(id, Map())[step] = trouble
     }
   }
 }
@@ -378,7 +405,7 @@ spec fn is_counted(box: Box, counted: Allowance) -> Bool {
   if box.stage is :buying(label) { counted.covers(box.id, label.reference) } else { true }
 }
 
-spec fn is_rationed(book: Ledger, stuck: Map<BoxId, Trouble>, counted: Allowance) -> Bool {
+spec fn is_rationed(book: Ledger, stuck: Stuck, counted: Allowance) -> Bool {
   every id, box in book.boxes { stuck.has(id) or is_counted(box, counted) }
 }
 
@@ -389,7 +416,8 @@ fn Session.ration_labels(edit self) {
   for id, box in @book.boxes {
     :buying(label) = box.stage else continue
     if not @stuck.has(id) and not @allowance.admit(id, label.reference) {
-      @stuck[id] = Trouble { cause: :refused, message: "box {id} keeps changing" }
+      @stuck[id] =
+        Map.of_pairs([(Step.buy, Trouble { cause: :refused, message: "box {id} keeps changing" })])
     }
   }
 }
@@ -463,7 +491,7 @@ fn Session.draft_boxes(edit self) {
 fn new_box_id() -> BoxId { "B-{codec.hex(Random.bytes(8))}" }
 
 fn Session.troubles(self) -> List<Trouble> {
-  var troubles = @stuck.values()
+  var troubles = @stuck.values().flat_map(failed => failed.values())
   if @shelf_trouble is some(trouble) { troubles.push(trouble) }
   troubles
 }
@@ -473,7 +501,7 @@ fn Session.troubles(self) -> List<Trouble> {
 fn Session.late_stops(self) -> List<(ParcelId, BoxId)> {
   @wanted.stops.keys().sorted().filter_map(parcel => {
     box = try @book.box_of(parcel)
-    has_left = box.stage is :departed(_, _) or @stuck.get(box.id) == left_unlabeled(box.id)
+    has_left = box.stage is :departed(_, _) or @troubles().has(left_unlabeled(box.id))
     if has_left { (parcel, box.id) } else { none }
   })
 }
