@@ -1972,9 +1972,7 @@ test "a parcel can't be stopped once the ledger shows that it has left" {
   })
 }
 
-fn too_late() -> Text {
-  "P1 was stopped too late, and left in box {Peers.jobs.keys()[0]}"
-}
+fn too_late() -> Text { "P1 was stopped too late, and left in box {first_box()}" }
 
 test "if a stopped parcel turns out to have left, its charge stands, and each run says so" {
   with_shop([sample("P1", 2000)], () => {
@@ -2032,6 +2030,93 @@ test "a stopped parcel whose box leaves after its label was voided is reported t
 
     Peers.answer_for_boxes(`{"state":"departed"}`)
     expect notices(exit_code: 1) == ["box {Peers.jobs.keys()[0]} left without a label", too_late()]
+  })
+}
+
+// ## Boxes that leave when they shouldn't
+
+fn first_box() -> Text { copy Peers.jobs.keys()[0] }
+
+// One run closes the first box, and says why a person is needed. The next has nothing to say.
+fn expect_to_close(line: Str, notice: Str) {
+  run = run_command("ship")
+  expect run.exit_code == 1 and run.stderr == "consolidate: box {first_box()} {notice}\n"
+  expect run.stdout.contains("    {line}") and run_command("ship") == CommandResult {}
+  expect run_command("stop P1")
+    == CommandResult { exit_code: 1, stderr: "consolidate: P1 left in box {first_box()}\n" }
+}
+
+fn with_late_mark(story: fn()) {
+  with_shop([sample("P1", 2000)], () => {
+    ask("ship")
+    Peers.mark_quietly("P1")
+    story()
+  })
+}
+
+test "a box that leaves just before its void is closed with its label, and is reported once" {
+  with_late_mark(() => {
+    Peers.send_off_before(:void)
+    since = checkpoint()
+    line = "$21.50 for 3 kg; left with label T/{first_box()}-1 (cost $12.40)\n"
+    expect_to_close(line, "left before its label could be voided")
+    expect since.outgoing_calls("PUT").is_empty()
+  })
+}
+
+test "a box that leaves just after its void is closed without a label, and is reported once" {
+  with_late_mark(() => {
+    Peers.send_off_after_void()
+    expect_to_close("about $21.50 for 3 kg; left without a label\n", "left without a label")
+  })
+}
+
+const voiding_ledger: [u8] = embed "old_ledgers/voiding.json"
+const voided_ledger: [u8] = embed "old_ledgers/voided.json"
+
+fn with_departed_box(ledger: [u8], parcels: [Text], story: fn()) {
+  with_shop(parcels.map(id => sample(id, 2000)), () => {
+    write_file("data/ledger.json", ledger)
+    Peers.add_job("B-a", copy parcels)
+    Peers.add_label("B-a")
+    Peers.slip_out()
+    story()
+  })
+}
+
+test "a box that an earlier release was still voiding reads the same, and is closed with its label" {
+  with_departed_box(voiding_ledger, ["P1"], () => {
+    expect_report(
+      "status",
+      """
+        Order 1 for ann, to Grenada: $21.50, as quoted
+          B-a by air: P1
+            $21.50 for 3 kg; it has changed, and its label has yet to be voided
+
+        """,
+    )
+
+    Peers.mark_quietly("P1")
+    line = "$21.50 for 3 kg; left with label T/B-a-1 (cost $12.40)\n"
+    expect_to_close(line, "left before its label could be voided")
+    expect Peers.labels.size == 1
+  })
+}
+
+test "a box that an earlier release had as being packed reads the same, and is closed unlabeled" {
+  with_departed_box(voided_ledger, ["P1", "P2"], () => {
+    expect_report(
+      "status",
+      """
+        Order 1 for ann, to Grenada: $30.50, as quoted
+          B-a by air: P1, P2
+            about $30.50 for 5 kg; being packed
+            voided the label with reference B-a-1
+
+        """,
+    )
+
+    expect_to_close("about $30.50 for 5 kg; left without a label\n", "left without a label")
   })
 }
 

@@ -44,6 +44,7 @@ pub shared type Servers {
   pub reported_marks: Set<Text> = Set(),  // The parcels that a box has been said to hold marked.
   pub stopped: Map<Text, Text> = Map(),   // Each stopped parcel, and the ledger as it was then.
   pub leaves_before: Call? = none,        // The labeled boxes leave just before this call.
+  pub leaves_after_void: Bool = false,
 }
 
 // A run that will get no reply about its boxes uses this token, since the fake can't otherwise
@@ -104,7 +105,7 @@ pub Servers is Peers {
     }
 
     @stir(request)
-    if @leaves_before is some(call) and @subject(request)?.0 == call { @send_off() }
+    if @leaves_before is some(call) and @subject(request)?.0 == call { @slip_out() }
     match request.route {
       ["GET", "parcels"] => @list_shelf()
       ["PUT", "repacks", box] => @take_order(box, request)
@@ -277,6 +278,7 @@ fn Servers.void(edit self, reference: Str) -> FakeResponse {
   }
 
   @voided.add(reference)
+  if @leaves_after_void { @slip_out() }
   FakeResponse { status: 204 }
 }
 
@@ -298,6 +300,14 @@ pub fn Servers.receive(edit self, parcel: Parcel) {
 // The warehouse took this order before the test began.
 pub fn Servers.add_job(edit self, box: Str, take ordered: List<Text>) {
   @jobs[box] = Job { ordered, packed_at: Moment.epoch() }
+}
+
+// This box got its first label before the test began.
+pub fn Servers.add_label(edit self, box: Str) {
+  edit job = @jobs[box]
+  job.tracking = "T/{box}-1"
+  (grams, cm) = (@weigh(@jobs[box]), measure(@jobs[box]))
+  @labels["{box}-1"] = Sold { box, service: "air", recipient: "ann", island: "Grenada", grams, cm }
 }
 
 // What the warehouse may discover about a parcel.
@@ -361,7 +371,16 @@ pub fn Servers.put_off_calls(edit self, answer: (Call, Int)?) { @put_off = answe
 
 pub fn Servers.send_off_before(edit self, call: Call) { @leaves_before = call }
 
+pub fn Servers.send_off_after_void(edit self) { @leaves_after_void = true }
+
 pub fn Servers.fail_deletes(edit self, status: Int?) { @delete_status = status }
+
+// Every box that has a label on leaves, whether or not it should.
+pub fn Servers.slip_out(edit self) {
+  for _, edit job in @jobs {
+    if job.state is :open and job.tracking is not none { job.state = :departed }
+  }
+}
 
 // Every box that has a label leaves.
 pub fn Servers.send_off(edit self) {
