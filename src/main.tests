@@ -2071,6 +2071,69 @@ test "a box that leaves just after its void is closed without a label, and is re
   })
 }
 
+type Upset = nothing | late_mark | new_weight | lost_parcel
+
+test "whatever a box was waiting for when it left, it's closed, and is billed by its valid label" {
+  set_time_limit(120s)
+  run_as_written()  // The other tests try each of these calls on damaged replies.
+  (upset, call) = each(
+    (Upset.nothing, Call.check),
+    (Upset.late_mark, Call.void),
+    (Upset.late_mark, Call.unpack),
+    (Upset.new_weight, Call.void),
+    (Upset.new_weight, Call.buy),
+    (Upset.new_weight, Call.attach),
+    (Upset.lost_parcel, Call.unpack),
+  )
+  (status, is_stopped) = (each(403, 500), each(false, true))
+  with_shop([sample("P1", 1550)], () => {
+    ask("ship")
+    match upset {
+      :nothing => {}
+      :late_mark => Peers.mark_quietly("P1")
+      :new_weight => Peers.discover("P1", :weighs(1600))
+      :lost_parcel => Peers.discover("P1", :lost)
+    }
+
+    Peers.put_off_calls((call, status))
+    expect run_command("ship --wait 0s").exit_code != 0
+    Peers.force_out(first_box())
+    if is_stopped { ask("stop P1") }
+
+    Peers.put_off_calls(none)
+    run = run_command("ship --wait 0s")
+    is_labeled = not Peers.valid_labels().is_empty()
+    expect run.stdout.contains(
+      if is_labeled { "; left with label T/" } else { "; left without a label" }
+    )
+    expect run.stderr.contains("left without a label") == not is_labeled
+    expect run.stderr.contains(too_late()) == is_stopped
+    expect run.exit_code == if run.stderr.is_empty() { 0 } else { 1 }
+    expect billed_to("ann") == if is_labeled { 1700 } else { 2150 }
+
+    if is_stopped {
+      expect notices(exit_code: 1) == [too_late()]
+      ask("resume P1")
+    }
+
+    expect run_command("ship") == CommandResult {} and run_command("stop P1").exit_code == 1
+    Peers.list_again("P1")
+    expect notices(exit_code: 1)
+      == ["P1 for ann is back on the shelf, though it left in box {first_box()}"]
+  })
+}
+
+test "whatever fails, a box that left around its void is closed, and some run says so" {
+  set_time_limit(120s)
+  is_labeled = each(true, false)
+  with_late_mark(() => {
+    if is_labeled { Peers.send_off_before(:void) } else { Peers.send_off_after_void() }
+    said = simulate(() => run_command("ship --wait 0s")).stderr + run_command("ship").stderr
+    expect said.contains(if is_labeled { "left before its label" } else { "left without a label" })
+    expect run_command("ship") == CommandResult {}
+  })
+}
+
 const voiding_ledger: [u8] = embed "old_ledgers/voiding.json"
 const voided_ledger: [u8] = embed "old_ledgers/voided.json"
 
