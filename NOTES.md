@@ -79,8 +79,15 @@
   or until one of its parcels is stopped. So is the box, except that it may still be canceled or have
   its label voided. Other failures are tried again in each round. To give up on a box whose label is
   refused, have the warehouse cancel it.
-- A box can't be closed by hand. Every run exits with 1 for a box that left unlabeled or whose order
-  is always refused.
+- A box can't be closed by hand. Every run exits with 1 for a box whose order is always refused.
+- A box that has left is closed, whatever it was waiting for, and its parcels can't be stopped. If the
+  carrier refuses to void a label that was given up, the box left with it, and is charged as measured.
+  With no valid label, it keeps its estimate. One run reports either, and exits with 1. After a kill,
+  the next may too.
+- While the carrier doesn't answer that void, it isn't known which of those is true. So the box is
+  shown as having left, but runs are unfinished and go on asking.
+- If the ledger lacks the tracking number of a label that the carrier says is used, the purchase is
+  repeated to learn it, which costs nothing. Failing that, the label goes by its reference.
 - Boxes are taken eight at a time, in a random order. If none of the eight gets an answer, the rest
   wait for the next round.
 - An entry that breaks API.md, or whose id is listed more than once, is reported and otherwise left

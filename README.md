@@ -61,7 +61,7 @@ weight, and aren't combined again. This can cost extra boxes, each at `per_box`.
 | Exit code | Meaning |
 |-|-|
 | 0 | Everything that's due is labeled, or is reported as being in no box. Or a request is recorded. |
-| 1 | A person is needed: `ship` was refused by a server, a box left unlabeled or keeps changing, or a parcel is listed wrongly, is too heavy, came back, keeps being unpacked or was stopped too late. Or there was nothing to `resume`. |
+| 1 | A person is needed: `ship` was refused by a server, a box left unlabeled or before its label could be voided, a box keeps changing, or a parcel is listed wrongly, is too heavy, came back, keeps being unpacked or was stopped too late. Or there was nothing to `resume`. |
 | 2 | An option, a name, a date, a way, a setting, the tariff, the ledger or the file of requests is wrong. |
 | 3 | It's unfinished, so run it again. |
 

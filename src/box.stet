@@ -27,6 +27,9 @@ pub type Stage =
   | voiding(Label)
   | unpacking(Findings)
   | unpacked(Findings)
+  | settling(Label)  // It has left, and the carrier has yet to say if its label can be voided.
+  | escaped(Label)   // It left before its label could be voided.
+  | unlabeled        // It left with no valid label.
 
 pub type Box {
   pub readonly id: BoxId,
@@ -39,6 +42,7 @@ pub type Box {
   pub readonly readdressed: List<ParcelId> = [],  // Those seen with another owner or island.
   pub readonly stopped: List<ParcelId> = [],  // Those that a stop has taken out of its order.
   pub readonly weighed: Grams? = none,  // Its latest weight with just its one parcel in it.
+  pub readonly recalled: Purchase? = none,  // Of the label that's being voided, if that's known.
 }
   claim if @stage.label() is some(label) { label.packed.follows(@plan) }
 
@@ -70,7 +74,13 @@ pub fn Box.new(id: BoxId, order: OrderNumber, plan: Plan, is_regrouped: Bool = f
 
 pub fn Box.is_unpacked(self) -> Bool { @stage is :unpacked(_) }
 
-pub fn Box.is_closed(self) -> Bool { @stage is :departed(_, _) | :unpacked(_) }
+pub fn Box.has_left(self) -> Bool {
+  @stage is :departed(_, _) | :settling(_) | :escaped(_) | :unlabeled
+}
+
+pub fn Box.is_closed(self) -> Bool {
+  @stage is :departed(_, _) | :escaped(_) | :unlabeled | :unpacked(_)
+}
 
 // Says whether this program has nothing left to do for the box, unless the box changes.
 pub fn Box.is_settled(self) -> Bool { @is_closed() or @stage is :ready(_, _) }
@@ -86,13 +96,23 @@ fn Stage.label(self) -> Label? {
   match self {
     :buying(label) | :attaching(label, _) | :ready(label, _) | :departed(label, _) => label
     :recalling(label, _) | :revoking(label, _) | :withdrawn(label, _) | :voiding(label) => label
-    :ordering | :packing | :unpacking(_) | :unpacked(_) => none
+    :settling(label) | :escaped(label) => label
+    :ordering | :packing | :unpacking(_) | :unpacked(_) | :unlabeled => none
+  }
+}
+
+fn Stage.purchase(self) -> Purchase? {
+  match self {
+    :attaching(_, purchase) | :ready(_, purchase) | :departed(_, purchase) => purchase
+    :recalling(_, purchase) | :revoking(_, purchase) => purchase
+    else => none
   }
 }
 
 // How many of its labels have been voided, or are to be.
 fn Box.labels_given_up(self) -> Int {
-  is_given_up = @stage is :recalling(_, _) | :revoking(_, _) | :withdrawn(_, _) | :voiding(_)
+  is_given_up =
+    @stage is :recalling(_, _) | :revoking(_, _) | :withdrawn(_, _) | :voiding(_) | :settling(_)
   @voided.size + if is_given_up { 1 } else { 0 }
 }
 
@@ -229,9 +249,6 @@ pub fn Box.charge(self) -> Charge? {
   @plan.rate.charge(label.packed.grams, label.packed.cm.cm3())
 }
 
-// The warehouse says that a box has left, though it was never given a label for it.
-pub data LeftUnlabeled {}
-
 // The label that the box is meant to leave with.
 pub spec fn usable_label(box: Box) -> Label? {
   match box.stage {
@@ -264,21 +281,28 @@ pub fn Box.hear(edit self, repack: Repack, now: Moment) {
 
   // A change in a labeled box leads to a void.
   claim if usable_label(old self) is some(label) and shows_change(repack, label, @plan) {
-    succeeds and @stage == :voiding(label)
+    @stage == :voiding(label)
   }
 
   // So does a recall, unless the box has left, and then it keeps its label, and so its charge. For
   // a stop, a box that hasn't changed has to be canceled first.
   claim if old @stage is :recalling(label, purchase) | :revoking(label, purchase) {
-    succeeds
-      and if repack is :departed {
-        @stage == :departed(label, purchase)
-      } else if @stopped.is_empty() or @would_fly_marked() or shows_change(repack, label, @plan) {
-        @stage == :voiding(label)
-      } else {
-        @stage == :revoking(label, purchase)
-      }
+    if repack is :departed {
+      @stage == :departed(label, purchase)
+    } else if @stopped.is_empty() or @would_fly_marked() or shows_change(repack, label, @plan) {
+      @stage == :voiding(label)
+    } else {
+      @stage == :revoking(label, purchase)
+    }
   }
+
+  // A box that has left is known to have, whatever it was waiting for. It keeps any label that it
+  // had on record, until the carrier says otherwise.
+  claim if repack is :departed and old @stage is not :ordering | :withdrawn(_, _) | :unpacked(_) {
+    @has_left() and @label() == (old self).label()
+  }
+
+  claim @has_left() == (old self).has_left() or repack is :departed
 
   // A box that's packed as planned gets a label, for just those measurements.
   claim if old @stage is :packing
@@ -287,19 +311,19 @@ pub fn Box.hear(edit self, repack: Repack, now: Moment) {
       and @grounded().is_empty()
       and @readdressed.is_empty()
       and @stopped.is_empty() {
-    succeeds and @stage is :buying(label) and label.packed == packed
+    @stage is :buying(label) and label.packed == packed
   }
 
   // One that holds a stopped parcel is unpacked, and that's given as a reason.
   claim if old @stage is :packing and repack is :packed(_) and not @stopped.is_empty() {
-    succeeds and @stage is :unpacking(findings) and findings.stopped == @stopped
+    @stage is :unpacking(findings) and findings.stopped == @stopped
   }
 
   // One that's short, canceled or packed otherwise is unpacked.
   claim if old @stage is :packing
       and (repack is :short(_) | :canceled
         or repack is :packed(packed) and not packed.follows(@plan)) {
-    succeeds and @stage is :unpacking(findings) and findings.at == now
+    @stage is :unpacking(findings) and findings.at == now
   }
 
   if repack is :packed(packed) {
@@ -312,6 +336,7 @@ pub fn Box.hear(edit self, repack: Repack, now: Moment) {
     @weighed = packed.weight_alone(@plan) else @weighed
   }
 
+  purchase_so_far = @stage.purchase()
   @stage = match (@stage, repack) {
     (:attaching(label, purchase) | :ready(label, purchase), :departed) =>
       :departed(copy label, copy purchase)
@@ -324,7 +349,8 @@ pub fn Box.hear(edit self, repack: Repack, now: Moment) {
     } else {
       :revoking(copy label, copy purchase)
     }
-    (:packing | :buying(_), :departed) => fail LeftUnlabeled {}
+    (:buying(label) | :voiding(label), :departed) => :settling(copy label)
+    (:packing | :unpacking(_), :departed) => :unlabeled
     (:buying(label) | :attaching(label, _) | :ready(label, _), _) if @outdates(repack, label) =>
       :voiding(copy label)
     (:packing, :packed(packed)) if packed.follows(@plan) and @may_go_as_planned() =>
@@ -340,6 +366,8 @@ pub fn Box.hear(edit self, repack: Repack, now: Moment) {
     (:packing, :canceled) => :unpacking(Findings { at: now, stopped: @stopped })
     else => return
   }
+
+  if @stage is :voiding(_) { @recalled = purchase_so_far }
 }
 
 // A label is only voided once the warehouse is holding its box, which could otherwise leave with
@@ -382,13 +410,25 @@ pub fn Box.note_canceled(edit self, now: Moment) {
   @stage = :withdrawn(label, findings)
 }
 
-// Unless the box has been canceled, it goes back to waiting for the warehouse, whose next word
-// decides on a new label.
+// A box that's still open goes back to waiting for the warehouse, whose next word decides on a new
+// label.
 pub fn Box.note_voided(edit self) {
-  (:withdrawn(label, _) | :voiding(label)) = @stage else panic("no label was being voided")
+  (:withdrawn(label, _) | :voiding(label) | :settling(label)) =
+    @stage else panic("no label was being voided")
   @weighed = @weighed else label.packed.weight_alone(@plan)  // Early releases only kept it there.
   @voided.push(label.reference)
-  @stage = if @stage is :withdrawn(_, findings) { :unpacked(copy findings) } else { :packing }
+  @recalled = none
+  @stage = match @stage {
+    :withdrawn(_, findings) => :unpacked(copy findings)
+    :settling(_) => :unlabeled
+    else => :packing
+  }
+}
+
+pub fn Box.note_void_refused(edit self, purchase: Purchase?) {
+  :settling(label) = @stage else panic("the box hadn't left with a label to void")
+  @stage = :escaped(label)
+  @recalled = purchase
 }
 
 pub fn Box.note_unpacked(edit self) {

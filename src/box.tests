@@ -47,9 +47,10 @@ test "a box that differs from its plan is unpacked, with no label and no charge"
   expect box.label() is none and box.charge() is none
 }
 
-test "a box can't have left without a label" {
+test "a box that left without a label is closed, and keeps its estimate" {
   var box = being_packed()
-  expect box.hear(:departed, today()) fails LeftUnlabeled {}
+  box.hear(:departed, today())
+  expect box.stage is :unlabeled and box.charge() == being_packed().charge()
 }
 
 test "a label is voided when its box changes, and the next has a new reference" {

@@ -58,6 +58,16 @@ pub fn Carrier.buy(self, box: BoxId, plan: Plan, label: Label) -> Purchase {
   @api.request("/labels/{label.reference}", call).parse_json<Purchase>()
 }
 
+// Asks again about a label that the carrier has said is used, and so has been paid for already.
+// Returns none if it won't say.
+pub fn Carrier.look_up(self, box: BoxId, plan: Plan, label: Label) -> Purchase? {
+  proved require label.packed.follows(plan)
+
+  @buy(box, plan, label) catch e {
+    if remote.cause_of(e) is :refused { none } else { fail e }
+  }
+}
+
 // Afterward the reference has no valid label and can't get one, even from a purchase that's still
 // on its way.
 pub fn Carrier.void(self, reference: Str) {
@@ -65,4 +75,16 @@ pub fn Carrier.void(self, reference: Str) {
   claim if succeeds { remote.delete returned _ }
 
   remote.delete(@api, "/labels/{reference}")
+}
+
+pub type VoidAnswer = voided | used | refused
+
+// Like `void`, but only fails if asking again could get another answer.
+pub fn Carrier.try_void(self, reference: Str) -> VoidAnswer {
+  @void(reference) catch e {
+    if remote.cause_of(e) is not :refused { fail e }
+    return if e.code == "409" { :used } else { :refused }
+  }
+
+  :voided
 }

@@ -12,6 +12,8 @@ pub type Ledger {
   pub readonly marked: Set<ParcelId> = Set(),
   pub readonly unreported: Set<OrderNumber> = Set(),  // Each has a box that closed since a report.
   pub readonly quoted: Map<OrderNumber, PriceList> = Map(),  // Early releases didn't keep these.
+  // Since a report, each has left when it shouldn't have.
+  pub readonly mishaps: Set<BoxId> = Set(),
 }
   claim every id, box in @boxes { box.id == id }
 
@@ -117,7 +119,7 @@ pub fn Ledger.is_boxed(self, parcel: Str) -> Bool {
 // The box that the parcel has left in, if it has.
 pub fn Ledger.left_in(self, parcel: Str) -> BoxId? {
   box = try @box_of(parcel)
-  if box.stage is :departed(_, _) { box.id } else { none }
+  if box.has_left() { box.id } else { none }
 }
 
 pub fn Ledger.add(edit self, take box: Box) {
@@ -164,12 +166,16 @@ pub fn Ledger.update(edit self, take box: Box) {
   }
 
   if box.is_closed() { @unreported.add(box.order) }
+  if box.stage is :escaped(_) | :unlabeled { @mishaps.add(box.id) }
   marks = copy box.marked
   recorded = box
   for id in marks { @mark(id) }
 }
 
-pub fn Ledger.note_reported(edit self) { @unreported = Set() }
+pub fn Ledger.note_reported(edit self) {
+  @unreported = Set()
+  @mishaps = Set()
+}
 
 // Remembers for good that a parcel is marked for sea freight, and tells its box.
 pub fn Ledger.mark(edit self, parcel: ParcelId) {

@@ -6,6 +6,7 @@ import json
 import settings
 import system
 import time { Date }
+import unix { Stderr }
 import web
 import ./carrier
 import ./ledger { Ledger }
@@ -99,6 +100,15 @@ fn print_orders(book: Ledger, is_wanted: fn(Order) -> Bool) {
   print(orders.all_in(book).filter(is_wanted).map(order => report.statement(order)).join("\n"))
 }
 
+// Each is only told once, so a line that can't be written is left for the next run.
+fn print_mishaps(book: Ledger) {
+  for id in book.mishaps.keys().sorted() {
+    if Stderr.write("consolidate: {report.how_it_left(book.boxes[id])}\n") is not :done {
+      fail Abort { exit: :unfinished, message: "the report is incomplete" }
+    }
+  }
+}
+
 fn preview(folder: Path, prices: Tariff) -> Exit {
   (book, wanted) = (read_ledger(folder), read_requests(folder))
   depot = warehouse.from_env() catch e { fail cannot_start("{e}") }
@@ -118,7 +128,9 @@ fn ship(folder: Path, prices: Tariff, timing: Timing) -> Exit {
   }
 
   // An order only counts as reported once the report has been printed.
-  claim before shipping.Session.note_reported(_) { io.write_stdout returned _ }
+  claim before shipping.Session.note_reported(_) {
+    io.write_stdout returned _ and print_mishaps returned _
+  }
 
   servers = (shipping.Servers {
     warehouse: warehouse.from_env(),
@@ -142,9 +154,11 @@ fn ship(folder: Path, prices: Tariff, timing: Timing) -> Exit {
     session.book.unreported.has(order.number) or order.boxes.any(box => not box.is_closed())
   })
 
+  print_mishaps(session.book)
   for notice in session.notices() { io.print_error("consolidate: {notice}") }
+  needs_person = session.needs_person()
   session.note_reported() catch e { fail cannot_save(e) }
-  if session.needs_person() { return :needs_person }
+  if needs_person { return :needs_person }
   if session.has_work_left() { :unfinished } else { :done }
 }
 

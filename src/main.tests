@@ -2134,6 +2134,19 @@ test "whatever fails, a box that left around its void is closed, and some run sa
   })
 }
 
+test "a box that leaves while the carrier is down can't be stopped, and is closed once it answers" {
+  with_late_mark(() => {
+    set_peer("carrier", :status(503))
+    expect run_command("ship --wait 0s").exit_code == 3
+    Peers.slip_out()
+    expect printed("ship --wait 0s", exit_code: 3).contains("$21.50 for 3 kg; it has left, and")
+    expect run_command("stop P1").exit_code == 1
+
+    set_peer("carrier", :ok)
+    expect_to_close("$21.50 for 3 kg; left with label T/", "left before its label could be voided")
+  })
+}
+
 const voiding_ledger: [u8] = embed "old_ledgers/voiding.json"
 const voided_ledger: [u8] = embed "old_ledgers/voided.json"
 
@@ -2163,6 +2176,20 @@ test "a box that an earlier release was still voiding reads the same, and is clo
     line = "$21.50 for 3 kg; left with label T/B-a-1 (cost $12.40)\n"
     expect_to_close(line, "left before its label could be voided")
     expect Peers.labels.size == 1
+  })
+}
+
+test "a label goes by its reference if the carrier won't say more, and is never bought to find out" {
+  status = each(409, 403)
+  with_departed_box(voiding_ledger, ["P1"], () => {
+    set_peer("carrier", :status(status))
+    since = checkpoint()
+    expect_to_close(
+      "$21.50 for 3 kg; left with label of reference B-a-1\n",
+      "left before its label could be voided",
+    )
+
+    expect since.outgoing_calls("PUT").is_empty() == (status != 409)
   })
 }
 

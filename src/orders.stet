@@ -37,7 +37,7 @@ pub data Proposal {
 }
 
 pub spec fn is_in_open_box(parcel: ParcelId, book: Ledger) -> Bool {
-  book.box_of(parcel) is some(box) and box.stage is not :departed(_, _) | :unpacked(_)
+  book.box_of(parcel) is some(box) and not box.has_left() and not box.is_unpacked()
 }
 
 pub spec fn was_just_missed(parcel: ParcelId, book: Ledger, now: Moment) -> Bool {
@@ -68,9 +68,8 @@ spec fn is_fair(held: Held, book: Ledger, prices: Tariff, wanted: Requests) -> B
     :too_heavy_by(mode) => plan.is_too_heavy_by(mode, held.item, prices, wanted)
       and not plan.is_too_heavy(held.item, prices)
     :keeps_failing => (held.item.failures?.setbacks else 0) >= 10
-    :came_back(id) => book.box_of(held.item.parcel.id) is some(box)
-      and box.id == id
-      and box.stage is :departed(_, _)
+    :came_back(id) =>
+      book.box_of(held.item.parcel.id) is some(box) and box.id == id and box.has_left()
   }
 }
 
@@ -315,7 +314,8 @@ fn sort_shelf(
         :too_soon(item) => loose.too_soon.push(item)
         :keeps_failing(item) => loose.held.push(Held { item, reason: :keeps_failing })
       }
-      :departed(_, _) => loose.held.push(Held { item: Item(parcel), reason: :came_back(box.id) })
+      _ if box.has_left() =>
+        loose.held.push(Held { item: Item(parcel), reason: :came_back(box.id) })
       else => loose.unchecked.push(Unchecked { parcel, box: box.id })
     }
   }

@@ -56,14 +56,16 @@ pub type Cause = refused | failed | silent
 
 pub data Trouble { cause: Cause, message: Text }
 
-// `action` completes "can't …".
-pub fn trouble(action: Str, failure: error.Error) -> Trouble {
-  cause: Cause = match failure.code.to_int() {
+pub fn cause_of(failure: error.Error) -> Cause {
+  match failure.code.to_int() {
     some(408 | 429) => :failed
     some(400..=499) => :refused
     none if failure.cause is :down | :gone | :timed_out | :unknown => :silent
     else => :failed
   }
+}
 
-  Trouble { cause, message: "can't {action}: {failure.operator_message()}" }
+// `action` completes "can't …".
+pub fn trouble(action: Str, failure: error.Error) -> Trouble {
+  Trouble { cause: cause_of(failure), message: "can't {action}: {failure.operator_message()}" }
 }

@@ -43,6 +43,11 @@ pub fn why_too_late(parcel: Str, box: Str) -> Text {
   "{parcel} was stopped too late, and left in box {box}"
 }
 
+pub fn how_it_left(box: Box) -> Text {
+  how = if box.label() is none { "without a label" } else { "before its label could be voided" }
+  "box {box.id} left {how}"
+}
+
 pub fn why_bad(entry: BadEntry) -> Text {
   match entry {
     :repeated(id) => "{id} is listed wrongly: it's listed more than once"
@@ -138,6 +143,12 @@ fn progress(box: Box) -> Text {
     :voiding(_) => "it has changed, and its label has yet to be voided"
     :unpacking(findings) => "to be unpacked, because {reasons(findings)}"
     :unpacked(findings) => "unpacked, because {reasons(findings)}"
+    :settling(_) => "it has left, and the carrier has yet to say whether its label is void"
+    :escaped(kept) => match box.recalled {
+      some(purchase) => "left with {label(purchase)}"
+      none => "left with label of reference {kept.reference}"
+    }
+    :unlabeled => "left without a label"
   }
 }
 

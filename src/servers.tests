@@ -247,7 +247,8 @@ fn Servers.attach(edit self, box: Str, request: PeerRequest) -> FakeResponse {
 
 fn Servers.sell(edit self, reference: Str, request: PeerRequest) -> FakeResponse {
   label = json.try_decode<Sold>(request.body) else panic("a bad label order")
-  expect not @holds_stopped(label.box)
+  is_used = @jobs[label.box].state is :departed and @labels.has(reference)
+  expect is_used or not @holds_stopped(label.box)
   if @voided.has(reference) { return FakeResponse { status: 409 } }
   if label.island == "Atlantis" { return FakeResponse { status: 422 } }
   if @labels.get(reference) is some(earlier) {
@@ -270,6 +271,8 @@ fn Servers.sell(edit self, reference: Str, request: PeerRequest) -> FakeResponse
 }
 
 fn Servers.void(edit self, reference: Str) -> FakeResponse {
+  if @voided.has(reference) { return FakeResponse { status: 204 } }
+
   // No box is left to depart with a void label, unless it would fly a parcel that's marked.
   for _, job in @jobs {
     if job.tracking != "T/{reference}" { continue }

@@ -3,11 +3,10 @@
 // The ledger is saved before each batch of calls, and each call can be repeated. So a run can be
 // killed anywhere, and the next one carries on.
 import codec
-import error
 import random
 import tasks
 import ./allowance { Allowance, forgets_nothing }
-import ./box { Box, BoxId, LeftUnlabeled, shows_change, usable_label }
+import ./box { Box, BoxId, shows_change, usable_label }
 import ./carrier { Carrier }
 import ./ledger { Ledger, knows_listing, knows_stop }
 import ./orders { Held, Paused }
@@ -34,6 +33,7 @@ table Step       | action: Str           | is_pressing: Bool {
   check_packing  | "check"               | false
   unpack         | "unpack"              | false
   check_stalled  | "check"               | true
+  settle         | "void the label of"   | false
   order          | "order"               | false
   buy            | "buy a label for"     | false
   attach         | "attach the label to" | false
@@ -47,7 +47,9 @@ fn is_due(step: Step, box: Box) -> Bool {
     :void => box.is_to_be_voided()
     :check_packing => box.stage is :packing
     :unpack => box.stage is :unpacking(_)
-    :check_stalled => box.stage is :revoking(_, _)  // Its call may have failed because it has left.
+    // Its call has failed, which may be because it has left.
+    :check_stalled => box.stage is :revoking(_, _) | :voiding(_) | :unpacking(_)
+    :settle => box.stage is :settling(_)
     :order => box.stage is :ordering
     :buy => box.stage is :buying(_)
     :attach => box.stage is :attaching(_, _)
@@ -87,9 +89,15 @@ fn advance(take box: Box, step: Step, servers: Servers) -> Box {
   }
 
   // A reference is only bought or voided in the stage for that, which the box never goes back to.
-  claim before Carrier.buy(_, _, _, label) { step is :buy and (old box).stage == :buying(label) }
+  claim before Carrier.buy(_, _, _, label) {
+    step is :buy and (old box).stage == :buying(label)
+      or (old box).stage == :settling(label)
+        and Carrier.try_void(reference: label.reference) returned :used
+  }
+
   claim before Carrier.void(_, reference) {
-    (old box).stage is :withdrawn(label, _) | :voiding(label) and reference == label.reference
+    (old box).stage is :withdrawn(label, _) | :voiding(label) | :settling(label)
+      and reference == label.reference
   }
 
   claim if succeeds { result.is_later_form_of(old box) }
@@ -181,6 +189,13 @@ fn advance(take box: Box, step: Step, servers: Servers) -> Box {
       servers.carrier.void(label.reference)
       box.note_voided()
     }
+    (:settle, :settling(label)) => match servers.carrier.try_void(label.reference) {
+      :voided => box.note_voided()
+      // Earlier releases didn't keep the tracking number of a label that was being voided.
+      :used if box.recalled is none =>
+        box.note_void_refused(servers.carrier.look_up(box.id, box.plan, label))
+      :used | :refused => box.note_void_refused(box.recalled)
+    }
     else => panic("the step isn't due")
   }
 
@@ -189,18 +204,9 @@ fn advance(take box: Box, step: Step, servers: Servers) -> Box {
 
 type Outcome = advanced(Box) | stuck(BoxId, Trouble)
 
-fn left_unlabeled(box: BoxId) -> Trouble {
-  Trouble { cause: :refused, message: "box {box} left without a label" }
-}
-
 fn attempt(box: Box, step: Step, servers: Servers) -> Outcome {
   advanced = advance(box, step, servers) catch e {
-    trouble = match e {
-      error.Error(failure) => remote.trouble("{step.action} box {box.id}", failure)
-      LeftUnlabeled(_) => left_unlabeled(box.id)
-    }
-
-    return :stuck(box.id, trouble)
+    return :stuck(box.id, remote.trouble("{step.action} box {box.id}", e))
   }
 
   :advanced(advanced)
@@ -309,6 +315,7 @@ fn Session.run_round(edit self) {
   @perform(:check_packing)
   @perform(:unpack)
   @perform(:check_stalled)
+  @perform(:settle)
   @draft_boxes()
   @perform(:order)
   @ration_labels()
@@ -496,17 +503,12 @@ fn Session.troubles(self) -> List<Trouble> {
   troubles
 }
 
-// The parcels that are stopped but have left, each with its box. That may have left just after its
-// label was voided, and then the ledger doesn't have it as departed.
+// The parcels that are stopped but have left, each with its box.
 fn Session.late_stops(self) -> List<(ParcelId, BoxId)> {
-  @wanted.stops.keys().sorted().filter_map(parcel => {
-    box = try @book.box_of(parcel)
-    has_left = box.stage is :departed(_, _) or @troubles().has(left_unlabeled(box.id))
-    if has_left { (parcel, box.id) } else { none }
-  })
+  @wanted.stops.keys().sorted().filter_map(parcel => (parcel, try @book.left_in(parcel)))
 }
 
-// What the shop is told, besides how the orders stand.
+// What the shop is told, besides how the orders stand and the ledger's mishaps.
 pub fn Session.notices(self) -> List<Text> {
   claim result.size >= @held.size + @paused.size + @bad_entries.size
 
@@ -520,7 +522,7 @@ pub fn Session.notices(self) -> List<Text> {
 // A run doesn't end well while a box is waiting for a call, such as the one to void its label.
 pub proof fn nothing_is_left_waiting(session: Session) {
   claim session.needs_person() or session.has_work_left() or every _, box in session.book.boxes {
-    box.stage is :ready(_, _) | :departed(_, _) | :unpacked(_)
+    box.stage is :ready(_, _) | :departed(_, _) | :escaped(_) | :unlabeled | :unpacked(_)
   }
 }
 
@@ -533,13 +535,14 @@ pub proof fn no_parcel_is_left_unreported(session: Session) {
 // Nor while a parcel that's stopped has left.
 pub proof fn no_stop_is_missed_in_silence(session: Session, parcel: ParcelId) {
   require session.wanted.stops.has(parcel)
-  claim session.needs_person() or session.book.box_of(parcel)?.stage is not some(:departed(_, _))
+  claim session.needs_person() or session.book.box_of(parcel)?.has_left() != true
 }
 
 // Says whether there's a problem that another run wouldn't mend.
 pub fn Session.needs_person(self) -> Bool {
   not @held.is_empty()
     or not @bad_entries.is_empty()
+    or not @book.mishaps.is_empty()
     or not @late_stops().is_empty()
     or @troubles().any(trouble => trouble.cause is :refused)
 }
