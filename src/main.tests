@@ -8,7 +8,7 @@ import server/scenarios {
 import ./parcel { Parcel }
 import ./repack { Repack }
 import ./samples { packed, prices, sample }
-import ./servers { Call, Field, Flaw, Junk, Servers, Sold, Surprise, Unrest, unheard_token }
+import ./servers { Call, Field, Flaw, Junk, Quota, Servers, Sold, Surprise, Unrest, unheard_token }
 import ./tariff { Rate, Usd }
 
 with scenarios, Peers = Servers {}
@@ -2621,5 +2621,45 @@ test "however weights, ways and limits differ, a parcel is only too heavy by a w
 
       wait(1m)
     }
+  })
+}
+
+// ## Busy servers
+
+// Each is another customer's, and so gets a box of its own.
+fn others(count: Size, prefix: Str = "W") -> List<Parcel> {
+  List.filled_by(count, i => sample("{prefix}{i}", 2000, "customer {prefix}{i}"))
+}
+
+// These boxes are ready to leave, and P1 has just become due.
+fn with_waiting_boxes(count: Size, story: fn([Text])) {
+  with_shop(others(count), () => {
+    ask("ship --poll 1m")
+    Peers.receive(sample("P1", 2000))
+    story(Peers.jobs.keys())
+  })
+}
+
+test "at sixty calls a minute, a new box is labeled and seventy waiting ones are checked" {
+  set_time_limit(120s)
+  run_as_written()  // The other tests try each of these calls on damaged replies.
+  with_waiting_boxes(70, waiting => {
+    Peers.limit("warehouse", Quota { calls: 60 })
+    run = run_command("ship --wait 5m")
+    expect run.exit_code == 0 and run.stderr == "" and labels_sold_to("ann") == 1
+    expect waiting.all(box => Peers.checked.has(box)) and shipped().size == 71
+  })
+}
+
+test "a carrier that asks for a minute gets one batch of calls, and the run ends on time" {
+  set_time_limit(120s)
+  run_as_written()
+  with_shop(others(80), () => {
+    expect run_command("ship --wait 0s").exit_code == 3
+    wait(1m)
+    Peers.limit("carrier", Quota { calls: 0, status: each(429, 503) })
+    (since, start) = (checkpoint(), Clock.now())
+    expect run_command("ship --wait 20s").exit_code == 3 and Clock.now() - start < 21s
+    expect 1 <= since.outgoing_calls("PUT /labels").size <= 8
   })
 }

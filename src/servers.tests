@@ -45,6 +45,8 @@ pub shared type Servers {
   pub stopped: Map<Text, Text> = Map(),   // Each stopped parcel, and the ledger as it was then.
   pub leaves_before: Call? = none,        // The labeled boxes leave just before this call.
   pub leaves_after_void: Bool = false,
+  pub quotas: Map<Text, Quota> = Map(),  // The key is the server's name.
+  pub checked: Set<Text> = Set(),  // The boxes that it has told of, since a quota was last set.
 }
 
 // A run that will get no reply about its boxes uses this token, since the fake can't otherwise
@@ -55,6 +57,30 @@ pub type Call = order | check | attach | unpack | buy | void
 
 // This parcel's box gets a new revision just before each of these calls, so many more times.
 pub data Unrest { parcel: Text, call: Call, times: Size }
+
+// A server takes so many calls in each minute, and turns the rest away until the minute's end.
+pub data Quota {
+  calls: Size,
+  status: Int = 429,
+  says_how_long: Bool = true,
+  ends: Moment = Moment.epoch(),
+  used: Size = 0,
+}
+
+fn Servers.turn_away(edit self, request: PeerRequest) -> FakeResponse? {
+  edit quota = try @quotas.get(request.peer)
+  if request.at >= quota.ends {
+    quota.ends = request.at + 1m
+    quota.used = 0
+  }
+
+  quota.used += 1
+  if quota.used <= quota.calls { return none }
+  if not quota.says_how_long { return FakeResponse { status: quota.status } }
+
+  seconds = (quota.ends - request.at).micros().ceil_div(1_000_000)
+  FakeResponse { status: quota.status, headers: [("retry-after", "{seconds}")] }
+}
 
 // Says which call this is, and the parcel that comes first in its box.
 fn Servers.subject(self, request: PeerRequest) -> (Call, Text)? {
@@ -93,6 +119,7 @@ fn is_unheard(request: PeerRequest) -> Bool {
 pub Servers is Peers {
   fn respond(edit self, request: PeerRequest) -> FakeResponse {
     expect request.header("authorization") == "Bearer {request.peer}-token" or is_unheard(request)
+    if @turn_away(request) is some(refusal) { return refusal }
     if @is_ignored(request) { return FakeResponse { status: 0 } }
     if request.route[0] == "DELETE" and @delete_status is some(status) {
       return FakeResponse { status }
@@ -110,7 +137,10 @@ pub Servers is Peers {
       ["GET", "parcels"] => @list_shelf()
       ["PUT", "repacks", box] => @take_order(box, request)
       ["GET", "repacks", box] if not @jobs.has(box) => FakeResponse { status: 404 }
-      ["GET", "repacks", box] => FakeResponse { body: @describe(copy @jobs[box], request) }
+      ["GET", "repacks", box] => {
+        @checked.add(box)
+        FakeResponse { body: @describe(copy @jobs[box], request) }
+      }
       ["PUT", "repacks", box, "label"] => @attach(box, request)
       ["DELETE", "repacks", box] => @cancel(box)
       ["PUT", "labels", reference] => @sell(reference, request)
@@ -375,6 +405,11 @@ pub fn Servers.put_off_calls(edit self, answer: (Call, Int)?) { @put_off = answe
 pub fn Servers.send_off_before(edit self, call: Call) { @leaves_before = call }
 
 pub fn Servers.send_off_after_void(edit self) { @leaves_after_void = true }
+
+pub fn Servers.limit(edit self, server: Str, quota: Quota) {
+  @quotas[server] = quota
+  @checked = Set()
+}
 
 pub fn Servers.fail_deletes(edit self, status: Int?) { @delete_status = status }
 
