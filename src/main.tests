@@ -1,5 +1,6 @@
 // These tests run the real main against fake servers, on a simulated machine.
 import tasks
+import time
 import server/scenarios {
   Behavior, CommandResult, PeerResponse, Peers, check_all_or_nothing, check_concurrent, checkpoint,
   peer_address, read_file, run_command, set_peer, set_peer_behavior, start_command, wait,
@@ -2661,5 +2662,129 @@ test "a carrier that asks for a minute gets one batch of calls, and the run ends
     (since, start) = (checkpoint(), Clock.now())
     expect run_command("ship --wait 20s").exit_code == 3 and Clock.now() - start < 21s
     expect 1 <= since.outgoing_calls("PUT /labels").size <= 8
+  })
+}
+
+type Dozen = Int where 1 <= it <= 12
+type Score = Int where 0 <= it <= 20
+
+table Poll | text: Str {
+  brisk    | "20s"
+  slow     | "10m"
+}
+
+data Rush { waiting: Score, new: Dozen, warehouse: Dozen, carrier: Dozen, is_503: Bool, poll: Poll }
+
+test "however few calls are allowed, each new box is labeled and each waiting one is checked" (
+  rush: Rush,
+) {
+  set_time_limit(120s)
+  run_as_written()
+  with_waiting_boxes(rush.waiting, waiting => {
+    for parcel in others(rush.new - 1, "N") { Peers.receive(parcel) }
+    if rush.waiting > 0 { Peers.discover("W0", :marked) }
+    status = if rush.is_503 { 503 } else { 429 }
+    Peers.limit("warehouse", Quota { calls: rush.warehouse, status })
+    Peers.limit("carrier", Quota { calls: rush.carrier, status })
+    run = run_command("ship --poll {rush.poll.text} --wait 24h")
+    expect run.exit_code == 0 and run.stderr == "" and waiting.all(box => Peers.checked.has(box))
+    expect shipped().size == rush.waiting + rush.new
+  })
+}
+
+test "a single round orders a new box, however many are waiting" (waiting: Score, says: Bool) {
+  set_time_limit(120s)
+  run_as_written()
+  with_waiting_boxes(waiting, _ => {
+    Peers.limit("warehouse", Quota { calls: 2, says_how_long: says })
+    expect run_command("ship --wait 0s").exit_code == 3 and ordered().has("P1")
+  })
+}
+
+test "a warehouse that doesn't say how long to wait still gets through it all" {
+  run_as_written()
+  with_waiting_boxes(20, waiting => {
+    Peers.limit("warehouse", Quota { calls: 12, says_how_long: false })
+    expect run_command("ship --wait 5m").exit_code == 0 and labels_sold_to("ann") == 1
+    expect waiting.all(box => Peers.checked.has(box))
+  })
+}
+
+test "boxes that are never packed shut out neither a waiting box nor a new one" {
+  run_as_written()
+  with_waiting_boxes(12, waiting => {
+    for parcel in others(12, "N") { Peers.receive(parcel) }
+    expect run_command("ship --wait 0s").exit_code == 3
+    Peers.answer_for_boxes(`{"state":"working"}`)
+    Peers.receive(sample("P2", 2000, "bob"))
+    Peers.limit("warehouse", Quota { calls: 6 })
+    expect run_command("ship --wait 7m").exit_code == 3
+    expect waiting.all(box => Peers.checked.has(box)) and ordered().has("P2")
+  })
+}
+
+test "a run that has yet to check a waiting box is unfinished" {
+  with_shop(others(3), () => {
+    ask("ship")
+    Peers.limit("warehouse", Quota { calls: 3 })
+    run = run_command("ship --wait 30s")
+    expect run.exit_code == 3 and run.stderr.lines().size == 2 and run.stderr.contains("429")
+  })
+}
+
+test "while the carrier is busy, a stopped box is canceled and a new one is ordered" {
+  with_ready_pair(() => {
+    Peers.receive(sample("P3", 2000, "bob"))
+    Peers.limit("carrier", Quota { calls: 0 })
+    process = start_command("ship --poll 5s --wait 100s")
+    wait(70s)
+    stop("P1")
+    Peers.receive(sample("P4", 2000, "cy"))
+    wait(6s)
+    expect states() == ["canceled", "open", "open"] and process.wait_for_exit(30s) == 3
+  })
+}
+
+test "while the warehouse is busy, labels are bought, and a stop is the first thing it then hears" {
+  with_waiting_boxes(12, _ => {
+    set_peer("carrier", :down)
+    expect run_command("ship --poll 1m --wait 1m").exit_code == 3
+
+    set_peer("carrier", :ok)
+    Peers.limit("warehouse", Quota { calls: 0 })
+    process = start_command("ship --poll 5s")
+    wait(1s)
+    expect labels_sold_to("ann") == 1
+
+    stop("W0")
+    wait(58s)
+    Peers.limit("warehouse", Quota { calls: 2 })
+    wait(2s)
+    expect states().count(state => state == "canceled") == 1
+    expect process.wait_for_exit(30m) == 0 and shipped().size == 12
+  })
+}
+
+test "a call that has failed isn't tried again once another has been asked to wait" {
+  with_shop(others(2), () => {
+    Peers.put_off_calls((:order, 500))
+    Peers.limit("warehouse", Quota { calls: 2 })
+    since = checkpoint()
+    expect run_command("ship --wait 30s").exit_code == 3 and since.outgoing_calls("").size == 3
+  })
+}
+
+test "a wait may be given as a date, and the run carries on as soon as it's over" {
+  with_shop([sample("P1", 2000)], () => {
+    headers: List<(Text, Text)> = [("retry-after", time.format_http(Clock.now() + 10s))]
+    set_peer_behavior("warehouse", Behavior { response: :status(503), headers })
+    since = checkpoint()
+    _ = start_command("ship --poll 1h")
+    wait(9s)
+    expect since.outgoing_calls("").size == 1
+
+    set_peer("warehouse", :ok)
+    wait(2s)
+    expect ordered() == ["P1"]
   })
 }

@@ -65,6 +65,7 @@ pub data Quota {
   says_how_long: Bool = true,
   ends: Moment = Moment.epoch(),
   used: Size = 0,
+  closed_at: Moment? = none,
 }
 
 fn Servers.turn_away(edit self, request: PeerRequest) -> FakeResponse? {
@@ -72,11 +73,16 @@ fn Servers.turn_away(edit self, request: PeerRequest) -> FakeResponse? {
   if request.at >= quota.ends {
     quota.ends = request.at + 1m
     quota.used = 0
+    quota.closed_at = none
   }
 
   quota.used += 1
   if quota.used <= quota.calls { return none }
   if not quota.says_how_long { return FakeResponse { status: quota.status } }
+
+  // No call is started during the wait, though the rest of a batch may have been on its way.
+  quota.closed_at = quota.closed_at else request.at
+  expect quota.used <= quota.calls + 8 and request.at - (quota.closed_at else request.at) < 40ms
 
   seconds = (quota.ends - request.at).micros().ceil_div(1_000_000)
   FakeResponse { status: quota.status, headers: [("retry-after", "{seconds}")] }
