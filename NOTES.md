@@ -26,6 +26,7 @@
 15. A choice of air or sea changes nobody else's boxes, and costs no ordered box its label.
 16. No parcel is held as too heavy on a guess.
 17. No label is voided for a stop while its box can still leave with it.
+18. Boxes that are waiting to leave never shut out a new one.
 
 ## Other rules
 - A customer's parcels wait for company until the oldest has waited the tariff's `hold_days`, and
@@ -88,8 +89,17 @@
   shown as having left, but runs are unfinished and go on asking.
 - If the ledger lacks the tracking number of a label that the carrier says is used, the purchase is
   repeated to learn it, which costs nothing. Failing that, the label goes by its reference.
-- Boxes are taken eight at a time, in a random order. If none of the eight gets an answer, the rest
-  wait for the next round.
+- Boxes are taken eight at a time. The warehouse is first asked about those that it was asked about
+  longest ago in this run, and otherwise the order is random. If none of the eight gets an answer, or
+  all are turned away as busy, the rest wait for the next round.
+- A round deals with stops first, then with new work, and then checks the boxes that are waiting to
+  leave. If the warehouse asks for a wait, the next round begins with stops, and then goes on from
+  where that one stopped.
+- `ship` may exit with 0 once it has checked each waiting box, even if a busy warehouse has turned
+  away a later check.
+- After a 429 or 503 with a `Retry-After`, a run starts no call to that server until then, and has a
+  round as soon as that time comes. Meanwhile it heeds stops and calls the other server, so a label may
+  be bought for a box that couldn't be checked again. The next run doesn't know of the wait.
 - An entry that breaks API.md, or whose id is listed more than once, is reported and otherwise left
   out: it makes no parcel due, and isn't counted as "not due". An id gets one line, which names the
   first field at fault unless the id is repeated.

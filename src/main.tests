@@ -2748,7 +2748,8 @@ test "while the carrier is busy, a stopped box is canceled and a new one is orde
 test "while the warehouse is busy, labels are bought, and a stop is the first thing it then hears" {
   with_waiting_boxes(12, _ => {
     set_peer("carrier", :down)
-    expect run_command("ship --poll 1m --wait 1m").exit_code == 3
+    expect printed("ship --wait 2m", exit_code: 3)
+      .contains("the carrier hasn't confirmed its label")
 
     set_peer("carrier", :ok)
     Peers.limit("warehouse", Quota { calls: 0 })

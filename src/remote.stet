@@ -2,6 +2,7 @@
 import backoff
 import error
 import web
+import ./pauses { Pauses, Server }
 
 const max_attempts = 3
 
@@ -52,13 +53,15 @@ pub fn delete(api: web.Client, path: Url) {
 // - `refused`: the server said no, or asking again in this run would do no good.
 // - `failed`: it answered with an error that may pass, or with something unreadable.
 // - `silent`: it didn't answer.
-pub type Cause = refused | failed | silent
+// - `busy`: it's taking no more calls for now.
+pub type Cause = refused | failed | silent | busy
 
 pub data Trouble { cause: Cause, message: Text }
 
 pub fn cause_of(failure: error.Error) -> Cause {
   match failure.code.to_int() {
-    some(408 | 429) => :failed
+    some(408) => :failed
+    some(429) => :busy
     some(400..=499) => :refused
     none if failure.cause is :down | :gone | :timed_out | :unknown => :silent
     else => :failed
@@ -66,6 +69,12 @@ pub fn cause_of(failure: error.Error) -> Cause {
 }
 
 // `action` completes "can't …".
-pub fn trouble(action: Str, failure: error.Error) -> Trouble {
-  Trouble { cause: cause_of(failure), message: "can't {action}: {failure.operator_message()}" }
+pub fn trouble(server: Server, action: Str, failure: error.Error) -> Trouble {
+  cause = cause_of(failure)
+  if cause is not :refused and Pauses.of(server) is some(pause) {
+    message = "can't {action}: the {server.name} is busy, and has asked for a wait: {pause.status}"
+    return Trouble { cause: :busy, message }
+  }
+
+  Trouble { cause, message: "can't {action}: {failure.operator_message()}" }
 }

@@ -5,51 +5,41 @@
 import codec
 import random
 import tasks
+import web { Http }
 import ./allowance { Allowance, forgets_nothing }
 import ./box { Box, BoxId, shows_change, usable_label }
 import ./carrier { Carrier }
 import ./ledger { Ledger, knows_listing, knows_stop }
 import ./orders { Held, Paused }
 import ./parcel { ParcelId }
+import ./pauses { Pauses, Polite }
 import ./plan { Plan }
-import ./remote { Trouble }
+import ./remote { Cause, Trouble }
 import ./report
 import ./requests { Requests }
 import ./shelf { BadEntry }
 import ./store
 import ./tariff { Tariff }
+import ./turns { Step, Turns }
 import ./warehouse { Warehouse }
 
 const calls_at_once = 8
 
 pub data Servers { warehouse: Warehouse, carrier: Carrier }
 
-// A step that's pressing is taken even for a box whose other calls have failed.
-table Step       | action: Str           | is_pressing: Bool {
-  check_recalled | "check"               | true
-  cancel         | "cancel"              | true
-  check_labeled  | "check"               | false
-  void           | "void the label of"   | true
-  check_packing  | "check"               | false
-  unpack         | "unpack"              | false
-  check_stalled  | "check"               | true
-  settle         | "void the label of"   | false
-  order          | "order"               | false
-  buy            | "buy a label for"     | false
-  attach         | "attach the label to" | false
-}
-
 fn is_due(step: Step, box: Box) -> Bool {
   match step {
+    :check_ready => box.stage is :ready(_, _)
     :check_recalled => box.stage is :recalling(_, _)
     :cancel => box.is_to_be_canceled()
-    :check_labeled => box.stage is :buying(_) | :attaching(_, _) | :ready(_, _)
+    :check_labeled => box.stage is :buying(_) | :attaching(_, _)
     :void => box.is_to_be_voided()
     :check_packing => box.stage is :packing
     :unpack => box.stage is :unpacking(_)
     // Its call has failed, which may be because it has left.
     :check_stalled => box.stage is :revoking(_, _) | :voiding(_) | :unpacking(_)
     :settle => box.stage is :settling(_)
+    :list => false
     :order => box.stage is :ordering
     :buy => box.stage is :buying(_)
     :attach => box.stage is :attaching(_, _)
@@ -58,7 +48,9 @@ fn is_due(step: Step, box: Box) -> Bool {
 
 // Every label that may be used is checked, and every one that's given up is voided, once any
 // stopped box that may have it on has been canceled.
-claim every box: Box { usable_label(box) is none or is_due(:check_labeled, box) }
+claim every box: Box {
+  usable_label(box) is none or is_due(:check_labeled, box) or is_due(:check_ready, box)
+}
 
 claim every box: Box {
   box.stage is not :recalling(_, _) | :revoking(_, _)
@@ -103,7 +95,9 @@ fn advance(take box: Box, step: Step, servers: Servers) -> Box {
   claim if succeeds { result.is_later_form_of(old box) }
 
   // If a check shows that a labeled box has changed, its label is given up.
-  claim if succeeds and step is :check_labeled and usable_label(old box) is some(label) {
+  claim if succeeds
+      and step is :check_labeled | :check_ready
+      and usable_label(old box) is some(label) {
     last Warehouse.repack(_, id) returned repack
       and id == (old box).id
       and (result.stage == :voiding(label) or not shows_change(repack, label, result.plan))
@@ -168,7 +162,7 @@ fn advance(take box: Box, step: Step, servers: Servers) -> Box {
       servers.warehouse.order(box.id, box.plan.parcel_ids())
       box.note_ordered()
     }
-    (:check_recalled | :check_labeled | :check_packing | :check_stalled, _) =>
+    (:check_ready | :check_recalled | :check_labeled | :check_packing | :check_stalled, _) =>
       box.hear(servers.warehouse.repack(box.id), Clock.now())
     (:cancel, _) => {
       servers.warehouse.unpack(box.id)
@@ -202,32 +196,47 @@ fn advance(take box: Box, step: Step, servers: Servers) -> Box {
   box
 }
 
-type Outcome = advanced(Box) | stuck(BoxId, Trouble)
+type Outcome = advanced(Box) | stuck(BoxId, Trouble) | untried(BoxId, Trouble)
 
-fn attempt(box: Box, step: Step, servers: Servers) -> Outcome {
-  advanced = advance(box, step, servers) catch e {
-    return :stuck(box.id, remote.trouble("{step.action} box {box.id}", e))
-  }
-
-  :advanced(advanced)
+fn Outcome.was_turned_away(self) -> Bool {
+  self is :stuck(_, trouble) | :untried(_, trouble) and trouble.cause is :busy
 }
 
-// Gives up once a whole batch has gone unanswered, and doesn't wait out a timeout for every box.
-// The order is random, so that boxes which never get an answer can't keep the others waiting.
-fn attempt_all(boxes: [Box], step: Step, servers: Servers) -> List<Outcome> {
-  var rng = random.new(Random.bytes(8).load_le64(0))
-  shuffled = rng.sample(boxes, boxes.size)
+fn attempt(box: Box, step: Step, servers: Servers) -> Outcome {
+  with Http = Polite { server: step.server } {
+    :advanced(advance(box, step, servers) catch e {
+      return :stuck(box.id, remote.trouble(step.server, "{step.action} box {box.id}", e))
+    })
+  }
+}
 
-  var outcomes = List<Outcome>()
-  for batch in shuffled.chunks(calls_at_once) {
+// Gives up once a whole batch has gone unanswered or been turned away, and doesn't wait out a
+// timeout for every box. Those that have waited equally long go in a random order, so that boxes
+// which never get an answer can't keep the others waiting.
+fn attempt_all(boxes: [Box], step: Step, servers: Servers, turns: Turns) -> List<Outcome> {
+  var rng = random.new(Random.bytes(8).load_le64(0))
+  var line = rng.sample(boxes, boxes.size)
+  line.sort_by_int(box => turns.place_in_line(step, box.id))
+
+  var outcomes = List<Outcome>(), is_busy = false
+  for batch in line.chunks(calls_at_once) {
     answers = tasks.map(batch, box => attempt(box, step, servers))
     outcomes.extend(answers)
-    if answers.all(answer => answer is :stuck(_, Trouble { cause: :silent, .. })) { break }
+    is_busy = answers.all(answer => answer.was_turned_away())
+    if is_busy or answers.all(answer => answer is :stuck(_, Trouble { cause: :silent, .. })) {
+      break
+    }
   }
 
-  for box in shuffled[outcomes.size..] {
-    message = "didn't try to {step.action} box {box.id}, since the server isn't answering"
-    outcomes.push(:stuck(box.id, Trouble { cause: :silent, message }))
+  (cause, why): (Cause, Str) = if is_busy {
+    (:busy, "is busy")
+  } else {
+    (:silent, "isn't answering")
+  }
+
+  for box in line[outcomes.size..] {
+    message = "didn't try to {step.action} box {box.id}, since the server {why}"
+    outcomes.push(:untried(box.id, Trouble { cause, message }))
   }
 
   outcomes
@@ -236,8 +245,15 @@ fn attempt_all(boxes: [Box], step: Step, servers: Servers) -> List<Outcome> {
 // Why each box's calls have failed.
 type Stuck = Map<BoxId, Map<Step, Trouble>>
 
+// A purchase doesn't wait for a check that a busy warehouse has put off.
 fn is_held_up(step: Step, box: BoxId, stuck: Stuck) -> Bool {
-  stuck.get(box) is some(troubles) and (troubles.has(step) or not step.is_pressing)
+  troubles = stuck.get(box) else return false
+  if troubles.has(step) { return true }
+  if step.server is :carrier and troubles.all((_, trouble) => trouble.cause is :busy) {
+    return false
+  }
+
+  not step.is_pressing
 }
 
 pub type Session {
@@ -247,11 +263,13 @@ pub type Session {
   pub readonly book: Ledger,
   wanted: Requests = Requests(),  // As they were at the start of the latest round.
   stuck: Stuck = Map(),
+  turns: Turns = Turns(),
   allowance: Allowance = Allowance(),
   shelf_trouble: Trouble? = none,
   held: List<Held> = [],
   paused: List<Paused> = [],
   bad_entries: List<BadEntry> = [],
+  lists_boxed: Bool = false,  // The shelf had a parcel that was on record in an open box.
 }
   claim every method { forgets_nothing(@allowance, old @allowance) }
   claim every parcel in @wanted.stops { knows_stop(@book, parcel) }
@@ -260,15 +278,21 @@ pub fn Session.new(folder: Path, prices: Tariff, servers: Servers, take book: Le
   Session { folder, prices, servers, book }
 }
 
-// Works in rounds, until there's nothing to wait for or `wait` is up. Fails only if the ledger
-// can't be saved, or the requests can't be read.
+// Works in rounds, until there's nothing to wait for or `wait` is up. There's one at each poll, and
+// one whenever a server's pause ends. Fails only if the ledger can't be saved, or the requests
+// can't be read.
 pub fn Session.run(edit self, wait: Duration, poll: Duration) {
-  start = Clock.monotonic()
+  end = Clock.monotonic() + wait
+  var next_poll = Clock.monotonic()
   loop {
-    @run_round()
-    left = wait - (Clock.monotonic() - start)
-    if not @has_work_left() or left <= 0s { return }
-    if tasks.sleep(min(poll, left)) is not :woke { return }
+    is_poll = Clock.monotonic() >= next_poll
+    @run_round(is_poll)
+    now = Clock.monotonic()
+    if not @has_work_left() or now >= end { return }
+
+    if is_poll { next_poll = min(now + poll, end) }
+    next_round = min(next_poll, Pauses.first_end() else next_poll)
+    if tasks.sleep(next_round - now) is not :woke { return }
   }
 }
 
@@ -279,14 +303,14 @@ pub fn Session.note_reported(edit self) {
   store.save(@folder, @book)
 }
 
-fn Session.run_round(edit self) {
-  // Each round checks the labeled boxes, and then voids the labels that it has given up.
+fn Session.run_round(edit self, is_poll: Bool) {
+  // Each round checks the boxes that are waiting to leave, but only after other work has had a
+  // pass. It then has another, for what the checks have shown.
+  claim before Session.perform(_, step) { step is not :check_ready or Session.pass returned _ }
+  claim if succeeds { Session.perform(step: :check_ready) returned _ }
   claim after Session.perform(_, step) returned _ {
-    step is not :check_labeled or Session.perform(step: :void) called
+    step is not :check_ready or Session.pass called
   }
-
-  claim if succeeds { Session.perform(step: :check_labeled) returned _ }
-  claim if succeeds { Session.draft_boxes called }
 
   // Every step goes by the requests as they were read at the start of this round.
   claim before Session.perform(session, _) {
@@ -303,11 +327,37 @@ fn Session.run_round(edit self) {
   }
 
   @heed_requests()
-  for _, edit troubles in @stuck { troubles.retain((_, trouble) => trouble.cause is :refused) }
-  @stuck.retain((_, troubles) => not troubles.is_empty())
-  @shelf_trouble = none
+  Pauses.end_those_due(Clock.monotonic())
+  if is_poll { @turns.begin_poll() }
+  for _, edit troubles in @stuck {
+    troubles.retain(
+      (_, trouble) => trouble.cause is :refused or not is_poll and trouble.cause is not :busy
+    )
+  }
 
-  // In this order, a box that has changed gets its new label or its replacement in one round.
+  @stuck.retain((_, troubles) => not troubles.is_empty())
+
+  @turns.begin_first_pass()
+  @pass()
+  @perform(:check_ready)
+  @turns.begin_second_pass()
+  @pass()
+  if Pauses.of(:warehouse) is none { @turns.note_whole_round() }
+  store.save(@folder, @book)
+}
+
+// In this order, a box that has changed gets its new label or its replacement in one pass.
+fn Session.pass(edit self) {
+  claim @wanted == old @wanted
+
+  // It checks the labeled boxes that aren't ready, and then voids the labels that it has given up.
+  claim after Session.perform(_, step) returned _ {
+    step is not :check_labeled or Session.perform(step: :void) called
+  }
+
+  claim if succeeds { Session.perform(step: :check_labeled) returned _ }
+  claim if succeeds { Session.perform(step: :cancel) returned _ }
+
   @perform(:check_recalled)
   @perform(:cancel)
   @perform(:check_labeled)
@@ -316,21 +366,25 @@ fn Session.run_round(edit self) {
   @perform(:unpack)
   @perform(:check_stalled)
   @perform(:settle)
-  @draft_boxes()
+  if @turns.allows_listing() { @list_shelf() }
   @perform(:order)
   @ration_labels()
   @perform(:buy)
   @perform(:attach)
-  store.save(@folder, @book)
 }
 
 fn Session.heed_requests(edit self) {
-  @wanted = store.load_requests(@folder)
+  wanted = store.load_requests(@folder)
+  if wanted != @wanted { @turns.list_again() }
+  @wanted = wanted
   for parcel in @wanted.stops {
     invariant every done in @wanted.stops { _rest.has(done) or knows_stop(@book, done) }
 
     // A box that was left for the next run needs other calls now, which may not be refused.
-    if @book.note_stop(parcel) is some(id) { @stuck.swap_remove(id) }
+    if @book.note_stop(parcel) is some(id) {
+      @stuck.swap_remove(id)
+      @turns.start_over(id)
+    }
   }
 }
 
@@ -340,41 +394,45 @@ pub fn Session.has_work_left(self) -> Bool {
     or @troubles().any(trouble => trouble.cause is not :refused)
 }
 
+fn Session.may_take(self, step: Step, box: BoxId) -> Bool {
+  not is_held_up(step, box, @stuck) and @turns.allows(step, box)
+}
+
 fn Session.perform(edit self, step: Step) {
   proved require step is not :buy or is_rationed(@book, @stuck, @allowance)
 
   // Each label that's bought has been counted against its box.
-  claim before attempt_all(boxes, asked, _) {
+  claim before attempt_all(boxes, asked, _, _) {
     asked is not :buy or every box in boxes { is_counted(box, old @allowance) }
   }
 
   // No label is bought for or attached to a box that holds a stopped parcel.
-  claim before attempt_all(boxes, asked, _) {
+  claim before attempt_all(boxes, asked, _, _) {
     asked is not :buy | :attach or every box in boxes {
       every item in box.plan.items { not (old @wanted).stops.has(item.parcel.id) }
     }
   }
 
   // Each box is on disk, just as it stands, before any call is made for it.
-  claim before attempt_all(boxes, _, _) {
+  claim before attempt_all(boxes, _, _, _) {
     last store.save(_, saved) returned _ and every box in boxes { saved.boxes.get(box.id) == box }
   }
 
-  // No box that's due for the step is passed over, unless it's in trouble already.
-  claim before attempt_all(boxes, asked, _) {
+  // No box that's due for the step is passed over, unless it's in trouble or it isn't its turn.
+  claim before attempt_all(boxes, asked, _, _) {
     asked == step and every id, box in (old @book).boxes {
-      boxes.has(box) or not is_due(step, box) or is_held_up(step, id, old @stuck)
+      boxes.has(box) or not is_due(step, box) or not (old self).may_take(step, id)
     }
   }
 
   claim if succeeds {
     attempt_all called or every id, box in (old @book).boxes {
-      not is_due(step, box) or is_held_up(step, id, old @stuck)
+      not is_due(step, box) or not (old self).may_take(step, id)
     }
   }
 
   // The marks that the boxes come back with all go in the ledger.
-  claim every attempt_all(_, _, _) returned results {
+  claim every attempt_all(_, _, _, _) returned results {
     every outcome in results {
       if outcome is :advanced(box) {
         every id in box.marked { @book.marked.has(id) }
@@ -383,13 +441,18 @@ fn Session.perform(edit self, step: Step) {
   }
 
   due = @book.boxes.filter_map((id, box) => {
-    if is_due(step, box) and not is_held_up(step, id, @stuck) { copy box } else { none }
+    if is_due(step, box) and @may_take(step, id) { copy box } else { none }
   })
 
   if due.is_empty() { return }
 
   store.save(@folder, @book)
-  outcomes = attempt_all(due, step, @servers)
+  is_asking_warehouse = step.server is :warehouse and Pauses.of(:warehouse) is none
+  outcomes = attempt_all(due, step, @servers, @turns)
+  if is_asking_warehouse {
+    @turns.note_step(step, outcomes.any(outcome => not outcome.was_turned_away()))
+  }
+
   for at, outcome in outcomes {
     invariant every done in outcomes[..at] {
       if done is :advanced(box) {
@@ -398,14 +461,27 @@ fn Session.perform(edit self, step: Step) {
     }
 
     match outcome {
-      :advanced(box) => {
-        // A box that has moved on no longer needs the calls that failed.
-        if box.stage != @book.boxes[box.id].stage { @stuck.swap_remove(box.id) }
-        @book.update(box)
+      :advanced(box) => @note_progress(step, box)
+      :stuck(id, trouble) | :untried(id, trouble) => {
+        if outcome is :stuck(_, _) and trouble.cause is not :busy {
+          @turns.note_turn(step, id, false)
+        }
+
+        // A run only has to check a waiting box once.
+        if step is :check_ready and trouble.cause is :busy and @turns.checked.has(id) { continue }
+        @stuck.get_or_insert(id, Map())[step] = trouble
       }
-      :stuck(id, trouble) => @stuck.get_or_insert(id, Map())[step] = trouble
     }
   }
+}
+
+fn Session.note_progress(edit self, step: Step, box: Box) {
+  @turns.note_turn(step, box.id, true)
+  if box.is_unpacked() or box.has_left() and @lists_boxed { @turns.list_again() }
+
+  // A box that has moved on no longer needs the calls that failed.
+  if box.stage != @book.boxes[box.id].stage { @stuck.swap_remove(box.id) }
+  @book.update(box)
 }
 
 spec fn is_counted(box: Box, counted: Allowance) -> Bool {
@@ -413,7 +489,7 @@ spec fn is_counted(box: Box, counted: Allowance) -> Bool {
 }
 
 spec fn is_rationed(book: Ledger, stuck: Stuck, counted: Allowance) -> Bool {
-  every id, box in book.boxes { stuck.has(id) or is_counted(box, counted) }
+  every id, box in book.boxes { is_held_up(:buy, id, stuck) or is_counted(box, counted) }
 }
 
 // Leaves a box for the next run if it needs more labels than this one may buy.
@@ -422,11 +498,19 @@ fn Session.ration_labels(edit self) {
 
   for id, box in @book.boxes {
     :buying(label) = box.stage else continue
-    if not @stuck.has(id) and not @allowance.admit(id, label.reference) {
+    if not is_held_up(:buy, id, @stuck) and not @allowance.admit(id, label.reference) {
       @stuck[id] =
         Map.of_pairs([(Step.buy, Trouble { cause: :refused, message: "box {id} keeps changing" })])
     }
   }
+}
+
+fn Session.list_shelf(edit self) {
+  is_asking_warehouse = Pauses.of(:warehouse) is none
+  with Http = Polite { server: :warehouse } { @draft_boxes() }
+  was_heard = @shelf_trouble?.cause is not some(:busy)
+  if was_heard { @turns.note_listed() }
+  if is_asking_warehouse { @turns.note_step(:list, was_heard) }
 }
 
 spec fn has_new_box(plan: Plan, book: Ledger, earlier: Ledger) -> Bool {
@@ -466,8 +550,9 @@ fn Session.draft_boxes(edit self) {
     }
   }
 
+  @shelf_trouble = none
   listing = @servers.warehouse.shelf() catch e {
-    @shelf_trouble = remote.trouble("list the parcels", e)
+    @shelf_trouble = remote.trouble(:warehouse, "list the parcels", e)
     return
   }
 
@@ -491,6 +576,7 @@ fn Session.draft_boxes(edit self) {
 
   @held = proposal.held
   @paused = proposal.paused
+  @lists_boxed = not proposal.unchecked.is_empty()
   @bad_entries = listing.bad_entries
 }
 
