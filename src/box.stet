@@ -203,6 +203,11 @@ pub fn Box.note_address(edit self, parcel: Sighting) {
 pub fn Box.note_stop(edit self, parcel: ParcelId) {
   claim @stopped.has(parcel) and @label() == (old self).label()
 
+  // A stop alone never leads to a void while the label may be on the box.
+  claim if old @stage is :attaching(_, _) | :ready(_, _) | :recalling(_, _) | :revoking(_, _) {
+    @is_to_be_canceled() and not @is_to_be_voided()
+  }
+
   @stage = @stage.given_up()
   @stopped.push_unique(parcel)
   if edit @stage is :withdrawn(_, findings) | :unpacking(findings) {

@@ -278,6 +278,12 @@ fn sort_shelf(
     every item in items { is_listed(item.parcel, shelf) }
   }
 
+  claim every held in result.held { held.reason is :keeps_failing | :came_back(_) }
+  claim every item in result.fresh { plan.is_judged_fairly(item, prices, wanted) }
+  claim every _, items in result.returned {
+    every item in items { plan.is_judged_fairly(item, prices, wanted) }
+  }
+
   claim every order, _ in result.returned { order <= book.last_order() }
 
   claim every paused in result.stopped { wanted.stops.has(paused.parcel.id) }

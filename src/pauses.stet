@@ -14,7 +14,7 @@ default Pauses = Waits {}
 fn Waits.of(self, server: Server) -> Pause? { @by_server.get(server) }
 
 fn Waits.begin(edit self, server: Server, pause: Pause) {
-  if @of(server) is some(earlier) and earlier.until > pause.until { return }
+  if @by_server.get(server) is some(earlier) and earlier.until > pause.until { return }
   @by_server[server] = pause
 }
 
@@ -30,6 +30,8 @@ pub data Polite { server: Server }
 
 pub Polite is Http {
   fn send(self, url: Url, via: web.Route, request: web.Request) -> Http.send {
+    claim before Http.send(_, _, _) { last Pauses.of(server) returned none and server == @server }
+
     // The client gives up at once on this result, where it would sit out a Retry-After.
     turned_away = web.SendResult.not_sent(:not_granted)
     if Pauses.of(@server) is not none { return :ok(turned_away) }

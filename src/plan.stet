@@ -85,7 +85,7 @@ pub fn Item.can_ship(self, prices: Tariff) -> Bool { mode_for(self, prices, none
 // limit is cut to fill a box, so that the parcel is tried alone.
 pub fn Item.within_limit(take self, prices: Tariff, wanted: Requests) -> Item {
   claim result == Item { ..old self, grams: result.grams }
-  claim not (is_guess(result) and has_no_way(result, prices, wanted))
+  claim is_judged_fairly(result, prices, wanted)
 
   known = Item { ..self, grams: @known_grams() }
   mode = mode_for(known, prices, wanted.choices.get(@parcel.owner)) else return known
@@ -142,6 +142,10 @@ pub spec fn has_no_way(item: Item, prices: Tariff, wanted: Requests) -> Bool {
     or is_too_heavy_by(:sea, item, prices, wanted)
 }
 
+pub spec fn is_judged_fairly(item: Item, prices: Tariff, wanted: Requests) -> Bool {
+  not (is_guess(item) and has_no_way(item, prices, wanted))
+}
+
 // Only a mark overrides a choice.
 pub spec fn goes_as_chosen(plan: Plan, wanted: Requests) -> Bool {
   chosen = wanted.choices.get(plan.owner) else return true
@@ -163,7 +167,7 @@ fn has_waited(parcel: Parcel, prices: Tariff, wanted: Requests, now: Moment) -> 
 // Boxes all of the items, heaviest first, each in the first box that has room for it.
 pub fn pack(items: [Item], prices: Tariff, wanted: Requests) -> Grouping {
   claim every item in items { is_planned(item, result.plans) or result.too_heavy.has(item) }
-  claim every item in result.too_heavy { has_no_way(item, prices, wanted) }
+  claim every item in result.too_heavy { items.has(item) and has_no_way(item, prices, wanted) }
   claim every plan in result.plans { plan.rate == prices.rate(plan.mode) }
   claim every plan in result.plans { goes_as_chosen(plan, wanted) }
 
@@ -227,7 +231,7 @@ pub fn pack_due(items: [Item], prices: Tariff, wanted: Requests, now: Moment) ->
       or result.not_due.has(item) and not is_due(item.parcel, prices, wanted, now)
   }
 
-  claim every item in result.too_heavy { has_no_way(item, prices, wanted) }
+  claim every item in result.too_heavy { items.has(item) and has_no_way(item, prices, wanted) }
   claim every plan in result.plans { plan.rate == prices.rate(plan.mode) }
   claim every plan in result.plans { goes_as_chosen(plan, wanted) }
 

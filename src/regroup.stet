@@ -1,6 +1,6 @@
 // Decides what becomes of a parcel that's back on the shelf, after its box was unpacked.
 import ./parcel { Grams, Parcel }
-import ./plan { Failures, Item, Plan }
+import ./plan { Failures, Item, Plan, is_guess }
 import ./repack { Findings }
 
 // A warehouse may go on listing a parcel that it can't find, or canceling its boxes. Trying again
@@ -107,6 +107,13 @@ fn add_failure(item: Item, plan: Plan) -> Failures {
 }
 
 fn revise_weight(item: Item, plan: Plan, findings: Findings, alone: Grams?) -> Item {
+  // Only a box of this one parcel gives it a measured weight, and that replaces any guess.
+  claim result.weighed == item.weighed
+    or (findings.overweight is not none and plan.items.size <= 1 or alone is not none)
+  claim if alone is some(measured) and findings.overweight is none {
+    result.weighed == max(measured - plan.rate.carton_grams, 1) and not is_guess(result)
+  }
+
   held_its_parcels = findings.missing.is_empty() and findings.strays.is_empty()
   overweight = if held_its_parcels { findings.overweight } else { none }
   if overweight is some(measured) and plan.items.size > 1 {

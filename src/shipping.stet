@@ -306,11 +306,9 @@ pub fn Session.note_reported(edit self) {
 fn Session.run_round(edit self, is_poll: Bool) {
   // Each round checks the boxes that are waiting to leave, but only after other work has had a
   // pass. It then has another, for what the checks have shown.
-  claim before Session.perform(_, step) { step is not :check_ready or Session.pass returned _ }
+  claim before Session.check_waiting_boxes(_) { Session.pass returned _ }
   claim if succeeds { Session.perform(step: :check_ready) returned _ }
-  claim after Session.perform(_, step) returned _ {
-    step is not :check_ready or Session.pass called
-  }
+  claim after Session.check_waiting_boxes returned _ { Session.pass called }
 
   // Every step goes by the requests as they were read at the start of this round.
   claim before Session.perform(session, _) {
@@ -339,11 +337,15 @@ fn Session.run_round(edit self, is_poll: Bool) {
 
   @turns.begin_first_pass()
   @pass()
-  @perform(:check_ready)
-  @turns.begin_second_pass()
+  @check_waiting_boxes()
   @pass()
   if Pauses.of(:warehouse) is none { @turns.note_whole_round() }
   store.save(@folder, @book)
+}
+
+fn Session.check_waiting_boxes(edit self) {
+  @perform(:check_ready)
+  @turns.begin_second_pass()
 }
 
 // In this order, a box that has changed gets its new label or its replacement in one pass.
@@ -388,9 +390,13 @@ fn Session.heed_requests(edit self) {
   }
 }
 
+fn Session.is_stuck(self, box: BoxId) -> Bool {
+  @stuck.get(box) is some(troubles) and not troubles.is_empty()
+}
+
 // Says whether another round could get further.
 pub fn Session.has_work_left(self) -> Bool {
-  @book.boxes.any((id, box) => not box.is_settled() and not @stuck.has(id))
+  @book.boxes.any((id, box) => not box.is_settled() and not @is_stuck(id))
     or @troubles().any(trouble => trouble.cause is not :refused)
 }
 

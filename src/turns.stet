@@ -60,6 +60,11 @@ fn Turns.skips(self, step: Step) -> Bool {
 }
 
 pub fn Turns.allows(self, step: Step, box: BoxId) -> Bool {
+  // A box is only passed over for these if it has had its turn since the latest poll.
+  claim result
+    or step is not :check_ready | :check_recalled | :cancel | :void
+    or @latest.get(box) is some(turn) and turn.poll >= @poll
+
   if step.server is :carrier { return true }
   if @skips(step) or step is :attach and not @checked.has(box) { return false }
   turn = @latest.get(box) else return true
