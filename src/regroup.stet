@@ -133,7 +133,7 @@ fn best_grams(item: Item) -> Grams { item.weighed else item.grams }
 // Shares an overweight box's excess among its parcels, so that they no longer fit in one box. Those
 // that have been weighed alone take none of it, unless they all have.
 fn share_of(measured: Grams, item: Item, plan: Plan) -> Grams {
-  unweighed = plan.items.filter(other => other.weighed is none).sum(other => other.grams)
+  unweighed = plan.items.sum(other => if other.weighed is none { other.grams } else { 0 })
   (own, total) = (best_grams(item), plan.items.sum(other => best_grams(other)))
   excess = measured - plan.rate.carton_grams - total
   if excess <= 0 or item.weighed is not none and unweighed > 0 { return own }
