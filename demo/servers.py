@@ -90,6 +90,8 @@ def serve(world, port):
                 status, value = world.answer(self.command, self.path, json.loads(sent or "{}"))
                 body = json.dumps(value).encode()
             self.send_response(status)
+            if status == 429:
+                self.send_header("Retry-After", "1")
             self.send_header("Content-Length", str(len(body)))
             self.end_headers()
             self.wfile.write(body)
