@@ -2,6 +2,7 @@
 Every call has a bearer token. Bodies are JSON, and fields that aren't named here are ignored.
 Weights are whole grams, from 1 to 1,000,000,000, and sizes whole centimeters, from 1 to 2,000.
 The list of parcels may take 256 MiB, which is over a million of them, and any other reply 16 MiB.
+Either server may answer 429 or 503 with a `Retry-After`, and the run then leaves it alone that long.
 
 ## The warehouse
 ### `GET /parcels`

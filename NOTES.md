@@ -1,8 +1,9 @@
 # Notes
 
 ## Open questions
-- Should a marked parcel wait for a person if its owner has chosen air? It can't go her way, since
-  rule 4 outranks her choice. It now sails at the sea's prices, without her being asked.
+- Should a parcel's weight in a box of its own replace its listed weight too, and not just a guess?
+  It now does so only after an overweight box. So a parcel that's listed light, but was labeled heavy,
+  is quoted by its listed weight again, and may be tried by a way that can't take it.
 
 ## Rules that must always hold
 1. Every parcel belongs to at most one box, and never to another customer's.
@@ -55,7 +56,7 @@
   weighed alone, or among them all if they all have. A share is only a guess, and never decides a
   parcel's way. If it's over that way's limit, the parcel is tried alone, and is estimated as a full box.
 - Once a box of one parcel is measured, that weight less its `carton_grams` (and at least a gram)
-  replaces any guess, in a new order too. It only replaces the listed weight if a box was overweight.
+  replaces any guess, in a new order too.
 - A new weight on the shelf replaces a guess or a measured weight. So a parcel that's too heavy to
   ship is tried again once it's reweighed. A weight that an earlier release carried over from one box
   to the next counts as a guess.
@@ -63,8 +64,9 @@
   it without one. That includes a parcel that was seen in the wrong box. If its own box has an air
   label on, that's voided as soon as the warehouse says that the box hasn't left.
 - The warehouse may take back a mark that was only seen on an unboxed parcel, which then flies.
-- A missing parcel that's listed again goes in a new order, no sooner than a day after it was missed.
-  So does one that comes back with another owner or island, without that delay.
+- A missing parcel that's listed again goes in a new order, no sooner than a day after it was missed,
+  even if it's readdressed. Any other that comes back with another owner or island goes in a new order
+  without that delay.
 - If the shelf shows a boxed parcel with another owner or island, its box gets no label, or loses
   the one it has, and is unpacked once it's been packed.
 - `plan` doesn't ask about boxes. It names a listed parcel whose box it last knew as open, and leaves
@@ -139,7 +141,7 @@
   reported for another reason. Neither it nor a stopped one changes the exit code or is "not due".
 - A choice of air or sea lasts until its owner's next `via`. It neither ends a hold or a rush, nor
   is ended by one. All her parcels go that way, at its prices and within its limits, except that a
-  marked one always sails.
+  marked one always sails, without her being asked, even if she chose air.
 - A parcel that's too heavy for her way waits for a person, like any that's too heavy. Its line names
   the way if the other could take it. That's never so for a marked parcel.
 - A box that's already ordered carries on as it is. If it's unpacked, its parcels are regrouped by

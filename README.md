@@ -29,7 +29,8 @@ The last report is this, with other ids:
 - `plan` shows the boxes that are due, and changes nothing.
 - `ship` orders them, and asks the warehouse every `--poll` (15s) until all are labeled or `--wait`
   (30m) is up. Run it regularly, since each run also looks for changes in the boxes that haven't
-  left. It can be killed at any point, and the next run carries on.
+  left. It can be killed at any point, and the next run carries on. If a server asks it to wait, it
+  does, and carries on with the other. New work and the boxes that haven't left then take turns.
 - `status [OWNER]` shows the orders and their charges, without calling a server.
 
 The warehouse's list of parcels may take five minutes to arrive, and any other reply ten seconds. A
@@ -56,7 +57,7 @@ and quotes, so keep it. [API.md](API.md) says what the two servers have to do, a
 [NOTES.md](NOTES.md) has the smaller rules.
 
 If a parcel turns out far heavier than listed, the others from its box keep their share of that
-weight, and aren't combined again. This can cost extra boxes, each at `per_box`.
+weight until they've been weighed alone. This can cost extra boxes, each at `per_box`.
 
 | Exit code | Meaning |
 |-|-|
@@ -70,8 +71,7 @@ The proofs are about what the servers report and what they're sent. Real servers
 promises in bold in API.md.
 
 They don't show that a parcel's planned weight is right. It's the listed weight at first, which is
-only tested. After an overweight box it's a guess, so a parcel that would fit can be held as too
-heavy. That an unmarked parcel is never treated as marked for sea freight is only tested too.
+only tested, and after an overweight box it's a guess. That an unmarked parcel is never treated as marked for sea freight is only tested too.
 
 **Parcels**
 - The ledger never has a parcel in two boxes that haven't been unpacked. A box only counts as
@@ -89,16 +89,19 @@ heavy. That an unmarked parcel is never treated as marked for sea freight is onl
   rushed, unless it's stopped or on hold, or was found missing in the past day.
 - A parcel is only held for a person if its planned weight is too much, it came back after it left,
   or its count of failed boxes has reached ten. Keeping that count is only tested.
+- The weight that a parcel is too heavy by is never a guess: it's the listed one, or the one on record
+  from a box of it alone. Making that record from the warehouse's report is only tested.
 - `ship` doesn't exit with 0 while a parcel is held for a person or an entry is bad, or if its last
-  round couldn't read the shelf. Printing the reasons is only tested.
+  try to read the shelf failed. Printing the reasons is only tested.
 - Regrouping ends: a parcel gets only so many boxes in a row before it has to wait a day.
 
 **Requests**
 - Each round goes by the requests that it read at its start. It plans no box with a stopped parcel in
   it, and neither buys nor attaches a label for a box that holds one.
-- Once a round has seen a stop, any label on that parcel's box is to be voided, and the box is to be
-  unpacked once it's packed. It can still leave meanwhile. If it's found to have left before the void
-  has succeeded, it keeps its label, and `ship` doesn't exit with 0 while the parcel is stopped.
+- Once a round has seen a stop, a box whose label may have been attached is to be canceled. Its label
+  is only voided once the warehouse has confirmed that, or has shown that the box has changed, or a
+  parcel in it mustn't fly. Its parcels aren't freed until the void has succeeded. If it's found to have
+  left first, it keeps its label, and `ship` doesn't exit with 0 while the parcel is stopped.
 - A parcel that's on record as stopped in an order doesn't go back into that order when it's resumed.
   Making that record is only tested.
 - No new order is planned for a customer who's on hold.
@@ -123,7 +126,7 @@ heavy. That an unmarked parcel is never treated as marked for sea freight is onl
   unless a parcel was readdressed or stopped, or is to fly and was marked earlier. One that's short,
   canceled or packed in any other way is to be unpacked.
 - A box has at most one label on record, and that's the only one that's bought for it, after the
-  record has been saved. No step drops or replaces it, or unpacks the box, until the call to void it
+  record has been saved. No step drops or replaces it, or frees the box's parcels, until the call to void it
   has succeeded.
 - The request to buy it has that label's reference and measurements, and the plan's service, owner
   and island. The request to void it has the same reference. The warehouse is given its tracking
@@ -131,12 +134,20 @@ heavy. That an unmarked parcel is never treated as marked for sea freight is onl
 - Before `ship` sets out to buy a label, it counts it against the box. A run never forgets one, or
   counts more than three for a box. That it doesn't give up sooner, and says why, is only tested.
 - A box only becomes ready once the call to attach its label has succeeded, and not with a 202.
-- No box buys a reference again once it has begun to void it, and no two boxes share a reference.
-- Each round checks the labeled boxes, and then voids. If a check shows a higher revision, a missing
-  parcel, a cancellation or a marked parcel in an air box, the label is to be voided. `ship` doesn't
-  exit with 0 until it has been. A box whose call has failed waits for a later round or run.
+- No box buys a reference again once it has begun to void it, and no two boxes share a reference. The
+  request is only repeated to learn the tracking number of a label that the carrier says is used.
+- Each round checks the labeled boxes whose turn it is, and then voids. If a check shows a higher
+  revision, a missing parcel, a cancellation or a marked parcel in an air box, the label is to be
+  voided. `ship` doesn't exit with 0 until it has been, or the box has left and is closed. A box whose
+  call has failed waits for a later round or run.
+- A box that a check shows to have left is on record as that, whatever it was waiting for.
 - A label that's given up stays valid until the carrier has voided it. Until then, only the
   warehouse can stop its box from leaving.
+
+**Busy servers**
+- Each round goes through its other work before it checks the boxes that are waiting to leave.
+- No try of a call is passed on while its server is on record as having asked for a wait. Reading a
+  `Retry-After`, and that all of `ship`'s calls pass that check, are only tested.
 
 **Charges**
 - A new order's boxes are planned at today's rate for their way of traveling, and the order keeps
@@ -164,7 +175,12 @@ parcels, marks, stops, references and prices.
   and that `stop` is refused for a parcel that has left.
 - That a choice changes nobody else's boxes and costs no ordered box its label, and that with no
   choice a parcel flies if it can.
-- That a box which has left keeps its label, and that unanswered boxes don't hold up the others.
+- That a box which has left is closed with the right label and charge, and that one run reports it if
+  it left unlabeled or before its void.
+- That unanswered boxes don't hold up the others. That new work and each waiting box get their turns
+  at a busy server, and that a run doesn't exit with 0 until it has checked each of those boxes.
+- The time limits on the shelf. The full five minutes are tried by slow/slow_line.py, which is run by
+  hand.
 - That the addresses and field names are those in API.md, and reading the servers' answers.
 - That no parcel goes early, which parcels share a box, how an overweight box's weight is shared,
   and that an order has only one customer's boxes.

@@ -80,6 +80,7 @@ test "a parcel leaves its order if it was missing, or has another owner or islan
   lost = Findings { at, missing: ["a"] }
   expect fate(parcel, box, Findings { at }, at) is :same_order(_)
   expect fate(parcel, box, lost, at + 24h - 1ms) is :too_soon(_)
+  expect fate(Parcel { ..parcel, owner: "bob" }, box, lost, at + 24h - 1ms) is :too_soon(_)
   expect fate(parcel, box, lost, at + 24h) is :new_order(_)
   expect fate(Parcel { ..parcel, owner: "bob" }, box, Findings { at }, at) is :new_order(_)
   expect fate(Parcel { ..parcel, island: "Nevis" }, box, Findings { at }, at) is :new_order(_)

@@ -81,6 +81,7 @@ fn advance(take box: Box, step: Step, servers: Servers) -> Box {
   }
 
   // A reference is only bought or voided in the stage for that, which the box never goes back to.
+  // The purchase is only sent after that if the carrier has said that the label is used.
   claim before Carrier.buy(_, _, _, label) {
     step is :buy and (old box).stage == :buying(label)
       or (old box).stage == :settling(label)
@@ -128,7 +129,7 @@ fn advance(take box: Box, step: Step, servers: Servers) -> Box {
     (old box).label() is some(label) and Carrier.void(reference: label.reference) returned _
   }
 
-  // A box only counts as unpacked, which frees its parcels for another, once it has no label.
+  // Only the cancel for a stop is sent while a box may have a label.
   claim before Warehouse.unpack(_, id) {
     id == (old box).id and (step is :cancel or (old box).label() is none)
   }
