@@ -141,7 +141,10 @@ pub proof fn progress_adds_up(first: Box, second: Box, third: Box) {
 pub proof fn voided_reference_is_not_reused(earlier: Box, later: Box) {
   require later.is_later_form_of(earlier)
   claim if later.stage is :buying(label) {
-    not (earlier.stage is :revoking(voided, _) | :withdrawn(voided, _) | :voiding(voided)
+    not (earlier.stage is :revoking(voided, _)
+        | :withdrawn(voided, _)
+        | :voiding(voided)
+        | :settling(voided)
       and voided.reference == label.reference)
   }
 }
@@ -192,6 +195,7 @@ pub fn Box.note_mark(edit self, parcel: ParcelId) {
 pub fn Box.note_address(edit self, parcel: Sighting) {
   claim @plan.has_address_of(parcel) or not @readdressed.is_empty()
   claim if @plan.has_address_of(parcel) { self == old self }
+  claim if (old self).is_to_be_canceled() { @stage == old @stage }
 
   if @plan.has_address_of(parcel) { return }
   @stage = @stage.given_up()

@@ -311,6 +311,9 @@ fn Session.run_round(edit self, is_poll: Bool) {
   claim if succeeds { Session.perform(step: :check_ready) returned _ }
   claim after Session.check_waiting_boxes returned _ { Session.pass called }
 
+  // The shelf is asked for at each poll.
+  claim if succeeds and is_poll { Session.draft_boxes called }
+
   // Every step goes by the requests as they were read at the start of this round.
   claim before Session.perform(session, _) {
     last store.load_requests returned saved and session.wanted == saved
@@ -360,6 +363,11 @@ fn Session.pass(edit self) {
 
   claim if succeeds { Session.perform(step: :check_labeled) returned _ }
   claim if succeeds { Session.perform(step: :cancel) returned _ }
+  claim if succeeds {
+    Session.draft_boxes called
+      or (old @turns).is_shelf_fresh
+      or (old @turns).skips_through is not none and not @turns.is_shelf_fresh
+  }
 
   @perform(:check_recalled)
   @perform(:cancel)
@@ -407,6 +415,9 @@ fn Session.may_take(self, step: Step, box: BoxId) -> Bool {
 
 fn Session.perform(edit self, step: Step) {
   proved require step is not :buy or is_rationed(@book, @stuck, @allowance)
+
+  claim @turns.skips_through == (old @turns).skips_through
+  claim (old @turns).is_shelf_fresh or not @turns.is_shelf_fresh
 
   // Each label that's bought has been counted against its box.
   claim before attempt_all(boxes, asked, _, _) {

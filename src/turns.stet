@@ -29,9 +29,9 @@ pub type Turns {
   poll: Size = 0,
   latest: Map<BoxId, Turn> = Map(),  // Each box's latest call that the warehouse didn't turn away.
   pub readonly checked: Set<BoxId> = Set(),  // The boxes that it has told this run about.
-  is_shelf_fresh: Bool = false,
+  pub readonly is_shelf_fresh: Bool = false,
   stopped_at: Step? = none,
-  skips_through: Step? = none,
+  pub readonly skips_through: Step? = none,
   was_heard: Bool = false,  // The warehouse has taken a call in this round.
 }
 
