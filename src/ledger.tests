@@ -53,6 +53,15 @@ test "a ledger from the first release reads back, unless its label has a voided 
   expect json.decode_saved<Ledger>(first_ledger.replace("B-2", "B-1")) fails json.Error { .. }
 }
 
+const weighed_ledger: [u8] = embed "old_ledgers/weighed.json"
+const given_up_ledger: [u8] = embed "old_ledgers/given_up.json"
+
+test "a ledger is written with the names that earlier releases gave its stages and fields" {
+  for saved in [weighed_ledger, given_up_ledger] {
+    expect json.encode(json.decode_saved<Ledger>(saved)).bytes == saved.trim_end()
+  }
+}
+
 test "an older copy of a box can still say that it left, after another box has shown a mark" {
   var book = with_one_box()
   var box = book.boxes["B1"]

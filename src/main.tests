@@ -690,6 +690,77 @@ test "a box that's being packed keeps its prices, and so does its replacement" {
   })
 }
 
+// ## Ledgers that were saved before their stages and fields were renamed
+
+const weighed_ledger: [u8] = embed "old_ledgers/weighed.json"
+const given_up_ledger: [u8] = embed "old_ledgers/given_up.json"
+
+test "a ledger with guessed and measured weights reads the same" {
+  with_desk(() => {
+    write_file("data/ledger.json", weighed_ledger)
+    expect_report(
+      "status",
+      """
+        Order 1 for ann, to Grenada: $138.50, revised from $21.50
+          B-a by air: P1, P2
+            no charge; unpacked, because it was overweight at 30.4 kg
+          B-b by air: P1
+            no charge; unpacked, because P1 was stopped
+            voided the label with reference B-b-1
+          B-c by air: P2
+            $138.50 for 29 kg; ready to leave with label T2 (cost $61.80)
+
+        Order 2 for ann, to Grenada: $21.50, as quoted
+          B-d by air: P1
+            about $21.50 for 3 kg; being packed
+
+        """,
+    )
+  })
+}
+
+test "boxes that gave up their labels read the same, and so do the requests beside them" {
+  with_desk(() => {
+    write_file("data/ledger.json", given_up_ledger)
+    write_file(
+      "data/requests.json",
+      `{"wishes":{"ann":{"hold":"2099-01-01"},"bob":{"hold":"2099-01-01"}},`
+        + `"stops":["P4"],"choices":{"ann":"sea","bob":"air"}}`,
+    )
+    expect_report(
+      "status",
+      """
+        Order 1 for ann, to Grenada: $26.00, revised from $21.50
+          B-a by air: P1
+            $26.00 for 4 kg; left with label T1 (cost $11.80)
+
+        Order 2 for bob, to Grenada: $21.50, as quoted
+          B-b by air: P2
+            about $21.50 for 3 kg; left without a label
+            voided the label with reference B-b-1
+
+        Order 3 for cy, to Grenada: $26.00, revised from $21.50
+          B-c by air: P3
+            $26.00 for 4 kg; it has left, and the carrier has yet to say whether its label is void
+
+        Order 4 for di, to Grenada: $39.50, revised from $30.50
+          B-d by air: P4, P5
+            $39.50 for 7 kg; canceled, because P4 was stopped, and its label has yet to be voided
+
+        """,
+    )
+
+    expect run_command("stop P3")
+      == CommandResult { exit_code: 1, stderr: "consolidate: P3 left in box B-c\n" }
+    expect_report("resume P4", "P4 is resumed.\n")
+    expect run_command("resume P4")
+      == CommandResult { exit_code: 1, stderr: "consolidate: P4 isn't stopped\n" }
+    expect_report("rush ann", "ann is rushed.\n")
+    expect_report("via bob any", "bob ships either way.\n")
+    expect_report("requests", "bob is on hold until 2099-01-01.\nann ships by sea.\n")
+  })
+}
+
 // ## Replacing labels
 
 fn with_labeled_box(story: fn()) {
