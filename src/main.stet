@@ -8,6 +8,7 @@ import system
 import time { Date }
 import unix { Stderr }
 import web
+import ./calls
 import ./carrier
 import ./ledger { Ledger }
 import ./orders { Order }
@@ -20,9 +21,9 @@ import ./tariff { Mode, Tariff }
 import ./warehouse
 
 // With these, the claims on `advance` and `perform` cover every call that changes a box or a label.
-claim never uses network except [shipping.advance, warehouse.Warehouse.shelf]
-claim never uses carrier.Carrier.buy except [shipping.advance]
-claim never uses shipping.advance except [shipping.Session.perform]
+claim never uses network except [calls.advance, warehouse.Warehouse.shelf]
+claim never uses carrier.Carrier.buy except [calls.advance]
+claim never uses calls.advance except [shipping.Session.perform]
 
 // No call accepts a reply of more than 256 MiB.
 claim before web.Client.request(_, _, call) { call.max_body <= 256 << 20 }
@@ -132,7 +133,7 @@ fn ship(folder: Path, prices: Tariff, timing: Timing) -> Exit {
     io.write_stdout returned _ and print_mishaps returned _
   }
 
-  servers = (shipping.Servers {
+  servers = (calls.Servers {
     warehouse: warehouse.from_env(),
     carrier: carrier.from_env(),
   }) catch e {
