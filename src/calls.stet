@@ -6,7 +6,8 @@ import ./box { Box, BoxId, shows_change, usable_label }
 import ./carrier { Carrier }
 import ./pauses { Polite }
 import ./remote { Cause, Trouble }
-import ./turns { Step, Turns }
+import ./steps { Step }
+import ./turns { Turns }
 import ./warehouse { Warehouse }
 
 const calls_at_once = 8

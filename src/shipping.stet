@@ -6,7 +6,7 @@ import codec
 import tasks
 import web { Http }
 import ./allowance { Allowance, forgets_nothing }
-import ./box { Box, BoxId, usable_label }
+import ./box { Box, BoxId }
 import ./calls { Servers, attempt_all }
 import ./ledger { Ledger, knows_listing, knows_stop }
 import ./orders { Held, Paused }
@@ -17,51 +17,11 @@ import ./remote { Trouble }
 import ./report
 import ./requests { Requests }
 import ./shelf { BadEntry }
+import ./steps { Step, Task, is_needed, pass_order }
 import ./store
 import ./tariff { Tariff }
-import ./turns { Step, Turns }
+import ./turns { Reception, Turns, is_skipped }
 import ./warehouse { Warehouse }
-
-fn is_due(step: Step, box: Box) -> Bool {
-  match step {
-    :check_ready => box.stage is :ready(_, _)
-    :check_recalled => box.stage is :recalling(_, _)
-    :cancel => box.is_to_be_canceled()
-    :check_labeled => box.stage is :buying(_) | :attaching(_, _)
-    :void => box.is_to_be_voided()
-    :check_packing => box.stage is :packing
-    :unpack => box.stage is :unpacking(_)
-    // Its call has failed, which may be because it has left.
-    :check_stalled => box.stage is :revoking(_, _) | :voiding(_) | :unpacking(_)
-    :settle => box.stage is :settling(_)
-    :list => false
-    :order => box.stage is :ordering
-    :buy => box.stage is :buying(_)
-    :attach => box.stage is :attaching(_, _)
-  }
-}
-
-// Every label that may be used is checked, and every one that's given up is voided, once any
-// stopped box that may have it on has been canceled.
-claim every box: Box {
-  usable_label(box) is none or is_due(:check_labeled, box) or is_due(:check_ready, box)
-}
-
-claim every box: Box {
-  box.stage is not :recalling(_, _) | :revoking(_, _)
-    or is_due(:check_recalled, box)
-    or is_due(:check_stalled, box)
-}
-
-claim every box: Box {
-  box.stage is not :recalling(_, _) | :revoking(_, _)
-    or box.stopped.is_empty()
-    or is_due(:cancel, box)
-}
-
-claim every box: Box {
-  box.stage is not :withdrawn(_, _) | :voiding(_) or is_due(:void, box) or is_due(:cancel, box)
-}
 
 // Why each box's calls have failed.
 type Stuck = Map<BoxId, Map<Step, Trouble>>
@@ -74,7 +34,7 @@ fn is_held_up(step: Step, box: BoxId, stuck: Stuck) -> Bool {
     return false
   }
 
-  not step.is_pressing
+  step.urgency is :routine
 }
 
 pub type Session {
@@ -129,7 +89,7 @@ fn Session.run_round(edit self, is_poll: Bool) {
   // pass. It then has another, for what the checks have shown.
   claim before Session.check_waiting_boxes(_) { Session.pass returned _ }
   claim if succeeds { Session.perform(step: :check_ready) returned _ }
-  claim after Session.check_waiting_boxes returned _ { Session.pass called }
+  claim after Session.check_waiting_boxes returned _ { Session.pass(bookmark: none) called }
 
   // The shelf is asked for at each poll.
   claim if succeeds and is_poll { Session.draft_boxes called }
@@ -159,49 +119,64 @@ fn Session.run_round(edit self, is_poll: Bool) {
 
   @stuck.retain((_, troubles) => not troubles.is_empty())
 
-  @turns.begin_first_pass()
-  @pass()
+  @turns.begin_round()
+  @pass(@turns.bookmark)
   @check_waiting_boxes()
-  @pass()
+  @pass(bookmark: none)
   if Pauses.of(:warehouse) is none { @turns.note_whole_round() }
   store.save(@folder, @book)
 }
 
-fn Session.check_waiting_boxes(edit self) {
-  @perform(:check_ready)
-  @turns.begin_second_pass()
+fn Session.check_waiting_boxes(edit self) { @carry_out(:boxes(:check_ready)) }
+
+spec fn voids_after_checking() -> Bool {
+  after Session.perform(_, step) returned _ {
+    step is not :check_labeled or Session.perform(step: :void) called
+  }
 }
 
-// In this order, a box that has changed gets its new label or its replacement in one pass.
-fn Session.pass(edit self) {
+fn Session.pass(edit self, bookmark: Task?) {
   claim @wanted == old @wanted
 
   // It checks the labeled boxes that aren't ready, and then voids the labels that it has given up.
-  claim after Session.perform(_, step) returned _ {
-    step is not :check_labeled or Session.perform(step: :void) called
-  }
-
-  claim if succeeds { Session.perform(step: :check_labeled) returned _ }
-  claim if succeeds { Session.perform(step: :cancel) returned _ }
+  claim voids_after_checking()
+  claim if succeeds and bookmark is none { Session.perform(step: :check_labeled) returned _ }
   claim if succeeds {
     Session.draft_boxes called
       or (old @turns).is_shelf_fresh
-      or (old @turns).skips_through is not none and not @turns.is_shelf_fresh
+      or bookmark is not none and not @turns.is_shelf_fresh
   }
 
-  @perform(:check_recalled)
-  @perform(:cancel)
-  @perform(:check_labeled)
-  @perform(:void)
-  @perform(:check_packing)
-  @perform(:unpack)
-  @perform(:check_stalled)
-  @perform(:settle)
-  if @turns.allows_listing() { @list_shelf() }
-  @perform(:order)
-  @ration_labels()
-  @perform(:buy)
-  @perform(:attach)
+  // Wherever it begins, it keeps boxes from leaving with labels that have been given up.
+  claim if succeeds { Session.perform(step: :check_recalled) returned _ }
+  claim if succeeds { Session.perform(step: :cancel) returned _ }
+  claim if succeeds { Session.perform(step: :void) returned _ }
+
+  for at, task in pass_order {
+    invariant every done in pass_order[..at] {
+      if done is :boxes(step) {
+        is_skipped(done, bookmark) or Session.perform(step: step) returned _
+      }
+    }
+
+    invariant pass_order.get(at) is some(:boxes(:void)) or voids_after_checking()
+    invariant Session.draft_boxes called
+      or (old @turns).is_shelf_fresh
+      or not @turns.is_shelf_fresh and (bookmark is not none or pass_order[at..].has(:shelf))
+
+    if not is_skipped(task, bookmark) { @carry_out(task) }
+  }
+}
+
+fn Session.carry_out(edit self, task: Task) {
+  if task is :boxes(:buy) { @ration_labels() }
+  is_asking_warehouse = task.server() is :warehouse and Pauses.of(:warehouse) is none
+  reception = match task {
+    :boxes(step) => @perform(step)
+    :shelf => @read_shelf()
+  }
+
+  if is_asking_warehouse { @turns.move_bookmark(task, reception) }
 }
 
 fn Session.heed_requests(edit self) {
@@ -233,10 +208,9 @@ fn Session.may_take(self, step: Step, box: BoxId) -> Bool {
   not is_held_up(step, box, @stuck) and @turns.allows(step, box)
 }
 
-fn Session.perform(edit self, step: Step) {
+fn Session.perform(edit self, step: Step) -> Reception {
   proved require step is not :buy or is_rationed(@book, @stuck, @allowance)
 
-  claim @turns.skips_through == (old @turns).skips_through
   claim (old @turns).is_shelf_fresh or not @turns.is_shelf_fresh
 
   // Each label that's bought has been counted against its box.
@@ -259,13 +233,13 @@ fn Session.perform(edit self, step: Step) {
   // No box that's due for the step is passed over, unless it's in trouble or it isn't its turn.
   claim before attempt_all(boxes, asked, _, _) {
     asked == step and every id, box in (old @book).boxes {
-      boxes.has(box) or not is_due(step, box) or not (old self).may_take(step, id)
+      boxes.has(box) or not is_needed(step, box) or not (old self).may_take(step, id)
     }
   }
 
   claim if succeeds {
     attempt_all called or every id, box in (old @book).boxes {
-      not is_due(step, box) or not (old self).may_take(step, id)
+      not is_needed(step, box) or not (old self).may_take(step, id)
     }
   }
 
@@ -279,18 +253,13 @@ fn Session.perform(edit self, step: Step) {
   }
 
   due = @book.boxes.filter_map((id, box) => {
-    if is_due(step, box) and @may_take(step, id) { copy box } else { none }
+    if is_needed(step, box) and @may_take(step, id) { copy box } else { none }
   })
 
-  if due.is_empty() { return }
+  if due.is_empty() { return :not_asked }
 
   store.save(@folder, @book)
-  is_asking_warehouse = step.server is :warehouse and Pauses.of(:warehouse) is none
   outcomes = attempt_all(due, step, @servers, @turns)
-  if is_asking_warehouse {
-    @turns.note_step(step, outcomes.any(outcome => not outcome.was_turned_away()))
-  }
-
   for at, outcome in outcomes {
     invariant every done in outcomes[..at] {
       if done is :advanced(box) {
@@ -311,6 +280,8 @@ fn Session.perform(edit self, step: Step) {
       }
     }
   }
+
+  if outcomes.all(outcome => outcome.was_turned_away()) { :turned_away } else { :heard }
 }
 
 fn Session.note_progress(edit self, step: Step, box: Box) {
@@ -343,12 +314,13 @@ fn Session.ration_labels(edit self) {
   }
 }
 
-fn Session.list_shelf(edit self) {
-  is_asking_warehouse = Pauses.of(:warehouse) is none
+fn Session.read_shelf(edit self) -> Reception {
+  if @turns.is_shelf_fresh { return :not_asked }
+
   with Http = Polite { server: :warehouse } { @draft_boxes() }
-  was_heard = @shelf_trouble?.cause is not some(:busy)
-  if was_heard { @turns.note_listed() }
-  if is_asking_warehouse { @turns.note_step(:list, was_heard) }
+  if @shelf_trouble?.cause is some(:busy) { return :turned_away }
+  @turns.note_listed()
+  :heard
 }
 
 spec fn has_new_box(plan: Plan, book: Ledger, earlier: Ledger) -> Bool {

@@ -1,24 +1,9 @@
-// The steps of a round, and whose turn it is with a warehouse that only takes so many calls.
+// Whose turn it is with a warehouse that only takes so many calls.
 import ./box { BoxId }
-import ./pauses { Server }
+import ./steps { Step, Task }
 
-// A box takes these in order. One that's pressing is taken even if the box's other calls have
-// failed.
-pub table Step   | action: Str           | server: Server | is_pressing: Bool {
-  check_ready    | "check"               | :warehouse     | false
-  check_recalled | "check"               | :warehouse     | true
-  cancel         | "cancel"              | :warehouse     | true
-  check_labeled  | "check"               | :warehouse     | false
-  void           | "void the label of"   | :carrier       | true
-  check_packing  | "check"               | :warehouse     | false
-  unpack         | "unpack"              | :warehouse     | false
-  check_stalled  | "check"               | :warehouse     | true
-  settle         | "void the label of"   | :carrier       | false
-  list           | "list"                | :warehouse     | false
-  order          | "order"               | :warehouse     | false
-  buy            | "buy a label for"     | :carrier       | false
-  attach         | "attach the label to" | :warehouse     | false
-}
+// Whether a server took any of a task's calls, even if they then failed.
+pub type Reception = not_asked | heard | turned_away
 
 data Turn { poll: Size, step: Step }
 
@@ -30,8 +15,7 @@ pub type Turns {
   latest: Map<BoxId, Turn> = Map(),  // Each box's latest call that the warehouse didn't turn away.
   pub readonly checked: Set<BoxId> = Set(),  // The boxes that it has told this run about.
   pub readonly is_shelf_fresh: Bool = false,
-  stopped_at: Step? = none,
-  pub readonly skips_through: Step? = none,
+  pub readonly bookmark: Task? = none,
   was_heard: Bool = false,  // The warehouse has taken a call in this round.
 }
 
@@ -43,20 +27,15 @@ pub fn Turns.begin_poll(edit self) {
   @is_shelf_fresh = false
 }
 
-pub fn Turns.begin_first_pass(edit self) {
-  @skips_through = @stopped_at
-  @was_heard = false
-}
+pub fn Turns.begin_round(edit self) { @was_heard = false }
 
-pub fn Turns.begin_second_pass(edit self) { @skips_through = none }
+pub fn Turns.note_whole_round(edit self) { @bookmark = none }
 
-pub fn Turns.note_whole_round(edit self) { @stopped_at = none }
-
-// Nothing comes before keeping a box from leaving.
-fn Turns.skips(self, step: Step) -> Bool {
-  step is not :check_ready | :check_recalled | :cancel
-    and @skips_through is some(last)
-    and Int(step) <= Int(last)
+// A pass that goes on from a bookmark leaves out the warehouse's tasks as far as that one, unless
+// they're urgent.
+pub fn is_skipped(task: Task, bookmark: Task?) -> Bool {
+  if task is :boxes(step) and (step.server is :carrier or step.urgency is :urgent) { return false }
+  bookmark is some(reached) and not task.comes_after(reached)
 }
 
 pub fn Turns.allows(self, step: Step, box: BoxId) -> Bool {
@@ -66,12 +45,10 @@ pub fn Turns.allows(self, step: Step, box: BoxId) -> Bool {
     or @latest.get(box) is some(turn) and turn.poll >= @poll
 
   if step.server is :carrier { return true }
-  if @skips(step) or step is :attach and not @checked.has(box) { return false }
+  if step is :attach and not @checked.has(box) { return false }
   turn = @latest.get(box) else return true
-  turn.poll < @poll or Int(turn.step) < Int(step)
+  turn.poll < @poll or Task.boxes(step).comes_after(:boxes(turn.step))
 }
-
-pub fn Turns.allows_listing(self) -> Bool { not @is_shelf_fresh and not @skips(:list) }
 
 // Those with the lowest number have waited longest.
 pub fn Turns.place_in_line(self, step: Step, box: BoxId) -> Size {
@@ -84,10 +61,16 @@ pub fn Turns.note_turn(edit self, step: Step, box: BoxId, has_succeeded: Bool) {
   if has_succeeded and step is not :order { @checked.add(box) }
 }
 
-// A step that was turned away altogether comes first in the next round, unless it just did.
-pub fn Turns.note_step(edit self, step: Step, was_heard: Bool) {
-  if was_heard or not @was_heard { @stopped_at = step }
-  if was_heard { @was_heard = true }
+// A task that was turned away comes first in the next round, unless it came first in this one.
+pub fn Turns.move_bookmark(edit self, task: Task, reception: Reception) {
+  match reception {
+    :not_asked => {}
+    :turned_away => if not @was_heard { @bookmark = task }
+    :heard => {
+      @bookmark = task
+      @was_heard = true
+    }
+  }
 }
 
 pub fn Turns.note_listed(edit self) { @is_shelf_fresh = true }
