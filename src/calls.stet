@@ -6,8 +6,8 @@ import ./box { Box, BoxId, shows_change, usable_label }
 import ./carrier { Carrier }
 import ./pauses { Polite }
 import ./remote { Cause, Trouble }
+import ./schedule { Schedule }
 import ./steps { Step }
-import ./turns { Turns }
 import ./warehouse { Warehouse }
 
 const calls_at_once = 8
@@ -160,10 +160,15 @@ fn attempt(box: Box, step: Step, servers: Servers) -> Outcome {
 // Gives up once a whole batch has gone unanswered or been turned away, and doesn't wait out a
 // timeout for every box. Those that have waited equally long go in a random order, so that boxes
 // which never get an answer can't keep the others waiting.
-pub fn attempt_all(boxes: [Box], step: Step, servers: Servers, turns: Turns) -> List<Outcome> {
+pub fn attempt_all(
+  boxes: [Box],
+  step: Step,
+  servers: Servers,
+  schedule: Schedule,
+) -> List<Outcome> {
   var rng = random.new(Random.bytes(8).load_le64(0))
   var line = rng.sample(boxes, boxes.size)
-  line.sort_by_int(box => turns.place_in_line(step, box.id))
+  line.sort_by_int(box => schedule.place_in_line(step, box.id))
 
   var outcomes = List<Outcome>(), is_busy = false
   for batch in line.chunks(calls_at_once) {

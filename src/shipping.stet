@@ -1,4 +1,5 @@
 // One run of `ship`: makes the calls that the boxes are waiting for, and records their answers.
+// schedule.stet says which call comes next.
 //
 // The ledger is saved before each batch of calls, and each call can be repeated. So a run can be
 // killed anywhere, and the next one carries on.
@@ -7,7 +8,7 @@ import tasks
 import web { Http }
 import ./allowance { Allowance, forgets_nothing }
 import ./box { Box, BoxId }
-import ./calls { Servers, attempt_all }
+import ./calls { Outcome, Servers, attempt_all }
 import ./ledger { Ledger, knows_listing, knows_stop }
 import ./orders { Held, Paused }
 import ./parcel { ParcelId }
@@ -16,26 +17,12 @@ import ./plan { Plan }
 import ./remote { Trouble }
 import ./report
 import ./requests { Requests }
+import ./schedule { Reception, Schedule, is_skipped }
 import ./shelf { BadEntry }
 import ./steps { Step, Task, is_needed, pass_order }
 import ./store
 import ./tariff { Tariff }
-import ./turns { Reception, Turns, is_skipped }
 import ./warehouse { Warehouse }
-
-// Why each box's calls have failed.
-type Stuck = Map<BoxId, Map<Step, Trouble>>
-
-// A purchase doesn't wait for a check that a busy warehouse has put off.
-fn is_held_up(step: Step, box: BoxId, stuck: Stuck) -> Bool {
-  troubles = stuck.get(box) else return false
-  if troubles.has(step) { return true }
-  if step.server is :carrier and troubles.all((_, trouble) => trouble.cause is :busy) {
-    return false
-  }
-
-  step.urgency is :routine
-}
 
 pub type Session {
   folder: Path,
@@ -43,14 +30,14 @@ pub type Session {
   servers: Servers,
   pub readonly book: Ledger,
   wanted: Requests = Requests(),  // As they were at the start of the latest round.
-  stuck: Stuck = Map(),
-  turns: Turns = Turns(),
+  schedule: Schedule = Schedule(),
   allowance: Allowance = Allowance(),
+  is_shelf_fresh: Bool = false,  // It's been asked for in this poll, and nothing has outdated that.
   shelf_trouble: Trouble? = none,
   held: List<Held> = [],
   paused: List<Paused> = [],
   bad_entries: List<BadEntry> = [],
-  lists_boxed: Bool = false,  // The shelf had a parcel that was on record in an open box.
+  shelf_lists_boxed_parcel: Bool = false,  // One of its parcels was on record in an open box.
 }
   claim every method { forgets_nothing(@allowance, old @allowance) }
   claim every parcel in @wanted.stops { knows_stop(@book, parcel) }
@@ -58,6 +45,8 @@ pub type Session {
 pub fn Session.new(folder: Path, prices: Tariff, servers: Servers, take book: Ledger) -> Session {
   Session { folder, prices, servers, book }
 }
+
+// ## Rounds
 
 // Works in rounds, until there's nothing to wait for or `wait` is up. There's one at each poll, and
 // one whenever a server's pause ends. Fails only if the ledger can't be saved, or the requests
@@ -75,13 +64,6 @@ pub fn Session.run(edit self, wait: Duration, poll: Duration) {
     next_round = min(next_poll, Pauses.first_end() else next_poll)
     if tasks.sleep(next_round - now) is not :woke { return }
   }
-}
-
-// Fails only if the ledger can't be saved.
-pub fn Session.note_reported(edit self) {
-  if @book.unreported.is_empty() { return }
-  @book.note_reported()
-  store.save(@folder, @book)
 }
 
 fn Session.run_round(edit self, is_poll: Bool) {
@@ -110,20 +92,13 @@ fn Session.run_round(edit self, is_poll: Bool) {
 
   @heed_requests()
   Pauses.end_those_due(Clock.monotonic())
-  if is_poll { @turns.begin_poll() }
-  for _, edit troubles in @stuck {
-    troubles.retain(
-      (_, trouble) => trouble.cause is :refused or not is_poll and trouble.cause is not :busy
-    )
-  }
+  @schedule.begin_round(is_poll)
+  if is_poll { @is_shelf_fresh = false }
 
-  @stuck.retain((_, troubles) => not troubles.is_empty())
-
-  @turns.begin_round()
-  @pass(@turns.bookmark)
+  @pass(@schedule.bookmark)
   @check_waiting_boxes()
   @pass(bookmark: none)
-  if Pauses.of(:warehouse) is none { @turns.note_whole_round() }
+  if Pauses.of(:warehouse) is none { @schedule.note_whole_round() }
   store.save(@folder, @book)
 }
 
@@ -143,8 +118,8 @@ fn Session.pass(edit self, bookmark: Task?) {
   claim if succeeds and bookmark is none { Session.perform(step: :check_labeled) returned _ }
   claim if succeeds {
     Session.draft_boxes called
-      or (old @turns).is_shelf_fresh
-      or bookmark is not none and not @turns.is_shelf_fresh
+      or old @is_shelf_fresh
+      or bookmark is not none and not @is_shelf_fresh
   }
 
   // Wherever it begins, it keeps boxes from leaving with labels that have been given up.
@@ -161,8 +136,8 @@ fn Session.pass(edit self, bookmark: Task?) {
 
     invariant pass_order.get(at) is some(:boxes(:void)) or voids_after_checking()
     invariant Session.draft_boxes called
-      or (old @turns).is_shelf_fresh
-      or not @turns.is_shelf_fresh and (bookmark is not none or pass_order[at..].has(:shelf))
+      or old @is_shelf_fresh
+      or not @is_shelf_fresh and (bookmark is not none or pass_order[at..].has(:shelf))
 
     if not is_skipped(task, bookmark) { @carry_out(task) }
   }
@@ -176,42 +151,28 @@ fn Session.carry_out(edit self, task: Task) {
     :shelf => @read_shelf()
   }
 
-  if is_asking_warehouse { @turns.move_bookmark(task, reception) }
+  if is_asking_warehouse { @schedule.move_bookmark(task, reception) }
 }
 
 fn Session.heed_requests(edit self) {
   wanted = store.load_requests(@folder)
-  if wanted != @wanted { @turns.list_again() }
+  if wanted != @wanted { @is_shelf_fresh = false }
   @wanted = wanted
   for parcel in @wanted.stops {
     invariant every done in @wanted.stops { _rest.has(done) or knows_stop(@book, done) }
 
     // A box that was left for the next run needs other calls now, which may not be refused.
-    if @book.note_stop(parcel) is some(id) {
-      @stuck.swap_remove(id)
-      @turns.start_over(id)
-    }
+    if @book.note_stop(parcel) is some(id) { @schedule.start_over(id) }
   }
 }
 
-fn Session.is_stuck(self, box: BoxId) -> Bool {
-  @stuck.get(box) is some(troubles) and not troubles.is_empty()
-}
+// ## A step's calls
 
-// Says whether another round could get further.
-pub fn Session.has_work_left(self) -> Bool {
-  @book.boxes.any((id, box) => not box.is_settled() and not @is_stuck(id))
-    or @troubles().any(trouble => trouble.cause is not :refused)
-}
-
-fn Session.may_take(self, step: Step, box: BoxId) -> Bool {
-  not is_held_up(step, box, @stuck) and @turns.allows(step, box)
-}
-
+// Makes the step's call for each box that needs it and may have it now.
 fn Session.perform(edit self, step: Step) -> Reception {
-  proved require step is not :buy or is_rationed(@book, @stuck, @allowance)
+  proved require step is not :buy or is_rationed(@book, @schedule, @allowance)
 
-  claim (old @turns).is_shelf_fresh or not @turns.is_shelf_fresh
+  claim old @is_shelf_fresh or not @is_shelf_fresh
 
   // Each label that's bought has been counted against its box.
   claim before attempt_all(boxes, asked, _, _) {
@@ -233,13 +194,13 @@ fn Session.perform(edit self, step: Step) -> Reception {
   // No box that's due for the step is passed over, unless it's in trouble or it isn't its turn.
   claim before attempt_all(boxes, asked, _, _) {
     asked == step and every id, box in (old @book).boxes {
-      boxes.has(box) or not is_needed(step, box) or not (old self).may_take(step, id)
+      boxes.has(box) or not is_needed(step, box) or not (old @schedule).allows(step, id)
     }
   }
 
   claim if succeeds {
     attempt_all called or every id, box in (old @book).boxes {
-      not is_needed(step, box) or not (old self).may_take(step, id)
+      not is_needed(step, box) or not (old @schedule).allows(step, id)
     }
   }
 
@@ -252,14 +213,22 @@ fn Session.perform(edit self, step: Step) -> Reception {
     }
   }
 
-  due = @book.boxes.filter_map((id, box) => {
-    if is_needed(step, box) and @may_take(step, id) { copy box } else { none }
-  })
-
-  if due.is_empty() { return :not_asked }
+  chosen = @boxes_for(step)
+  if chosen.is_empty() { return :not_asked }
 
   store.save(@folder, @book)
-  outcomes = attempt_all(due, step, @servers, @turns)
+  outcomes = attempt_all(chosen, step, @servers, @schedule)
+  @record(step, outcomes)
+  if outcomes.all(outcome => outcome.was_turned_away()) { :turned_away } else { :heard }
+}
+
+fn Session.boxes_for(self, step: Step) -> List<Box> {
+  @book.boxes.filter_map((id, box) => {
+    if is_needed(step, box) and @schedule.allows(step, id) { copy box } else { none }
+  })
+}
+
+fn Session.record(edit self, step: Step, outcomes: [Outcome]) {
   for at, outcome in outcomes {
     invariant every done in outcomes[..at] {
       if done is :advanced(box) {
@@ -269,27 +238,18 @@ fn Session.perform(edit self, step: Step) -> Reception {
 
     match outcome {
       :advanced(box) => @note_progress(step, box)
-      :stuck(id, trouble) | :untried(id, trouble) => {
-        if outcome is :stuck(_, _) and trouble.cause is not :busy {
-          @turns.note_turn(step, id, false)
-        }
-
-        // A run only has to check a waiting box once.
-        if step is :check_ready and trouble.cause is :busy and @turns.checked.has(id) { continue }
-        @stuck.get_or_insert(id, Map())[step] = trouble
-      }
+      :stuck(id, trouble) => @schedule.note_failure(step, id, trouble)
+      :untried(id, trouble) => @schedule.put_off(step, id, trouble)
     }
   }
-
-  if outcomes.all(outcome => outcome.was_turned_away()) { :turned_away } else { :heard }
 }
 
 fn Session.note_progress(edit self, step: Step, box: Box) {
-  @turns.note_turn(step, box.id, true)
-  if box.is_unpacked() or box.has_left() and @lists_boxed { @turns.list_again() }
+  @schedule.note_success(step, box.id, has_new_stage: box.stage != @book.boxes[box.id].stage)
 
-  // A box that has moved on no longer needs the calls that failed.
-  if box.stage != @book.boxes[box.id].stage { @stuck.swap_remove(box.id) }
+  // An unpacked box's parcels are to be regrouped. If a box has left, a parcel that the shelf
+  // listed may have come back from it, which this run has to report.
+  if box.is_unpacked() or box.has_left() and @shelf_lists_boxed_parcel { @is_shelf_fresh = false }
   @book.update(box)
 }
 
@@ -297,29 +257,34 @@ spec fn is_counted(box: Box, counted: Allowance) -> Bool {
   if box.stage is :buying(label) { counted.covers(box.id, label.reference) } else { true }
 }
 
-spec fn is_rationed(book: Ledger, stuck: Stuck, counted: Allowance) -> Bool {
-  every id, box in book.boxes { is_held_up(:buy, id, stuck) or is_counted(box, counted) }
+spec fn is_rationed(book: Ledger, schedule: Schedule, counted: Allowance) -> Bool {
+  every id, box in book.boxes { schedule.is_blocked(:buy, id) or is_counted(box, counted) }
 }
 
 // Leaves a box for the next run if it needs more labels than this one may buy.
 fn Session.ration_labels(edit self) {
-  claim is_rationed(@book, @stuck, @allowance)
+  claim is_rationed(@book, @schedule, @allowance)
 
   for id, box in @book.boxes {
+    invariant every done, earlier in @book.boxes {
+      _rest.has(done) or @schedule.is_blocked(:buy, done) or is_counted(earlier, @allowance)
+    }
+
     :buying(label) = box.stage else continue
-    if not is_held_up(:buy, id, @stuck) and not @allowance.admit(id, label.reference) {
-      @stuck[id] =
-        Map.of_pairs([(Step.buy, Trouble { cause: :refused, message: "box {id} keeps changing" })])
+    if not @schedule.is_blocked(:buy, id) and not @allowance.admit(id, label.reference) {
+      @schedule.give_up(:buy, id, "box {id} keeps changing")
     }
   }
 }
 
+// ## The shelf
+
 fn Session.read_shelf(edit self) -> Reception {
-  if @turns.is_shelf_fresh { return :not_asked }
+  if @is_shelf_fresh { return :not_asked }
 
   with Http = Polite { server: :warehouse } { @draft_boxes() }
   if @shelf_trouble?.cause is some(:busy) { return :turned_away }
-  @turns.note_listed()
+  @is_shelf_fresh = true
   :heard
 }
 
@@ -386,17 +351,25 @@ fn Session.draft_boxes(edit self) {
 
   @held = proposal.held
   @paused = proposal.paused
-  @lists_boxed = not proposal.unchecked.is_empty()
+  @shelf_lists_boxed_parcel = not proposal.unchecked.is_empty()
   @bad_entries = listing.bad_entries
 }
 
 // It's random and not a count, so that a new or restored ledger doesn't reuse an old box's id.
 fn new_box_id() -> BoxId { "B-{codec.hex(Random.bytes(8))}" }
 
+// ## How the run stands
+
 fn Session.troubles(self) -> List<Trouble> {
-  var troubles = @stuck.values().flat_map(failed => failed.values())
+  var troubles = @schedule.troubles()
   if @shelf_trouble is some(trouble) { troubles.push(trouble) }
   troubles
+}
+
+// Says whether another round could get further.
+pub fn Session.has_work_left(self) -> Bool {
+  @book.boxes.any((id, box) => not box.is_settled() and not @schedule.is_stuck(id))
+    or @troubles().any(trouble => trouble.cause is not :refused)
 }
 
 // The parcels that are stopped but have left, each with its box.
@@ -413,6 +386,13 @@ pub fn Session.notices(self) -> List<Text> {
     + @held.map(held => report.why_held(held))
     + @paused.map(paused => report.why_paused(paused))
     + @bad_entries.map(entry => report.why_bad(entry))
+}
+
+// Fails only if the ledger can't be saved.
+pub fn Session.note_reported(edit self) {
+  if @book.unreported.is_empty() { return }
+  @book.note_reported()
+  store.save(@folder, @book)
 }
 
 // A run doesn't end well while a box is waiting for a call, such as the one to void its label.
