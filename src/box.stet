@@ -1,35 +1,13 @@
 // A box's progress, from its repacking order to its departure. Nothing here calls a server.
 import json { Json }
-import ./parcel { Grams, Name, ParcelId, Sighting }
+import ./parcel { Grams, ParcelId, Sighting }
 import ./plan { Plan, estimated_cents }
 import ./repack { Findings, Packed, Repack }
+import ./stage { Label, Purchase, Stage, leads_to }
 import ./tariff { Charge, cents_for }
 
 pub type BoxId = Text
 pub type OrderNumber = Size
-
-// A label for one revision of a box. The carrier sells at most one for each reference.
-pub data Label { reference: Text, packed: Packed }
-pub data Purchase is Json { tracking: Name, cents: Size }
-
-// A stage that ends in "ing" waits for a call to succeed. Such a call may have taken effect without
-// our hearing of it, so a label counts as paid from the moment that it's in a stage.
-pub type Stage =
-  | ordering
-  | packing
-  | buying(Label)
-  | attaching(Label, Purchase)
-  | ready(Label, Purchase)
-  | departed(Label, Purchase)
-  | recalling(Label, Purchase)  // The label is to be voided, unless the box has left with it.
-  | revoking(Label, Purchase)   // The box is being canceled for a stop, but may still leave.
-  | withdrawn(Label, Findings)  // It has been canceled for a stop, and its label is to be voided.
-  | voiding(Label)
-  | unpacking(Findings)
-  | unpacked(Findings)
-  | settling(Label)  // It has left, and the carrier has yet to say if its label can be voided.
-  | escaped(Label)   // It left before its label could be voided.
-  | unlabeled        // It left with no valid label.
 
 pub type Box {
   pub readonly id: BoxId,
@@ -61,6 +39,7 @@ pub type Box {
   // Or once one of them has been stopped.
   claim if @stage is :buying(_) | :attaching(_, _) | :ready(_, _) { @stopped.is_empty() }
 
+  claim every method { @stage == old @stage or leads_to(old @stage, @stage) }
   claim every method { @is_later_form_of(old self) }
   claim every method {
     every id in old @marked { @marked.has(id) }
@@ -75,7 +54,7 @@ pub fn Box.new(id: BoxId, order: OrderNumber, plan: Plan, is_regrouped: Bool = f
 pub fn Box.is_unpacked(self) -> Bool { @stage is :unpacked(_) }
 
 pub fn Box.has_left(self) -> Bool {
-  @stage is :departed(_, _) | :settling(_) | :escaped(_) | :unlabeled
+  @stage is :departed(_, _) | :voiding_after_departure(_) | :escaped(_) | :unlabeled
 }
 
 pub fn Box.is_closed(self) -> Bool {
@@ -92,27 +71,13 @@ pub fn Box.holds(self, parcel: Str) -> Bool {
 // The label that is paid for, or may be.
 pub fn Box.label(self) -> Label? { @stage.label() }
 
-fn Stage.label(self) -> Label? {
-  match self {
-    :buying(label) | :attaching(label, _) | :ready(label, _) | :departed(label, _) => label
-    :recalling(label, _) | :revoking(label, _) | :withdrawn(label, _) | :voiding(label) => label
-    :settling(label) | :escaped(label) => label
-    :ordering | :packing | :unpacking(_) | :unpacked(_) | :unlabeled => none
-  }
-}
-
-fn Stage.purchase(self) -> Purchase? {
-  match self {
-    :attaching(_, purchase) | :ready(_, purchase) | :departed(_, purchase) => purchase
-    :recalling(_, purchase) | :revoking(_, purchase) => purchase
-    else => none
-  }
-}
-
 // How many of its labels have been voided, or are to be.
 fn Box.labels_given_up(self) -> Int {
-  is_given_up =
-    @stage is :recalling(_, _) | :revoking(_, _) | :withdrawn(_, _) | :voiding(_) | :settling(_)
+  is_given_up = @stage is :checking_before_void(_, _)
+    | :canceling_before_void(_, _)
+    | :voiding_after_cancel(_, _)
+    | :voiding(_)
+    | :voiding_after_departure(_)
   @voided.size + if is_given_up { 1 } else { 0 }
 }
 
@@ -141,10 +106,10 @@ pub proof fn progress_adds_up(first: Box, second: Box, third: Box) {
 pub proof fn voided_reference_is_not_reused(earlier: Box, later: Box) {
   require later.is_later_form_of(earlier)
   claim if later.stage is :buying(label) {
-    not (earlier.stage is :revoking(voided, _)
-        | :withdrawn(voided, _)
+    not (earlier.stage is :canceling_before_void(voided, _)
+        | :voiding_after_cancel(voided, _)
         | :voiding(voided)
-        | :settling(voided)
+        | :voiding_after_departure(voided)
       and voided.reference == label.reference)
   }
 }
@@ -173,13 +138,13 @@ fn Box.would_fly_marked(self) -> Bool { @plan.mode is :air and not @marked.is_em
 // off, but a mark or a new address may have come without one.
 pub fn Box.is_to_be_canceled(self) -> Bool {
   not @stopped.is_empty()
-    and (@stage is :recalling(_, _) | :revoking(_, _)
+    and (@stage is :checking_before_void(_, _) | :canceling_before_void(_, _)
       or @stage is :voiding(_) and (@would_fly_marked() or not @readdressed.is_empty()))
 }
 
 // Only a mark voids a stopped box's label before the box has been canceled.
 pub fn Box.is_to_be_voided(self) -> Bool {
-  @stage is :withdrawn(_, _)
+  @stage is :voiding_after_cancel(_, _)
     or @stage is :voiding(_) and (@would_fly_marked() or not @is_to_be_canceled())
 }
 
@@ -208,23 +173,17 @@ pub fn Box.note_stop(edit self, parcel: ParcelId) {
   claim @stopped.has(parcel) and @label() == (old self).label()
 
   // A stop alone never leads to a void while the label may be on the box.
-  claim if old @stage is :attaching(_, _) | :ready(_, _) | :recalling(_, _) | :revoking(_, _) {
+  claim if old @stage is :attaching(_, _)
+      | :ready(_, _)
+      | :checking_before_void(_, _)
+      | :canceling_before_void(_, _) {
     @is_to_be_canceled() and not @is_to_be_voided()
   }
 
   @stage = @stage.given_up()
   @stopped.push_unique(parcel)
-  if edit @stage is :withdrawn(_, findings) | :unpacking(findings) {
+  if edit @stage is :voiding_after_cancel(_, findings) | :unpacking(findings) {
     findings.stopped.push_unique(parcel)
-  }
-}
-
-// If a label may be on its box, the warehouse first has to say whether the box is still there.
-fn Stage.given_up(self) -> Stage {
-  match self {
-    :buying(label) => :voiding(copy label)
-    :attaching(label, purchase) | :ready(label, purchase) => :recalling(copy label, copy purchase)
-    else => self
   }
 }
 
@@ -295,19 +254,21 @@ pub fn Box.hear(edit self, repack: Repack, now: Moment) {
 
   // So does a recall, unless the box has left, and then it keeps its label, and so its charge. For
   // a stop, a box that hasn't changed has to be canceled first.
-  claim if old @stage is :recalling(label, purchase) | :revoking(label, purchase) {
+  claim if old @stage is :checking_before_void(label, purchase)
+      | :canceling_before_void(label, purchase) {
     if repack is :departed {
       @stage == :departed(label, purchase)
     } else if @stopped.is_empty() or @would_fly_marked() or shows_change(repack, label, @plan) {
       @stage == :voiding(label)
     } else {
-      @stage == :revoking(label, purchase)
+      @stage == :canceling_before_void(label, purchase)
     }
   }
 
   // A box that has left is known to have, whatever it was waiting for. It keeps any label that it
   // had on record, until the carrier says otherwise.
-  claim if repack is :departed and old @stage is not :ordering | :withdrawn(_, _) | :unpacked(_) {
+  claim if repack is :departed
+      and old @stage is not :ordering | :voiding_after_cancel(_, _) | :unpacked(_) {
     @has_left() and @label() == (old self).label()
   }
 
@@ -349,16 +310,17 @@ pub fn Box.hear(edit self, repack: Repack, now: Moment) {
   @stage = match (@stage, repack) {
     (:attaching(label, purchase) | :ready(label, purchase), :departed) =>
       :departed(copy label, copy purchase)
-    (:recalling(label, purchase) | :revoking(label, purchase), :departed) =>
+    (:checking_before_void(label, purchase) | :canceling_before_void(label, purchase), :departed) =>
       :departed(copy label, copy purchase)
-    (:recalling(label, purchase) | :revoking(label, purchase), _) => if @stopped.is_empty()
-        or @would_fly_marked()
-        or @outdates(repack, label) {
+    (
+      :checking_before_void(label, purchase) | :canceling_before_void(label, purchase),
+      _,
+    ) => if @stopped.is_empty() or @would_fly_marked() or @outdates(repack, label) {
       :voiding(copy label)
     } else {
-      :revoking(copy label, copy purchase)
+      :canceling_before_void(copy label, copy purchase)
     }
-    (:buying(label) | :voiding(label), :departed) => :settling(copy label)
+    (:buying(label) | :voiding(label), :departed) => :voiding_after_departure(copy label)
     (:packing | :unpacking(_), :departed) => :unlabeled
     (:buying(label) | :attaching(label, _) | :ready(label, _), _) if @outdates(repack, label) =>
       :voiding(copy label)
@@ -407,7 +369,7 @@ pub fn Box.note_attached(edit self) {
 }
 
 pub fn Box.note_canceled(edit self, now: Moment) {
-  (:recalling(label, _) | :revoking(label, _) | :voiding(label)) =
+  (:checking_before_void(label, _) | :canceling_before_void(label, _) | :voiding(label)) =
     @stage else panic("the box wasn't being canceled")
   findings = Findings {
     at: now,
@@ -416,26 +378,26 @@ pub fn Box.note_canceled(edit self, now: Moment) {
     stopped: @stopped,
   }
 
-  @stage = :withdrawn(label, findings)
+  @stage = :voiding_after_cancel(label, findings)
 }
 
 // A box that's still open goes back to waiting for the warehouse, whose next word decides on a new
 // label.
 pub fn Box.note_voided(edit self) {
-  (:withdrawn(label, _) | :voiding(label) | :settling(label)) =
+  (:voiding_after_cancel(label, _) | :voiding(label) | :voiding_after_departure(label)) =
     @stage else panic("no label was being voided")
   @weighed = @weighed else label.packed.weight_alone(@plan)  // Early releases only kept it there.
   @voided.push(label.reference)
   @recalled = none
   @stage = match @stage {
-    :withdrawn(_, findings) => :unpacked(copy findings)
-    :settling(_) => :unlabeled
+    :voiding_after_cancel(_, findings) => :unpacked(copy findings)
+    :voiding_after_departure(_) => :unlabeled
     else => :packing
   }
 }
 
 pub fn Box.note_void_refused(edit self, purchase: Purchase?) {
-  :settling(label) = @stage else panic("the box hadn't left with a label to void")
+  :voiding_after_departure(label) = @stage else panic("the box hadn't left with a label to void")
   @stage = :escaped(label)
   @recalled = purchase
 }

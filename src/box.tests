@@ -74,7 +74,7 @@ test "a label is kept while the warehouse may not be holding its box" {
 test "a mark that's seen elsewhere voids an air label, once the box is known not to have left" {
   var box = labeled()
   box.note_mark("a")
-  expect box.stage is :recalling(_, _)
+  expect box.stage is :checking_before_void(_, _)
 
   box.hear(each(Repack.working, Repack.packed(packed("a b"))), today())
   expect box.stage is :voiding(_)

@@ -30,12 +30,14 @@ fn advance(take box: Box, step: Step, servers: Servers) -> Box {
   // The purchase is only sent after that if the carrier has said that the label is used.
   claim before Carrier.buy(_, _, _, label) {
     step is :buy and (old box).stage == :buying(label)
-      or (old box).stage == :settling(label)
+      or (old box).stage == :voiding_after_departure(label)
         and Carrier.try_void(reference: label.reference) returned :used
   }
 
   claim before Carrier.void(_, reference) {
-    (old box).stage is :withdrawn(label, _) | :voiding(label) | :settling(label)
+    (old box).stage is :voiding_after_cancel(label, _)
+        | :voiding(label)
+        | :voiding_after_departure(label)
       and reference == label.reference
   }
 
@@ -61,12 +63,12 @@ fn advance(take box: Box, step: Step, servers: Servers) -> Box {
 
   // A box's parcels are only freed once the warehouse has confirmed that it's unpacked.
   claim if succeeds and result.is_unpacked() and not (old box).is_unpacked() {
-    Warehouse.unpack returned _ or (old box).stage is :withdrawn(_, _)
+    Warehouse.unpack returned _ or (old box).stage is :voiding_after_cancel(_, _)
   }
 
   claim if succeeds
-      and result.stage is :withdrawn(_, _)
-      and (old box).stage is not :withdrawn(_, _) {
+      and result.stage is :voiding_after_cancel(_, _)
+      and (old box).stage is not :voiding_after_cancel(_, _) {
     Warehouse.unpack returned _
   }
 
@@ -109,7 +111,7 @@ fn advance(take box: Box, step: Step, servers: Servers) -> Box {
       servers.warehouse.order(box.id, box.plan.parcel_ids())
       box.note_ordered()
     }
-    (:check_ready | :check_recalled | :check_labeled | :check_packing | :check_stalled, _) =>
+    (:check_ready | :check_before_void | :check_labeled | :check_packing | :check_stalled, _) =>
       box.hear(servers.warehouse.repack(box.id), Clock.now())
     (:cancel, _) => {
       servers.warehouse.unpack(box.id)
@@ -126,11 +128,13 @@ fn advance(take box: Box, step: Step, servers: Servers) -> Box {
         box.note_attached()
       }
     }
-    (:void, :withdrawn(label, _) | :voiding(label)) => {
+    (:void, :voiding_after_cancel(label, _) | :voiding(label)) => {
       servers.carrier.void(label.reference)
       box.note_voided()
     }
-    (:settle, :settling(label)) => match servers.carrier.try_void(label.reference) {
+    (:void_departed, :voiding_after_departure(label)) => match servers.carrier.try_void(
+      label.reference
+    ) {
       :voided => box.note_voided()
       // Earlier releases didn't keep the tracking number of a label that was being voided.
       :used if box.recalled is none =>

@@ -1,10 +1,11 @@
 // The carrier's HTTP API, which API.md describes.
 import json { Json }
 import web
-import ./box { BoxId, Label, Purchase }
+import ./box { BoxId }
 import ./parcel { Dimensions, Grams, Name }
 import ./plan { Plan }
 import ./remote
+import ./stage { Label, Purchase }
 import ./tariff { Mode }
 
 pub type Carrier { api: web.Client }

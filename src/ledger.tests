@@ -1,5 +1,5 @@
-import ./box { Purchase }
 import ./samples { packed, plan_of, sample, today }
+import ./stage { Purchase }
 
 fn with_one_box() -> Ledger {
   var book = Ledger()

@@ -1,12 +1,13 @@
 // The text that the commands print.
 import time { Date }
-import ./box { Box, Purchase }
+import ./box { Box }
 import ./orders { Held, Order, Paused, Proposal, Unchecked }
 import ./parcel { Grams, Parcel }
 import ./plan { Plan }
 import ./repack { Findings }
 import ./requests { Requests }
 import ./shelf { BadEntry }
+import ./stage { Purchase }
 import ./tariff { Charge, Mode, Usd }
 
 fn dollars(amount: Usd) -> Text { "${amount.text().with_commas()}" }
@@ -136,14 +137,15 @@ fn progress(box: Box) -> Text {
     :attaching(_, purchase) => "{label(purchase)} isn't on it yet"
     :ready(_, purchase) => "ready to leave with {label(purchase)}"
     :departed(_, purchase) => "left with {label(purchase)}"
-    :recalling(_, purchase) | :revoking(_, purchase) =>
+    :checking_before_void(_, purchase) | :canceling_before_void(_, purchase) =>
       "{label(purchase)} is to be voided, unless it has left"
-    :withdrawn(_, findings) =>
+    :voiding_after_cancel(_, findings) =>
       "canceled, because {reasons(findings)}, and its label has yet to be voided"
     :voiding(_) => "it has changed, and its label has yet to be voided"
     :unpacking(findings) => "to be unpacked, because {reasons(findings)}"
     :unpacked(findings) => "unpacked, because {reasons(findings)}"
-    :settling(_) => "it has left, and the carrier has yet to say whether its label is void"
+    :voiding_after_departure(_) =>
+      "it has left, and the carrier has yet to say whether its label is void"
     :escaped(kept) => match box.recalled {
       some(purchase) => "left with {label(purchase)}"
       none => "left with label of reference {kept.reference}"

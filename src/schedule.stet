@@ -38,7 +38,7 @@ pub fn is_skipped(task: Task, bookmark: Task?) -> Bool {
 pub fn Schedule.allows(self, step: Step, box: BoxId) -> Bool {
   // A box is only passed over for these if it's in trouble, or has had its turn in this poll.
   claim result
-    or step is not :check_ready | :check_recalled | :cancel | :void
+    or step is not :check_ready | :check_before_void | :cancel | :void
     or @is_blocked(step, box)
     or @latest_turns.get(box) is some(turn) and turn.poll >= @poll
 

@@ -7,7 +7,7 @@ test "a pass has every step once, except the check that comes between passes" {
 
 test "a pass from a bookmark has the urgent steps, the carrier's, and the tasks after it" {
   expect pass_order.filter(task => not is_skipped(task, :shelf))
-    == [Step.check_recalled, :cancel, :void, :settle, :order, :buy, :attach].map(
+    == [Step.check_before_void, :cancel, :void, :void_departed, :order, :buy, :attach].map(
       step => Task.boxes(step)
     )
   expect not pass_order.any(task => is_skipped(task, :boxes(:check_ready)))

@@ -123,7 +123,7 @@ fn Session.pass(edit self, bookmark: Task?) {
   }
 
   // Wherever it begins, it keeps boxes from leaving with labels that have been given up.
-  claim if succeeds { Session.perform(step: :check_recalled) returned _ }
+  claim if succeeds { Session.perform(step: :check_before_void) returned _ }
   claim if succeeds { Session.perform(step: :cancel) returned _ }
   claim if succeeds { Session.perform(step: :void) returned _ }
 

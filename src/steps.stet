@@ -3,19 +3,19 @@ import ./box { Box, usable_label }
 import ./pauses { Server }
 
 // One kind of call about a box. The rows' order means nothing.
-pub table Step   | action: Str           | server: Server | urgency: Urgency {
-  attach         | "attach the label to" | :warehouse     | :routine
-  buy            | "buy a label for"     | :carrier       | :routine
-  cancel         | "cancel"              | :warehouse     | :urgent
-  check_labeled  | "check"               | :warehouse     | :routine
-  check_packing  | "check"               | :warehouse     | :routine
-  check_ready    | "check"               | :warehouse     | :routine
-  check_recalled | "check"               | :warehouse     | :urgent
-  check_stalled  | "check"               | :warehouse     | :despite_trouble
-  order          | "order"               | :warehouse     | :routine
-  settle         | "void the label of"   | :carrier       | :routine
-  unpack         | "unpack"              | :warehouse     | :routine
-  void           | "void the label of"   | :carrier       | :despite_trouble
+pub table Step      | action: Str           | server: Server | urgency: Urgency {
+  attach            | "attach the label to" | :warehouse     | :routine
+  buy               | "buy a label for"     | :carrier       | :routine
+  cancel            | "cancel"              | :warehouse     | :urgent
+  check_labeled     | "check"               | :warehouse     | :routine
+  check_packing     | "check"               | :warehouse     | :routine
+  check_ready       | "check"               | :warehouse     | :routine
+  check_before_void | "check"               | :warehouse     | :urgent
+  check_stalled     | "check"               | :warehouse     | :despite_trouble
+  order             | "order"               | :warehouse     | :routine
+  unpack            | "unpack"              | :warehouse     | :routine
+  void              | "void the label of"   | :carrier       | :despite_trouble
+  void_departed     | "void the label of"   | :carrier       | :routine
 }
 
 pub type Urgency =
@@ -29,14 +29,14 @@ pub type Task = boxes(Step) | shelf
 // In this order, a box that has changed gets its new label or its replacement in one pass. A round
 // has two passes, with `check_ready` between them.
 pub const pass_order: List<Task> = [
-  :boxes(:check_recalled),
+  :boxes(:check_before_void),
   :boxes(:cancel),
   :boxes(:check_labeled),
   :boxes(:void),
   :boxes(:check_packing),
   :boxes(:unpack),
   :boxes(:check_stalled),
-  :boxes(:settle),
+  :boxes(:void_departed),
   :shelf,
   :boxes(:order),
   :boxes(:buy),
@@ -56,15 +56,15 @@ pub fn Task.comes_after(self, other: Task) -> Bool {
 pub fn is_needed(step: Step, box: Box) -> Bool {
   match step {
     :check_ready => box.stage is :ready(_, _)
-    :check_recalled => box.stage is :recalling(_, _)
+    :check_before_void => box.stage is :checking_before_void(_, _)
     :cancel => box.is_to_be_canceled()
     :check_labeled => box.stage is :buying(_) | :attaching(_, _)
     :void => box.is_to_be_voided()
     :check_packing => box.stage is :packing
     :unpack => box.stage is :unpacking(_)
     // Its call has failed, which may be because it has left.
-    :check_stalled => box.stage is :revoking(_, _) | :voiding(_) | :unpacking(_)
-    :settle => box.stage is :settling(_)
+    :check_stalled => box.stage is :canceling_before_void(_, _) | :voiding(_) | :unpacking(_)
+    :void_departed => box.stage is :voiding_after_departure(_)
     :order => box.stage is :ordering
     :buy => box.stage is :buying(_)
     :attach => box.stage is :attaching(_, _)
@@ -78,19 +78,19 @@ claim every box: Box {
 }
 
 claim every box: Box {
-  box.stage is not :recalling(_, _) | :revoking(_, _)
-    or is_needed(:check_recalled, box)
+  box.stage is not :checking_before_void(_, _) | :canceling_before_void(_, _)
+    or is_needed(:check_before_void, box)
     or is_needed(:check_stalled, box)
 }
 
 claim every box: Box {
-  box.stage is not :recalling(_, _) | :revoking(_, _)
+  box.stage is not :checking_before_void(_, _) | :canceling_before_void(_, _)
     or box.stopped.is_empty()
     or is_needed(:cancel, box)
 }
 
 claim every box: Box {
-  box.stage is not :withdrawn(_, _) | :voiding(_)
+  box.stage is not :voiding_after_cancel(_, _) | :voiding(_)
     or is_needed(:void, box)
     or is_needed(:cancel, box)
 }
