@@ -20,7 +20,7 @@ pub type Box {
   pub readonly readdressed: List<ParcelId> = [],  // Those seen with another owner or island.
   pub readonly stopped: List<ParcelId> = [],  // Those that a stop has taken out of its order.
   pub readonly weighed: Grams? = none,  // Its latest weight with just its one parcel in it.
-  pub readonly recalled: Purchase? = none,  // Of the label that's being voided, if that's known.
+  purchase_to_void: Purchase? = none,  // See `Box.purchase`.
 }
   claim if @stage.label() is some(label) { label.packed.follows(@plan) }
 
@@ -45,7 +45,7 @@ pub type Box {
     every id in old @marked { @marked.has(id) }
   }
 
-pub Box is Json
+pub Box is Json { purchase_to_void as "recalled" }
 
 pub fn Box.new(id: BoxId, order: OrderNumber, plan: Plan, is_regrouped: Bool = false) -> Box {
   Box { id, order, is_regrouped, plan }
@@ -70,6 +70,19 @@ pub fn Box.holds(self, parcel: Str) -> Bool {
 
 // The label that is paid for, or may be.
 pub fn Box.label(self) -> Label? { @stage.label() }
+
+// What the carrier answered when that label was bought, if that's known. A stage that's only
+// reached with that answer holds it. A void can begin without one, so from then on it's kept beside
+// the stage, which is where existing ledgers have it.
+pub fn Box.purchase(self) -> Purchase? {
+  match @stage {
+    :attaching(_, purchase) | :ready(_, purchase) | :departed(_, purchase) => purchase
+    :checking_before_void(_, purchase) | :canceling_before_void(_, purchase) => purchase
+    :voiding(_) | :voiding_after_cancel(_, _) | :voiding_after_departure(_) | :escaped(_) =>
+      @purchase_to_void
+    :ordering | :packing | :buying(_) | :unpacking(_) | :unpacked(_) | :unlabeled => none
+  }
+}
 
 // How many of its labels have been voided, or are to be.
 fn Box.labels_given_up(self) -> Int {
@@ -119,6 +132,28 @@ pub proof fn boxes_share_no_reference(one: Box, other: Box) {
   require one.id != other.id
   claim if one.label() is some(label) { other.label()?.reference != label.reference }
 }
+
+pub spec fn owed_cents(box: Box) -> Int {
+  if box.stage is :unpacked(_) { return 0 }
+  label = box.label() else return estimated_cents(box.plan)
+  size = label.packed.cm
+  cents_for(box.plan.rate, label.packed.grams, size.length * size.width * size.height)
+}
+
+// What the customer owes: the estimate at first, and then the price of the box as it was measured.
+pub fn Box.charge(self) -> Charge? {
+  claim (result?.amount.units else 0) == owed_cents(self)
+  claim (result is none) == (@stage is :unpacked(_))
+  claim if @label() is some(label) {
+    result == @plan.rate.charge(label.packed.grams, label.packed.cm.cm3())
+  }
+
+  if @is_unpacked() { return none }
+  label = @label() else return @plan.estimate()
+  @plan.rate.charge(label.packed.grams, label.packed.cm.cm3())
+}
+
+// ## Marks, new addresses and stops
 
 // The parcels that were to fly in it, but have been marked for sea freight.
 fn Box.grounded(self) -> List<ParcelId> {
@@ -197,25 +232,7 @@ pub fn Box.note_marks(edit self, seen: Set<ParcelId>) {
   }
 }
 
-pub spec fn owed_cents(box: Box) -> Int {
-  if box.stage is :unpacked(_) { return 0 }
-  label = box.label() else return estimated_cents(box.plan)
-  size = label.packed.cm
-  cents_for(box.plan.rate, label.packed.grams, size.length * size.width * size.height)
-}
-
-// What the customer owes: the estimate at first, and then the price of the box as it was measured.
-pub fn Box.charge(self) -> Charge? {
-  claim (result?.amount.units else 0) == owed_cents(self)
-  claim (result is none) == (@stage is :unpacked(_))
-  claim if @label() is some(label) {
-    result == @plan.rate.charge(label.packed.grams, label.packed.cm.cm3())
-  }
-
-  if @is_unpacked() { return none }
-  label = @label() else return @plan.estimate()
-  @plan.rate.charge(label.packed.grams, label.packed.cm.cm3())
-}
+// ## The warehouse's answer to a check
 
 // The label that the box is meant to leave with.
 pub spec fn usable_label(box: Box) -> Label? {
@@ -252,8 +269,8 @@ pub fn Box.hear(edit self, repack: Repack, now: Moment) {
     @stage == :voiding(label)
   }
 
-  // So does a recall, unless the box has left, and then it keeps its label, and so its charge. For
-  // a stop, a box that hasn't changed has to be canceled first.
+  // A label that's been given up is voided too, unless the box has left, and then it keeps its
+  // label, and so its charge. For a stop, a box that hasn't changed has to be canceled first.
   claim if old @stage is :checking_before_void(label, purchase)
       | :canceling_before_void(label, purchase) {
     if repack is :departed {
@@ -296,49 +313,81 @@ pub fn Box.hear(edit self, repack: Repack, now: Moment) {
     @stage is :unpacking(findings) and findings.at == now
   }
 
-  if repack is :packed(packed) {
-    for found in packed.parcels {
-      invariant @stage == old @stage or @stage == (old @stage).given_up()
-
-      if found.sea_only { @note_mark(found.id) }
-    }
-
-    @weighed = packed.weight_alone(@plan) else @weighed
+  if repack is :departed { return @note_departure() }
+  if repack is :packed(packed) { @note_contents(packed) }
+  if @stage is :packing {
+    @stage = @stage_after_packing(repack, now)
+  } else {
+    @review_label(repack)
   }
+}
 
-  purchase_so_far = @stage.purchase()
-  @stage = match (@stage, repack) {
-    (:attaching(label, purchase) | :ready(label, purchase), :departed) =>
+fn Box.note_departure(edit self) {
+  @stage = match @stage {
+    :attaching(label, purchase) | :ready(label, purchase) => :departed(copy label, copy purchase)
+    :checking_before_void(label, purchase) | :canceling_before_void(label, purchase) =>
       :departed(copy label, copy purchase)
-    (:checking_before_void(label, purchase) | :canceling_before_void(label, purchase), :departed) =>
-      :departed(copy label, copy purchase)
-    (
-      :checking_before_void(label, purchase) | :canceling_before_void(label, purchase),
-      _,
-    ) => if @stopped.is_empty() or @would_fly_marked() or @outdates(repack, label) {
-      :voiding(copy label)
-    } else {
-      :canceling_before_void(copy label, copy purchase)
-    }
-    (:buying(label) | :voiding(label), :departed) => :voiding_after_departure(copy label)
-    (:packing | :unpacking(_), :departed) => :unlabeled
-    (:buying(label) | :attaching(label, _) | :ready(label, _), _) if @outdates(repack, label) =>
-      :voiding(copy label)
-    (:packing, :packed(packed)) if packed.follows(@plan) and @may_go_as_planned() =>
-      :buying(Label { reference: "{@id}-{@voided.size + 1}", packed })
-    (:packing, :packed(packed)) => :unpacking(Findings {
-      ..packed.findings(@plan, now),
-      grounded: @grounded(),
-      readdressed: @readdressed,
-      stopped: @stopped,
-    })
-    (:packing, :short(short)) =>
-      :unpacking(Findings { at: now, missing: short.missing, stopped: @stopped })
-    (:packing, :canceled) => :unpacking(Findings { at: now, stopped: @stopped })
+    :buying(label) | :voiding(label) => :voiding_after_departure(copy label)
+    :packing | :unpacking(_) => :unlabeled
     else => return
   }
+}
 
-  if @stage is :voiding(_) { @recalled = purchase_so_far }
+fn Box.note_contents(edit self, packed: Packed) {
+  claim every found in packed.parcels { @marked.has(found.id) or not found.sea_only }
+
+  for found in packed.parcels {
+    invariant @stage == old @stage or @stage == (old @stage).given_up()
+
+    if found.sea_only { @note_mark(found.id) }
+  }
+
+  @weighed = packed.weight_alone(@plan) else @weighed
+}
+
+fn Box.stage_after_packing(self, repack: Repack, now: Moment) -> Stage {
+  match repack {
+    :packed(packed) if packed.follows(@plan) and @may_go_as_planned() =>
+      :buying(Label { reference: "{@id}-{@voided.size + 1}", packed })
+    :packed(packed) => :unpacking(Findings {
+      ..@findings_on_record(now),
+      missing: packed.missing(@plan),
+      strays: packed.strays(@plan),
+      overweight: packed.overweight(@plan),
+    })
+    :short(short) => :unpacking(Findings { at: now, missing: short.missing, stopped: @stopped })
+    :canceled => :unpacking(Findings { at: now, stopped: @stopped })
+    :working | :departed => :packing
+  }
+}
+
+// What's wrong with the box, however it's been packed.
+fn Box.findings_on_record(self, now: Moment) -> Findings {
+  Findings { at: now, grounded: @grounded(), readdressed: @readdressed, stopped: @stopped }
+}
+
+// Decides what becomes of the label of a box that hasn't left.
+fn Box.review_label(edit self, repack: Repack) {
+  match @stage {
+    :buying(label) | :attaching(label, _) | :ready(label, _) => if @outdates(repack, label) {
+      @begin_void(label)
+    }
+    :checking_before_void(label, purchase) | :canceling_before_void(label, purchase) => {
+      if @stopped.is_empty() or @would_fly_marked() or @outdates(repack, label) {
+        @begin_void(label)
+      } else {
+        @stage = :canceling_before_void(copy label, copy purchase)
+      }
+    }
+    else => {}
+  }
+}
+
+fn Box.begin_void(edit self, label: Label) {
+  proved require @label() == label and leads_to(@stage, :voiding(label))
+
+  @purchase_to_void = @purchase()
+  @stage = :voiding(label)
 }
 
 // A label is only voided once the warehouse is holding its box, which could otherwise leave with
@@ -351,7 +400,7 @@ fn Box.outdates(self, repack: Repack, label: Label) -> Bool {
   }
 }
 
-// Each of these records that the call which the stage was waiting for has succeeded.
+// ## The answers to the other calls
 
 pub fn Box.note_ordered(edit self) {
   :ordering = @stage else panic("the box wasn't being ordered")
@@ -371,24 +420,17 @@ pub fn Box.note_attached(edit self) {
 pub fn Box.note_canceled(edit self, now: Moment) {
   (:checking_before_void(label, _) | :canceling_before_void(label, _) | :voiding(label)) =
     @stage else panic("the box wasn't being canceled")
-  findings = Findings {
-    at: now,
-    grounded: @grounded(),
-    readdressed: @readdressed,
-    stopped: @stopped,
-  }
-
-  @stage = :voiding_after_cancel(label, findings)
+  @stage = :voiding_after_cancel(copy label, @findings_on_record(now))
 }
 
-// A box that's still open goes back to waiting for the warehouse, whose next word decides on a new
-// label.
+// A box that hasn't left or been canceled goes back to waiting for the warehouse, whose next word
+// decides on a new label.
 pub fn Box.note_voided(edit self) {
   (:voiding_after_cancel(label, _) | :voiding(label) | :voiding_after_departure(label)) =
     @stage else panic("no label was being voided")
   @weighed = @weighed else label.packed.weight_alone(@plan)  // Early releases only kept it there.
   @voided.push(label.reference)
-  @recalled = none
+  @purchase_to_void = none
   @stage = match @stage {
     :voiding_after_cancel(_, findings) => :unpacked(copy findings)
     :voiding_after_departure(_) => :unlabeled
@@ -399,7 +441,7 @@ pub fn Box.note_voided(edit self) {
 pub fn Box.note_void_refused(edit self, purchase: Purchase?) {
   :voiding_after_departure(label) = @stage else panic("the box hadn't left with a label to void")
   @stage = :escaped(label)
-  @recalled = purchase
+  @purchase_to_void = purchase
 }
 
 pub fn Box.note_unpacked(edit self) {

@@ -47,6 +47,21 @@ test "a box that differs from its plan is unpacked, with no label and no charge"
   expect box.label() is none and box.charge() is none
 }
 
+test "each difference from the plan is found" {
+  at = today()
+  (found, expected) = each(
+    (packed("a"), Findings { at, missing: ["b"] }),
+    (packed(""), Findings { at, missing: ["a", "b"] }),
+    (packed("a b c"), Findings { at, strays: ["c"] }),
+    (packed("a b!"), Findings { at, grounded: ["b"] }),
+    (packed("a b", grams: 30_001), Findings { at, overweight: 30_001 }),
+    (packed("a! c!"), Findings { at, missing: ["b"], strays: ["c"], grounded: ["a"] }),
+  )
+  var box = being_packed()
+  box.hear(:packed(found), at)
+  expect not found.follows(box.plan) and box.stage == :unpacking(expected)
+}
+
 test "a box that left without a label is closed, and keeps its estimate" {
   var box = being_packed()
   box.hear(:departed, today())

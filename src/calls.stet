@@ -137,9 +137,9 @@ fn advance(take box: Box, step: Step, servers: Servers) -> Box {
     ) {
       :voided => box.note_voided()
       // Earlier releases didn't keep the tracking number of a label that was being voided.
-      :used if box.recalled is none =>
+      :used if box.purchase() is none =>
         box.note_void_refused(servers.carrier.look_up(box.id, box.plan, label))
-      :used | :refused => box.note_void_refused(box.recalled)
+      :used | :refused => box.note_void_refused(box.purchase())
     }
     else => panic("the step isn't due")
   }

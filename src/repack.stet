@@ -51,6 +51,19 @@ pub fn Packed.would_fly_marked(self, plan: Plan) -> Bool {
   plan.mode is :air and @parcels.any(found => found.sea_only)
 }
 
+pub fn Packed.missing(self, plan: Plan) -> List<ParcelId> {
+  plan.parcel_ids().filter(id => not @parcels.any(found => found.id == id))
+}
+
+pub fn Packed.strays(self, plan: Plan) -> List<ParcelId> {
+  planned = plan.parcel_ids()
+  @parcels.map(found => found.id).filter(id => not planned.has(id))
+}
+
+pub fn Packed.overweight(self, plan: Plan) -> Grams? {
+  if @grams > plan.rate.max_grams { @grams } else { none }
+}
+
 // The box's weight, if it was to hold one parcel and holds just that.
 pub fn Packed.weight_alone(self, plan: Plan) -> Grams? {
   ([found], [item]) = (@parcels, plan.items) else return none
@@ -66,16 +79,4 @@ pub data Findings is Json {
   readdressed: List<ParcelId> = [],  // These have been listed with another owner or island.
   stopped: List<ParcelId> = [],
   overweight: Grams? = none,
-}
-
-pub fn Packed.findings(self, plan: Plan, now: Moment) -> Findings {
-  (planned, found) = (plan.parcel_ids(), @parcels.map(content => content.id))
-  marked = @parcels.filter(content => content.sea_only).map(content => content.id)
-  Findings {
-    at: now,
-    missing: planned.filter(id => not found.has(id)),
-    strays: found.filter(id => not planned.has(id)),
-    grounded: if plan.mode is :air { marked.filter(id => planned.has(id)) } else { [] },
-    overweight: if @grams > plan.rate.max_grams { @grams } else { none },
-  }
 }

@@ -146,7 +146,7 @@ fn progress(box: Box) -> Text {
     :unpacked(findings) => "unpacked, because {reasons(findings)}"
     :voiding_after_departure(_) =>
       "it has left, and the carrier has yet to say whether its label is void"
-    :escaped(kept) => match box.recalled {
+    :escaped(kept) => match box.purchase() {
       some(purchase) => "left with {label(purchase)}"
       none => "left with label of reference {kept.reference}"
     }

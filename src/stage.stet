@@ -79,14 +79,6 @@ pub fn Stage.label(self) -> Label? {
   }
 }
 
-pub fn Stage.purchase(self) -> Purchase? {
-  match self {
-    :attaching(_, purchase) | :ready(_, purchase) | :departed(_, purchase) => purchase
-    :checking_before_void(_, purchase) | :canceling_before_void(_, purchase) => purchase
-    else => none
-  }
-}
-
 // If a label may be on its box, the warehouse first has to say whether the box is still there.
 pub fn Stage.given_up(self) -> Stage {
   match self {
