@@ -46,7 +46,7 @@ test "a mark that's seen in one box stops another's air label, even from an olde
 }
 
 // The first release saved this, after a box was weighed again.
-const first_ledger: [u8] = embed "first_ledger.json"
+const first_ledger: [u8] = embed "old_ledgers/first_release.json"
 
 test "a ledger from the first release reads back, unless its label has a voided reference" {
   expect json.decode_saved<Ledger>(first_ledger).boxes["B"].label()?.reference == "B-2"

@@ -1,4 +1,4 @@
-import ./samples { prices, sample, today }
+import ./samples { plan_of_items, prices, sample, today }
 import ./tariff { Price, Rate }
 
 type Which = Int where 0 <= it <= 3
@@ -96,9 +96,7 @@ fn regroup_at(edit book: Ledger, parcel: Parcel, per_kg: Price) -> Price {
 test "an order with no price list goes by its first box that travels the same way, or else today" {
   var book = Ledger()
   for (order, id, per_kg) in [(1, "X", 1), (2, "P", 2), (2, "Q", 3)] {
-    [box] = plan.pack([Item(sample(id, 1000))], at_per_kg(Usd(per_kg)), Requests()).plans
-      else panic("expected one")
-    book.add(Box(id, order, box))
+    book.add(Box(id, order, plan_of_items([Item(sample(id, 1000))], at_per_kg(Usd(per_kg)))))
   }
 
   expect regroup_at(edit book, sample("Q", 1000), 4) == 2

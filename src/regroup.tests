@@ -1,5 +1,5 @@
 import ./requests { Requests }
-import ./samples { plan_of, prices, sample, today }
+import ./samples { plan_of, plan_of_items, prices, sample, today }
 
 fn weights_after(parcels: [Parcel], findings: Findings) -> List<Grams> {
   parcels.map(parcel => revise(parcel, plan_of(parcels), findings).grams)
@@ -18,15 +18,14 @@ test "a share is kept within the chosen way's limit, unless the parcel couldn't 
   var wanted = Requests()
   wanted.choose("ann", :sea)
   parcels = [sample("a", 10_000), sample("b", 10_000, sea_only: true), sample("c", 30_000)]
-  [box] = plan.pack(parcels.map(parcel => Item(parcel)), prices, wanted).plans
-    else panic("expected one box")
+  box = plan_of_items(parcels.map(parcel => Item(parcel)), prices, wanted)
   items = parcels.map(parcel => revise(parcel, box, overweight(201_000)))
   wanted.choose("ann", :air)
   expect items.map(item => item.within_limit(prices, wanted).grams) == [29_500, 40_000, 30_000]
 }
 
 fn shares_of(measured: Grams, items: [Item]) -> List<Grams> {
-  [box] = plan.pack(items, prices, Requests()).plans else panic("expected one box")
+  box = plan_of_items(items)
   items.map(item => revise(item.parcel, box, overweight(measured)).grams)
 }
 
@@ -42,7 +41,7 @@ test "a box of one parcel replaces a guess, but not a listed weight that fitted"
   (planned, measured, expected) =
     each((9_000, 3_400, 2_900), (9_000, 500, 1), (2_000, 3_400, 2_000))
   item = Item { parcel: sample("a", 2_000), grams: planned }
-  [box] = plan.pack([item], prices, Requests()).plans else panic("expected one box")
+  box = plan_of_items([item])
   expect revise(item.parcel, box, Findings { at: today() }, measured).grams == expected
 }
 
@@ -90,7 +89,7 @@ test "changing its owner or its weight doesn't keep a parcel's boxes coming" {
   var item = Item(sample("a", 1000)), boxes = 0
   findings = each(Findings { at: today() }, overweight(30_001))
   while boxes < 100 {
-    [box] = plan.pack([item], prices, Requests()).plans else panic("expected one box")
+    box = plan_of_items([item])
     boxes += 1
     listed = sample("a", 1000 + boxes, if boxes % 2 == 0 { "ann" } else { "bob" })
     :new_order(next) = fate(listed, box, findings, today()) else break

@@ -41,9 +41,14 @@ pub fn sample(
 }
 
 // The plan for parcels that fit in one box.
-pub fn plan_of(parcels: [Parcel]) -> Plan {
-  [only] = plan.pack(parcels.map(parcel => Item(parcel)), prices, Requests()).plans
-    else panic("expected one box")
+pub fn plan_of(parcels: [Parcel]) -> Plan { plan_of_items(parcels.map(parcel => Item(parcel))) }
+
+pub fn plan_of_items(
+  items: [Item],
+  tariff: Tariff = prices,
+  wanted: Requests = Requests(),
+) -> Plan {
+  [only] = plan.pack(items, tariff, wanted).plans else panic("expected one box")
   only
 }
 
