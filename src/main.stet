@@ -227,7 +227,7 @@ fn run(options: Options) -> Exit {
   }
 }
 
-fn main() -> u8 {
+pub fn main() -> u8 {
   options = cli.read<Options>("consolidate") catch e { return cli.report(e) }
   exit = run(options) catch abort {
     return io.report(abort.exit.code, "consolidate: {system.unquoted_line(abort.message)}")

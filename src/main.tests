@@ -3,29 +3,22 @@ import tasks
 import time
 import server/scenarios {
   Behavior, CommandResult, PeerResponse, Peers, check_all_or_nothing, check_concurrent, checkpoint,
-  peer_address, read_file, run_command, set_peer, set_peer_behavior, start_command, wait,
-  write_file,
+  read_file, run_command, set_peer, set_peer_behavior, start_command, wait, write_file,
 }
 import ./parcel { Parcel }
 import ./repack { Repack }
 import ./samples { packed, prices, sample }
-import ./servers { Call, Field, Flaw, Junk, Quota, Servers, Sold, Surprise, Unrest, unheard_token }
 import ./tariff { Rate, Usd }
+import ./scenes/servers {
+  Call, Field, Flaw, Junk, Quota, Servers, Sold, Surprise, Unrest, unheard_token,
+}
+import ./scenes/shop {
+  ask, billed_to, double_air_price, expect_report, expect_to_finish, first_box, gone, headings,
+  labels_sold_to, notices, ordered, printed, resume, set_tariff, shipped, states, stop, too_late,
+  with_desk, with_labeled_box, with_shop,
+}
 
 with scenarios, Peers = Servers {}
-
-fn with_shop(parcels: [Parcel], story: fn()) {
-  for parcel in parcels { Peers.receive(parcel) }
-  variables: [Str] = [
-    "WAREHOUSE_URL={peer_address("warehouse")}",
-    "WAREHOUSE_TOKEN=warehouse-token",
-    "CARRIER_URL={peer_address("carrier")}",
-    "CARRIER_TOKEN=carrier-token",
-  ]
-  tariff_json = json.encode(prices)
-  files: [(Str, [u8])] = [("tariff.json", tariff_json)]
-  scenarios.run(main, autostart: false, settings: variables, files: files, story)
-}
 
 // ## Planning
 
@@ -105,10 +98,6 @@ test "a bad tariff or setting stops the run" {
 }
 
 // ## Ordering
-
-fn ordered() -> List<Text> {
-  Peers.jobs.values().map(job => job.ordered.join("+")).sorted()
-}
 
 test "ship orders each box once" {
   with_shop([sample("P1", 2000), sample("P2", 1000), sample("P3", 1000, "bob")], () => {
@@ -270,17 +259,6 @@ test "a box that's said to have left without a label needs a person" {
 
 // ## Reports
 
-// Runs a command, and returns its output with the boxes' random ids replaced by B1, B2 and so on.
-fn printed(arguments: Str, exit_code: Int = 0) -> Text {
-  run = run_command(arguments)
-  expect run.exit_code == exit_code
-  words = run.stdout.words().filter(word => word.starts_with("B-") and word.count("-") == 1)
-  ids = Set.of(words.map(word => copy word))
-  var text = copy run.stdout
-  for i, id in ids.keys() { text = text.replace(id, "B{i + 1}") }
-  text.trim_end()
-}
-
 test "ship reports the quote, and then the charge for the box as it was measured" {
   with_shop([sample("P1", 1550), sample("P2", 2000, "bob")], () => {
     expect printed("ship --wait 0s", exit_code: 3) == """
@@ -348,11 +326,6 @@ test "a new tariff doesn't change the price of a box that's been ordered" {
 }
 
 // ## Regrouping
-
-fn shipped() -> List<Text> {
-  Peers.send_off()
-  Peers.departures()
-}
 
 test "the others go without a missing parcel, which goes by itself once it's found" {
   with_shop([sample("P1", 2000), sample("P2", 5000), sample("P3", 1000, days: 0)], () => {
@@ -555,12 +528,6 @@ test "plan names a parcel that's on the shelf, if it hasn't heard what became of
 
 // ## Prices that change
 
-fn set_tariff(changed: Tariff) { write_file("tariff.json", json.encode(changed)) }
-
-fn headings(report: Str) -> List<Text> {
-  report.lines().filter(line => line.starts_with("Order")).map(line => copy line)
-}
-
 test "a regrouped box takes its order's prices and today's limits, and a new order today's prices" {
   shelf = [
     sample("P1", 2000),
@@ -625,10 +592,6 @@ test "a parcel that leaves its order for a new one pays today's prices" {
 const repriced_ledger: [u8] = embed "old_ledgers/repriced.json"
 const relabeled_ledger: [u8] = embed "old_ledgers/relabeled.json"
 const packing_ledger: [u8] = embed "old_ledgers/packing.json"
-
-fn expect_report(arguments: Str, stdout: Str) {
-  expect run_command(arguments) == CommandResult { stdout }
-}
 
 test "a box that was regrouped at a higher price keeps its charge" {
   anns = """
@@ -763,13 +726,6 @@ test "boxes that gave up their labels read the same, and so do the requests besi
 
 // ## Replacing labels
 
-fn with_labeled_box(story: fn()) {
-  with_shop([sample("P1", 2000), sample("P2", 1000)], () => {
-    expect run_command("ship").exit_code == 0
-    story()
-  })
-}
-
 test "a box that's weighed again gets a new label and a new charge" {
   with_labeled_box(() => {
     Peers.discover("P1", :weighs(6000))
@@ -870,8 +826,6 @@ test "whichever call is answered but not done, no box is called ready until it h
 }
 
 // ## Boxes that keep changing
-
-fn labels_sold_to(owner: Str) -> Int { Peers.labels.count((_, label) => label.recipient == owner) }
 
 test "a run buys three labels for a box that keeps changing, and leaves it to the next" {
   with_shop([sample("P1", 2000), sample("P2", 2000, "bob")], () => {
@@ -1174,15 +1128,6 @@ test "whatever is wrong with some entries, each is reported, and the rest go as 
 }
 
 // ## Crashes, lost replies and races
-// The fakes check the rules at every call, so these tests only have to say how it all ends.
-
-// Runs `ship` once more with nothing failing, and compares the ledger with the servers.
-fn expect_to_finish(departures: [Str]) {
-  expect run_command("ship --poll 1m").exit_code == 0
-  expect shipped().join(", ") == departures.join(", ")
-  expect Peers.valid_labels().size == departures.size
-  expect printed("status").count("ready to leave") == departures.size
-}
 
 test "whatever fails, a box is ordered once and gets one label" {
   set_time_limit(120s)
@@ -1300,11 +1245,6 @@ fn run_in_story(arguments: Str) {
   }
 }
 
-fn gone() -> List<Text> {
-  departed = Peers.jobs.values().filter(job => job.state is :departed)
-  departed.flat_map(job => copy job.ordered).sorted()
-}
-
 fn play(event: Event) {
   match event {
     :lose(i) => Peers.discover("P{i}", :lost)
@@ -1369,14 +1309,6 @@ fn price_of(labels: [Sold], air: Terms = usual_air, sea: Terms = usual_sea) -> I
   }
 
   cents
-}
-
-fn billed_to(owner: Str) -> Int {
-  headings(printed("status {owner}")).sum(line => {
-    amount = line.words().get(6) else panic("a heading has a total")
-    digits = amount.trim_prefix("$").replace(",", "").replace(".", "")
-    digits.to_int() else panic("a total is a number")
-  })
 }
 
 test "a mark that was only in a lost reply, and was then dropped, doesn't ground its parcel" {
@@ -1483,9 +1415,6 @@ test "whatever comes back and whichever calls fail, a box that has left keeps it
 }
 
 // ## Recording requests
-
-// There's no tariff, and no server to call.
-fn with_desk(story: fn()) { scenarios.run(main, autostart: false, story) }
 
 // The clock starts at 09:00 on 2027-03-01.
 test "requests lists the holds that haven't ended, by owner" {
@@ -1624,15 +1553,6 @@ test "two requests at once are both kept" {
 
 // ## Holds
 
-fn ask(arguments: Str) { expect run_command(arguments).exit_code == 0 }
-
-// Runs `ship`, and returns what it says on standard error.
-fn notices(exit_code: Int = 0) -> List<Text> {
-  run = run_command("ship --poll 1m")
-  expect run.exit_code == exit_code
-  run.stderr.lines().map(line => copy line.trim_prefix("consolidate: "))
-}
-
 test "a customer on hold gets no new order until that day begins, and then waits as usual" {
   shelf = [
     sample("P1", 2000),
@@ -1733,17 +1653,6 @@ test "a rush doesn't send a parcel that's too heavy, or was just missed" {
 
 // ## Stopping a parcel on the shelf
 
-// These tell the fakes too, which then check every order and label against the stop.
-fn stop(id: Str) {
-  ask("stop {id}")
-  Peers.note_stop(id, read_file("data/ledger.json") else "")
-}
-
-fn resume(id: Str) {
-  Peers.note_resumed(id)
-  ask("resume {id}")
-}
-
 test "a hold, a rush and a stop each affect just their own parcels" {
   shelf = [
     sample("P1", 2000),
@@ -1793,10 +1702,6 @@ test "the others go without a stopped parcel, which follows once it's resumed" {
 }
 
 // ## Stopping a parcel that's in a box
-
-fn double_air_price() {
-  set_tariff(Tariff { ..prices, air: Rate { ..prices.air, per_kg: 9.00 } })
-}
 
 test "a stop voids its box's label, the others keep their prices, and it leaves their order" {
   with_shop([sample("P1", 2000), sample("P2", 2000), sample("P3", 2000)], () => {
@@ -1944,8 +1849,6 @@ fn with_ready_pair(story: fn()) {
   })
 }
 
-fn states() -> List<Text> { Peers.jobs.values().map(job => copy job.state.name) }
-
 test "a stopped box is canceled while the carrier is down, and is replaced once its label is void" {
   with_ready_pair(() => {
     stop("P1")
@@ -2044,8 +1947,6 @@ test "a parcel can't be stopped once the ledger shows that it has left" {
   })
 }
 
-fn too_late() -> Text { "P1 was stopped too late, and left in box {first_box()}" }
-
 test "if a stopped parcel turns out to have left, its charge stands, and each run says so" {
   with_shop([sample("P1", 2000)], () => {
     _ = printed("ship")
@@ -2106,8 +2007,6 @@ test "a stopped parcel whose box leaves after its label was voided is reported t
 }
 
 // ## Boxes that leave when they shouldn't
-
-fn first_box() -> Text { copy Peers.jobs.keys()[0] }
 
 // One run closes the first box, and says why a person is needed. The next has nothing to say.
 fn expect_to_close(line: Str, notice: Str) {

@@ -2,7 +2,7 @@
 // at every call and as each box leaves.
 import json { Json }
 import server/scenarios { FakeResponse, PeerRequest, Peers }
-import ./parcel { Dimensions, Grams, Parcel }
+import ../parcel { Dimensions, Grams, Parcel }
 
 // A repacking order, as the warehouse sees it.
 pub data Job {
