@@ -88,8 +88,8 @@ test "a warehouse that's down is reported" {
 
 test "a bad tariff or setting stops the run" {
   with_shop([], () => {
-    expect run_command("WAREHOUSE_URL= plan").exit_code == 2
-    expect run_command("--tariff nowhere.json plan").exit_code == 2
+    ask("WAREHOUSE_URL= plan", exit_code: 2)
+    ask("--tariff nowhere.json plan", exit_code: 2)
 
     write_file("tariff.json", json.encode(prices).replace("hold_days", "hold_dais"))
     run = run_command("plan")
@@ -101,7 +101,7 @@ test "a bad tariff or setting stops the run" {
 
 test "ship orders each box once" {
   with_shop([sample("P1", 2000), sample("P2", 1000), sample("P3", 1000, "bob")], () => {
-    for _ in 0..2 { expect run_command("ship").exit_code == 0 }
+    for _ in 0..2 { ask("ship") }
     expect ordered() == ["P1+P2", "P3"]
   })
 }
@@ -114,7 +114,8 @@ test "an order that got no answer keeps its parcels, and is sent again by the ne
     expect run_command("plan").stdout == "0 boxes to order, 0 parcels not due yet.\n"
 
     set_peer("warehouse", :ok)
-    expect run_command("ship").exit_code == 0 and ordered() == ["P1"]
+    ask("ship")
+    expect ordered() == ["P1"]
   })
 }
 
@@ -156,11 +157,11 @@ test "a damaged ledger is left alone, and nothing is ordered" {
 
 test "ship waits for each box's measurements, and buys it one label" {
   with_shop([sample("P1", 2000), sample("P2", 1000), sample("P3", 4000, sea_only: true)], () => {
-    expect run_command("ship").exit_code == 0
+    ask("ship")
     expect Peers.labels.values().map(label => label.grams).sorted() == [3400, 4400]
 
     Peers.send_off()
-    expect run_command("ship").exit_code == 0
+    ask("ship")
     expect Peers.departures() == ["air P1+P2", "sea P3"] and Peers.labels.size == 2
   })
 }
@@ -168,12 +169,13 @@ test "ship waits for each box's measurements, and buys it one label" {
 test "when the wait is up, a later run carries on" {
   with_shop([sample("P1", 2000)], () => {
     start = Clock.now()
-    expect run_command("ship --wait 20s --poll 1h").exit_code == 3
+    ask("ship --wait 20s --poll 1h", exit_code: 3)
     expect 20s <= Clock.now() - start < 21s and Peers.labels.is_empty()
 
     wait(1h)
-    expect run_command("ship --wait 0s").exit_code == 0 and Peers.labels.size == 1
-    expect run_command("ship --poll 0s").exit_code == 2
+    ask("ship --wait 0s")
+    expect Peers.labels.size == 1
+    ask("ship --poll 0s", exit_code: 2)
   })
 }
 
@@ -185,13 +187,14 @@ test "a label whose reply is lost or unreadable isn't bought again" {
     expect run.exit_code == 3 and run.stderr.contains("can't buy a label for box B-")
 
     set_peer("carrier", :ok)
-    expect run_command("ship").exit_code == 0 and Peers.labels.size == 1
+    ask("ship")
+    expect Peers.labels.size == 1
   })
 }
 
 test "a label isn't on its box while the warehouse answers 202, and is attached again" {
   with_shop([sample("P1", 2000)], () => {
-    expect run_command("ship --wait 0s").exit_code == 3
+    ask("ship --wait 0s", exit_code: 3)
     wait(1m)  // The fake takes this long to pack a box.
 
     Peers.put_off_calls((:attach, 202))
@@ -200,7 +203,8 @@ test "a label isn't on its box while the warehouse answers 202, and is attached 
     expect printed("status").contains("label T/B1-1 (cost $12.40) isn't on it yet")
 
     Peers.put_off_calls(none)
-    expect run_command("ship").exit_code == 0 and shipped() == ["air P1"]
+    ask("ship")
+    expect shipped() == ["air P1"]
     expect Peers.labels.size == 1
   })
 }
@@ -223,7 +227,8 @@ test "labels that the carrier never answers about don't hold up the other boxes"
 
   with_shop(shelf, () => {
     Peers.ignore(:buy, "ann")
-    expect run_command("ship --wait 5m").exit_code == 3 and shipped() == ["air P"]
+    ask("ship --wait 5m", exit_code: 3)
+    expect shipped() == ["air P"]
   })
 }
 
@@ -235,11 +240,11 @@ test "whichever call goes unanswered for one customer's boxes, another's is repl
   var shelf: List<Parcel> = [sample("P", 1000, owner)]
   for i in 0..each(8, 12) { shelf.push(sample("A{i}", 20_000)) }
   with_shop(shelf, () => {
-    expect run_command("ship").exit_code == 0
+    ask("ship")
     for parcel in shelf { Peers.discover(parcel.id, :box_canceled) }
     Peers.ignore(call, "ann")
     for _ in 0..runs {
-      expect run_command(arguments).exit_code == 3
+      ask(arguments, exit_code: 3)
       wait(1m)
     }
 
@@ -249,7 +254,7 @@ test "whichever call goes unanswered for one customer's boxes, another's is repl
 
 test "a box that's said to have left without a label needs a person" {
   with_shop([sample("P1", 2000)], () => {
-    expect run_command("ship --wait 0s").exit_code == 3
+    ask("ship --wait 0s", exit_code: 3)
     set_peer_behavior("warehouse", Behavior { path: "/repacks", body: `{"state":"departed"}` })
     run = run_command("ship")
     expect run.exit_code == 1 and run.stderr.contains("left without a label")
@@ -285,7 +290,7 @@ test "ship reports the quote, and then the charge for the box as it was measured
 test "once an order has left, only status shows it, and that needs no server" {
   with_shop([sample("P1", 2000), sample("P2", 2000, "bob")], () => {
     expect printed("status") == ""
-    _ = printed("ship")
+    ask("ship")
     Peers.send_off()
     expect printed("ship").count("left with label") == 2
     expect printed("ship") == ""
@@ -319,7 +324,7 @@ test "if a report is lost, the next run tells of the missing parcel and the revi
 
 test "a new tariff doesn't change the price of a box that's been ordered" {
   with_shop([sample("P1", 2000)], () => {
-    _ = printed("ship --wait 0s", exit_code: 3)
+    ask("ship --wait 0s", exit_code: 3)
     write_file("tariff.json", json.encode(prices).replace("4.50", "9.00"))
     expect printed("ship").contains("$21.50, as quoted")
   })
@@ -375,14 +380,14 @@ test "a parcel that's far heavier than listed is singled out, and sails if it ca
     each((45_000, 0, "air P1, air P3, sea P2"), (90_000, 1, "air P1, air P3"))
   with_shop([sample("P1", 3000), sample("P2", 2000), sample("P3", 1000)], () => {
     Peers.discover("P2", :weighs(grams))
-    expect run_command("ship").exit_code == exit_code
+    ask("ship", exit_code)
     expect shipped().join(", ") == departures
   })
 }
 
 test "a box with a stranger's parcel in it gets no label" {
   with_shop([sample("P1", 2000)], () => {
-    _ = printed("ship --wait 0s", exit_code: 3)
+    ask("ship --wait 0s", exit_code: 3)
     body = json.encode(Repack.packed(packed("P1 X9")))
     set_peer_behavior("warehouse", Behavior { path: "/repacks", body })
     expect printed("ship --wait 0s", exit_code: 3).contains("because X9 didn't belong in it")
@@ -392,7 +397,7 @@ test "a box with a stranger's parcel in it gets no label" {
 
 test "a box that the warehouse cancels is ordered again" {
   with_shop([sample("P1", 2000)], () => {
-    _ = printed("ship --wait 0s", exit_code: 3)
+    ask("ship --wait 0s", exit_code: 3)
     Peers.discover("P1", :box_canceled)
     expect printed("ship").contains("unpacked, because the warehouse canceled it")
     expect shipped() == ["air P1"]
@@ -408,16 +413,18 @@ test "parcels aren't regrouped until the warehouse has confirmed the unpacking" 
     expect Peers.jobs.size == 1
 
     Peers.fail_deletes(none)
-    expect run_command("ship").exit_code == 0 and shipped() == ["air P1"]
+    ask("ship")
+    expect shipped() == ["air P1"]
   })
 }
 
 test "a parcel that turns out to be someone else's comes off the first customer's bill" {
   with_shop([sample("P1", 2000), sample("P2", 5000)], () => {
-    _ = printed("ship --wait 0s", exit_code: 3)
+    ask("ship --wait 0s", exit_code: 3)
     Peers.discover("P2", :box_canceled)
     Peers.receive(sample("P2", 5000, "bob"))
-    expect run_command("ship").exit_code == 0 and shipped() == ["air P1", "air P2"]
+    ask("ship")
+    expect shipped() == ["air P1", "air P2"]
     expect billed_to("ann") == 2150 and billed_to("bob") == 3500
   })
 }
@@ -426,7 +433,7 @@ test "a parcel that's readdressed while its box's order is failing goes to its n
   (owner, island) = each(("bob", "Grenada"), ("ann", "Nevis"))
   with_shop([sample("P1", 2000)], () => {
     set_peer_behavior("warehouse", Behavior { path: "/repacks", response: :status(500) })
-    expect run_command("ship --wait 0s").exit_code == 3
+    ask("ship --wait 0s", exit_code: 3)
 
     Peers.receive(Parcel { ..sample("P1", 2000, owner), island })
     set_peer("warehouse", :ok)
@@ -446,7 +453,7 @@ test "a parcel whose boxes keep failing needs a person, and is tried again after
   (runs, arguments) = each((1, "ship"), (11, "ship --wait 0s"))
   with_shop([sample("P1", 2000)], () => {
     Peers.answer_for_boxes(answer)
-    for _ in 1..runs { expect run_command(arguments).exit_code == 3 }
+    for _ in 1..runs { ask(arguments, exit_code: 3) }
     run = run_command(arguments)
     expect run.exit_code == 1 and Peers.jobs.size == 10
     expect run.stderr
@@ -455,7 +462,8 @@ test "a parcel whose boxes keep failing needs a person, and is tried again after
 
     Peers.answer_for_boxes(none)
     wait(23h)
-    expect run_command("plan").exit_code == 1 and run_command("ship").exit_code == 1
+    ask("plan", exit_code: 1)
+    ask("ship", exit_code: 1)
     wait(1h)
     expect printed("ship").starts_with("Order 2 for ann") and shipped() == ["air P1"]
   })
@@ -466,7 +474,7 @@ test "regrouping goes on for as long as each box is smaller than the last" {
   for i in 0..60 { shelf.push(sample("P{i}", 100)) }
   with_shop(shelf, () => {
     Peers.discover("P0", :weighs(29_400))
-    expect run_command("ship --poll 1m --wait 2h").exit_code == 0
+    ask("ship --poll 1m --wait 2h")
     expect Peers.jobs.count((_, job) => job.ordered.has("P0")) > 10
     expect shipped().sum(box => box.count("P")) == 60
   })
@@ -474,9 +482,9 @@ test "regrouping goes on for as long as each box is smaller than the last" {
 
 test "a parcel that comes back after it left needs a person, and isn't shipped or billed again" {
   with_shop([sample("P1", 2000)], () => {
-    _ = printed("ship")
+    ask("ship")
     Peers.send_off()
-    _ = printed("ship")
+    ask("ship")
     Peers.list_again("P1")
     Peers.receive(sample("P2", 1000))
 
@@ -498,7 +506,7 @@ test "a box that has left keeps its label, if its parcel comes back marked befor
     Peers.receive(sample("P1", 2000, sea_only: true))
     Peers.list_again("P1")
     set_peer_behavior("warehouse", Behavior { path: "/repacks", response: :status(500) })
-    expect run_command("ship --wait 0s").exit_code == 3
+    ask("ship --wait 0s", exit_code: 3)
 
     set_peer("warehouse", :ok)
     run = run_command("ship")
@@ -510,7 +518,7 @@ test "a box that has left keeps its label, if its parcel comes back marked befor
 test "plan names a parcel that's on the shelf, if it hasn't heard what became of its box" {
   has_left = each(true, false)
   with_shop([sample("P1", 2000)], () => {
-    _ = printed("ship")
+    ask("ship")
     if has_left {
       Peers.send_off()
       Peers.list_again("P1")
@@ -522,7 +530,7 @@ test "plan names a parcel that's on the shelf, if it hasn't heard what became of
       P1 for ann is on the shelf, but is on record in box B1 until ship checks it
       0 boxes to order, 0 parcels not due yet.
       """
-    expect run_command("ship").exit_code == if has_left { 1 } else { 0 }
+    ask("ship", exit_code: if has_left { 1 } else { 0 })
   })
 }
 
@@ -565,10 +573,10 @@ test "a regrouped box takes its order's prices and today's limits, and a new ord
 
 test "plan shows a regrouped box at its order's prices, even if they've fallen" {
   with_shop([sample("P1", 2000)], () => {
-    _ = printed("ship --wait 0s", exit_code: 3)
+    ask("ship --wait 0s", exit_code: 3)
     Peers.discover("P1", :box_canceled)
     Peers.list_wrongly("P1", :left_out(:grams))
-    _ = printed("ship", exit_code: 1)
+    ask("ship", exit_code: 1)
 
     Peers.mend_listing("P1")
     set_tariff(Tariff { ..prices, air: Rate { ..prices.air, per_box: 1, carton_grams: 1500 } })
@@ -579,7 +587,7 @@ test "plan shows a regrouped box at its order's prices, even if they've fallen" 
 test "a parcel that leaves its order for a new one pays today's prices" {
   with_shop([sample("P1", 2000)], () => {
     Peers.discover("P1", :lost)
-    _ = printed("ship")
+    ask("ship")
     Peers.discover("P1", :found)
     set_tariff(Tariff { ..prices, air: Rate { ..prices.air, per_kg: 9.00 } })
     wait(24h)
@@ -748,7 +756,7 @@ test "a labeled box that has to be regrouped loses its label first" {
   )
   with_labeled_box(() => {
     Peers.discover("P1", surprise)
-    expect run_command("ship").exit_code == 0
+    ask("ship")
     expect shipped().join(", ") == departures and Peers.voided.size == 1
   })
 }
@@ -763,7 +771,8 @@ test "no replacement is bought until the carrier confirms the void" {
     expect Peers.labels.size == 1 and shipped().is_empty()
 
     Peers.fail_deletes(none)
-    expect run_command("ship").exit_code == 0 and not shipped().is_empty()
+    ask("ship")
+    expect not shipped().is_empty()
   })
 }
 
@@ -771,12 +780,13 @@ test "an unconfirmed air label is voided if a parcel has been marked meanwhile" 
   was_sold = each(true, false)
   with_shop([sample("P1", 2000)], () => {
     set_peer("carrier", if was_sold { :slow(20s) } else { :down })
-    expect run_command("ship --wait 2m").exit_code == 3
+    ask("ship --wait 2m", exit_code: 3)
 
     wait(1m)
     Peers.discover("P1", :marked)
     set_peer("carrier", :ok)
-    expect run_command("ship").exit_code == 0 and shipped() == ["sea P1"]
+    ask("ship")
+    expect shipped() == ["sea P1"]
     expect Peers.valid_labels().size == 1 and Peers.labels.size == if was_sold { 2 } else { 1 }
   })
 }
@@ -839,7 +849,8 @@ test "a run buys three labels for a box that keeps changing, and leaves it to th
     expect run.stderr == "consolidate: box {box} keeps changing\n"
 
     Peers.unsettle(none)
-    expect run_command("ship").exit_code == 0 and shipped() == ["air P1", "air P2"]
+    ask("ship")
+    expect shipped() == ["air P1", "air P2"]
     expect labels_sold_to("ann") == 4 and Peers.voided.size == 3
   })
 }
@@ -848,7 +859,7 @@ test "a box's third label is used if it's up to date, and each run may buy three
   (changes, runs) = each((2, 1), (3, 2), (5, 2), (6, 3))
   with_shop([sample("P1", 2000)], () => {
     Peers.unsettle(Unrest { parcel: "P1", call: each(Call.buy, Call.attach), times: changes })
-    for _ in 1..runs { expect run_command("ship").exit_code == 1 }
+    for _ in 1..runs { ask("ship", exit_code: 1) }
     expect_to_finish(["air P1"])
     expect Peers.labels.size == changes + 1
   })
@@ -876,7 +887,7 @@ test "however a box changes and whichever sales are hidden, no run buys it a fou
 ) {
   set_time_limit(120s)
   with_shop([sample("P1", 2000)], () => {
-    expect run_command("ship --poll 1m").exit_code == 0
+    ask("ship --poll 1m")
     for spell in spells {
       Peers.discover("P1", :weighs(2000))
       Peers.unsettle(Unrest { parcel: "P1", call: spell.call, times: spell.changes })
@@ -904,49 +915,53 @@ test "a mark stays if its box is canceled, or loses the mark, while the label is
   with_labeled_box(() => {
     Peers.discover("P1", :marked)
     Peers.fail_deletes(500)
-    expect run_command("ship --wait 0s").exit_code == 3
+    ask("ship --wait 0s", exit_code: 3)
 
     if is_canceled { Peers.discover("P1", :box_canceled) }
     Peers.discover("P1", :unmarked)
     Peers.fail_deletes(none)
-    expect run_command("ship").exit_code == 0 and shipped() == ["air P2", "sea P1"]
+    ask("ship")
+    expect shipped() == ["air P2", "sea P1"]
   })
 }
 
 test "a mark that was seen in a sea box stays, when its parcel turns out light enough to fly" {
   with_shop([sample("P1", 31_000)], () => {
     Peers.discover("P1", :marked)
-    expect run_command("ship").exit_code == 0
+    ask("ship")
 
     Peers.discover("P1", :box_canceled)
     Peers.receive(sample("P1", 3100))
-    expect run_command("ship").exit_code == 0 and shipped() == ["sea P1"]
+    ask("ship")
+    expect shipped() == ["sea P1"]
   })
 }
 
 test "a mark that was seen on a parcel in someone else's box stays" {
   with_shop([sample("P1", 2000), sample("P2", 1000, "bob", days: 6)], () => {
-    _ = printed("ship --wait 0s", exit_code: 3)
+    ask("ship --wait 0s", exit_code: 3)
     body = json.encode(Repack.packed(packed("P1 P2!")))
     set_peer_behavior("warehouse", Behavior { path: "/repacks", body })
-    _ = printed("ship --wait 0s", exit_code: 3)
+    ask("ship --wait 0s", exit_code: 3)
 
     set_peer("warehouse", :ok)
     Peers.discover("P1", :box_canceled)
     wait(24h)
-    expect run_command("ship").exit_code == 0 and shipped() == ["air P1", "sea P2"]
+    ask("ship")
+    expect shipped() == ["air P1", "sea P2"]
   })
 }
 
 test "a mark that the shelf shows before the warehouse has the box's order stays" {
   with_shop([sample("P1", 2000)], () => {
     set_peer_behavior("warehouse", Behavior { path: "/repacks", response: :status(500) })
-    expect run_command("ship --wait 0s").exit_code == 3
+    ask("ship --wait 0s", exit_code: 3)
 
     Peers.receive(sample("P1", 2000, sea_only: true))
     Peers.discover("P1", :unmarked)
     set_peer("warehouse", :ok)
-    expect run_command("ship").exit_code == 0 and shipped() == ["sea P1"]
+    ask("ship")
+    expect shipped() == ["sea P1"]
   })
 }
 
@@ -959,7 +974,8 @@ test "a mark that the shelf shows on a labeled box's parcel voids the label" {
 
     Peers.receive(sample("P1", 2000))
     set_peer("warehouse", :ok)
-    expect run_command("ship").exit_code == 0 and shipped() == ["air P2", "sea P1"]
+    ask("ship")
+    expect shipped() == ["air P2", "sea P1"]
   })
 }
 
@@ -997,7 +1013,8 @@ test "a bad entry holds back only its own parcel, until it's put right" {
 
     for id in ["P2", "P3"] { Peers.mend_listing(id) }
     Peers.take_away("P4")
-    expect run_command("ship").exit_code == 0 and shipped() == ["air P1", "air P2", "air P3"]
+    ask("ship")
+    expect shipped() == ["air P1", "air P2", "air P3"]
   })
 }
 
@@ -1005,7 +1022,7 @@ test "a bad entry holds back only its own parcel, until it's put right" {
 fn with_boxed_entry(parcel: Parcel, flaw: Flaw, story: fn()) {
   with_shop([sample("P1", 2000), sample("P2", 1000)], () => {
     set_peer_behavior("warehouse", Behavior { path: "/repacks", response: :status(500) })
-    expect run_command("ship --wait 0s").exit_code == 3
+    ask("ship --wait 0s", exit_code: 3)
 
     Peers.readdress("P1", parcel.owner, parcel.island)
     Peers.receive(parcel)
@@ -1017,7 +1034,7 @@ fn with_boxed_entry(parcel: Parcel, flaw: Flaw, story: fn()) {
 
     Peers.receive(Parcel { ..parcel, sea_only: false })
     Peers.mend_listing("P1")
-    expect run_command("ship").exit_code == 0
+    ask("ship")
     story()
   })
 }
@@ -1050,11 +1067,12 @@ test "a bad entry with no mark or new address leaves its parcel's box alone" {
 test "a mark in a bad entry may be taken back if its parcel is in no box" {
   with_shop([sample("P1", 2000, sea_only: true)], () => {
     Peers.list_wrongly("P1", :spoiled(:grams, :null))
-    expect run_command("ship").exit_code == 1
+    ask("ship", exit_code: 1)
 
     Peers.receive(sample("P1", 2000))
     Peers.mend_listing("P1")
-    expect run_command("ship").exit_code == 0 and shipped() == ["air P1"]
+    ask("ship")
+    expect shipped() == ["air P1"]
   })
 }
 
@@ -1122,7 +1140,7 @@ test "whatever is wrong with some entries, each is reported, and the rest go as 
 
     for (parcel, _) in flawed { Peers.mend_listing(parcel.id) }
     wait(24h * 7)
-    expect run_command("ship --poll 1m").exit_code == 0
+    ask("ship --poll 1m")
     expect shipped().sum(box => box.count("P")) == arrivals.size
   })
 }
@@ -1179,7 +1197,7 @@ test "whatever fails, a mark that led to a void isn't forgotten" {
 test "whatever fails, ship reports how each order ended" {
   set_time_limit(120s)
   with_shop([sample("P1", 2000), sample("P2", 1000, "bob")], () => {
-    expect run_command("ship").exit_code == 0
+    ask("ship")
     Peers.discover("P1", :lost)
     Peers.send_off()
     reports = simulate(() => run_command("ship --wait 0s")).stdout + run_command("ship").stdout
@@ -1315,7 +1333,8 @@ test "a mark that was only in a lost reply, and was then dropped, doesn't ground
   with_shop([sample("P0", 2000)], () => {
     story: List<Event> = [:run_once, :mark(0), :run_with_replies_lost(false), :unmark(0)]
     for event in story { play(event) }
-    expect run_command("ship").exit_code == 0 and shipped() == ["air P0"]
+    ask("ship")
+    expect shipped() == ["air P0"]
   })
 }
 
@@ -1330,7 +1349,7 @@ test "after any story, every parcel that isn't lost has left, and each box is bi
 
   with_shop(shelf, () => {
     for event in story { play(event) }
-    expect run_command("ship --poll 1m").exit_code == 0
+    ask("ship --poll 1m")
 
     Peers.send_off()
     expect gone() == Peers.real.keys().filter(id => not Peers.lost.has(id))
@@ -1358,7 +1377,7 @@ test "however prices change, each order is billed at those that it was quoted un
 ) {
   set_time_limit(120s)
   with_shop([sample("P0", 8000), sample("Q0", 8000)], () => {
-    expect run_command("ship --poll 1m").exit_code == 0
+    ask("ship --poll 1m")
     for i, one in repricings {
       (air, sea) = (rate_on(one.air, prices.air), rate_on(one.sea, prices.sea))
       set_tariff(Tariff { ..prices, air, sea })
@@ -1370,7 +1389,7 @@ test "however prices change, each order is billed at those that it was quoted un
       })
 
       Peers.receive(sample("P{i + 1}", 8000, "customer{i}"))
-      expect run_command("ship --poll 1m").exit_code == 0
+      ask("ship --poll 1m")
     }
 
     expect billed_to("ann") == owed_by("ann")
@@ -1434,7 +1453,7 @@ test "requests lists the holds that haven't ended, by owner" {
 
 test "a hold for a day that has begun just ends the earlier one" {
   with_desk(() => {
-    _ = printed("hold ann 2099-01-01")
+    ask("hold ann 2099-01-01")
     for _ in 0..2 {
       expect_report("hold ann {each("2020-01-01", "2027-03-01")}", "ann isn't on hold.\n")
     }
@@ -1446,7 +1465,7 @@ test "a hold for a day that has begun just ends the earlier one" {
 test "a stop can be repeated, is listed after the holds, and can be resumed once" {
   with_desk(() => {
     for id in ["P2", "P10", "P2"] { expect_report("stop {id}", "{id} is stopped.\n") }
-    _ = printed("hold zoe 2099-01-01")
+    ask("hold zoe 2099-01-01")
     expect_report("requests", "zoe is on hold until 2099-01-01.\nP10 is stopped.\nP2 is stopped.\n")
 
     expect_report("resume P2", "P2 is resumed.\n")
@@ -1531,7 +1550,7 @@ test "damaged requests are left alone" {
 
 test "a request that's confirmed survives a kill, a power cut or a failing disk" {
   with_desk(() => {
-    if each(true, false) { _ = printed("hold bob 2099-01-01") }
+    if each(true, false) { ask("hold bob 2099-01-01") }
     check_all_or_nothing(each("hold ann 2099-01-01", "stop P1", "via ann sea"), reads: ["requests"])
   })
 }
@@ -1546,7 +1565,7 @@ test "two requests at once are both kept" {
     ("via cy sea", "rush cy"),
   )
   with_desk(() => {
-    for earlier in ["stop P1", "hold cy 2099-01-01"] { _ = printed(earlier) }
+    for earlier in ["stop P1", "hold cy 2099-01-01"] { ask(earlier) }
     check_concurrent(first, second, reads: ["requests"])
   })
 }
@@ -1643,7 +1662,7 @@ test "a hold replaces a rush, even if its day has begun" {
 test "a rush doesn't send a parcel that's too heavy, or was just missed" {
   with_shop([sample("P1", 2000), sample("P2", 80_000)], () => {
     Peers.discover("P1", :lost)
-    _ = notices(exit_code: 1)
+    ask("ship --poll 1m", exit_code: 1)
     Peers.discover("P1", :found)
     ask("rush ann")
     expect notices(exit_code: 1) == ["P2 for ann is too heavy to ship, at 80 kg"]
@@ -1705,7 +1724,7 @@ test "the others go without a stopped parcel, which follows once it's resumed" {
 
 test "a stop voids its box's label, the others keep their prices, and it leaves their order" {
   with_shop([sample("P1", 2000), sample("P2", 2000), sample("P3", 2000)], () => {
-    _ = printed("ship")
+    ask("ship")
     double_air_price()
     ask("hold ann 2099-01-01")
     stop("P2")
@@ -1747,7 +1766,7 @@ test "whichever call a box is waiting for, a stop keeps its parcel back and the 
   (call, status) = (each(Call.order, Call.check, Call.buy, Call.attach), each(400, 503))
   with_shop([sample("P1", 2000), sample("P2", 1000)], () => {
     Peers.put_off_calls((call, status))
-    expect run_command("ship --poll 1m --wait 2m").exit_code == if status == 400 { 1 } else { 3 }
+    ask("ship --poll 1m --wait 2m", exit_code: if status == 400 { 1 } else { 3 })
 
     Peers.put_off_calls(none)
     stop("P1")
@@ -1759,7 +1778,7 @@ test "whichever call a box is waiting for, a stop keeps its parcel back and the 
 
 test "a run heeds a stop in a box that it had left for the next run" {
   with_shop([Parcel { ..sample("P1", 2000), island: "Atlantis" }], () => {
-    expect run_command("ship").exit_code == 1
+    ask("ship", exit_code: 1)
     Peers.receive(sample("P2", 2000))
     process = start_command("ship")
     wait(5s)
@@ -1779,7 +1798,7 @@ test "a stop is given as a reason along with whatever else is wrong with the box
     Peers.discover("P2", surprise)
     if was_heard_first {
       Peers.put_off_calls((:unpack, 400))
-      _ = printed("ship", exit_code: 1)
+      ask("ship", exit_code: 1)
       Peers.put_off_calls(none)
     }
 
@@ -1792,7 +1811,7 @@ test "a stop that no round saw changes nothing" {
   with_labeled_box(() => {
     before = printed("status")
     stop("P1")
-    _ = printed("plan")
+    ask("plan")
     resume("P1")
     expect printed("ship") == before and Peers.voided.is_empty() and shipped() == ["air P1+P2"]
   })
@@ -1800,9 +1819,9 @@ test "a stop that no round saw changes nothing" {
 
 test "a stop that a round saw takes its parcel out of the order, even if it's resumed at once" {
   with_shop([sample("P1", 2000), sample("P2", 2000, days: 1)], () => {
-    _ = printed("ship --wait 0s", exit_code: 3)
+    ask("ship --wait 0s", exit_code: 3)
     stop("P2")
-    _ = printed("ship --wait 0s", exit_code: 3)
+    ask("ship --wait 0s", exit_code: 3)
     resume("P2")
     expect printed("ship").ends_with("In no box, and not charged for: P2")
     expect printed("plan") == "0 boxes to order, 1 parcel not due yet." and shipped() == ["air P1"]
@@ -1813,7 +1832,7 @@ test "a parcel that's stopped between two boxes leaves its order too" {
   with_labeled_box(() => {
     Peers.discover("P1", :box_canceled)
     set_peer_behavior("warehouse", Behavior { path: "/parcels", response: :status(500) })
-    _ = printed("ship --wait 0s", exit_code: 3)
+    ask("ship --wait 0s", exit_code: 3)
 
     set_peer("warehouse", :ok)
     stop("P1")
@@ -1829,7 +1848,7 @@ test "a parcel that's stopped between two boxes leaves its order too" {
 
 test "plan says that a parcel is stopped, even if it's still on record in a box" {
   with_shop([sample("P1", 2000)], () => {
-    _ = printed("ship")
+    ask("ship")
     Peers.discover("P1", :box_canceled)
     stop("P1")
     expect printed("plan") == """
@@ -1853,7 +1872,7 @@ test "a stopped box is canceled while the carrier is down, and is replaced once 
   with_ready_pair(() => {
     stop("P1")
     set_peer("carrier", :status(503))
-    expect run_command("ship --poll 50ms --wait 1s").exit_code == 3
+    ask("ship --poll 50ms --wait 1s", exit_code: 3)
     expect states() == ["canceled"] and shipped().is_empty()
 
     set_peer("carrier", :ok)
@@ -1891,7 +1910,7 @@ test "whichever call fails, a round that sees a stop cancels the box, or leaves 
     if is_marked { Peers.mark_quietly("P2") }
     if is_marked_first {
       Peers.put_off_calls((:void, 500))
-      expect run_command("ship --wait 0s").exit_code == 3
+      ask("ship --wait 0s", exit_code: 3)
     }
 
     stop("P1")
@@ -1925,7 +1944,8 @@ test "a stopped box whose void failed in an earlier release reads the same, and 
 
     Peers.add_job("B-a", ["P1", "P2"])
     set_peer("carrier", :down)
-    expect run_command("ship --wait 0s").exit_code == 3 and states() == ["canceled"]
+    ask("ship --wait 0s", exit_code: 3)
+    expect states() == ["canceled"]
   })
 }
 
@@ -1943,20 +1963,22 @@ test "a parcel can't be stopped once the ledger shows that it has left" {
     expect_report("requests", "ann is on hold until 2099-01-01.\nP2 is stopped.\n")
 
     write_file("data/ledger.json", `{"boxes":`)
-    expect run_command("stop P1").exit_code == 2 and not printed("requests").contains("P1")
+    ask("stop P1", exit_code: 2)
+    expect not printed("requests").contains("P1")
   })
 }
 
 test "if a stopped parcel turns out to have left, its charge stands, and each run says so" {
   with_shop([sample("P1", 2000)], () => {
-    _ = printed("ship")
+    ask("ship")
     Peers.send_off()
     stop("P1")
     since = checkpoint()
     run = run_command("ship")
     expect run.exit_code == 1 and run.stderr == "consolidate: {too_late()}\n"
     expect run.stdout.contains("$21.50, as quoted") and since.outgoing_calls("DELETE /").is_empty()
-    expect run_command("stop P1").exit_code == 1 and notices(exit_code: 1) == [too_late()]
+    ask("stop P1", exit_code: 1)
+    expect notices(exit_code: 1) == [too_late()]
 
     resume("P1")
     expect notices().is_empty() and billed_to("ann") == 2150
@@ -1994,12 +2016,13 @@ test "a stopped parcel whose box leaves after its label was voided is reported t
   with_labeled_box(() => {
     Peers.discover("P2", :weighs(1100))
     Peers.put_off_calls((:void, 500))
-    expect run_command("ship --wait 0s").exit_code == 3
+    ask("ship --wait 0s", exit_code: 3)
 
     stop("P1")
     Peers.put_off_calls(none)
     Peers.answer_for_boxes(`{"state":"working"}`)
-    expect run_command("ship --wait 0s").exit_code == 3 and Peers.voided.size == 1
+    ask("ship --wait 0s", exit_code: 3)
+    expect Peers.voided.size == 1
 
     Peers.answer_for_boxes(`{"state":"departed"}`)
     expect notices(exit_code: 1) == ["box {Peers.jobs.keys()[0]} left without a label", too_late()]
@@ -2087,7 +2110,8 @@ test "whatever a box was waiting for when it left, it's closed, and is billed by
       ask("resume P1")
     }
 
-    expect run_command("ship") == CommandResult {} and run_command("stop P1").exit_code == 1
+    expect run_command("ship") == CommandResult {}
+    ask("stop P1", exit_code: 1)
     Peers.list_again("P1")
     expect notices(exit_code: 1)
       == ["P1 for ann is back on the shelf, though it left in box {first_box()}"]
@@ -2108,10 +2132,10 @@ test "whatever fails, a box that left around its void is closed, and some run sa
 test "a box that leaves while the carrier is down can't be stopped, and is closed once it answers" {
   with_late_mark(() => {
     set_peer("carrier", :status(503))
-    expect run_command("ship --wait 0s").exit_code == 3
+    ask("ship --wait 0s", exit_code: 3)
     Peers.slip_out()
     expect printed("ship --wait 0s", exit_code: 3).contains("$21.50 for 3 kg; it has left, and")
-    expect run_command("stop P1").exit_code == 1
+    ask("stop P1", exit_code: 1)
 
     set_peer("carrier", :ok)
     expect_to_close("$21.50 for 3 kg; left with label T/", "left before its label could be voided")
@@ -2249,7 +2273,7 @@ test "after any requests and mishaps, just the parcels that are wanted leave, an
     if printed("requests").contains("ann ships by air") { ask("via ann any") }
     gone_before = gone()
     is_too_late = gone_before.any(id => Peers.stopped.has(id))
-    _ = notices(exit_code: if is_too_late { 1 } else { 0 })
+    ask("ship --poll 1m", exit_code: if is_too_late { 1 } else { 0 })
     Peers.send_off()
     present = Peers.real.keys().filter(id => not Peers.lost.has(id))
     expect gone() == present.filter(id => gone_before.has(id) or not Peers.stopped.has(id))
@@ -2311,7 +2335,7 @@ test "whichever call a box is waiting for, a choice leaves it its way and its on
   call = each(Call.order, Call.check, Call.buy, Call.attach)
   with_shop([sample("P1", 2000)], () => {
     Peers.put_off_calls((call, 503))
-    expect run_command("ship --poll 1m --wait 2m").exit_code == 3
+    ask("ship --poll 1m --wait 2m", exit_code: 3)
 
     Peers.put_off_calls(none)
     ask("via ann sea")
@@ -2432,7 +2456,7 @@ test "a parcel that turns out too heavy to fly stays in its order, until its own
 test "a parcel isn't too heavy to fly by its share of an overweight sea box" {
   with_shop([sample("P1", 20_000), sample("P2", 20_000)], () => {
     ask("via ann sea")
-    _ = printed("ship")
+    ask("ship")
     ask("via ann air")
     Peers.discover("P2", :weighs(52_100))
     expect notices(exit_code: 1) == ["P2 for ann is too heavy to go by air, at 52 kg"]
@@ -2499,7 +2523,7 @@ test "a parcel that was weighed alone after an overweight box flies by that weig
 test "a parcel whose share is over a new limit is tried alone" {
   with_shop([sample("P1", 20_000, sea_only: true), sample("P2", 5000, sea_only: true)], () => {
     Peers.discover("P2", :weighs(60_000))
-    _ = printed("ship --wait 0s", exit_code: 3)
+    ask("ship --wait 0s", exit_code: 3)
     set_tariff(Tariff { ..prices, sea: Rate { ..prices.sea, max_grams: 50_000 } })
     expect notices(exit_code: 1) == ["P2 for ann is too heavy to ship, at 59.4 kg"]
     expect printed("status").contains("by sea: P1\n    $40.20 for 21 kg; ready")
@@ -2626,11 +2650,12 @@ test "a carrier that asks for a minute gets one batch of calls, and the run ends
   set_time_limit(120s)
   run_as_written()
   with_shop(others(80), () => {
-    expect run_command("ship --wait 0s").exit_code == 3
+    ask("ship --wait 0s", exit_code: 3)
     wait(1m)
     Peers.limit("carrier", Quota { calls: 0, status: each(429, 503) })
     (since, start) = (checkpoint(), Clock.now())
-    expect run_command("ship --wait 20s").exit_code == 3 and Clock.now() - start < 21s
+    ask("ship --wait 20s", exit_code: 3)
+    expect Clock.now() - start < 21s
     expect 1 <= since.outgoing_calls("PUT /labels").size <= 8
   })
 }
@@ -2667,7 +2692,8 @@ test "a single round orders a new box, however many are waiting" (waiting: Score
   run_as_written()
   with_waiting_boxes(waiting, _ => {
     Peers.limit("warehouse", Quota { calls: 2, says_how_long: says })
-    expect run_command("ship --wait 0s").exit_code == 3 and ordered().has("P1")
+    ask("ship --wait 0s", exit_code: 3)
+    expect ordered().has("P1")
   })
 }
 
@@ -2675,7 +2701,8 @@ test "a warehouse that doesn't say how long to wait still gets through it all" {
   run_as_written()
   with_waiting_boxes(20, waiting => {
     Peers.limit("warehouse", Quota { calls: 12, says_how_long: false })
-    expect run_command("ship --wait 5m").exit_code == 0 and labels_sold_to("ann") == 1
+    ask("ship --wait 5m")
+    expect labels_sold_to("ann") == 1
     expect waiting.all(box => Peers.checked.has(box))
   })
 }
@@ -2684,11 +2711,11 @@ test "boxes that are never packed shut out neither a waiting box nor a new one" 
   run_as_written()
   with_waiting_boxes(12, waiting => {
     for parcel in others(12, "N") { Peers.receive(parcel) }
-    expect run_command("ship --wait 0s").exit_code == 3
+    ask("ship --wait 0s", exit_code: 3)
     Peers.answer_for_boxes(`{"state":"working"}`)
     Peers.receive(sample("P2", 2000, "bob"))
     Peers.limit("warehouse", Quota { calls: 6 })
-    expect run_command("ship --wait 7m").exit_code == 3
+    ask("ship --wait 7m", exit_code: 3)
     expect waiting.all(box => Peers.checked.has(box)) and ordered().has("P2")
   })
 }
@@ -2741,7 +2768,8 @@ test "a call that has failed isn't tried again once another has been asked to wa
     Peers.put_off_calls((:order, 500))
     Peers.limit("warehouse", Quota { calls: 2 })
     since = checkpoint()
-    expect run_command("ship --wait 30s").exit_code == 3 and since.outgoing_calls("").size == 3
+    ask("ship --wait 30s", exit_code: 3)
+    expect since.outgoing_calls("").size == 3
   })
 }
 

@@ -28,7 +28,7 @@ pub fn with_shop(parcels: [Parcel], story: fn()) {
 
 pub fn with_labeled_box(story: fn()) {
   with_shop([sample("P1", 2000), sample("P2", 1000)], () => {
-    expect run_command("ship").exit_code == 0
+    ask("ship")
     story()
   })
 }
@@ -44,7 +44,10 @@ pub fn double_air_price() {
 
 // ## Running commands
 
-pub fn ask(arguments: Str) { expect run_command(arguments).exit_code == 0 }
+// Runs a command, and only checks its exit code.
+pub fn ask(arguments: Str, exit_code: Int = 0) {
+  expect run_command(arguments).exit_code == exit_code
+}
 
 // Runs a command, and returns its output with the boxes' random ids replaced by B1, B2 and so on.
 pub fn printed(arguments: Str, exit_code: Int = 0) -> Text {
@@ -81,7 +84,7 @@ pub fn resume(id: Str) {
 
 // Runs `ship` once more with nothing failing, and compares the ledger with the servers.
 pub fn expect_to_finish(departures: [Str]) {
-  expect run_command("ship --poll 1m").exit_code == 0
+  ask("ship --poll 1m")
   expect shipped().join(", ") == departures.join(", ")
   expect Peers.valid_labels().size == departures.size
   expect printed("status").count("ready to leave") == departures.size
