@@ -7,15 +7,15 @@ import server/scenarios {
 }
 import ./parcel { Parcel }
 import ./repack { Repack }
-import ./samples { packed, prices, sample }
+import ./samples { packed, prices, sample, today }
 import ./tariff { Rate, Usd }
 import ./scenes/servers {
   Call, Field, Flaw, Junk, Quota, Servers, Sold, Surprise, Unrest, unheard_token,
 }
 import ./scenes/shop {
-  ask, billed_to, double_air_price, expect_report, expect_to_finish, first_box, gone, headings,
-  labels_sold_to, notices, ordered, printed, resume, set_tariff, shipped, states, stop, too_late,
-  with_desk, with_labeled_box, with_shop,
+  Endpoint, ask, billed_to, double_air_price, expect_report, expect_to_finish, fail_endpoint,
+  first_box, gone, headings, labels_sold_to, notices, ordered, printed, resume, set_tariff, shipped,
+  states, stop, too_late, with_desk, with_labeled_box, with_shop,
 }
 
 with scenarios, Peers = Servers {}
@@ -197,12 +197,12 @@ test "a label isn't on its box while the warehouse answers 202, and is attached 
     ask("ship --wait 0s", exit_code: 3)
     wait(1m)  // The fake takes this long to pack a box.
 
-    Peers.put_off_calls((:attach, 202))
+    Peers.put_off_calls([:attach], 202)
     run = run_command("ship --poll 10ms --wait 1s")
     expect run.exit_code == 3 and run.stderr.contains("can't attach the label to box B-")
     expect printed("status").contains("label T/B1-1 (cost $12.40) isn't on it yet")
 
-    Peers.put_off_calls(none)
+    Peers.put_off_nothing()
     ask("ship")
     expect shipped() == ["air P1"]
     expect Peers.labels.size == 1
@@ -325,7 +325,7 @@ test "if a report is lost, the next run tells of the missing parcel and the revi
 test "a new tariff doesn't change the price of a box that's been ordered" {
   with_shop([sample("P1", 2000)], () => {
     ask("ship --wait 0s", exit_code: 3)
-    write_file("tariff.json", json.encode(prices).replace("4.50", "9.00"))
+    double_air_price()
     expect printed("ship").contains("$21.50, as quoted")
   })
 }
@@ -407,12 +407,12 @@ test "a box that the warehouse cancels is ordered again" {
 test "parcels aren't regrouped until the warehouse has confirmed the unpacking" {
   with_shop([sample("P1", 2000), sample("P2", 1000)], () => {
     Peers.discover("P2", :lost)
-    Peers.fail_deletes(500)
+    Peers.put_off_calls([:unpack, :void], 500)
     expect printed("ship --wait 5m", exit_code: 3)
       .contains("to be unpacked, because P2 was missing")
     expect Peers.jobs.size == 1
 
-    Peers.fail_deletes(none)
+    Peers.put_off_nothing()
     ask("ship")
     expect shipped() == ["air P1"]
   })
@@ -432,7 +432,7 @@ test "a parcel that turns out to be someone else's comes off the first customer'
 test "a parcel that's readdressed while its box's order is failing goes to its new address" {
   (owner, island) = each(("bob", "Grenada"), ("ann", "Nevis"))
   with_shop([sample("P1", 2000)], () => {
-    set_peer_behavior("warehouse", Behavior { path: "/repacks", response: :status(500) })
+    fail_endpoint(:repacks)
     ask("ship --wait 0s", exit_code: 3)
 
     Peers.receive(Parcel { ..sample("P1", 2000, owner), island })
@@ -481,14 +481,13 @@ test "regrouping goes on for as long as each box is smaller than the last" {
 }
 
 test "a parcel that comes back after it left needs a person, and isn't shipped or billed again" {
-  with_shop([sample("P1", 2000)], () => {
-    ask("ship")
+  with_labeled_box(grams: [2000], () => {
     Peers.send_off()
     ask("ship")
     Peers.list_again("P1")
     Peers.receive(sample("P2", 1000))
 
-    complaint = "P1 for ann is back on the shelf, though it left in box {Peers.jobs.keys()[0]}\n"
+    complaint = "P1 for ann is back on the shelf, though it left in box {first_box()}\n"
     preview = run_command("plan")
     expect preview.exit_code == 1 and preview.stdout.contains(complaint)
     for _ in 0..2 {
@@ -505,7 +504,7 @@ test "a box that has left keeps its label, if its parcel comes back marked befor
     Peers.send_off()
     Peers.receive(sample("P1", 2000, sea_only: true))
     Peers.list_again("P1")
-    set_peer_behavior("warehouse", Behavior { path: "/repacks", response: :status(500) })
+    fail_endpoint(:repacks)
     ask("ship --wait 0s", exit_code: 3)
 
     set_peer("warehouse", :ok)
@@ -517,8 +516,7 @@ test "a box that has left keeps its label, if its parcel comes back marked befor
 
 test "plan names a parcel that's on the shelf, if it hasn't heard what became of its box" {
   has_left = each(true, false)
-  with_shop([sample("P1", 2000)], () => {
-    ask("ship")
+  with_labeled_box(grams: [2000], () => {
     if has_left {
       Peers.send_off()
       Peers.list_again("P1")
@@ -589,7 +587,7 @@ test "a parcel that leaves its order for a new one pays today's prices" {
     Peers.discover("P1", :lost)
     ask("ship")
     Peers.discover("P1", :found)
-    set_tariff(Tariff { ..prices, air: Rate { ..prices.air, per_kg: 9.00 } })
+    double_air_price()
     wait(24h)
     expect headings(printed("ship")) == ["Order 2 for ann, to Grenada: $35.00, as quoted"]
   })
@@ -643,7 +641,7 @@ test "a box that has had five labels still reads" {
 test "a box that's being packed keeps its prices, and so does its replacement" {
   with_shop([sample("P2", 10_000, "bob"), sample("P3", 10_000, "bob")], () => {
     write_file("data/ledger.json", packing_ledger)
-    set_tariff(Tariff { ..prices, air: Rate { ..prices.air, per_kg: 9.00 } })
+    double_air_price()
     expect_report(
       "status",
       """
@@ -765,12 +763,12 @@ test "no replacement is bought until the carrier confirms the void" {
   (status, exit_code) = each((409, 1), (404, 1), (500, 3), (202, 3))
   with_labeled_box(() => {
     Peers.discover("P1", each(Surprise.marked, Surprise.weighs(6000)))
-    Peers.fail_deletes(status)
+    Peers.put_off_calls([:unpack, :void], status)
     run = run_command("ship --wait 2m")
     expect run.exit_code == exit_code and run.stderr.contains("can't void the label of box B-")
     expect Peers.labels.size == 1 and shipped().is_empty()
 
-    Peers.fail_deletes(none)
+    Peers.put_off_nothing()
     ask("ship")
     expect not shipped().is_empty()
   })
@@ -815,17 +813,17 @@ fn expect_true_report(run: CommandResult) {
 test "whichever call is answered but not done, no box is called ready until it has its label" {
   set_time_limit(120s)
   run_as_written()  // The other tests try each of these calls on damaged replies.
-  answer = (each(Call.all), each(202, 409, 429, 503))
+  (call, status) = (each(Call.all), each(202, 409, 429, 503))
   with_shop([sample("P1", 2000), sample("P2", 1000)], () => {
     Peers.discover("P1", :marked)
     Peers.unsettle(Unrest { parcel: "P2", call: :buy, times: 1 })
-    Peers.put_off_calls(answer)
+    Peers.put_off_calls([call], status)
     expect_true_report(run_command("ship --poll 1m --wait 5m"))
 
-    Peers.put_off_calls(none)
+    Peers.put_off_nothing()
     run = run_command("ship --poll 1m")
     expect_true_report(run)
-    if answer == (:order, 202) {
+    if call is :order and status == 202 {
       // By API.md that order was taken, so a person has to ask why the warehouse doesn't have it.
       expect run.exit_code == 1 and run.stderr.contains("404")
       return
@@ -914,12 +912,12 @@ test "a mark stays if its box is canceled, or loses the mark, while the label is
   is_canceled = each(true, false)
   with_labeled_box(() => {
     Peers.discover("P1", :marked)
-    Peers.fail_deletes(500)
+    Peers.put_off_calls([:unpack, :void], 500)
     ask("ship --wait 0s", exit_code: 3)
 
     if is_canceled { Peers.discover("P1", :box_canceled) }
     Peers.discover("P1", :unmarked)
-    Peers.fail_deletes(none)
+    Peers.put_off_nothing()
     ask("ship")
     expect shipped() == ["air P2", "sea P1"]
   })
@@ -954,7 +952,7 @@ test "a mark that was seen on a parcel in someone else's box stays" {
 
 test "a mark that the shelf shows before the warehouse has the box's order stays" {
   with_shop([sample("P1", 2000)], () => {
-    set_peer_behavior("warehouse", Behavior { path: "/repacks", response: :status(500) })
+    fail_endpoint(:repacks)
     ask("ship --wait 0s", exit_code: 3)
 
     Peers.receive(sample("P1", 2000, sea_only: true))
@@ -969,7 +967,7 @@ test "a mark that the shelf shows on a labeled box's parcel voids the label" {
   with_labeled_box(() => {
     Peers.discover("P1", :box_canceled)
     Peers.receive(sample("P1", 2000, sea_only: true))
-    set_peer_behavior("warehouse", Behavior { path: "/repacks", response: :status(500) })
+    fail_endpoint(:repacks)
     expect printed("ship --wait 0s", exit_code: 3).contains("is to be voided, unless it has left")
 
     Peers.receive(sample("P1", 2000))
@@ -1021,7 +1019,7 @@ test "a bad entry holds back only its own parcel, until it's put right" {
 // P1 and P2 share a box whose order hasn't got through. For one run, P1 is listed like this.
 fn with_boxed_entry(parcel: Parcel, flaw: Flaw, story: fn()) {
   with_shop([sample("P1", 2000), sample("P2", 1000)], () => {
-    set_peer_behavior("warehouse", Behavior { path: "/repacks", response: :status(500) })
+    fail_endpoint(:repacks)
     ask("ship --wait 0s", exit_code: 3)
 
     Peers.readdress("P1", parcel.owner, parcel.island)
@@ -1250,6 +1248,10 @@ type Event =
 
 type Story = List<Event> where it.size <= 12
 
+fn story_shelf() -> List<Parcel> {
+  List.filled_by(5, i => sample("P{i}", 8000, if i < 4 { "ann" } else { "bob" }))
+}
+
 // A person is only needed if a parcel that's stopped has left, or one is too heavy for Ann's
 // choice.
 fn run_in_story(arguments: Str) {
@@ -1279,8 +1281,7 @@ fn play(event: Event) {
     :cancel(i) => Peers.discover("P{i}", :box_canceled)
     :run_once => run_in_story("ship --wait 1m --poll 1m")
     :run_with_boxes_failing => {
-      failure = Behavior { path: "/repacks", response: :status(500) }
-      set_peer_behavior("warehouse", failure, optional: true)
+      fail_endpoint(:repacks, optional: true)
       run_in_story("ship --wait 0s")
       set_peer("warehouse", :ok, optional: true)
     }
@@ -1293,9 +1294,9 @@ fn play(event: Event) {
       set_peer(name, :ok, optional: true)
     }
     :run_with_deletes_failing => {
-      Peers.fail_deletes(500)
+      Peers.put_off_calls([:unpack, :void], 500)
       run_in_story("ship --wait 1m --poll 1m")
-      Peers.fail_deletes(none)
+      Peers.put_off_nothing()
     }
     :send_off => Peers.send_off()
   }
@@ -1342,12 +1343,7 @@ test "after any story, every parcel that isn't lost has left, and each box is bi
   story: Story,
 ) {
   set_time_limit(120s)
-  var shelf = List<Parcel>()
-  for i in 0..5 {
-    shelf.push(sample("P{i}", 8000, if i < 4 { "ann" } else { "bob" }))
-  }
-
-  with_shop(shelf, () => {
+  with_shop(story_shelf(), () => {
     for event in story { play(event) }
     ask("ship --poll 1m")
 
@@ -1399,14 +1395,10 @@ test "however prices change, each order is billed at those that it was quoted un
   })
 }
 
-// A run during which one parcel is listed again, and one of the warehouse's routes may be failing.
-data Return { is_first: Bool, is_marked: Bool, is_bobs: Bool, failing: Route? }
+// A run during which one parcel is listed again, and one of the warehouse's endpoints may be
+// failing.
+data Return { is_first: Bool, is_marked: Bool, is_bobs: Bool, failing: Endpoint? }
 type Returns = List<Return> where 1 <= it.size <= 3
-
-table Route | path: Str {
-  shelf     | "/parcels"
-  boxes     | "/repacks"
-}
 
 test "whatever comes back and whichever calls fail, a box that has left keeps its label" (
   returns: Returns,
@@ -1417,11 +1409,7 @@ test "whatever comes back and whichever calls fail, a box that has left keeps it
       id = if one.is_first { "P1" } else { "P2" }
       Peers.receive(sample(id, 2000, if one.is_bobs { "bob" } else { "ann" }, 8, one.is_marked))
       Peers.list_again(id)
-      if one.failing is some(route) {
-        failure = Behavior { path: route.path, response: :status(500) }
-        set_peer_behavior("warehouse", failure, optional: true)
-      }
-
+      if one.failing is some(endpoint) { fail_endpoint(endpoint, optional: true) }
       _ = run_command("ship --wait 0s")
       set_peer("warehouse", :ok, optional: true)
     }
@@ -1589,7 +1577,7 @@ test "a customer on hold gets no new order until that day begins, and then waits
       """
     expect notices() == on_hold and ordered() == ["P4"]
 
-    wait(samples.today() + 15h - 1s - Clock.now())
+    wait(today() + 15h - 1s - Clock.now())
     expect printed("plan").ends_with("0 boxes to order, 0 parcels not due yet.")
     wait(1s)
     expect printed("plan").ends_with("2 boxes to order, 1 parcel not due yet.")
@@ -1765,10 +1753,10 @@ test "whichever call a box is waiting for, a stop keeps its parcel back and the 
   run_as_written()  // The other tests try each of these calls on damaged replies.
   (call, status) = (each(Call.order, Call.check, Call.buy, Call.attach), each(400, 503))
   with_shop([sample("P1", 2000), sample("P2", 1000)], () => {
-    Peers.put_off_calls((call, status))
+    Peers.put_off_calls([call], status)
     ask("ship --poll 1m --wait 2m", exit_code: if status == 400 { 1 } else { 3 })
 
-    Peers.put_off_calls(none)
+    Peers.put_off_nothing()
     stop("P1")
     expect notices() == ["P1 for ann is stopped"] and shipped() == ["air P2"]
     expect printed("status").contains("unpacked, because P1 was stopped")
@@ -1797,9 +1785,9 @@ test "a stop is given as a reason along with whatever else is wrong with the box
   with_labeled_box(() => {
     Peers.discover("P2", surprise)
     if was_heard_first {
-      Peers.put_off_calls((:unpack, 400))
+      Peers.put_off_calls([:unpack], 400)
       ask("ship", exit_code: 1)
-      Peers.put_off_calls(none)
+      Peers.put_off_nothing()
     }
 
     stop("P1")
@@ -1831,7 +1819,7 @@ test "a stop that a round saw takes its parcel out of the order, even if it's re
 test "a parcel that's stopped between two boxes leaves its order too" {
   with_labeled_box(() => {
     Peers.discover("P1", :box_canceled)
-    set_peer_behavior("warehouse", Behavior { path: "/parcels", response: :status(500) })
+    fail_endpoint(:parcels)
     ask("ship --wait 0s", exit_code: 3)
 
     set_peer("warehouse", :ok)
@@ -1847,8 +1835,7 @@ test "a parcel that's stopped between two boxes leaves its order too" {
 }
 
 test "plan says that a parcel is stopped, even if it's still on record in a box" {
-  with_shop([sample("P1", 2000)], () => {
-    ask("ship")
+  with_labeled_box(grams: [2000], () => {
     Peers.discover("P1", :box_canceled)
     stop("P1")
     expect printed("plan") == """
@@ -1861,15 +1848,9 @@ test "plan says that a parcel is stopped, even if it's still on record in a box"
 
 // ## Stopping a box that could leave
 
-fn with_ready_pair(story: fn()) {
-  with_shop([sample("P1", 2000), sample("P2", 2000)], () => {
-    expect printed("ship").contains("$30.50 for 5 kg; ready to leave")
-    story()
-  })
-}
-
 test "a stopped box is canceled while the carrier is down, and is replaced once its label is void" {
-  with_ready_pair(() => {
+  with_labeled_box(grams: [2000, 2000], () => {
+    expect printed("ship").contains("$30.50 for 5 kg; ready to leave")
     stop("P1")
     set_peer("carrier", :status(503))
     ask("ship --poll 50ms --wait 1s", exit_code: 3)
@@ -1884,7 +1865,7 @@ test "a stopped box is canceled while the carrier is down, and is replaced once 
 }
 
 test "a box that leaves just before it's canceled keeps its label, and that round says so" {
-  with_ready_pair(() => {
+  with_labeled_box(grams: [2000, 2000], () => {
     stop("P1")
     Peers.send_off_before(:unpack)
     since = checkpoint()
@@ -1906,15 +1887,15 @@ test "whichever call fails, a round that sees a stop cancels the box, or leaves 
   run_as_written()  // The other tests try each of these calls on damaged replies.
   (call, status) = (each(Call.check, Call.unpack, Call.void), each(202, 403, 409, 500))
   (is_marked, is_marked_first) = each((false, false), (true, false), (true, true))
-  with_ready_pair(() => {
+  with_labeled_box(grams: [2000, 2000], () => {
     if is_marked { Peers.mark_quietly("P2") }
     if is_marked_first {
-      Peers.put_off_calls((:void, 500))
+      Peers.put_off_calls([:void], 500)
       ask("ship --wait 0s", exit_code: 3)
     }
 
     stop("P1")
-    Peers.put_off_calls((call, status))
+    Peers.put_off_calls([call], status)
     _ = run_command("ship --wait 0s")
     expect can_leave() == (call is :unpack)
 
@@ -1922,7 +1903,7 @@ test "whichever call fails, a round that sees a stop cancels the box, or leaves 
     expect Peers.voided.is_empty() == (call is :void or call is :unpack and not is_marked)
     expect Peers.jobs.size == if call is :check { 2 } else { 1 }
 
-    Peers.put_off_calls(none)
+    Peers.put_off_nothing()
     expect_to_finish([if is_marked { "sea P2" } else { "air P2" }])
   })
 }
@@ -1969,8 +1950,7 @@ test "a parcel can't be stopped once the ledger shows that it has left" {
 }
 
 test "if a stopped parcel turns out to have left, its charge stands, and each run says so" {
-  with_shop([sample("P1", 2000)], () => {
-    ask("ship")
+  with_labeled_box(grams: [2000], () => {
     Peers.send_off()
     stop("P1")
     since = checkpoint()
@@ -1989,11 +1969,11 @@ test "a box that leaves while it can't be canceled keeps the label and the charg
   (status, exit_code) = each((500, 3), (202, 3), (409, 1))
   with_labeled_box(() => {
     stop("P1")
-    Peers.put_off_calls((:unpack, status))
+    Peers.put_off_calls([:unpack], status)
     run = run_command("ship --wait 0s")
     expect run.exit_code == exit_code and run.stderr.contains("can't cancel box B-")
 
-    Peers.put_off_calls(none)
+    Peers.put_off_nothing()
     expect shipped() == ["air P1+P2"] and notices(exit_code: 1) == [too_late()]
     expect printed("status").contains("left with label") and billed_to("ann") == 2600
   })
@@ -2006,7 +1986,7 @@ test "a stopped parcel that comes back after it left is reported as both" {
     stop("P1")
     expect notices(exit_code: 1) == [
       too_late(),
-      "P1 for ann is back on the shelf, though it left in box {Peers.jobs.keys()[0]}",
+      "P1 for ann is back on the shelf, though it left in box {first_box()}",
       "P1 for ann is stopped",
     ]
   })
@@ -2015,17 +1995,17 @@ test "a stopped parcel that comes back after it left is reported as both" {
 test "a stopped parcel whose box leaves after its label was voided is reported too" {
   with_labeled_box(() => {
     Peers.discover("P2", :weighs(1100))
-    Peers.put_off_calls((:void, 500))
+    Peers.put_off_calls([:void], 500)
     ask("ship --wait 0s", exit_code: 3)
 
     stop("P1")
-    Peers.put_off_calls(none)
+    Peers.put_off_nothing()
     Peers.answer_for_boxes(`{"state":"working"}`)
     ask("ship --wait 0s", exit_code: 3)
     expect Peers.voided.size == 1
 
     Peers.answer_for_boxes(`{"state":"departed"}`)
-    expect notices(exit_code: 1) == ["box {Peers.jobs.keys()[0]} left without a label", too_late()]
+    expect notices(exit_code: 1) == ["box {first_box()} left without a label", too_late()]
   })
 }
 
@@ -2041,8 +2021,7 @@ fn expect_to_close(line: Str, notice: Str) {
 }
 
 fn with_late_mark(story: fn()) {
-  with_shop([sample("P1", 2000)], () => {
-    ask("ship")
+  with_labeled_box(grams: [2000], () => {
     Peers.mark_quietly("P1")
     story()
   })
@@ -2080,8 +2059,7 @@ test "whatever a box was waiting for when it left, it's closed, and is billed by
     (Upset.lost_parcel, Call.unpack),
   )
   (status, is_stopped) = (each(403, 500), each(false, true))
-  with_shop([sample("P1", 1550)], () => {
-    ask("ship")
+  with_labeled_box(grams: [1550], () => {
     match upset {
       :nothing => {}
       :late_mark => Peers.mark_quietly("P1")
@@ -2089,12 +2067,12 @@ test "whatever a box was waiting for when it left, it's closed, and is billed by
       :lost_parcel => Peers.discover("P1", :lost)
     }
 
-    Peers.put_off_calls((call, status))
+    Peers.put_off_calls([call], status)
     expect run_command("ship --wait 0s").exit_code != 0
     Peers.force_out(first_box())
     if is_stopped { ask("stop P1") }
 
-    Peers.put_off_calls(none)
+    Peers.put_off_nothing()
     run = run_command("ship --wait 0s")
     is_labeled = not Peers.valid_labels().is_empty()
     expect run.stdout.contains(
@@ -2251,12 +2229,7 @@ test "after any requests and mishaps, just the parcels that are wanted leave, an
   turns: Turns,
 ) {
   set_time_limit(120s)
-  var shelf = List<Parcel>()
-  for i in 0..5 {
-    shelf.push(sample("P{i}", 8000, if i < 4 { "ann" } else { "bob" }))
-  }
-
-  with_shop(shelf, () => {
+  with_shop(story_shelf(), () => {
     for turn in turns {
       (asked, before) = (printed("requests"), printed("status ann"))
       take_turn(turn)
@@ -2334,10 +2307,10 @@ test "whichever call a box is waiting for, a choice leaves it its way and its on
   run_as_written()  // The other tests try each of these calls on damaged replies.
   call = each(Call.order, Call.check, Call.buy, Call.attach)
   with_shop([sample("P1", 2000)], () => {
-    Peers.put_off_calls((call, 503))
+    Peers.put_off_calls([call], 503)
     ask("ship --poll 1m --wait 2m", exit_code: 3)
 
-    Peers.put_off_calls(none)
+    Peers.put_off_nothing()
     ask("via ann sea")
     expect notices().is_empty() and shipped() == ["air P1"]
     expect Peers.jobs.size == 1 and Peers.labels.size == 1 and Peers.voided.is_empty()
@@ -2730,7 +2703,7 @@ test "a run that has yet to check a waiting box is unfinished" {
 }
 
 test "while the carrier is busy, a stopped box is canceled and a new one is ordered" {
-  with_ready_pair(() => {
+  with_labeled_box(grams: [2000, 2000], () => {
     Peers.receive(sample("P3", 2000, "bob"))
     Peers.limit("carrier", Quota { calls: 0 })
     process = start_command("ship --poll 5s --wait 100s")
@@ -2765,7 +2738,7 @@ test "while the warehouse is busy, labels are bought, and a stop is the first th
 
 test "a call that has failed isn't tried again once another has been asked to wait" {
   with_shop(others(2), () => {
-    Peers.put_off_calls((:order, 500))
+    Peers.put_off_calls([:order], 500)
     Peers.limit("warehouse", Quota { calls: 2 })
     since = checkpoint()
     ask("ship --wait 30s", exit_code: 3)

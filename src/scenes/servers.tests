@@ -35,9 +35,8 @@ pub shared type Servers {
   pub jobs: Map<Text, Job> = Map(),
   pub labels: Map<Text, Sold> = Map(),  // The key is the reference.
   pub voided: Set<Text> = Set(),
-  pub ignored: (Call, Text)? = none,  // This call gets no answer for this customer's boxes.
-  pub delete_status: Int? = none,
-  pub put_off: (Call, Int)? = none,  // This call is answered with this status, and isn't done.
+  pub ignored: (Call, Text)? = none,    // This call gets no answer for this customer's boxes.
+  pub put_off: Map<Call, Int> = Map(),  // Each call is answered with its status, and isn't done.
   pub unrest: Unrest? = none,
   pub hides_sales: Bool = false,  // The carrier sells each label, but answers with an error.
   pub answer_for_every_box: Text? = none,
@@ -127,13 +126,7 @@ pub Servers is Peers {
     expect request.header("authorization") == "Bearer {request.peer}-token" or is_unheard(request)
     if @turn_away(request) is some(refusal) { return refusal }
     if @is_ignored(request) { return FakeResponse { status: 0 } }
-    if request.route[0] == "DELETE" and @delete_status is some(status) {
-      return FakeResponse { status }
-    }
-
-    if @put_off is some((call, status))
-        and @subject(request) is some((asked, _))
-        and asked == call {
+    if @subject(request) is some((call, _)) and @put_off.get(call) is some(status) {
       return FakeResponse { status }
     }
 
@@ -406,7 +399,11 @@ pub fn Servers.unsettle(edit self, unrest: Unrest?) { @unrest = unrest }
 
 pub fn Servers.hide_sales(edit self, hides: Bool) { @hides_sales = hides }
 
-pub fn Servers.put_off_calls(edit self, answer: (Call, Int)?) { @put_off = answer }
+pub fn Servers.put_off_calls(edit self, calls: [Call], status: Int) {
+  @put_off = Map.of(calls, call => (call, status))
+}
+
+pub fn Servers.put_off_nothing(edit self) { @put_off = Map() }
 
 pub fn Servers.send_off_before(edit self, call: Call) { @leaves_before = call }
 
@@ -416,8 +413,6 @@ pub fn Servers.limit(edit self, server: Str, quota: Quota) {
   @quotas[server] = quota
   @checked = Set()
 }
-
-pub fn Servers.fail_deletes(edit self, status: Int?) { @delete_status = status }
 
 // Every box that has a label on leaves, whether or not it should.
 pub fn Servers.slip_out(edit self) {

@@ -1,9 +1,12 @@
 // The helpers that the scenes share. A scene is a test that runs the real main against the fakes in
 // servers.tests, on a simulated machine.
 import json
-import server/scenarios { CommandResult, Peers, peer_address, read_file, run_command, write_file }
+import server/scenarios {
+  Behavior, CommandResult, Peers, peer_address, read_file, run_command, set_peer_behavior,
+  write_file,
+}
 import ../main
-import ../parcel { Parcel }
+import ../parcel { Grams, Parcel }
 import ../samples { prices, sample }
 import ../tariff { Rate, Tariff }
 import ./servers { Servers }
@@ -26,8 +29,9 @@ pub fn with_shop(parcels: [Parcel], story: fn()) {
   scenarios.run(main.main, autostart: false, settings: variables, files: files, story)
 }
 
-pub fn with_labeled_box(story: fn()) {
-  with_shop([sample("P1", 2000), sample("P2", 1000)], () => {
+// Ann's parcels P1, P2 and so on have these weights, and are in a box that's ready to leave.
+pub fn with_labeled_box(grams: [Grams] = [2000, 1000], story: fn()) {
+  with_shop(List.filled_by(grams.size, i => sample("P{i + 1}", grams[i])), () => {
     ask("ship")
     story()
   })
@@ -40,6 +44,16 @@ pub fn set_tariff(changed: Tariff) { write_file("tariff.json", json.encode(chang
 
 pub fn double_air_price() {
   set_tariff(Tariff { ..prices, air: Rate { ..prices.air, per_kg: 9.00 } })
+}
+
+pub table Endpoint | path: Str {
+  parcels          | "/parcels"
+  repacks          | "/repacks"
+}
+
+// The warehouse answers 500 there. Unless that's optional, the test fails if no call gets it.
+pub fn fail_endpoint(endpoint: Endpoint, optional: Bool = false) {
+  set_peer_behavior("warehouse", Behavior { path: endpoint.path, response: :status(500) }, optional)
 }
 
 // ## Running commands
