@@ -13,9 +13,9 @@ import ./scenes/servers {
   Call, Field, Flaw, Junk, Quota, Servers, Sold, Surprise, Unrest, unheard_token,
 }
 import ./scenes/shop {
-  Endpoint, ask, billed_to, double_air_price, expect_report, expect_to_finish, fail_endpoint,
-  first_box, gone, headings, labels_sold_to, notices, ordered, printed, resume, set_tariff, shipped,
-  states, stop, too_late, with_desk, with_labeled_box, with_shop,
+  ask, billed_to, double_air_price, expect_report, expect_to_finish, fail_endpoint, first_box, gone,
+  headings, labels_sold_to, notices, ordered, printed, resume, set_tariff, shipped, states, stop,
+  too_late, with_desk, with_labeled_box, with_shop,
 }
 
 with scenarios, Peers = Servers {}
@@ -252,16 +252,6 @@ test "whichever call goes unanswered for one customer's boxes, another's is repl
   })
 }
 
-test "a box that's said to have left without a label needs a person" {
-  with_shop([sample("P1", 2000)], () => {
-    ask("ship --wait 0s", exit_code: 3)
-    set_peer_behavior("warehouse", Behavior { path: "/repacks", body: `{"state":"departed"}` })
-    run = run_command("ship")
-    expect run.exit_code == 1 and run.stderr.contains("left without a label")
-    expect Peers.jobs.size == 1 and Peers.labels.is_empty()
-  })
-}
-
 // ## Reports
 
 test "ship reports the quote, and then the charge for the box as it was measured" {
@@ -480,58 +470,6 @@ test "regrouping goes on for as long as each box is smaller than the last" {
   })
 }
 
-test "a parcel that comes back after it left needs a person, and isn't shipped or billed again" {
-  with_labeled_box(grams: [2000], () => {
-    Peers.send_off()
-    ask("ship")
-    Peers.list_again("P1")
-    Peers.receive(sample("P2", 1000))
-
-    complaint = "P1 for ann is back on the shelf, though it left in box {first_box()}\n"
-    preview = run_command("plan")
-    expect preview.exit_code == 1 and preview.stdout.contains(complaint)
-    for _ in 0..2 {
-      run = run_command("ship")
-      expect run.exit_code == 1 and run.stderr == "consolidate: {complaint}"
-    }
-
-    expect shipped() == ["air P1", "air P2"] and Peers.labels.size == 2
-  })
-}
-
-test "a box that has left keeps its label, if its parcel comes back marked before that's known" {
-  with_labeled_box(() => {
-    Peers.send_off()
-    Peers.receive(sample("P1", 2000, sea_only: true))
-    Peers.list_again("P1")
-    fail_endpoint(:repacks)
-    ask("ship --wait 0s", exit_code: 3)
-
-    set_peer("warehouse", :ok)
-    run = run_command("ship")
-    expect run.exit_code == 1 and run.stderr.contains("P1 for ann is back on the shelf")
-    expect run.stdout.contains("left with label") and Peers.voided.is_empty()
-  })
-}
-
-test "plan names a parcel that's on the shelf, if it hasn't heard what became of its box" {
-  has_left = each(true, false)
-  with_labeled_box(grams: [2000], () => {
-    if has_left {
-      Peers.send_off()
-      Peers.list_again("P1")
-    } else {
-      Peers.discover("P1", :box_canceled)
-    }
-
-    expect printed("plan") == """
-      P1 for ann is on the shelf, but is on record in box B1 until ship checks it
-      0 boxes to order, 0 parcels not due yet.
-      """
-    ask("ship", exit_code: if has_left { 1 } else { 0 })
-  })
-}
-
 // ## Prices that change
 
 test "a regrouped box takes its order's prices and today's limits, and a new order today's prices" {
@@ -590,143 +528,6 @@ test "a parcel that leaves its order for a new one pays today's prices" {
     double_air_price()
     wait(24h)
     expect headings(printed("ship")) == ["Order 2 for ann, to Grenada: $35.00, as quoted"]
-  })
-}
-
-// ## Ledgers that were saved before orders kept their prices
-
-const repriced_ledger: [u8] = embed "old_ledgers/repriced.json"
-const relabeled_ledger: [u8] = embed "old_ledgers/relabeled.json"
-const packing_ledger: [u8] = embed "old_ledgers/packing.json"
-
-test "a box that was regrouped at a higher price keeps its charge" {
-  anns = """
-    Order 1 for ann, to Grenada: $35.00, revised from $21.50
-      B-a by air: P1
-        no charge; unpacked, because the warehouse canceled it
-      B-b by air: P1
-        $35.00 for 3 kg; ready to leave with label T1 (cost $9.80)
-    """
-  bobs = """
-    Order 2 for bob, to Grenada: $18.60, as quoted
-      B-c by sea: P2
-        $18.60 for 3 kg; ready to leave with label T2 (cost $9.80)
-    """
-  with_shop([], () => {
-    write_file("data/ledger.json", repriced_ledger)
-    expect_report("status", "{anns}\n\n{bobs}\n")
-    expect_report("status bob", "{bobs}\n")
-  })
-}
-
-test "a box that has had five labels still reads" {
-  with_shop([], () => {
-    write_file("data/ledger.json", relabeled_ledger)
-    expect_report(
-      "status",
-      """
-        Order 1 for ann, to Grenada: $26.00, revised from $21.50
-          B-a by air: P1
-            $26.00 for 4 kg; ready to leave with label T5 (cost $11.40)
-            voided the label with reference B-a-1
-            voided the label with reference B-a-2
-            voided the label with reference B-a-3
-            voided the label with reference B-a-4
-
-        """,
-    )
-  })
-}
-
-test "a box that's being packed keeps its prices, and so does its replacement" {
-  with_shop([sample("P2", 10_000, "bob"), sample("P3", 10_000, "bob")], () => {
-    write_file("data/ledger.json", packing_ledger)
-    double_air_price()
-    expect_report(
-      "status",
-      """
-        Order 1 for bob, to Grenada: $102.50, as quoted
-          B-a by air: P2, P3
-            about $102.50 for 21 kg; being packed
-
-        """,
-    )
-
-    Peers.add_job("B-a", ["P2", "P3"])
-    Peers.discover("P2", :box_canceled)
-    expect headings(printed("ship")) == ["Order 1 for bob, to Grenada: $102.50, as quoted"]
-    expect shipped() == ["air P2+P3"] and Peers.jobs.size == 2
-  })
-}
-
-// ## Ledgers that were saved before their stages and fields were renamed
-
-const weighed_ledger: [u8] = embed "old_ledgers/weighed.json"
-const given_up_ledger: [u8] = embed "old_ledgers/given_up.json"
-
-test "a ledger with guessed and measured weights reads the same" {
-  with_desk(() => {
-    write_file("data/ledger.json", weighed_ledger)
-    expect_report(
-      "status",
-      """
-        Order 1 for ann, to Grenada: $138.50, revised from $21.50
-          B-a by air: P1, P2
-            no charge; unpacked, because it was overweight at 30.4 kg
-          B-b by air: P1
-            no charge; unpacked, because P1 was stopped
-            voided the label with reference B-b-1
-          B-c by air: P2
-            $138.50 for 29 kg; ready to leave with label T2 (cost $61.80)
-
-        Order 2 for ann, to Grenada: $21.50, as quoted
-          B-d by air: P1
-            about $21.50 for 3 kg; being packed
-
-        """,
-    )
-  })
-}
-
-test "boxes that gave up their labels read the same, and so do the requests beside them" {
-  with_desk(() => {
-    write_file("data/ledger.json", given_up_ledger)
-    write_file(
-      "data/requests.json",
-      `{"wishes":{"ann":{"hold":"2099-01-01"},"bob":{"hold":"2099-01-01"}},`
-        + `"stops":["P4"],"choices":{"ann":"sea","bob":"air"}}`,
-    )
-    expect_report(
-      "status",
-      """
-        Order 1 for ann, to Grenada: $26.00, revised from $21.50
-          B-a by air: P1
-            $26.00 for 4 kg; left with label T1 (cost $11.80)
-
-        Order 2 for bob, to Grenada: $21.50, as quoted
-          B-b by air: P2
-            about $21.50 for 3 kg; left without a label
-            voided the label with reference B-b-1
-
-        Order 3 for cy, to Grenada: $26.00, revised from $21.50
-          B-c by air: P3
-            $26.00 for 4 kg; it has left, and the carrier has yet to say whether its label is void
-
-        Order 4 for di, to Grenada: $39.50, revised from $30.50
-          B-d by air: P4, P5
-            $39.50 for 7 kg; canceled, because P4 was stopped, and its label has yet to be voided
-
-        """,
-    )
-
-    expect run_command("stop P3")
-      == CommandResult { exit_code: 1, stderr: "consolidate: P3 left in box B-c\n" }
-    expect_report("resume P4", "P4 is resumed.\n")
-    expect run_command("resume P4")
-      == CommandResult { exit_code: 1, stderr: "consolidate: P4 isn't stopped\n" }
-    expect_report("rush ann", "ann is rushed.\n")
-    expect_report("via bob any", "bob ships either way.\n")
-    expect_report("requests", "bob is on hold until 2099-01-01.\nann ships by sea.\n")
   })
 }
 
@@ -1395,32 +1196,6 @@ test "however prices change, each order is billed at those that it was quoted un
   })
 }
 
-// A run during which one parcel is listed again, and one of the warehouse's endpoints may be
-// failing.
-data Return { is_first: Bool, is_marked: Bool, is_bobs: Bool, failing: Endpoint? }
-type Returns = List<Return> where 1 <= it.size <= 3
-
-test "whatever comes back and whichever calls fail, a box that has left keeps its label" (
-  returns: Returns,
-) {
-  with_labeled_box(() => {
-    Peers.send_off()
-    for one in returns {
-      id = if one.is_first { "P1" } else { "P2" }
-      Peers.receive(sample(id, 2000, if one.is_bobs { "bob" } else { "ann" }, 8, one.is_marked))
-      Peers.list_again(id)
-      if one.failing is some(endpoint) { fail_endpoint(endpoint, optional: true) }
-      _ = run_command("ship --wait 0s")
-      set_peer("warehouse", :ok, optional: true)
-    }
-
-    run = run_command("ship")
-    expect run.exit_code == 1 and run.stderr.count("is back on the shelf") == Peers.relisted.size
-    expect printed("status").contains("left with label")
-    expect Peers.voided.is_empty() and Peers.jobs.size == 1 and billed_to("ann") == 2600
-  })
-}
-
 // ## Recording requests
 
 // The clock starts at 09:00 on 2027-03-01.
@@ -1908,46 +1683,7 @@ test "whichever call fails, a round that sees a stop cancels the box, or leaves 
   })
 }
 
-const revoking_ledger: [u8] = embed "old_ledgers/revoking.json"
-
-test "a stopped box whose void failed in an earlier release reads the same, and is canceled" {
-  with_shop([sample("P1", 2000), sample("P2", 2000)], () => {
-    write_file("data/ledger.json", revoking_ledger)
-    expect_report(
-      "status",
-      """
-        Order 1 for ann, to Grenada: $30.50, as quoted
-          B-a by air: P1, P2
-            $30.50 for 5 kg; label T1 (cost $13.80) is to be voided, unless it has left
-
-        """,
-    )
-
-    Peers.add_job("B-a", ["P1", "P2"])
-    set_peer("carrier", :down)
-    ask("ship --wait 0s", exit_code: 3)
-    expect states() == ["canceled"]
-  })
-}
-
 // ## Stops that come too late
-
-const departed_ledger: [u8] = embed "old_ledgers/departed.json"
-
-test "a parcel can't be stopped once the ledger shows that it has left" {
-  with_desk(() => {
-    write_file("data/ledger.json", departed_ledger)
-    expect run_command("stop P1")
-      == CommandResult { exit_code: 1, stderr: "consolidate: P1 left in box B-a\n" }
-    expect_report("stop P2", "P2 is stopped.\n")
-    expect_report("hold ann 2099-01-01", "ann is on hold until 2099-01-01.\n")
-    expect_report("requests", "ann is on hold until 2099-01-01.\nP2 is stopped.\n")
-
-    write_file("data/ledger.json", `{"boxes":`)
-    ask("stop P1", exit_code: 2)
-    expect not printed("requests").contains("P1")
-  })
-}
 
 test "if a stopped parcel turns out to have left, its charge stands, and each run says so" {
   with_labeled_box(grams: [2000], () => {
@@ -2006,180 +1742,6 @@ test "a stopped parcel whose box leaves after its label was voided is reported t
 
     Peers.answer_for_boxes(`{"state":"departed"}`)
     expect notices(exit_code: 1) == ["box {first_box()} left without a label", too_late()]
-  })
-}
-
-// ## Boxes that leave when they shouldn't
-
-// One run closes the first box, and says why a person is needed. The next has nothing to say.
-fn expect_to_close(line: Str, notice: Str) {
-  run = run_command("ship")
-  expect run.exit_code == 1 and run.stderr == "consolidate: box {first_box()} {notice}\n"
-  expect run.stdout.contains("    {line}") and run_command("ship") == CommandResult {}
-  expect run_command("stop P1")
-    == CommandResult { exit_code: 1, stderr: "consolidate: P1 left in box {first_box()}\n" }
-}
-
-fn with_late_mark(story: fn()) {
-  with_labeled_box(grams: [2000], () => {
-    Peers.mark_quietly("P1")
-    story()
-  })
-}
-
-test "a box that leaves just before its void is closed with its label, and is reported once" {
-  with_late_mark(() => {
-    Peers.send_off_before(:void)
-    since = checkpoint()
-    line = "$21.50 for 3 kg; left with label T/{first_box()}-1 (cost $12.40)\n"
-    expect_to_close(line, "left before its label could be voided")
-    expect since.outgoing_calls("PUT").is_empty()
-  })
-}
-
-test "a box that leaves just after its void is closed without a label, and is reported once" {
-  with_late_mark(() => {
-    Peers.send_off_after_void()
-    expect_to_close("about $21.50 for 3 kg; left without a label\n", "left without a label")
-  })
-}
-
-type Upset = nothing | late_mark | new_weight | lost_parcel
-
-test "whatever a box was waiting for when it left, it's closed, and is billed by its valid label" {
-  set_time_limit(120s)
-  run_as_written()  // The other tests try each of these calls on damaged replies.
-  (upset, call) = each(
-    (Upset.nothing, Call.check),
-    (Upset.late_mark, Call.void),
-    (Upset.late_mark, Call.unpack),
-    (Upset.new_weight, Call.void),
-    (Upset.new_weight, Call.buy),
-    (Upset.new_weight, Call.attach),
-    (Upset.lost_parcel, Call.unpack),
-  )
-  (status, is_stopped) = (each(403, 500), each(false, true))
-  with_labeled_box(grams: [1550], () => {
-    match upset {
-      :nothing => {}
-      :late_mark => Peers.mark_quietly("P1")
-      :new_weight => Peers.discover("P1", :weighs(1600))
-      :lost_parcel => Peers.discover("P1", :lost)
-    }
-
-    Peers.put_off_calls([call], status)
-    expect run_command("ship --wait 0s").exit_code != 0
-    Peers.force_out(first_box())
-    if is_stopped { ask("stop P1") }
-
-    Peers.put_off_nothing()
-    run = run_command("ship --wait 0s")
-    is_labeled = not Peers.valid_labels().is_empty()
-    expect run.stdout.contains(
-      if is_labeled { "; left with label T/" } else { "; left without a label" }
-    )
-    expect run.stderr.contains("left without a label") == not is_labeled
-    expect run.stderr.contains(too_late()) == is_stopped
-    expect run.exit_code == if run.stderr.is_empty() { 0 } else { 1 }
-    expect billed_to("ann") == if is_labeled { 1700 } else { 2150 }
-
-    if is_stopped {
-      expect notices(exit_code: 1) == [too_late()]
-      ask("resume P1")
-    }
-
-    expect run_command("ship") == CommandResult {}
-    ask("stop P1", exit_code: 1)
-    Peers.list_again("P1")
-    expect notices(exit_code: 1)
-      == ["P1 for ann is back on the shelf, though it left in box {first_box()}"]
-  })
-}
-
-test "whatever fails, a box that left around its void is closed, and some run says so" {
-  set_time_limit(120s)
-  is_labeled = each(true, false)
-  with_late_mark(() => {
-    if is_labeled { Peers.send_off_before(:void) } else { Peers.send_off_after_void() }
-    said = simulate(() => run_command("ship --wait 0s")).stderr + run_command("ship").stderr
-    expect said.contains(if is_labeled { "left before its label" } else { "left without a label" })
-    expect run_command("ship") == CommandResult {}
-  })
-}
-
-test "a box that leaves while the carrier is down can't be stopped, and is closed once it answers" {
-  with_late_mark(() => {
-    set_peer("carrier", :status(503))
-    ask("ship --wait 0s", exit_code: 3)
-    Peers.slip_out()
-    expect printed("ship --wait 0s", exit_code: 3).contains("$21.50 for 3 kg; it has left, and")
-    ask("stop P1", exit_code: 1)
-
-    set_peer("carrier", :ok)
-    expect_to_close("$21.50 for 3 kg; left with label T/", "left before its label could be voided")
-  })
-}
-
-const voiding_ledger: [u8] = embed "old_ledgers/voiding.json"
-const voided_ledger: [u8] = embed "old_ledgers/voided.json"
-
-fn with_departed_box(ledger: [u8], parcels: [Text], story: fn()) {
-  with_shop(parcels.map(id => sample(id, 2000)), () => {
-    write_file("data/ledger.json", ledger)
-    Peers.add_job("B-a", copy parcels)
-    Peers.add_label("B-a")
-    Peers.slip_out()
-    story()
-  })
-}
-
-test "a box that an earlier release was still voiding reads the same, and is closed with its label" {
-  with_departed_box(voiding_ledger, ["P1"], () => {
-    expect_report(
-      "status",
-      """
-        Order 1 for ann, to Grenada: $21.50, as quoted
-          B-a by air: P1
-            $21.50 for 3 kg; it has changed, and its label has yet to be voided
-
-        """,
-    )
-
-    Peers.mark_quietly("P1")
-    line = "$21.50 for 3 kg; left with label T/B-a-1 (cost $12.40)\n"
-    expect_to_close(line, "left before its label could be voided")
-    expect Peers.labels.size == 1
-  })
-}
-
-test "a label goes by its reference if the carrier won't say more, and is never bought to find out" {
-  status = each(409, 403)
-  with_departed_box(voiding_ledger, ["P1"], () => {
-    set_peer("carrier", :status(status))
-    since = checkpoint()
-    expect_to_close(
-      "$21.50 for 3 kg; left with label of reference B-a-1\n",
-      "left before its label could be voided",
-    )
-
-    expect since.outgoing_calls("PUT").is_empty() == (status != 409)
-  })
-}
-
-test "a box that an earlier release had as being packed reads the same, and is closed unlabeled" {
-  with_departed_box(voided_ledger, ["P1", "P2"], () => {
-    expect_report(
-      "status",
-      """
-        Order 1 for ann, to Grenada: $30.50, as quoted
-          B-a by air: P1, P2
-            about $30.50 for 5 kg; being packed
-            voided the label with reference B-a-1
-
-        """,
-    )
-
-    expect_to_close("about $30.50 for 5 kg; left without a label\n", "left without a label")
   })
 }
 
@@ -2513,36 +2075,6 @@ test "a parcel that was weighed alone is quoted by that weight in a new order, u
     expect printed("plan").starts_with("For ann, to Grenada by air: P1 (about $21.50 for 3 kg)\n")
     Peers.list_at("P1", 4000)
     expect printed("plan").starts_with("For ann, to Grenada by air: P1 (about $30.50 for 5 kg)\n")
-  })
-}
-
-const guessed_ledger: [u8] = embed "old_ledgers/guessed.json"
-
-test "a ledger from before weighings were kept reads the same, and holds no parcel on its guess" {
-  with_shop([sample("P1", 20_000), sample("P2", 20_000)], () => {
-    write_file("data/ledger.json", guessed_ledger)
-    expect_report(
-      "status",
-      """
-        Order 1 for ann, to Grenada: $82.20, revised from $64.20
-          B-a by sea: P1, P2
-            no charge; unpacked, because it was overweight at 75.4 kg
-          B-b by sea: P1
-            no charge; unpacked, because the warehouse canceled it
-            voided the label with reference B-b-1
-          B-c by sea: P2
-            $82.20 for 56 kg; ready to leave with label T2 (cost $115.80)
-          In no box, and not charged for: P1
-
-        """,
-    )
-
-    // P2's label shows what it weighs, so it needs no box to find that out.
-    Peers.add_job("B-c", ["P2"])
-    Peers.discover("P2", :box_canceled)
-    ask("via ann air")
-    expect notices(exit_code: 1) == ["P2 for ann is too heavy to go by air, at 54.4 kg"]
-    expect shipped() == ["air P1"] and Peers.jobs.size == 2
   })
 }
 

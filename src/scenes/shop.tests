@@ -104,6 +104,15 @@ pub fn expect_to_finish(departures: [Str]) {
   expect printed("status").count("ready to leave") == departures.size
 }
 
+// One run closes the first box, and says why a person is needed. The next has nothing to say.
+pub fn expect_to_close(line: Str, notice: Str) {
+  run = run_command("ship")
+  expect run.exit_code == 1 and run.stderr == "consolidate: box {first_box()} {notice}\n"
+  expect run.stdout.contains("    {line}") and run_command("ship") == CommandResult {}
+  expect run_command("stop P1")
+    == CommandResult { exit_code: 1, stderr: "consolidate: P1 left in box {first_box()}\n" }
+}
+
 // ## What the servers have seen
 
 // Describes every box that has been ordered, as in "P1+P2".
