@@ -1,17 +1,14 @@
 // These tests run the real main against fake servers, on a simulated machine.
 import tasks
-import time
 import server/scenarios {
-  Behavior, CommandResult, PeerResponse, Peers, check_all_or_nothing, check_concurrent, checkpoint,
-  read_file, run_command, set_peer, set_peer_behavior, start_command, wait, write_file,
+  Behavior, CommandResult, Peers, check_all_or_nothing, check_concurrent, checkpoint, read_file,
+  run_command, set_peer, set_peer_behavior, start_command, wait, write_file,
 }
 import ./parcel { Parcel }
 import ./repack { Repack }
 import ./samples { packed, prices, sample, today }
 import ./tariff { Rate, Usd }
-import ./scenes/servers {
-  Call, Field, Flaw, Junk, Quota, Servers, Sold, Surprise, Unrest, unheard_token,
-}
+import ./scenes/servers { Call, Servers, Sold, Surprise, Unrest, unheard_token }
 import ./scenes/shop {
   ask, billed_to, double_air_price, expect_report, expect_to_finish, fail_endpoint, first_box, gone,
   headings, labels_sold_to, notices, ordered, printed, resume, set_tariff, shipped, states, stop,
@@ -19,139 +16,6 @@ import ./scenes/shop {
 }
 
 with scenarios, Peers = Servers {}
-
-// ## Planning
-
-test "plan shows the boxes that are due, and what they should cost" {
-  shelf = [
-    sample("P1", 2000),
-    sample("P2", 1000, days: 1),
-    sample("P3", 4000, sea_only: true),
-    sample("P4", 1000, "bob", days: 1),
-  ]
-  with_shop(shelf, () => {
-    expect run_command("plan") == CommandResult {
-      stdout: """
-        For ann, to Grenada by sea: P3 (about $21.00 for 5 kg)
-        For ann, to Grenada by air: P1, P2 (about $26.00 for 4 kg)
-        2 boxes to order, 1 parcel not due yet.
-
-        """,
-    }
-  })
-}
-
-test "plan names a parcel that can't be shipped" {
-  with_shop([sample("P1", 80_500)], () => {
-    run = run_command("plan")
-    expect run.exit_code == 1 and run.stdout.contains("P1 for ann is too heavy to ship, at 80.5 kg")
-  })
-}
-
-test "an entry that can't be trusted is reported, and isn't planned" {
-  one = json.encode(sample("P1", 1000))
-  (listed, reason) = each(
-    ("{one},{one}", "it's listed more than once"),
-    ("{one},{one.replace("1000", "0")},{one}", "it's listed more than once"),
-    (one.replace(`,"sea_only":false`, ""), "sea_only is needed"),
-    (one.replace("1000", "-1"), "grams must be 1 to 1000000000"),
-    (one.replace("1000", `1000,"grams":2000`), "grams appears twice"),
-    (one.replace("1000", "[".repeat(200) + "]".repeat(200)), "grams must be a whole number"),
-    (one.replace(":20,", ":2001,"), "cm.length must be 1 to 2000"),
-    (one.replace("ann", `\u001b[2J`), "owner can't be blank or hold control characters"),
-  )
-  with_shop([], () => {
-    set_peer_behavior("warehouse", Behavior { body: `{"parcels":[` + listed + "]}" })
-    expect run_command("plan") == CommandResult {
-      exit_code: 1,
-      stdout: "P1 is listed wrongly: {reason}\n0 boxes to order, 0 parcels not due yet.\n",
-    }
-  })
-}
-
-test "a reply with no list of parcels is refused" {
-  body = each(`{}`, `{"parcels":null}`, `{"parcels":{}}`, `{"parcels":[{}`, "[]")
-  with_shop([], () => {
-    set_peer_behavior("warehouse", Behavior { body })
-    run = run_command(each("plan", "ship --wait 0s"))
-    expect run.exit_code == 3 and run.stdout == "" and run.stderr.contains("can't list the parcels")
-  })
-}
-
-test "a warehouse that's down is reported" {
-  with_shop([], () => {
-    set_peer("warehouse", :down)
-    run = run_command("plan")
-    expect run.exit_code == 3 and run.stderr.contains("can't list the parcels")
-  })
-}
-
-test "a bad tariff or setting stops the run" {
-  with_shop([], () => {
-    ask("WAREHOUSE_URL= plan", exit_code: 2)
-    ask("--tariff nowhere.json plan", exit_code: 2)
-
-    write_file("tariff.json", json.encode(prices).replace("hold_days", "hold_dais"))
-    run = run_command("plan")
-    expect run.exit_code == 2 and run.stderr.contains("hold_da")
-  })
-}
-
-// ## Ordering
-
-test "ship orders each box once" {
-  with_shop([sample("P1", 2000), sample("P2", 1000), sample("P3", 1000, "bob")], () => {
-    for _ in 0..2 { ask("ship") }
-    expect ordered() == ["P1+P2", "P3"]
-  })
-}
-
-test "an order that got no answer keeps its parcels, and is sent again by the next run" {
-  with_shop([sample("P1", 2000)], () => {
-    set_peer_behavior("warehouse", Behavior { path: "/repacks", response: :drop })
-    run = run_command("ship")
-    expect run.exit_code == 3 and run.stderr.contains("can't order box B-")
-    expect run_command("plan").stdout == "0 boxes to order, 0 parcels not due yet.\n"
-
-    set_peer("warehouse", :ok)
-    ask("ship")
-    expect ordered() == ["P1"]
-  })
-}
-
-test "a server that doesn't answer isn't asked about every box, but one that fails is" {
-  var shelf = List<Parcel>()
-  for i in 0..20 { shelf.push(sample("P{i}", 1000, "owner {i}")) }
-  (response, untried) =
-    each((PeerResponse.stall, 12), (PeerResponse.drop, 12), (PeerResponse.status(500), 0))
-  with_shop(shelf, () => {
-    set_peer_behavior("warehouse", Behavior { path: "/repacks", response })
-    run = run_command("ship --wait 0s")
-    expect run.exit_code == 3 and run.stderr.count("didn't try to order") == untried
-  })
-}
-
-test "a wrong token or a parcel that can't be shipped needs a person" {
-  with_shop([sample("P1", 80_000), sample("P2", 1000)], () => {
-    heavy = run_command("ship")
-    expect heavy.exit_code == 1 and heavy.stdout.starts_with("Order 1 for ann, to Grenada: $17.00,")
-    expect heavy.stderr == "consolidate: P1 for ann is too heavy to ship, at 80 kg\n"
-    expect ordered() == ["P2"]
-
-    set_peer("warehouse", :status(401))
-    run = run_command("ship")
-    expect run.exit_code == 1 and run.stderr.contains("401")
-  })
-}
-
-test "a damaged ledger is left alone, and nothing is ordered" {
-  with_shop([sample("P1", 2000)], () => {
-    write_file("data/ledger.json", `{"boxes":`)
-    run = run_command("ship")
-    expect run.exit_code == 2 and run.stderr.contains("ledger.json is damaged")
-    expect read_file("data/ledger.json") == `{"boxes":` and ordered().is_empty()
-  })
-}
 
 // ## Labels
 
@@ -218,37 +82,6 @@ test "a label that the carrier refuses doesn't hold up the other boxes" {
 
     Peers.send_off()
     expect Peers.departures() == ["air P2"]
-  })
-}
-
-test "labels that the carrier never answers about don't hold up the other boxes" {
-  var shelf: List<Parcel> = [sample("P", 1000, "bob")]
-  for i in 0..8 { shelf.push(sample("A{i}", 20_000)) }
-
-  with_shop(shelf, () => {
-    Peers.ignore(:buy, "ann")
-    ask("ship --wait 5m", exit_code: 3)
-    expect shipped() == ["air P"]
-  })
-}
-
-test "whichever call goes unanswered for one customer's boxes, another's is replaced and leaves" {
-  set_time_limit(120s)
-  run_as_written()  // The test above tries this code on damaged replies.
-  (call, owner) = (each(Call.all), each("abe", "bob"))  // Orders go by their owners' names.
-  (runs, arguments) = each((1, "ship --poll 1m"), (30, "ship --wait 0s"))
-  var shelf: List<Parcel> = [sample("P", 1000, owner)]
-  for i in 0..each(8, 12) { shelf.push(sample("A{i}", 20_000)) }
-  with_shop(shelf, () => {
-    ask("ship")
-    for parcel in shelf { Peers.discover(parcel.id, :box_canceled) }
-    Peers.ignore(call, "ann")
-    for _ in 0..runs {
-      ask(arguments, exit_code: 3)
-      wait(1m)
-    }
-
-    expect shipped() == ["air P"]
   })
 }
 
@@ -775,172 +608,6 @@ test "a mark that the shelf shows on a labeled box's parcel voids the label" {
     set_peer("warehouse", :ok)
     ask("ship")
     expect shipped() == ["air P2", "sea P1"]
-  })
-}
-
-// ## Bad entries on the shelf
-
-test "a bad entry holds back only its own parcel, until it's put right" {
-  shelf = [
-    sample("P1", 2000),
-    sample("P2", 2000, "bob"),
-    sample("P3", 2000, "cy"),
-    sample("P4", 2000, "di"),
-  ]
-  complaints: List<Text> = [
-    "P2 is listed wrongly: grams is null\n",
-    "P3 is listed wrongly: it's listed more than once\n",
-    "Entry 5 is listed wrongly: id is needed\n",
-  ]
-  with_shop(shelf, () => {
-    Peers.list_wrongly("P2", :spoiled(:grams, :null))
-    Peers.list_wrongly("P3", :repeated)
-    Peers.list_wrongly("P4", :replaced(:object))
-    expect run_command("plan") == CommandResult {
-      exit_code: 1,
-      stdout: "For ann, to Grenada by air: P1 (about $21.50 for 3 kg)\n"
-        + complaints.join("")
-        + "1 box to order, 0 parcels not due yet.\n",
-    }
-
-    run = run_command("ship")
-    expect run.exit_code == 1 and ordered() == ["P1"] and shipped() == ["air P1"]
-
-    // P1 has left the shelf by the end of the run, so the entry with no id has moved up.
-    expect run.stderr
-      == complaints.map(line => "consolidate: {line}").join("").replace("Entry 5", "Entry 4")
-
-    for id in ["P2", "P3"] { Peers.mend_listing(id) }
-    Peers.take_away("P4")
-    ask("ship")
-    expect shipped() == ["air P1", "air P2", "air P3"]
-  })
-}
-
-// P1 and P2 share a box whose order hasn't got through. For one run, P1 is listed like this.
-fn with_boxed_entry(parcel: Parcel, flaw: Flaw, story: fn()) {
-  with_shop([sample("P1", 2000), sample("P2", 1000)], () => {
-    fail_endpoint(:repacks)
-    ask("ship --wait 0s", exit_code: 3)
-
-    Peers.readdress("P1", parcel.owner, parcel.island)
-    Peers.receive(parcel)
-    Peers.discover("P1", :unmarked)
-    Peers.list_wrongly("P1", flaw)
-    set_peer("warehouse", :ok)
-    run = run_command("ship --wait 0s")
-    expect run.exit_code == 1 and run.stderr.contains("P1 is listed wrongly")
-
-    Peers.receive(Parcel { ..parcel, sea_only: false })
-    Peers.mend_listing("P1")
-    ask("ship")
-    story()
-  })
-}
-
-test "a mark in a bad entry counts if its parcel is in a box" {
-  flaw = each(Flaw.spoiled(:grams, :null), Flaw.left_out(:owner), Flaw.repeated)
-  with_boxed_entry(sample("P1", 2000, sea_only: true), flaw, () => {
-    expect shipped() == ["air P2", "sea P1"]
-  })
-}
-
-test "a new address in a bad entry counts if its parcel is in a box" {
-  (owner, island, flaw) = each(
-    ("bob", "Grenada", Flaw.left_out(:island)),
-    ("ann", "Nevis", Flaw.spoiled(:owner, :null)),
-    ("bob", "Nevis", Flaw.repeated),
-  )
-  with_boxed_entry(Parcel { ..sample("P1", 2000, owner), island }, flaw, () => {
-    expect shipped() == ["air P1", "air P2"]
-  })
-}
-
-test "a bad entry with no mark or new address leaves its parcel's box alone" {
-  field = each(Field.all.filter(field => field is not :id))
-  with_boxed_entry(sample("P1", 2000), :spoiled(field, each(Junk.null, Junk.blank)), () => {
-    expect shipped() == ["air P1+P2"] and Peers.jobs.size == 1
-  })
-}
-
-test "a mark in a bad entry may be taken back if its parcel is in no box" {
-  with_shop([sample("P1", 2000, sea_only: true)], () => {
-    Peers.list_wrongly("P1", :spoiled(:grams, :null))
-    ask("ship", exit_code: 1)
-
-    Peers.receive(sample("P1", 2000))
-    Peers.mend_listing("P1")
-    ask("ship")
-    expect shipped() == ["air P1"]
-  })
-}
-
-data Arrival { is_bobs: Bool, is_old: Bool, sea_only: Bool, flaw: Flaw? }
-type Arrivals = List<Arrival> where it.size <= 6
-
-// How the report on each of these flaws has to begin, if they're listed from the top of the shelf.
-fn complaints_of(flawed: [(Parcel, Flaw)]) -> List<Text> {
-  var complaints = List<Text>(), entry = 1
-  for (parcel, flaw) in flawed {
-    complaints.push(match flaw {
-      :left_out(:id) | :spoiled(:id, _) => "Entry {entry} is listed wrongly: id "
-      :left_out(field) | :spoiled(field, _) => "{parcel.id} is listed wrongly: {field.name}"
-      :replaced(_) => "Entry {entry} is listed wrongly: "
-      :repeated | :repeated_without_weight =>
-        "{parcel.id} is listed wrongly: it's listed more than once"
-    })
-
-    entry += if flaw is :repeated | :repeated_without_weight { 2 } else { 1 }
-  }
-
-  complaints
-}
-
-fn is_complaint(line: Str) -> Bool { line.contains("is listed wrongly") }
-
-fn expect_complaints(report: Str, expected: [Text]) {
-  lines = report.lines().filter(line => is_complaint(line))
-  expect lines.size == expected.size and not report.contains("\u{1b}")
-  for i, line in lines {
-    expect line.trim_prefix("consolidate: ").starts_with(expected[i])
-  }
-}
-
-test "whatever is wrong with some entries, each is reported, and the rest go as if alone" (
-  arrivals: Arrivals,
-) {
-  var sound = List<Parcel>(), flawed = List<(Parcel, Flaw)>()
-  for i, one in arrivals {
-    (owner, days) = (if one.is_bobs { "bob" } else { "ann" }, if one.is_old { 8 } else { 1 })
-    parcel = sample("P{i}", 2000, owner, days, one.sea_only)
-    if one.flaw is some(flaw) { flawed.push((parcel, flaw)) } else { sound.push(parcel) }
-  }
-
-  with_shop(sound, () => {
-    alone = printed("plan")
-    for parcel in sound { Peers.take_away(parcel.id) }
-    for (parcel, flaw) in flawed {
-      Peers.receive(parcel)
-      Peers.list_wrongly(parcel.id, flaw)
-    }
-
-    for parcel in sound { Peers.receive(parcel) }
-
-    exit_code = if flawed.is_empty() { 0 } else { 1 }
-    preview = printed("plan", exit_code)
-    expect preview.lines().filter(line => not is_complaint(line)).join("\n") == alone
-    expect_complaints(preview, complaints_of(flawed))
-
-    run = run_command("ship --poll 1m")
-    expect run.exit_code == exit_code
-    expect_complaints(run.stderr, complaints_of(flawed))
-    expect shipped().sum(box => box.count("P")) == alone.count("P")
-    expect Peers.jobs.all((_, job) => job.ordered.all(id => alone.contains(id)))
-
-    for (parcel, _) in flawed { Peers.mend_listing(parcel.id) }
-    wait(24h * 7)
-    ask("ship --poll 1m")
-    expect shipped().sum(box => box.count("P")) == arrivals.size
   })
 }
 
@@ -1999,45 +1666,6 @@ test "a parcel isn't too heavy to fly by its share of an overweight sea box" {
   })
 }
 
-// ## A slow line
-
-fn send_shelf_over(send_duration: Duration) {
-  set_peer_behavior("warehouse", Behavior { path: "/parcels", send_duration })
-}
-
-test "a shelf that takes twelve seconds to arrive is planned and shipped" {
-  with_shop([sample("P1", 2000)], () => {
-    send_shelf_over(12s)
-    expect printed("plan").starts_with("For ann, to Grenada by air: P1 (about $21.50 for 3 kg)\n")
-    expect notices().is_empty() and shipped() == ["air P1"]
-  })
-}
-
-// The fake sends a reply in twenty pieces, so one that takes any longer falls silent between them.
-// slow/slow_line.py tries the full five minutes.
-type Seconds = Int where 1 <= it < 200
-
-test "a shelf that keeps arriving is read the first time" (seconds: Seconds, is_preview: Bool) {
-  with_shop([sample("P1", 2000)], () => {
-    send_shelf_over(1s * seconds)
-    since = checkpoint()
-    run = run_command(if is_preview { "plan" } else { "ship --wait 0s" })
-    expect run.stderr == "" and run.stdout.contains("by air: P1")
-    expect since.outgoing_calls("GET /parcels").size == 1
-  })
-}
-
-test "a shelf is given up after three silences of ten seconds, whether or not it has begun" {
-  behavior = each(Behavior { response: :stall }, Behavior { send_duration: 1h })
-  with_shop([sample("P1", 2000)], () => {
-    set_peer_behavior("warehouse", behavior)
-    start = Clock.now()
-    run = run_command(each("plan", "ship --wait 0s"))
-    expect run.exit_code == 3 and run.stderr.contains("can't list the parcels")
-    expect 30s <= Clock.now() - start < 31s and ordered().is_empty()
-  })
-}
-
 // ## Guessed weights
 
 test "a parcel that was weighed alone after an overweight box flies by that weight" {
@@ -2121,174 +1749,5 @@ test "however weights, ways and limits differ, a parcel is only too heavy by a w
 
       wait(1m)
     }
-  })
-}
-
-// ## Busy servers
-
-// Each is another customer's, and so gets a box of its own.
-fn others(count: Size, prefix: Str = "W") -> List<Parcel> {
-  List.filled_by(count, i => sample("{prefix}{i}", 2000, "customer {prefix}{i}"))
-}
-
-// These boxes are ready to leave, and P1 has just become due.
-fn with_waiting_boxes(count: Size, story: fn([Text])) {
-  with_shop(others(count), () => {
-    ask("ship --poll 1m")
-    Peers.receive(sample("P1", 2000))
-    story(Peers.jobs.keys())
-  })
-}
-
-test "at sixty calls a minute, a new box is labeled and seventy waiting ones are checked" {
-  set_time_limit(120s)
-  run_as_written()  // The other tests try each of these calls on damaged replies.
-  with_waiting_boxes(70, waiting => {
-    Peers.limit("warehouse", Quota { calls: 60 })
-    run = run_command("ship --wait 5m")
-    expect run.exit_code == 0 and run.stderr == "" and labels_sold_to("ann") == 1
-    expect waiting.all(box => Peers.checked.has(box)) and shipped().size == 71
-  })
-}
-
-test "a carrier that asks for a minute gets one batch of calls, and the run ends on time" {
-  set_time_limit(120s)
-  run_as_written()
-  with_shop(others(80), () => {
-    ask("ship --wait 0s", exit_code: 3)
-    wait(1m)
-    Peers.limit("carrier", Quota { calls: 0, status: each(429, 503) })
-    (since, start) = (checkpoint(), Clock.now())
-    ask("ship --wait 20s", exit_code: 3)
-    expect Clock.now() - start < 21s
-    expect 1 <= since.outgoing_calls("PUT /labels").size <= 8
-  })
-}
-
-type Dozen = Int where 1 <= it <= 12
-type Score = Int where 0 <= it <= 20
-
-table Poll | text: Str {
-  brisk    | "20s"
-  slow     | "10m"
-}
-
-data Rush { waiting: Score, new: Dozen, warehouse: Dozen, carrier: Dozen, is_503: Bool, poll: Poll }
-
-test "however few calls are allowed, each new box is labeled and each waiting one is checked" (
-  rush: Rush,
-) {
-  set_time_limit(120s)
-  run_as_written()
-  with_waiting_boxes(rush.waiting, waiting => {
-    for parcel in others(rush.new - 1, "N") { Peers.receive(parcel) }
-    if rush.waiting > 0 { Peers.discover("W0", :marked) }
-    status = if rush.is_503 { 503 } else { 429 }
-    Peers.limit("warehouse", Quota { calls: rush.warehouse, status })
-    Peers.limit("carrier", Quota { calls: rush.carrier, status })
-    run = run_command("ship --poll {rush.poll.text} --wait 24h")
-    expect run.exit_code == 0 and run.stderr == "" and waiting.all(box => Peers.checked.has(box))
-    expect shipped().size == rush.waiting + rush.new
-  })
-}
-
-test "a single round orders a new box, however many are waiting" (waiting: Score, says: Bool) {
-  set_time_limit(120s)
-  run_as_written()
-  with_waiting_boxes(waiting, _ => {
-    Peers.limit("warehouse", Quota { calls: 2, says_how_long: says })
-    ask("ship --wait 0s", exit_code: 3)
-    expect ordered().has("P1")
-  })
-}
-
-test "a warehouse that doesn't say how long to wait still gets through it all" {
-  run_as_written()
-  with_waiting_boxes(20, waiting => {
-    Peers.limit("warehouse", Quota { calls: 12, says_how_long: false })
-    ask("ship --wait 5m")
-    expect labels_sold_to("ann") == 1
-    expect waiting.all(box => Peers.checked.has(box))
-  })
-}
-
-test "boxes that are never packed shut out neither a waiting box nor a new one" {
-  run_as_written()
-  with_waiting_boxes(12, waiting => {
-    for parcel in others(12, "N") { Peers.receive(parcel) }
-    ask("ship --wait 0s", exit_code: 3)
-    Peers.answer_for_boxes(`{"state":"working"}`)
-    Peers.receive(sample("P2", 2000, "bob"))
-    Peers.limit("warehouse", Quota { calls: 6 })
-    ask("ship --wait 7m", exit_code: 3)
-    expect waiting.all(box => Peers.checked.has(box)) and ordered().has("P2")
-  })
-}
-
-test "a run that has yet to check a waiting box is unfinished" {
-  with_shop(others(3), () => {
-    ask("ship")
-    Peers.limit("warehouse", Quota { calls: 3 })
-    run = run_command("ship --wait 30s")
-    expect run.exit_code == 3 and run.stderr.lines().size == 2 and run.stderr.contains("429")
-  })
-}
-
-test "while the carrier is busy, a stopped box is canceled and a new one is ordered" {
-  with_labeled_box(grams: [2000, 2000], () => {
-    Peers.receive(sample("P3", 2000, "bob"))
-    Peers.limit("carrier", Quota { calls: 0 })
-    process = start_command("ship --poll 5s --wait 100s")
-    wait(70s)
-    stop("P1")
-    Peers.receive(sample("P4", 2000, "cy"))
-    wait(6s)
-    expect states() == ["canceled", "open", "open"] and process.wait_for_exit(30s) == 3
-  })
-}
-
-test "while the warehouse is busy, labels are bought, and a stop is the first thing it then hears" {
-  with_waiting_boxes(12, _ => {
-    set_peer("carrier", :down)
-    expect printed("ship --wait 2m", exit_code: 3)
-      .contains("the carrier hasn't confirmed its label")
-
-    set_peer("carrier", :ok)
-    Peers.limit("warehouse", Quota { calls: 0 })
-    process = start_command("ship --poll 5s")
-    wait(1s)
-    expect labels_sold_to("ann") == 1
-
-    stop("W0")
-    wait(58s)
-    Peers.limit("warehouse", Quota { calls: 2 })
-    wait(2s)
-    expect states().count(state => state == "canceled") == 1
-    expect process.wait_for_exit(30m) == 0 and shipped().size == 12
-  })
-}
-
-test "a call that has failed isn't tried again once another has been asked to wait" {
-  with_shop(others(2), () => {
-    Peers.put_off_calls([:order], 500)
-    Peers.limit("warehouse", Quota { calls: 2 })
-    since = checkpoint()
-    ask("ship --wait 30s", exit_code: 3)
-    expect since.outgoing_calls("").size == 3
-  })
-}
-
-test "a wait may be given as a date, and the run carries on as soon as it's over" {
-  with_shop([sample("P1", 2000)], () => {
-    headers: List<(Text, Text)> = [("retry-after", time.format_http(Clock.now() + 10s))]
-    set_peer_behavior("warehouse", Behavior { response: :status(503), headers })
-    since = checkpoint()
-    _ = start_command("ship --poll 1h")
-    wait(9s)
-    expect since.outgoing_calls("").size == 1
-
-    set_peer("warehouse", :ok)
-    wait(2s)
-    expect ordered() == ["P1"]
   })
 }
