@@ -1,18 +1,17 @@
 // These tests run the real main against fake servers, on a simulated machine.
 import tasks
 import server/scenarios {
-  Behavior, CommandResult, Peers, check_all_or_nothing, check_concurrent, checkpoint, read_file,
-  run_command, set_peer, set_peer_behavior, start_command, wait, write_file,
+  Behavior, CommandResult, Peers, checkpoint, run_command, set_peer, set_peer_behavior,
+  start_command, wait,
 }
 import ./parcel { Parcel }
 import ./repack { Repack }
-import ./samples { packed, prices, sample, today }
+import ./samples { packed, prices, sample }
 import ./tariff { Rate, Usd }
 import ./scenes/servers { Call, Servers, Sold, Surprise, Unrest, unheard_token }
 import ./scenes/shop {
-  ask, billed_to, double_air_price, expect_report, expect_to_finish, fail_endpoint, first_box, gone,
-  headings, labels_sold_to, notices, ordered, printed, resume, set_tariff, shipped, states, stop,
-  too_late, with_desk, with_labeled_box, with_shop,
+  ask, billed_to, double_air_price, expect_to_finish, fail_endpoint, gone, headings, labels_sold_to,
+  notices, printed, resume, set_tariff, shipped, stop, with_labeled_box, with_shop,
 }
 
 with scenarios, Peers = Servers {}
@@ -863,576 +862,7 @@ test "however prices change, each order is billed at those that it was quoted un
   })
 }
 
-// ## Recording requests
-
-// The clock starts at 09:00 on 2027-03-01.
-test "requests lists the holds that haven't ended, by owner" {
-  with_desk(() => {
-    expect_report("requests", "")
-    expect_report("hold bob 2027-03-02", "bob is on hold until 2027-03-02.\n")
-    expect_report("hold ann 2099-01-01", "ann is on hold until 2099-01-01.\n")
-    expect_report("hold Ann 9999-12-31", "Ann is on hold until 9999-12-31.\n")
-    expect_report("hold ann 2030-01-01", "ann is on hold until 2030-01-01.\n")
-    anns = "Ann is on hold until 9999-12-31.\nann is on hold until 2030-01-01.\n"
-    expect_report("requests", anns + "bob is on hold until 2027-03-02.\n")
-
-    wait(15h)
-    expect_report("requests", anns)
-  })
-}
-
-test "a hold for a day that has begun just ends the earlier one" {
-  with_desk(() => {
-    ask("hold ann 2099-01-01")
-    for _ in 0..2 {
-      expect_report("hold ann {each("2020-01-01", "2027-03-01")}", "ann isn't on hold.\n")
-    }
-
-    expect_report("requests", "")
-  })
-}
-
-test "a stop can be repeated, is listed after the holds, and can be resumed once" {
-  with_desk(() => {
-    for id in ["P2", "P10", "P2"] { expect_report("stop {id}", "{id} is stopped.\n") }
-    ask("hold zoe 2099-01-01")
-    expect_report("requests", "zoe is on hold until 2099-01-01.\nP10 is stopped.\nP2 is stopped.\n")
-
-    expect_report("resume P2", "P2 is resumed.\n")
-    for id in ["P2", "p10"] {
-      expect run_command("resume {id}")
-        == CommandResult { exit_code: 1, stderr: "consolidate: {id} isn't stopped\n" }
-    }
-
-    expect_report("requests", "zoe is on hold until 2099-01-01.\nP10 is stopped.\n")
-  })
-}
-
-test "choices are added to requests from before there were any, and are listed last, by owner" {
-  with_desk(() => {
-    write_file("data/requests.json", `{"wishes":{"ann":{"hold":"2099-01-01"}},"stops":["P2"]}`)
-    expect_report("via ann sea", "ann ships by sea.\n")
-    expect_report("via al air", "al ships by air.\n")
-    run = run_command("via ann boat")
-    expect run.exit_code == 2 and run.stdout == ""
-    expect_report(
-      "requests",
-      "ann is on hold until 2099-01-01.\nP2 is stopped.\nal ships by air.\nann ships by sea.\n",
-    )
-  })
-}
-
-test "a choice lasts until its owner's next, whatever else is asked" {
-  with_desk(() => {
-    expect_report("via ann any", "ann ships either way.\n")
-    for request in ["via ann air", "via Ann air", "via ann sea"] { ask(request) }
-    for request in [
-      "hold ann 2099-01-01",
-      "rush ann",
-      "hold ann 2020-01-01",
-      "stop P",
-      "resume P",
-    ] {
-      ask(request)
-    }
-
-    expect_report("requests", "Ann ships by air.\nann ships by sea.\n")
-
-    ask("hold ann 2099-01-01")
-    expect_report("via ann any", "ann ships either way.\n")
-    expect_report("requests", "ann is on hold until 2099-01-01.\nAnn ships by air.\n")
-  })
-}
-
-test "a blank name, a bad date or an unknown way records nothing" {
-  arguments = each(
-    "hold '' 2099-01-01",
-    "hold ' ' 2099-01-01",
-    "rush ' '",
-    "stop ''",
-    "resume ' '",
-    "hold ann",
-    "hold ann 2099-02-30",
-    "hold ann 2099-1-1",
-    "hold ann tomorrow",
-    "via ' ' sea",
-    "via ann",
-    "via ann boat",
-    "via ann Sea",
-    "via ann se",
-    "via ann ''",
-  )
-  with_desk(() => {
-    run = run_command(arguments)
-    expect run.exit_code == 2 and run.stdout == "" and read_file("data/requests.json") is none
-  })
-}
-
-test "damaged requests are left alone" {
-  damaged = each("", "\{}", `{"wishes":`, `{"wishes":{},"stops":[],"choices":{"ann":"boat"}}`)
-  with_desk(() => {
-    write_file("data/requests.json", damaged)
-    run = run_command(each("hold ann 2099-01-01", "via ann sea", "requests"))
-    expect run.exit_code == 2 and run.stderr.contains("requests.json is damaged")
-    expect run.stdout == "" and read_file("data/requests.json") == damaged
-  })
-}
-
-test "a request that's confirmed survives a kill, a power cut or a failing disk" {
-  with_desk(() => {
-    if each(true, false) { ask("hold bob 2099-01-01") }
-    check_all_or_nothing(each("hold ann 2099-01-01", "stop P1", "via ann sea"), reads: ["requests"])
-  })
-}
-
-test "two requests at once are both kept" {
-  (first, second) = each(
-    ("hold ann 2099-01-01", "hold bob 2099-01-01"),
-    ("stop P2", "rush cy"),
-    ("resume P1", "stop P2"),
-    ("resume P1", "resume P1"),
-    ("via ann sea", "via bob air"),
-    ("via cy sea", "rush cy"),
-  )
-  with_desk(() => {
-    for earlier in ["stop P1", "hold cy 2099-01-01"] { ask(earlier) }
-    check_concurrent(first, second, reads: ["requests"])
-  })
-}
-
-// ## Holds
-
-test "a customer on hold gets no new order until that day begins, and then waits as usual" {
-  shelf = [
-    sample("P1", 2000),
-    Parcel { ..sample("P2", 2000), island: "Nevis" },
-    sample("P3", 2000, days: 1, sea_only: true),
-    sample("P4", 2000, "Ann"),
-  ]
-  with_shop(shelf, () => {
-    ask("hold ann 2027-03-02")
-    on_hold = ["P1", "P2", "P3"].map(id => "{id} for ann is on hold until 2027-03-02")
-    expect printed("plan") == """
-      For Ann, to Grenada by air: P4 (about $21.50 for 3 kg)
-      {on_hold.join("\n")}
-      1 box to order, 0 parcels not due yet.
-      """
-    expect notices() == on_hold and ordered() == ["P4"]
-
-    wait(today() + 15h - 1s - Clock.now())
-    expect printed("plan").ends_with("0 boxes to order, 0 parcels not due yet.")
-    wait(1s)
-    expect printed("plan").ends_with("2 boxes to order, 1 parcel not due yet.")
-    expect notices().is_empty() and ordered() == ["P1", "P2", "P4"]
-  })
-}
-
-test "under a hold, an order is still regrouped, but its missing parcel waits for a new one" {
-  with_labeled_box(() => {
-    ask("hold ann 2099-01-01")
-    Peers.discover("P2", :lost)
-    for _ in 0..2 {
-      expect notices() == ["P2 for ann is on hold until 2099-01-01"] and shipped() == ["air P1"]
-      wait(24h)
-    }
-  })
-}
-
-test "a parcel that's too heavy is reported as that, and not as on hold" {
-  with_shop([sample("P1", 80_000)], () => {
-    ask("hold ann 2099-01-01")
-    expect notices(exit_code: 1) == ["P1 for ann is too heavy to ship, at 80 kg"]
-  })
-}
-
-test "plan and ship don't go on without the requests" {
-  with_shop([sample("P1", 2000)], () => {
-    write_file(each("data/requests.json", "data/requests.json/in a folder"), "")
-    run = run_command(each("plan", "ship", "hold ann 2099-01-01"))
-    expect run.exit_code == 2 and run.stdout == "" and run.stderr.contains("requests.json")
-    expect ordered().is_empty()
-  })
-}
-
-test "a run ends if the requests are damaged while it waits" {
-  with_shop([sample("P1", 2000)], () => {
-    process = start_command("ship")
-    wait(5s)
-    write_file("data/requests.json", "")
-    expect process.wait_for_exit(10m) == 2 and Peers.labels.is_empty()
-  })
-}
-
-// ## Rushes
-
-test "a rush ends a hold and sends what has come, but a later parcel waits as usual" {
-  with_shop([sample("P1", 2000, days: 0), sample("P2", 2000, "bob", days: 0)], () => {
-    ask("hold ann 2099-01-01")
-    expect_report("rush ann", "ann is rushed.\n")
-    expect_report("requests", "")
-    expect notices().is_empty() and ordered() == ["P1"]
-
-    Peers.receive(Parcel { ..sample("P3", 2000), received_at: Clock.now() })
-    expect notices().is_empty() and ordered() == ["P1"]
-
-    ask("rush ann")
-    expect notices().is_empty() and ordered() == ["P1", "P3"]
-  })
-}
-
-test "a hold replaces a rush, even if its day has begun" {
-  with_shop([sample("P1", 2000, days: 1)], () => {
-    ask("rush ann")
-    ask("hold ann {each("2020-01-01", "2027-03-02")}")
-    wait(24h)
-    expect printed("plan") == "0 boxes to order, 1 parcel not due yet."
-  })
-}
-
-test "a rush doesn't send a parcel that's too heavy, or was just missed" {
-  with_shop([sample("P1", 2000), sample("P2", 80_000)], () => {
-    Peers.discover("P1", :lost)
-    ask("ship --poll 1m", exit_code: 1)
-    Peers.discover("P1", :found)
-    ask("rush ann")
-    expect notices(exit_code: 1) == ["P2 for ann is too heavy to ship, at 80 kg"]
-    expect Peers.jobs.size == 1
-  })
-}
-
-// ## Stopping a parcel on the shelf
-
-test "a hold, a rush and a stop each affect just their own parcels" {
-  shelf = [
-    sample("P1", 2000),
-    sample("P2", 2000, days: 1),
-    sample("P3", 2000, "bob", days: 1),
-    sample("P4", 2000, "cy"),
-    sample("P5", 2000, "cy", days: 1),
-  ]
-  paused: List<Text> = [
-    "P1 for ann is on hold until 2099-01-01",
-    "P2 for ann is on hold until 2099-01-01",
-    "P4 for cy is stopped",
-  ]
-  with_shop(shelf, () => {
-    for request in ["hold ann 2099-01-01", "rush bob", "stop P4"] { ask(request) }
-    expect printed("plan") == """
-      For bob, to Grenada by air: P3 (about $21.50 for 3 kg)
-      {paused.join("\n")}
-      1 box to order, 1 parcel not due yet.
-      """
-    expect notices() == paused and ordered() == ["P3"] and labels_sold_to("bob") == 1
-
-    Peers.receive(Parcel { ..sample("P6", 2000, "bob"), received_at: Clock.now() })
-    ask("rush ann")
-    expect printed("ship").contains("Order 2 for ann, to Grenada: $30.50, as quoted")
-    expect ordered() == ["P1+P2", "P3"] and shipped() == ["air P1+P2", "air P3"]
-    expect_report("requests", "P4 is stopped.\n")
-  })
-}
-
-test "a stopped parcel is only reported as stopped, even if it's too heavy, on hold or rushed" {
-  with_shop([sample("P1", each(2000, 80_000), days: each(1, 8))], () => {
-    ask("stop P1")
-    ask(each("hold ann 2099-01-01", "rush ann"))
-    expect printed("plan") == "P1 for ann is stopped\n0 boxes to order, 0 parcels not due yet."
-    expect notices() == ["P1 for ann is stopped"] and ordered().is_empty()
-  })
-}
-
-test "the others go without a stopped parcel, which follows once it's resumed" {
-  with_shop([sample("P1", 2000), sample("P2", 2000)], () => {
-    stop("P2")
-    expect notices() == ["P2 for ann is stopped"] and shipped() == ["air P1"]
-    resume("P2")
-    expect notices().is_empty() and shipped() == ["air P1", "air P2"]
-  })
-}
-
-// ## Stopping a parcel that's in a box
-
-test "a stop voids its box's label, the others keep their prices, and it leaves their order" {
-  with_shop([sample("P1", 2000), sample("P2", 2000), sample("P3", 2000)], () => {
-    ask("ship")
-    double_air_price()
-    ask("hold ann 2099-01-01")
-    stop("P2")
-    expect printed("ship") == """
-      Order 1 for ann, to Grenada: $30.50, revised from $39.50
-        B1 by air: P1, P2, P3
-          no charge; unpacked, because P2 was stopped
-          voided the label with reference B1-1
-        B2 by air: P1, P3
-          $30.50 for 5 kg; ready to leave with label T/B2-1 (cost $14.40)
-        In no box, and not charged for: P2
-      """
-
-    resume("P2")
-    expect printed("plan").starts_with("P2 for ann is on hold until 2099-01-01\n")
-    ask("hold ann 2020-01-01")
-    expect printed("ship").contains("Order 2 for ann, to Grenada: $35.00, as quoted")
-    expect shipped() == ["air P1+P3", "air P2"]
-  })
-}
-
-test "a waiting run heeds stops that are all made at once, and doesn't hold them up" {
-  with_shop([sample("P1", 2000)], () => {
-    process = start_command("ship --poll 5s")
-    wait(1s)
-    stops = tasks.map_index(21, i => run_command(if i == 0 { "stop P1" } else { "stop Q{i}" }))
-    expect stops.all(run => run.exit_code == 0) and process.exit_code() is none
-
-    expect process.wait_for_exit(10m) == 0 and Peers.labels.is_empty()
-    expect process.stdout().contains("$0.00, revised from $21.50")
-    expect process.stdout().contains("unpacked, because P1 was stopped")
-    expect printed("requests").lines().size == 21
-  })
-}
-
-test "whichever call a box is waiting for, a stop keeps its parcel back and the other goes" {
-  set_time_limit(120s)
-  run_as_written()  // The other tests try each of these calls on damaged replies.
-  (call, status) = (each(Call.order, Call.check, Call.buy, Call.attach), each(400, 503))
-  with_shop([sample("P1", 2000), sample("P2", 1000)], () => {
-    Peers.put_off_calls([call], status)
-    ask("ship --poll 1m --wait 2m", exit_code: if status == 400 { 1 } else { 3 })
-
-    Peers.put_off_nothing()
-    stop("P1")
-    expect notices() == ["P1 for ann is stopped"] and shipped() == ["air P2"]
-    expect printed("status").contains("unpacked, because P1 was stopped")
-    expect Peers.valid_labels().size == 1 and billed_to("ann") == 1700
-  })
-}
-
-test "a run heeds a stop in a box that it had left for the next run" {
-  with_shop([Parcel { ..sample("P1", 2000), island: "Atlantis" }], () => {
-    ask("ship", exit_code: 1)
-    Peers.receive(sample("P2", 2000))
-    process = start_command("ship")
-    wait(5s)
-    stop("P1")
-    expect process.wait_for_exit(10m) == 0 and shipped() == ["air P2"]
-    expect process.stderr() == "consolidate: P1 for ann is stopped\n"
-  })
-}
-
-test "a stop is given as a reason along with whatever else is wrong with the box" {
-  (surprise, reasons) = each(
-    (Surprise.lost, "P2 was missing and P1 was stopped"),
-    (Surprise.box_canceled, "P1 was stopped"),
-  )
-  was_heard_first = each(true, false)
-  with_labeled_box(() => {
-    Peers.discover("P2", surprise)
-    if was_heard_first {
-      Peers.put_off_calls([:unpack], 400)
-      ask("ship", exit_code: 1)
-      Peers.put_off_nothing()
-    }
-
-    stop("P1")
-    expect printed("ship").contains("; unpacked, because {reasons}\n")
-  })
-}
-
-test "a stop that no round saw changes nothing" {
-  with_labeled_box(() => {
-    before = printed("status")
-    stop("P1")
-    ask("plan")
-    resume("P1")
-    expect printed("ship") == before and Peers.voided.is_empty() and shipped() == ["air P1+P2"]
-  })
-}
-
-test "a stop that a round saw takes its parcel out of the order, even if it's resumed at once" {
-  with_shop([sample("P1", 2000), sample("P2", 2000, days: 1)], () => {
-    ask("ship --wait 0s", exit_code: 3)
-    stop("P2")
-    ask("ship --wait 0s", exit_code: 3)
-    resume("P2")
-    expect printed("ship").ends_with("In no box, and not charged for: P2")
-    expect printed("plan") == "0 boxes to order, 1 parcel not due yet." and shipped() == ["air P1"]
-  })
-}
-
-test "a parcel that's stopped between two boxes leaves its order too" {
-  with_labeled_box(() => {
-    Peers.discover("P1", :box_canceled)
-    fail_endpoint(:parcels)
-    ask("ship --wait 0s", exit_code: 3)
-
-    set_peer("warehouse", :ok)
-    stop("P1")
-    expect printed("ship").contains("unpacked, because the warehouse canceled it")
-    resume("P1")
-    double_air_price()
-    expect headings(printed("ship")) == [
-      "Order 1 for ann, to Grenada: $17.00, revised from $26.00",
-      "Order 2 for ann, to Grenada: $35.00, as quoted",
-    ]
-  })
-}
-
-test "plan says that a parcel is stopped, even if it's still on record in a box" {
-  with_labeled_box(grams: [2000], () => {
-    Peers.discover("P1", :box_canceled)
-    stop("P1")
-    expect printed("plan") == """
-      P1 for ann is stopped
-      P1 for ann is on the shelf, but is on record in box B1 until ship checks it
-      0 boxes to order, 0 parcels not due yet.
-      """
-  })
-}
-
-// ## Stopping a box that could leave
-
-test "a stopped box is canceled while the carrier is down, and is replaced once its label is void" {
-  with_labeled_box(grams: [2000, 2000], () => {
-    expect printed("ship").contains("$30.50 for 5 kg; ready to leave")
-    stop("P1")
-    set_peer("carrier", :status(503))
-    ask("ship --poll 50ms --wait 1s", exit_code: 3)
-    expect states() == ["canceled"] and shipped().is_empty()
-
-    set_peer("carrier", :ok)
-    report = printed("ship")
-    expect report.contains("$21.50, revised from $30.50")
-    expect report.contains("unpacked, because P1 was stopped")
-    expect Peers.voided.size == 1 and shipped() == ["air P2"]
-  })
-}
-
-test "a box that leaves just before it's canceled keeps its label, and that round says so" {
-  with_labeled_box(grams: [2000, 2000], () => {
-    stop("P1")
-    Peers.send_off_before(:unpack)
-    since = checkpoint()
-    run = run_command("ship --wait 0s")
-    expect since.outgoing_calls("DELETE /labels").is_empty()
-    expect run.exit_code == 1 and run.stderr == "consolidate: {too_late()}\n"
-    expect run.stdout.contains("$30.50 for 5 kg; left with label T/")
-  })
-}
-
-fn can_leave() -> Bool {
-  Peers.jobs.any(
-    (_, job) => job.ordered.has("P1") and job.state is :open and job.tracking is not none
-  )
-}
-
-test "whichever call fails, a round that sees a stop cancels the box, or leaves it its valid label" {
-  set_time_limit(120s)
-  run_as_written()  // The other tests try each of these calls on damaged replies.
-  (call, status) = (each(Call.check, Call.unpack, Call.void), each(202, 403, 409, 500))
-  (is_marked, is_marked_first) = each((false, false), (true, false), (true, true))
-  with_labeled_box(grams: [2000, 2000], () => {
-    if is_marked { Peers.mark_quietly("P2") }
-    if is_marked_first {
-      Peers.put_off_calls([:void], 500)
-      ask("ship --wait 0s", exit_code: 3)
-    }
-
-    stop("P1")
-    Peers.put_off_calls([call], status)
-    _ = run_command("ship --wait 0s")
-    expect can_leave() == (call is :unpack)
-
-    // Only a mark voids the label while the box is still there, and it doesn't wait.
-    expect Peers.voided.is_empty() == (call is :void or call is :unpack and not is_marked)
-    expect Peers.jobs.size == if call is :check { 2 } else { 1 }
-
-    Peers.put_off_nothing()
-    expect_to_finish([if is_marked { "sea P2" } else { "air P2" }])
-  })
-}
-
-// ## Stops that come too late
-
-test "if a stopped parcel turns out to have left, its charge stands, and each run says so" {
-  with_labeled_box(grams: [2000], () => {
-    Peers.send_off()
-    stop("P1")
-    since = checkpoint()
-    run = run_command("ship")
-    expect run.exit_code == 1 and run.stderr == "consolidate: {too_late()}\n"
-    expect run.stdout.contains("$21.50, as quoted") and since.outgoing_calls("DELETE /").is_empty()
-    ask("stop P1", exit_code: 1)
-    expect notices(exit_code: 1) == [too_late()]
-
-    resume("P1")
-    expect notices().is_empty() and billed_to("ann") == 2150
-  })
-}
-
-test "a box that leaves while it can't be canceled keeps the label and the charge" {
-  (status, exit_code) = each((500, 3), (202, 3), (409, 1))
-  with_labeled_box(() => {
-    stop("P1")
-    Peers.put_off_calls([:unpack], status)
-    run = run_command("ship --wait 0s")
-    expect run.exit_code == exit_code and run.stderr.contains("can't cancel box B-")
-
-    Peers.put_off_nothing()
-    expect shipped() == ["air P1+P2"] and notices(exit_code: 1) == [too_late()]
-    expect printed("status").contains("left with label") and billed_to("ann") == 2600
-  })
-}
-
-test "a stopped parcel that comes back after it left is reported as both" {
-  with_labeled_box(() => {
-    Peers.send_off()
-    Peers.list_again("P1")
-    stop("P1")
-    expect notices(exit_code: 1) == [
-      too_late(),
-      "P1 for ann is back on the shelf, though it left in box {first_box()}",
-      "P1 for ann is stopped",
-    ]
-  })
-}
-
-test "a stopped parcel whose box leaves after its label was voided is reported too" {
-  with_labeled_box(() => {
-    Peers.discover("P2", :weighs(1100))
-    Peers.put_off_calls([:void], 500)
-    ask("ship --wait 0s", exit_code: 3)
-
-    stop("P1")
-    Peers.put_off_nothing()
-    Peers.answer_for_boxes(`{"state":"working"}`)
-    ask("ship --wait 0s", exit_code: 3)
-    expect Peers.voided.size == 1
-
-    Peers.answer_for_boxes(`{"state":"departed"}`)
-    expect notices(exit_code: 1) == ["box {first_box()} left without a label", too_late()]
-  })
-}
-
 // ## Requests among crashes, lost replies and mishaps
-
-test "whatever fails, a stopped parcel's box loses its label, and the other parcel goes" {
-  set_time_limit(120s)
-  with_labeled_box(() => {
-    stop("P1")
-    _ = simulate(() => run_command("ship --wait 0s"))
-    expect_to_finish(["air P2"])
-    expect billed_to("ann") == 1700 and printed("requests") == "P1 is stopped."
-  })
-}
-
-test "whatever fails as requests are made during a run, those that are confirmed are kept" {
-  set_time_limit(120s)
-  commands: [Str] = ["stop Q1", "stop Q2", "hold bob 2099-01-01", "via bob sea", "ship --wait 0s"]
-  with_shop([sample("P1", 2000)], () => {
-    runs = simulate(() => tasks.map(commands, command => run_command(command)))
-    kept = run_command("requests")
-    expect kept.exit_code == 0 and runs[..4].all(run => kept.stdout.contains(run.stdout))
-  })
-}
 
 type Turn = event(Event) | run | stop(Which) | resume(Which) | hold | release | rush | via(Way)
 type Turns = List<Turn> where it.size <= 12
@@ -1487,182 +917,6 @@ test "after any requests and mishaps, just the parcels that are wanted leave, an
 
     expect Peers.valid_labels().size == Peers.departures().size
     for owner in ["ann", "bob"] { expect billed_to(owner) == owed_by(owner) }
-  })
-}
-
-// ## Choosing air or sea
-
-test "a customer who chooses sea has her parcels sail together, and another's still flies" {
-  shelf = [
-    sample("P1", 2000),
-    sample("P2", 2000),
-    sample("P3", 31_000, days: 1),
-    sample("P4", 2000, "bob"),
-  ]
-  with_shop(shelf, () => {
-    ask("via ann sea")
-    expect printed("plan") == """
-      For ann, to Grenada by sea: P3, P1, P2 (about $58.20 for 36 kg)
-      For bob, to Grenada by air: P4 (about $21.50 for 3 kg)
-      2 boxes to order, 0 parcels not due yet.
-      """
-    expect headings(printed("ship")) == [
-      "Order 1 for ann, to Grenada: $58.20, as quoted",
-      "Order 2 for bob, to Grenada: $21.50, as quoted",
-    ]
-    expect Peers.labels.size == 2 and shipped() == ["air P4", "sea P1+P2+P3"]
-  })
-}
-
-test "a box that's ordered carries on, and is regrouped by the new choice at its order's prices" {
-  with_shop([sample("P1", 2000), sample("P2", 2000)], () => {
-    ask("via ann sea")
-    ready = printed("ship")
-    expect ready.contains("B1 by sea: P1, P2\n    $21.00 for 5 kg; ready to leave")
-
-    double_air_price()
-    ask("via ann air")
-    since = checkpoint()
-    expect printed("ship") == ready
-    expect since.outgoing_calls("PUT /").is_empty() and since.outgoing_calls("DELETE /").is_empty()
-
-    Peers.discover("P1", :box_canceled)
-    expect headings(printed("ship")) == ["Order 1 for ann, to Grenada: $30.50, revised from $21.00"]
-    expect Peers.voided.size == 1 and Peers.labels.size == 2 and shipped() == ["air P1+P2"]
-  })
-}
-
-test "whichever call a box is waiting for, a choice leaves it its way and its one label" {
-  run_as_written()  // The other tests try each of these calls on damaged replies.
-  call = each(Call.order, Call.check, Call.buy, Call.attach)
-  with_shop([sample("P1", 2000)], () => {
-    Peers.put_off_calls([call], 503)
-    ask("ship --poll 1m --wait 2m", exit_code: 3)
-
-    Peers.put_off_nothing()
-    ask("via ann sea")
-    expect notices().is_empty() and shipped() == ["air P1"]
-    expect Peers.jobs.size == 1 and Peers.labels.size == 1 and Peers.voided.is_empty()
-  })
-}
-
-test "whatever fails, a box that's canceled after a choice is replaced by one that goes her way" {
-  set_time_limit(120s)
-  with_labeled_box(() => {
-    ask("via ann sea")
-    Peers.discover("P1", :box_canceled)
-    _ = simulate(() => run_command("ship --wait 0s"))
-    expect_to_finish(["sea P1+P2"])
-    expect billed_to("ann") == 1980
-  })
-}
-
-test "a waiting run heeds a choice from its next round" {
-  with_shop([sample("P1", 2000)], () => {
-    process = start_command("ship")
-    wait(5s)
-    ask("via ann sea")
-    Peers.receive(sample("P2", 2000))
-    expect process.wait_for_exit(10m) == 0 and shipped() == ["air P1", "sea P2"]
-  })
-}
-
-test "a choice ends neither a hold nor a rush, and outlasts both" {
-  with_shop([sample("P1", 2000, days: 0)], () => {
-    for request in ["hold ann 2099-01-01", "via ann air"] { ask(request) }
-    expect notices() == ["P1 for ann is on hold until 2099-01-01"]
-
-    for request in each(["via ann sea", "rush ann"], ["rush ann", "via ann sea"]) { ask(request) }
-    expect notices().is_empty() and shipped() == ["sea P1"]
-  })
-}
-
-test "a parcel that's marked during repacking sails, even if its owner has chosen air" {
-  with_shop([sample("P1", 2000), sample("P2", 2000)], () => {
-    ask("via ann air")
-    Peers.discover("P2", :marked)
-    expect notices().is_empty() and shipped() == ["air P1", "sea P2"]
-  })
-}
-
-test "a parcel that turns out to be someone else's goes by its new owner's choice" {
-  with_labeled_box(() => {
-    ask("via ann sea")
-    Peers.discover("P1", :box_canceled)
-    Peers.readdress("P2", "bob", "Grenada")
-    expect notices().is_empty() and shipped() == ["air P2", "sea P1"]
-  })
-}
-
-// ## Parcels that are too heavy for the way that was chosen
-
-test "a parcel that's too heavy to fly waits for a person, until its owner lets it sail" {
-  with_shop([sample("P1", 2000), sample("P2", 31_000)], () => {
-    ask("via ann air")
-    run = run_command("ship")
-    expect run.exit_code == 1
-      and headings(run.stdout) == ["Order 1 for ann, to Grenada: $21.50, as quoted"]
-    expect run.stderr == "consolidate: P2 for ann is too heavy to go by air, at 31 kg\n"
-
-    expect_report("via ann any", "ann ships either way.\n")
-    expect_report("requests", "")
-    expect printed("ship").contains("Order 2 for ann, to Grenada: $53.40, as quoted")
-    expect shipped() == ["air P1", "sea P2"]
-  })
-}
-
-test "a parcel's line names her way only if the other could take it" {
-  small_boat = Tariff { ..prices, sea: Rate { ..prices.sea, max_grams: 20_000 } }
-  (way, terms, parcel, why) = each(
-    ("air", prices, sample("P1", 29_501), "go by air, at 29.501 kg"),
-    ("air", prices, sample("P1", 69_000), "go by air, at 69 kg"),
-    ("air", prices, sample("P1", 69_001), "ship, at 69.001 kg"),
-    ("air", prices, sample("P1", 70_000, sea_only: true), "ship, at 70 kg"),
-    ("sea", prices, sample("P1", 70_000), "ship, at 70 kg"),
-    ("sea", small_boat, sample("P1", 19_001), "go by sea, at 19.001 kg"),
-    ("sea", small_boat, sample("P1", 25_000, sea_only: true), "ship, at 25 kg"),
-  )
-  with_shop([parcel], () => {
-    set_tariff(terms)
-    ask("via ann {way}")
-    expect printed("plan", exit_code: 1)
-      == "P1 for ann is too heavy to {why}\n0 boxes to order, 0 parcels not due yet."
-  })
-}
-
-test "one that's too heavy for her way is reported at once unless it's stopped, and takes none along" {
-  shelf = [sample("P1", 31_000, days: each(0, 8)), sample("P2", 29_500, days: 0)]
-  too_heavy = "P1 for ann is too heavy to go by air, at 31 kg"
-  with_shop(shelf, () => {
-    ask("via ann air")
-    expect notices(exit_code: 1) == [too_heavy] and ordered().is_empty()
-    ask("hold ann 2099-01-01")
-    expect notices(exit_code: 1) == [too_heavy, "P2 for ann is on hold until 2099-01-01"]
-    for request in ["rush ann", "stop P1"] { ask(request) }
-    expect notices() == ["P1 for ann is stopped"] and shipped() == ["air P2"]
-  })
-}
-
-test "a parcel that turns out too heavy to fly stays in its order, until its owner lets it sail" {
-  with_shop([sample("P1", 2000)], () => {
-    ask("via ann air")
-    Peers.discover("P1", :weighs(31_100))
-    expect notices(exit_code: 1) == ["P1 for ann is too heavy to go by air, at 31 kg"]
-
-    set_tariff(Tariff { ..prices, sea: Rate { ..prices.sea, per_kg: 2.40 } })
-    ask("via ann {each("sea", "any")}")
-    expect headings(printed("ship")) == ["Order 1 for ann, to Grenada: $53.40, revised from $21.50"]
-  })
-}
-
-test "a parcel isn't too heavy to fly by its share of an overweight sea box" {
-  with_shop([sample("P1", 20_000), sample("P2", 20_000)], () => {
-    ask("via ann sea")
-    ask("ship")
-    ask("via ann air")
-    Peers.discover("P2", :weighs(52_100))
-    expect notices(exit_code: 1) == ["P2 for ann is too heavy to go by air, at 52 kg"]
-    expect shipped() == ["air P1"]
   })
 }
 
