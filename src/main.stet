@@ -2,7 +2,6 @@
 import cli
 import error
 import io
-import json
 import settings
 import system
 import time { Date }
@@ -47,10 +46,10 @@ type Command =
   | via(owner: Name, way: Way)  // send a customer's parcels by air, by sea or either way
   | requests  // show the holds, the stops and the choices of air or sea
 
-table Way | choice: Mode? {
-  air     | :air
-  sea     | :sea
-  any     | none
+pub table Way | choice: Mode? {
+  air         | :air
+  sea         | :sea
+  any         | none
 }
 
 data Timing is cli.Cli {

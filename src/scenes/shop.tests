@@ -156,3 +156,9 @@ pub fn billed_to(owner: Str) -> Int {
 }
 
 pub fn too_late() -> Text { "P1 was stopped too late, and left in box {first_box()}" }
+
+// ## Generated values
+
+pub type Few = Int where 0 <= it <= 12
+pub type Kilograms = Int where 1 <= it <= 69
+pub type Which = Int where 0 <= it <= 4  // The number in a parcel's id.
