@@ -19,7 +19,7 @@ pub type Box {
   pub readonly marked: List<ParcelId> = [],  // The parcels in it that were ever seen marked.
   pub readonly readdressed: List<ParcelId> = [],  // Those seen with another owner or island.
   pub readonly stopped: List<ParcelId> = [],  // Those that a stop has taken out of its order.
-  pub readonly weighed: Grams? = none,  // Its latest weight with just its one parcel in it.
+  pub readonly gross_alone: Grams? = none,  // Its latest weight with just its one parcel in it.
   purchase_to_void: Purchase? = none,  // See `Box.purchase`.
 }
   claim if @stage.label() is some(label) { label.packed.follows(@plan) }
@@ -45,7 +45,10 @@ pub type Box {
     every id in old @marked { @marked.has(id) }
   }
 
-pub Box is Json { purchase_to_void as "recalled" }
+pub Box is Json {
+  gross_alone as "weighed"
+  purchase_to_void as "recalled"
+}
 
 pub fn Box.new(id: BoxId, order: OrderNumber, plan: Plan, is_regrouped: Bool = false) -> Box {
   Box { id, order, is_regrouped, plan }
@@ -342,7 +345,7 @@ fn Box.note_contents(edit self, packed: Packed) {
     if found.sea_only { @note_mark(found.id) }
   }
 
-  @weighed = packed.weight_alone(@plan) else @weighed
+  @gross_alone = packed.gross_alone(@plan) else @gross_alone
 }
 
 fn Box.stage_after_packing(self, repack: Repack, now: Moment) -> Stage {
@@ -428,7 +431,9 @@ pub fn Box.note_canceled(edit self, now: Moment) {
 pub fn Box.note_voided(edit self) {
   (:voiding_after_cancel(label, _) | :voiding(label) | :voiding_after_departure(label)) =
     @stage else panic("no label was being voided")
-  @weighed = @weighed else label.packed.weight_alone(@plan)  // Early releases only kept it there.
+
+  // Early releases only kept this weight in the label.
+  @gross_alone = @gross_alone else label.packed.gross_alone(@plan)
   @voided.push(label.reference)
   @purchase_to_void = none
   @stage = match @stage {

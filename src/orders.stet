@@ -313,7 +313,7 @@ fn sort_shelf(
 
     match box.stage {
       :ordering => {}  // A boxed parcel is still listed until the warehouse has its order.
-      :unpacked(findings) => match regroup.fate(parcel, box.plan, findings, now, box.weighed) {
+      :unpacked(findings) => match regroup.fate(parcel, box.plan, findings, now, box.gross_alone) {
         :same_order(item) if not box.stopped.has(parcel.id) =>
           loose.returned.get_or_insert(box.order, []).push(item.within_limit(prices, wanted))
         :same_order(item) | :new_order(item) => loose.fresh.push(item.within_limit(prices, wanted))

@@ -4,13 +4,16 @@ import ./parcel { Grams, Name, Parcel, ParcelId, Sighting }
 import ./requests { Requests, is_on_hold }
 import ./tariff { Charge, Mode, Rate, Tariff, cents_for }
 
-// A parcel, and the weight to plan with. That's the listed one, until a scale shows otherwise.
-pub data Item is Json {
+// A parcel, and the weight to plan with. That's its listed weight, its weight alone or a guess, as
+// `regroup.revise` decides. A box's weights are gross, with the carton, and a parcel's are net.
+pub data Item {
   parcel: Parcel,
   grams: Grams,
   failures: Failures? = none,
-  weighed: Grams? = none,  // What a box of it alone weighed, less the carton.
+  net_alone: Grams? = none,  // What it weighed in a box of its own.
 }
+
+pub Item is Json { net_alone as "weighed" }
 
 // What's known of a parcel's earlier boxes, which were all unpacked.
 pub data Failures {
@@ -21,13 +24,17 @@ pub data Failures {
 pub fn Item.new(parcel: Parcel) -> Item { Item { parcel, grams: parcel.grams } }
 
 pub spec fn is_guess(item: Item) -> Bool {
-  item.grams != item.parcel.grams and item.weighed != item.grams
+  item.grams != item.parcel.grams and item.net_alone != item.grams
 }
 
-// The weight to plan with, unless that's only a guess.
-fn Item.known_grams(self) -> Grams {
-  if @grams == @parcel.grams { @grams } else { @weighed else @parcel.grams }
+fn Item.without_guess(self) -> Item {
+  if @grams == @parcel.grams { return self }
+  Item { ..self, grams: @net_alone else @parcel.grams }
 }
+
+// A guess is never more than fills one box. That's enough to have its parcel tried alone, and so
+// weighed, where any more would turn it away on a guess.
+pub fn cap_guess(grams: Int, rate: Rate) -> Int { min(grams, rate.max_contents()) }
 
 // What's meant to go in one box. It keeps its rate, so a new tariff doesn't change a quote.
 pub type Plan {
@@ -81,15 +88,15 @@ fn mode_for(item: Item, prices: Tariff, choice: Mode?) -> Mode? {
 // Says whether the item could go one way or the other, if its owner didn't mind which.
 pub fn Item.can_ship(self, prices: Tariff) -> Bool { mode_for(self, prices, none) is not none }
 
-// A guess never decides which way a parcel goes, or whether it can. One that's over that way's
-// limit is cut to fill a box, so that the parcel is tried alone.
+// A guess never decides which way a parcel goes, or whether it can. That way's limit may be lower
+// than the one that the guess was made under, so it's capped again.
 pub fn Item.within_limit(take self, prices: Tariff, wanted: Requests) -> Item {
   claim result == Item { ..old self, grams: result.grams }
   claim is_judged_fairly(result, prices, wanted)
 
-  known = Item { ..self, grams: @known_grams() }
+  known = @without_guess()
   mode = mode_for(known, prices, wanted.choices.get(@parcel.owner)) else return known
-  Item { ..self, grams: min(@grams, prices.rate(mode).max_contents()) }
+  Item { ..self, grams: cap_guess(@grams, prices.rate(mode)) }
 }
 
 // Parcels can only share a box if they have the same route.

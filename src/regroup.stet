@@ -1,6 +1,6 @@
 // Decides what becomes of a parcel that's back on the shelf, after its box was unpacked.
 import ./parcel { Grams, Parcel }
-import ./plan { Failures, Item, Plan, is_guess }
+import ./plan { Failures, Item, Plan, cap_guess, is_guess }
 import ./repack { Findings }
 
 // A warehouse may go on listing a parcel that it can't find, or canceling its boxes. Trying again
@@ -51,13 +51,13 @@ proof fn boxes_so_far(history: [Failures], largest: Size, at: Size) {
 }
 
 // `parcel` is as the shelf lists it now, and `plan` is that of the box that it came out of.
-// `alone` is what that box weighed, if it was measured with just this parcel in it.
+// `gross_alone` is what that box weighed, if it was measured with just this parcel in it.
 pub fn fate(
   parcel: Parcel,
   plan: Plan,
   findings: Findings,
   now: Moment,
-  alone: Grams? = none,
+  gross_alone: Grams?,
 ) -> Fate {
   claim result is :same_order(item) | :new_order(item) | :too_soon(item) | :keeps_failing(item)
     and (item.parcel == parcel or item.parcel == Parcel { ..parcel, sea_only: true })
@@ -70,7 +70,7 @@ pub fn fate(
 
   claim if result is :same_order(item) | :new_order(item) { may_retry(item, plan, findings, now) }
 
-  item = revise(parcel, plan, findings, alone)
+  item = revise(parcel, plan, findings, gross_alone)
   was_missing = findings.missing.has(parcel.id)
   if was_missing or (item.failures?.setbacks else 0) >= max_setbacks {
     if now - findings.at >= retry_delay { return :new_order(Item { ..item, failures: none }) }
@@ -83,12 +83,19 @@ pub fn fate(
 }
 
 // Adds what the box showed to what the shelf says, since the shelf may be behind.
-fn revise(parcel: Parcel, plan: Plan, findings: Findings, alone: Grams? = none) -> Item {
+fn revise(parcel: Parcel, plan: Plan, findings: Findings, gross_alone: Grams?) -> Item {
   earlier = plan.items.first_where(item => item.parcel.id == parcel.id)
     else panic("the parcel wasn't in this box")
   sea_only = parcel.sea_only or earlier.parcel.sea_only or findings.grounded.has(parcel.id)
+
+  // A new weight on the shelf wins over anything that a box showed.
   was_reweighed = parcel.grams != earlier.parcel.grams
-  item = if was_reweighed { Item(parcel) } else { revise_weight(earlier, plan, findings, alone) }
+  item = if was_reweighed {
+    Item(parcel)
+  } else {
+    revise_weight(earlier, plan, findings, gross_alone)
+  }
+
   Item { ..item, parcel: Parcel { ..parcel, sea_only }, failures: add_failure(earlier, plan) }
 }
 
@@ -106,38 +113,44 @@ fn add_failure(item: Item, plan: Plan) -> Failures {
   Failures { setbacks, last_box_size }
 }
 
-fn revise_weight(item: Item, plan: Plan, findings: Findings, alone: Grams?) -> Item {
+// Chooses the weight to plan with. The first of these rules that applies wins.
+fn revise_weight(item: Item, plan: Plan, findings: Findings, gross_alone: Grams?) -> Item {
   // Only a box of this one parcel gives it a measured weight, and that replaces any guess.
-  claim result.weighed == item.weighed
-    or (findings.overweight is not none and plan.items.size <= 1 or alone is not none)
-  claim if alone is some(measured) and findings.overweight is none {
-    result.weighed == max(measured - plan.rate.carton_grams, 1) and not is_guess(result)
+  claim result.net_alone == item.net_alone
+    or (findings.overweight is not none and plan.items.size <= 1 or gross_alone is not none)
+  claim if gross_alone is some(gross) and findings.overweight is none {
+    result.net_alone == max(gross - plan.rate.carton_grams, 1) and not is_guess(result)
   }
 
-  held_its_parcels = findings.missing.is_empty() and findings.strays.is_empty()
-  overweight = if held_its_parcels { findings.overweight } else { none }
-  if overweight is some(measured) and plan.items.size > 1 {
-    return Item { ..item, grams: share_of(measured, item, plan) }
+  // An overweight box gives each of several parcels a guess, or one parcel its true weight.
+  had_right_parcels = findings.missing.is_empty() and findings.strays.is_empty()
+  if had_right_parcels and findings.overweight is some(gross) {
+    if plan.items.size > 1 { return Item { ..item, grams: share_of(gross, item, plan) } }
+    net = net_of(gross, plan)
+    return Item { ..item, grams: net, net_alone: net }
   }
 
-  // A carton may be lighter than the tariff allows for, by more than its parcel weighs.
-  weighed =
-    (overweight else alone).map(measured => Grams(max(measured - plan.rate.carton_grams, 1)))
-  latest = Item { ..item, weighed: weighed else item.weighed }
-  keeps_listed = overweight is none and item.grams == item.parcel.grams
-  if keeps_listed { latest } else { Item { ..latest, grams: best_grams(latest) } }
+  // A listed weight that's still in use stays, whatever the parcel weighed alone.
+  net_alone = gross_alone.map(gross => net_of(gross, plan)) else item.net_alone
+  if item.grams == item.parcel.grams { return Item { ..item, net_alone } }
+
+  // Any other gives way to its latest weight alone, if it has one.
+  Item { ..item, grams: net_alone else item.grams, net_alone }
 }
 
-fn best_grams(item: Item) -> Grams { item.weighed else item.grams }
+// A carton may be lighter than the tariff allows for, by more than its parcel weighs.
+fn net_of(gross: Grams, plan: Plan) -> Grams { max(gross - plan.rate.carton_grams, 1) }
 
 // Shares an overweight box's excess among its parcels, so that they no longer fit in one box. Those
 // that have been weighed alone take none of it, unless they all have.
-fn share_of(measured: Grams, item: Item, plan: Plan) -> Grams {
-  unweighed = plan.items.sum(other => if other.weighed is none { other.grams } else { 0 })
-  (own, total) = (best_grams(item), plan.items.sum(other => best_grams(other)))
-  excess = measured - plan.rate.carton_grams - total
-  if excess <= 0 or item.weighed is not none and unweighed > 0 { return own }
+fn share_of(gross: Grams, item: Item, plan: Plan) -> Grams {
+  unweighed = plan.items.sum(other => if other.net_alone is none { other.grams } else { 0 })
+  (own, total) = (before_sharing(item), plan.items.sum(other => before_sharing(other)))
+  excess = gross - plan.rate.carton_grams - total
+  if excess <= 0 or item.net_alone is not none and unweighed > 0 { return own }
 
   share = own + (own * excess).ceil_div(if unweighed > 0 { unweighed } else { total })
-  max(own, min(share, plan.rate.max_contents()))
+  max(own, cap_guess(share, plan.rate))  // The cap never lowers a weight that was measured.
 }
+
+fn before_sharing(item: Item) -> Grams { item.net_alone else item.grams }

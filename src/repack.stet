@@ -64,8 +64,8 @@ pub fn Packed.overweight(self, plan: Plan) -> Grams? {
   if @grams > plan.rate.max_grams { @grams } else { none }
 }
 
-// The box's weight, if it was to hold one parcel and holds just that.
-pub fn Packed.weight_alone(self, plan: Plan) -> Grams? {
+// The box's weight with its carton, if it was to hold one parcel and holds just that.
+pub fn Packed.gross_alone(self, plan: Plan) -> Grams? {
   ([found], [item]) = (@parcels, plan.items) else return none
   if found.id == item.parcel.id { @grams } else { none }
 }
