@@ -393,7 +393,7 @@ fn Box.begin_void(edit self, label: Label) {
   @stage = :voiding(label)
 }
 
-// A label is only voided once the warehouse is holding its box, which could otherwise leave with
+// A label is only voided once the warehouse is keeping its box, which could otherwise leave with
 // it. The exception is a mark that came with no new revision, since that parcel mustn't fly.
 fn Box.outdates(self, repack: Repack, label: Label) -> Bool {
   match repack {

@@ -4,7 +4,7 @@ import tasks
 import web { Http }
 import ./box { Box, BoxId, shows_change, usable_label }
 import ./carrier { Carrier }
-import ./pauses { Polite }
+import ./cooldowns { Polite }
 import ./remote { Cause, Trouble }
 import ./schedule { Schedule }
 import ./steps { Step }

@@ -118,7 +118,7 @@ fn preview(folder: Path, prices: Tariff) -> Exit {
 
   proposal = orders.propose(book, shelf.parcels, prices, wanted, Clock.now())
   print(report.preview(proposal, shelf.bad_entries))
-  if proposal.held.is_empty() and shelf.bad_entries.is_empty() { :done } else { :needs_person }
+  if proposal.escalated.is_empty() and shelf.bad_entries.is_empty() { :done } else { :needs_person }
 }
 
 fn ship(folder: Path, prices: Tariff, timing: Timing) -> Exit {

@@ -13,7 +13,7 @@ import ./tariff { Mode, Tariff, Usd }
 pub data Draft { order: OrderNumber, plan: Plan, is_regrouped: Bool = false }
 
 // A parcel that isn't boxed, and that a person has to look into.
-pub data Held { item: Item, reason: Reason }
+pub data Escalated { item: Item, reason: Reason }
 
 pub type Reason =
   | too_heavy
@@ -24,14 +24,14 @@ pub type Reason =
 // A parcel that's on the shelf, though the warehouse last had it in a box that hasn't left.
 pub data Unchecked { parcel: Parcel, box: BoxId }
 
-// A parcel that stays on the shelf at its owner's word. Nobody has to look into it.
+// A parcel that stays on the shelf for a hold or a stop. Nobody has to look into it.
 pub data Paused { parcel: Parcel, pause: Pause }
 pub type Pause = on_hold(until: Date) | stopped
 
 pub data Proposal {
   drafts: List<Draft>,
   not_due: List<Item>,
-  held: List<Held>,
+  escalated: List<Escalated>,
   paused: List<Paused>,
   unchecked: List<Unchecked>,
 }
@@ -57,19 +57,19 @@ pub spec fn is_drafted(parcel: ParcelId, drafts: [Draft]) -> Bool {
   }
 }
 
-pub spec fn is_held(parcel: ParcelId, held: [Held]) -> Bool {
-  any one in held { one.item.parcel.id == parcel }
+pub spec fn is_escalated(parcel: ParcelId, escalated: [Escalated]) -> Bool {
+  any one in escalated { one.item.parcel.id == parcel }
 }
 
-// Says whether the reason that's given for holding a parcel is true.
-spec fn is_fair(held: Held, book: Ledger, prices: Tariff, wanted: Requests) -> Bool {
-  match held.reason {
-    :too_heavy => plan.is_too_heavy(held.item, prices)
-    :too_heavy_by(mode) => plan.is_too_heavy_by(mode, held.item, prices, wanted)
-      and not plan.is_too_heavy(held.item, prices)
-    :keeps_failing => (held.item.failures?.setbacks else 0) >= 10
+// Says whether the reason that's given for escalating a parcel is true.
+spec fn is_fair(escalated: Escalated, book: Ledger, prices: Tariff, wanted: Requests) -> Bool {
+  match escalated.reason {
+    :too_heavy => plan.is_too_heavy(escalated.item, prices)
+    :too_heavy_by(mode) => plan.is_too_heavy_by(mode, escalated.item, prices, wanted)
+      and not plan.is_too_heavy(escalated.item, prices)
+    :keeps_failing => (escalated.item.failures?.setbacks else 0) >= 10
     :came_back(id) =>
-      book.box_of(held.item.parcel.id) is some(box) and box.id == id and box.has_left()
+      book.box_of(escalated.item.parcel.id) is some(box) and box.id == id and box.has_left()
   }
 }
 
@@ -112,21 +112,21 @@ pub fn propose(
   wanted: Requests,
   now: Moment,
 ) -> Proposal {
-  // No parcel is forgotten. One that's due is boxed, or is held for a person to look into.
+  // No parcel is forgotten. One that's due is boxed, or is escalated to a person.
   claim every parcel in shelf {
     is_drafted(parcel.id, result.drafts)
-      or is_held(parcel.id, result.held)
+      or is_escalated(parcel.id, result.escalated)
       or is_in_open_box(parcel.id, book)
       or was_just_missed(parcel.id, book, now)
       or wanted.stops.has(parcel.id) and result.paused.has(Paused { parcel, pause: :stopped })
       or not plan.is_due(parcel, prices, wanted, now)
   }
 
-  claim every held in result.held { is_fair(held, book, prices, wanted) }
+  claim every one in result.escalated { is_fair(one, book, prices, wanted) }
 
-  // No parcel is held as too heavy on a guess.
-  claim every held in result.held {
-    held.reason is not :too_heavy | :too_heavy_by(_) or not plan.is_guess(held.item)
+  // No parcel is escalated as too heavy on a guess.
+  claim every one in result.escalated {
+    one.reason is not :too_heavy | :too_heavy_by(_) or not plan.is_guess(one.item)
   }
 
   // Regrouping ends, and no parcel that's in a box, or has left in one, is given another.
@@ -170,21 +170,21 @@ pub fn propose(
     not (draft.plan.mode is :air and wanted.choices.get(draft.plan.owner) is some(:sea))
   }
 
-  Loose { fresh, returned, too_soon, held, stopped, unchecked } =
+  Loose { fresh, returned, too_soon, escalated, stopped, unchecked } =
     sort_shelf(book, shelf, prices, wanted, now)
   grouping = plan.pack_due(fresh, prices, wanted, now)
   waiting = grouping.not_due + too_soon
   var proposal = Proposal {
     drafts: number_orders(grouping.plans, after: book.last_order()),
     not_due: waiting.filter(item => wanted.hold_on(item.parcel.owner, now) is none),
-    held: held + hold_heavy(grouping.too_heavy, prices, wanted),
+    escalated: escalated + escalate_heavy(grouping.too_heavy, prices, wanted),
     paused: waiting.filter_map(item => on_hold(item.parcel, wanted, now)) + stopped,
     unchecked,
   }
 
   prove every item in fresh {
     is_drafted(item.parcel.id, proposal.drafts)
-      or is_held(item.parcel.id, proposal.held)
+      or is_escalated(item.parcel.id, proposal.escalated)
       or not plan.is_due(item.parcel, prices, wanted, now)
   }
 
@@ -192,16 +192,17 @@ pub fn propose(
   for order, items in returned {
     invariant every draft in proposal.drafts { has_right_rate(draft, book, prices) }
     invariant every draft in first.drafts { proposal.drafts.has(draft) }
-    invariant every one in first.held { proposal.held.has(one) }
+    invariant every one in first.escalated { proposal.escalated.has(one) }
     invariant every number, done in returned {
       _rest.has(number) or every item in done {
-        is_drafted(item.parcel.id, proposal.drafts) or is_held(item.parcel.id, proposal.held)
+        is_drafted(item.parcel.id, proposal.drafts)
+          or is_escalated(item.parcel.id, proposal.escalated)
       }
     }
 
     regrouped = plan.pack(items, tariff_for(order, book, prices), wanted)
     proposal.drafts.extend(regrouped.plans.map(plan => Draft { order, plan, is_regrouped: true }))
-    proposal.held.extend(hold_heavy(regrouped.too_heavy, prices, wanted))
+    proposal.escalated.extend(escalate_heavy(regrouped.too_heavy, prices, wanted))
   }
 
   proposal
@@ -220,12 +221,12 @@ fn tariff_for(order: OrderNumber, book: Ledger, today: Tariff) -> Tariff {
   }
 }
 
-fn hold_heavy(items: [Item], prices: Tariff, wanted: Requests) -> List<Held> {
+fn escalate_heavy(items: [Item], prices: Tariff, wanted: Requests) -> List<Escalated> {
   claim every item in items {
-    result.has(Held { item, reason: why_heavy(item, prices, wanted) })
+    result.has(Escalated { item, reason: why_heavy(item, prices, wanted) })
   }
 
-  items.map(item => Held { item, reason: why_heavy(item, prices, wanted) })
+  items.map(item => Escalated { item, reason: why_heavy(item, prices, wanted) })
 }
 
 fn why_heavy(item: Item, prices: Tariff, wanted: Requests) -> Reason {
@@ -238,7 +239,7 @@ data Loose {
   fresh: List<Item> = [],
   returned: Map<OrderNumber, List<Item>> = Map(),
   too_soon: List<Item> = [],
-  held: List<Held> = [],
+  escalated: List<Escalated> = [],
   stopped: List<Paused> = [],
   unchecked: List<Unchecked> = [],
 }
@@ -247,7 +248,7 @@ spec fn is_sorted_into(loose: Loose, parcel: Parcel, book: Ledger, now: Moment) 
   is_in_open_box(parcel.id, book)
     or loose.stopped.has(Paused { parcel, pause: :stopped })
     or was_just_missed(parcel.id, book, now)
-    or is_held(parcel.id, loose.held)
+    or is_escalated(parcel.id, loose.escalated)
     or (any item in loose.fresh {
       item.parcel.id == parcel.id
         and item.parcel.owner == parcel.owner
@@ -266,7 +267,7 @@ fn sort_shelf(
   now: Moment,
 ) -> Loose {
   claim every parcel in shelf { is_sorted_into(result, parcel, book, now) }
-  claim every held in result.held { is_fair(held, book, prices, wanted) }
+  claim every one in result.escalated { is_fair(one, book, prices, wanted) }
 
   claim every item in result.fresh { may_box(item, book, now) }
   claim every _, items in result.returned {
@@ -278,7 +279,7 @@ fn sort_shelf(
     every item in items { is_listed(item.parcel, shelf) }
   }
 
-  claim every held in result.held { held.reason is :keeps_failing | :came_back(_) }
+  claim every one in result.escalated { one.reason is :keeps_failing | :came_back(_) }
   claim every item in result.fresh { plan.is_judged_fairly(item, prices, wanted) }
   claim every _, items in result.returned {
     every item in items { plan.is_judged_fairly(item, prices, wanted) }
@@ -318,10 +319,10 @@ fn sort_shelf(
           loose.returned.get_or_insert(box.order, []).push(item.within_limit(prices, wanted))
         :same_order(item) | :new_order(item) => loose.fresh.push(item.within_limit(prices, wanted))
         :too_soon(item) => loose.too_soon.push(item)
-        :keeps_failing(item) => loose.held.push(Held { item, reason: :keeps_failing })
+        :keeps_failing(item) => loose.escalated.push(Escalated { item, reason: :keeps_failing })
       }
       _ if box.has_left() =>
-        loose.held.push(Held { item: Item(parcel), reason: :came_back(box.id) })
+        loose.escalated.push(Escalated { item: Item(parcel), reason: :came_back(box.id) })
       else => loose.unchecked.push(Unchecked { parcel, box: box.id })
     }
   }

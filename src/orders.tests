@@ -3,8 +3,8 @@ import ./tariff { Price, Rate }
 
 type Which = Int where 0 <= it <= 3
 type Kilograms = Int where 1 <= it <= 75
-data Listing { is_bobs: Bool, is_for_nevis: Bool, kg: Kilograms, sea_only: Bool }
-type Event = list(Which, Listing) | cancel(Which) | draft
+data Arrival { is_bobs: Bool, is_for_nevis: Bool, kg: Kilograms, sea_only: Bool }
+type Event = list(Which, Arrival) | cancel(Which) | draft
 
 fn cancel(edit book: Ledger, parcel: Str) {
   var box = copy book.box_of(parcel) else return
@@ -21,10 +21,10 @@ test "however parcels are relisted, an order has one owner and island, and marks
   var book = Ledger(), shelf = Map<Int, Parcel>(), boxed_marked = Set<Text>()
   for event in events {
     match event {
-      :list(i, listing) => {
-        owner = if listing.is_bobs { "bob" } else { "ann" }
-        shelf[i] = sample("P{i}", listing.kg * 1000, owner, sea_only: listing.sea_only)
-        if listing.is_for_nevis { shelf[i].island = "Nevis" }
+      :list(i, arrival) => {
+        owner = if arrival.is_bobs { "bob" } else { "ann" }
+        shelf[i] = sample("P{i}", arrival.kg * 1000, owner, sea_only: arrival.sea_only)
+        if arrival.is_for_nevis { shelf[i].island = "Nevis" }
       }
       :cancel(i) => cancel(edit book, "P{i}")
       :draft => for draft in propose(book, shelf.values(), prices, Requests(), today()).drafts {
@@ -43,7 +43,7 @@ test "however parcels are relisted, an order has one owner and island, and marks
   }
 }
 
-data Round { arrivals: List<Listing>, canceled: List<Which>, anns: Mode?, bobs: Mode? }
+data Round { arrivals: List<Arrival>, canceled: List<Which>, anns: Mode?, bobs: Mode? }
 type Rounds = List<Round> where it.size <= 4
 
 fn plans_for(owner: Str, proposal: Proposal) -> List<Plan> {

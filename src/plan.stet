@@ -56,7 +56,7 @@ pub fn Plan.parcel_ids(self) -> List<ParcelId> { @items.map(item => item.parcel.
 pub fn Plan.grams(self) -> Size { @items.sum(item => item.grams) + @rate.carton_grams }
 fn Plan.cm3(self) -> Size { @items.sum(item => item.parcel.cm.cm3()) }
 
-// An owner or an island that couldn't be read isn't held against the plan.
+// An owner or an island that couldn't be read doesn't count against the plan.
 pub fn Plan.has_address_of(self, parcel: Sighting) -> Bool {
   (parcel.owner is none or parcel.owner == @owner)
     and (parcel.island is none or parcel.island == @island)

@@ -2,7 +2,7 @@
 import backoff
 import error
 import web
-import ./pauses { Pauses, Server }
+import ./cooldowns { Cooldowns, Server }
 
 const max_attempts = 3
 
@@ -71,8 +71,9 @@ pub fn cause_of(failure: error.Error) -> Cause {
 // `action` completes "can't …".
 pub fn trouble(server: Server, action: Str, failure: error.Error) -> Trouble {
   cause = cause_of(failure)
-  if cause is not :refused and Pauses.of(server) is some(pause) {
-    message = "can't {action}: the {server.name} is busy, and has asked for a wait: {pause.status}"
+  if cause is not :refused and Cooldowns.of(server) is some(cooldown) {
+    message =
+      "can't {action}: the {server.name} is busy, and has asked for a wait: {cooldown.status}"
     return Trouble { cause: :busy, message }
   }
 

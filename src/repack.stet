@@ -30,7 +30,7 @@ pub fn Packed.follows(self, plan: Plan) -> Bool {
     }
   }
 
-  // Nothing else is held against a box.
+  // Nothing else counts against a box.
   claim result
     or @grams > plan.rate.max_grams
     or (any found in @parcels {

@@ -1,7 +1,7 @@
 // The text that the commands print.
 import time { Date }
 import ./box { Box }
-import ./orders { Held, Order, Paused, Proposal, Unchecked }
+import ./orders { Escalated, Order, Paused, Proposal, Unchecked }
 import ./parcel { Grams, Parcel }
 import ./plan { Plan }
 import ./repack { Findings }
@@ -22,15 +22,15 @@ fn contents(plan: Plan) -> Text { "by {plan.mode.name}: {plan.parcel_ids().join(
 
 fn named(parcel: Parcel) -> Text { "{parcel.id} for {parcel.owner}" }
 
-pub fn why_held(held: Held) -> Text {
-  why = match held.reason {
-    :too_heavy => "is too heavy to ship, at {kilograms(held.item.grams)}"
-    :too_heavy_by(mode) => "is too heavy to go by {mode.name}, at {kilograms(held.item.grams)}"
+pub fn why_escalated(escalated: Escalated) -> Text {
+  why = match escalated.reason {
+    :too_heavy => "is too heavy to ship, at {kilograms(escalated.item.grams)}"
+    :too_heavy_by(mode) => "is too heavy to go by {mode.name}, at {kilograms(escalated.item.grams)}"
     :keeps_failing => "is set aside for a day, since its boxes keep failing"
     :came_back(box) => "is back on the shelf, though it left in box {box}"
   }
 
-  "{named(held.item.parcel)} {why}"
+  "{named(escalated.item.parcel)} {why}"
 }
 
 pub fn why_paused(paused: Paused) -> Text {
@@ -90,7 +90,7 @@ pub fn preview(proposal: Proposal, bad_entries: [BadEntry]) -> Text {
     text.add(" (about {billed(plan.estimate())})\n")
   }
 
-  for held in proposal.held { text.add("{why_held(held)}\n") }
+  for escalated in proposal.escalated { text.add("{why_escalated(escalated)}\n") }
   for paused in proposal.paused { text.add("{why_paused(paused)}\n") }
   for entry in bad_entries { text.add("{why_bad(entry)}\n") }
   for unchecked in proposal.unchecked {

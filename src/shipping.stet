@@ -10,9 +10,9 @@ import ./allowance { Allowance, forgets_nothing }
 import ./box { Box, BoxId }
 import ./calls { Outcome, Servers, attempt_all }
 import ./ledger { Ledger, knows_listing, knows_stop }
-import ./orders { Held, Paused }
+import ./orders { Escalated, Paused }
 import ./parcel { ParcelId }
-import ./pauses { Pauses, Polite }
+import ./cooldowns { Cooldowns, Polite }
 import ./plan { Plan }
 import ./remote { Trouble }
 import ./report
@@ -34,7 +34,7 @@ pub type Session {
   allowance: Allowance = Allowance(),
   is_shelf_fresh: Bool = false,  // It's been asked for in this poll, and nothing has outdated that.
   shelf_trouble: Trouble? = none,
-  held: List<Held> = [],
+  escalated: List<Escalated> = [],
   paused: List<Paused> = [],
   bad_entries: List<BadEntry> = [],
   shelf_lists_boxed_parcel: Bool = false,  // One of its parcels was on record in an open box.
@@ -49,7 +49,7 @@ pub fn Session.new(folder: Path, prices: Tariff, servers: Servers, take book: Le
 // ## Rounds
 
 // Works in rounds, until there's nothing to wait for or `wait` is up. There's one at each poll, and
-// one whenever a server's pause ends. Fails only if the ledger can't be saved, or the requests
+// one whenever a server's cooldown ends. Fails only if the ledger can't be saved, or the requests
 // can't be read.
 pub fn Session.run(edit self, wait: Duration, poll: Duration) {
   end = Clock.monotonic() + wait
@@ -61,7 +61,7 @@ pub fn Session.run(edit self, wait: Duration, poll: Duration) {
     if not @has_work_left() or now >= end { return }
 
     if is_poll { next_poll = min(now + poll, end) }
-    next_round = min(next_poll, Pauses.first_end() else next_poll)
+    next_round = min(next_poll, Cooldowns.first_end() else next_poll)
     if tasks.sleep(next_round - now) is not :woke { return }
   }
 }
@@ -91,14 +91,14 @@ fn Session.run_round(edit self, is_poll: Bool) {
   }
 
   @heed_requests()
-  Pauses.end_those_due(Clock.monotonic())
+  Cooldowns.end_those_due(Clock.monotonic())
   @schedule.begin_round(is_poll)
   if is_poll { @is_shelf_fresh = false }
 
   @pass(@schedule.bookmark)
   @check_waiting_boxes()
   @pass(bookmark: none)
-  if Pauses.of(:warehouse) is none { @schedule.note_whole_round() }
+  if Cooldowns.of(:warehouse) is none { @schedule.note_whole_round() }
   store.save(@folder, @book)
 }
 
@@ -145,7 +145,7 @@ fn Session.pass(edit self, bookmark: Task?) {
 
 fn Session.carry_out(edit self, task: Task) {
   if task is :boxes(:buy) { @ration_labels() }
-  is_asking_warehouse = task.server() is :warehouse and Pauses.of(:warehouse) is none
+  is_asking_warehouse = task.server() is :warehouse and Cooldowns.of(:warehouse) is none
   reception = match task {
     :boxes(step) => @perform(step)
     :shelf => @read_shelf()
@@ -308,9 +308,9 @@ fn Session.draft_boxes(edit self) {
       and every seen in listed.sightings { knows_listing(book, seen) }
   }
 
-  // Each box that's proposed is entered, and each parcel that's held is kept for the report.
+  // Each box that's proposed is entered, and each parcel that's escalated is kept for the report.
   claim every orders.propose(_, _, _, _, _) returned proposed {
-    @held == proposed.held
+    @escalated == proposed.escalated
       and @paused == proposed.paused
       and every draft in proposed.drafts { has_new_box(draft.plan, @book, old @book) }
   }
@@ -349,7 +349,7 @@ fn Session.draft_boxes(edit self) {
     @book.add(Box(new_box_id(), draft.order, draft.plan, draft.is_regrouped))
   }
 
-  @held = proposal.held
+  @escalated = proposal.escalated
   @paused = proposal.paused
   @shelf_lists_boxed_parcel = not proposal.unchecked.is_empty()
   @bad_entries = listing.bad_entries
@@ -379,11 +379,11 @@ fn Session.late_stops(self) -> List<(ParcelId, BoxId)> {
 
 // What the shop is told, besides how the orders stand and the ledger's mishaps.
 pub fn Session.notices(self) -> List<Text> {
-  claim result.size >= @held.size + @paused.size + @bad_entries.size
+  claim result.size >= @escalated.size + @paused.size + @bad_entries.size
 
   @troubles().map(trouble => trouble.message).sorted()
     + @late_stops().map(((parcel, box)) => report.why_too_late(parcel, box))
-    + @held.map(held => report.why_held(held))
+    + @escalated.map(one => report.why_escalated(one))
     + @paused.map(paused => report.why_paused(paused))
     + @bad_entries.map(entry => report.why_bad(entry))
 }
@@ -402,9 +402,9 @@ pub proof fn nothing_is_left_waiting(session: Session) {
   }
 }
 
-// Nor does it while a parcel is held or an entry is bad, or if the shelf couldn't be read.
+// Nor does it while a parcel is escalated or an entry is bad, or if the shelf couldn't be read.
 pub proof fn no_parcel_is_left_unreported(session: Session) {
-  claim session.needs_person() or session.held.is_empty() and session.bad_entries.is_empty()
+  claim session.needs_person() or session.escalated.is_empty() and session.bad_entries.is_empty()
   claim session.needs_person() or session.has_work_left() or session.shelf_trouble is none
 }
 
@@ -416,7 +416,7 @@ pub proof fn no_stop_is_missed_in_silence(session: Session, parcel: ParcelId) {
 
 // Says whether there's a problem that another run wouldn't mend.
 pub fn Session.needs_person(self) -> Bool {
-  not @held.is_empty()
+  not @escalated.is_empty()
     or not @bad_entries.is_empty()
     or not @book.mishaps.is_empty()
     or not @late_stops().is_empty()

@@ -1,6 +1,6 @@
 // The calls that are made for boxes: which boxes need each one, and in what order they're made.
 import ./box { Box, usable_label }
-import ./pauses { Server }
+import ./cooldowns { Server }
 
 // One kind of call about a box. The rows' order means nothing.
 pub table Step      | action: Str           | server: Server | urgency: Urgency {

@@ -1,12 +1,12 @@
 // A slow model of the charges, which shares no code with the program's.
 import server/scenarios { Peers }
-import ./servers { Servers, Sold }
+import ./servers { FakeServers, Sold }
 
-with scenarios, Peers = Servers {}
+with scenarios, Peers = FakeServers {}
 
 // In cents.
-pub data Terms { per_box: u16, per_kg: u16, cm3_per_kg: Divisor }
-pub type Divisor = Int where 100 <= it <= 10_000
+pub data Terms { per_box: u16, per_kg: u16, cm3_per_kg: SmallDivisor }
+pub type SmallDivisor = Int where 100 <= it <= 10_000
 
 const usual_air = Terms { per_box: 800, per_kg: 450, cm3_per_kg: 5000 }
 const usual_sea = Terms { per_box: 1500, per_kg: 120, cm3_per_kg: 6000 }

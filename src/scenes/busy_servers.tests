@@ -6,12 +6,12 @@ import server/scenarios {
 }
 import ../parcel { Parcel }
 import ../samples { sample }
-import ./servers { Call, Quota, Servers }
+import ./servers { Call, Quota, FakeServers }
 import ./shop {
   ask, labels_sold_to, ordered, printed, shipped, states, stop, with_labeled_box, with_shop,
 }
 
-with scenarios, Peers = Servers {}
+with scenarios, Peers = FakeServers {}
 
 // ## Servers that don't answer
 
@@ -107,22 +107,22 @@ table Poll | text: Str {
   slow     | "10m"
 }
 
-data Rush { waiting: Score, new: Dozen, warehouse: Dozen, carrier: Dozen, is_503: Bool, poll: Poll }
+data Load { waiting: Score, new: Dozen, warehouse: Dozen, carrier: Dozen, is_503: Bool, poll: Poll }
 
 test "however few calls are allowed, each new box is labeled and each waiting one is checked" (
-  rush: Rush,
+  load: Load,
 ) {
   set_time_limit(120s)
   run_as_written()
-  with_waiting_boxes(rush.waiting, waiting => {
-    for parcel in others(rush.new - 1, "N") { Peers.receive(parcel) }
-    if rush.waiting > 0 { Peers.discover("W0", :marked) }
-    status = if rush.is_503 { 503 } else { 429 }
-    Peers.limit("warehouse", Quota { calls: rush.warehouse, status })
-    Peers.limit("carrier", Quota { calls: rush.carrier, status })
-    run = run_command("ship --poll {rush.poll.text} --wait 24h")
+  with_waiting_boxes(load.waiting, waiting => {
+    for parcel in others(load.new - 1, "N") { Peers.receive(parcel) }
+    if load.waiting > 0 { Peers.discover("W0", :marked) }
+    status = if load.is_503 { 503 } else { 429 }
+    Peers.limit("warehouse", Quota { calls: load.warehouse, status })
+    Peers.limit("carrier", Quota { calls: load.carrier, status })
+    run = run_command("ship --poll {load.poll.text} --wait 24h")
     expect run.exit_code == 0 and run.stderr == "" and waiting.all(box => Peers.checked.has(box))
-    expect shipped().size == rush.waiting + rush.new
+    expect shipped().size == load.waiting + load.new
   })
 }
 

@@ -2,13 +2,13 @@
 import server/scenarios { Peers, checkpoint, run_command, start_command, wait }
 import ../samples { prices, sample }
 import ../tariff { Rate, Tariff }
-import ./servers { Call, Servers }
+import ./servers { Call, FakeServers }
 import ./shop {
   ask, billed_to, double_air_price, expect_report, expect_to_finish, headings, notices, ordered,
   printed, set_tariff, shipped, with_labeled_box, with_shop,
 }
 
-with scenarios, Peers = Servers {}
+with scenarios, Peers = FakeServers {}
 
 // ## Going her way
 

@@ -3,10 +3,10 @@
 import tasks
 import server/scenarios { CommandResult, Peers, run_command, set_peer, start_command, wait }
 import ../samples { sample }
-import ./servers { Servers }
+import ./servers { FakeServers }
 import ./shop { ask, expect_to_finish, printed, with_labeled_box, with_shop }
 
-with scenarios, Peers = Servers {}
+with scenarios, Peers = FakeServers {}
 
 test "whatever fails, a box is ordered once and gets one label" {
   set_time_limit(120s)

@@ -3,13 +3,13 @@ import server/scenarios {
   Behavior, CommandResult, Peers, checkpoint, run_command, set_peer, set_peer_behavior,
 }
 import ../samples { sample }
-import ./servers { Call, Servers }
+import ./servers { Call, FakeServers }
 import ./shop {
   Endpoint, ask, billed_to, expect_to_close, fail_endpoint, first_box, notices, printed, shipped,
   too_late, with_labeled_box, with_shop,
 }
 
-with scenarios, Peers = Servers {}
+with scenarios, Peers = FakeServers {}
 
 // ## Boxes that leave when they shouldn't
 

@@ -2,13 +2,13 @@
 import server/scenarios { Peers, wait }
 import ../parcel { Parcel }
 import ../samples { sample, today }
-import ./servers { Servers }
+import ./servers { FakeServers }
 import ./shop {
   ask, expect_report, labels_sold_to, notices, ordered, printed, shipped, with_labeled_box,
   with_shop,
 }
 
-with scenarios, Peers = Servers {}
+with scenarios, Peers = FakeServers {}
 
 test "a customer on hold gets no new order until that day begins, and then waits as usual" {
   shelf = [

@@ -5,12 +5,12 @@ import server/scenarios {
 }
 import ../parcel { Parcel }
 import ../samples { sample }
-import ./servers { Call, Servers, Surprise, Unrest }
+import ./servers { Call, FakeServers, Surprise, Unrest }
 import ./shop {
   Few, ask, expect_to_finish, labels_sold_to, printed, shipped, with_labeled_box, with_shop,
 }
 
-with scenarios, Peers = Servers {}
+with scenarios, Peers = FakeServers {}
 
 // ## Buying a label
 

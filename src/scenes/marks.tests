@@ -3,10 +3,10 @@ import json
 import server/scenarios { Behavior, Peers, set_peer, set_peer_behavior, wait }
 import ../repack { Repack }
 import ../samples { packed, sample }
-import ./servers { Servers }
+import ./servers { FakeServers }
 import ./shop { ask, fail_endpoint, printed, shipped, with_labeled_box, with_shop }
 
-with scenarios, Peers = Servers {}
+with scenarios, Peers = FakeServers {}
 
 test "a parcel that's marked during repacking sails, and the others still fly" {
   with_shop([sample("P1", 2000), sample("P2", 1000)], () => {

@@ -1,13 +1,13 @@
 // Ledgers that earlier releases saved read the same, and their boxes carry on.
 import server/scenarios { CommandResult, Peers, checkpoint, run_command, set_peer, write_file }
 import ../samples { sample }
-import ./servers { Servers }
+import ./servers { FakeServers }
 import ./shop {
   ask, double_air_price, expect_report, expect_to_close, headings, notices, printed, shipped,
   states, with_desk, with_shop,
 }
 
-with scenarios, Peers = Servers {}
+with scenarios, Peers = FakeServers {}
 
 const departed_ledger: [u8] = embed "../old_ledgers/departed.json"
 const given_up_ledger: [u8] = embed "../old_ledgers/given_up.json"
@@ -65,7 +65,7 @@ test "a box that's being packed keeps its prices, and so does its replacement" {
 
 // ## Weights
 
-test "a ledger from before weighings were kept reads the same, and holds no parcel on its guess" {
+test "a ledger from before weighings were kept reads the same, and escalates no parcel on its guess" {
   with_shop([sample("P1", 20_000), sample("P2", 20_000)], () => {
     write_file("data/ledger.json", guessed_ledger)
     expect_report(

@@ -4,10 +4,10 @@ import server/scenarios {
   Behavior, CommandResult, Peers, read_file, run_command, set_peer, set_peer_behavior, write_file,
 }
 import ../samples { prices, sample }
-import ./servers { Servers }
+import ./servers { FakeServers }
 import ./shop { ask, ordered, with_shop }
 
-with scenarios, Peers = Servers {}
+with scenarios, Peers = FakeServers {}
 
 test "plan shows the boxes that are due, and what they should cost" {
   shelf = [

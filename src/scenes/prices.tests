@@ -3,13 +3,13 @@ import server/scenarios { Peers, wait }
 import ../samples { prices, sample }
 import ../tariff { Rate, Tariff, Usd }
 import ./billing { Terms, owed_by }
-import ./servers { Servers }
+import ./servers { FakeServers }
 import ./shop {
   Kilograms, Which, ask, billed_to, double_air_price, headings, printed, set_tariff, shipped,
   with_shop,
 }
 
-with scenarios, Peers = Servers {}
+with scenarios, Peers = FakeServers {}
 
 test "a new tariff doesn't change the price of a box that's been ordered" {
   with_shop([sample("P1", 2000)], () => {
@@ -79,8 +79,8 @@ test "a parcel that leaves its order for a new one pays today's prices" {
 }
 
 // The prices change, something befalls a parcel, and a new customer's parcel arrives.
-data Repricing { air: Terms, sea: Terms, parcel: Which, mishap: Mishap }
-type Mishap = lost | marked | weighs(Kilograms) | box_canceled
+data Repricing { air: Terms, sea: Terms, parcel: Which, discovery: Discovery }
+type Discovery = lost | marked | weighs(Kilograms) | box_canceled
 type Repricings = List<Repricing> where 1 <= it.size <= 4
 
 fn rate_on(terms: Terms, rate: Rate) -> Rate {
@@ -101,7 +101,7 @@ test "however prices change, each order is billed at those that it was quoted un
     for i, one in repricings {
       (air, sea) = (rate_on(one.air, prices.air), rate_on(one.sea, prices.sea))
       set_tariff(Tariff { ..prices, air, sea })
-      Peers.discover("P{one.parcel % (i + 1)}", match one.mishap {
+      Peers.discover("P{one.parcel % (i + 1)}", match one.discovery {
         :lost => :lost
         :marked => :marked
         :weighs(kg) => :weighs(kg * 1000)

@@ -4,10 +4,10 @@ import server/scenarios { Behavior, Peers, run_command, set_peer, set_peer_behav
 import ../parcel { Parcel }
 import ../repack { Repack }
 import ../samples { packed, sample }
-import ./servers { Servers }
+import ./servers { FakeServers }
 import ./shop { ask, billed_to, fail_endpoint, printed, shipped, with_shop }
 
-with scenarios, Peers = Servers {}
+with scenarios, Peers = FakeServers {}
 
 test "the others go without a missing parcel, which goes by itself once it's found" {
   with_shop([sample("P1", 2000), sample("P2", 5000), sample("P3", 1000, days: 0)], () => {

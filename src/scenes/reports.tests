@@ -1,10 +1,10 @@
 // What `ship` and `status` print about the orders.
 import server/scenarios { Peers, set_peer, start_command }
 import ../samples { sample }
-import ./servers { Servers }
+import ./servers { FakeServers }
 import ./shop { ask, printed, with_shop }
 
-with scenarios, Peers = Servers {}
+with scenarios, Peers = FakeServers {}
 
 test "ship reports the quote, and then the charge for the box as it was measured" {
   with_shop([sample("P1", 1550), sample("P2", 2000, "bob")], () => {

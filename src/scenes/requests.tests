@@ -5,10 +5,10 @@ import server/scenarios {
   start_command, wait, write_file,
 }
 import ../samples { sample }
-import ./servers { Servers }
+import ./servers { FakeServers }
 import ./shop { ask, expect_report, ordered, with_desk, with_shop }
 
-with scenarios, Peers = Servers {}
+with scenarios, Peers = FakeServers {}
 
 // The clock starts at 09:00 on 2027-03-01.
 test "requests lists the holds that haven't ended, by owner" {

@@ -24,7 +24,7 @@ pub data Sold is Json {
   cm: Dimensions,
 }
 
-pub shared type Servers {
+pub shared type FakeServers {
   // The shelf's list is never corrected. What's real only shows once a parcel is in a box.
   pub parcels: Map<Text, Parcel> = Map(),
   pub real: Map<Text, Parcel> = Map(),
@@ -67,7 +67,7 @@ pub data Quota {
   closed_at: Moment? = none,
 }
 
-fn Servers.turn_away(edit self, request: PeerRequest) -> FakeResponse? {
+fn FakeServers.turn_away(edit self, request: PeerRequest) -> FakeResponse? {
   edit quota = try @quotas.get(request.peer)
   if request.at >= quota.ends {
     quota.ends = request.at + 1m
@@ -88,7 +88,7 @@ fn Servers.turn_away(edit self, request: PeerRequest) -> FakeResponse? {
 }
 
 // Says which call this is, and the parcel that comes first in its box.
-fn Servers.subject(self, request: PeerRequest) -> (Call, Text)? {
+fn FakeServers.subject(self, request: PeerRequest) -> (Call, Text)? {
   (call, box): (Call, Str) = match request.route {
     ["PUT", "repacks", _] => return (:order, copy ordered_parcels(request)[0])
     ["GET", "repacks", box] => (:check, box)
@@ -103,14 +103,14 @@ fn Servers.subject(self, request: PeerRequest) -> (Call, Text)? {
   (call, copy job.ordered[0])
 }
 
-fn Servers.is_ignored(self, request: PeerRequest) -> Bool {
+fn FakeServers.is_ignored(self, request: PeerRequest) -> Bool {
   @ignored is some((ignored_call, owner))
     and @subject(request) is some((call, parcel))
     and call == ignored_call
     and @parcels[parcel].owner == owner
 }
 
-fn Servers.stir(edit self, request: PeerRequest) {
+fn FakeServers.stir(edit self, request: PeerRequest) {
   Unrest { parcel, call, times } = copy @unrest else return
   if times == 0 or @subject(request) != (call, parcel) { return }
   @unrest = Unrest { parcel, call, times: times - 1 }
@@ -121,7 +121,7 @@ fn is_unheard(request: PeerRequest) -> Bool {
   request.peer == "warehouse" and request.header("authorization") == "Bearer {unheard_token}"
 }
 
-pub Servers is Peers {
+pub FakeServers is Peers {
   fn respond(edit self, request: PeerRequest) -> FakeResponse {
     expect request.header("authorization") == "Bearer {request.peer}-token" or is_unheard(request)
     if @turn_away(request) is some(refusal) { return refusal }
@@ -151,13 +151,15 @@ pub Servers is Peers {
 
 // ## The warehouse
 
-fn Servers.is_boxed(self, parcel: Str) -> Bool {
+fn FakeServers.is_boxed(self, parcel: Str) -> Bool {
   @jobs.any((_, job) => job.state is not :canceled and job.ordered.has(parcel))
 }
 
-fn Servers.holds_stopped(self, box: Str) -> Bool { @jobs[box].ordered.any(id => @stopped.has(id)) }
+fn FakeServers.holds_stopped(self, box: Str) -> Bool {
+  @jobs[box].ordered.any(id => @stopped.has(id))
+}
 
-fn Servers.list_shelf(self) -> FakeResponse {
+fn FakeServers.list_shelf(self) -> FakeResponse {
   shelf = @parcels.values().filter(parcel => not @is_boxed(parcel.id) or @relisted.has(parcel.id))
   entries = shelf.map(parcel => listing(parcel, @flaws.get(parcel.id)))
   FakeResponse { body: `{"parcels":[` + entries.join(",") + "]}" }
@@ -203,7 +205,7 @@ fn ordered_parcels(request: PeerRequest) -> List<Text> {
   parcels
 }
 
-fn Servers.take_order(edit self, box: Str, request: PeerRequest) -> FakeResponse {
+fn FakeServers.take_order(edit self, box: Str, request: PeerRequest) -> FakeResponse {
   parcels = ordered_parcels(request)
   if @jobs.get(box) is some(job) {
     expect job.ordered == parcels
@@ -222,7 +224,7 @@ fn Servers.take_order(edit self, box: Str, request: PeerRequest) -> FakeResponse
   FakeResponse { status: 201 }
 }
 
-fn Servers.cancel(edit self, box: Str) -> FakeResponse {
+fn FakeServers.cancel(edit self, box: Str) -> FakeResponse {
   if @jobs[box].state is :departed { return FakeResponse { status: 409 } }
   @jobs[box].state = :canceled
   @jobs[box].tracking = none
@@ -230,13 +232,13 @@ fn Servers.cancel(edit self, box: Str) -> FakeResponse {
 }
 
 // The carton weighs 400 g, and the parcels are stacked in it.
-fn Servers.weigh(self, job: Job) -> Int { 400 + job.ordered.sum(id => @real[id].grams) }
+fn FakeServers.weigh(self, job: Job) -> Int { 400 + job.ordered.sum(id => @real[id].grams) }
 
 fn measure(job: Job) -> Dimensions {
   Dimensions { length: 20, width: 10, height: 10 * job.ordered.size }
 }
 
-fn Servers.describe(edit self, job: Job, request: PeerRequest) -> Text {
+fn FakeServers.describe(edit self, job: Job, request: PeerRequest) -> Text {
   if @answer_for_every_box is some(answer) { return copy answer }
   if job.state is not :open { return json.object().put("state", job.state.name).finish() }
   if request.at < job.packed_at { return `{"state":"working"}` }
@@ -259,7 +261,7 @@ fn Servers.describe(edit self, job: Job, request: PeerRequest) -> Text {
     .finish()
 }
 
-fn Servers.attach(edit self, box: Str, request: PeerRequest) -> FakeResponse {
+fn FakeServers.attach(edit self, box: Str, request: PeerRequest) -> FakeResponse {
   expect not @holds_stopped(box)
   edit job = @jobs[box]
   if job.state is not :open or job.revision != request.int_at("revision") {
@@ -274,7 +276,7 @@ fn Servers.attach(edit self, box: Str, request: PeerRequest) -> FakeResponse {
 
 // ## The carrier
 
-fn Servers.sell(edit self, reference: Str, request: PeerRequest) -> FakeResponse {
+fn FakeServers.sell(edit self, reference: Str, request: PeerRequest) -> FakeResponse {
   label = json.try_decode<Sold>(request.body) else panic("a bad label order")
   is_used = @jobs[label.box].state is :departed and @labels.has(reference)
   expect is_used or not @holds_stopped(label.box)
@@ -299,7 +301,7 @@ fn Servers.sell(edit self, reference: Str, request: PeerRequest) -> FakeResponse
   }
 }
 
-fn Servers.void(edit self, reference: Str) -> FakeResponse {
+fn FakeServers.void(edit self, reference: Str) -> FakeResponse {
   if @voided.has(reference) { return FakeResponse { status: 204 } }
 
   // No box is left to depart with a void label, unless it would fly a parcel that's marked.
@@ -314,28 +316,30 @@ fn Servers.void(edit self, reference: Str) -> FakeResponse {
   FakeResponse { status: 204 }
 }
 
-pub fn Servers.valid_labels(self) -> List<Sold> {
+pub fn FakeServers.valid_labels(self) -> List<Sold> {
   @labels.keys()
     .filter(reference => not @voided.has(reference))
     .map(reference => @labels[reference])
 }
 
-pub fn Servers.label_on(self, job: Job) -> Sold? { @labels[(try job.tracking).trim_prefix("T/")] }
+pub fn FakeServers.label_on(self, job: Job) -> Sold? {
+  @labels[(try job.tracking).trim_prefix("T/")]
+}
 
 // ## What tests make happen
 
-pub fn Servers.receive(edit self, parcel: Parcel) {
+pub fn FakeServers.receive(edit self, parcel: Parcel) {
   @parcels[parcel.id] = parcel
   @real[parcel.id] = parcel
 }
 
 // The warehouse took this order before the test began.
-pub fn Servers.add_job(edit self, box: Str, take ordered: List<Text>) {
+pub fn FakeServers.add_job(edit self, box: Str, take ordered: List<Text>) {
   @jobs[box] = Job { ordered, packed_at: Moment.epoch() }
 }
 
 // This box got its first label before the test began.
-pub fn Servers.add_label(edit self, box: Str) {
+pub fn FakeServers.add_label(edit self, box: Str) {
   edit job = @jobs[box]
   job.tracking = "T/{box}-1"
   (grams, cm) = (@weigh(@jobs[box]), measure(@jobs[box]))
@@ -345,7 +349,7 @@ pub fn Servers.add_label(edit self, box: Str) {
 // What the warehouse may discover about a parcel.
 pub type Surprise = lost | found | marked | unmarked | weighs(Grams) | box_canceled
 
-pub fn Servers.discover(edit self, id: Str, surprise: Surprise) {
+pub fn FakeServers.discover(edit self, id: Str, surprise: Surprise) {
   if @jobs.any((_, job) => job.state is :departed and job.ordered.has(id)) { return }
   match surprise {
     :lost => @lost.add(id)
@@ -365,67 +369,67 @@ pub fn Servers.discover(edit self, id: Str, surprise: Surprise) {
 }
 
 // The parcel's box keeps its revision, and so its label.
-pub fn Servers.mark_quietly(edit self, id: Str) { @real[id].sea_only = true }
+pub fn FakeServers.mark_quietly(edit self, id: Str) { @real[id].sea_only = true }
 
 // Changes what the shelf says, and not what's real.
-pub fn Servers.list_at(edit self, id: Str, grams: Grams) { @parcels[id].grams = grams }
+pub fn FakeServers.list_at(edit self, id: Str, grams: Grams) { @parcels[id].grams = grams }
 
 // A box's report has no addresses, so only a parcel that's on the shelf gets a new one.
-pub fn Servers.readdress(edit self, id: Str, owner: Str, island: Str) {
+pub fn FakeServers.readdress(edit self, id: Str, owner: Str, island: Str) {
   if @is_boxed(id) { return }
   @parcels[id] = Parcel { ..@parcels[id], owner, island }
   @readdressed.add(id)
 }
 
-pub fn Servers.note_stop(edit self, id: Str, ledger: Str) {
+pub fn FakeServers.note_stop(edit self, id: Str, ledger: Str) {
   if not @stopped.has(id) { @stopped[id] = ledger }
 }
 
-pub fn Servers.note_resumed(edit self, id: Str) { _ = @stopped.swap_remove(id) }
+pub fn FakeServers.note_resumed(edit self, id: Str) { _ = @stopped.swap_remove(id) }
 
-pub fn Servers.list_again(edit self, id: Str) { @relisted.add(id) }
+pub fn FakeServers.list_again(edit self, id: Str) { @relisted.add(id) }
 
-pub fn Servers.list_wrongly(edit self, id: Str, flaw: Flaw) { @flaws[id] = flaw }
+pub fn FakeServers.list_wrongly(edit self, id: Str, flaw: Flaw) { @flaws[id] = flaw }
 
-pub fn Servers.mend_listing(edit self, id: Str) { _ = @flaws.swap_remove(id) }
+pub fn FakeServers.mend_listing(edit self, id: Str) { _ = @flaws.swap_remove(id) }
 
-pub fn Servers.take_away(edit self, id: Str) { _ = @parcels.swap_remove(id) }
+pub fn FakeServers.take_away(edit self, id: Str) { _ = @parcels.swap_remove(id) }
 
-pub fn Servers.answer_for_boxes(edit self, answer: Text?) { @answer_for_every_box = answer }
+pub fn FakeServers.answer_for_boxes(edit self, answer: Text?) { @answer_for_every_box = answer }
 
-pub fn Servers.ignore(edit self, call: Call, owner: Str) { @ignored = (call, owner) }
+pub fn FakeServers.ignore(edit self, call: Call, owner: Str) { @ignored = (call, owner) }
 
-pub fn Servers.unsettle(edit self, unrest: Unrest?) { @unrest = unrest }
+pub fn FakeServers.unsettle(edit self, unrest: Unrest?) { @unrest = unrest }
 
-pub fn Servers.hide_sales(edit self, hides: Bool) { @hides_sales = hides }
+pub fn FakeServers.hide_sales(edit self, hides: Bool) { @hides_sales = hides }
 
-pub fn Servers.put_off_calls(edit self, calls: [Call], status: Int) {
+pub fn FakeServers.put_off_calls(edit self, calls: [Call], status: Int) {
   @put_off = Map.of(calls, call => (call, status))
 }
 
-pub fn Servers.put_off_nothing(edit self) { @put_off = Map() }
+pub fn FakeServers.put_off_nothing(edit self) { @put_off = Map() }
 
-pub fn Servers.send_off_before(edit self, call: Call) { @leaves_before = call }
+pub fn FakeServers.send_off_before(edit self, call: Call) { @leaves_before = call }
 
-pub fn Servers.send_off_after_void(edit self) { @leaves_after_void = true }
+pub fn FakeServers.send_off_after_void(edit self) { @leaves_after_void = true }
 
-pub fn Servers.limit(edit self, server: Str, quota: Quota) {
+pub fn FakeServers.limit(edit self, server: Str, quota: Quota) {
   @quotas[server] = quota
   @checked = Set()
 }
 
 // Every box that has a label on leaves, whether or not it should.
-pub fn Servers.slip_out(edit self) {
+pub fn FakeServers.slip_out(edit self) {
   for _, edit job in @jobs {
     if job.state is :open and job.tracking is not none { job.state = :departed }
   }
 }
 
 // This one leaves even if it has no label on, which breaks API.md.
-pub fn Servers.force_out(edit self, box: Str) { @jobs[box].state = :departed }
+pub fn FakeServers.force_out(edit self, box: Str) { @jobs[box].state = :departed }
 
 // Every box that has a label leaves.
-pub fn Servers.send_off(edit self) {
+pub fn FakeServers.send_off(edit self) {
   for box in @jobs.keys() {
     job = copy @jobs[box]
     if job.state is not :open { continue }
@@ -444,7 +448,7 @@ pub fn Servers.send_off(edit self) {
 }
 
 // Describes the boxes that have left, as in "air P1+P2".
-pub fn Servers.departures(self) -> List<Text> {
+pub fn FakeServers.departures(self) -> List<Text> {
   gone = @jobs.values().filter(job => job.state is :departed)
   gone
     .map(job => "{@label_on(job)?.service else "unlabeled"} {job.ordered.sorted().join("+")}")

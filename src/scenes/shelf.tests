@@ -5,10 +5,10 @@ import server/scenarios {
 }
 import ../parcel { Parcel }
 import ../samples { sample }
-import ./servers { Field, Flaw, Junk, Servers }
+import ./servers { Field, Flaw, Junk, FakeServers }
 import ./shop { ask, fail_endpoint, notices, ordered, printed, shipped, with_shop }
 
-with scenarios, Peers = Servers {}
+with scenarios, Peers = FakeServers {}
 
 // ## Bad entries
 

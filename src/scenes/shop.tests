@@ -9,9 +9,9 @@ import ../main
 import ../parcel { Grams, Parcel }
 import ../samples { prices, sample }
 import ../tariff { Rate, Tariff }
-import ./servers { Servers }
+import ./servers { FakeServers }
 
-with scenarios, Peers = Servers {}
+with scenarios, Peers = FakeServers {}
 
 // ## Setting the scene
 

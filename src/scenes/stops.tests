@@ -3,13 +3,13 @@ import tasks
 import server/scenarios { Peers, checkpoint, run_command, set_peer, start_command, wait }
 import ../parcel { Parcel }
 import ../samples { sample }
-import ./servers { Call, Servers, Surprise }
+import ./servers { Call, FakeServers, Surprise }
 import ./shop {
   ask, billed_to, double_air_price, expect_to_finish, fail_endpoint, first_box, headings, notices,
   ordered, printed, resume, shipped, states, stop, too_late, with_labeled_box, with_shop,
 }
 
-with scenarios, Peers = Servers {}
+with scenarios, Peers = FakeServers {}
 
 test "a stopped parcel is only reported as stopped, even if it's too heavy, on hold or rushed" {
   with_shop([sample("P1", each(2000, 80_000), days: each(1, 8))], () => {

@@ -5,13 +5,13 @@ import ../main { Way }
 import ../parcel { Parcel }
 import ../samples { sample }
 import ./billing { owed_by }
-import ./servers { Servers, unheard_token }
+import ./servers { FakeServers, unheard_token }
 import ./shop {
   Kilograms, Which, ask, billed_to, fail_endpoint, gone, headings, notices, printed, resume,
   shipped, stop, with_shop,
 }
 
-with scenarios, Peers = Servers {}
+with scenarios, Peers = FakeServers {}
 
 type Event =
   | lose(Which)
@@ -107,11 +107,11 @@ test "after any story, every parcel that isn't lost has left, and each box is bi
   })
 }
 
-type Turn = event(Event) | run | stop(Which) | resume(Which) | hold | release | rush | via(Way)
-type Turns = List<Turn> where it.size <= 12
+type Action = event(Event) | run | stop(Which) | resume(Which) | hold | release | rush | via(Way)
+type Actions = List<Action> where it.size <= 12
 
-fn take_turn(turn: Turn) {
-  match turn {
+fn act(action: Action) {
+  match action {
     :event(event) => play(event)
     :run => play(:run_once)
     :stop(i) => {
@@ -127,14 +127,14 @@ fn take_turn(turn: Turn) {
   }
 }
 
-test "after any requests and mishaps, just the parcels that are wanted leave, and are billed once" (
-  turns: Turns,
+test "after any requests and surprises, just the parcels that are wanted leave, and are billed once" (
+  actions: Actions,
 ) {
   set_time_limit(120s)
   with_shop(story_shelf(), () => {
-    for turn in turns {
+    for action in actions {
       (asked, before) = (printed("requests"), printed("status ann"))
-      take_turn(turn)
+      act(action)
       if asked.contains("ann is on hold") {
         expect headings(printed("status ann")).size == headings(before).size
       }

@@ -4,12 +4,12 @@ import ../main { Way }
 import ../parcel { Parcel }
 import ../samples { prices, sample }
 import ../tariff { Rate, Tariff }
-import ./servers { Servers }
+import ./servers { FakeServers }
 import ./shop {
   Few, Kilograms, ask, headings, notices, printed, resume, set_tariff, shipped, stop, with_shop,
 }
 
-with scenarios, Peers = Servers {}
+with scenarios, Peers = FakeServers {}
 
 test "an overweight box is split" {
   with_shop([sample("P1", 15_000), sample("P2", 10_000), sample("P3", 4_000)], () => {
