@@ -30,7 +30,7 @@ claim before web.Client.open(_, _, call, _) { call.max_body <= 256 << 20 }
 
 // Groups customers' waiting parcels into boxes, and buys their shipping labels.
 data Options {
-  tariff: cli.File?,  // the shop's prices and limits (default: tariff.json)
+  tariff: cli.File?,  // the shop's tariff and limits (default: tariff.json)
   data: cli.File?,    // the folder for the ledger and the requests (default: data)
   command: Command,
 }
@@ -109,19 +109,19 @@ fn print_mishaps(book: Ledger) {
   }
 }
 
-fn preview(folder: Path, prices: Tariff) -> Exit {
+fn preview(folder: Path, tariff: Tariff) -> Exit {
   (book, wanted) = (read_ledger(folder), read_requests(folder))
   depot = warehouse.from_env() catch e { fail cannot_start("{e}") }
   shelf = depot.shelf() catch e {
     fail Abort { exit: :unfinished, message: "can't list the parcels: {e.operator_message()}" }
   }
 
-  proposal = orders.propose(book, shelf.parcels, prices, wanted, Clock.now())
+  proposal = orders.propose(book, shelf.parcels, tariff, wanted, Clock.now())
   print(report.preview(proposal, shelf.bad_entries))
   if proposal.escalated.is_empty() and shelf.bad_entries.is_empty() { :done } else { :needs_person }
 }
 
-fn ship(folder: Path, prices: Tariff, timing: Timing) -> Exit {
+fn ship(folder: Path, tariff: Tariff, timing: Timing) -> Exit {
   claim if succeeds and result is :done {
     last shipping.Session.needs_person returned false
       and last shipping.Session.has_work_left returned false
@@ -142,7 +142,7 @@ fn ship(folder: Path, prices: Tariff, timing: Timing) -> Exit {
   _lock = (store.lock(folder) catch e { fail cannot_start("{e}") })
     else fail Abort { exit: :unfinished, message: "another run is shipping" }
 
-  var session = shipping.Session(folder, prices, servers, read_ledger(folder))
+  var session = shipping.Session(folder, tariff, servers, read_ledger(folder))
   session.run(timing.wait, timing.poll) catch e {
     fail match e {
       error.Error(unreadable) => cannot_start("{unreadable}")

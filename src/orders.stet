@@ -62,11 +62,11 @@ pub spec fn is_escalated(parcel: ParcelId, escalated: [Escalated]) -> Bool {
 }
 
 // Says whether the reason that's given for escalating a parcel is true.
-spec fn is_fair(escalated: Escalated, book: Ledger, prices: Tariff, wanted: Requests) -> Bool {
+spec fn is_fair(escalated: Escalated, book: Ledger, tariff: Tariff, wanted: Requests) -> Bool {
   match escalated.reason {
-    :too_heavy => plan.is_too_heavy(escalated.item, prices)
-    :too_heavy_by(mode) => plan.is_too_heavy_by(mode, escalated.item, prices, wanted)
-      and not plan.is_too_heavy(escalated.item, prices)
+    :too_heavy => plan.is_too_heavy(escalated.item, tariff)
+    :too_heavy_by(mode) => plan.is_too_heavy_by(mode, escalated.item, tariff, wanted)
+      and not plan.is_too_heavy(escalated.item, tariff)
     :keeps_failing => (escalated.item.failures?.setbacks else 0) >= 10
     :came_back(id) =>
       book.box_of(escalated.item.parcel.id) is some(box) and box.id == id and box.has_left()
@@ -91,8 +91,8 @@ spec fn is_listed(parcel: Parcel, shelf: [Parcel]) -> Bool {
 
 // A new order's box takes today's rate. A regrouped one takes today's limits and its order's
 // prices.
-spec fn has_right_rate(draft: Draft, book: Ledger, prices: Tariff) -> Bool {
-  (rate, today) = (draft.plan.rate, prices.rate(draft.plan.mode))
+spec fn has_right_rate(draft: Draft, book: Ledger, tariff: Tariff) -> Bool {
+  (rate, today) = (draft.plan.rate, tariff.rate(draft.plan.mode))
   if draft.is_regrouped and book.prices_of(draft.order, draft.plan.mode) is some(kept) {
     rate.per_box == kept.per_box
       and rate.per_kg == kept.per_kg
@@ -108,7 +108,7 @@ spec fn has_right_rate(draft: Draft, book: Ledger, prices: Tariff) -> Bool {
 pub fn propose(
   book: Ledger,
   shelf: [Parcel],
-  prices: Tariff,
+  tariff: Tariff,
   wanted: Requests,
   now: Moment,
 ) -> Proposal {
@@ -119,10 +119,10 @@ pub fn propose(
       or is_in_open_box(parcel.id, book)
       or was_just_missed(parcel.id, book, now)
       or wanted.stops.has(parcel.id) and result.paused.has(Paused { parcel, pause: :stopped })
-      or not plan.is_due(parcel, prices, wanted, now)
+      or not plan.is_due(parcel, tariff, wanted, now)
   }
 
-  claim every one in result.escalated { is_fair(one, book, prices, wanted) }
+  claim every one in result.escalated { is_fair(one, book, tariff, wanted) }
 
   // No parcel is escalated as too heavy on a guess.
   claim every one in result.escalated {
@@ -139,7 +139,7 @@ pub fn propose(
     every item in draft.plan.items { is_listed(item.parcel, shelf) }
   }
 
-  claim every draft in result.drafts { has_right_rate(draft, book, prices) }
+  claim every draft in result.drafts { has_right_rate(draft, book, tariff) }
 
   // A new order never takes an earlier one's number, and so its prices.
   claim every draft in result.drafts { draft.is_regrouped == (draft.order <= book.last_order()) }
@@ -171,13 +171,13 @@ pub fn propose(
   }
 
   Loose { fresh, returned, too_soon, escalated, stopped, unchecked } =
-    sort_shelf(book, shelf, prices, wanted, now)
-  grouping = plan.pack_due(fresh, prices, wanted, now)
+    sort_shelf(book, shelf, tariff, wanted, now)
+  grouping = plan.pack_due(fresh, tariff, wanted, now)
   waiting = grouping.not_due + too_soon
   var proposal = Proposal {
     drafts: number_orders(grouping.plans, after: book.last_order()),
     not_due: waiting.filter(item => wanted.hold_on(item.parcel.owner, now) is none),
-    escalated: escalated + escalate_heavy(grouping.too_heavy, prices, wanted),
+    escalated: escalated + escalate_heavy(grouping.too_heavy, tariff, wanted),
     paused: waiting.filter_map(item => on_hold(item.parcel, wanted, now)) + stopped,
     unchecked,
   }
@@ -185,12 +185,12 @@ pub fn propose(
   prove every item in fresh {
     is_drafted(item.parcel.id, proposal.drafts)
       or is_escalated(item.parcel.id, proposal.escalated)
-      or not plan.is_due(item.parcel, prices, wanted, now)
+      or not plan.is_due(item.parcel, tariff, wanted, now)
   }
 
   spec first = proposal
   for order, items in returned {
-    invariant every draft in proposal.drafts { has_right_rate(draft, book, prices) }
+    invariant every draft in proposal.drafts { has_right_rate(draft, book, tariff) }
     invariant every draft in first.drafts { proposal.drafts.has(draft) }
     invariant every one in first.escalated { proposal.escalated.has(one) }
     invariant every number, done in returned {
@@ -200,9 +200,9 @@ pub fn propose(
       }
     }
 
-    regrouped = plan.pack(items, tariff_for(order, book, prices), wanted)
+    regrouped = plan.pack(items, tariff_for(order, book, tariff), wanted)
     proposal.drafts.extend(regrouped.plans.map(plan => Draft { order, plan, is_regrouped: true }))
-    proposal.escalated.extend(escalate_heavy(regrouped.too_heavy, prices, wanted))
+    proposal.escalated.extend(escalate_heavy(regrouped.too_heavy, tariff, wanted))
   }
 
   proposal
@@ -221,17 +221,17 @@ fn tariff_for(order: OrderNumber, book: Ledger, today: Tariff) -> Tariff {
   }
 }
 
-fn escalate_heavy(items: [Item], prices: Tariff, wanted: Requests) -> List<Escalated> {
+fn escalate_heavy(items: [Item], tariff: Tariff, wanted: Requests) -> List<Escalated> {
   claim every item in items {
-    result.has(Escalated { item, reason: why_heavy(item, prices, wanted) })
+    result.has(Escalated { item, reason: why_heavy(item, tariff, wanted) })
   }
 
-  items.map(item => Escalated { item, reason: why_heavy(item, prices, wanted) })
+  items.map(item => Escalated { item, reason: why_heavy(item, tariff, wanted) })
 }
 
-fn why_heavy(item: Item, prices: Tariff, wanted: Requests) -> Reason {
+fn why_heavy(item: Item, tariff: Tariff, wanted: Requests) -> Reason {
   chosen = wanted.choices.get(item.parcel.owner) else return :too_heavy
-  if item.can_ship(prices) { :too_heavy_by(chosen) } else { :too_heavy }
+  if item.can_ship(tariff) { :too_heavy_by(chosen) } else { :too_heavy }
 }
 
 // The parcels on the shelf, by what the ledger knows of them.
@@ -262,12 +262,12 @@ spec fn is_sorted_into(loose: Loose, parcel: Parcel, book: Ledger, now: Moment) 
 fn sort_shelf(
   book: Ledger,
   shelf: [Parcel],
-  prices: Tariff,
+  tariff: Tariff,
   wanted: Requests,
   now: Moment,
 ) -> Loose {
   claim every parcel in shelf { is_sorted_into(result, parcel, book, now) }
-  claim every one in result.escalated { is_fair(one, book, prices, wanted) }
+  claim every one in result.escalated { is_fair(one, book, tariff, wanted) }
 
   claim every item in result.fresh { may_box(item, book, now) }
   claim every _, items in result.returned {
@@ -280,9 +280,9 @@ fn sort_shelf(
   }
 
   claim every one in result.escalated { one.reason is :keeps_failing | :came_back(_) }
-  claim every item in result.fresh { plan.is_judged_fairly(item, prices, wanted) }
+  claim every item in result.fresh { plan.is_judged_fairly(item, tariff, wanted) }
   claim every _, items in result.returned {
-    every item in items { plan.is_judged_fairly(item, prices, wanted) }
+    every item in items { plan.is_judged_fairly(item, tariff, wanted) }
   }
 
   claim every order, _ in result.returned { order <= book.last_order() }
@@ -316,8 +316,8 @@ fn sort_shelf(
       :ordering => {}  // A boxed parcel is still listed until the warehouse has its order.
       :unpacked(findings) => match regroup.fate(parcel, box.plan, findings, now, box.gross_alone) {
         :same_order(item) if not box.stopped.has(parcel.id) =>
-          loose.returned.get_or_insert(box.order, []).push(item.within_limit(prices, wanted))
-        :same_order(item) | :new_order(item) => loose.fresh.push(item.within_limit(prices, wanted))
+          loose.returned.get_or_insert(box.order, []).push(item.within_limit(tariff, wanted))
+        :same_order(item) | :new_order(item) => loose.fresh.push(item.within_limit(tariff, wanted))
         :too_soon(item) => loose.too_soon.push(item)
         :keeps_failing(item) => loose.escalated.push(Escalated { item, reason: :keeps_failing })
       }

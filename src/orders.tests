@@ -1,4 +1,4 @@
-import ./samples { plan_of_items, prices, sample, today }
+import ./samples { plan_of_items, usual_tariff, sample, today }
 import ./tariff { Price, Rate }
 
 type Which = Int where 0 <= it <= 3
@@ -27,7 +27,13 @@ test "however parcels are relisted, an order has one owner and island, and marks
         if arrival.is_for_nevis { shelf[i].island = "Nevis" }
       }
       :cancel(i) => cancel(edit book, "P{i}")
-      :draft => for draft in propose(book, shelf.values(), prices, Requests(), today()).drafts {
+      :draft => for draft in propose(
+        book,
+        shelf.values(),
+        usual_tariff,
+        Requests(),
+        today(),
+      ).drafts {
         for item in draft.plan.items {
           if item.parcel.sea_only { boxed_marked.add(item.parcel.id) }
           expect draft.plan.mode is :sea or not boxed_marked.has(item.parcel.id)
@@ -65,9 +71,9 @@ test "whatever a customer chooses and whenever, she gets her way and another's b
 
     var wanted = Requests()
     wanted.choose("bob", round.bobs)
-    without = propose(book, shelf, prices, wanted, today())
+    without = propose(book, shelf, usual_tariff, wanted, today())
     wanted.choose("ann", round.anns)
-    proposal = propose(book, shelf, prices, wanted, today())
+    proposal = propose(book, shelf, usual_tariff, wanted, today())
     expect plans_for("bob", proposal) == plans_for("bob", without)
     for box in plans_for("ann", proposal) {
       expect round.anns != :sea or box.mode is :sea
@@ -81,7 +87,11 @@ test "whatever a customer chooses and whenever, she gets her way and another's b
 }
 
 fn at_per_kg(per_kg: Price) -> Tariff {
-  Tariff { ..prices, air: Rate { ..prices.air, per_kg }, sea: Rate { ..prices.sea, per_kg } }
+  Tariff {
+    ..usual_tariff,
+    air: Rate { ..usual_tariff.air, per_kg },
+    sea: Rate { ..usual_tariff.sea, per_kg },
+  }
 }
 
 // Cancels the parcel's box, and returns the price of a kilogram in its replacement.

@@ -76,41 +76,41 @@ pub fn Plan.estimate(self) -> Charge {
 
 // A parcel goes the way that was chosen, though no choice makes a marked one fly. With no choice,
 // it flies if it can. Returns none if it's too heavy.
-fn mode_for(item: Item, prices: Tariff, choice: Mode?) -> Mode? {
+fn mode_for(item: Item, tariff: Tariff, choice: Mode?) -> Mode? {
   if choice is some(mode) and not item.parcel.sea_only {
-    return if item.grams <= prices.rate(mode).max_contents() { mode } else { none }
+    return if item.grams <= tariff.rate(mode).max_contents() { mode } else { none }
   }
 
-  if not item.parcel.sea_only and item.grams <= prices.air.max_contents() { return :air }
-  if item.grams <= prices.sea.max_contents() { :sea } else { none }
+  if not item.parcel.sea_only and item.grams <= tariff.air.max_contents() { return :air }
+  if item.grams <= tariff.sea.max_contents() { :sea } else { none }
 }
 
 // Says whether the item could go one way or the other, if its owner didn't mind which.
-pub fn Item.can_ship(self, prices: Tariff) -> Bool { mode_for(self, prices, none) is not none }
+pub fn Item.can_ship(self, tariff: Tariff) -> Bool { mode_for(self, tariff, none) is not none }
 
 // A guess never decides which way a parcel goes, or whether it can. That way's limit may be lower
 // than the one that the guess was made under, so it's capped again.
-pub fn Item.within_limit(take self, prices: Tariff, wanted: Requests) -> Item {
+pub fn Item.within_limit(take self, tariff: Tariff, wanted: Requests) -> Item {
   claim result == Item { ..old self, grams: result.grams }
-  claim is_judged_fairly(result, prices, wanted)
+  claim is_judged_fairly(result, tariff, wanted)
 
   known = @without_guess()
-  mode = mode_for(known, prices, wanted.choices.get(@parcel.owner)) else return known
-  Item { ..self, grams: cap_guess(@grams, prices.rate(mode)) }
+  mode = mode_for(known, tariff, wanted.choices.get(@parcel.owner)) else return known
+  Item { ..self, grams: cap_guess(@grams, tariff.rate(mode)) }
 }
 
 // Parcels can only share a box if they have the same route.
 data Route { owner: Name, island: Name, mode: Mode }
 
-fn route_for(item: Item, prices: Tariff, wanted: Requests) -> Route? {
-  mode = try mode_for(item, prices, wanted.choices.get(item.parcel.owner))
+fn route_for(item: Item, tariff: Tariff, wanted: Requests) -> Route? {
+  mode = try mode_for(item, tariff, wanted.choices.get(item.parcel.owner))
   Route { owner: item.parcel.owner, island: item.parcel.island, mode }
 }
 
 // Returns a box of the item's own, however bulky it is, or none if it's too heavy to ship.
-fn box_for(item: Item, prices: Tariff, wanted: Requests) -> Plan? {
-  Route { owner, island, mode } = try route_for(item, prices, wanted)
-  Plan { owner, island, mode, rate: prices.rate(mode), items: [item] }
+fn box_for(item: Item, tariff: Tariff, wanted: Requests) -> Plan? {
+  Route { owner, island, mode } = try route_for(item, tariff, wanted)
+  Plan { owner, island, mode, rate: tariff.rate(mode), items: [item] }
 }
 
 // Moves the other box's parcels into this one, if they're going the same way and there's room.
@@ -131,26 +131,26 @@ pub spec fn is_planned(item: Item, plans: [Plan]) -> Bool {
   any plan in plans { plan.items.has(item) }
 }
 
-pub spec fn is_too_heavy(item: Item, prices: Tariff) -> Bool {
-  item.grams + prices.sea.carton_grams > prices.sea.max_grams
-    and (item.parcel.sea_only or item.grams + prices.air.carton_grams > prices.air.max_grams)
+pub spec fn is_too_heavy(item: Item, tariff: Tariff) -> Bool {
+  item.grams + tariff.sea.carton_grams > tariff.sea.max_grams
+    and (item.parcel.sea_only or item.grams + tariff.air.carton_grams > tariff.air.max_grams)
 }
 
 // Says whether the item's owner has chosen this way, which applies to it and can't take it.
-pub spec fn is_too_heavy_by(mode: Mode, item: Item, prices: Tariff, wanted: Requests) -> Bool {
+pub spec fn is_too_heavy_by(mode: Mode, item: Item, tariff: Tariff, wanted: Requests) -> Bool {
   wanted.choices.get(item.parcel.owner) == mode
     and not item.parcel.sea_only
-    and item.grams + prices.rate(mode).carton_grams > prices.rate(mode).max_grams
+    and item.grams + tariff.rate(mode).carton_grams > tariff.rate(mode).max_grams
 }
 
-pub spec fn has_no_way(item: Item, prices: Tariff, wanted: Requests) -> Bool {
-  is_too_heavy(item, prices)
-    or is_too_heavy_by(:air, item, prices, wanted)
-    or is_too_heavy_by(:sea, item, prices, wanted)
+pub spec fn has_no_way(item: Item, tariff: Tariff, wanted: Requests) -> Bool {
+  is_too_heavy(item, tariff)
+    or is_too_heavy_by(:air, item, tariff, wanted)
+    or is_too_heavy_by(:sea, item, tariff, wanted)
 }
 
-pub spec fn is_judged_fairly(item: Item, prices: Tariff, wanted: Requests) -> Bool {
-  not (is_guess(item) and has_no_way(item, prices, wanted))
+pub spec fn is_judged_fairly(item: Item, tariff: Tariff, wanted: Requests) -> Bool {
+  not (is_guess(item) and has_no_way(item, tariff, wanted))
 }
 
 // Only a mark overrides a choice.
@@ -159,23 +159,23 @@ pub spec fn goes_as_chosen(plan: Plan, wanted: Requests) -> Bool {
   plan.mode == chosen or plan.mode is :sea and every item in plan.items { item.parcel.sea_only }
 }
 
-pub spec fn is_due(parcel: Parcel, prices: Tariff, wanted: Requests, now: Moment) -> Bool {
-  now - parcel.received_at >= 24h * Int(prices.hold_days)
+pub spec fn is_due(parcel: Parcel, tariff: Tariff, wanted: Requests, now: Moment) -> Bool {
+  now - parcel.received_at >= 24h * Int(tariff.hold_days)
       and not is_on_hold(parcel.owner, wanted, now)
     or wanted.wishes.get(parcel.owner) is some(:rush(asked_at)) and parcel.received_at <= asked_at
 }
 
 // Says whether a parcel is to wait no longer, and so takes the others on its route along.
-fn has_waited(parcel: Parcel, prices: Tariff, wanted: Requests, now: Moment) -> Bool {
+fn has_waited(parcel: Parcel, tariff: Tariff, wanted: Requests, now: Moment) -> Bool {
   if wanted.hold_on(parcel.owner, now) is not none { return false }
-  wanted.is_rushed(parcel) or now - parcel.received_at >= 24h * Int(prices.hold_days)
+  wanted.is_rushed(parcel) or now - parcel.received_at >= 24h * Int(tariff.hold_days)
 }
 
 // Boxes all of the items, heaviest first, each in the first box that has room for it.
-pub fn pack(items: [Item], prices: Tariff, wanted: Requests) -> Grouping {
+pub fn pack(items: [Item], tariff: Tariff, wanted: Requests) -> Grouping {
   claim every item in items { is_planned(item, result.plans) or result.too_heavy.has(item) }
-  claim every item in result.too_heavy { items.has(item) and has_no_way(item, prices, wanted) }
-  claim every plan in result.plans { plan.rate == prices.rate(plan.mode) }
+  claim every item in result.too_heavy { items.has(item) and has_no_way(item, tariff, wanted) }
+  claim every plan in result.plans { plan.rate == tariff.rate(plan.mode) }
   claim every plan in result.plans { goes_as_chosen(plan, wanted) }
 
   claim every plan in result.plans {
@@ -183,7 +183,7 @@ pub fn pack(items: [Item], prices: Tariff, wanted: Requests) -> Grouping {
   }
 
   claim every plan in result.plans {
-    every item in plan.items { not has_no_way(item, prices, wanted) }
+    every item in plan.items { not has_no_way(item, tariff, wanted) }
   }
 
   var grouping = Grouping {}
@@ -193,7 +193,7 @@ pub fn pack(items: [Item], prices: Tariff, wanted: Requests) -> Grouping {
       is_planned(done, grouping.plans) or grouping.too_heavy.has(done)
     }
 
-    if box_for(item, prices, wanted) is some(alone) {
+    if box_for(item, tariff, wanted) is some(alone) {
       place(edit grouping.plans, alone)
     } else {
       grouping.too_heavy.push(item)
@@ -231,15 +231,15 @@ fn place(edit plans: List<Plan>, take alone: Plan) {
 }
 
 // Boxes the parcels of each route on which one has waited long enough.
-pub fn pack_due(items: [Item], prices: Tariff, wanted: Requests, now: Moment) -> Grouping {
+pub fn pack_due(items: [Item], tariff: Tariff, wanted: Requests, now: Moment) -> Grouping {
   claim every item in items {
     is_planned(item, result.plans)
       or result.too_heavy.has(item)
-      or result.not_due.has(item) and not is_due(item.parcel, prices, wanted, now)
+      or result.not_due.has(item) and not is_due(item.parcel, tariff, wanted, now)
   }
 
-  claim every item in result.too_heavy { items.has(item) and has_no_way(item, prices, wanted) }
-  claim every plan in result.plans { plan.rate == prices.rate(plan.mode) }
+  claim every item in result.too_heavy { items.has(item) and has_no_way(item, tariff, wanted) }
+  claim every plan in result.plans { plan.rate == tariff.rate(plan.mode) }
   claim every plan in result.plans { goes_as_chosen(plan, wanted) }
 
   claim every plan in result.plans {
@@ -250,27 +250,27 @@ pub fn pack_due(items: [Item], prices: Tariff, wanted: Requests, now: Moment) ->
     every item in plan.items { not is_on_hold(item.parcel.owner, wanted, now) }
   }
 
-  overdue = items.filter(item => has_waited(item.parcel, prices, wanted, now))
-  due_routes = Set.of(overdue.filter_map(item => route_for(item, prices, wanted)))
+  overdue = items.filter(item => has_waited(item.parcel, tariff, wanted, now))
+  due_routes = Set.of(overdue.filter_map(item => route_for(item, tariff, wanted)))
 
   var due = List<Item>(), not_due = List<Item>()
   for at, item in items {
     invariant every done in items[..at] {
-      due.has(done) or not_due.has(done) and not is_due(done.parcel, prices, wanted, now)
+      due.has(done) or not_due.has(done) and not is_due(done.parcel, tariff, wanted, now)
     }
 
     invariant every done in due { items.has(done) }
     invariant every done in due {
-      has_no_way(done, prices, wanted) or not is_on_hold(done.parcel.owner, wanted, now)
+      has_no_way(done, tariff, wanted) or not is_on_hold(done.parcel.owner, wanted, now)
     }
 
     // A parcel with no route goes to `pack`, so that the shop hears of it at once.
-    if route_for(item, prices, wanted) is some(route) and not due_routes.has(route) {
+    if route_for(item, tariff, wanted) is some(route) and not due_routes.has(route) {
       not_due.push(item)
     } else {
       due.push(item)
     }
   }
 
-  Grouping { ..pack(due, prices, wanted), not_due }
+  Grouping { ..pack(due, tariff, wanted), not_due }
 }

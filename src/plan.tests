@@ -1,10 +1,10 @@
 import ./parcel { Dimensions }
-import ./samples { prices, sample, today }
+import ./samples { usual_tariff, sample, today }
 
 fn group(parcels: [Parcel], anns_choice: Mode? = none) -> Grouping {
   var wanted = Requests()
   wanted.choose("ann", anns_choice)
-  pack_due(parcels.map(parcel => Item(parcel)), prices, wanted, today())
+  pack_due(parcels.map(parcel => Item(parcel)), usual_tariff, wanted, today())
 }
 
 fn boxes(parcels: [Parcel], anns_choice: Mode? = none) -> List<Text> {
@@ -42,8 +42,9 @@ test "a rush covers a parcel that came at that very moment, which takes later on
   wanted.rush("ann", today())
   (at_once, after) =
     (sample("a", 1000, days: 0), Parcel { ..sample("b", 1000), received_at: today() + 1us })
-  expect pack_due([Item(after)], prices, wanted, today() + 1h).plans.is_empty()
-  expect pack_due([Item(at_once), Item(after)], prices, wanted, today() + 1h).not_due.is_empty()
+  expect pack_due([Item(after)], usual_tariff, wanted, today() + 1h).plans.is_empty()
+  expect pack_due([Item(at_once), Item(after)], usual_tariff, wanted, today() + 1h).not_due
+    .is_empty()
 }
 
 test "a box is filled to its limit, with the carton's weight" {

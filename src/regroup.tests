@@ -1,5 +1,5 @@
 import ./requests { Requests }
-import ./samples { plan_of, plan_of_items, prices, sample, today }
+import ./samples { plan_of, plan_of_items, usual_tariff, sample, today }
 
 fn weights_after(parcels: [Parcel], findings: Findings) -> List<Grams> {
   parcels.map(parcel => revise(parcel, plan_of(parcels), findings, none).grams)
@@ -18,10 +18,11 @@ test "a share is kept within the chosen way's limit, unless the parcel couldn't 
   var wanted = Requests()
   wanted.choose("ann", :sea)
   parcels = [sample("a", 10_000), sample("b", 10_000, sea_only: true), sample("c", 30_000)]
-  box = plan_of_items(parcels.map(parcel => Item(parcel)), prices, wanted)
+  box = plan_of_items(parcels.map(parcel => Item(parcel)), usual_tariff, wanted)
   items = parcels.map(parcel => revise(parcel, box, overweight(201_000), none))
   wanted.choose("ann", :air)
-  expect items.map(item => item.within_limit(prices, wanted).grams) == [29_500, 40_000, 30_000]
+  expect items.map(item => item.within_limit(usual_tariff, wanted).grams)
+    == [29_500, 40_000, 30_000]
 }
 
 fn shares_of(measured: Grams, items: [Item]) -> List<Grams> {
@@ -58,7 +59,7 @@ test "the box that was overweight is never planned again" (weights: Few, measure
   var parcels = List<Parcel>()
   for i, grams in weights { parcels.push(sample("p{i}", grams)) }
   items = parcels.map(parcel => revise(parcel, plan_of(parcels), overweight(measured), none))
-  grouping = plan.pack(items, prices, Requests())
+  grouping = plan.pack(items, usual_tariff, Requests())
   expect not grouping.plans.any(box => box.mode is :air and box.items.size == parcels.size)
   expect parcels.size == 1
     or grouping.plans.all(box => box.mode is :air) and grouping.too_heavy.is_empty()

@@ -23,7 +23,7 @@ pub const sea = Rate {
   carton_cm3: 400_000,
 }
 
-pub const prices = Tariff { hold_days: 7, air, sea }
+pub const usual_tariff = Tariff { hold_days: 7, air, sea }
 
 // A simulated machine's clock starts here too.
 pub fn today() -> Moment { Moment.from_seconds(1_803_891_600) }
@@ -45,7 +45,7 @@ pub fn plan_of(parcels: [Parcel]) -> Plan { plan_of_items(parcels.map(parcel => 
 
 pub fn plan_of_items(
   items: [Item],
-  tariff: Tariff = prices,
+  tariff: Tariff = usual_tariff,
   wanted: Requests = Requests(),
 ) -> Plan {
   [only] = plan.pack(items, tariff, wanted).plans else panic("expected one box")

@@ -9,10 +9,10 @@ import web { Http }
 import ./allowance { Allowance, forgets_nothing }
 import ./box { Box, BoxId }
 import ./calls { Outcome, Servers, attempt_all }
+import ./cooldowns { Cooldowns, Polite }
 import ./ledger { Ledger, knows_listing, knows_stop }
 import ./orders { Escalated, Paused }
 import ./parcel { ParcelId }
-import ./cooldowns { Cooldowns, Polite }
 import ./plan { Plan }
 import ./remote { Trouble }
 import ./report
@@ -26,7 +26,7 @@ import ./warehouse { Warehouse }
 
 pub type Session {
   folder: Path,
-  prices: Tariff,
+  tariff: Tariff,
   servers: Servers,
   pub readonly book: Ledger,
   wanted: Requests = Requests(),  // As they were at the start of the latest round.
@@ -42,8 +42,8 @@ pub type Session {
   claim every method { forgets_nothing(@allowance, old @allowance) }
   claim every parcel in @wanted.stops { knows_stop(@book, parcel) }
 
-pub fn Session.new(folder: Path, prices: Tariff, servers: Servers, take book: Ledger) -> Session {
-  Session { folder, prices, servers, book }
+pub fn Session.new(folder: Path, tariff: Tariff, servers: Servers, take book: Ledger) -> Session {
+  Session { folder, tariff, servers, book }
 }
 
 // ## Rounds
@@ -295,8 +295,8 @@ spec fn has_new_box(plan: Plan, book: Ledger, earlier: Ledger) -> Bool {
 fn Session.draft_boxes(edit self) {
   // Unless the shelf can't be read, all of it is considered.
   claim @shelf_trouble is not none or orders.propose returned _
-  claim before orders.propose(_, parcels, prices, wanted, _) {
-    prices == old @prices
+  claim before orders.propose(_, parcels, tariff, wanted, _) {
+    tariff == old @tariff
       and wanted == old @wanted
       and last Warehouse.shelf returned listed
       and listed.parcels == parcels
@@ -321,7 +321,7 @@ fn Session.draft_boxes(edit self) {
   // Each new order keeps today's prices.
   claim every orders.propose(_, _, _, _, _) returned proposed {
     every draft in proposed.drafts {
-      draft.is_regrouped or @book.quoted.get(draft.order) == @prices.price_list()
+      draft.is_regrouped or @book.quoted.get(draft.order) == @tariff.price_list()
     }
   }
 
@@ -338,10 +338,10 @@ fn Session.draft_boxes(edit self) {
     @book.note_listing(seen)
   }
 
-  proposal = orders.propose(@book, listing.parcels, @prices, @wanted, Clock.now())
+  proposal = orders.propose(@book, listing.parcels, @tariff, @wanted, Clock.now())
   new_orders =
     proposal.drafts.filter_map(draft => if draft.is_regrouped { none } else { draft.order })
-  @book.note_quotes(new_orders, @prices.price_list())
+  @book.note_quotes(new_orders, @tariff.price_list())
   for at, draft in proposal.drafts {
     invariant every done in proposal.drafts[..at] { has_new_box(done.plan, @book, old @book) }
     invariant every id, _ in (old @book).boxes { @book.boxes.has(id) }

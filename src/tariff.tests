@@ -1,4 +1,4 @@
-import ./samples { air, prices }
+import ./samples { air, usual_tariff }
 
 test "a dense box is billed by weight, and a bulky one by size" {
   expect air.charge(10_000, 5_000) == Charge { kg: 10, amount: 53.00 }
@@ -18,8 +18,8 @@ test "the largest box has a price at the highest rate" {
 }
 
 test "a tariff that makes no sense is refused" {
-  good = json.encode(prices)
-  expect json.decode_strict<Tariff>(good) == prices
+  good = json.encode(usual_tariff)
+  expect json.decode_strict<Tariff>(good) == usual_tariff
   (from, to) = each(("4.50", "-4.50"), ("4.50", "4.505"), (":5000", ":0"), (":500,", ":30000,"))
   expect json.decode_strict<Tariff>(good.replace(from, to)) fails json.Error { .. }
 }

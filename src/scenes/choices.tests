@@ -1,6 +1,6 @@
 // A customer's choice of air or sea.
 import server/scenarios { Peers, checkpoint, run_command, start_command, wait }
-import ../samples { prices, sample }
+import ../samples { usual_tariff, sample }
 import ../tariff { Rate, Tariff }
 import ./servers { Call, FakeServers }
 import ./shop {
@@ -132,13 +132,13 @@ test "a parcel that's too heavy to fly waits for a person, until its owner lets 
 }
 
 test "a parcel's line names her way only if the other could take it" {
-  small_boat = Tariff { ..prices, sea: Rate { ..prices.sea, max_grams: 20_000 } }
+  small_boat = Tariff { ..usual_tariff, sea: Rate { ..usual_tariff.sea, max_grams: 20_000 } }
   (way, terms, parcel, why) = each(
-    ("air", prices, sample("P1", 29_501), "go by air, at 29.501 kg"),
-    ("air", prices, sample("P1", 69_000), "go by air, at 69 kg"),
-    ("air", prices, sample("P1", 69_001), "ship, at 69.001 kg"),
-    ("air", prices, sample("P1", 70_000, sea_only: true), "ship, at 70 kg"),
-    ("sea", prices, sample("P1", 70_000), "ship, at 70 kg"),
+    ("air", usual_tariff, sample("P1", 29_501), "go by air, at 29.501 kg"),
+    ("air", usual_tariff, sample("P1", 69_000), "go by air, at 69 kg"),
+    ("air", usual_tariff, sample("P1", 69_001), "ship, at 69.001 kg"),
+    ("air", usual_tariff, sample("P1", 70_000, sea_only: true), "ship, at 70 kg"),
+    ("sea", usual_tariff, sample("P1", 70_000), "ship, at 70 kg"),
     ("sea", small_boat, sample("P1", 19_001), "go by sea, at 19.001 kg"),
     ("sea", small_boat, sample("P1", 25_000, sea_only: true), "ship, at 25 kg"),
   )
@@ -169,7 +169,7 @@ test "a parcel that turns out too heavy to fly stays in its order, until its own
     Peers.discover("P1", :weighs(31_100))
     expect notices(exit_code: 1) == ["P1 for ann is too heavy to go by air, at 31 kg"]
 
-    set_tariff(Tariff { ..prices, sea: Rate { ..prices.sea, per_kg: 2.40 } })
+    set_tariff(Tariff { ..usual_tariff, sea: Rate { ..usual_tariff.sea, per_kg: 2.40 } })
     ask("via ann {each("sea", "any")}")
     expect headings(printed("ship")) == ["Order 1 for ann, to Grenada: $53.40, revised from $21.50"]
   })

@@ -3,7 +3,7 @@ import json
 import server/scenarios {
   Behavior, CommandResult, Peers, read_file, run_command, set_peer, set_peer_behavior, write_file,
 }
-import ../samples { prices, sample }
+import ../samples { usual_tariff, sample }
 import ./servers { FakeServers }
 import ./shop { ask, ordered, with_shop }
 
@@ -40,7 +40,7 @@ test "a bad tariff or setting stops the run" {
     ask("WAREHOUSE_URL= plan", exit_code: 2)
     ask("--tariff nowhere.json plan", exit_code: 2)
 
-    write_file("tariff.json", json.encode(prices).replace("hold_days", "hold_dais"))
+    write_file("tariff.json", json.encode(usual_tariff).replace("hold_days", "hold_dais"))
     run = run_command("plan")
     expect run.exit_code == 2 and run.stderr.contains("hold_da")
   })

@@ -1,6 +1,6 @@
 // Prices that change after an order has been quoted.
 import server/scenarios { Peers, wait }
-import ../samples { prices, sample }
+import ../samples { usual_tariff, sample }
 import ../tariff { Rate, Tariff, Usd }
 import ./billing { Terms, owed_by }
 import ./servers { FakeServers }
@@ -34,9 +34,9 @@ test "a regrouped box takes its order's prices and today's limits, and a new ord
     ]
 
     set_tariff(Tariff {
-      ..prices,
-      air: Rate { ..prices.air, per_kg: 9.00, max_grams: 15_000 },
-      sea: Rate { ..prices.sea, per_kg: 2.40 },
+      ..usual_tariff,
+      air: Rate { ..usual_tariff.air, per_kg: 9.00, max_grams: 15_000 },
+      sea: Rate { ..usual_tariff.sea, per_kg: 2.40 },
     })
 
     for id in ["P1", "P2"] { Peers.discover(id, :box_canceled) }
@@ -62,7 +62,11 @@ test "plan shows a regrouped box at its order's prices, even if they've fallen" 
     ask("ship", exit_code: 1)
 
     Peers.mend_listing("P1")
-    set_tariff(Tariff { ..prices, air: Rate { ..prices.air, per_box: 1, carton_grams: 1500 } })
+    set_tariff(Tariff {
+      ..usual_tariff,
+      air: Rate { ..usual_tariff.air, per_box: 1, carton_grams: 1500 },
+    })
+
     expect printed("plan").starts_with("For ann, to Grenada by air: P1 (about $26.00 for 4 kg)")
   })
 }
@@ -99,8 +103,8 @@ test "however prices change, each order is billed at those that it was quoted un
   with_shop([sample("P0", 8000), sample("Q0", 8000)], () => {
     ask("ship --poll 1m")
     for i, one in repricings {
-      (air, sea) = (rate_on(one.air, prices.air), rate_on(one.sea, prices.sea))
-      set_tariff(Tariff { ..prices, air, sea })
+      (air, sea) = (rate_on(one.air, usual_tariff.air), rate_on(one.sea, usual_tariff.sea))
+      set_tariff(Tariff { ..usual_tariff, air, sea })
       Peers.discover("P{one.parcel % (i + 1)}", match one.discovery {
         :lost => :lost
         :marked => :marked

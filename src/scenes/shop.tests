@@ -7,7 +7,7 @@ import server/scenarios {
 }
 import ../main
 import ../parcel { Grams, Parcel }
-import ../samples { prices, sample }
+import ../samples { usual_tariff, sample }
 import ../tariff { Rate, Tariff }
 import ./servers { FakeServers }
 
@@ -24,7 +24,7 @@ pub fn with_shop(parcels: [Parcel], story: fn()) {
     "CARRIER_URL={peer_address("carrier")}",
     "CARRIER_TOKEN=carrier-token",
   ]
-  tariff_json = json.encode(prices)
+  tariff_json = json.encode(usual_tariff)
   files: [(Str, [u8])] = [("tariff.json", tariff_json)]
   scenarios.run(main.main, autostart: false, settings: variables, files: files, story)
 }
@@ -43,7 +43,7 @@ pub fn with_desk(story: fn()) { scenarios.run(main.main, autostart: false, story
 pub fn set_tariff(changed: Tariff) { write_file("tariff.json", json.encode(changed)) }
 
 pub fn double_air_price() {
-  set_tariff(Tariff { ..prices, air: Rate { ..prices.air, per_kg: 9.00 } })
+  set_tariff(Tariff { ..usual_tariff, air: Rate { ..usual_tariff.air, per_kg: 9.00 } })
 }
 
 pub table Endpoint | path: Str {

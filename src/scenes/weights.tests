@@ -2,7 +2,7 @@
 import server/scenarios { Peers, run_command, wait }
 import ../main { Way }
 import ../parcel { Parcel }
-import ../samples { prices, sample }
+import ../samples { usual_tariff, sample }
 import ../tariff { Rate, Tariff }
 import ./servers { FakeServers }
 import ./shop {
@@ -66,7 +66,7 @@ test "a parcel whose share is over a new limit is tried alone" {
   with_shop([sample("P1", 20_000, sea_only: true), sample("P2", 5000, sea_only: true)], () => {
     Peers.discover("P2", :weighs(60_000))
     ask("ship --wait 0s", exit_code: 3)
-    set_tariff(Tariff { ..prices, sea: Rate { ..prices.sea, max_grams: 50_000 } })
+    set_tariff(Tariff { ..usual_tariff, sea: Rate { ..usual_tariff.sea, max_grams: 50_000 } })
     expect notices(exit_code: 1) == ["P2 for ann is too heavy to ship, at 59.4 kg"]
     expect printed("status").contains("by sea: P1\n    $40.20 for 21 kg; ready")
   })
@@ -98,7 +98,7 @@ type Changes = List<Change> where 1 <= it.size <= 4
 fn known_weights(id: Str) -> List<Int> {
   (listed, alone) = (Peers.parcels[id].grams, Peers.real[id].grams + 400)
   if Peers.jobs.any((_, job) => job.ordered == [id]) {
-    [listed, alone - prices.air.carton_grams, alone - prices.sea.carton_grams]
+    [listed, alone - usual_tariff.air.carton_grams, alone - usual_tariff.sea.carton_grams]
   } else {
     [listed]
   }
@@ -113,9 +113,9 @@ test "however weights, ways and limits differ, a parcel is only too heavy by a w
     for i, one in shelf { Peers.discover("P{i}", :weighs(one.real * 1000)) }
     for change in changes {
       ask("via ann {change.way.name}")
-      air = Rate { ..prices.air, max_grams: min(change.air_limit, 30) * 1000 }
-      sea = Rate { ..prices.sea, max_grams: change.sea_limit * 1000 }
-      set_tariff(Tariff { ..prices, air, sea })
+      air = Rate { ..usual_tariff.air, max_grams: min(change.air_limit, 30) * 1000 }
+      sea = Rate { ..usual_tariff.sea, max_grams: change.sea_limit * 1000 }
+      set_tariff(Tariff { ..usual_tariff, air, sea })
       if change.cancels {
         for i in 0..shelf.size { Peers.discover("P{i}", :box_canceled) }
       }
