@@ -141,7 +141,7 @@ fn advance(take box: Box, step: Step, servers: Servers) -> Box {
         box.note_void_refused(servers.carrier.look_up(box.id, box.plan, label))
       :used | :refused => box.note_void_refused(box.purchase())
     }
-    else => panic("the step isn't due")
+    else => panic("the box doesn't need this step")
   }
 
   box

@@ -191,7 +191,7 @@ fn Session.perform(edit self, step: Step) -> Reception {
     last store.save(_, saved) returned _ and every box in boxes { saved.boxes.get(box.id) == box }
   }
 
-  // No box that's due for the step is passed over, unless it's in trouble or it isn't its turn.
+  // No box that needs the step is passed over, unless it's in trouble or it isn't its turn.
   claim before attempt_all(boxes, asked, _, _) {
     asked == step and every id, box in (old @book).boxes {
       boxes.has(box) or not is_needed(step, box) or not (old @schedule).allows(step, id)
@@ -308,7 +308,7 @@ fn Session.draft_boxes(edit self) {
       and every seen in listed.sightings { knows_listing(book, seen) }
   }
 
-  // Each box that's proposed is entered, and each parcel that's escalated is kept for the report.
+  // Each box that's proposed is entered, and each escalated parcel is kept for the report.
   claim every orders.propose(_, _, _, _, _) returned proposed {
     @escalated == proposed.escalated
       and @paused == proposed.paused

@@ -2,15 +2,15 @@
 import ./box { Box, usable_label }
 import ./cooldowns { Server }
 
-// One kind of call about a box. The rows' order means nothing.
+// One kind of call about a box. The rows are alphabetical, and `pass_order` puts them in order.
 pub table Step      | action: Str           | server: Server | urgency: Urgency {
   attach            | "attach the label to" | :warehouse     | :routine
   buy               | "buy a label for"     | :carrier       | :routine
   cancel            | "cancel"              | :warehouse     | :urgent
+  check_before_void | "check"               | :warehouse     | :urgent
   check_labeled     | "check"               | :warehouse     | :routine
   check_packing     | "check"               | :warehouse     | :routine
   check_ready       | "check"               | :warehouse     | :routine
-  check_before_void | "check"               | :warehouse     | :urgent
   check_stalled     | "check"               | :warehouse     | :despite_trouble
   order             | "order"               | :warehouse     | :routine
   unpack            | "unpack"              | :warehouse     | :routine
