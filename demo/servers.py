@@ -2,6 +2,7 @@
 
     python3 demo/servers.py PORT
 """
+import collections
 import datetime
 import http.server
 import json
@@ -17,6 +18,7 @@ class World:
         self.boxes = {}
         self.boxed = set()
         self.labels = {}
+        self.sales = collections.Counter()  # how many labels were sold, by their box's first parcel
         self.voided = set()
 
     def receive(self, id, owner, island, grams, days=8, sea_only=False, missing=False, turns_out=()):
@@ -40,6 +42,13 @@ class World:
             "grams": 400 + sum(parcel["grams"] for parcel in parcels),
             "cm": {"length": 30, "width": 20, "height": 10 * len(parcels)},
         }
+
+    def sell(self, order):
+        # Labels are bought several at a time, so a plain count would differ from run to run.
+        parcel = self.boxes[order["box"]]["parcels"][0]
+        self.sales[parcel] += 1
+        cents = 500 + order["grams"] // (4 if order["service"] == "air" else 20)
+        return {**order, "tracking": f"T-{parcel}-{self.sales[parcel]}", "cents": cents}
 
     def answer(self, method, path, body):
         match [method, *path.strip("/").split("/")]:
@@ -67,9 +76,9 @@ class World:
             case ["PUT", "labels", reference]:
                 if reference in self.voided:
                     return 409, {}
-                cents = 500 + body["grams"] // (4 if body["service"] == "air" else 20)
-                sale = {**body, "tracking": f"T{len(self.labels) + 1}", "cents": cents}
-                return 200, self.labels.setdefault(reference, sale)
+                if reference not in self.labels:
+                    self.labels[reference] = self.sell(body)
+                return 200, self.labels[reference]
             case ["DELETE", "labels", reference]:
                 self.voided.add(reference)
                 return 200, {}
