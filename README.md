@@ -104,22 +104,25 @@ costs `per_box`, plus `per_kg` for each started kilogram of its weight or of its
 they're sent, so real servers have to keep the promises in bold in API.md.
 
 **Parcels.** The ledger never has a parcel in two boxes, and only frees a box's parcels once the
-warehouse has confirmed that it's unpacked. A planned box has one owner and island, and is within its
-limit by the planned weights. A bad entry on the shelf is set apart, and the sound ones are kept. Each
-due parcel has a box or waits for a person, unless it's stopped, on hold or was missed in the past
-day. It only waits for a person if it came back, has had ten failed boxes, or is too heavy for its
-owner's way by a weight that isn't a guess. Regrouping ends.
+warehouse has confirmed that it's unpacked. A planned box has one owner and island, and is within
+its limit by the planned weights. A bad entry on the shelf is set apart, and the sound ones are
+kept. Whenever the shelf is read, each of those that's due has a box or waits for a person, unless
+it's stopped, on hold or was missed in the past day. It only waits for a person if it came back, has
+had ten failed boxes, or is too heavy for its owner's way by a weight that isn't a guess. Regrouping
+ends.
 
 **Sea freight.** No parcel that the shelf shows as marked is planned into an air box. A mark that's
 seen on a boxed parcel is recorded for good. From then on, no air label is bought for it or put on its
 box, and one that it already has is given up.
 
 **Labels.** A box is only cleared for a label if the warehouse reported it with exactly its parcels
-and within its weight limit, and otherwise it's to be unpacked. It has at most one label on record,
-which is saved before it's bought, and isn't replaced until the carrier has voided it. That label is
-bought for the box's measurements and address, under a reference that no other label has. A box is
-only ready once the warehouse has attached it. If a check shows that the box has changed, its label is
-to be voided, and if it has left, that's recorded. No run buys more than three labels for one box.
+and within its weight limit, and one that's packed in any other way is to be unpacked. A box has at
+most one label on record, which is saved before it's bought, and isn't replaced until the carrier
+has voided it. That label is bought for the box's measurements and address, under a reference that
+no other label has. A box is only ready once the warehouse has attached its label. If a check shows
+that the box has changed, its label is to be voided, and if it has left, that's recorded. A box
+gives up its label if the shelf shows one of its parcels with another address. No run buys more than
+three labels for one box.
 
 **Requests.** Each round goes by the requests that it read at its start. It plans no box with a
 stopped parcel, no new order for a customer on hold and no air box for one who has chosen sea. For one
