@@ -338,6 +338,9 @@ fn Box.note_departure(edit self) {
 
 fn Box.note_contents(edit self, packed: Packed) {
   claim every found in packed.parcels { @marked.has(found.id) or not found.sea_only }
+  claim every id in @marked {
+    (old @marked).has(id) or any found in packed.parcels { found.id == id and found.sea_only }
+  }
 
   for found in packed.parcels {
     invariant @stage == old @stage or @stage == (old @stage).given_up()
